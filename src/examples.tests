@@ -1,0 +1,18 @@
+// Values that several tests use.
+import time
+import ../share/exams { Day, Level, SittingDetails }
+
+pub fn day(text: Str) -> Day { time.Date.parse(text) else panic("not a date") }
+
+pub fn sitting(level: Level, closes_on: Str, held_on: Str, results_on: Str) -> SittingDetails {
+  SittingDetails {
+    exam: "JLPT",
+    level,
+    place: "Manila",
+    closes_on: day(closes_on),
+    held_on: day(held_on),
+    results_on: day(results_on),
+  }
+}
+
+pub fn jlpt_july() -> SittingDetails { sitting(:n3, "2027-03-10", "2027-07-04", "2027-08-25") }

@@ -1,0 +1,79 @@
+// The exam calendar, which coordinators keep.
+import calls { Edit, Seen }
+import time
+import unicode
+import server/backend { Now, Staff, Tx }
+import ../share/exams { Sitting, SittingDetails }
+import ./state { SavedSitting, State }
+import ./today
+
+pub data Calendar { today: time.Date, sittings: List<Sitting> }
+
+export query calendar(_: Staff, db: State, now: Now) -> Calendar {
+  Calendar { today: today.in_manila(now), sittings: all(db) }
+}
+
+export mutation add(_: Staff, edit db: State, edit tx: Tx, details: SittingDetails) -> Text {
+  id = tx.new_id()
+  check_not_entered(db, id, details)
+  db.sittings.insert(id, SavedSitting { details })
+  id
+}
+
+export mutation update(
+  _: Staff,
+  edit db: State,
+  id: Text,
+  change: Edit<SittingDetails>,
+) -> SittingDetails {
+  saved = find(db, id)
+  details = change.over(saved.details)
+  check_not_entered(db, id, details)
+  db.sittings.put(id, SavedSitting { details, is_canceled: saved.is_canceled })
+  details
+}
+
+export mutation set_canceled(_: Staff, edit db: State, seen: Seen<Sitting>, is_canceled: Bool) {
+  saved = find_as_seen(db, seen)
+  db.sittings.put(saved.id, SavedSitting { details: saved.details, is_canceled })
+}
+
+export mutation delete(_: Staff, edit db: State, seen: Seen<Sitting>) {
+  sitting = find_as_seen(db, seen)
+  db.sittings.remove(sitting.id)
+}
+
+pub fn all(db: State) -> List<Sitting> {
+  db.sittings.all().map(row => shown(row.key(), row.value()))
+}
+
+pub fn find(db: State, id: Str) -> Sitting {
+  saved = db.sittings.get(id) else fail calls.not_found("That sitting has been deleted.")
+  shown(id, saved)
+}
+
+fn shown(id: Str, saved: SavedSitting) -> Sitting {
+  Sitting { id, details: saved.details, is_canceled: saved.is_canceled }
+}
+
+fn find_as_seen(db: State, seen: Seen<Sitting>) -> Sitting {
+  sitting = find(db, seen.value.id)
+  seen.check_unchanged(sitting)
+  sitting
+}
+
+// A sitting that's entered twice would go on counting after a nurse had failed its twin.
+fn check_not_entered(db: State, id: Str, details: SittingDetails) {
+  for row in db.sittings.all() {
+    if row.key() != id and are_twins(row.value().details, details) {
+      fail calls.invalid("That sitting is already in the calendar.")
+    }
+  }
+}
+
+fn are_twins(a: SittingDetails, b: SittingDetails) -> Bool {
+  a.held_on == b.held_on
+    and a.level == b.level
+    and unicode.name_key(a.exam) == unicode.name_key(b.exam)
+    and unicode.name_key(a.place) == unicode.name_key(b.place)
+}

@@ -1,0 +1,104 @@
+import test_tabs { BrowserTab, css, role }
+import server/scenarios
+import ./account { joined, signed_in }
+import ./examples { jlpt_july, sitting }
+import ./main { play }
+
+with scenarios, test_tabs
+
+const july_menu = "Change JLPT N3 in Manila on Jul 4, 2027"
+
+fn fill_in(tab: BrowserTab, closes_on: Str, held_on: Str, results_on: Str) {
+  tab.click("Add a sitting")
+  tab.type(role(:field, "Exam"), "JLPT")
+  tab.type("Level it certifies", "n3")
+  tab.type(role(:field, "Place"), "Manila")
+  tab.type("Last day to register", closes_on)
+  tab.type(role(:field, "Exam day"), held_on)
+  tab.type("Results day", results_on)
+  tab.click("Add")
+}
+
+fn column(tab: BrowserTab, number: Int) -> List<Text> { tab.texts(css("td:nth-child({number})")) }
+
+test "a coordinator adds a sitting, moves it, cancels it and deletes it" {
+  play(() => {
+    tab = signed_in("admin").open_tab("/sittings")
+    fill_in(tab, "2027-03-10", "2027-07-04", "2027-08-25")
+    expect tab.texts(css("td"))[..6]
+      == ["JLPT N3", "Manila", "Mar 10, 2027", "Jul 4, 2027", "Aug 25, 2027", "Open"]
+
+    tab.click(july_menu)
+    tab.click("Edit")
+    tab.type("Results day", "2027-09-01")
+    tab.click("Save")
+    expect column(tab, 5) == ["Sep 1, 2027"]
+
+    tab.click(july_menu)
+    tab.click("Mark as canceled")
+    tab.click("Yes")
+    expect column(tab, 6) == ["Canceled"]
+    tab.click(july_menu)
+    tab.click("Put it back on")
+    expect column(tab, 6) == ["Open"]
+
+    tab.click(july_menu)
+    tab.click("Delete")
+    tab.click("Delete")
+    expect tab.is_visible("No sittings are coming up.")
+  })
+}
+
+test "dates that are out of order, or in the wrong century, are explained" {
+  play(() => {
+    tab = signed_in("admin").open_tab("/sittings")
+    (closes_on, results_on, message) = each(
+      ("2027-07-05", "2027-08-25", "Registration has to close by the day of the exam."),
+      ("2027-03-10", "2027-07-03", "Results can't come out before the exam."),
+      ("2027-03-10", "2207-08-25", "Enter a date from 2000 to 2099."),
+    )
+    fill_in(tab, closes_on, "2027-07-04", results_on)
+    expect tab.has_text(role(:dialog), message)
+  })
+}
+
+test "a sitting can be copied to another place, but not entered twice" {
+  play(() => {
+    admin = signed_in("admin")
+    _ = admin.send(Server.sittings.add(jlpt_july()))
+    tab = admin.open_tab("/sittings")
+    tab.click(july_menu)
+    tab.click("Add one like it")
+    tab.type(role(:field, "Place"), "manila ")
+    tab.click("Add")
+    expect tab.is_visible("That sitting is already in the calendar.")
+    tab.type(role(:field, "Place"), "Cebu")
+    tab.click("Add")
+    expect column(tab, 2) == ["Manila", "Cebu"]
+  })
+}
+
+test "the calendar is in order of exam day, and hides the past until it's asked for" {
+  play(() => {
+    admin = signed_in("admin")
+    for details in [
+      sitting(:n1, "2027-03-01", "2027-04-04", "2027-04-20"),
+      sitting(:n2, "2027-02-28", "2027-03-01", "2027-03-20"),
+      sitting(:n3, "2027-01-10", "2027-02-28", "2027-03-02"),
+      sitting(:n4, "2026-09-10", "2026-12-06", "2027-02-28"),
+    ] {
+      _ = admin.send(Server.sittings.add(details))
+    }
+
+    tab = admin.open_tab("/sittings")
+    expect column(tab, 6) == ["Being marked", "Registration closed", "Open"]
+    tab.click("Show past sittings")
+    expect column(tab, 1) == ["JLPT N4", "JLPT N3", "JLPT N2", "JLPT N1"]
+  })
+}
+
+test "a nurse can't add a sitting" {
+  play(() => {
+    expect joined("ana").send(Server.sittings.add(jlpt_july())) fails e and e.kind is :forbidden
+  })
+}
