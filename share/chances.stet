@@ -1,0 +1,171 @@
+// Counts the exam chances that a nurse has left for an offer.
+import time
+import ./exams { Level }
+import ./reports { Entry }
+
+// What an offer depends on: a pass at this level or higher, announced by this day.
+pub data Goal { level: Level, deadline: time.Date }
+
+pub table Standing | label: Str         | needs_time: Bool {
+  overdue          | "Deadline passed"  | true
+  no_chance        | "No chances left"  | true
+  unsettled        | "Waiting for news" | true
+  last_chance      | "Last chance"      | false
+  on_track         | "On track"         | false
+  met              | "Level reached"    | false
+  closed           | "Closed"           | false
+}
+
+// `ask_until` is the earliest deadline that would help, if the calendar has one.
+pub data Outlook { standing: Standing, chances: Int = 0, ask_until: time.Date? = none }
+
+pub fn Goal.accepts_level(self, entry: Entry) -> Bool {
+  entry.sitting.details.level.height >= @level.height
+}
+
+pub fn Goal.is_in_time(self, entry: Entry) -> Bool { entry.sitting.details.results_on <= @deadline }
+
+pub fn Goal.fits(self, entry: Entry) -> Bool { @accepts_level(entry) and @is_in_time(entry) }
+
+pub fn Goal.counts(self, entry: Entry, today: time.Date) -> Bool {
+  claim result == is_usable(entry, self, today)
+
+  @fits(entry) and entry.status(today).is_chance
+}
+
+pub fn Goal.is_met_by(self, entry: Entry, today: time.Date) -> Bool {
+  claim result == is_good_pass(entry, self)
+
+  @fits(entry) and entry.status(today) == :passed
+}
+
+pub fn Goal.hangs_on(self, entry: Entry, today: time.Date) -> Bool {
+  @fits(entry) and entry.status(today).is_unsettled
+}
+
+// The days on which the nurse could sit an exam that counts. Nobody can sit two exams on one day,
+// so each of these is one chance.
+pub fn Goal.exam_days(self, entries: [Entry], today: time.Date) -> List<time.Date> {
+  claim every entry in entries {
+    if is_usable(entry, self, today) { result.has(entry.sitting.details.held_on) }
+  }
+
+  claim every day in result {
+    any entry in entries {
+      is_usable(entry, self, today) and entry.sitting.details.held_on == day
+    }
+  }
+
+  claim every i in 0..result.size {
+    every j in 0..i { result[i] != result[j] }
+  }
+
+  var days = List<time.Date>()
+  for entry in entries {
+    day = entry.sitting.details.held_on
+    if @counts(entry, today) and not days.has(day) { days.push(day) }
+  }
+
+  days
+}
+
+// The sitting that the shortest extension would bring in: a pass that was announced too late, or
+// else one more chance.
+pub fn Goal.next_to_help(self, entries: [Entry], today: time.Date) -> Entry? {
+  claim if result is some(found) {
+    later = Goal { level: @level, deadline: found.sitting.details.results_on }
+    entries.has(found)
+      and later.deadline > @deadline
+      and (is_usable(found, later, today) or is_good_pass(found, later))
+  }
+
+  days = @exam_days(entries, today)
+  entries
+    .filter(entry => @accepts_level(entry) and not @is_in_time(entry))
+    .filter(
+      entry => entry.status(today) == :passed
+        or (entry.status(today).is_chance and not days.has(entry.sitting.details.held_on))
+    )
+    .min_by(entry => entry.sitting.details.results_on.day_number())
+}
+
+// The outlook for an offer that's open.
+pub fn Goal.outlook(self, entries: [Entry], today: time.Date) -> Outlook {
+  spec is_met = any entry in entries { is_good_pass(entry, self) }
+  spec has_chance = any entry in entries { is_usable(entry, self, today) }
+  claim (result.standing == :met) == is_met
+  claim result.standing.needs_time == (not is_met and not has_chance)
+  claim if not is_met { result.chances == @exam_days(entries, today).size }
+
+  // Nobody is told that there's still a chance once the deadline has passed.
+  claim if today > @deadline { result.chances == 0 }
+
+  if entries.any(entry => @is_met_by(entry, today)) { return Outlook { standing: :met } }
+
+  chances = @exam_days(entries, today).size
+  standing = standing_with(
+    chances,
+    is_unsettled: entries.any(entry => @hangs_on(entry, today)),
+    is_overdue: today > @deadline,
+  )
+  Outlook {
+    standing,
+    chances,
+    ask_until: @next_to_help(entries, today)?.sitting.details.results_on,
+  }
+}
+
+table standing_with(chances: Int, is_unsettled: Bool, is_overdue: Bool) -> Standing {
+  0 | true | _    => :unsettled
+  0 | _    | true => :overdue
+  0 | _    | _    => :no_chance
+  1 | _    | _    => :last_chance
+  _ | _    | _    => :on_track
+}
+
+// ## The rules, as NOTES.md gives them
+// These share no code with what they check, so that one slip can't change both.
+
+spec fn is_sufficient(tested: Level, needed: Level) -> Bool {
+  match needed {
+    :n5 => true
+    :n4 => tested is :n4 | :n3 | :n2 | :n1
+    :n3 => tested is :n3 | :n2 | :n1
+    :n2 => tested is :n2 | :n1
+    :n1 => tested is :n1
+  }
+}
+
+spec fn is_usable(entry: Entry, goal: Goal, today: time.Date) -> Bool {
+  details = entry.sitting.details
+  is_booked = entry.registration is some(booking) and booking.review is :confirmed
+  has_result = entry.result is some(report) and report.review is not :sent_back
+  is_sufficient(details.level, goal.level)
+    and details.results_on <= goal.deadline
+    and (today <= details.closes_on or is_booked)
+    and not entry.sitting.is_canceled
+    and not has_result
+    and today <= details.results_on
+}
+
+spec fn is_good_pass(entry: Entry, goal: Goal) -> Bool {
+  entry.result is some(report)
+    and report.news is :passed
+    and report.review is :confirmed
+    and is_sufficient(entry.sitting.details.level, goal.level)
+    and entry.sitting.details.results_on <= goal.deadline
+    and not entry.sitting.is_canceled
+}
+
+// Whatever a nurse reports, a sitting does no more for them than if they had said nothing, until
+// a coordinator confirms it.
+pub proof fn own_word_gains_nothing(entry: Entry, goal: Goal, today: time.Date) {
+  spec confirmed_only = Entry {
+    sitting: entry.sitting,
+    registration: if entry.registration?.review == :confirmed { entry.registration } else { none },
+    result: if entry.result?.review == :confirmed { entry.result } else { none },
+  }
+
+  claim if goal.counts(entry, today) { goal.counts(confirmed_only, today) }
+  claim goal.is_met_by(entry, today) == goal.is_met_by(confirmed_only, today)
+}

@@ -1,0 +1,94 @@
+import ./exams { Level, Sitting, SittingDetails }
+import ./reports { Entry, News, Report, Review }
+import ../src/examples { day, jlpt_july, sitting }
+
+fn entry(details: SittingDetails, reports: [(News, Review)] = []) -> Entry {
+  var made = Entry { sitting: Sitting { id: "", details, is_canceled: false } }
+  for (news, review) in reports {
+    report = Report { news, review, reported_on: details.closes_on }
+    if news == :registered { made.registration = report } else { made.result = report }
+  }
+
+  made
+}
+
+fn outlook(entries: [Entry], today: Str, level: Level = :n3, by: Str = "2027-08-25") -> Outlook {
+  Goal { level, deadline: day(by) }.outlook(entries, day(today))
+}
+
+fn december(level: Level = :n3) -> Entry {
+  entry(sitting(level, "2027-09-01", "2027-12-05", "2028-01-25"))
+}
+
+test "a sitting has to test the offer's level or a higher one" {
+  counts = Level.all.map(level => outlook([entry(jlpt_july())], "2027-03-01", level).chances)
+  expect counts == [1, 1, 1, 0, 0]
+}
+
+test "results on the day of the deadline are in time, and a day later they aren't" {
+  expect outlook([entry(jlpt_july())], "2027-03-01")
+    == Outlook { standing: :last_chance, chances: 1 }
+  expect outlook([entry(jlpt_july())], "2027-03-01", by: "2027-08-24")
+    == Outlook { standing: :no_chance, ask_until: day("2027-08-25") }
+}
+
+test "after the last day to register, only a confirmed booking counts" {
+  expect outlook([entry(jlpt_july())], "2027-03-10").chances == 1
+  expect outlook([entry(jlpt_july())], "2027-03-11").standing == :no_chance
+  standings = Review.all.map(review => {
+    outlook([entry(jlpt_july(), [(:registered, review)])], "2027-03-11").standing
+  })
+
+  expect standings == [:unsettled, :last_chance, :no_chance]
+}
+
+test "a booked sitting counts until its results day is over" {
+  booked = entry(jlpt_july(), [(:registered, :confirmed)])
+  expect outlook([copy booked], "2027-08-25", by: "2027-12-31").chances == 1
+  expect outlook([booked], "2027-08-26", by: "2027-12-31") == Outlook { standing: :unsettled }
+}
+
+test "a result ends the chance, and only a confirmed pass meets the offer" {
+  (news, review, standing) = each(
+    (News.passed, Review.confirmed, Standing.met),
+    (News.passed, Review.waiting, Standing.unsettled),
+    (News.passed, Review.sent_back, Standing.last_chance),
+    (News.failed, Review.waiting, Standing.no_chance),
+    (News.missed, Review.confirmed, Standing.no_chance),
+  )
+  sat = entry(jlpt_july(), [(:registered, :confirmed), (news, review)])
+  expect outlook([sat], "2027-08-25").standing == standing
+}
+
+test "a pass that's too low or too late doesn't meet the offer" {
+  passed = entry(jlpt_july(), [(:passed, :confirmed)])
+  expect outlook([copy passed], "2027-09-01", :n2) == Outlook { standing: :overdue }
+  expect outlook([december(), passed], "2027-09-01", by: "2027-08-01")
+    == Outlook { standing: :overdue, ask_until: day("2027-08-25") }
+}
+
+test "two sittings on one day are one chance" {
+  july_n2 = entry(sitting(:n2, "2027-03-10", "2027-07-04", "2027-08-25"))
+  entries = [entry(jlpt_july()), december(), july_n2]
+  expect outlook(entries, "2027-03-01", by: "2028-03-31")
+    == Outlook { standing: :on_track, chances: 2 }
+}
+
+test "a canceled sitting doesn't count, even for a nurse who is booked" {
+  var booked = entry(jlpt_july(), [(:registered, :confirmed)])
+  booked.sitting.is_canceled = true
+  expect outlook([booked], "2027-03-01").standing == :no_chance
+}
+
+test "the date to ask for skips sittings that wouldn't add a chance" {
+  too_low = entry(sitting(:n4, "2027-08-01", "2027-09-05", "2027-09-20"))
+  closed = entry(sitting(:n3, "2027-02-01", "2027-09-12", "2027-09-25"))
+  same_day = entry(sitting(:n2, "2027-03-10", "2027-07-04", "2027-08-31"))
+  later = entry(sitting(:n3, "2028-03-10", "2028-07-02", "2028-08-25"))
+  entries = [later, too_low, closed, same_day, entry(jlpt_july()), december()]
+  expect outlook(entries, "2027-03-01").ask_until == day("2028-01-25")
+}
+
+test "an empty calendar leaves no chances, and no date to ask for" {
+  expect outlook([], "2027-03-01") == Outlook { standing: :no_chance }
+}
