@@ -6,10 +6,10 @@
 :root { --seal: light-dark(#c2402a, #f0866f); --radius: 0.6rem }
 
 .seal {
-  display: inline-grid; place-content: center; flex: none; width: 2.3em; height: 2.3em;
-  border: 0.12em solid; border-radius: 0.4em; color: var(--seal); rotate: -4deg;
-  font-size: 0.85rem; font-weight: 700; line-height: 1; writing-mode: vertical-rl;
+  display: inline-grid; place-content: center; flex: none; width: 2em; height: 2em;
+  border-radius: 50%; background: var(--seal); color: var(--background);
 }
+.seal svg { width: 1.1em; height: 1.1em; color: inherit }
 
 /* Signing in */
 .welcome { display: grid; justify-items: center; gap: 0.75rem; margin-top: 6vh; text-align: center }

@@ -33,7 +33,7 @@ pub view Shell(children: view()) in Layout {
   <div class="shell">
     <header>
       <a class="brand" href="/">
-        <span class="seal" lang="ja" aria-hidden="true">"内定"</span>
+        <Seal/>
         "Placement book"
       </a>
       <nav>
@@ -50,6 +50,8 @@ pub view Shell(children: view()) in Layout {
     <main class="flow">children()</main>
   </div>
 }
+
+pub view Seal() {<span class="seal"><Icon name={icons.hourglass}/></span>}
 
 view NavLink(to: Href, children: view()) {
   live here: Text = "/{router.segments().first() else ""}"

@@ -2,11 +2,11 @@
 import calls
 import ../../share/joining { anyone_may_join }
 import ../../src/account
-import ./layout { Field }
+import ./layout { Field, Seal }
 
 pub view Welcome() {
   <div class="welcome">
-    <p class="seal" lang="ja" aria-hidden="true">"内定"</p>
+    <Seal/>
     <h1>"Offers That Await an Exam"</h1>
     <p class="muted">"See how many exam chances are left before each job offer runs out."</p>
   </div>
