@@ -5,11 +5,11 @@ import ./exams { Sitting }
 // A nurse has at most one report on each topic for a sitting.
 pub type Topic = registration | result
 
-pub table News | label: Str | topic: Topic {
-  registered | "Registered" | :registration
-  passed | "Passed" | :result
-  failed | "Didn't pass" | :result
-  missed | "Didn't sit it" | :result
+pub table News | label: Str      | topic: Topic {
+  registered   | "Registered"    | :registration
+  passed       | "Passed"        | :result
+  failed       | "Didn't pass"   | :result
+  missed       | "Didn't sit it" | :result
 }
 
 pub type Review = waiting | confirmed | sent_back
@@ -31,17 +31,17 @@ pub data Entry { sitting: Sitting, registration: Report? = none, result: Report?
 
 // `is_chance` says that the sitting may still bring a pass. `is_unsettled` says that it doesn't
 // count for now, but that a report or a confirmation could show otherwise.
-pub table Status | label: Str | is_chance: Bool | is_unsettled: Bool {
-  open | "Open" | true | false
-  applied | "Registration reported" | true | false
-  booked | "Booked" | true | false
-  booking_unconfirmed | "Registration to be confirmed" | false | true
-  result_missing | "Result not reported" | false | true
-  pass_unconfirmed | "Pass to be confirmed" | false | true
-  passed | "Passed" | false | false
-  not_passed | "Not passed" | false | false
-  closed | "Registration closed" | false | false
-  canceled | "Canceled" | false | false
+pub table Status      | label: Str                     | is_chance: Bool | is_unsettled: Bool {
+  open                | "Open"                         | true            | false
+  applied             | "Registration reported"        | true            | false
+  booked              | "Booked"                       | true            | false
+  booking_unconfirmed | "Registration to be confirmed" | false           | true
+  result_missing      | "Result not reported"          | false           | true
+  pass_unconfirmed    | "Pass to be confirmed"         | false           | true
+  passed              | "Passed"                       | false           | false
+  not_passed          | "Not passed"                   | false           | false
+  closed              | "Registration closed"          | false           | false
+  canceled            | "Canceled"                     | false           | false
 }
 
 pub fn Entry.status(self, today: time.Date) -> Status {
@@ -62,10 +62,10 @@ pub fn Entry.status(self, today: time.Date) -> Status {
 
 // A registration that was sent back is the same as none.
 table registration_status(review: Review, is_open: Bool, is_over: Bool) -> Status {
-  :sent_back | true | _ => :open
-  :sent_back | false | _ => :closed
-  _ | _ | true => :result_missing
-  :confirmed | _ | _ => :booked
-  :waiting | true | _ => :applied
-  :waiting | false | _ => :booking_unconfirmed
+  :sent_back | true  | _    => :open
+  :sent_back | false | _    => :closed
+  _          | _     | true => :result_missing
+  :confirmed | _     | _    => :booked
+  :waiting   | true  | _    => :applied
+  :waiting   | false | _    => :booking_unconfirmed
 }

@@ -1,6 +1,8 @@
 // Values that several tests use.
+import email { Email }
 import time
 import ../share/exams { Day, Level, SittingDetails }
+import ../share/offers { EmployerDetails }
 
 pub fn day(text: Str) -> Day { time.Date.parse(text) else panic("not a date") }
 
@@ -16,3 +18,12 @@ pub fn sitting(level: Level, closes_on: Str, held_on: Str, results_on: Str) -> S
 }
 
 pub fn jlpt_july() -> SittingDetails { sitting(:n3, "2027-03-10", "2027-07-04", "2027-08-25") }
+
+pub fn sakura() -> EmployerDetails {
+  EmployerDetails {
+    name: "Sakura Hospital",
+    city: "Osaka",
+    contact: "Yuki Tanaka",
+    email: Email.read("tanaka@sakura.example"),
+  }
+}

@@ -1,6 +1,6 @@
 // These tests break each rule on purpose. The mutations never do, so nothing else would notice if
 // one were weakened.
-import ./examples { jlpt_july }
+import ./examples { jlpt_july, sakura }
 
 const nurse = Role.nurse.rank()
 const coordinator = Role.coordinator.rank()
@@ -25,8 +25,12 @@ test "only a coordinator sets someone else's name" {
   expect is_allowed("cora", coordinator, db => db.names.put("ana", "Ana"))
 }
 
-test "only a coordinator changes sittings" {
+test "only a coordinator changes sittings and employers" {
   sitting = SavedSitting { details: jlpt_july(), is_canceled: true }
   expect is_allowed("cora", coordinator, db => db.sittings.put("july", sitting))
   expect not is_allowed("ana", nurse, db => db.sittings.put(each("july", "new"), sitting))
+
+  employer = SavedEmployer { details: sakura() }
+  expect is_allowed("cora", coordinator, db => db.employers.put("new", employer))
+  expect not is_allowed("ana", nurse, db => db.employers.put("new", employer))
 }

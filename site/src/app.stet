@@ -4,6 +4,7 @@ import calls { CallError }
 import site
 import ./layout { PlainPage }
 import ./account_screen
+import ./employers_screen
 import ./home_screen
 import ./people_screen
 import ./reset_screens

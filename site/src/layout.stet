@@ -39,6 +39,7 @@ pub view Shell(children: view()) in Layout {
       <nav>
         if @me.is_coordinator {
           <NavLink to="/sittings"><Icon name={icons.calendar_days}/>"Sittings"</NavLink>
+          <NavLink to="/employers"><Icon name={icons.hospital}/>"Employers"</NavLink>
           <NavLink to="/people"><Icon name={icons.users}/>"People"</NavLink>
         }
       </nav>
@@ -51,7 +52,7 @@ pub view Shell(children: view()) in Layout {
   </div>
 }
 
-pub view Seal() {<span class="seal"><Icon name={icons.hourglass}/></span>}
+pub view Seal() { <span class="seal"><Icon name={icons.hourglass}/></span> }
 
 view NavLink(to: Href, children: view()) {
   live here: Text = "/{router.segments().first() else ""}"
