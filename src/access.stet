@@ -1,7 +1,63 @@
 // Who may see and do what. An export that takes `Staff` is for coordinators and admins, and every
-// other test of who the user is goes here.
-import server/backend { User }
+// other test of who the user is goes here. Offers are private rows, which only this file can open.
+import calls
+import server/backend { Staff, Tx, User }
+import server/private_rows { Private }
+import ../share/placements { Offer }
 import ./roles { Role }
+import ./state { SavedOffer, State }
 
 pub fn is_coordinator(user: User) -> Bool { user.role >= Role.coordinator.rank() }
 pub fn is_admin(user: User) -> Bool { user.role >= Role.admin.rank() }
+
+fn may_see(user: User, nurse_id: Str) -> Bool { user.id == nurse_id or is_coordinator(user) }
+
+// A nurse who has become a coordinator still needs another one to look after their own records.
+pub fn may_manage(user: User, nurse_id: Str) -> Bool {
+  is_coordinator(user) and user.id != nurse_id
+}
+
+// The refusal is the same whether or not there's such a nurse.
+pub fn check_may_see(db: State, user: User, nurse_id: Str) {
+  if not (may_see(user, nurse_id) and db.names.has(nurse_id)) { fail calls.not_found() }
+}
+
+// This asks the change who it's for, as the rules do, so that they can be proved.
+pub fn check_not_own(tx: Tx, nurse_id: Str) {
+  if tx.user_id == nurse_id {
+    fail calls.forbidden("This is your own record, so another coordinator has to do that.")
+  }
+}
+
+// This is the only way for a query to look inside a private row.
+pub fn open<T>(user: User, stored: Private<T>) -> read T? {
+  from stored
+
+  // A nurse's rank is 0.
+  claim (result is not none) == (stored.owner == user.id or user.role > 0)
+
+  if not may_see(user, stored.owner) { return none }
+  stored.read(private_rows.read_as(stored.owner))
+}
+
+// ## Offers
+
+fn open_offer(user: User, id: Str, stored: Private<SavedOffer>) -> Offer? {
+  SavedOffer { employer_id, terms, is_closed } = try open(user, stored)
+  Offer { id, nurse_id: stored.owner, employer_id, terms, is_closed }
+}
+
+pub fn offers_of(db: State, user: User, nurse_id: Str) -> List<Offer> {
+  var offers = List<Offer>()
+  for row in db.offers.all_with_key(it => it.nurse, nurse_id) {
+    if open_offer(user, row.key(), row.value()) is some(offer) { offers.push(offer) }
+  }
+
+  offers
+}
+
+pub fn offer_to_change(db: State, staff: Staff, tx: Tx, id: Str) -> Offer {
+  stored = db.offers.get(id) else fail calls.not_found("That offer has been deleted.")
+  check_not_own(tx, stored.owner)
+  open_offer(User.of_staff(staff), id, stored) else fail calls.not_found()
+}

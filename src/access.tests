@@ -1,9 +1,13 @@
 import server/access_test { Customer }
 import server/scenarios { anonymous }
 import server/two_worlds
+import ../share/placements { EmployerDetails }
 import ./account { joined, signed_in }
 import ./main { play }
+import ./office { terms }
 import ./people { invited }
+import ./employers
+import ./offers
 
 // This fails if a user can see or change what's another's, or use what's only for staff. It finds
 // each export by itself.
@@ -40,14 +44,20 @@ const only_for_admins = """
 // This is called for each of two users, on one server. If the test can't make an export work, it
 // prints a line to add here, and a release waits for that.
 fn set_up_users(name: Str) -> Customer {
-  (user, signed_out, admin) = (joined(name), joined("old-{name}"), signed_in("admin"))
+  ((user, id), signed_out, admin) = (invited(name), joined("old-{name}"), signed_in("admin"))
+  employer =
+    admin.send(Server.employers.add(EmployerDetails { name: "{name} clinic", city: "Kobe" }))
+  _ = admin.send(Server.offers.add(id, employer, terms(:n3, "2027-09-30")))
   expect signed_out.post("/_calls/sign_out", "").status() == 204
   ((clerk, _), (leaver, leaver_id)) =
     (invited("clerk-{name}", :coordinator), invited("left-{name}", :coordinator))
   Customer {
     people: [user],
     staff: [copy admin, copy clerk],  // They may see every user's data.
-    staff_only: ["/_calls/people/*", "/_calls/sittings/*", "/_calls/employers/*"],
+    staff_only: [
+      "/_calls/people/*", "/_calls/sittings/*", "/_calls/employers/*", "/_calls/offers/*",
+      "/_calls/records/all_offers",
+    ],
     refused: [(signed_out, "/_calls/account/me"), (clerk, only_for_admins)],
     leavers: [(leaver, admin.new_call(Server.people.set_disabled(leaver_id, true)))],
   }

@@ -2,7 +2,7 @@
 import calls { Edit, Seen }
 import unicode
 import server/backend { Staff, Tx }
-import ../share/offers { Employer, EmployerDetails }
+import ../share/placements { Employer, EmployerDetails }
 import ./state { SavedEmployer, State }
 
 export query list(_: Staff, db: State) -> List<Employer> {
@@ -31,6 +31,10 @@ export mutation update(
 export mutation delete(_: Staff, edit db: State, seen: Seen<Employer>) {
   employer = find(db, seen.value.id)
   seen.check_unchanged(employer)
+  if db.offers.count_by(it => it.employer, employer.id) > 0 {
+    fail calls.invalid("This employer has made offers, so they stay in the book.")
+  }
+
   db.employers.remove(employer.id)
 }
 

@@ -2,7 +2,7 @@
 import email { Email }
 import time
 import ../share/exams { Day, Level, SittingDetails }
-import ../share/offers { EmployerDetails }
+import ../share/placements { EmployerDetails }
 
 pub fn day(text: Str) -> Day { time.Date.parse(text) else panic("not a date") }
 

@@ -6,7 +6,7 @@ import icons { Icon }
 import extra/data_table
 import widgets/dialog
 import widgets/menus
-import ../../share/offers { Employer, EmployerDetails }
+import ../../share/placements { Employer, EmployerDetails }
 import ../../src/employers
 import ./form_parts { FormButtons, FormDialog }
 import ./layout { Field, Shell }

@@ -1,0 +1,52 @@
+// A small placement office, which most scenes start from.
+import server/scenarios { TestClient }
+import ../share/exams { Level, SittingDetails }
+import ../share/placements { Terms }
+import ./examples { day, jlpt_july, sakura }
+import ./people { invited }
+import ./records { ListedOffer }
+import ./employers
+import ./sittings
+import ./offers
+
+// Cora is the coordinator, and Ana and Ben are nurses. `july` is the id of the only sitting.
+pub data Office {
+  cora: TestClient,
+  ana: TestClient,
+  ana_id: Text,
+  ben: TestClient,
+  ben_id: Text,
+  sakura: Text,
+  july: Text,
+}
+
+pub fn open_office() -> Office {
+  (cora, _) = invited("cora", :coordinator)
+  ((ana, ana_id), (ben, ben_id)) = (invited("ana"), invited("ben"))
+  Office {
+    cora,
+    ana,
+    ana_id,
+    ben,
+    ben_id,
+    sakura: cora.send(Server.employers.add(sakura())),
+    july: cora.send(Server.sittings.add(jlpt_july())),
+  }
+}
+
+pub fn terms(level: Level, deadline: Str) -> Terms {
+  Terms { position: "Ward nurse", level, deadline: day(deadline) }
+}
+
+// Enters an offer from Sakura Hospital, and returns its id.
+pub fn Office.add_offer(self, nurse_id: Str, level: Level, deadline: Str) -> Text {
+  @cora.send(Server.offers.add(nurse_id, @sakura, terms(level, deadline)))
+}
+
+pub fn Office.add_sitting(self, details: SittingDetails) -> Text {
+  @cora.send(Server.sittings.add(details))
+}
+
+pub fn first_offer(nurse: TestClient) -> ListedOffer {
+  copy nurse.send(Server.records.mine()).offers[0]
+}
