@@ -6,14 +6,15 @@ import ./reports { Entry }
 // What an offer depends on: a pass at this level or higher, announced by this day.
 pub data Goal { level: Level, deadline: time.Date }
 
-pub table Standing | label: Str         | needs_time: Bool {
-  overdue          | "Deadline passed"  | true
-  no_chance        | "No chances left"  | true
-  unsettled        | "Waiting for news" | true
-  last_chance      | "Last chance"      | false
-  on_track         | "On track"         | false
-  met              | "Level reached"    | false
-  closed           | "Closed"           | false
+// The most urgent comes first. An offer `is_running` until it's met or closed.
+pub table Standing | label: Str         | needs_time: Bool | is_running: Bool {
+  overdue          | "Deadline passed"  | true             | true
+  no_chance        | "No chances left"  | true             | true
+  unsettled        | "Waiting for news" | true             | true
+  last_chance      | "Last chance"      | false            | true
+  on_track         | "On track"         | false            | true
+  met              | "Level reached"    | false            | false
+  closed           | "Closed"           | false            | false
 }
 
 // `ask_until` is the earliest deadline that would help, if the calendar has one.

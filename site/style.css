@@ -27,3 +27,21 @@ fieldset[name=code] { display: contents }
 .form-dialog { width: 38rem }
 .form-dialog > h2 { margin-bottom: 1rem }
 .fields { display: grid; grid-template-columns: repeat(auto-fit, minmax(9.5rem, 1fr)); gap: 1rem }
+
+/* An offer's card takes its color from how the offer stands. */
+.offer { --tone: var(--primary-text); display: grid; gap: 1.25rem }
+.offer:is([data-standing=overdue], [data-standing=no_chance]) { --tone: var(--destructive) }
+.offer:is([data-standing=unsettled], [data-standing=last_chance]) { --tone: var(--warning) }
+.offer[data-standing=met] { --tone: var(--success) }
+.offer[data-standing=closed] { --tone: var(--muted-foreground) }
+.offer > header { display: flex; align-items: start; gap: 1.25rem }
+.offer .about { flex: 1; display: grid; gap: 0.25rem; align-self: center; min-width: 0 }
+.offer h2 { font-size: 1.25rem; overflow-wrap: anywhere }
+.count {
+  display: grid; flex: none; place-content: center; justify-items: center; width: 6rem; height: 6rem;
+  border-radius: var(--radius); color: var(--tone); font-size: 0.8rem; font-weight: 600;
+  background: color-mix(in oklab, var(--tone) 10%, var(--card));
+}
+.count b { font-size: 2.9rem; line-height: 1 }
+.count svg { width: 2.5rem; height: 2.5rem; margin-bottom: 0.25rem }
+.note { color: var(--muted-foreground); white-space: pre-line; overflow-wrap: anywhere }

@@ -1,5 +1,7 @@
-import server/scenarios { anonymous, checkpoint }
+import test_tabs { css, role, wait }
+import server/scenarios { anonymous }
 import ./account { signed_in }
+import ./examples { sitting }
 import ./main { play }
 import ./office { first_offer, open_office, terms }
 import ./records
@@ -61,5 +63,68 @@ test "neither an employer nor an invited nurse is deleted while they have an off
       and e.message.contains("has made offers")
     expect office.cora.send(Server.people.withdraw(dee.id)) fails e
       and e.message.contains("have records")
+  })
+}
+
+// ## Through the page
+
+test "a coordinator enters an offer, and the nurse follows each change to it" with test_tabs {
+  play(() => {
+    office = open_office()
+    (desk, phone) = (office.cora.open_tab("/"), office.ana.open_tab("/"))
+    expect phone.has_text(css("main"), "You have no offers yet.")
+    desk.click("Add an offer")
+    desk.type(role(:field, "Nurse"), "ana (ana@example.com)")
+    desk.type(role(:field, "Employer"), "Sakura Hospital, Osaka")
+    desk.type("Position", "Ward nurse")
+    desk.type("Level needed", "n3")
+    desk.type("Result needed by", "2027-09-30")
+    desk.click("Add")
+    wait(3s)
+    expect desk.address() == "/nurses/{office.ana_id}"
+    expect phone.texts(css(".count")) == ["1 chance left"]
+    expect phone.texts(css(".goal")) == ["Needs N3 by Sep 30, 2027, in 213 days"]
+    expect not phone.is_visible("Change the offer from Sakura Hospital")
+
+    desk.click("Change the offer from Sakura Hospital")
+    desk.click("Edit")
+    desk.type("Level needed", "n2")
+    desk.click("Save")
+    wait(3s)
+    expect phone.texts(css(".count")) == ["0 chances left"]
+
+    desk.click("Change the offer from Sakura Hospital")
+    desk.click("Close (withdrawn or turned down)")
+    wait(3s)
+    expect phone.texts(css(".count")) == ["Closed"]
+
+    desk.click("Change the offer from Sakura Hospital")
+    desk.click("Delete")
+    desk.click("Delete")
+    expect desk.is_visible("ana has no offers yet.")
+  })
+}
+
+test "the overview has the most urgent offers first, and adds them up" with test_tabs {
+  play(() => {
+    office = open_office()
+    _ = office.add_sitting(sitting(:n2, "2027-09-01", "2027-12-05", "2028-01-25"))
+    _ = office.add_offer(office.ana_id, :n3, "2028-03-31")
+    _ = office.add_offer(office.ana_id, :n2, "2028-03-31")
+    _ = office.add_offer(office.ana_id, :n3, "2027-08-24")
+    _ = office.add_offer(office.ben_id, :n4, "2027-09-30")
+    _ = office.add_offer(office.ben_id, :n1, "2028-03-31")
+    _ = office.add_offer(office.ben_id, :n4, "2027-02-28")
+
+    tab = office.cora.open_tab("/")
+    expect tab.texts(css(".totals dd")) == ["3", "2", "1", "0"]
+    expect tab.texts(css("tbody tr")) == [
+      "ben Sakura Hospital N4 Feb 28, 2027 0 Deadline passed",
+      "ana Sakura Hospital N3 Aug 24, 2027 0 No chances left",
+      "ben Sakura Hospital N1 Mar 31, 2028 0 No chances left",
+      "ben Sakura Hospital N4 Sep 30, 2027 1 Last chance",
+      "ana Sakura Hospital N2 Mar 31, 2028 1 Last chance",
+      "ana Sakura Hospital N3 Mar 31, 2028 2 On track",
+    ]
   })
 }

@@ -6,6 +6,7 @@ import ./layout { PlainPage }
 import ./account_screen
 import ./employers_screen
 import ./home_screen
+import ./nurse_screen
 import ./people_screen
 import ./reset_screens
 import ./sign_in { Welcome }

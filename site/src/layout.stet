@@ -37,6 +37,7 @@ pub view Shell(children: view()) in Layout {
         "Placement book"
       </a>
       <nav>
+        <NavLink to="/"><Icon name={icons.briefcase_medical}/>"Offers"</NavLink>
         if @me.is_coordinator {
           <NavLink to="/sittings"><Icon name={icons.calendar_days}/>"Sittings"</NavLink>
           <NavLink to="/employers"><Icon name={icons.hospital}/>"Employers"</NavLink>

@@ -12,6 +12,7 @@ import ../../src/sittings
 import ./form_parts { PastSwitch }
 import ./layout { Shell }
 import ./sitting_forms { EditSittingDialog, NewSittingDialog }
+import ./wording { sitting_name }
 
 data Row {
   id: Text,
@@ -87,8 +88,7 @@ fn row_for(sitting: Sitting, today: time.Date) -> Row {
 }
 
 view SittingMenu(sitting: Sitting, on.open: Form) {
-  live details = sitting.details
-  live name = "{@details.title()} in {@details.place} on {locale.date(@details.held_on)}"
+  live name = sitting_name(sitting)
   live decision = calls.deciding_on(sitting)
 
   action cancel() {
@@ -111,7 +111,7 @@ view SittingMenu(sitting: Sitting, on.open: Form) {
   <menus.Menu class="ghost icon small" aria-label="Change {@name}">
     view label() { <Icon name={icons.ellipsis}/> }
     <menus.MenuItem on.click={on.open(:editing(sitting.id))}>"Edit"</menus.MenuItem>
-    <menus.MenuItem on.click={on.open(:adding(@details))}>"Add one like it"</menus.MenuItem>
+    <menus.MenuItem on.click={on.open(:adding(sitting.details))}>"Add one like it"</menus.MenuItem>
     if sitting.is_canceled {
       <menus.MenuItem on.click={await Server.sittings.set_canceled(@decision.seen, false)}>
         "Put it back on"
