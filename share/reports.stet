@@ -1,6 +1,6 @@
 // What a nurse has reported about a sitting, and where that leaves them.
 import time
-import ./exams { Sitting }
+import ./exams { Sitting, SittingDetails }
 
 // A nurse has at most one report on each topic for a sitting.
 pub type Topic = registration | result
@@ -15,6 +15,9 @@ pub table News | label: Str      | topic: Topic {
 pub type Review = waiting | confirmed | sent_back
 
 pub type Note = Text where it.char_count() <= 500, "Keep it to 500 characters."
+
+pub type Reason = Text
+  where not it.is_blank() and it.char_count() <= 500, "Say why, in up to 500 characters."
 
 // `reviewer` is a coordinator's name, and `reason` is why they sent the report back.
 pub data Report {
@@ -68,4 +71,51 @@ table registration_status(review: Review, is_open: Bool, is_over: Bool) -> Statu
   :confirmed | _     | _    => :booked
   :waiting   | true  | _    => :applied
   :waiting   | false | _    => :booking_unconfirmed
+}
+
+// ## What may be reported
+
+pub fn Entry.report_on(self, topic: Topic) -> Report? {
+  match topic {
+    :registration => @registration
+    :result => @result
+  }
+}
+
+// Whether there's a report that hasn't been sent back.
+pub fn Entry.has_report(self, topic: Topic) -> Bool {
+  @report_on(topic) is some(report) and report.review != :sent_back
+}
+
+// Whether anyone could know this news yet.
+pub fn News.is_known_by(self, today: time.Date, details: SittingDetails) -> Bool {
+  claim if result and self is :passed | :failed { today >= details.results_on }
+  claim if result and self is :missed { today >= details.held_on }
+
+  match self {
+    :registered => true
+    :missed => today >= details.held_on
+    :passed | :failed => today >= details.results_on
+  }
+}
+
+// Says why this news can't be added, or returns none if it can. The page offers just what this
+// allows.
+pub fn Entry.refusal(self, news: News, today: time.Date) -> Str? {
+  if @sitting.is_canceled { return "That sitting has been canceled." }
+  if @has_report(:result) {
+    return "A result has already been reported for that sitting."
+  }
+
+  if @has_report(news.topic) { return "That registration has already been reported." }
+  if news == :registered and today >= @sitting.details.results_on {
+    return "That sitting's results are out, so report the result instead."
+  }
+
+  if news.is_known_by(today, @sitting.details) { return none }
+  if news == :missed { "That exam hasn't been held yet." } else { "Those results aren't out yet." }
+}
+
+pub fn Entry.reportable(self, today: time.Date) -> List<News> {
+  News.all.filter(news => @refusal(news, today) is none)
 }

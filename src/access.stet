@@ -1,11 +1,14 @@
 // Who may see and do what. An export that takes `Staff` is for coordinators and admins, and every
-// other test of who the user is goes here. Offers are private rows, which only this file can open.
+// other test of who the user is goes here. Offers and reports are private rows, which only this
+// file can open.
 import calls
 import server/backend { Staff, Tx, User }
 import server/private_rows { Private }
+import ../share/exams { Sitting }
 import ../share/placements { Offer }
+import ../share/reports { Entry, Report }
 import ./roles { Role }
-import ./state { SavedOffer, State }
+import ./state { ReportKey, SavedOffer, SavedReport, State }
 
 pub fn is_coordinator(user: User) -> Bool { user.role >= Role.coordinator.rank() }
 pub fn is_admin(user: User) -> Bool { user.role >= Role.admin.rank() }
@@ -60,4 +63,20 @@ pub fn offer_to_change(db: State, staff: Staff, tx: Tx, id: Str) -> Offer {
   stored = db.offers.get(id) else fail calls.not_found("That offer has been deleted.")
   check_not_own(tx, stored.owner)
   open_offer(User.of_staff(staff), id, stored) else fail calls.not_found()
+}
+
+// ## Reports
+
+pub fn entry(db: State, user: User, nurse_id: Str, sitting: Sitting) -> Entry {
+  Entry {
+    sitting,
+    registration: report(db, user, state.report_key(nurse_id, sitting.id, :registration)),
+    result: report(db, user, state.report_key(nurse_id, sitting.id, :result)),
+  }
+}
+
+pub fn report(db: State, user: User, key: ReportKey) -> Report? {
+  stored = try db.reports.get(key)
+  SavedReport { news, note, reported_on, review, reviewer_id, reason } = try open(user, stored)
+  Report { news, note, reported_on, review, reviewer: db.names.get(reviewer_id) else "", reason }
 }

@@ -1,21 +1,25 @@
 import server/access_test { Customer }
-import server/scenarios { anonymous }
+import server/scenarios { TestClient, anonymous }
 import server/two_worlds
 import ../share/placements { EmployerDetails }
 import ./account { joined, signed_in }
+import ./examples { jlpt_july, jlpt_past, sitting }
 import ./main { play }
 import ./office { terms }
 import ./people { invited }
 import ./employers
 import ./offers
+import ./sittings
+import ./reporting
 
 // This fails if a user can see or change what's another's, or use what's only for staff. It finds
 // each export by itself.
 test "each route keeps users apart" with scenarios {
   set_time_limit(5m)
-  access_test.run(play, set_up_users, [
+  access_test.run(play_with_calendar, set_up_users, [
     :shared("/_calls/account/join"),
     :shared("/_calls/reset/*"),
+    :shared_input("/_calls/reporting/report", "sitting_id"),  // Every nurse uses the same calendar.
   ])
 }
 
@@ -41,6 +45,22 @@ const only_for_admins = """
   /_calls/people/set_disabled
   """
 
+fn play_with_calendar(scene: fn()) {
+  play(() => {
+    admin = signed_in("admin")
+    for details in [jlpt_july(), jlpt_past()] { _ = admin.send(Server.sittings.add(details)) }
+    scene()
+  })
+}
+
+// The test itself may have canceled or moved a sitting before it sets up the second nurse.
+fn open_sitting(admin: TestClient) -> Text {
+  calendar = admin.send(Server.sittings.calendar())
+  open = calendar.sittings.first_where(it => it.stage(calendar.today) == :open)
+  open?.id
+    else admin.send(Server.sittings.add(sitting(:n2, "2027-09-01", "2027-12-05", "2028-01-25")))
+}
+
 // This is called for each of two users, on one server. If the test can't make an export work, it
 // prints a line to add here, and a release waits for that.
 fn set_up_users(name: Str) -> Customer {
@@ -48,6 +68,7 @@ fn set_up_users(name: Str) -> Customer {
   employer =
     admin.send(Server.employers.add(EmployerDetails { name: "{name} clinic", city: "Kobe" }))
   _ = admin.send(Server.offers.add(id, employer, terms(:n3, "2027-09-30")))
+  user.send(Server.reporting.report(open_sitting(admin), :registered, "Receipt for {name}"))
   expect signed_out.post("/_calls/sign_out", "").status() == 204
   ((clerk, _), (leaver, leaver_id)) =
     (invited("clerk-{name}", :coordinator), invited("left-{name}", :coordinator))
@@ -56,7 +77,7 @@ fn set_up_users(name: Str) -> Customer {
     staff: [copy admin, copy clerk],  // They may see every user's data.
     staff_only: [
       "/_calls/people/*", "/_calls/sittings/*", "/_calls/employers/*", "/_calls/offers/*",
-      "/_calls/records/all_offers",
+      "/_calls/reviews/*", "/_calls/records/all_offers",
     ],
     refused: [(signed_out, "/_calls/account/me"), (clerk, only_for_admins)],
     leavers: [(leaver, admin.new_call(Server.people.set_disabled(leaver_id, true)))],

@@ -1,10 +1,12 @@
 // A small placement office, which most scenes start from.
+import calls { Seen }
 import server/scenarios { TestClient }
 import ../share/exams { Level, SittingDetails }
 import ../share/placements { Terms }
 import ./examples { day, jlpt_july, sakura }
 import ./people { invited }
 import ./records { ListedOffer }
+import ./reviews { Submission }
 import ./employers
 import ./sittings
 import ./offers
@@ -49,4 +51,13 @@ pub fn Office.add_sitting(self, details: SittingDetails) -> Text {
 
 pub fn first_offer(nurse: TestClient) -> ListedOffer {
   copy nurse.send(Server.records.mine()).offers[0]
+}
+
+// The nurse's result for this sitting, or else their registration, as a coordinator would see it.
+pub fn submission(nurse: TestClient, sitting_id: Str) -> Seen<Submission> {
+  record = nurse.send(Server.records.mine())
+  entry =
+    record.entries.first_where(it => it.sitting.id == sitting_id) else panic("no such sitting")
+  report = entry.result else entry.registration else panic("nothing is reported")
+  Seen.of(Submission { nurse_id: record.nurse_id, sitting: entry.sitting, report })
 }

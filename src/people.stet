@@ -72,7 +72,7 @@ Invitation is backend.Change {
 // Removes someone who hasn't accepted, which ends their link and frees their address.
 export mutation withdraw(staff: Staff, edit db: State, edit tx: Tx, id: Text) {
   members.withdraw_invitation(edit tx, id, members.as_staff(staff), database)
-  if db.offers.count_by(it => it.nurse, id) > 0 {
+  if db.offers.count_by(it => it.nurse, id) > 0 or db.reports.count_under(id) > 0 {
     fail calls.invalid("They have records in the book, so disable their account instead.")
   }
 

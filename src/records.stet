@@ -47,7 +47,7 @@ fn calendar(db: State) -> List<Sitting> {
 
 // The offer that needs attention soonest comes first.
 fn record_of(db: State, user: User, nurse_id: Str, all: [Sitting], day: time.Date) -> Record {
-  entries = all.map(sitting => Entry { sitting })
+  entries = all.map(sitting => access.entry(db, user, nurse_id, sitting))
   offers = access.offers_of(db, user, nurse_id)
     .map(offer => listed(db, offer, offer.outlook(entries, day)))
     .sorted_by(it => (Int(it.outlook.standing), it.offer.terms.deadline.day_number()))

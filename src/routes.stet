@@ -7,7 +7,9 @@ import ./employers
 import ./offers
 import ./people
 import ./records
+import ./reporting
 import ./reset
+import ./reviews
 import ./sittings
 import ./state { database }
 
@@ -25,7 +27,9 @@ pub fn add(edit router: backend.Router) {
   offers.add_routes(edit router)
   people.add_routes(edit router)
   records.add_routes(edit router)
+  reporting.add_routes(edit router)
   reset.add_routes(edit router)
+  reviews.add_routes(edit router)
   sittings.add_routes(edit router)
   backend.add_sign_out(edit router, database)
   router.background(() => account_mail.send_codes(database))

@@ -23,23 +23,42 @@ export mutation add(_: Staff, edit db: State, edit tx: Tx, details: SittingDetai
 export mutation update(
   _: Staff,
   edit db: State,
+  now: Now,
   id: Text,
   change: Edit<SittingDetails>,
 ) -> SittingDetails {
   saved = find(db, id)
   details = change.over(saved.details)
   check_not_entered(db, id, details)
+  if details.level != saved.details.level and has_reports(db, id) {
+    fail calls.invalid("Nurses have reported on this sitting, so its level can't change.")
+  }
+
+  if details.results_on > today.in_manila(now) and has_marks(db, id) {
+    fail calls.invalid(
+      "Nurses have reported their results, so the results day can't be after today."
+    )
+  }
+
   db.sittings.put(id, SavedSitting { details, is_canceled: saved.is_canceled })
   details
 }
 
 export mutation set_canceled(_: Staff, edit db: State, seen: Seen<Sitting>, is_canceled: Bool) {
   saved = find_as_seen(db, seen)
+  if is_canceled and has_marks(db, saved.id) {
+    fail calls.invalid("Nurses have reported their results, so this sitting was held.")
+  }
+
   db.sittings.put(saved.id, SavedSitting { details: saved.details, is_canceled })
 }
 
 export mutation delete(_: Staff, edit db: State, seen: Seen<Sitting>) {
   sitting = find_as_seen(db, seen)
+  if has_reports(db, sitting.id) {
+    fail calls.invalid("Nurses have reported on this sitting, so mark it as canceled instead.")
+  }
+
   db.sittings.remove(sitting.id)
 }
 
@@ -61,6 +80,9 @@ fn find_as_seen(db: State, seen: Seen<Sitting>) -> Sitting {
   seen.check_unchanged(sitting)
   sitting
 }
+
+fn has_reports(db: State, id: Str) -> Bool { db.reports.count_by(it => it.sitting, id) > 0 }
+fn has_marks(db: State, id: Str) -> Bool { db.reports.count_by(it => it.marked, id) > 0 }
 
 // A sitting that's entered twice would go on counting after a nurse had failed its twin.
 fn check_not_entered(db: State, id: Str, details: SittingDetails) {

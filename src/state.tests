@@ -1,6 +1,7 @@
 // These tests break each rule on purpose. The mutations never do, so nothing else would notice if
 // one were weakened.
-import ./examples { jlpt_july, sakura }
+import server/backend
+import ./examples { day, jlpt_july, sakura }
 import ./office { terms }
 
 const nurse = Role.nurse.rank()
@@ -11,16 +12,23 @@ fn sample_state() -> State {
   sample.sittings.insert("july", SavedSitting { details: jlpt_july() })
   sample.employers.insert("sakura", SavedEmployer { details: sakura() })
   sample.offers.insert("anas", offer_for("ana"))
+  sample.reports.insert(report_key("ana", "july", :registration), report_by("ana", :waiting))
+  sample.reports.insert(report_key("ben", "july", :registration), report_by("ben", :confirmed))
   sample
+}
+
+fn report_by(nurse_id: Str, review: Review, news: News = :registered) -> Private<SavedReport> {
+  Private(nurse_id, SavedReport { news, note: "", reported_on: day("2027-03-01"), review })
 }
 
 fn offer_for(nurse_id: Str, employer_id: Str = "sakura") -> Private<SavedOffer> {
   Private(nurse_id, SavedOffer { employer_id, terms: terms(:n3, "2027-09-30") })
 }
 
-fn is_allowed(user_id: Str, role: Int, make_edit: fn(edit State)) -> Bool {
+fn is_allowed(user_id: Str, role: Int, on: Str = "2027-03-01", make_edit: fn(edit State)) -> Bool {
   before = sample_state()
-  var after = copy before, tx = saved_state.fake_tx(user_id, Moment.epoch(), role)
+  now = backend.Now.of(day(on).start_of_day()) else never
+  var after = copy before, tx = saved_state.fake_tx(user_id, now, role)
   make_edit(edit after)
   saved_state.run_rules(before, after, edit tx)
   tx.broken_rule is none
@@ -52,4 +60,39 @@ test "only a coordinator changes an offer, and never their own" {
 test "an offer's employer is in the book" {
   expect not is_allowed("cora", coordinator, db => db.offers.put("new", offer_for("ana", "gone")))
   expect not is_allowed("cora", coordinator, db => db.employers.remove("sakura"))
+}
+
+test "a nurse changes only their own reports" {
+  key = report_key("ana", "july", :registration)
+  expect is_allowed("ana", nurse, db => db.reports.remove(key))
+  expect not is_allowed("ben", nurse, db => db.reports.remove(key))
+  expect not is_allowed("ben", nurse, db => db.reports.put(key, report_by("ana", :confirmed)))
+  expect not is_allowed("ana", nurse, db => db.reports.put(key, report_by("ben", :confirmed)))
+}
+
+test "nobody confirms their own report, or changes it once it's confirmed" {
+  (anas, bens) =
+    (report_key("ana", "july", :registration), report_key("ben", "july", :registration))
+  role = each(nurse, coordinator)
+  expect is_allowed("cora", coordinator, db => db.reports.put(anas, report_by("ana", :confirmed)))
+  expect not is_allowed("ana", role, db => db.reports.put(anas, report_by("ana", :confirmed)))
+  expect not is_allowed("ben", role, db => db.reports.put(bens, report_by("ben", :waiting)))
+  expect not is_allowed("ben", role, db => db.reports.remove(bens))
+}
+
+test "no result is reported before it's known" {
+  (news, too_early, soonest) = each(
+    (News.passed, "2027-08-24", "2027-08-25"),
+    (News.failed, "2027-08-24", "2027-08-25"),
+    (News.missed, "2027-07-03", "2027-07-04"),
+  )
+  (key, row) = (report_key("ana", "july", :result), report_by("ana", :waiting, news))
+  expect not is_allowed("ana", nurse, on: too_early, db => db.reports.put(key, row))
+  expect is_allowed("ana", nurse, on: soonest, db => db.reports.put(key, row))
+}
+
+test "a sitting that has reports stays, at the same level" {
+  regraded = SavedSitting { details: SittingDetails { ..jlpt_july(), level: :n1 } }
+  expect not is_allowed("cora", coordinator, db => db.sittings.put("july", regraded))
+  expect not is_allowed("cora", coordinator, db => db.sittings.remove("july"))
 }

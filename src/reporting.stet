@@ -1,0 +1,43 @@
+// What a nurse reports about their own exams.
+import calls { Seen }
+import server/backend { Tx, User }
+import server/private_rows { Private }
+import ../share/reports { News, Note, Report }
+import ./access
+import ./sittings
+import ./state { SavedReport, State }
+import ./today
+
+// This replaces a report that was sent back.
+export mutation report(
+  user: User,
+  edit db: State,
+  edit tx: Tx,
+  sitting_id: Text,
+  news: News,
+  note: Note,
+) {
+  day = today.in_manila(tx.now)
+  entry = access.entry(db, user, tx.user_id, sittings.find(db, sitting_id))
+  if entry.refusal(news, day) is some(reason) { fail calls.invalid(reason) }
+
+  key = state.report_key(tx.user_id, sitting_id, news.topic)
+  db.reports.put(key, Private(tx.user_id, SavedReport { news, note, reported_on: day }))
+}
+
+export mutation take_back(
+  user: User,
+  edit db: State,
+  edit tx: Tx,
+  sitting_id: Text,
+  seen: Seen<Report>,
+) {
+  key = state.report_key(tx.user_id, sitting_id, seen.value.news.topic)
+  saved = access.report(db, user, key) else fail calls.not_found("That report has been taken back.")
+  if saved.review == :confirmed {
+    fail calls.forbidden("That has been confirmed. If it's wrong, tell your coordinator.")
+  }
+
+  seen.check_unchanged(saved)
+  db.reports.remove(key)
+}
