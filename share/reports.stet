@@ -87,6 +87,13 @@ pub fn Entry.has_report(self, topic: Topic) -> Bool {
   @report_on(topic) is some(report) and report.review != :sent_back
 }
 
+pub fn Entry.has_history(self) -> Bool { @registration is not none or @result is not none }
+
+// Whether the nurse's latest news was sent back, and so needs another look.
+pub fn Entry.was_sent_back(self) -> Bool {
+  @result?.review == :sent_back or (@result is none and @registration?.review == :sent_back)
+}
+
 // Whether anyone could know this news yet.
 pub fn News.is_known_by(self, today: time.Date, details: SittingDetails) -> Bool {
   claim if result and self is :passed | :failed { today >= details.results_on }

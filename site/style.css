@@ -45,3 +45,11 @@ fieldset[name=code] { display: contents }
 .count b { font-size: 2.9rem; line-height: 1 }
 .count svg { width: 2.5rem; height: 2.5rem; margin-bottom: 0.25rem }
 .note { color: var(--muted-foreground); white-space: pre-line; overflow-wrap: anywhere }
+.badges { display: inline-flex; flex-wrap: wrap; gap: 0.25rem }
+
+/* Reports */
+.report { display: grid; flex: 1 1 14rem; gap: 0.2rem; min-width: 0 }
+.report .status { white-space: normal; overflow-wrap: anywhere }
+.report-row { display: flex; flex-wrap: wrap; align-items: center; gap: 0.75rem 1rem }
+.report-row.boxed { padding: 0.75rem 1rem; border-radius: var(--radius); background: var(--muted) }
+.send-back { flex-basis: 100% }

@@ -5,6 +5,7 @@ import site
 import ./layout { PlainPage }
 import ./account_screen
 import ./employers_screen
+import ./exams_screen
 import ./home_screen
 import ./nurse_screen
 import ./people_screen

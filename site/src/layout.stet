@@ -42,6 +42,8 @@ pub view Shell(children: view()) in Layout {
           <NavLink to="/sittings"><Icon name={icons.calendar_days}/>"Sittings"</NavLink>
           <NavLink to="/employers"><Icon name={icons.hospital}/>"Employers"</NavLink>
           <NavLink to="/people"><Icon name={icons.users}/>"People"</NavLink>
+        } else {
+          <NavLink to="/exams"><Icon name={icons.calendar_days}/>"My exams"</NavLink>
         }
       </nav>
       <div class="row">

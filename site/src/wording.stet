@@ -3,6 +3,7 @@ import locale
 import time
 import ../../share/chances { Standing }
 import ../../share/exams { Sitting }
+import ../../share/reports { Entry, Status }
 
 // As in "JLPT N3 in Manila on Jul 4, 2027".
 pub fn sitting_name(sitting: Sitting) -> Text {
@@ -31,4 +32,21 @@ pub table tone(standing: Standing) -> Literal {
 
 pub view StandingBadge(standing: Standing) {
   <span class="badge {tone(standing)}">{standing.label}</span>
+}
+
+table status_tone(status: Status) -> Literal {
+  :open or :applied                   => "muted"
+  :booked                             => "primary"
+  :booking_unconfirmed or :result_missing or :pass_unconfirmed => "warning"
+  :passed                             => "success"
+  :not_passed or :closed or :canceled => "muted"
+}
+
+pub view StatusBadge(entry: Entry, today: time.Date) {
+  live status = entry.status(today)
+
+  <span class="badges">
+    <span class="badge {status_tone(@status)}">{@status.label}</span>
+    if entry.was_sent_back() { <span class="badge danger">"Sent back"</span> }
+  </span>
 }

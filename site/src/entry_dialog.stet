@@ -1,0 +1,99 @@
+// All that's been reported about one sitting for one nurse, with a form to add to it.
+import locale
+import widgets/toasts
+import ../../share/reports { Entry, News, Note, Report, Topic }
+import ../../src/records { Record }
+import ../../src/reporting
+import ../../src/reviews { Submission }
+import ./form_parts { FormButtons, FormDialog }
+import ./report_parts { ReportSummary, ReviewButtons, TakeBackButton }
+import ./wording { sitting_name }
+
+// This is open while `sitting_id` is one of the record's sittings.
+pub view EntryDialog(record: Record, edit sitting_id: Text?) {
+  entry = record.entries.first_where(it => it.sitting.id == @sitting_id) else return
+  details = entry.sitting.details
+
+  <FormDialog title={sitting_name(entry.sitting)} on.close={@sitting_id = none}>
+    <div class="stack">
+      <p class="muted">
+        "Last day to register: {locale.date(details.closes_on)} · Results: {locale.date(details.results_on)}"
+      </p>
+      for topic in Topic.all {
+        if entry.report_on(topic) is some(report) {
+          <ReportRow record={record} entry={entry} report={report}/>
+        }
+      }
+      if entry.reportable(record.today).is_empty() {
+        <div class="row">
+          <button class="end" on.click={@sitting_id = none}>"Close"</button>
+        </div>
+      } else {
+        <NewsForm
+          key={entry.sitting.id}
+          record={record}
+          entry={entry}
+          on.close={@sitting_id = none}
+        />
+      }
+    </div>
+  </FormDialog>
+}
+
+view ReportRow(record: Record, entry: Entry, report: Report) {
+  <div class="report-row boxed">
+    <ReportSummary report={report}/>
+    if not record.may_manage {
+      if report.review != :confirmed {
+        <TakeBackButton sitting={entry.sitting} report={report}/>
+      }
+    } else if report.review != :sent_back {
+      <ReviewButtons
+        submission={Submission { nurse_id: record.nurse_id, sitting: entry.sitting, report }}
+        name="{record.name}'s {report.news.topic.name}"
+      />
+    }
+  </div>
+}
+
+view NewsForm(record: Record, entry: Entry, on.close) {
+  live choices = entry.reportable(record.today)
+
+  action save(news: News, note: Note) {
+    skip if running
+
+    if record.may_manage {
+      await Server.reviews.record(record.nurse_id, entry.sitting.id, news, note)
+      toasts.show("Recorded and confirmed.", kind: :success)
+    } else {
+      await Server.reporting.report(entry.sitting.id, news, note)
+      toasts.show("Sent to your coordinator to confirm.", kind: :success)
+    }
+
+    await on.close()
+  }
+
+  <form on.submit={save(form)}>
+    <fieldset name="news" class="choices">
+      <legend>
+        if record.may_manage { "Record for {record.name}" } else { "What's your news?" }
+      </legend>
+      for news in @choices {
+        <label>
+          <input type="radio" name="news" value={news.name} checked={@choices.size == 1} required/>
+          {news.label}
+        </label>
+      }
+    </fieldset>
+    <div>
+      <label>
+        "Registration number, score or note (optional)"
+        <textarea name="note"></textarea>
+      </label>
+    </div>
+    <FormButtons
+      submit={if record.may_manage { "Record" } else { "Send to my coordinator" }}
+      on.cancel={on.close()}
+    />
+  </form>
+}

@@ -1,0 +1,77 @@
+import test_tabs { BrowserTab, css, role, wait }
+import server/scenarios
+import ./examples { jlpt_past }
+import ./main { play }
+import ./office { open_office }
+
+with scenarios, test_tabs
+
+const july = "JLPT N3 in Manila on Jul 4, 2027"
+const december = "JLPT N3 in Manila on Dec 6, 2026"
+
+fn statuses(tab: BrowserTab) -> List<Text> {
+  wait(3s)
+  tab.texts(css("td .badge"))
+}
+
+test "a nurse reports a registration, and a coordinator confirms it" {
+  play(() => {
+    office = open_office()
+    phone = office.ana.open_tab("/exams")
+    expect statuses(phone) == ["Open"]
+    phone.click("Report {july}")
+    expect phone.texts(css(".choices label")) == ["Registered"]
+    phone.type(css("textarea"), "No. 4471")
+    phone.click("Send to my coordinator")
+    expect statuses(phone) == ["Registration reported"] and not phone.is_visible(role(:dialog))
+
+    desk = office.cora.open_tab("/nurses/{office.ana_id}")
+    desk.click("View {july}")
+    expect desk.has_text(css(".report"), "Registered · reported Mar 1, 2027")
+    expect desk.is_visible("“No. 4471”")
+    desk.click("Confirm ana's registration")
+    expect statuses(phone) == ["Booked"]
+    phone.click("View {july}")
+    expect phone.is_visible("Confirmed by cora") and not phone.is_visible("Take back “Registered”")
+  })
+}
+
+test "a nurse reads why a result was sent back, reports it again, and takes that back" {
+  play(() => {
+    office = open_office()
+    office.ana.send(Server.reporting.report(office.add_sitting(jlpt_past()), :passed, ""))
+    desk = office.cora.open_tab("/nurses/{office.ana_id}")
+    desk.click("View {december}")
+    desk.click("Send back ana's result")
+    desk.type("Why? The nurse will read this.", "The slip says 88.")
+    desk.click("Send it back")
+
+    phone = office.ana.open_tab("/exams")
+    expect statuses(phone) == ["Registration closed", "Sent back", "Open"]
+    phone.click("Report {december}")
+    expect phone.is_visible("Sent back by cora: The slip says 88.")
+    expect phone.texts(css(".choices label")) == ["Passed", "Didn't pass", "Didn't sit it"]
+    phone.click("Didn't pass")
+    phone.click("Send to my coordinator")
+    expect statuses(phone) == ["Not passed", "Open"]
+
+    phone.click("View {december}")
+    phone.click("Take back “Didn't pass”")
+    phone.click("Cancel")
+    expect statuses(phone) == ["Open"]
+  })
+}
+
+test "a coordinator records a certificate that a nurse already holds" {
+  play(() => {
+    office = open_office()
+    _ = (office.add_sitting(jlpt_past()), office.add_offer(office.ana_id, :n4, "2027-06-30"))
+    desk = office.cora.open_tab("/nurses/{office.ana_id}")
+    desk.click("Show past sittings")
+    desk.click("Report {december}")
+    desk.click("Passed")
+    desk.click("Record")
+    expect statuses(desk) == ["Passed", "Open"]
+    expect desk.texts(css(".count")) == ["Passed"]
+  })
+}
