@@ -4,6 +4,7 @@ import server/http
 import ./account
 import ./account_mail
 import ./employers
+import ./inbox
 import ./offers
 import ./people
 import ./records
@@ -24,6 +25,7 @@ pub fn config() -> http.Config {
 pub fn add(edit router: backend.Router) {
   account.add_routes(edit router)
   employers.add_routes(edit router)
+  inbox.add_routes(edit router)
   offers.add_routes(edit router)
   people.add_routes(edit router)
   records.add_routes(edit router)

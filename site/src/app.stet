@@ -7,6 +7,7 @@ import ./account_screen
 import ./employers_screen
 import ./exams_screen
 import ./home_screen
+import ./inbox_screen
 import ./nurse_screen
 import ./people_screen
 import ./reset_screens

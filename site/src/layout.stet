@@ -39,6 +39,7 @@ pub view Shell(children: view()) in Layout {
       <nav>
         <NavLink to="/"><Icon name={icons.briefcase_medical}/>"Offers"</NavLink>
         if @me.is_coordinator {
+          <NavLink to="/reports"><Icon name={icons.inbox}/>"Reports"</NavLink>
           <NavLink to="/sittings"><Icon name={icons.calendar_days}/>"Sittings"</NavLink>
           <NavLink to="/employers"><Icon name={icons.hospital}/>"Employers"</NavLink>
           <NavLink to="/people"><Icon name={icons.users}/>"People"</NavLink>
