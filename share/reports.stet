@@ -89,6 +89,11 @@ pub fn Entry.has_report(self, topic: Topic) -> Bool {
 
 pub fn Entry.has_history(self) -> Bool { @registration is not none or @result is not none }
 
+// A sitting stays in view until its results are out, or for good if the nurse has reported on it.
+pub fn Entry.is_current(self, today: time.Date) -> Bool {
+  today <= @sitting.details.results_on or @has_history()
+}
+
 // Whether the nurse's latest news was sent back, and so needs another look.
 pub fn Entry.was_sent_back(self) -> Bool {
   @result?.review == :sent_back or (@result is none and @registration?.review == :sent_back)

@@ -29,7 +29,7 @@ fieldset[name=code] { display: contents }
 .fields { display: grid; grid-template-columns: repeat(auto-fit, minmax(9.5rem, 1fr)); gap: 1rem }
 
 /* An offer's card takes its color from how the offer stands. */
-.offer { --tone: var(--primary-text); display: grid; gap: 1.25rem }
+.offer { --tone: var(--primary-text); display: grid; gap: 0.9rem }
 .offer:is([data-standing=overdue], [data-standing=no_chance]) { --tone: var(--destructive) }
 .offer:is([data-standing=unsettled], [data-standing=last_chance]) { --tone: var(--warning) }
 .offer[data-standing=met] { --tone: var(--success) }
@@ -44,6 +44,10 @@ fieldset[name=code] { display: contents }
 }
 .count b { font-size: 2.9rem; line-height: 1 }
 .count svg { width: 2.5rem; height: 2.5rem; margin-bottom: 0.25rem }
+.advice {
+  padding: 0.6rem 0.9rem; border-radius: var(--radius); font-weight: 500; max-width: none;
+  background: color-mix(in oklab, var(--tone) 8%, var(--card));
+}
 .note { color: var(--muted-foreground); white-space: pre-line; overflow-wrap: anywhere }
 .badges { display: inline-flex; flex-wrap: wrap; gap: 0.25rem }
 
@@ -52,4 +56,7 @@ fieldset[name=code] { display: contents }
 .report .status { white-space: normal; overflow-wrap: anywhere }
 .report-row { display: flex; flex-wrap: wrap; align-items: center; gap: 0.75rem 1rem }
 .report-row.boxed { padding: 0.75rem 1rem; border-radius: var(--radius); background: var(--muted) }
+.report-row > .row { flex: none; margin-inline-start: auto }
+.waiting { padding-block: 1rem }
+.left-out { border-bottom: 0 }
 .send-back { flex-basis: 100% }

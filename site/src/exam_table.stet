@@ -23,7 +23,7 @@ Row is fields.Fields
 
 pub view ExamTable(record: Record, on.open: Text) {
   var shows_past = false
-  live entries = record.entries.filter(entry => @shows_past or is_current(entry, record.today))
+  live entries = record.entries.filter(entry => @shows_past or entry.is_current(record.today))
   live rows = @entries.map(entry => row_for(entry, record.today))
   live columns = [
     data_table.column("title", "Exam"),
@@ -50,11 +50,6 @@ pub view ExamTable(record: Record, on.open: Text) {
       }
     }
   </data_table.DataTable>
-}
-
-// A sitting stays in view for good once the nurse has reported on it.
-fn is_current(entry: Entry, today: time.Date) -> Bool {
-  today <= entry.sitting.details.results_on or entry.has_history()
 }
 
 fn row_for(entry: Entry, today: time.Date) -> Row {

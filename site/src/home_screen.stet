@@ -1,6 +1,7 @@
 // The first screen, which is every offer for a coordinator, and their own for a nurse.
 import ../../src/account
 import ../../src/records
+import ./entry_dialog { EntryDialog }
 import ./layout { Shell }
 import ./offer_card { OfferCards }
 import ./overview { Overview }
@@ -8,6 +9,7 @@ import ./overview { Overview }
 view HomeScreen() at "/" in Shell {
   live me = await Server.account.me()
   live record = await Server.records.mine()
+  var open_id: Text? = none
 
   <title>"Offers"</title>
   if @me.is_coordinator {
@@ -20,6 +22,7 @@ view HomeScreen() at "/" in Shell {
     if @record.offers.is_empty() {
       <p class="empty">"You have no offers yet. Your coordinator will enter each one here."</p>
     }
-    <OfferCards record={@record}/>
+    <OfferCards record={@record} on.open={@open_id = value}/>
+    <EntryDialog record={@record} sitting_id={edit @open_id}/>
   }
 }

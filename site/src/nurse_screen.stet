@@ -12,7 +12,7 @@ view NurseScreen(id: Text) at "/nurses/{id}" in Shell {
   <title>{@record.name}</title>
   <h1>{@record.name}</h1>
   if @record.offers.is_empty() { <p class="empty">"{@record.name} has no offers yet."</p> }
-  <OfferCards record={@record}/>
+  <OfferCards record={@record} on.open={@open_id = value}/>
   <section>
     <h2>"Exams"</h2>
     <ExamTable record={@record} on.open={@open_id = value}/>

@@ -1,38 +1,53 @@
-// One offer, with its count of chances.
+// One offer, with its count of chances and the sittings behind that count.
 import icons { Icon }
 import locale
-import ../../share/chances { Outlook }
+import time
+import ../../share/chances { Goal, Outlook }
+import ../../share/reports { Entry }
 import ../../src/records { ListedOffer, Record }
+import ./advice { advice, why_not_counted }
 import ./offer_forms { OfferMenu }
-import ./wording { StandingBadge, days_away }
+import ./timeline { Timeline }
+import ./wording { StandingBadge, days_away, sitting_name }
 
-pub view OfferCards(record: Record) {
-  for listed in record.offers key listed.offer.id { <OfferCard listed={listed} record={record}/> }
+// `on.open` is given the id of a sitting that the person wants to report on.
+pub view OfferCards(record: Record, on.open: Text) {
+  for listed in record.offers key listed.offer.id {
+    <OfferCard listed={listed} record={record} on.open={on.open(value)}/>
+  }
 }
 
-view OfferCard(listed: ListedOffer, record: Record) {
+view OfferCard(listed: ListedOffer, record: Record, on.open: Text) {
   live terms = listed.offer.terms
-  live is_running = listed.outlook.standing.is_running
+  live standing = listed.outlook.standing
 
-  <article class="card offer" data-standing={listed.outlook.standing.name}>
+  <div class="card offer" data-standing={@standing.name}>
     <header>
       <Count outlook={listed.outlook}/>
       <div class="about">
-        <div class="row">
-          <h2>{listed.employer}</h2>
-          <StandingBadge standing={listed.outlook.standing}/>
-        </div>
+        <div class="row"><h2>{listed.employer}</h2> <StandingBadge standing={@standing}/></div>
         <p class="muted">"{@terms.position} in {listed.city}"</p>
         <p class="goal">
           "Needs "
           <strong>"{@terms.level.label} by {locale.date(@terms.deadline)}"</strong>
-          if @is_running { ", {days_away(@terms.deadline, record.today)}" }
+          if @standing.is_running { ", {days_away(@terms.deadline, record.today)}" }
         </p>
       </div>
       if record.may_manage { <OfferMenu listed={listed}/> }
     </header>
     if not @terms.note.is_blank() { <p class="note">{@terms.note}</p> }
-  </article>
+    if @standing != :closed {
+      <p class="advice">{advice(@terms.goal(), record.entries, record.today)}</p>
+    }
+    if @standing.is_running {
+      <Sittings
+        goal={@terms.goal()}
+        outlook={listed.outlook}
+        record={record}
+        on.open={on.open(value)}
+      />
+    }
+  </div>
 }
 
 view Count(outlook: Outlook) {
@@ -48,4 +63,44 @@ view Count(outlook: Outlook) {
       }
     }
   </p>
+}
+
+// The drawing has each sitting that counts or still might. If chances are short, it also has the
+// one that more time would bring in.
+view Sittings(goal: Goal, outlook: Outlook, record: Record, on.open: Text) {
+  live today = record.today
+  live helpful = if outlook.chances <= 1 { goal.next_to_help(record.entries, @today) } else { none }
+  live drawn = record.entries.filter(entry => {
+    goal.counts(entry, @today) or goal.hangs_on(entry, @today) or entry == @helpful
+  })
+
+  live others = record.entries.filter(entry => entry.is_current(@today) and not @drawn.has(entry))
+
+  if not @drawn.is_empty() {
+    <Timeline goal={goal} entries={@drawn} today={@today} on.open={on.open(value)}/>
+  }
+  if @drawn.count(entry => goal.counts(entry, @today)) > outlook.chances {
+    <small class="muted">
+      "Sittings on the same day are one chance, since nobody can sit both."
+    </small>
+  }
+  if not @others.is_empty() {
+    <LeftOut goal={goal} entries={@others} today={@today}/>
+  }
+}
+
+view LeftOut(goal: Goal, entries: List<Entry>, today: time.Date) {
+  <details class="left-out">
+    <summary>
+      "Why {entries.size.with_noun("other sitting doesn't", "other sittings don't")} count"
+    </summary>
+    <ul class="list">
+      for entry in entries key entry.sitting.id {
+        <li>
+          <div>{sitting_name(entry.sitting)}</div>
+          <span class="muted">{why_not_counted(goal, entry, today)}</span>
+        </li>
+      }
+    </ul>
+  </details>
 }
