@@ -17,8 +17,7 @@ pub table Standing | label: Str         | needs_time: Bool | is_running: Bool {
   closed           | "Closed"           | false            | false
 }
 
-// `ask_until` is the earliest deadline that would help, if the calendar has one.
-pub data Outlook { standing: Standing, chances: Int = 0, ask_until: time.Date? = none }
+pub data Outlook { standing: Standing, chances: Int = 0 }
 
 pub fn Goal.accepts_level(self, entry: Entry) -> Bool {
   entry.sitting.details.level.height >= @level.height
@@ -109,11 +108,7 @@ pub fn Goal.outlook(self, entries: [Entry], today: time.Date) -> Outlook {
     is_unsettled: entries.any(entry => @hangs_on(entry, today)),
     is_overdue: today > @deadline,
   )
-  Outlook {
-    standing,
-    chances,
-    ask_until: @next_to_help(entries, today)?.sitting.details.results_on,
-  }
+  Outlook { standing, chances }
 }
 
 table standing_with(chances: Int, is_unsettled: Bool, is_overdue: Bool) -> Standing {

@@ -16,6 +16,11 @@ fn outlook(entries: [Entry], today: Str, level: Level = :n3, by: Str = "2027-08-
   Goal { level, deadline: day(by) }.outlook(entries, day(today))
 }
 
+fn ask_until(entries: [Entry], today: Str, by: Str = "2027-08-25") -> time.Date? {
+  helpful = Goal { level: :n3, deadline: day(by) }.next_to_help(entries, day(today))
+  helpful?.sitting.details.results_on
+}
+
 fn december(level: Level = :n3) -> Entry {
   entry(sitting(level, "2027-09-01", "2027-12-05", "2028-01-25"))
 }
@@ -29,7 +34,8 @@ test "results on the day of the deadline are in time, and a day later they aren'
   expect outlook([entry(jlpt_july())], "2027-03-01")
     == Outlook { standing: :last_chance, chances: 1 }
   expect outlook([entry(jlpt_july())], "2027-03-01", by: "2027-08-24")
-    == Outlook { standing: :no_chance, ask_until: day("2027-08-25") }
+    == Outlook { standing: :no_chance }
+  expect ask_until([entry(jlpt_july())], "2027-03-01", by: "2027-08-24") == day("2027-08-25")
 }
 
 test "after the last day to register, only a confirmed booking counts" {
@@ -63,8 +69,8 @@ test "a result ends the chance, and only a confirmed pass meets the offer" {
 test "a pass that's too low or too late doesn't meet the offer" {
   passed = entry(jlpt_july(), [(:passed, :confirmed)])
   expect outlook([copy passed], "2027-09-01", :n2) == Outlook { standing: :overdue }
-  expect outlook([december(), passed], "2027-09-01", by: "2027-08-01")
-    == Outlook { standing: :overdue, ask_until: day("2027-08-25") }
+  expect outlook([copy passed], "2027-09-01", by: "2027-08-01") == Outlook { standing: :overdue }
+  expect ask_until([december(), passed], "2027-09-01", by: "2027-08-01") == day("2027-08-25")
 }
 
 test "two sittings on one day are one chance" {
@@ -86,9 +92,10 @@ test "the date to ask for skips sittings that wouldn't add a chance" {
   same_day = entry(sitting(:n2, "2027-03-10", "2027-07-04", "2027-08-31"))
   later = entry(sitting(:n3, "2028-03-10", "2028-07-02", "2028-08-25"))
   entries = [later, too_low, closed, same_day, entry(jlpt_july()), december()]
-  expect outlook(entries, "2027-03-01").ask_until == day("2028-01-25")
+  expect ask_until(entries, "2027-03-01") == day("2028-01-25")
 }
 
 test "an empty calendar leaves no chances, and no date to ask for" {
   expect outlook([], "2027-03-01") == Outlook { standing: :no_chance }
+  expect ask_until([], "2027-03-01") is none
 }

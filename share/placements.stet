@@ -1,7 +1,7 @@
 // Employers and their offers, as both the server and the page know them.
 import email { Email }
 import time
-import ./chances { Goal, Outlook }
+import ./chances { Goal, Outlook, Standing }
 import ./exams { Day, Level, Name }
 import ./reports { Entry, Note }
 
@@ -15,9 +15,69 @@ pub data Terms { position: Name, level: Level, deadline: Day, note: Note = "" }
 
 pub fn Terms.goal(self) -> Goal { Goal { level: @level, deadline: @deadline } }
 
+pub type Answer = waiting | agreed(until: time.Date) | refused
+
+// A request to move the deadline from `was_due` to `asked_for`.
+pub data TimeRequest {
+  asked_on: time.Date,
+  was_due: time.Date,
+  asked_for: time.Date,
+  answer: Answer = :waiting,
+}
+
 // An offer is closed when the employer withdraws it or the nurse turns it down.
-pub data Offer { key id: Text, nurse_id: Text, employer_id: Text, terms: Terms, is_closed: Bool }
+pub data Offer {
+  key id: Text,
+  nurse_id: Text,
+  employer_id: Text,
+  terms: Terms,
+  is_closed: Bool,
+  requests: List<TimeRequest>,
+}
 
 pub fn Offer.outlook(self, entries: [Entry], today: time.Date) -> Outlook {
   if @is_closed { Outlook { standing: :closed } } else { @terms.goal().outlook(entries, today) }
+}
+
+// ## Asking for more time
+
+// A request stops applying once the deadline has moved, however that happened.
+pub fn Offer.current_request(self) -> TimeRequest? {
+  last = try @requests.last()
+  if last.was_due == @terms.deadline and last.answer is not :agreed(_) { last } else { none }
+}
+
+pub fn Offer.awaits_answer(self) -> Bool { @current_request()?.answer == :waiting }
+
+// The parts of the list of employers, in the order that they're shown.
+pub type Urgency = ask_now | check_first | asked | ask_soon | refused
+
+// Returns none for an offer that isn't on the list.
+pub fn Offer.urgency(self, standing: Standing) -> Urgency? {
+  urgency_for(standing, @current_request()?.answer)
+}
+
+table urgency_for(standing: Standing, answer: Answer?) -> Urgency? {
+  :met or :closed        | _              => none
+  _                      | some(:waiting) => :asked
+  :on_track              | _              => none
+  :last_chance           | some(_)        => none
+  :last_chance           | none           => :ask_soon
+  _                      | some(_)        => :refused
+  :unsettled             | none           => :check_first
+  :overdue or :no_chance | none           => :ask_now
+}
+
+// No open offer runs out of chances without being listed, and a coordinator is never told to ask
+// at once about one that's safe.
+pub proof fn nobody_is_forgotten(offer: Offer, entries: [Entry], today: time.Date) {
+  spec goal = Goal { level: offer.terms.level, deadline: offer.terms.deadline }
+  spec is_stranded = not offer.is_closed and every entry in entries {
+    not goal.counts(entry, today) and not goal.is_met_by(entry, today)
+  }
+
+  spec urgency = offer.urgency(offer.outlook(entries, today).standing)
+  claim if is_stranded { urgency is some(:ask_now | :check_first | :asked | :refused) }
+  claim if is_stranded and offer.requests.is_empty() { urgency is some(:ask_now | :check_first) }
+  claim if urgency is some(:ask_now | :check_first) { is_stranded }
 }

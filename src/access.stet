@@ -46,8 +46,8 @@ pub fn open<T>(user: User, stored: Private<T>) -> read T? {
 // ## Offers
 
 fn open_offer(user: User, id: Str, stored: Private<SavedOffer>) -> Offer? {
-  SavedOffer { employer_id, terms, is_closed } = try open(user, stored)
-  Offer { id, nurse_id: stored.owner, employer_id, terms, is_closed }
+  SavedOffer { employer_id, terms, is_closed, requests } = try open(user, stored)
+  Offer { id, nurse_id: stored.owner, employer_id, terms, is_closed, requests }
 }
 
 pub fn offers_of(db: State, user: User, nurse_id: Str) -> List<Offer> {

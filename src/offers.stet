@@ -64,6 +64,6 @@ pub fn find_as_seen(db: State, staff: Staff, tx: Tx, seen: Seen<Offer>) -> Offer
 }
 
 pub fn save(edit db: State, offer: Offer) {
-  Offer { id, nurse_id, employer_id, terms, is_closed } = offer
-  db.offers.put(id, Private(nurse_id, SavedOffer { employer_id, terms, is_closed }))
+  Offer { id, nurse_id, employer_id, terms, is_closed, requests } = offer
+  db.offers.put(id, Private(nurse_id, SavedOffer { employer_id, terms, is_closed, requests }))
 }

@@ -5,6 +5,7 @@ import ./account
 import ./account_mail
 import ./employers
 import ./inbox
+import ./more_time
 import ./offers
 import ./people
 import ./records
@@ -26,6 +27,7 @@ pub fn add(edit router: backend.Router) {
   account.add_routes(edit router)
   employers.add_routes(edit router)
   inbox.add_routes(edit router)
+  more_time.add_routes(edit router)
   offers.add_routes(edit router)
   people.add_routes(edit router)
   records.add_routes(edit router)

@@ -5,7 +5,7 @@ import server/private_rows { Private }
 import server/saved_state
 import server/store
 import ../share/exams { SittingDetails }
-import ../share/placements { EmployerDetails, Terms }
+import ../share/placements { EmployerDetails, Terms, TimeRequest }
 import ../share/reports { News, Note, Review, Topic }
 import ./roles { Role }
 import ./today
@@ -15,7 +15,13 @@ pub type UserName = Text
 
 pub data SavedSitting { details: SittingDetails, is_canceled: Bool = false }
 pub data SavedEmployer { details: EmployerDetails }
-pub data SavedOffer { employer_id: Text, terms: Terms, is_closed: Bool = false }
+
+pub data SavedOffer {
+  employer_id: Text,
+  terms: Terms,
+  is_closed: Bool = false,
+  requests: List<TimeRequest> = [],
+}
 
 pub data OfferIndexes { nurse: store.Index<Text>, employer: store.Index<Text> }
 

@@ -21,7 +21,9 @@ fn way_out(goal: Goal, entries: [Entry], today: time.Date) -> Text {
     else return "No sitting is left in time, and the calendar has no later one that would help."
   details = entry.sitting.details
   moving: Text = "Moving the deadline to {locale.date(details.results_on)}"
-  if entry.status(today) == :passed { return "The pass came too late. {moving} would meet the offer." }
+  if entry.status(today) == :passed {
+    return "The pass came too late. {moving} would meet the offer."
+  }
 
   hope: Text = "No sitting is left in time. {moving} would bring in {details.title()}"
   if entry.status(today) != :open { return "{hope}." }
