@@ -60,3 +60,10 @@ fieldset[name=code] { display: contents }
 .waiting { padding-block: 1rem }
 .left-out { border-bottom: 0 }
 .send-back { flex-basis: 100% }
+
+/* Asking for more time */
+.employer { display: grid; gap: 0.25rem; padding-bottom: 0.5rem }
+.case { display: flex; flex-wrap: wrap; gap: 0.5rem 1.5rem }
+.case > .who { flex: 2 1 15rem }
+.case > .suggestion { flex: 3 1 20rem }
+.history { padding: 0; list-style: none; color: var(--muted-foreground) }

@@ -1,8 +1,10 @@
+import test_tabs { css, wait }
 import server/scenarios
-import ../share/placements { Terms }
-import ./examples { day }
+import ../share/placements { EmployerDetails }
+import ./examples { day, jlpt_past, sitting }
 import ./main { play }
-import ./office { Office, first_offer, open_office }
+import ./office { Office, first_offer, open_office, terms }
+import ./reporting
 
 with scenarios
 
@@ -35,9 +37,8 @@ test "an employer who has refused is listed apart, until the deadline moves or t
     office.cora.send(Server.more_time.refuse(anas_offer(office)))
     expect urgencies(office) == [:refused]
 
-    terms = anas_offer(office).value.terms
-    moved = Terms { ..terms, deadline: day("2027-08-01") }
-    _ = office.cora.send(Server.offers.update(id, calls.Edit.of(terms, moved)))
+    (was, moved) = (terms(:n3, "2027-07-31"), terms(:n3, "2027-08-01"))
+    _ = office.cora.send(Server.offers.update(id, calls.Edit.of(was, moved)))
     expect urgencies(office) == [:ask_now]
     office.cora.send(Server.offers.set_closed(anas_offer(office), true))
     expect urgencies(office).is_empty()
@@ -65,5 +66,67 @@ test "a request has to be for a later day, and an answer needs a request" {
       and e.kind is :forbidden
     cora.send(Server.more_time.forget(anas_offer(office)))
     expect urgencies(office) == [:ask_now]
+  })
+}
+
+// ## Through the page
+
+test "each employer is listed once, with their offers and the dates to ask for" with test_tabs {
+  play(() => {
+    office = open_office()
+    aoba = office.cora.send(Server.employers.add(EmployerDetails { name: "Aoba", city: "Sendai" }))
+    _ = office.add_sitting(sitting(:n2, "2027-09-01", "2027-12-05", "2028-01-25"))
+    _ = office.add_offer(office.ana_id, :n2, "2027-12-31")
+    _ = office.add_offer(office.ben_id, :n1, "2027-02-27")
+    _ = office.add_offer(office.ben_id, :n3, "2028-03-31")
+    _ = office.cora.send(Server.offers.add(office.ana_id, aoba, terms(:n3, "2027-06-30")))
+    _ = office.cora.send(Server.offers.add(office.ben_id, aoba, terms(:n3, "2027-09-30")))
+
+    tab = office.cora.open_tab("/more-time")
+    expect tab.texts(css("main h2")) == ["Ask now", "One chance left"]
+    expect tab.texts(css("[data-urgency=ask_now] h3")) == ["Sakura Hospital", "Aoba"]
+    expect tab.texts(css(".who a")) == ["ben", "ana", "ana", "ben"]
+    expect tab.texts(css(".who small"))[0] == "Needs N1 by Feb 27, 2027, 2 days ago"
+    expect tab.texts(css(".suggestion p")) == [
+      "No date to suggest",
+      "Ask for Jan 25, 2028",
+      "Ask for Aug 25, 2027",
+      "Ask for Jan 25, 2028",
+    ]
+    expect tab.texts(css(".suggestion small"))[2]
+      == "The results day of JLPT N3 in Manila on Jul 4, 2027. Register by Mar 10, 2027."
+    expect tab.texts(css(".tally")) == ["2"]
+
+    office.ana.send(Server.reporting.report(office.add_sitting(jlpt_past()), :passed, ""))
+    wait(3s)
+    expect tab.texts(css("[data-urgency=check_first] h3")) == ["Aoba"]
+    expect tab.texts(css(".tally")) == ["2", "1"]
+  })
+}
+
+test "a coordinator notes a request and its answer, and the nurse sees both" with test_tabs {
+  play(() => {
+    office = open_office()
+    _ = office.add_offer(office.ana_id, :n3, "2027-07-31")
+    (desk, phone) = (office.cora.open_tab("/more-time"), office.ana.open_tab("/"))
+    desk.click("Mark ana's offer from Sakura Hospital as asked")
+    expect desk.value("You asked them to wait until") == "2027-08-25"
+    desk.click(css("dialog .primary"))
+    wait(3s)
+    asked = "On Mar 1, 2027, the employer was asked to wait until Aug 25, 2027."
+    expect phone.texts(css(".history li")) == ["{asked} They haven't answered yet."]
+
+    (answer, heading, history) = each(
+      ("agreed", "One chance left", "{asked} They agreed to Aug 31, 2027."),
+      ("refused", "Said no", "{asked} They said no."),
+      ("never_asked", "Ask now", ""),
+    )
+    desk.click("Enter the answer on ana's offer from Sakura Hospital")
+    desk.type("New deadline", "2027-08-31")
+    desk.type("Their answer", answer)
+    desk.click("Save")
+    wait(3s)
+    expect desk.texts(css("main h2")) == [heading]
+    expect phone.texts(css(".history li")).join("") == history
   })
 }

@@ -8,6 +8,7 @@ import ./employers_screen
 import ./exams_screen
 import ./home_screen
 import ./inbox_screen
+import ./more_time_screen
 import ./nurse_screen
 import ./people_screen
 import ./reset_screens

@@ -5,6 +5,7 @@ import router
 import widgets/dialog
 import widgets/toasts
 import ../../src/account
+import ../../src/to_do
 import ./sign_in { SignInAgain }
 
 // Goes around every screen.
@@ -39,10 +40,7 @@ pub view Shell(children: view()) in Layout {
       <nav>
         <NavLink to="/"><Icon name={icons.briefcase_medical}/>"Offers"</NavLink>
         if @me.is_coordinator {
-          <NavLink to="/reports"><Icon name={icons.inbox}/>"Reports"</NavLink>
-          <NavLink to="/sittings"><Icon name={icons.calendar_days}/>"Sittings"</NavLink>
-          <NavLink to="/employers"><Icon name={icons.hospital}/>"Employers"</NavLink>
-          <NavLink to="/people"><Icon name={icons.users}/>"People"</NavLink>
+          <CoordinatorLinks/>
         } else {
           <NavLink to="/exams"><Icon name={icons.calendar_days}/>"My exams"</NavLink>
         }
@@ -57,6 +55,28 @@ pub view Shell(children: view()) in Layout {
 }
 
 pub view Seal() { <span class="seal"><Icon name={icons.hourglass}/></span> }
+
+view CoordinatorLinks() {
+  live counts = Server.to_do.counts()
+
+  <NavLink to="/more-time">
+    <Icon name={icons.calendar_clock}/>
+    "More time"
+    <Tally count={@counts?.employers else 0}/>
+  </NavLink>
+  <NavLink to="/reports">
+    <Icon name={icons.inbox}/>
+    "Reports"
+    <Tally count={@counts?.reports else 0}/>
+  </NavLink>
+  <NavLink to="/sittings"><Icon name={icons.calendar_days}/>"Sittings"</NavLink>
+  <NavLink to="/employers"><Icon name={icons.hospital}/>"Employers"</NavLink>
+  <NavLink to="/people"><Icon name={icons.users}/>"People"</NavLink>
+}
+
+view Tally(count: Int) {
+  if count > 0 { <span class="badge danger tally">"{count}"</span> }
+}
 
 view NavLink(to: Href, children: view()) {
   live here: Text = "/{router.segments().first() else ""}"

@@ -7,6 +7,7 @@ import ../../share/reports { Entry }
 import ../../src/records { ListedOffer, Record }
 import ./advice { advice, why_not_counted }
 import ./offer_forms { OfferMenu }
+import ./time_requests { RequestHistory }
 import ./timeline { Timeline }
 import ./wording { StandingBadge, days_away, sitting_name }
 
@@ -39,6 +40,7 @@ view OfferCard(listed: ListedOffer, record: Record, on.open: Text) {
     if @standing != :closed {
       <p class="advice">{advice(@terms.goal(), record.entries, record.today)}</p>
     }
+    <RequestHistory offer={listed.offer}/>
     if @standing.is_running {
       <Sittings
         goal={@terms.goal()}
