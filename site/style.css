@@ -67,3 +67,7 @@ fieldset[name=code] { display: contents }
 .case > .who { flex: 2 1 15rem }
 .case > .suggestion { flex: 3 1 20rem }
 .history { padding: 0; list-style: none; color: var(--muted-foreground) }
+.letter {
+  max-width: none; padding: 1rem; border-radius: var(--radius); background: var(--muted);
+  white-space: pre-line;
+}

@@ -130,3 +130,35 @@ test "a coordinator notes a request and its answer, and the nurse sees both" wit
     expect phone.texts(css(".history li")).join("") == history
   })
 }
+
+test "a letter has just that employer's nurses, with their dates, in either language"
+    with test_tabs {
+  play(() => {
+    office = open_office()
+    aoba = office.cora.send(Server.employers.add(EmployerDetails { name: "Aoba", city: "Sendai" }))
+    _ = office.add_offer(office.ana_id, :n3, "2027-07-31")
+    _ = office.cora.send(Server.offers.add(office.ben_id, aoba, terms(:n1, "2027-06-30")))
+
+    tab = office.cora.open_tab("/more-time")
+    tab.click("Draft a letter to Sakura Hospital")
+    tab.click("Copy")
+    english = tab.copied() else ""
+    expect english.starts_with("Dear Yuki Tanaka,") and not english.contains("ben")
+    expect english.contains("""
+      ana (N3)
+      Present deadline: July 31, 2027
+      Requested deadline: August 25, 2027 (the results day of JLPT N3)
+      """)
+    link = tab.attribute("Open in your email", "href") else ""
+    expect link.replace("%40", "@")
+      .starts_with("mailto:tanaka@sakura.example?subject=Request%20for")
+
+    tab.click("Japanese")
+    expect tab.has_text(css(".letter"), "現在の期限：2027年7月31日")
+    expect tab.has_text(css(".letter"), "希望する期限：2027年8月25日（JLPT N3の結果発表日）")
+    tab.click("Close")
+    tab.click("Draft a letter to Aoba")
+    expect tab.has_text(css(".letter"), "to be discussed")
+      and not tab.is_visible("Open in your email")
+  })
+}

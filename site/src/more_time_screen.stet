@@ -2,8 +2,10 @@
 import locale
 import time
 import ../../share/placements { Urgency }
+import ../../src/account
 import ../../src/more_time { Case }
 import ./layout { Shell }
+import ./letter_dialog { LetterButton }
 import ./time_requests { RequestButton, RequestHistory }
 import ./wording { StandingBadge, days_away, sitting_name }
 
@@ -17,6 +19,7 @@ table heading(urgency: Urgency) -> (Str, Str) {
 
 view MoreTimeScreen() at "/more-time" in Shell {
   live found = await Server.more_time.list()
+  live me = await Server.account.me()
 
   <title>"More time"</title>
   <hgroup>
@@ -31,13 +34,17 @@ view MoreTimeScreen() at "/more-time" in Shell {
     <section data-urgency={urgency.name}>
       <hgroup><h2>{title}</h2><p>{meaning}</p></hgroup>
       for id in Set.of(cases.map(it => it.employer.id)) {
-        <EmployerCard cases={cases.filter(it => it.employer.id == id)} today={@found.today}/>
+        <EmployerCard
+          cases={cases.filter(it => it.employer.id == id)}
+          today={@found.today}
+          sender={@me.name}
+        />
       }
     </section>
   }
 }
 
-view EmployerCard(cases: List<Case>, today: time.Date) {
+view EmployerCard(cases: List<Case>, today: time.Date, sender: Str) {
   first = cases.first() else return
   details = first.employer.details
 
@@ -48,6 +55,9 @@ view EmployerCard(cases: List<Case>, today: time.Date) {
         {details.city}
         if details.contact is some(contact) { " · {contact}" }
       </span>
+      if first.urgency is not :asked | :refused {
+        <LetterButton to={details} cases={cases} sender={sender}/>
+      }
     </header>
     <ul class="list">
       for case in cases key case.listed.offer.id { <CaseRow case={case} today={today}/> }
