@@ -3,6 +3,7 @@
 // file can open.
 import calls
 import server/backend { Staff, Tx, User }
+import server/members { Member }
 import server/private_rows { Private }
 import ../share/exams { Sitting }
 import ../share/placements { Offer }
@@ -41,6 +42,16 @@ pub fn open<T>(user: User, stored: Private<T>) -> read T? {
 
   if not may_see(user, stored.owner) { return none }
   stored.read(private_rows.read_as(stored.owner))
+}
+
+// ## Accounts
+
+pub fn may_change_account(staff: Staff, member: Member) -> Bool {
+  member.role < staff.role or (staff.role >= Role.admin.rank() and member.id != staff.id)
+}
+
+pub fn may_rename(staff: Staff, member: Member) -> Bool {
+  member.id == staff.id or may_change_account(staff, member)
 }
 
 // ## Offers

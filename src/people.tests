@@ -19,11 +19,12 @@ fn id_of(staff: TestClient, name: Str) -> Text {
   copy (everyone.first_where(it => it.email == "{name}@example.com") else panic("not listed")).id
 }
 
-test "an admin invites someone as staff, demotes them, and disables them"
+test "an admin invites someone as a coordinator, demotes them, and disables them"
     with scenarios, test_tabs {
   play(() => {
     (office, since) = (signed_in("admin").open_tab("/account"), checkpoint())
     office.click("People")
+    office.click("Invite someone")
     office.type("Their name", "ann")
     office.type("Their email", "ann@example.com")
     office.type("Their role", "coordinator")
@@ -32,9 +33,11 @@ test "an admin invites someone as staff, demotes them, and disables them"
 
     ann = signed_in("ann")
     expect ann.send(Server.people.list()).size == 2
-    office.click("Make ann@example.com nurse")
+    office.click("Change ann@example.com")
+    office.click("Make nurse")
     expect ann.send(Server.people.list()) fails e and e.kind is :forbidden
-    office.click("Disable ann@example.com")
+    office.click("Change ann@example.com")
+    office.click("Disable")
     expect ann.send(Server.people.list()) fails e and e.kind is :signed_out
   })
 }
@@ -56,5 +59,25 @@ test "an admin can disable another, even the first, but not themselves" with sce
     ann.send(Server.people.set_disabled(id_of(ann, "admin"), true))
     expect first.send(Server.people.list()) fails e and e.kind is :signed_out
     expect ann.send(Server.people.set_disabled(ann_id, true)) fails e and e.kind is :forbidden
+  })
+}
+
+test "a coordinator corrects a nurse's name or their own, but not an admin's"
+    with scenarios, test_tabs {
+  play(() => {
+    ((cora, cora_id), (ana, ana_id)) = (invited("cora", :coordinator), invited("ana"))
+    tab = cora.open_tab("/people")
+    tab.click("Change ana@example.com")
+    tab.click("Correct the name")
+    tab.type("Name, as it goes in letters to employers", "Ana Reyes")
+    tab.click("Save")
+    expect tab.attribute("Ana Reyes", "href") == "/nurses/{ana_id}"
+    expect cora.send(Server.people.rename(cora_id, Edit.of("cora", "Cora Lim"))) == "Cora Lim"
+
+    expect not tab.is_visible("Change admin@example.com")
+    expect cora.send(Server.people.rename(id_of(cora, "admin"), Edit.of("Admin", "Bo"))) fails e
+      and e.kind is :forbidden
+    expect ana.send(Server.people.rename(ana_id, Edit.of("Ana Reyes", "Bo"))) fails e
+      and e.kind is :forbidden
   })
 }
