@@ -11,6 +11,9 @@
 }
 .seal svg { width: 1.1em; height: 1.1em; color: inherit }
 
+.tally { background: var(--destructive-fill); color: var(--destructive-foreground) }
+main > section { border-top: 1px solid var(--border) }
+
 /* Signing in */
 .welcome { display: grid; justify-items: center; gap: 0.75rem; margin-top: 6vh; text-align: center }
 .welcome .seal { font-size: 1.8rem }
@@ -34,7 +37,8 @@ fieldset[name=code] { display: contents }
 .offer:is([data-standing=unsettled], [data-standing=last_chance]) { --tone: var(--warning) }
 .offer[data-standing=met] { --tone: var(--success) }
 .offer[data-standing=closed] { --tone: var(--muted-foreground) }
-.offer > header { display: flex; align-items: start; gap: 1.25rem }
+.offer :is(p, details), .report p { margin-block: 0 }
+.offer > header { margin: 0; display: flex; align-items: start; gap: 1.25rem }
 .offer .about { flex: 1; display: grid; gap: 0.25rem; align-self: center; min-width: 0 }
 .offer h2 { font-size: 1.25rem; overflow-wrap: anywhere }
 .count {
@@ -49,6 +53,8 @@ fieldset[name=code] { display: contents }
   background: color-mix(in oklab, var(--tone) 8%, var(--card));
 }
 .note { color: var(--muted-foreground); white-space: pre-line; overflow-wrap: anywhere }
+.left-out { border-bottom: 0 }
+.left-out > summary { color: var(--muted-foreground) }
 .badges { display: inline-flex; flex-wrap: wrap; gap: 0.25rem }
 
 /* Reports */
@@ -58,11 +64,12 @@ fieldset[name=code] { display: contents }
 .report-row.boxed { padding: 0.75rem 1rem; border-radius: var(--radius); background: var(--muted) }
 .report-row > .row { flex: none; margin-inline-start: auto }
 .waiting { padding-block: 1rem }
-.left-out { border-bottom: 0 }
 .send-back { flex-basis: 100% }
 
 /* Asking for more time */
-.employer { display: grid; gap: 0.25rem; padding-bottom: 0.5rem }
+.employer { padding-bottom: 0.5rem }
+.employer > .list { margin-top: 0.5rem }
+.employer h3 { font-size: 1.1rem }
 .case { display: flex; flex-wrap: wrap; gap: 0.5rem 1.5rem }
 .case > .who { flex: 2 1 15rem }
 .case > .suggestion { flex: 3 1 20rem }

@@ -11,12 +11,14 @@ import ./records { ListedOffer, Record }
 import ./state { State }
 import ./today
 
-// `helpful` is the sitting that the shortest extension would bring in.
+// `helpful` is the sitting that the shortest extension would bring in, and `unsettled` is one whose
+// news could save the offer.
 pub data Case {
   urgency: Urgency,
   listed: ListedOffer,
   employer: Employer,
   helpful: Entry?,
+  unsettled: Entry?,
   may_manage: Bool,
 }
 
@@ -34,13 +36,14 @@ export query list(staff: Staff, db: State, now: Now) -> Cases {
 pub fn cases_in(db: State, record: Record) -> List<Case> {
   var cases = List<Case>()
   for listed in record.offers {
-    offer = listed.offer
+    (offer, goal) = (listed.offer, listed.offer.terms.goal())
     urgency = offer.urgency(listed.outlook.standing) else continue
     cases.push(Case {
       urgency,
       listed,
       employer: employers.find(db, offer.employer_id),
-      helpful: offer.terms.goal().next_to_help(record.entries, record.today),
+      helpful: goal.next_to_help(record.entries, record.today),
+      unsettled: record.entries.first_where(entry => goal.hangs_on(entry, record.today)),
       may_manage: record.may_manage,
     })
   }

@@ -100,6 +100,7 @@ test "each employer is listed once, with their offers and the dates to ask for" 
     office.ana.send(Server.reporting.report(office.add_sitting(jlpt_past()), :passed, ""))
     wait(3s)
     expect tab.texts(css("[data-urgency=check_first] h3")) == ["Aoba"]
+    expect tab.texts(css("[data-urgency=check_first] .suggestion p")) == ["Pass to be confirmed"]
     expect tab.texts(css(".tally")) == ["2", "1"]
   })
 }

@@ -49,16 +49,18 @@ view EmployerCard(cases: List<Case>, today: time.Date, sender: Str) {
   details = first.employer.details
 
   <div class="card employer">
-    <header class="row">
-      <h3>{details.name}</h3>
-      <span class="muted">
-        {details.city}
-        if details.contact is some(contact) { " · {contact}" }
-      </span>
+    <div class="row">
+      <hgroup>
+        <h3>{details.name}</h3>
+        <p>
+          {details.city}
+          if details.contact is some(contact) { " · {contact}" }
+        </p>
+      </hgroup>
       if first.urgency is not :asked | :refused {
         <LetterButton to={details} cases={cases} sender={sender}/>
       }
-    </header>
+    </div>
     <ul class="list">
       for case in cases key case.listed.offer.id { <CaseRow case={case} today={today}/> }
     </ul>
@@ -83,6 +85,9 @@ view CaseRow(case: Case, today: time.Date) {
     <div class="suggestion">
       if case.urgency is :asked | :refused {
         <RequestHistory offer={@offer}/>
+      } else if case.urgency == :check_first and case.unsettled is some(entry) {
+        <p>{entry.status(today).label}</p>
+        <small class="muted">{sitting_name(entry.sitting)}</small>
       } else if case.helpful is some(entry) {
         <p>"Ask for " <strong>{locale.date(entry.sitting.details.results_on)}</strong></p>
         <small class="muted">
