@@ -12,10 +12,13 @@
 .seal svg { width: 1.1em; height: 1.1em; color: inherit }
 
 .tally { background: var(--destructive-fill); color: var(--destructive-foreground) }
+.list small { white-space: normal }
+.totals { margin-bottom: 1.5rem }
 main > section { border-top: 1px solid var(--border) }
 
 /* Signing in */
-.welcome { display: grid; justify-items: center; gap: 0.75rem; margin-top: 6vh; text-align: center }
+.welcome { display: grid; justify-items: center; gap: 0.75rem; margin-block: 6vh 1.5rem; text-align: center }
+.welcome > * { margin: 0 }
 .welcome .seal { font-size: 1.8rem }
 .sign-in { width: 100%; max-width: 24rem; margin-inline: auto }
 .signed-out { visibility: hidden }
@@ -29,6 +32,7 @@ fieldset[name=code] { display: contents }
 .short-form { max-width: 28rem }
 .form-dialog { width: 38rem }
 .form-dialog > h2 { margin-bottom: 1rem }
+.picker :is(label > *, input) { width: 100% }
 .fields { display: grid; grid-template-columns: repeat(auto-fit, minmax(9.5rem, 1fr)); gap: 1rem }
 
 /* An offer's card takes its color from how the offer stands. */

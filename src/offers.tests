@@ -74,7 +74,9 @@ test "a coordinator enters an offer, and the nurse follows each change to it" wi
     (desk, phone) = (office.cora.open_tab("/"), office.ana.open_tab("/"))
     expect phone.has_text(css("main"), "You have no offers yet.")
     desk.click("Add an offer")
-    desk.type(role(:field, "Nurse"), "ana (ana@example.com)")
+    desk.type(role(:field, "Nurse"), "an")
+    desk.click(role(:option, "ana (ana@example.com)"))
+    expect not desk.is_visible(role(:option, "ana (ana@example.com)"))
     desk.type(role(:field, "Employer"), "Sakura Hospital, Osaka")
     desk.type("Position", "Ward nurse")
     desk.type("Level needed", "n3")

@@ -85,6 +85,9 @@ view NewsForm(record: Record, entry: Entry, on.close) {
         </label>
       }
     </fieldset>
+    if @choices.has(:registered) and not record.may_manage {
+      <small class="muted">"This doesn't book a seat. Register with the exam's organizer first."</small>
+    }
     <div>
       <label>
         "Registration number, score or note (optional)"

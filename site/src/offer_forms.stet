@@ -55,7 +55,7 @@ pub view NewOfferDialog(on.close) {
 view Picker(label: Str, name: HtmlName, options: List<Option>?) {
   var search = ""
 
-  <div>
+  <div class="picker">
     <label>
       {label}
       <combobox.SearchableSelect
