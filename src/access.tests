@@ -1,16 +1,21 @@
+import calls { Edit, Seen }
 import server/access_test { Customer }
 import server/scenarios { TestClient, anonymous }
 import server/two_worlds
+import ../share/exams { Sitting }
+import ../share/reports { News, Report }
+import ./reviews { Submission }
 import ../share/placements { EmployerDetails }
 import ./account { joined, signed_in }
-import ./examples { jlpt_july, jlpt_past, sitting }
+import ./examples { day, jlpt_july, jlpt_past, sakura, sitting }
 import ./main { play }
-import ./office { terms }
+import ./office { first_offer, open_office, submission, terms }
 import ./people { invited }
 import ./employers
 import ./offers
 import ./sittings
 import ./reporting
+import ./more_time
 
 // This fails if a user can see or change what's another's, or use what's only for staff. It finds
 // each export by itself.
@@ -23,10 +28,51 @@ test "each route keeps users apart" with scenarios {
   ])
 }
 
-// The test above lets a `:shared` route send anything. This one plays a scene twice, changing only
-// a secret, and fails if any route then sends an outsider something different. Copy it for each
-// thing that your app hides, such as a private title or a bid.
-test "only staff can tell what a member's email address is" with scenarios {
+// This plays a scene twice, changing only a secret, and fails if any route then sends an outsider
+// something different.
+test "a nurse can't tell that another has an offer, a pass or a request for time" with scenarios {
+  set_time_limit(5m)
+  two_worlds.run(play, worlds => {
+    office = open_office()
+    (cora, past) = (office.cora, office.add_sitting(jlpt_past()))
+    _ = office.add_offer(office.ben_id, :n3, "2027-07-31")
+    _ = worlds.secretly(owner: office.ana, outsiders: [office.ben, anonymous()], () => {
+      _ = office.add_offer(office.ana_id, :n2, "2027-07-31")
+      cora.send(Server.more_time.ask(Seen.of(first_offer(office.ana).offer), day("2027-08-25")))
+      cora.send(Server.reviews.record(office.ana_id, office.july, :registered, "No. 4471"))
+      office.ana.post_call(Server.reporting.report(past, :passed, "Score 112"))
+    })
+
+    report_and_take_back(office.ben, past, :passed)
+    try_as_coordinator(office.ben, office.ana_id, past)
+  })
+}
+
+fn report_and_take_back(nurse: TestClient, sitting_id: Str, news: News) {
+  nurse.send(Server.reporting.report(sitting_id, news, ""))
+  seen = Seen.of(submission(nurse, sitting_id).value.report)
+  nurse.send(Server.reporting.take_back(sitting_id, seen))
+}
+
+// Sends the writes whose arguments two_worlds can't make up. Each has to be refused.
+fn try_as_coordinator(nurse: TestClient, victim_id: Str, sitting_id: Str) {
+  (details, today) = (jlpt_past(), day("2027-03-01"))
+  seen_sitting = Sitting { id: sitting_id, details, is_canceled: false }
+  report = Report { news: :passed, note: "Score 112", reported_on: today }
+  guess = Seen.of(Submission { nurse_id: victim_id, sitting: seen_sitting, report })
+  for reply in [
+    nurse.post_call(Server.reviews.confirm(guess)),
+    nurse.post_call(Server.reviews.send_back(guess, "No")),
+    nurse.post_call(Server.sittings.update(sitting_id, Edit.of(details, jlpt_july()))),
+    nurse.post_call(Server.sittings.set_canceled(Seen.of(seen_sitting), true)),
+    nurse.post_call(Server.sittings.delete(Seen.of(seen_sitting))),
+    nurse.post_call(Server.employers.update("any", Edit.of(sakura(), sakura()))),
+  ] {
+    expect reply.status() == 403
+  }
+}
+
+test "only coordinators can tell what a nurse's email address is" with scenarios {
   set_time_limit(5m)
   two_worlds.run(play, worlds => {
     (admin, (bo, _)) = (signed_in("admin"), invited("bo"))
@@ -68,7 +114,9 @@ fn set_up_users(name: Str) -> Customer {
   employer =
     admin.send(Server.employers.add(EmployerDetails { name: "{name} clinic", city: "Kobe" }))
   _ = admin.send(Server.offers.add(id, employer, terms(:n3, "2027-09-30")))
-  user.send(Server.reporting.report(open_sitting(admin), :registered, "Receipt for {name}"))
+  sitting_id = open_sitting(admin)
+  report_and_take_back(user, sitting_id, :registered)
+  user.send(Server.reporting.report(sitting_id, :registered, "Receipt for {name}"))
   expect signed_out.post("/_calls/sign_out", "").status() == 204
   ((clerk, _), (leaver, leaver_id)) =
     (invited("clerk-{name}", :coordinator), invited("left-{name}", :coordinator))

@@ -153,7 +153,7 @@ pub State is saved_state.Stored {
 
   // These hold for all the rows, and a new release tests them on the rows that it starts with.
   fn invariants(before: State, after: State, edit checks: saved_state.Checks) {
-    State { employers, offers, .. } = after
+    State { names, employers, offers, .. } = after
 
     has_employer = offers.all_new_values(
       before.offers,
@@ -164,6 +164,17 @@ pub State is saved_state.Stored {
       employers.has(id) or offers.count_by(it => it.employer, id) == 0
     })
 
-    checks.guard_rule("an offer's employer is in the book", has_employer and keeps_employer)
+    kept_employers =
+      checks.keeps_rule("an offer's employer is in the book", has_employer and keeps_employer)
+    proved require kept_employers
+
+    // The lists for coordinators go through the names, so they'd miss an offer that had none.
+    has_nurse = offers.all_new_values(before.offers, row => row.owner, id => names.has(id))
+    keeps_nurse = names.all_changes(before.names, (id, _, _) => {
+      names.has(id) or offers.count_by(it => it.nurse, id) == 0
+    })
+
+    kept_nurses = checks.keeps_rule("an offer's nurse is in the book", has_nurse and keeps_nurse)
+    proved require kept_nurses
   }
 }

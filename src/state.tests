@@ -9,6 +9,7 @@ const coordinator = Role.coordinator.rank()
 
 fn sample_state() -> State {
   var sample = State {}
+  sample.names.insert("ana", "Ana Reyes")
   sample.sittings.insert("july", SavedSitting { details: jlpt_july() })
   sample.employers.insert("sakura", SavedEmployer { details: sakura() })
   sample.offers.insert("anas", offer_for("ana"))
@@ -95,4 +96,9 @@ test "a sitting that has reports stays, at the same level" {
   regraded = SavedSitting { details: SittingDetails { ..jlpt_july(), level: :n1 } }
   expect not is_allowed("cora", coordinator, db => db.sittings.put("july", regraded))
   expect not is_allowed("cora", coordinator, db => db.sittings.remove("july"))
+}
+
+test "an offer's nurse is in the book" {
+  expect not is_allowed("cora", coordinator, db => db.offers.put("new", offer_for("nobody")))
+  expect not is_allowed("cora", coordinator, db => db.names.remove("ana"))
 }

@@ -86,7 +86,9 @@ view NewsForm(record: Record, entry: Entry, on.close) {
       }
     </fieldset>
     if @choices.has(:registered) and not record.may_manage {
-      <small class="muted">"This doesn't book a seat. Register with the exam's organizer first."</small>
+      <small class="muted">
+        "This doesn't book a seat. Register with the exam's organizer first."
+      </small>
     }
     <div>
       <label>
