@@ -9,7 +9,8 @@ import ../share/exams { Sitting }
 import ../share/placements { Offer }
 import ../share/reports { Entry, Report }
 import ./roles { Role }
-import ./state { ReportKey, SavedOffer, SavedReport, State }
+import ./rows { ReportKey, SavedOffer, SavedReport }
+import ./state { State }
 
 pub fn is_coordinator(user: User) -> Bool { user.role >= Role.coordinator.rank() }
 pub fn is_admin(user: User) -> Bool { user.role >= Role.admin.rank() }
@@ -81,8 +82,8 @@ pub fn offer_to_change(db: State, staff: Staff, tx: Tx, id: Str) -> Offer {
 pub fn entry(db: State, user: User, nurse_id: Str, sitting: Sitting) -> Entry {
   Entry {
     sitting,
-    registration: report(db, user, state.report_key(nurse_id, sitting.id, :registration)),
-    result: report(db, user, state.report_key(nurse_id, sitting.id, :result)),
+    registration: report(db, user, rows.report_key(nurse_id, sitting.id, :registration)),
+    result: report(db, user, rows.report_key(nurse_id, sitting.id, :result)),
   }
 }
 

@@ -3,7 +3,8 @@ import calls { Edit, Seen }
 import unicode
 import server/backend { Staff, Tx }
 import ../share/placements { Employer, EmployerDetails }
-import ./state { SavedEmployer, State }
+import ./rows { SavedEmployer }
+import ./state { State }
 
 export query list(_: Staff, db: State) -> List<Employer> {
   db.employers.all().map(row => Employer { id: row.key(), details: row.value().details })

@@ -5,7 +5,8 @@ import server/private_rows { Private }
 import ../share/placements { Offer, Terms }
 import ./access
 import ./roles { Role }
-import ./state { SavedOffer, State }
+import ./rows { SavedOffer }
+import ./state { State }
 
 export mutation add(
   _: Staff,

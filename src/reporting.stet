@@ -5,7 +5,8 @@ import server/private_rows { Private }
 import ../share/reports { News, Note, Report }
 import ./access
 import ./sittings
-import ./state { SavedReport, State }
+import ./rows { SavedReport }
+import ./state { State }
 import ./today
 
 // This replaces a report that was sent back.
@@ -21,7 +22,7 @@ export mutation report(
   entry = access.entry(db, user, tx.user_id, sittings.find(db, sitting_id))
   if entry.refusal(news, day) is some(reason) { fail calls.invalid(reason) }
 
-  key = state.report_key(tx.user_id, sitting_id, news.topic)
+  key = rows.report_key(tx.user_id, sitting_id, news.topic)
   db.reports.put(key, Private(tx.user_id, SavedReport { news, note, reported_on: day }))
 }
 
@@ -32,7 +33,7 @@ export mutation take_back(
   sitting_id: Text,
   seen: Seen<Report>,
 ) {
-  key = state.report_key(tx.user_id, sitting_id, seen.value.news.topic)
+  key = rows.report_key(tx.user_id, sitting_id, seen.value.news.topic)
   saved = access.report(db, user, key) else fail calls.not_found("That report has been taken back.")
   if saved.review == :confirmed {
     fail calls.forbidden("That has been confirmed. If it's wrong, tell your coordinator.")

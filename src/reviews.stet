@@ -6,7 +6,8 @@ import ../share/exams { Sitting }
 import ../share/reports { News, Note, Reason, Report, Review }
 import ./access
 import ./sittings
-import ./state { SavedReport, State }
+import ./rows { SavedReport }
+import ./state { State }
 import ./today
 
 // All that a coordinator's decision rests on. If any of it changes, they're asked to look again.
@@ -65,7 +66,7 @@ fn find_as_seen(db: State, staff: Staff, tx: Tx, seen: Seen<Submission>) -> Subm
   nurse_id = seen.value.nurse_id
   access.check_not_own(tx, nurse_id)
   sitting = sittings.find(db, seen.value.sitting.id)
-  key = state.report_key(nurse_id, sitting.id, seen.value.report.news.topic)
+  key = rows.report_key(nurse_id, sitting.id, seen.value.report.news.topic)
   report = access.report(db, User.of_staff(staff), key)
     else fail calls.not_found("The nurse has taken that report back.")
   submission = Submission { nurse_id, sitting, report }
@@ -77,5 +78,5 @@ fn save_review(edit db: State, tx: Tx, submission: Submission, review: Review, r
   Submission { nurse_id, sitting, report } = submission
   Report { news, note, reported_on, .. } = report
   saved = SavedReport { news, note, reported_on, review, reviewer_id: tx.user_id, reason }
-  db.reports.put(state.report_key(nurse_id, sitting.id, news.topic), Private(nurse_id, saved))
+  db.reports.put(rows.report_key(nurse_id, sitting.id, news.topic), Private(nurse_id, saved))
 }

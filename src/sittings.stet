@@ -4,7 +4,8 @@ import time
 import unicode
 import server/backend { Now, Staff, Tx }
 import ../share/exams { Sitting, SittingDetails }
-import ./state { SavedSitting, State }
+import ./rows { SavedSitting }
+import ./state { State }
 import ./today
 
 pub data Calendar { today: time.Date, sittings: List<Sitting> }

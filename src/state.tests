@@ -1,8 +1,11 @@
 // These tests break each rule on purpose. The mutations never do, so nothing else would notice if
 // one were weakened.
 import server/backend
+import ../share/exams { SittingDetails }
+import ../share/reports { News, Review }
 import ./examples { day, jlpt_july, sakura }
 import ./office { terms }
+import ./rows { report_key }
 
 const nurse = Role.nurse.rank()
 const coordinator = Role.coordinator.rank()

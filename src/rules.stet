@@ -1,0 +1,75 @@
+// The tests behind the rules that state.stet names. Each looks only at the rows that have changed.
+import server/private_rows
+import ./state { State }
+import ./today
+
+// Who is making the change.
+pub data Author { id: Text, is_coordinator: Bool }
+
+pub fn only_own_name(before: State, after: State, author: Author) -> Bool {
+  after.names.all_changes(before.names, (id, _, _) => id == author.id or author.is_coordinator)
+}
+
+pub fn calendar_by_coordinator(before: State, after: State, author: Author) -> Bool {
+  after.sittings.all_changes(before.sittings, (_, _, _) => author.is_coordinator)
+    and after.employers.all_changes(before.employers, (_, _, _) => author.is_coordinator)
+}
+
+pub fn offers_by_another(before: State, after: State, author: Author) -> Bool {
+  after.offers.all_changes(before.offers, (_, old_row, new_row) => {
+    author.is_coordinator and old_row?.owner != author.id and new_row?.owner != author.id
+  })
+}
+
+// The row's owner has to match its key, since the next rule relies on both.
+pub fn only_own_reports(before: State, after: State, author: Author) -> Bool {
+  after.reports.all_changes(before.reports, (key, _, new_row) => {
+    nurse_id = key.0
+    (nurse_id == author.id or author.is_coordinator) and (new_row?.owner else nurse_id) == nurse_id
+  })
+}
+
+pub fn no_own_review(before: State, after: State, author: Author) -> Bool {
+  own = private_rows.read_as(author.id)
+  after.reports.all_changes(before.reports, (key, old_row, new_row) => {
+    key.0 != author.id
+      or (old_row?.read(own)?.review != :confirmed and new_row?.read(own)?.review != :confirmed)
+  })
+}
+
+pub fn none_too_early(before: State, after: State, now: Moment) -> Bool {
+  after.reports.all_changes(before.reports, (key, _, new_row) => {
+    row = new_row else return true
+    report = row.read(private_rows.read_as(row.owner)) else return false
+    sitting = after.sittings.get(key.1) else return false
+    report.review == :sent_back or report.news.is_known_by(today.in_manila(now), sitting.details)
+  })
+}
+
+pub fn levels_stay(before: State, after: State) -> Bool {
+  after.sittings.all_changes(before.sittings, (id, old_row, new_row) => {
+    old_row is none
+      or old_row?.details.level == new_row?.details.level
+      or after.reports.count_by(it => it.sitting, id) == 0
+  })
+}
+
+pub fn employers_stay(before: State, after: State) -> Bool {
+  are_known = after.offers.all_new_values(
+    before.offers,
+    row => row.read(private_rows.read_as(row.owner))?.employer_id,
+    id => id is some(it) and after.employers.has(it),
+  )
+  are_known and after.employers.all_changes(before.employers, (id, _, _) => {
+    after.employers.has(id) or after.offers.count_by(it => it.employer, id) == 0
+  })
+}
+
+// The coordinators' lists go through the names, so they'd miss an offer whose nurse had none.
+pub fn nurses_stay(before: State, after: State) -> Bool {
+  are_known =
+    after.offers.all_new_values(before.offers, row => row.owner, id => after.names.has(id))
+  are_known and after.names.all_changes(before.names, (id, _, _) => {
+    after.names.has(id) or after.offers.count_by(it => it.nurse, id) == 0
+  })
+}
