@@ -1,6 +1,6 @@
 // Entering and changing offers, which coordinators do.
 import calls { Edit, Seen }
-import server/backend { Staff, Tx }
+import server/backend { Staff, Tx, User }
 import server/private_rows { Private }
 import ../share/placements { Offer, Terms }
 import ./access
@@ -9,7 +9,7 @@ import ./rows { SavedOffer }
 import ./state { State }
 
 export mutation add(
-  _: Staff,
+  staff: Staff,
   edit db: State,
   edit tx: Tx,
   nurse_id: Text,
@@ -23,6 +23,11 @@ export mutation add(
 
   if not db.employers.has(employer_id) {
     fail calls.invalid("That employer has been deleted.", field: "employer_id")
+  }
+
+  others = access.offers_of(db, User.of_staff(staff), nurse_id)
+  if others.any(other => other.employer_id == employer_id and other.terms == terms) {
+    fail calls.invalid("That offer is already in the book.")
   }
 
   id = tx.new_id()

@@ -52,6 +52,18 @@ test "an offer needs a real nurse and a real employer" {
   })
 }
 
+test "the same offer isn't entered twice for one nurse" {
+  play(() => {
+    office = open_office()
+    for nurse_id in [office.ana_id, office.ben_id] {
+      _ = office.add_offer(nurse_id, :n3, "2027-09-30")
+    }
+
+    expect office.add_offer(office.ana_id, :n3, "2027-09-30") fails e
+      and e.message == "That offer is already in the book."
+  })
+}
+
 test "neither an employer nor an invited nurse is deleted while they have an offer" {
   play(() => {
     office = open_office()
