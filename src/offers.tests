@@ -1,12 +1,15 @@
 import test_tabs { css, role, wait }
 import server/scenarios { anonymous }
 import ./account { signed_in }
-import ./examples { sitting }
+import ./examples { jlpt_past, sitting }
 import ./main { play }
 import ./office { first_offer, open_office, terms }
 import ./records
 import ./people
 import ./employers
+import ./reviews
+import ./reporting
+import ./inbox
 
 with scenarios
 
@@ -140,5 +143,29 @@ test "the overview has the most urgent offers first, and adds them up" with test
       "ana Sakura Hospital N2 Mar 31, 2028 1 Last chance",
       "ana Sakura Hospital N3 Mar 31, 2028 2 On track",
     ]
+  })
+}
+
+test "offers that are met or closed have no count, and come after the rest" with test_tabs {
+  play(() => {
+    office = open_office()
+    _ = office.add_offer(office.ana_id, :n5, "2027-04-30")
+    office.cora.send(Server.offers.set_closed(Seen.of(first_offer(office.ana).offer), true))
+    _ = office.add_offer(office.ana_id, :n4, "2027-05-31")
+    _ = office.add_offer(office.ana_id, :n3, "2027-09-30")
+    _ = office.add_offer(office.ana_id, :n2, "2027-07-31")
+    office.cora.send(
+      Server.reviews.record(office.ana_id, office.add_sitting(jlpt_past()), :passed, "")
+    )
+
+    tab = office.cora.open_tab("/")
+    expect tab.texts(css(".totals dd")) == ["1", "0", "0", "2"]
+    expect tab.texts(css("td:nth-child(5)")) == ["0", "", "", ""]
+    expect office.ana.open_tab("/").texts(css(".count"))
+      == ["0 chances left", "Passed", "Passed", "Closed"]
+
+    // None of her offers hangs on another N3.
+    office.ana.send(Server.reporting.report(office.july, :registered, ""))
+    expect office.cora.send(Server.inbox.list()).waiting[0].employers.is_empty()
   })
 }

@@ -82,7 +82,10 @@ test "a pass that came too late is explained, and a loose end doesn't hide the n
 
     _ = office.add_offer(office.ben_id, :n3, "2027-09-30")
     office.ben.send(Server.reporting.report(past, :passed, ""))
-    expect advice(office.ben.open_tab("/"))[1].ends_with(
+    tab = office.ben.open_tab("/")
+    expect tab.texts(css(".sitting .badge")) == ["Pass to be confirmed", "Open"]
+    expect tab.count(css(".uncounted")) == 1
+    expect advice(tab)[1].ends_with(
       "once it's confirmed. Next: register for JLPT N3 in Manila by Mar 10, 2027, in 9 days."
     )
   })

@@ -18,7 +18,8 @@ test "a nurse reports a registration, and a coordinator confirms it" {
   play(() => {
     office = open_office()
     phone = office.ana.open_tab("/exams")
-    expect statuses(phone) == ["Open"]
+    expect phone.texts(css("td"))
+      == ["JLPT N3", "Manila", "Mar 10, 2027", "Jul 4, 2027", "Aug 25, 2027", "Open", "Report"]
     phone.click("Report {july}")
     expect phone.texts(css(".choices label")) == ["Registered"]
     phone.type(css("textarea"), "No. 4471")
