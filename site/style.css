@@ -16,6 +16,14 @@
 .totals { margin-bottom: 1.5rem }
 main > section { border-top: 1px solid var(--border) }
 
+/* A tablet has no room for a coordinator's six links unless the bar loses its trimmings. */
+@media (48rem <= width < 68rem) {
+  .shell > header:has([href="/people"]) .brand-name { display: none }
+}
+@media (48rem <= width < 58rem) {
+  .shell > header:has([href="/people"]) nav svg { display: none }
+}
+
 /* Signing in */
 .welcome { display: grid; justify-items: center; gap: 0.75rem; margin-block: 6vh 1.5rem; text-align: center }
 .welcome > * { margin: 0 }

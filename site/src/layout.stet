@@ -33,9 +33,9 @@ pub view Shell(children: view()) in Layout {
 
   <div class="shell">
     <header>
-      <a class="brand" href="/">
+      <a class="brand" href="/" aria-label="Placement book">
         <Seal/>
-        "Placement book"
+        <span class="brand-name">"Placement book"</span>
       </a>
       <nav>
         <NavLink to="/"><Icon name={icons.briefcase_medical}/>"Offers"</NavLink>
