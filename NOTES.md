@@ -3,7 +3,7 @@
 ## Open questions
 The brief is silent on these. Each has the answer that the app gives today.
 
-- **Are two sittings on one day two chances?** No, since nobody can sit both. Both are shown as usable, and they add one to the count.
+- **Are two sittings on one day two chances?** No, since nobody can sit both. Both are shown as usable, and they add one to the count. A booking at a lower level doesn't rule out a higher sitting on the same day, since the nurse may be able to switch.
 - **Is a nurse "already booked" on their own word?** No. Once registration has closed, a sitting counts only after a coordinator has confirmed the registration. A count that's too high would keep an employer from being asked in time.
 - **When should an employer be asked for more time?** When an open offer isn't met and has no chances left. Offers with one chance left are listed apart, as an early warning.
 - **Do employers accept every exam?** The app takes it that they do. A coordinator enters each sitting with the JLPT level that it certifies, so should enter only exams that the employers accept.
@@ -20,6 +20,7 @@ The brief is silent on these. Each has the answer that the app gives today.
 | Enter offers, and requests for more time | no | anyone's but their own | anyone's but their own |
 | Enter sittings and employers | no | yes | yes |
 | Invite and disable people | no | nurses | anyone else |
+| Correct a name | no | a nurse's or their own | anyone's |
 | Give roles | no | no | anyone else's |
 
 A visitor sees only the sign-in form. Nobody joins without an invitation.
@@ -36,4 +37,18 @@ A visitor sees only the sign-in form. Nobody joins without an invitation.
 9. Only a coordinator changes sittings, employers and offers, and nobody changes their own offer.
 10. Nobody reports a pass or a fail before the results day, or a missed exam before the exam day.
 11. Once someone has reported on a sitting, it isn't deleted and its level doesn't change.
-12. An offer's employer is never deleted.
+12. An employer or a nurse who has an offer is never deleted.
+
+## Other rules
+- Both deadlines include their last day. A booked sitting counts through its results day, and after that its result is listed as one to chase.
+- A result ends that chance as soon as it's reported. If it's sent back or taken back, it's as if it hadn't been reported.
+- A registration can be reported after registration has closed, until the results are out. The coordinator is shown that it came late. A result needs no registration.
+- A pass counts by the day that its results came out, however late it's confirmed.
+- A coordinator can record news for a nurse, which is confirmed at once, and can undo a confirmation by sending the report back with a reason.
+- Once a pass or a fail has been reported, its sitting can't be canceled, and its results day can't be moved past today.
+- An offer with no chances is listed under "Check first", and not "Ask now", while a missing or unconfirmed report could still save it.
+- Asking for more time doesn't move a deadline, and sends no mail. The deadline moves when the employer's agreement is entered. A request or a refusal stops applying once the deadline has changed.
+- An offer stays on the lists after its deadline, and after its nurse's account is disabled, until a coordinator closes it.
+- A nurse sees the note on their offer, and each request for more time with its answer.
+- The same sitting, employer or offer can't be entered twice. Dates are from 2000 to 2099.
+- An invitation can't be withdrawn once the nurse has an offer or a report. Disable the account instead.
