@@ -1,7 +1,7 @@
 // Counts the exam chances that a nurse has left for an offer.
 import time
 import ./exams { Level }
-import ./reports { Entry }
+import ./reports { Entry, Report }
 
 // What an offer depends on: a pass at this level or higher, announced by this day.
 pub data Goal { level: Level, deadline: time.Date }
@@ -40,6 +40,8 @@ pub fn Goal.is_met_by(self, entry: Entry, today: time.Date) -> Bool {
 }
 
 pub fn Goal.hangs_on(self, entry: Entry, today: time.Date) -> Bool {
+  claim result == could_still_save(entry, self, today)
+
   @fits(entry) and entry.status(today).is_unsettled
 }
 
@@ -93,9 +95,13 @@ pub fn Goal.next_to_help(self, entries: [Entry], today: time.Date) -> Entry? {
 pub fn Goal.outlook(self, entries: [Entry], today: time.Date) -> Outlook {
   spec is_met = any entry in entries { is_good_pass(entry, self) }
   spec has_chance = any entry in entries { is_usable(entry, self, today) }
-  claim (result.standing == :met) == is_met
+  claim result.standing == standing_by_the_rules(entries, self, today)
   claim result.standing.needs_time == (not is_met and not has_chance)
   claim if not is_met { result.chances == @exam_days(entries, today).size }
+
+  // The badge never disagrees with the number beside it.
+  claim (result.standing == :last_chance) == (result.chances == 1)
+  claim (result.standing == :on_track) == (result.chances >= 2)
 
   // Nobody is told that there's still a chance once the deadline has passed.
   claim if today > @deadline { result.chances == 0 }
@@ -153,6 +159,44 @@ spec fn is_good_pass(entry: Entry, goal: Goal) -> Bool {
     and not entry.sitting.is_canceled
 }
 
+// The sitting doesn't count now, but a pass or a late booking is waiting to be confirmed, or the
+// nurse had registered and hasn't given the result.
+spec fn could_still_save(entry: Entry, goal: Goal, today: time.Date) -> Bool {
+  details = entry.sitting.details
+  if entry.sitting.is_canceled
+      or not is_sufficient(details.level, goal.level)
+      or details.results_on > goal.deadline {
+    return false
+  }
+
+  if entry.result is some(report) and report.review is not :sent_back {
+    return report.news is :passed and report.review is :waiting
+  }
+
+  match entry.registration?.review {
+    some(:waiting) => today > details.closes_on
+    some(:confirmed) => today > details.results_on
+    else => false
+  }
+}
+
+pub spec fn standing_by_the_rules(entries: [Entry], goal: Goal, today: time.Date) -> Standing {
+  if any entry in entries { is_good_pass(entry, goal) } { return :met }
+
+  has_two_days = any first in entries {
+    any second in entries {
+      is_usable(first, goal, today)
+        and is_usable(second, goal, today)
+        and first.sitting.details.held_on != second.sitting.details.held_on
+    }
+  }
+
+  if has_two_days { return :on_track }
+  if any entry in entries { is_usable(entry, goal, today) } { return :last_chance }
+  if any entry in entries { could_still_save(entry, goal, today) } { return :unsettled }
+  if today > goal.deadline { :overdue } else { :no_chance }
+}
+
 // Whatever a nurse reports, a sitting does no more for them than if they had said nothing, until
 // a coordinator confirms it.
 pub proof fn own_word_gains_nothing(entry: Entry, goal: Goal, today: time.Date) {
@@ -164,4 +208,36 @@ pub proof fn own_word_gains_nothing(entry: Entry, goal: Goal, today: time.Date) 
 
   claim if goal.counts(entry, today) { goal.counts(confirmed_only, today) }
   claim goal.is_met_by(entry, today) == goal.is_met_by(confirmed_only, today)
+}
+
+// Nobody puts off asking for the sake of news that couldn't help, and nobody is told to ask when
+// confirming the nurse's reports would have been enough.
+pub proof fn checking_first_is_worthwhile(entry: Entry, goal: Goal, today: time.Date) {
+  spec confirmed = Entry {
+    sitting: entry.sitting,
+    registration: once_confirmed(entry.registration),
+    result: once_confirmed(entry.result),
+  }
+
+  spec passed = Entry {
+    ..entry,
+    result: Report { news: :passed, reported_on: today, review: :confirmed },
+  }
+
+  claim if goal.hangs_on(entry, today) {
+    helps(confirmed, goal, today) or (not entry.has_report(:result) and helps(passed, goal, today))
+  }
+
+  claim if helps(confirmed, goal, today) and not helps(entry, goal, today) {
+    goal.hangs_on(entry, today)
+  }
+}
+
+spec fn helps(entry: Entry, goal: Goal, today: time.Date) -> Bool {
+  is_usable(entry, goal, today) or is_good_pass(entry, goal)
+}
+
+spec fn once_confirmed(report: Report?) -> Report? {
+  found = try report
+  if found.review is :waiting { Report { ..found, review: :confirmed } } else { found }
 }
