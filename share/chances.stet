@@ -81,6 +81,13 @@ pub fn Goal.next_to_help(self, entries: [Entry], today: time.Date) -> Entry? {
       and (is_usable(found, later, today) or is_good_pass(found, later))
   }
 
+  // A new deadline would gain something exactly if it's that sitting's results day or later. So a
+  // date is suggested whenever one would help, and it's the earliest.
+  claim every until: time.Date {
+    gains_by_moving(entries, self, until, today)
+      == (result is some(found) and found.sitting.details.results_on <= until)
+  }
+
   days = @exam_days(entries, today)
   entries
     .filter(entry => @accepts_level(entry) and not @is_in_time(entry))
@@ -197,6 +204,20 @@ pub spec fn standing_by_the_rules(entries: [Entry], goal: Goal, today: time.Date
   if today > goal.deadline { :overdue } else { :no_chance }
 }
 
+// Moving the deadline would bring in a pass, or a chance on a day that has none yet.
+spec fn gains_by_moving(entries: [Entry], goal: Goal, until: time.Date, today: time.Date) -> Bool {
+  moved = Goal { ..goal, deadline: until }
+  any entry in entries {
+    is_new_day = every other in entries {
+      not is_usable(other, goal, today)
+        or other.sitting.details.held_on != entry.sitting.details.held_on
+    }
+
+    (is_good_pass(entry, moved) and not is_good_pass(entry, goal))
+      or (is_usable(entry, moved, today) and is_new_day)
+  }
+}
+
 // Whatever a nurse reports, a sitting does no more for them than if they had said nothing, until
 // a coordinator confirms it.
 pub proof fn own_word_gains_nothing(entry: Entry, goal: Goal, today: time.Date) {
@@ -240,4 +261,23 @@ spec fn helps(entry: Entry, goal: Goal, today: time.Date) -> Bool {
 spec fn once_confirmed(report: Report?) -> Report? {
   found = try report
   if found.review is :waiting { Report { ..found, review: :confirmed } } else { found }
+}
+
+// An employer who agrees to the suggested date has given the nurse something: the offer is then
+// met, or its count is higher.
+pub proof fn asking_is_never_in_vain(entries: [Entry], goal: Goal, today: time.Date) {
+  claim if goal.next_to_help(entries, today) is some(found) {
+    before = goal.outlook(entries, today)
+    after = Goal { ..goal, deadline: found.sitting.details.results_on }.outlook(entries, today)
+    after.standing == :met or after.chances > before.chances
+  }
+
+  found = goal.next_to_help(entries, today) else return
+  moved = Goal { ..goal, deadline: found.sitting.details.results_on }
+  (days_before, days_after) = (goal.exam_days(entries, today), moved.exam_days(entries, today))
+
+  // No day is lost, so if the count were the same, none would be new.
+  pigeonhole(days_before, day => day, days_after)
+  new_day = found.sitting.details.held_on
+  prove is_good_pass(found, moved) or (days_after.has(new_day) and not days_before.has(new_day))
 }
