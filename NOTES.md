@@ -47,7 +47,7 @@ A visitor sees only the sign-in form. Nobody joins without an invitation.
 - A coordinator can record news for a nurse, which is confirmed at once, and can undo a confirmation by sending the report back with a reason.
 - Once a pass or a fail has been reported, its sitting can't be canceled, and its results day can't be moved past today.
 - An offer with no chances is listed under "Check first", and not "Ask now", while a missing or unconfirmed report could still save it.
-- Asking for more time doesn't move a deadline, and sends no mail. The deadline moves when the employer's agreement is entered. A request or a refusal stops applying once the deadline has changed.
+- Asking for more time doesn't move a deadline, and sends no mail. The deadline moves when the employer's agreement is entered. A request or a refusal stops applying once the deadline has changed, even if it's changed back.
 - An offer stays on the lists after its deadline, and after its nurse's account is disabled, until a coordinator closes it.
 - A nurse sees the note on their offer, and each request for more time with its answer.
 - The same sitting, employer or offer can't be entered twice. Dates are from 2000 to 2099.

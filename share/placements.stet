@@ -17,12 +17,14 @@ pub fn Terms.goal(self) -> Goal { Goal { level: @level, deadline: @deadline } }
 
 pub type Answer = waiting | agreed(until: time.Date) | refused
 
-// A request to move the deadline from `was_due` to `asked_for`.
+// A request to move the deadline from `was_due` to `asked_for`. It `has_lapsed` once the deadline
+// has moved, even if that's later put back.
 pub data TimeRequest {
   asked_on: time.Date,
   was_due: time.Date,
   asked_for: time.Date,
   answer: Answer = :waiting,
+  has_lapsed: Bool = false,
 }
 
 // An offer is closed when the employer withdraws it or the nurse turns it down.
@@ -41,10 +43,20 @@ pub fn Offer.outlook(self, entries: [Entry], today: time.Date) -> Outlook {
 
 // ## Asking for more time
 
-// A request stops applying once the deadline has moved, however that happened.
+pub fn Offer.set_terms(edit self, terms: Terms) {
+  if terms.deadline != @terms.deadline {
+    @requests = @requests.map(request => TimeRequest { ..request, has_lapsed: true })
+  }
+
+  @terms = terms
+}
+
+// A request stops applying once the deadline has moved, however that happened. In a row that was
+// saved before there was `has_lapsed`, only the dates show that.
 pub fn Offer.current_request(self) -> TimeRequest? {
   last = try @requests.last()
-  if last.was_due == @terms.deadline and last.answer is not :agreed(_) { last } else { none }
+  if last.has_lapsed or last.was_due != @terms.deadline { return none }
+  if last.answer is :agreed(_) { none } else { last }
 }
 
 pub fn Offer.awaits_answer(self) -> Bool { @current_request()?.answer == :waiting }

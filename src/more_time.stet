@@ -3,7 +3,7 @@ import calls { Seen }
 import time
 import server/backend { Now, Staff, Tx }
 import ../share/exams { Day }
-import ../share/placements { Answer, Employer, Offer, TimeRequest, Urgency }
+import ../share/placements { Answer, Employer, Offer, Terms, TimeRequest, Urgency }
 import ../share/reports { Entry }
 import ./employers
 import ./offers
@@ -67,7 +67,7 @@ export mutation agree(staff: Staff, edit db: State, edit tx: Tx, seen: Seen<Offe
   var offer = offers.find_as_seen(db, staff, tx, seen)
   check_later(offer, until)
   answer(edit offer, :agreed(until))
-  offer.terms.deadline = until
+  offer.set_terms(Terms { ..offer.terms, deadline: until })
   offers.save(edit db, offer)
 }
 

@@ -47,6 +47,33 @@ test "an employer who has refused is listed apart, until the deadline moves or t
   })
 }
 
+test "a request doesn't apply again if the deadline moves away and back" {
+  play(() => {
+    office = open_office()
+    id = office.add_offer(office.ana_id, :n3, "2027-07-31")
+    office.cora.send(Server.more_time.ask(anas_offer(office), day("2027-08-25")))
+    is_refused = each(false, true)
+    if is_refused {
+      office.cora.send(Server.more_time.refuse(anas_offer(office)))
+    }
+
+    // Other edits leave the request alone.
+    first = terms(:n3, "2027-07-31")
+    (was, moved) = (Terms { ..first, note: "Night shifts" }, terms(:n3, "2027-09-30"))
+    _ = office.cora.send(Server.offers.update(id, calls.Edit.of(first, was)))
+    expect urgencies(office) == [if is_refused { :refused } else { :asked }]
+
+    _ = office.cora.send(Server.offers.update(id, calls.Edit.of(was, moved)))
+    _ = office.cora.send(Server.offers.update(id, calls.Edit.of(moved, was)))
+    expect urgencies(office) == [:ask_now]
+
+    // Nor does it when a newer request is forgotten.
+    office.cora.send(Server.more_time.ask(anas_offer(office), day("2027-08-25")))
+    office.cora.send(Server.more_time.forget(anas_offer(office)))
+    expect urgencies(office) == [:ask_now]
+  })
+}
+
 test "a request has to be for a later day, and an answer needs a request" {
   play(() => {
     office = open_office()

@@ -43,7 +43,7 @@ export mutation update(
   change: Edit<Terms>,
 ) -> Terms {
   var offer = access.offer_to_change(db, staff, tx, id)
-  offer.terms = change.over(offer.terms)
+  offer.set_terms(change.over(offer.terms))
   save(edit db, offer)
   offer.terms
 }

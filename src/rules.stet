@@ -21,6 +21,15 @@ pub fn offers_by_another(before: State, after: State, author: Author) -> Bool {
   })
 }
 
+pub fn requests_lapse(before: State, after: State) -> Bool {
+  after.offers.all_changes(before.offers, (_, old_row, new_row) => {
+    (some(old_stored), some(new_stored)) = (old_row, new_row) else return true
+    was = old_stored.read(private_rows.read_as(old_stored.owner)) else return false
+    offer = new_stored.read(private_rows.read_as(new_stored.owner)) else return false
+    offer.terms.deadline == was.terms.deadline or offer.requests.all(it => it.has_lapsed)
+  })
+}
+
 // The row's owner has to match its key, since the next rule relies on both.
 pub fn only_own_reports(before: State, after: State, author: Author) -> Bool {
   after.reports.all_changes(before.reports, (key, _, new_row) => {

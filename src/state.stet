@@ -64,6 +64,12 @@ pub State is saved_state.Stored {
     )
     proved require kept_offers
 
+    kept_requests = tx.keeps_rule(
+      "an offer's requests lapse when its deadline moves",
+      rules.requests_lapse(before, after),
+    )
+    proved require kept_requests
+
     kept_reports = tx.keeps_rule(
       "a nurse changes only their own reports",
       rules.only_own_reports(before, after, author),

@@ -2,6 +2,7 @@
 // one were weakened.
 import server/backend
 import ../share/exams { SittingDetails }
+import ../share/placements { TimeRequest }
 import ../share/reports { News, Review }
 import ./examples { day, jlpt_july, sakura }
 import ./office { terms }
@@ -59,6 +60,16 @@ test "only a coordinator changes an offer, and never their own" {
   expect not is_allowed("ben", nurse, db => db.offers.put("new", offer_for("ana")))
   expect not is_allowed("ana", coordinator, db => db.offers.put("new", offer_for("ana")))
   expect not is_allowed("ana", each(nurse, coordinator), db => db.offers.remove("anas"))
+}
+
+test "an offer's requests lapse when its deadline moves" {
+  (asked_on, was_due) = (day("2027-03-01"), day("2027-09-30"))
+  has_lapsed = each(false, true)
+  requests = [TimeRequest { asked_on, was_due, asked_for: day("2028-01-25"), has_lapsed }]
+  deadline = each("2027-09-29", "2027-09-30", "2027-10-01")
+  row = Private("ana", SavedOffer { employer_id: "sakura", terms: terms(:n3, deadline), requests })
+  expect is_allowed("cora", coordinator, db => db.offers.put("anas", row))
+    == (has_lapsed or deadline == "2027-09-30")
 }
 
 test "an offer's employer is in the book" {
