@@ -80,6 +80,39 @@ table urgency_for(standing: Standing, answer: Answer?) -> Urgency? {
   :overdue or :no_chance | none           => :ask_now
 }
 
+// ## The rules, as NOTES.md gives them
+// These share no code with what they check, so that one slip can't change both.
+
+// Whether the employer's latest word, or lack of one, is about the deadline that the offer has now.
+spec fn is_latest_answer(offer: Offer, answer: Answer) -> Bool {
+  offer.requests.last() is some(request)
+    and request.answer == answer
+    and request.was_due == offer.terms.deadline
+    and not request.has_lapsed
+}
+
+// Where the offer belongs on the list of employers, or none if it's not to be listed.
+pub spec fn place_by_the_rules(offer: Offer, entries: [Entry], today: time.Date) -> Urgency? {
+  goal = Goal { level: offer.terms.level, deadline: offer.terms.deadline }
+  standing = chances.standing_by_the_rules(entries, goal, today)
+  if offer.is_closed or standing is :met { return none }
+  if is_latest_answer(offer, :waiting) { return :asked }
+  if standing is :on_track { return none }
+
+  was_refused = is_latest_answer(offer, :refused)
+  if standing is :last_chance {
+    return if was_refused { none } else { :ask_soon }
+  }
+
+  if was_refused { return :refused }
+  if standing is :unsettled { :check_first } else { :ask_now }
+}
+
+pub proof fn each_offer_has_its_place(offer: Offer, entries: [Entry], today: time.Date) {
+  claim offer.urgency(offer.outlook(entries, today).standing)
+    == place_by_the_rules(offer, entries, today)
+}
+
 // No open offer runs out of chances without being listed, and a coordinator is never told to ask
 // at once about one that's safe.
 pub proof fn nobody_is_forgotten(offer: Offer, entries: [Entry], today: time.Date) {
@@ -90,6 +123,14 @@ pub proof fn nobody_is_forgotten(offer: Offer, entries: [Entry], today: time.Dat
 
   spec urgency = offer.urgency(offer.outlook(entries, today).standing)
   claim if is_stranded { urgency is some(:ask_now | :check_first | :asked | :refused) }
-  claim if is_stranded and offer.requests.is_empty() { urgency is some(:ask_now | :check_first) }
+
+  // Only a request about the present deadline excuses a coordinator from acting.
+  spec was_asked = any request in offer.requests {
+    request.was_due == offer.terms.deadline
+      and not request.has_lapsed
+      and request.answer is :waiting | :refused
+  }
+
+  claim if is_stranded and not was_asked { urgency is some(:ask_now | :check_first) }
   claim if urgency is some(:ask_now | :check_first) { is_stranded }
 }
