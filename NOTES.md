@@ -37,7 +37,8 @@ A visitor sees only the sign-in form. Nobody joins without an invitation.
 9. Only a coordinator changes sittings, employers and offers, and nobody changes their own offer.
 10. Nobody reports a pass or a fail before the results day, or a missed exam before the exam day.
 11. Once someone has reported on a sitting, it isn't deleted and its level doesn't change.
-12. An employer or a nurse who has an offer is never deleted.
+12. Once a pass or a fail has been reported, and until it's sent back or taken back, its sitting isn't canceled and its results day isn't moved past today.
+13. An employer or a nurse who has an offer is never deleted.
 
 ## Other rules
 - Both deadlines include their last day. A booked sitting counts through its results day, and after that its result is listed as one to chase.
@@ -45,7 +46,7 @@ A visitor sees only the sign-in form. Nobody joins without an invitation.
 - A registration can be reported after registration has closed, until the results are out. The coordinator is shown that it came late. A result needs no registration.
 - A pass counts by the day that its results came out, however late it's confirmed.
 - A coordinator can record news for a nurse, which is confirmed at once, and can undo a confirmation by sending the report back with a reason.
-- Once a pass or a fail has been reported, its sitting can't be canceled, and its results day can't be moved past today.
+- A sitting can be put off after someone has reported missing it. That report stands until it's sent back or taken back, but can't be confirmed before the new exam day.
 - An offer with no chances is listed under "Check first", and not "Ask now", while a missing or unconfirmed report could still save it.
 - Asking for more time doesn't move a deadline, and sends no mail. The deadline moves when the employer's agreement is entered. A request or a refusal stops applying once the deadline has changed, even if it's changed back.
 - An offer stays on the lists after its deadline, and after its nurse's account is disabled, until a coordinator closes it.

@@ -110,3 +110,19 @@ test "a sitting with a result isn't deleted, canceled, regraded or put off" {
     expect cora.send(Server.sittings.update(id, calls.Edit.of(details, corrected))) == corrected
   })
 }
+
+test "a sitting can be canceled once its fail is sent back, and then takes no result" {
+  play(() => {
+    office = open_office()
+    (cora, id) = (office.cora, office.add_sitting(jlpt_past()))
+    cora.send(Server.reviews.record(office.ana_id, id, :failed, ""))
+    canceling =
+      Server.sittings.set_canceled(Seen.of(submission(office.ana, id).value.sitting), true)
+    expect cora.send(canceling) fails e
+      and e.message == "Nurses have reported their results, so this sitting was held."
+    cora.send(Server.reviews.send_back(submission(office.ana, id), "Wrong sitting"))
+    cora.send(canceling)
+    expect cora.send(Server.reviews.record(office.ana_id, id, :passed, "")) fails e
+      and e.message == "That sitting has been canceled."
+  })
+}

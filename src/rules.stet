@@ -1,5 +1,7 @@
 // The tests behind the rules that state.stet names. Each looks only at the rows that have changed.
+import time
 import server/private_rows
+import ./rows { ReportKey }
 import ./state { State }
 import ./today
 
@@ -55,6 +57,16 @@ pub fn none_too_early(before: State, after: State, now: Moment) -> Bool {
   })
 }
 
+pub fn marked_sittings_stand(before: State, after: State, now: Moment) -> Bool {
+  after.sittings.all_changes(before.sittings, (id, old_row, new_row) => {
+    (some(was), some(sitting)) = (old_row, new_row) else return true
+    results_on = sitting.details.results_on
+    is_called_off = sitting.is_canceled and not was.is_canceled
+    is_put_off = results_on != was.details.results_on and results_on > today.in_manila(now)
+    not (is_called_off or is_put_off) or after.reports.count_by(it => it.marked, id) == 0
+  })
+}
+
 pub fn levels_stay(before: State, after: State) -> Bool {
   after.sittings.all_changes(before.sittings, (id, old_row, new_row) => {
     old_row is none
@@ -81,4 +93,30 @@ pub fn nurses_stay(before: State, after: State) -> Bool {
   are_known and after.names.all_changes(before.names, (id, _, _) => {
     after.names.has(id) or after.offers.count_by(it => it.nurse, id) == 0
   })
+}
+
+// ## What the rules on results are for
+// This looks at the rows themselves, so it doesn't rest on the index that the code and the rule
+// both use.
+
+// Every pass or fail that hasn't been sent back is for a sitting that was held, and whose results
+// are out by this day.
+pub spec fn marks_are_out(db: State, day: time.Date) -> Bool {
+  every key: ReportKey {
+    if db.reports.row(key) is some(stored)
+        and stored.read(private_rows.read_as(stored.owner)) is some(report)
+        and report.news is :passed | :failed
+        and report.review is not :sent_back {
+      db.sittings.row(key.1) is some(sitting)
+        and not sitting.is_canceled
+        and sitting.details.results_on <= day
+    }
+  }
+}
+
+// State.rules shows that each change keeps this true, so it holds for as long as the clock doesn't
+// go back.
+pub proof fn marks_stay_out(db: State, day: time.Date, later: time.Date) {
+  claim marks_are_out(State {}, day)
+  claim if marks_are_out(db, day) and day <= later { marks_are_out(db, later) }
 }

@@ -24,7 +24,7 @@ export mutation add(_: Staff, edit db: State, edit tx: Tx, details: SittingDetai
 export mutation update(
   _: Staff,
   edit db: State,
-  now: Now,
+  edit tx: Tx,
   id: Text,
   change: Edit<SittingDetails>,
 ) -> SittingDetails {
@@ -35,7 +35,7 @@ export mutation update(
     fail calls.invalid("Nurses have reported on this sitting, so its level can't change.")
   }
 
-  if details.results_on > today.in_manila(now) and has_marks(db, id) {
+  if details.results_on > today.in_manila(tx.now) and has_marks(db, id) {
     fail calls.invalid(
       "Nurses have reported their results, so the results day can't be after today."
     )

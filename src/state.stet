@@ -8,6 +8,7 @@ import ./rows {
   OfferIndexes, ReportIndexes, ReportKey, SavedEmployer, SavedOffer, SavedReport, SavedSitting,
 }
 import ./rules
+import ./today
 
 pub type UserName = Text
   where not it.is_blank() and it.char_count() <= 100, "Enter a name of up to 100 characters."
@@ -87,6 +88,18 @@ pub State is saved_state.Stored {
       rules.none_too_early(before, after, tx.now),
     )
     proved require kept_dates
+
+    kept_marks = tx.keeps_rule(
+      "a sitting with a pass or a fail isn't canceled, and its results aren't put off past today",
+      rules.marked_sittings_stand(before, after, tx.now),
+    )
+    proved require kept_marks
+
+    // Only the tests that break a rule on purpose skip this, as package.stet makes sure.
+    if not tx.skips_proof {
+      spec day = today.in_manila(tx.now)
+      proved require if rules.marks_are_out(before, day) { rules.marks_are_out(after, day) }
+    }
 
     kept_levels = tx.keeps_rule(
       "a sitting that has reports stays, at the same level",

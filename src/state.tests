@@ -31,7 +31,16 @@ fn offer_for(nurse_id: Str, employer_id: Str = "sakura") -> Private<SavedOffer> 
 }
 
 fn is_allowed(user_id: Str, role: Int, on: Str = "2027-03-01", make_edit: fn(edit State)) -> Bool {
-  before = sample_state()
+  is_allowed_from(sample_state(), user_id, role, on, make_edit)
+}
+
+fn is_allowed_from(
+  before: State,
+  user_id: Str,
+  role: Int,
+  on: Str,
+  make_edit: fn(edit State),
+) -> Bool {
   now = backend.Now.of(day(on).start_of_day()) else never
   var after = copy before, tx = saved_state.fake_tx(user_id, now, role)
   make_edit(edit after)
@@ -104,6 +113,34 @@ test "no result is reported before it's known" {
   (key, row) = (report_key("ana", "july", :result), report_by("ana", :waiting, news))
   expect not is_allowed("ana", nurse, on: too_early, db => db.reports.put(key, row))
   expect is_allowed("ana", nurse, on: soonest, db => db.reports.put(key, row))
+}
+
+test "a sitting with a pass or a fail isn't canceled, and its results aren't put off past today" {
+  (news, review) =
+    (each(News.passed, :failed, :missed), each(Review.waiting, :confirmed, :sent_back))
+  var before = sample_state()
+  before.reports.insert(report_key("ana", "july", :result), report_by("ana", review, news))
+  is_marked = news != :missed and review != :sent_back
+
+  for (results_on, is_canceled, is_harmless) in [
+    ("2027-08-25", true, false),
+    ("2027-09-02", false, false),
+    ("2027-09-01", false, true),
+    ("2027-08-24", false, true),
+  ] {
+    row = SavedSitting {
+      details: SittingDetails { ..jlpt_july(), results_on: day(results_on) },
+      is_canceled,
+    }
+
+    expect is_allowed_from(
+      before,
+      "cora",
+      coordinator,
+      "2027-09-01",
+      db => db.sittings.put("july", row),
+    ) == (is_harmless or not is_marked)
+  }
 }
 
 test "a sitting that has reports stays, at the same level" {
