@@ -28,7 +28,7 @@ A visitor sees only the sign-in form. Nobody joins without an invitation.
 ## Rules that always hold
 1. A sitting counts for an offer only if it tests the offer's level or a higher one, its results come out by the offer's deadline, and its registration is still open or the nurse is booked on it.
 2. A sitting that's canceled, whose results day has passed, or for which the nurse has given a result, is never a chance left.
-3. An offer is met only by a confirmed pass, at its level or a higher one, whose results came out by its deadline.
+3. An offer is met only by a confirmed pass, at its level or a higher one, whose results are out, and came out by its deadline.
 4. A nurse's own word never adds a chance or meets an offer.
 5. No open offer runs out of chances without its employer being listed.
 6. A nurse sees only their own offers and reports.
@@ -47,7 +47,7 @@ A visitor sees only the sign-in form. Nobody joins without an invitation.
 - A pass counts by the day that its results came out, however late it's confirmed.
 - A coordinator can record news for a nurse, which is confirmed at once, and can undo a confirmation by sending the report back with a reason.
 - A sitting can be put off after someone has reported missing it. That report stands until it's sent back or taken back, but can't be confirmed before the new exam day.
-- An offer with no chances is listed under "Check first", and not "Ask now", while a missing or unconfirmed report could still save it.
+- An offer with no chances is listed under "Check first", and not "Ask now", while a missing or unconfirmed report could still save it. That's a pass or a late registration that waits to be confirmed, or a result that's owed for a sitting that the nurse registered for.
 - Asking for more time doesn't move a deadline, and sends no mail. The deadline moves when the employer's agreement is entered. A request or a refusal stops applying once the deadline has changed, even if it's changed back.
 - An offer stays on the lists after its deadline, and after its nurse's account is disabled, until a coordinator closes it.
 - A nurse sees the note on their offer, and each request for more time with its answer.

@@ -34,7 +34,7 @@ pub fn Goal.counts(self, entry: Entry, today: time.Date) -> Bool {
 }
 
 pub fn Goal.is_met_by(self, entry: Entry, today: time.Date) -> Bool {
-  claim result == is_good_pass(entry, self)
+  claim result == is_good_pass(entry, self, today)
 
   @fits(entry) and entry.status(today) == :passed
 }
@@ -78,7 +78,7 @@ pub fn Goal.next_to_help(self, entries: [Entry], today: time.Date) -> Entry? {
     later = Goal { level: @level, deadline: found.sitting.details.results_on }
     entries.has(found)
       and later.deadline > @deadline
-      and (is_usable(found, later, today) or is_good_pass(found, later))
+      and (is_usable(found, later, today) or is_good_pass(found, later, today))
   }
 
   // A new deadline would gain something exactly if it's that sitting's results day or later. So a
@@ -100,7 +100,7 @@ pub fn Goal.next_to_help(self, entries: [Entry], today: time.Date) -> Entry? {
 
 // The outlook for an offer that's open.
 pub fn Goal.outlook(self, entries: [Entry], today: time.Date) -> Outlook {
-  spec is_met = any entry in entries { is_good_pass(entry, self) }
+  spec is_met = any entry in entries { is_good_pass(entry, self, today) }
   spec has_chance = any entry in entries { is_usable(entry, self, today) }
   claim result.standing == standing_by_the_rules(entries, self, today)
   claim result.standing.needs_time == (not is_met and not has_chance)
@@ -157,12 +157,13 @@ spec fn is_usable(entry: Entry, goal: Goal, today: time.Date) -> Bool {
     and today <= details.results_on
 }
 
-spec fn is_good_pass(entry: Entry, goal: Goal) -> Bool {
+spec fn is_good_pass(entry: Entry, goal: Goal, today: time.Date) -> Bool {
   entry.result is some(report)
     and report.news is :passed
     and report.review is :confirmed
     and is_sufficient(entry.sitting.details.level, goal.level)
     and entry.sitting.details.results_on <= goal.deadline
+    and entry.sitting.details.results_on <= today
     and not entry.sitting.is_canceled
 }
 
@@ -177,7 +178,7 @@ spec fn could_still_save(entry: Entry, goal: Goal, today: time.Date) -> Bool {
   }
 
   if entry.result is some(report) and report.review is not :sent_back {
-    return report.news is :passed and report.review is :waiting
+    return report.news is :passed and report.review is :waiting and details.results_on <= today
   }
 
   match entry.registration?.review {
@@ -188,7 +189,7 @@ spec fn could_still_save(entry: Entry, goal: Goal, today: time.Date) -> Bool {
 }
 
 pub spec fn standing_by_the_rules(entries: [Entry], goal: Goal, today: time.Date) -> Standing {
-  if any entry in entries { is_good_pass(entry, goal) } { return :met }
+  if any entry in entries { is_good_pass(entry, goal, today) } { return :met }
 
   has_two_days = any first in entries {
     any second in entries {
@@ -213,7 +214,7 @@ spec fn gains_by_moving(entries: [Entry], goal: Goal, until: time.Date, today: t
         or other.sitting.details.held_on != entry.sitting.details.held_on
     }
 
-    (is_good_pass(entry, moved) and not is_good_pass(entry, goal))
+    (is_good_pass(entry, moved, today) and not is_good_pass(entry, goal, today))
       or (is_usable(entry, moved, today) and is_new_day)
   }
 }
@@ -255,7 +256,7 @@ pub proof fn checking_first_is_worthwhile(entry: Entry, goal: Goal, today: time.
 }
 
 spec fn helps(entry: Entry, goal: Goal, today: time.Date) -> Bool {
-  is_usable(entry, goal, today) or is_good_pass(entry, goal)
+  is_usable(entry, goal, today) or is_good_pass(entry, goal, today)
 }
 
 spec fn once_confirmed(report: Report?) -> Report? {
@@ -279,5 +280,6 @@ pub proof fn asking_is_never_in_vain(entries: [Entry], goal: Goal, today: time.D
   // No day is lost, so if the count were the same, none would be new.
   pigeonhole(days_before, day => day, days_after)
   new_day = found.sitting.details.held_on
-  prove is_good_pass(found, moved) or (days_after.has(new_day) and not days_before.has(new_day))
+  prove is_good_pass(found, moved, today)
+    or (days_after.has(new_day) and not days_before.has(new_day))
 }

@@ -73,6 +73,12 @@ test "a pass that's too low or too late doesn't meet the offer" {
   expect ask_until([december(), passed], "2027-09-01", by: "2027-08-01") == day("2027-08-25")
 }
 
+test "a pass doesn't meet the offer before its results day" {
+  passed = entry(jlpt_july(), [(:passed, :confirmed)])
+  expect outlook([copy passed], "2027-08-24") == Outlook { standing: :no_chance }
+  expect outlook([passed], "2027-08-25") == Outlook { standing: :met }
+}
+
 test "two sittings on one day are one chance" {
   july_n2 = entry(sitting(:n2, "2027-03-10", "2027-07-04", "2027-08-25"))
   entries = [entry(jlpt_july()), december(), july_n2]

@@ -41,6 +41,7 @@ pub table Status      | label: Str                     | is_chance: Bool | is_un
   booking_unconfirmed | "Registration to be confirmed" | false           | true
   result_missing      | "Result not reported"          | false           | true
   pass_unconfirmed    | "Pass to be confirmed"         | false           | true
+  pass_too_early      | "Results not out yet"          | false           | false
   passed              | "Passed"                       | false           | false
   not_passed          | "Not passed"                   | false           | false
   closed              | "Registration closed"          | false           | false
@@ -53,6 +54,9 @@ pub fn Entry.status(self, today: time.Date) -> Status {
   // Bad news counts before it's confirmed, since waiting could only make the count too high.
   if @result is some(report) and report.review != :sent_back {
     if report.news != :passed { return :not_passed }
+
+    // Such a pass is only saved if the server's clock was ahead at the time.
+    if today < @sitting.details.results_on { return :pass_too_early }
     return if report.review == :confirmed { :passed } else { :pass_unconfirmed }
   }
 
