@@ -283,3 +283,8 @@ pub proof fn asking_is_never_in_vain(entries: [Entry], goal: Goal, today: time.D
   prove is_good_pass(found, moved, today)
     or (days_after.has(new_day) and not days_before.has(new_day))
 }
+
+pub proof fn order_makes_no_difference(a: [Entry], b: [Entry], goal: Goal, today: time.Date) {
+  require is_permutation(a, b)
+  claim standing_by_the_rules(a, goal, today) == standing_by_the_rules(b, goal, today)
+}

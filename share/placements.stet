@@ -38,6 +38,14 @@ pub data Offer {
 }
 
 pub fn Offer.outlook(self, entries: [Entry], today: time.Date) -> Outlook {
+  spec goal = Goal { level: @terms.level, deadline: @terms.deadline }
+  claim result
+    == if @is_closed {
+      Outlook { standing: :closed, chances: 0 }
+    } else {
+      goal.outlook(entries, today)
+    }
+
   if @is_closed { Outlook { standing: :closed } } else { @terms.goal().outlook(entries, today) }
 }
 
@@ -93,6 +101,8 @@ spec fn is_latest_answer(offer: Offer, answer: Answer) -> Bool {
 
 // Where the offer belongs on the list of employers, or none if it's not to be listed.
 pub spec fn place_by_the_rules(offer: Offer, entries: [Entry], today: time.Date) -> Urgency? {
+  opaque
+
   goal = Goal { level: offer.terms.level, deadline: offer.terms.deadline }
   standing = chances.standing_by_the_rules(entries, goal, today)
   if offer.is_closed or standing is :met { return none }
@@ -108,9 +118,17 @@ pub spec fn place_by_the_rules(offer: Offer, entries: [Entry], today: time.Date)
   if standing is :unsettled { :check_first } else { :ask_now }
 }
 
-pub proof fn each_offer_has_its_place(offer: Offer, entries: [Entry], today: time.Date) {
+pub proof fn each_offer_has_its_place(
+  offer: Offer,
+  entries: [Entry],
+  reordered: [Entry],
+  today: time.Date,
+) {
+  require is_permutation(entries, reordered)
   claim offer.urgency(offer.outlook(entries, today).standing)
-    == place_by_the_rules(offer, entries, today)
+    == place_by_the_rules(offer, reordered, today)
+
+  chances.order_makes_no_difference(entries, reordered, offer.terms.goal(), today)
 }
 
 // No open offer runs out of chances without being listed, and a coordinator is never told to ask

@@ -8,6 +8,7 @@ import server/private_rows { Private }
 import ../share/exams { Sitting }
 import ../share/placements { Offer }
 import ../share/reports { Entry, Report }
+import ./book
 import ./roles { Role }
 import ./rows { ReportKey, SavedOffer, SavedReport }
 import ./state { State }
@@ -63,12 +64,20 @@ fn open_offer(user: User, id: Str, stored: Private<SavedOffer>) -> Offer? {
 }
 
 pub fn offers_of(db: State, user: User, nurse_id: Str) -> List<Offer> {
-  var offers = List<Offer>()
-  for row in db.offers.all_with_key(it => it.nurse, nurse_id) {
-    if open_offer(user, row.key(), row.value()) is some(offer) { offers.push(offer) }
+  claim every offer in result {
+    offer.nurse_id == nurse_id and book.offer(db, offer.id) == offer
   }
 
-  offers
+  claim if user.id == nurse_id or user.role > 0 {
+    every id: Text {
+      if book.offer(db, id) is some(offer) and offer.nurse_id == nurse_id { result.has(offer) }
+    }
+  }
+
+  db.offers
+    .all_with_key(it => it.nurse, nurse_id)
+    .to_list()
+    .filter_map(((id, stored)) => open_offer(user, id, stored))
 }
 
 pub fn offer_to_change(db: State, staff: Staff, tx: Tx, id: Str) -> Offer {
@@ -80,6 +89,10 @@ pub fn offer_to_change(db: State, staff: Staff, tx: Tx, id: Str) -> Offer {
 // ## Reports
 
 pub fn entry(db: State, user: User, nurse_id: Str, sitting: Sitting) -> Entry {
+  claim if user.role > 0 or (user.id == nurse_id and book.is_sound(db)) {
+    result == book.entry(db, nurse_id, sitting)
+  }
+
   Entry {
     sitting,
     registration: report(db, user, rows.report_key(nurse_id, sitting.id, :registration)),

@@ -3,8 +3,10 @@ import calls { Seen }
 import time
 import server/backend { Now, Staff, Tx }
 import ../share/exams { Day }
+import ../share/placements
 import ../share/placements { Answer, Employer, Offer, Terms, TimeRequest, Urgency }
 import ../share/reports { Entry }
+import ./book
 import ./employers
 import ./offers
 import ./records { ListedOffer, Record }
@@ -26,7 +28,41 @@ pub data Cases { today: time.Date, cases: List<Case> }
 
 // The earliest deadline comes first.
 export query list(staff: Staff, db: State, now: Now) -> Cases {
-  cases = records.everyone(db, staff, now).flat_map(record => cases_in(db, record))
+  spec day = today.in_manila(now)
+
+  // The server only lets in staff whose rank is above 0.
+  claim if book.is_sound(db) and staff.role > 0 {
+    succeeds and every id: Text {
+      if book.offer(db, id) is some(offer) { is_listed_if_due(db, offer, result.cases, day) }
+    }
+  }
+
+  claim if succeeds and staff.role > 0 {
+    every case in result.cases { is_true_case(db, case, day) }
+  }
+
+  claim if succeeds {
+    every i in 1..result.cases.size {
+      result.cases[i - 1].listed.offer.terms.deadline <= result.cases[i].listed.offer.terms.deadline
+    }
+  }
+
+  everyone = records.everyone(db, staff, now)
+  cases = everyone.flat_map(record => cases_in(db, record))
+  prove if staff.role > 0 {
+    every case in cases { is_true_case(db, case, day) }
+  }
+
+  prove if staff.role > 0 {
+    every record in everyone {
+      every id: Text {
+        if book.offer(db, id) is some(offer) and offer.nurse_id == record.nurse_id {
+          is_listed_if_due(db, offer, cases, day)
+        }
+      }
+    }
+  }
+
   Cases {
     today: today.in_manila(now),
     cases: cases.sorted_by(it => it.listed.offer.terms.deadline),
@@ -34,9 +70,30 @@ export query list(staff: Staff, db: State, now: Now) -> Cases {
 }
 
 pub fn cases_in(db: State, record: Record) -> List<Case> {
+  spec is_true = records.is_true_record(db, record, record.nurse_id, record.today)
+  claim if is_true and book.is_sound(db) { succeeds }
+  claim if succeeds and is_true {
+    every id: Text {
+      if book.offer(db, id) is some(offer) and offer.nurse_id == record.nurse_id {
+        is_listed_if_due(db, offer, result, record.today)
+      }
+    }
+  }
+
+  claim if succeeds and is_true {
+    every case in result { is_true_case(db, case, record.today) }
+  }
+
   var cases = List<Case>()
   for listed in record.offers {
     (offer, goal) = (listed.offer, listed.offer.terms.goal())
+    spec saved = book.entries(db, record.nurse_id)
+    prove if is_true {
+      offer.urgency(listed.outlook.standing) == place_of(db, offer, record.today)
+    } by {
+      placements.each_offer_has_its_place(offer, record.entries, saved, record.today)
+    }
+
     urgency = offer.urgency(listed.outlook.standing) else continue
     cases.push(Case {
       urgency,
@@ -49,6 +106,23 @@ pub fn cases_in(db: State, record: Record) -> List<Case> {
   }
 
   cases
+}
+
+spec fn place_of(db: State, offer: Offer, day: time.Date) -> Urgency? {
+  placements.place_by_the_rules(offer, book.entries(db, offer.nurse_id), day)
+}
+
+spec fn is_listed_if_due(db: State, offer: Offer, cases: [Case], day: time.Date) -> Bool {
+  place_of(db, offer, day) is none or any case in cases { case.listed.offer == offer }
+}
+
+// The case is about an offer in the book, and is in the right part, under the right employer.
+spec fn is_true_case(db: State, case: Case, day: time.Date) -> Bool {
+  offer = case.listed.offer
+  book.offer(db, offer.id) == offer
+    and case.urgency == place_of(db, offer, day)
+    and case.employer.id == offer.employer_id
+    and case.employer.details == db.employers.row(offer.employer_id)?.details
 }
 
 // Notes that the employer has been asked. The deadline stays until they agree.

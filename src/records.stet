@@ -7,6 +7,7 @@ import ../share/placements { Offer }
 import ../share/reports { Entry }
 import ./access
 import ./account
+import ./book
 import ./sittings
 import ./state { State }
 import ./today
@@ -24,30 +25,71 @@ pub data Record {
 }
 
 export query mine(user: User, db: State, now: Now) -> Record {
+  claim if book.is_sound(db) {
+    succeeds and is_true_record(db, result, user.id, today.in_manila(now))
+  }
+
   record_of(db, user, user.id, calendar(db), today.in_manila(now))
 }
 
 export query of_nurse(user: User, db: State, now: Now, nurse_id: Text) -> Record {
+  claim succeeds == ((user.id == nurse_id or user.role > 0) and db.names.row(nurse_id) is not none)
+  claim if succeeds and book.is_sound(db) {
+    is_true_record(db, result, nurse_id, today.in_manila(now))
+  }
+
   access.check_may_see(db, user, nurse_id)
   record_of(db, user, nurse_id, calendar(db), today.in_manila(now))
 }
 
 export query all_offers(staff: Staff, db: State, now: Now) -> List<ListedOffer> {
+  claim if book.is_sound(db) and staff.role > 0 {
+    succeeds and every id: Text {
+      if book.offer(db, id) is some(offer) {
+        any it in result { it.offer == offer }
+      }
+    }
+  }
+
   everyone(db, staff, now).flat_map(record => copy record.offers)
 }
 
 pub fn everyone(db: State, staff: Staff, now: Moment) -> List<Record> {
+  claim if staff.role > 0 {
+    every record in result {
+      is_true_record(db, record, record.nurse_id, today.in_manila(now))
+    }
+  }
+
+  claim every id: Text {
+    if db.names.row(id) is not none {
+      any record in result { record.nurse_id == id }
+    }
+  }
+
   (user, all_sittings) = (User.of_staff(staff), calendar(db))
   db.names.all().keys().map(id => record_of(db, user, id, all_sittings, today.in_manila(now)))
 }
 
 fn calendar(db: State) -> List<Sitting> {
+  claim is_permutation(result, book.calendar(db))
+
   sittings.all(db).sorted_by(it => (it.details.held_on.day_number(), it.details.level.height))
 }
 
 // The offer that needs attention soonest comes first.
 fn record_of(db: State, user: User, nurse_id: Str, all: [Sitting], day: time.Date) -> Record {
+  proved require is_permutation(all, book.calendar(db))
+  claim if user.role > 0 or (user.id == nurse_id and book.is_sound(db)) {
+    is_true_record(db, result, nurse_id, day)
+  }
+
   entries = all.map(sitting => access.entry(db, user, nurse_id, sitting))
+  proof permutation_map(all, book.calendar(db), sitting => book.entry(db, nurse_id, sitting))
+  prove if user.role > 0 or (user.id == nurse_id and book.is_sound(db)) {
+    entries == all.map(sitting => book.entry(db, nurse_id, sitting))
+  }
+
   offers = access.offers_of(db, user, nurse_id)
     .map(offer => listed(db, offer, offer.outlook(entries, day)))
     .sorted_by(it => (Int(it.outlook.standing), it.offer.terms.deadline.day_number()))
@@ -70,4 +112,26 @@ fn listed(db: State, offer: Offer, outlook: Outlook) -> ListedOffer {
     city: employer.details.city,
     outlook,
   }
+}
+
+// The record has all of this nurse's offers and reports, and no others, and each offer's outlook is
+// worked out from those.
+pub spec fn is_true_record(db: State, record: Record, nurse_id: Str, day: time.Date) -> Bool {
+  are_all_there = every id: Text {
+    if book.offer(db, id) is some(offer) and offer.nurse_id == nurse_id {
+      any it in record.offers { it.offer == offer }
+    }
+  }
+
+  are_all_right = every it in record.offers {
+    it.offer.nurse_id == nurse_id
+      and book.offer(db, it.offer.id) == it.offer
+      and it.outlook == it.offer.outlook(record.entries, day)
+  }
+
+  record.nurse_id == nurse_id
+    and record.today == day
+    and is_permutation(record.entries, book.entries(db, nurse_id))
+    and are_all_there
+    and are_all_right
 }

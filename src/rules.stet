@@ -95,6 +95,13 @@ pub fn nurses_stay(before: State, after: State) -> Bool {
   })
 }
 
+pub fn reports_are_filed(before: State, after: State) -> Bool {
+  after.reports.all_changes(
+    before.reports,
+    (key, _, new_row) => (new_row?.owner else key.0) == key.0,
+  )
+}
+
 // ## What the rules on results are for
 // This looks at the rows themselves, so it doesn't rest on the index that the code and the rule
 // both use.

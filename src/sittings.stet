@@ -4,6 +4,7 @@ import time
 import unicode
 import server/backend { Now, Staff, Tx }
 import ../share/exams { Sitting, SittingDetails }
+import ./book
 import ./rows { SavedSitting }
 import ./state { State }
 import ./today
@@ -64,7 +65,9 @@ export mutation delete(_: Staff, edit db: State, seen: Seen<Sitting>) {
 }
 
 pub fn all(db: State) -> List<Sitting> {
-  db.sittings.all().map(row => shown(row.key(), row.value()))
+  claim result == book.calendar(db)
+
+  db.sittings.all().to_list().map(((id, saved)) => shown(id, saved))
 }
 
 pub fn find(db: State, id: Str) -> Sitting {

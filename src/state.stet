@@ -3,6 +3,7 @@ import server/members
 import server/private_rows { Private }
 import server/saved_state
 import server/store
+import ./book
 import ./roles { Role }
 import ./rows {
   OfferIndexes, ReportIndexes, ReportKey, SavedEmployer, SavedOffer, SavedReport, SavedSitting,
@@ -117,5 +118,14 @@ pub State is saved_state.Stored {
     kept_nurses =
       checks.keeps_rule("an offer's nurse is in the book", rules.nurses_stay(before, after))
     proved require kept_nurses
+
+    kept_owners = checks.keeps_rule(
+      "a report belongs to the nurse whom it's filed under",
+      rules.reports_are_filed(before, after),
+    )
+    proved require kept_owners
+
+    // The claims on the queries rest on this.
+    proved require if book.is_sound(before) and checks.have_passed() { book.is_sound(after) }
   }
 }

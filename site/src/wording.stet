@@ -35,10 +35,10 @@ pub view StandingBadge(standing: Standing) {
 }
 
 table status_tone(status: Status) -> Literal {
-  :open or :applied                   => "muted"
-  :booked                             => "primary"
+  :open or :applied => "muted"
+  :booked           => "primary"
   :booking_unconfirmed or :result_missing or :pass_unconfirmed => "warning"
-  :passed                             => "success"
+  :passed           => "success"
   :pass_too_early or :not_passed or :closed or :canceled => "muted"
 }
 

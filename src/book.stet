@@ -1,0 +1,63 @@
+// What the saved rows say, for the claims on the queries. This reads each row by its key, and
+// shares no code with the queries, so that one slip can't change both.
+import server/private_rows { Private }
+import ../share/exams { Sitting }
+import ../share/placements { Offer }
+import ../share/reports { Entry, Report }
+import ./rows { ReportKey, SavedOffer, SavedSitting }
+import ./state { State }
+
+pub spec fn offer(db: State, id: Str) -> Offer? {
+  stored = try db.offers.row(id)
+  SavedOffer { employer_id, terms, is_closed, requests } =
+    try stored.read(private_rows.read_as(stored.owner))
+  Offer { id, nurse_id: stored.owner, employer_id, terms, is_closed, requests }
+}
+
+pub spec fn report(db: State, key: ReportKey) -> Report? {
+  stored = try db.reports.row(key)
+  saved = try stored.read(private_rows.read_as(stored.owner))
+  Report {
+    news: saved.news,
+    note: saved.note,
+    reported_on: saved.reported_on,
+    review: saved.review,
+    reviewer: db.names.row(saved.reviewer_id) else "",
+    reason: saved.reason,
+  }
+}
+
+pub spec fn entry(db: State, nurse_id: Str, for_sitting: Sitting) -> Entry {
+  Entry {
+    sitting: for_sitting,
+    registration: report(db, (nurse_id, for_sitting.id, "registration")),
+    result: report(db, (nurse_id, for_sitting.id, "result")),
+  }
+}
+
+pub spec fn calendar(db: State) -> [Sitting] {
+  db.sittings.entries()
+    .map(((id, saved)) => Sitting { id, details: saved.details, is_canceled: saved.is_canceled })
+}
+
+// Each sitting in the calendar, with this nurse's reports on it.
+pub spec fn entries(db: State, nurse_id: Str) -> [Entry] {
+  calendar(db).map(it => entry(db, nurse_id, it))
+}
+
+// State.invariants proves this of every change, and of the rows that a release starts with.
+pub spec fn is_sound(db: State) -> Bool {
+  are_reports_filed = every key: ReportKey {
+    if db.reports.row(key) is some(stored) { stored.owner == key.0 }
+  }
+
+  are_offers_attached = every id: Text {
+    if offer(db, id) is some(it) {
+      db.names.row(it.nurse_id) is not none and db.employers.row(it.employer_id) is not none
+    }
+  }
+
+  are_reports_filed and are_offers_attached
+}
+
+pub proof fn a_new_book_is_sound() { claim is_sound(State {}) }
