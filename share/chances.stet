@@ -81,12 +81,7 @@ pub fn Goal.next_to_help(self, entries: [Entry], today: time.Date) -> Entry? {
       and (is_usable(found, later, today) or is_good_pass(found, later, today))
   }
 
-  // A new deadline would gain something exactly if it's that sitting's results day or later. So a
-  // date is suggested whenever one would help, and it's the earliest.
-  claim every until: time.Date {
-    gains_by_moving(entries, self, until, today)
-      == (result is some(found) and found.sitting.details.results_on <= until)
-  }
+  claim is_earliest_help(result, entries, self, today)
 
   days = @exam_days(entries, today)
   entries
@@ -219,6 +214,20 @@ spec fn gains_by_moving(entries: [Entry], goal: Goal, until: time.Date, today: t
   }
 }
 
+// A new deadline would gain something exactly if it's that sitting's results day or later. So a
+// date is suggested whenever one would help, and it's the earliest.
+pub spec fn is_earliest_help(
+  found: Entry?,
+  entries: [Entry],
+  goal: Goal,
+  today: time.Date,
+) -> Bool {
+  every until: time.Date {
+    gains_by_moving(entries, goal, until, today)
+      == (found is some(entry) and entry.sitting.details.results_on <= until)
+  }
+}
+
 // Whatever a nurse reports, a sitting does no more for them than if they had said nothing, until
 // a coordinator confirms it.
 pub proof fn own_word_gains_nothing(entry: Entry, goal: Goal, today: time.Date) {
@@ -287,4 +296,7 @@ pub proof fn asking_is_never_in_vain(entries: [Entry], goal: Goal, today: time.D
 pub proof fn order_makes_no_difference(a: [Entry], b: [Entry], goal: Goal, today: time.Date) {
   require is_permutation(a, b)
   claim standing_by_the_rules(a, goal, today) == standing_by_the_rules(b, goal, today)
+  claim every found: Entry? {
+    is_earliest_help(found, a, goal, today) == is_earliest_help(found, b, goal, today)
+  }
 }

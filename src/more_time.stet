@@ -2,6 +2,7 @@
 import calls { Seen }
 import time
 import server/backend { Now, Staff, Tx }
+import ../share/chances
 import ../share/exams { Day }
 import ../share/placements
 import ../share/placements { Answer, Employer, Offer, Terms, TimeRequest, Urgency }
@@ -95,11 +96,16 @@ pub fn cases_in(db: State, record: Record) -> List<Case> {
     }
 
     urgency = offer.urgency(listed.outlook.standing) else continue
+    helpful = goal.next_to_help(record.entries, record.today)
+    prove if is_true { chances.is_earliest_help(helpful, saved, goal, record.today) } by {
+      chances.order_makes_no_difference(record.entries, saved, goal, record.today)
+    }
+
     cases.push(Case {
       urgency,
       listed,
       employer: employers.find(db, offer.employer_id),
-      helpful: goal.next_to_help(record.entries, record.today),
+      helpful,
       unsettled: record.entries.first_where(entry => goal.hangs_on(entry, record.today)),
       may_manage: record.may_manage,
     })
@@ -116,13 +122,20 @@ spec fn is_listed_if_due(db: State, offer: Offer, cases: [Case], day: time.Date)
   place_of(db, offer, day) is none or any case in cases { case.listed.offer == offer }
 }
 
-// The case is about an offer in the book, and is in the right part, under the right employer.
+// The case is about an offer in the book. It's in the right part, under the right employer, and
+// has the right date to ask for.
 spec fn is_true_case(db: State, case: Case, day: time.Date) -> Bool {
   offer = case.listed.offer
   book.offer(db, offer.id) == offer
     and case.urgency == place_of(db, offer, day)
     and case.employer.id == offer.employer_id
     and case.employer.details == db.employers.row(offer.employer_id)?.details
+    and chances.is_earliest_help(
+      case.helpful,
+      book.entries(db, offer.nurse_id),
+      offer.terms.goal(),
+      day,
+    )
 }
 
 // Notes that the employer has been asked. The deadline stays until they agree.
