@@ -64,20 +64,15 @@ fn open_offer(user: User, id: Str, stored: Private<SavedOffer>) -> Offer? {
 }
 
 pub fn offers_of(db: State, user: User, nurse_id: Str) -> List<Offer> {
-  claim every offer in result {
-    offer.nurse_id == nurse_id and book.offer(db, offer.id) == offer
-  }
-
   claim if user.id == nurse_id or user.role > 0 {
-    every id: Text {
-      if book.offer(db, id) is some(offer) and offer.nurse_id == nurse_id { result.has(offer) }
-    }
+    book.are_offers_of(db, nurse_id, result)
+  } else {
+    result.is_empty()
   }
 
-  db.offers
-    .all_with_key(it => it.nurse, nurse_id)
-    .to_list()
-    .filter_map(((id, stored)) => open_offer(user, id, stored))
+  if not may_see(user, nurse_id) { return [] }
+  found = db.offers.all_with_key(it => it.nurse, nurse_id).to_list()
+  found.map(((id, stored)) => open_offer(user, id, stored) else panic("the index is by owner"))
 }
 
 pub fn offer_to_change(db: State, staff: Staff, tx: Tx, id: Str) -> Offer {

@@ -14,6 +14,16 @@ pub spec fn offer(db: State, id: Str) -> Offer? {
   Offer { id, nurse_id: stored.owner, employer_id, terms, is_closed, requests }
 }
 
+// These are all of this nurse's offers, and no others, in the order of their ids.
+pub spec fn are_offers_of(db: State, nurse_id: Str, offers: [Offer]) -> Bool {
+  are_theirs = every it in offers { it.nurse_id == nurse_id and offer(db, it.id) == it }
+  are_all = every id: Text {
+    if offer(db, id) is some(it) and it.nurse_id == nurse_id { offers.has(it) }
+  }
+
+  are_theirs and are_all and offers.strictly_sorted((a, b) => a.id < b.id)
+}
+
 pub spec fn report(db: State, key: ReportKey) -> Report? {
   stored = try db.reports.row(key)
   saved = try stored.read(private_rows.read_as(stored.owner))

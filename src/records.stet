@@ -90,8 +90,7 @@ fn record_of(db: State, user: User, nurse_id: Str, all: [Sitting], day: time.Dat
     entries == all.map(sitting => book.entry(db, nurse_id, sitting))
   }
 
-  offers = access.offers_of(db, user, nurse_id)
-    .map(offer => listed(db, offer, offer.outlook(entries, day)))
+  offers = all_listed(db, access.offers_of(db, user, nurse_id), entries, day)
     .sorted_by(it => (Int(it.outlook.standing), it.offer.terms.deadline.day_number()))
   Record {
     nurse_id,
@@ -101,6 +100,15 @@ fn record_of(db: State, user: User, nurse_id: Str, all: [Sitting], day: time.Dat
     entries,
     may_manage: access.may_manage(user, nurse_id),
   }
+}
+
+pub fn all_listed(
+  db: State,
+  offers: [Offer],
+  entries: [Entry],
+  day: time.Date,
+) -> List<ListedOffer> {
+  offers.map(offer => listed(db, offer, offer.outlook(entries, day)))
 }
 
 fn listed(db: State, offer: Offer, outlook: Outlook) -> ListedOffer {
