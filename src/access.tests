@@ -2,7 +2,7 @@ import calls { Edit, Seen }
 import server/access_test { Customer }
 import server/scenarios { TestClient, anonymous }
 import server/two_worlds
-import ../share/exams { Sitting }
+import ../share/exams { Sitting, SittingDetails }
 import ../share/reports { News, Report }
 import ./reviews { Submission }
 import ../share/placements { EmployerDetails }
@@ -16,6 +16,7 @@ import ./offers
 import ./sittings
 import ./reporting
 import ./more_time
+import ./records
 
 // This fails if a user can see or change what's another's, or use what's only for staff. It finds
 // each export by itself.
@@ -76,12 +77,18 @@ test "only coordinators can tell what a nurse's email address is" with scenarios
   set_time_limit(5m)
   two_worlds.run(play, worlds => {
     (admin, (bo, _)) = (signed_in("admin"), invited("bo"))
+    past = admin.send(Server.sittings.add(jlpt_past()))
     _ = worlds.secretly_either(
       owner: admin,
       outsiders: [bo, anonymous()],
       () => admin.post_call(Server.people.invite("Ann", "ann@example.com", :nurse)),
       () => admin.post_call(Server.people.invite("Ann", "amy@example.com", :nurse)),
     )
+
+    everyone = admin.send(Server.people.list())
+    ann = everyone.first_where(it => it.name == "Ann") else panic("Ann was invited")
+    report_and_take_back(bo, past, :passed)
+    try_as_coordinator(bo, ann.id, past)
   })
 }
 
@@ -94,7 +101,11 @@ const only_for_admins = """
 fn play_with_calendar(scene: fn()) {
   play(() => {
     admin = signed_in("admin")
-    for details in [jlpt_july(), jlpt_past()] { _ = admin.send(Server.sittings.add(details)) }
+    _ = admin.send(Server.sittings.add(jlpt_july()))
+    for place in ["Manila", "Cebu", "Davao", "Iloilo", "Baguio", "Bacolod", "Naga"] {
+      _ = admin.send(Server.sittings.add(past_in(place)))
+    }
+
     scene()
   })
 }
@@ -106,6 +117,27 @@ fn open_sitting(admin: TestClient) -> Text {
   open?.id
     else admin.send(Server.sittings.add(sitting(:n2, "2027-09-01", "2027-12-05", "2028-01-25")))
 }
+
+// The nurse reports each kind of result, and then a coordinator records each kind.
+fn send_each_result(admin: TestClient, nurse: TestClient, nurse_id: Str, name: Str) {
+  results = [News.passed, :failed, :missed]
+  record = nurse.send(Server.records.mine())
+  var free =
+    record.entries.filter(it => it.reportable(record.today).has(:passed)).map(it => it.sitting.id)
+  while free.size < 2 * results.size {
+    free.push(admin.send(Server.sittings.add(past_in("Hall {name} {free.size}"))))
+  }
+
+  for i, news in results {
+    nurse.send(Server.reporting.report(free[i], news, "Score for {name}"))
+  }
+
+  for i, news in results {
+    admin.send(Server.reviews.record(nurse_id, free[results.size + i], news, "Slip for {name}"))
+  }
+}
+
+fn past_in(place: Str) -> SittingDetails { SittingDetails { ..jlpt_past(), place } }
 
 // This is called for each of two users, on one server. If the test can't make an export work, it
 // prints a line to add here, and a release waits for that.
@@ -120,6 +152,7 @@ fn set_up_users(name: Str) -> Customer {
   expect signed_out.post("/_calls/sign_out", "").status() == 204
   ((clerk, _), (leaver, leaver_id)) =
     (invited("clerk-{name}", :coordinator), invited("left-{name}", :coordinator))
+  send_each_result(admin, user, id, name)
   Customer {
     people: [user],
     staff: [copy admin, copy clerk],  // They may see every user's data.
