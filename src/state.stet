@@ -49,10 +49,11 @@ pub State is saved_state.Stored {
     State { names: _, sittings: _, employers: _, offers: _, reports: _ } = after
     author = rules.Author { id: tx.user_id, is_coordinator: tx.role >= Role.coordinator.rank() }
 
-    tx.guard_rule(
+    kept_names = tx.keeps_rule(
       "only a coordinator sets someone else's name",
       rules.only_own_name(before, after, author),
     )
+    proved require kept_names
 
     kept_calendar = tx.keeps_rule(
       "only a coordinator changes sittings and employers",
