@@ -118,6 +118,8 @@ pub fn News.is_known_by(self, today: time.Date, details: SittingDetails) -> Bool
 // Says why this news can't be added, or returns none if it can. The page offers just what this
 // allows.
 pub fn Entry.refusal(self, news: News, today: time.Date) -> Str? {
+  claim (result is none) == may_be_reported(self, news, today)
+
   if @sitting.is_canceled { return "That sitting has been canceled." }
   if @has_report(:result) {
     return "A result has already been reported for that sitting."
@@ -134,4 +136,18 @@ pub fn Entry.refusal(self, news: News, today: time.Date) -> Str? {
 
 pub fn Entry.reportable(self, today: time.Date) -> List<News> {
   News.all.filter(news => @refusal(news, today) is none)
+}
+
+// The rule as NOTES.md gives it. This shares no code with what it checks.
+pub spec fn may_be_reported(entry: Entry, news: News, today: time.Date) -> Bool {
+  details = entry.sitting.details
+  has_result = entry.result?.review is some(:waiting | :confirmed)
+  has_registration = entry.registration?.review is some(:waiting | :confirmed)
+  is_time = match news {
+    :registered => not has_registration and today < details.results_on
+    :missed => today >= details.held_on
+    :passed | :failed => today >= details.results_on
+  }
+
+  is_time and not has_result and not entry.sitting.is_canceled
 }

@@ -3,7 +3,7 @@
 import server/private_rows { Private }
 import ../share/exams { Sitting }
 import ../share/placements { Offer }
-import ../share/reports { Entry, Report }
+import ../share/reports { Entry, News, Report }
 import ./rows { ReportKey, SavedOffer, SavedSitting }
 import ./state { State }
 
@@ -22,6 +22,10 @@ pub spec fn are_offers_of(db: State, nurse_id: Str, offers: [Offer]) -> Bool {
   }
 
   are_theirs and are_all and offers.strictly_sorted((a, b) => a.id < b.id)
+}
+
+pub spec fn key_of(nurse_id: Text, sitting_id: Text, news: News) -> ReportKey {
+  (nurse_id, sitting_id, if news == :registered { "registration" } else { "result" })
 }
 
 pub spec fn report(db: State, key: ReportKey) -> Report? {
@@ -43,6 +47,11 @@ pub spec fn entry(db: State, nurse_id: Str, for_sitting: Sitting) -> Entry {
     registration: report(db, (nurse_id, for_sitting.id, "registration")),
     result: report(db, (nurse_id, for_sitting.id, "result")),
   }
+}
+
+pub spec fn entry_at(db: State, nurse_id: Str, id: Str) -> Entry? {
+  saved = try db.sittings.row(id)
+  entry(db, nurse_id, Sitting { id, details: saved.details, is_canceled: saved.is_canceled })
 }
 
 pub spec fn calendar(db: State) -> [Sitting] {

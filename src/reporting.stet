@@ -2,8 +2,10 @@
 import calls { Seen }
 import server/backend { Tx, User }
 import server/private_rows { Private }
+import ../share/reports
 import ../share/reports { News, Note, Report }
 import ./access
+import ./book
 import ./sittings
 import ./rows { SavedReport }
 import ./state { State }
@@ -18,6 +20,23 @@ export mutation report(
   news: News,
   note: Note,
 ) {
+  spec saved_at = book.key_of((old tx).user_id, sitting_id, news)
+
+  // A report that's allowed is never turned away.
+  claim if book.is_sound(old db) and user.id == tx.user_id {
+    succeeds
+      == (book.entry_at(old db, user.id, sitting_id) is some(it)
+        and reports.may_be_reported(it, news, today.in_manila(tx.now)))
+  }
+
+  claim if succeeds {
+    book.report(db, saved_at) is some(saved)
+      and saved.news == news
+      and saved.note == note
+      and saved.review == :waiting
+      and db.reports.differs_only_at(old db.reports, saved_at)
+  }
+
   day = today.in_manila(tx.now)
   entry = access.entry(db, user, tx.user_id, sittings.find(db, sitting_id))
   if entry.refusal(news, day) is some(reason) { fail calls.invalid(reason) }

@@ -5,6 +5,7 @@ import server/private_rows { Private }
 import ../share/exams { Sitting }
 import ../share/reports { News, Note, Reason, Report, Review }
 import ./access
+import ./book
 import ./sittings
 import ./rows { SavedReport }
 import ./state { State }
@@ -14,6 +15,18 @@ import ./today
 pub data Submission { nurse_id: Text, sitting: Sitting, report: Report }
 
 export mutation confirm(staff: Staff, edit db: State, edit tx: Tx, seen: Seen<Submission>) {
+  spec shown = seen.value
+  spec saved_at = book.key_of(shown.nurse_id, shown.sitting.id, shown.report.news)
+
+  // What's confirmed is the report that the coordinator was looking at, and no other.
+  claim if succeeds {
+    book.report(old db, saved_at) == shown.report
+      and book.report(db, saved_at) is some(saved)
+      and saved.news == shown.report.news
+      and saved.review == :confirmed
+      and db.reports.differs_only_at(old db.reports, saved_at)
+  }
+
   submission = find_as_seen(db, staff, tx, seen)
   Submission { sitting, report, .. } = submission
   if report.review != :waiting {
