@@ -3,7 +3,9 @@ import calls { Edit, Seen }
 import tasks
 import test_tabs { css, role, wait }
 import server/scenarios { kill, start }
+import ../share/exams { Sitting }
 import ../share/placements { Terms }
+import ./account { signed_in }
 import ./examples { day, jlpt_past, sitting }
 import ./main { play }
 import ./office { first_offer, open_office, submission, terms }
@@ -53,6 +55,32 @@ test "of two coordinators who enter different answers at once, one is refused" {
 
       expect replies.count(reply => reply.status() == 200) == 1
       expect (first_offer(office.ana).offer.terms.deadline == later) == (replies[0].status() == 200)
+    })
+  })
+}
+
+test "a sitting isn't called off under a pass that's reported at the same moment" {
+  play(() => {
+    (admin, (ana, _)) = (signed_in("admin"), invited("ana"))
+    id = admin.send(Server.sittings.add(jlpt_past()))
+    past = Sitting { id, details: jlpt_past(), is_canceled: false }
+    put_off = sitting(:n3, "2026-09-02", "2026-12-06", "2027-03-02")
+    way = each("cancel", "put off", "delete")
+    simulate(only: [], () => {
+      replies = tasks.map_index(2, i => match (i, way) {
+        (0, _) => ana.post_call(Server.reporting.report(id, :passed, ""))
+        (_, "cancel") => admin.post_call(Server.sittings.set_canceled(Seen.of(past), true))
+        (_, "put off") =>
+          admin.post_call(Server.sittings.update(id, Edit.of(past.details, put_off)))
+        else => admin.post_call(Server.sittings.delete(Seen.of(past)))
+      })
+
+      expect replies.count(reply => reply.status() == 200) == 1
+      expect replies.all(reply => reply.status() < 500)
+      record = ana.send(Server.records.mine())
+      was_reported = replies[0].status() == 200
+      expect record.entries.any(it => it.result is not none) == was_reported
+      expect record.entries.any(it => it.sitting == past) == was_reported
     })
   })
 }
