@@ -102,9 +102,17 @@ pub fn reports_are_filed(before: State, after: State) -> Bool {
   )
 }
 
-// ## What the rules on results are for
-// This looks at the rows themselves, so it doesn't rest on the index that the code and the rule
+// ## What the rules on sittings are for
+// These look at the rows themselves, so they don't rest on the indexes that the code and the rules
 // both use.
+
+pub spec fn reported_sittings_stay(before: State, after: State) -> Bool {
+  every key: ReportKey {
+    if after.reports.row(key) is not none and before.sittings.row(key.1) is some(was) {
+      after.sittings.row(key.1)?.details.level == was.details.level
+    }
+  }
+}
 
 // Every pass or fail that hasn't been sent back is for a sitting that was held, and whose results
 // are out by this day.

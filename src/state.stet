@@ -97,17 +97,18 @@ pub State is saved_state.Stored {
     )
     proved require kept_marks
 
-    // Only the tests that break a rule on purpose skip this, as package.stet makes sure.
-    if not tx.skips_proof {
-      spec day = today.in_manila(tx.now)
-      proved require if rules.marks_are_out(before, day) { rules.marks_are_out(after, day) }
-    }
-
     kept_levels = tx.keeps_rule(
       "a sitting that has reports stays, at the same level",
       rules.levels_stay(before, after),
     )
     proved require kept_levels
+
+    // Only the tests that break a rule on purpose skip these, as package.stet makes sure.
+    if not tx.skips_proof {
+      spec day = today.in_manila(tx.now)
+      proved require if rules.marks_are_out(before, day) { rules.marks_are_out(after, day) }
+      proved require rules.reported_sittings_stay(before, after)
+    }
   }
 
   // These hold for all the rows, and a new release tests them on the rows that it starts with.
