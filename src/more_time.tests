@@ -5,6 +5,7 @@ import ./examples { day, jlpt_past, sitting }
 import ./main { play }
 import ./office { Office, first_offer, open_office, terms }
 import ./reporting
+import ./to_do
 
 with scenarios
 
@@ -93,6 +94,45 @@ test "a request has to be for a later day, and an answer needs a request" {
       and e.kind is :forbidden
     cora.send(Server.more_time.forget(anas_offer(office)))
     expect urgencies(office) == [:ask_now]
+  })
+}
+
+test "the count beside the link leaves out employers who have been asked, or have said no" {
+  play(() => {
+    office = open_office()
+    _ = office.add_offer(office.ana_id, :n3, "2027-07-31")
+    expect office.cora.send(Server.to_do.counts()).employers == 1
+    office.cora.send(Server.more_time.ask(anas_offer(office), day("2027-08-25")))
+    expect office.cora.send(Server.to_do.counts()).employers == 0
+    office.cora.send(Server.more_time.refuse(anas_offer(office)))
+    expect office.cora.send(Server.to_do.counts()).employers == 0
+  })
+}
+
+test "the sitting to check first is one that could save that offer" {
+  play(() => {
+    office = open_office()
+    _ = office.add_offer(office.ana_id, :n3, "2027-07-31")
+    too_low = office.add_sitting(sitting(:n4, "2026-03-10", "2026-07-05", "2026-08-25"))
+    office.ana.send(Server.reporting.report(too_low, :passed, ""))
+    expect urgencies(office) == [:ask_now]
+
+    december = office.add_sitting(jlpt_past())
+    office.ana.send(Server.reporting.report(december, :passed, ""))
+    [case] = office.cora.send(Server.more_time.list()).cases else panic("there's one offer")
+    expect case.urgency == :check_first and case.unsettled?.sitting.id == december
+  })
+}
+
+test "an offer that's closed and opened again is still waiting for its answer" {
+  play(() => {
+    office = open_office()
+    _ = office.add_offer(office.ana_id, :n3, "2027-07-31")
+    office.cora.send(Server.more_time.ask(anas_offer(office), day("2027-08-25")))
+    office.cora.send(Server.offers.set_closed(anas_offer(office), true))
+    expect urgencies(office).is_empty()
+    office.cora.send(Server.offers.set_closed(anas_offer(office), false))
+    expect urgencies(office) == [:asked]
   })
 }
 

@@ -1,10 +1,17 @@
 import test_tabs { open_tab }
 import server/scenarios { TestClient, anonymous, checkpoint }
 import ./account { mailed_code, signed_in }
+import ./examples { jlpt_past, sakura }
 import ./main { play }
+import ./office { terms }
 import ./people
 import ./reset
 import ./roles { Role }
+import ./employers
+import ./offers
+import ./sittings
+import ./reviews
+import ./records
 
 // Returns someone whom the admin has invited, and their account's id.
 pub fn invited(name: Str, role: Role = :nurse) -> (TestClient, Text) {
@@ -79,5 +86,28 @@ test "a coordinator corrects a nurse's name or their own, but not an admin's"
       and e.kind is :forbidden
     expect ana.send(Server.people.rename(ana_id, Edit.of("Ana Reyes", "Bo"))) fails e
       and e.kind is :forbidden
+  })
+}
+
+test "a coordinator can't rename another coordinator, or enter an offer for one" with scenarios {
+  play(() => {
+    ((cora, _), (_, dan_id)) = (invited("cora", :coordinator), invited("dan", :coordinator))
+    expect cora.send(Server.people.rename(dan_id, Edit.of("dan", "Bo"))) fails e
+      and e.kind is :forbidden
+    employer = cora.send(Server.employers.add(sakura()))
+    expect cora.send(Server.offers.add(dan_id, employer, terms(:n3, "2027-09-30"))) fails e
+      and e.message == "That person isn't one of the nurses."
+  })
+}
+
+test "an invitation can't be withdrawn once a result has been recorded" with scenarios {
+  play(() => {
+    admin = signed_in("admin")
+    admin.send(Server.people.invite("ann", "ann@example.com", :nurse))
+    (id, past) = (id_of(admin, "ann"), admin.send(Server.sittings.add(jlpt_past())))
+    admin.send(Server.reviews.record(id, past, :passed, ""))
+    expect admin.send(Server.people.withdraw(id)) fails e
+      and e.message == "They have records in the book, so disable their account instead."
+    expect admin.send(Server.records.of_nurse(id)).name == "ann"
   })
 }
