@@ -41,6 +41,14 @@ pub spec fn report(db: State, key: ReportKey) -> Report? {
   }
 }
 
+// Whether there's a pass or a fail here that hasn't been sent back.
+pub spec fn is_marked(db: State, key: ReportKey) -> Bool {
+  db.reports.row(key) is some(stored)
+    and stored.read(private_rows.read_as(stored.owner)) is some(saved)
+    and saved.news is :passed | :failed
+    and saved.review is not :sent_back
+}
+
 pub spec fn entry(db: State, nurse_id: Str, for_sitting: Sitting) -> Entry {
   Entry {
     sitting: for_sitting,

@@ -1,6 +1,7 @@
 // The tests behind the rules that state.stet names. Each looks only at the rows that have changed.
 import time
 import server/private_rows
+import ./book
 import ./rows { ReportKey }
 import ./state { State }
 import ./today
@@ -118,10 +119,7 @@ pub spec fn reported_sittings_stay(before: State, after: State) -> Bool {
 // are out by this day.
 pub spec fn marks_are_out(db: State, day: time.Date) -> Bool {
   every key: ReportKey {
-    if db.reports.row(key) is some(stored)
-        and stored.read(private_rows.read_as(stored.owner)) is some(report)
-        and report.news is :passed | :failed
-        and report.review is not :sent_back {
+    if book.is_marked(db, key) {
       db.sittings.row(key.1) is some(sitting)
         and not sitting.is_canceled
         and sitting.details.results_on <= day

@@ -5,7 +5,7 @@ import unicode
 import server/backend { Now, Staff, Tx }
 import ../share/exams { Sitting, SittingDetails }
 import ./book
-import ./rows { SavedSitting }
+import ./rows { ReportKey, SavedSitting }
 import ./state { State }
 import ./today
 
@@ -86,7 +86,12 @@ fn find_as_seen(db: State, seen: Seen<Sitting>) -> Sitting {
 }
 
 fn has_reports(db: State, id: Str) -> Bool { db.reports.count_by(it => it.sitting, id) > 0 }
-fn has_marks(db: State, id: Str) -> Bool { db.reports.count_by(it => it.marked, id) > 0 }
+
+fn has_marks(db: State, id: Str) -> Bool {
+  claim result or every key: ReportKey { key.1 != id or not book.is_marked(db, key) }
+
+  db.reports.count_by(it => it.marked, id) > 0
+}
 
 // A sitting that's entered twice would go on counting after a nurse had failed its twin.
 fn check_not_entered(db: State, id: Str, details: SittingDetails) {
