@@ -44,6 +44,7 @@ A visitor sees only the sign-in form. Nobody joins without an invitation.
 - Both deadlines include their last day. A booked sitting counts through its results day, and after that its result is listed as one to chase.
 - A result ends that chance as soon as it's reported. If it's sent back or taken back, it's as if it hadn't been reported.
 - A registration can be reported after registration has closed, until the results are out. The coordinator is shown that it came late. A result needs no registration.
+- If the server's clock is put back to before a pass's results day, the pass shows as "Results not out yet" and meets no offer until then.
 - A pass counts by the day that its results came out, however late it's confirmed.
 - A coordinator can record news for a nurse, which is confirmed at once, and can undo a confirmation by sending the report back with a reason.
 - A sitting can be put off after someone has reported missing it. That report stands until it's sent back or taken back, but can't be confirmed before the new exam day.

@@ -19,27 +19,46 @@ Open http://127.0.0.1:8081 and sign in. An admin can do all that a coordinator c
     stet accept                       # records the saved types, after they change
 
 ## What's proved
-For any calendar, reports and date (share/chances.stet and share/placements.stet):
+These proofs take Stet's store and sign-in on trust: that rows are saved and read back, that the caller is who the server says, and that only staff reach an export that takes `Staff`. They're about calls that return, so they don't rule out a panic. They all use one function for today's date in Manila, which is only tested.
+
+**Counting,** for any calendar, reports and date (share/chances.stet and share/placements.stet):
 - An offer's count is the number of days that have a usable sitting. A sitting is usable exactly when it tests a high enough level, reports in time, is open or has a confirmed booking, isn't canceled, isn't past its results day and has no result reported.
-- An open offer is met exactly when there's a confirmed pass that's high enough and in time, in a sitting that isn't canceled.
+- An open offer is met exactly when there's a confirmed pass that's high enough, in time and already out, in a sitting that isn't canceled.
+- Otherwise it's "On track" with two chances or more, and on its "Last chance" with one. With none, it's "Waiting for news" exactly when a confirmation, or a result that's owed, could still save it.
 - A report that isn't confirmed never makes a sitting count, and never meets an offer.
-- An open offer that isn't met and has no chances is always given a place on the list of employers.
-- A suggested deadline is later than the present one, and makes a sitting usable or a pass good. That it's the earliest such date is only tested.
+- A new deadline is suggested whenever one would bring in a pass or another day to sit an exam, and it's the earliest that would. Moving to it meets the offer or raises its count.
 
-Fetching the right rows for those functions, working out today's date in Manila, and drawing the answers are only tested.
+**What the server sends,** from any saved rows that keep its invariants (src/records.stet and src/more_time.stet):
+- A nurse's record has the whole calendar, with their reports on it, and all of their offers, each counted as above. The nurse and the coordinators are never refused it. The coordinators' overview has every offer.
+- Every open offer that isn't met and has no chances is on the list of employers. It's under "Ask now" or "Check first", unless there's a request or a refusal about its present deadline.
+- Each offer on that list is in the right part, under its own employer, with the right date to ask for. The nearest deadline is first.
 
-For every mutation, including any that's added later (src/state.stet), taking Stet's store on trust:
-- No account confirms its own report, or changes its own once it's confirmed. A nurse changes nobody else's.
+**Privacy** (src/privacy.stet and src/access.stet):
+- The replies and refusals that a nurse gets from `account.me`, `records.mine`, `records.of_nurse`, `reporting.report` and `reporting.take_back` depend on nothing in the book but the calendar, their own name, offers and reports, their employers' names and cities, and their reviewers' names. Those are all the exports that read the book for a nurse. A new one has to be added to the proof by hand.
+- The proof says nothing of timing, or of what a coordinator chooses to write in a note.
+- Any query, even a new one, can open an offer or a report only through `access.open`, which the compiler checks. That opens it for just its nurse, a coordinator or an admin.
+
+**Every mutation,** including any that's added later (src/state.stet):
+- No account confirms its own report, or changes its own once it's confirmed. A nurse changes nobody else's report or name.
 - Only a coordinator or an admin changes sittings, employers and offers, and never their own offer.
+- When an offer's deadline moves, all of its requests for more time are marked as lapsed.
 - No pass or fail is reported or confirmed before the results day, and no missed exam before the exam day.
+- A sitting with a pass or a fail that hasn't been sent back isn't canceled, and its results day isn't moved past today. So the book never has such a result that isn't out yet, unless the server's clock goes back.
 - A sitting that has reports isn't deleted or given another level, and an offer's nurse and employer stay in the book.
 
-Offers and reports are private rows. The compiler checks that a query can open one only through `access.open`, which is proved to open it for just its nurse, a coordinator or an admin.
+Each of those rules is also checked at run time, on every change. They're about changes, so rows from a backup or another release are checked only by the invariants, at a start: an offer's nurse and employer are in the book, and a report is filed under its own nurse.
+
+**Two mutations** (src/reporting.stet and src/reviews.stet):
+- A nurse's report is accepted exactly when the rules allow it, and is saved as it was sent.
+- Confirming changes only the report that the coordinator was looking at.
 
 ## What's only tested
-- That no reply tells one nurse anything about another's offers or reports, even by a count or a refusal.
-- That the allowed changes go through, and the other refusals, such as those for a duplicate.
-- Each screen's figures, lists and drawing, against answers worked out by hand.
+- That the other allowed changes go through and save what was asked for, and the other refusals, such as those for a duplicate.
+- That a lapsed request stays lapsed, that no offer is listed twice, and which sitting is named under "Check first".
+- The reports inbox, the counts beside the links, and the figures on the overview.
+- Who may invite, disable and give roles, and which exports are only for staff.
+- That no route at all gives away a nurse's records or email address, including those for accounts, which the privacy proof leaves out.
+- Each screen's figures, lists, letters and drawing, against answers worked out by hand.
 - Two people acting at once, screens that are out of date, lost replies, crashes and restarts.
 - The counts for 600 offers, 400 nurses and 200 sittings on the built server, against a plain model.
 
@@ -47,7 +66,7 @@ No native speaker has read the Japanese letter.
 
 ## The code
 - share/ has the types and the counting, which the server and the page both use. Start with chances.stet.
-- src/ is the server. state.stet names the rules for saved data, and access.stet says who may see what.
+- src/ is the server. state.stet names the rules for saved data, and access.stet says who may see what. book.stet and privacy.stet are only for proofs.
 - site/ is the page, which starts in site/src/app.stet.
 
 The page uses Stet's look, data tables, dialogs, menus, tabs, toasts and combobox. It leaves out widgets/relative_time, which counts from a moment by the device's clock, since a deadline here is a day in Manila. The timeline is drawn by hand, since there's no part for charts.
