@@ -1,10 +1,14 @@
 import test_tabs { css, wait }
 import server/scenarios
+import ../share/exams { Level }
 import ../share/placements { EmployerDetails }
+import ../share/reports { News }
 import ./examples { day, jlpt_past, sitting }
 import ./main { play }
-import ./office { Office, first_offer, open_office, terms }
+import ./office { Office, first_offer, open_office, submission, terms }
+import ./inbox
 import ./reporting
+import ./reviews
 import ./to_do
 
 with scenarios
@@ -133,6 +137,54 @@ test "an offer that's closed and opened again is still waiting for its answer" {
     expect urgencies(office).is_empty()
     office.cora.send(Server.offers.set_closed(anas_offer(office), false))
     expect urgencies(office) == [:asked]
+  })
+}
+
+test "a nurse who was booked twice on one day has no chance left once she has a result"
+    with test_tabs {
+  play(() => {
+    office = open_office()
+    _ = office.add_offer(office.ana_id, :n3, "2027-03-31")
+
+    // She switched to the first of these, whose results come out tomorrow.
+    (level, news) = each((Level.n3, News.failed), (Level.n4, News.passed))
+    sat = office.add_sitting(sitting(level, "2027-01-10", "2027-02-14", "2027-03-02"))
+    given_up = office.add_sitting(sitting(:n2, "2027-01-10", "2027-02-14", "2027-03-28"))
+    for id in [copy sat, given_up] {
+      office.cora.send(Server.reviews.record(office.ana_id, id, :registered, ""))
+    }
+
+    expect urgencies(office) == [:ask_soon]
+    wait(24h)
+    office.ana.send(Server.reporting.report(sat, news, ""))
+    expect urgencies(office) == [:ask_now] and first_offer(office.ana).outlook.chances == 0
+
+    // If that report was a mistake, the chance is back.
+    office.cora.send(Server.reviews.send_back(submission(office.ana, sat), "Wrong sitting"))
+    expect urgencies(office) == [:ask_soon]
+  })
+}
+
+test "no result is owed for a second booking on the day of an exam that the nurse sat"
+    with test_tabs {
+  play(() => {
+    office = open_office()
+    _ = office.add_offer(office.ana_id, :n3, "2027-03-31")
+    ids = [Level.n3, :n2].map(level => {
+      office.add_sitting(sitting(level, "2027-01-10", "2027-02-14", "2027-03-02"))
+    })
+
+    for id in ids {
+      office.cora.send(Server.reviews.record(office.ana_id, id, :registered, ""))
+    }
+
+    wait(48h)
+
+    // Missing one of them leaves her free to have sat the other.
+    (news, urgency, owed) = each((News.failed, Urgency.ask_now, 0), (:missed, :check_first, 1))
+    office.ana.send(Server.reporting.report(ids[0], news, ""))
+    expect urgencies(office) == [urgency]
+    expect office.cora.send(Server.inbox.list()).missing.size == owed
   })
 }
 
