@@ -1,7 +1,7 @@
 // A nurse's record: their offers, and the sittings that those are counted from.
 import time
 import server/backend { Now, Staff, User }
-import ../share/chances { Outlook }
+import ../share/chances { Goal, Outlook }
 import ../share/exams { Sitting }
 import ../share/placements { Offer }
 import ../share/reports { Entry }
@@ -142,4 +142,21 @@ pub spec fn is_true_record(db: State, record: Record, nurse_id: Str, day: time.D
     and is_permutation(record.entries, book.entries(db, nurse_id))
     and are_all_there
     and are_all_right
+    and counts_no_spent_day(record.entries, day)
+}
+
+// Once a nurse has a pass or a fail, that exam day gives no offer a chance, and only a pass that
+// they've reported can make a coordinator wait for it.
+spec fn counts_no_spent_day(entries: [Entry], day: time.Date) -> Bool {
+  every sat in entries {
+    is_marked = sat.result is some(it) and it.news is :passed | :failed and it.review != :sent_back
+    every other in entries {
+      if is_marked and other.sitting.details.held_on == sat.sitting.details.held_on {
+        every goal: Goal {
+          not goal.counts(other, day)
+            and (not goal.hangs_on(other, day) or other.result?.news == :passed)
+        }
+      }
+    }
+  }
 }
