@@ -3,7 +3,7 @@
 ## Open questions
 The brief is silent on these. Each has the answer that the app gives today.
 
-- **Are two sittings on one day two chances?** No, since nobody can sit both. Both are shown as usable, and they add one to the count. A booking at a lower level doesn't rule out a higher sitting on the same day, since the nurse may be able to switch.
+- **Are two sittings on one day two chances?** No, since nobody can sit both. Both are shown as usable, and they add one to the count. A pass or a fail in either ends that day's chance. A booking at a lower level doesn't rule out a higher sitting on the same day, since the nurse may be able to switch.
 - **Is a nurse "already booked" on their own word?** No. Once registration has closed, a sitting counts only after a coordinator has confirmed the registration. A count that's too high would keep an employer from being asked in time.
 - **When should an employer be asked for more time?** When an open offer isn't met and has no chances left. Offers with one chance left are listed apart, as an early warning.
 - **Do employers accept every exam?** The app takes it that they do. A coordinator enters each sitting with the JLPT level that it certifies, so should enter only exams that the employers accept.
@@ -27,7 +27,7 @@ A visitor sees only the sign-in form. Nobody joins without an invitation.
 
 ## Rules that always hold
 1. A sitting counts for an offer only if it tests the offer's level or a higher one, its results come out by the offer's deadline, and its registration is still open or the nurse is booked on it.
-2. A sitting that's canceled, whose results day has passed, or for which the nurse has given a result, is never a chance left.
+2. A sitting that's canceled, whose results day has passed, or for which the nurse has given a result, is never a chance left. Nor is one on the same day as an exam that they've passed or failed.
 3. An offer is met only by a confirmed pass, at its level or a higher one, whose results are out, and came out by its deadline.
 4. A nurse's own word never adds a chance or meets an offer.
 5. No open offer runs out of chances without its employer being listed.

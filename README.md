@@ -22,7 +22,7 @@ Open http://127.0.0.1:8081 and sign in. An admin can do all that a coordinator c
 These proofs take Stet's store and sign-in on trust: that rows are saved and read back, that the caller is who the server says, and that only staff reach an export that takes `Staff`. They're about calls that return, so they don't rule out a panic. They all use one function for today's date in Manila, which is only tested.
 
 **Counting,** for any calendar, reports and date (share/chances.stet and share/placements.stet):
-- An offer's count is the number of days that have a usable sitting. A sitting is usable exactly when it tests a high enough level, reports in time, is open or has a confirmed booking, isn't canceled, isn't past its results day and has no result reported.
+- An offer's count is the number of days that have a usable sitting. A sitting is usable exactly when it tests a high enough level, reports in time, is open or has a confirmed booking, isn't canceled, isn't past its results day, has no result reported, and isn't on the day of an exam that the nurse has passed or failed.
 - An open offer is met exactly when there's a confirmed pass that's high enough, in time and already out, in a sitting that isn't canceled.
 - Otherwise it's "On track" with two chances or more, and on its "Last chance" with one. With none, it's "Waiting for news" exactly when a confirmation, or a result that's owed, could still save it.
 - A report that isn't confirmed never makes a sitting count, and never meets an offer.

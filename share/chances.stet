@@ -149,6 +149,7 @@ spec fn is_usable(entry: Entry, goal: Goal, today: time.Date) -> Bool {
     and (today <= details.closes_on or is_booked)
     and not entry.sitting.is_canceled
     and not has_result
+    and not entry.is_day_spent
     and today <= details.results_on
 }
 
@@ -175,6 +176,8 @@ spec fn could_still_save(entry: Entry, goal: Goal, today: time.Date) -> Bool {
   if entry.result is some(report) and report.review is not :sent_back {
     return report.news is :passed and report.review is :waiting and details.results_on <= today
   }
+
+  if entry.is_day_spent { return false }
 
   match entry.registration?.review {
     some(:waiting) => today > details.closes_on
@@ -245,7 +248,7 @@ pub proof fn own_word_gains_nothing(entry: Entry, goal: Goal, today: time.Date) 
 // confirming the nurse's reports would have been enough.
 pub proof fn checking_first_is_worthwhile(entry: Entry, goal: Goal, today: time.Date) {
   spec confirmed = Entry {
-    sitting: entry.sitting,
+    ..entry,
     registration: once_confirmed(entry.registration),
     result: once_confirmed(entry.result),
   }

@@ -29,8 +29,37 @@ pub data Report {
   reason: Text = "",
 }
 
-// A sitting, with one nurse's reports on it.
-pub data Entry { sitting: Sitting, registration: Report? = none, result: Report? = none }
+// A sitting, with one nurse's reports on it. `is_day_spent` says that they have a pass or a fail
+// for some sitting on its exam day.
+pub data Entry {
+  sitting: Sitting,
+  registration: Report? = none,
+  result: Report? = none,
+  is_day_spent: Bool = false,
+}
+
+// Nobody can sit two exams on one day, so a pass or a fail in one rules out the others.
+pub fn with_spent_days(take entries: List<Entry>) -> List<Entry> {
+  claim result.size == (old entries).size
+  claim every i, entry in old entries {
+    is_day_spent = any sat in old entries {
+      sat.was_sat() and sat.sitting.details.held_on == entry.sitting.details.held_on
+    }
+
+    identical(result[i], Entry { ..entry, is_day_spent })
+  }
+
+  spent = entries.filter(entry => entry.was_sat()).map(entry => entry.sitting.details.held_on)
+  for edit entry in entries {
+    entry.is_day_spent = spent.has(entry.sitting.details.held_on)
+  }
+
+  entries
+}
+
+fn Entry.was_sat(self) -> Bool {
+  @has_report(:result) and @result?.news is some(:passed | :failed)
+}
 
 // `is_chance` says that the sitting may still bring a pass. `is_unsettled` says that it doesn't
 // count for now, but that a report or a confirmation could show otherwise.
@@ -44,6 +73,7 @@ pub table Status      | label: Str                     | is_chance: Bool | is_un
   pass_too_early      | "Results not out yet"          | false           | false
   passed              | "Passed"                       | false           | false
   not_passed          | "Not passed"                   | false           | false
+  sat_another         | "Sat another exam that day"    | false           | false
   closed              | "Registration closed"          | false           | false
   canceled            | "Canceled"                     | false           | false
 }
@@ -59,6 +89,8 @@ pub fn Entry.status(self, today: time.Date) -> Status {
     if today < @sitting.details.results_on { return :pass_too_early }
     return if report.review == :confirmed { :passed } else { :pass_unconfirmed }
   }
+
+  if @is_day_spent { return :sat_another }
 
   registration_status(
     @registration?.review else :sent_back,

@@ -1,5 +1,6 @@
 // What the saved rows say, for the claims on the queries. This reads each row by its key, and
 // shares no code with the queries, so that one slip can't change both.
+import time
 import server/private_rows { Private }
 import ../share/exams { Sitting }
 import ../share/placements { Offer }
@@ -69,7 +70,17 @@ pub spec fn calendar(db: State) -> [Sitting] {
 
 // Each sitting in the calendar, with this nurse's reports on it.
 pub spec fn entries(db: State, nurse_id: Str) -> [Entry] {
-  calendar(db).map(it => entry(db, nurse_id, it))
+  calendar(db).map(it => entry_in_calendar(db, nurse_id, it))
+}
+
+pub spec fn entry_in_calendar(db: State, nurse_id: Str, it: Sitting) -> Entry {
+  Entry { ..entry(db, nurse_id, it), is_day_spent: has_sat_on(db, nurse_id, it.details.held_on) }
+}
+
+spec fn has_sat_on(db: State, nurse_id: Str, day: time.Date) -> Bool {
+  any it in calendar(db) {
+    it.details.held_on == day and is_marked(db, (nurse_id, it.id, "result"))
+  }
 }
 
 // State.invariants proves this of every change, and of the rows that a release starts with.

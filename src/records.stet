@@ -4,6 +4,7 @@ import server/backend { Now, Staff, User }
 import ../share/chances { Goal, Outlook }
 import ../share/exams { Sitting }
 import ../share/placements { Offer }
+import ../share/reports
 import ../share/reports { Entry }
 import ./access
 import ./account
@@ -84,10 +85,10 @@ fn record_of(db: State, user: User, nurse_id: Str, all: [Sitting], day: time.Dat
     is_true_record(db, result, nurse_id, day)
   }
 
-  entries = all.map(sitting => access.entry(db, user, nurse_id, sitting))
-  proof permutation_map(all, book.calendar(db), sitting => book.entry(db, nurse_id, sitting))
+  entries = reports.with_spent_days(all.map(sitting => access.entry(db, user, nurse_id, sitting)))
+  proof permutation_map(all, book.calendar(db), it => book.entry_in_calendar(db, nurse_id, it))
   prove if user.role > 0 or (user.id == nurse_id and book.is_sound(db)) {
-    entries == all.map(sitting => book.entry(db, nurse_id, sitting))
+    entries == all.map(it => book.entry_in_calendar(db, nurse_id, it))
   }
 
   offers = all_listed(db, access.offers_of(db, user, nurse_id), entries, day)

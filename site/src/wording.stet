@@ -39,7 +39,7 @@ table status_tone(status: Status) -> Literal {
   :booked           => "primary"
   :booking_unconfirmed or :result_missing or :pass_unconfirmed => "warning"
   :passed           => "success"
-  :pass_too_early or :not_passed or :closed or :canceled => "muted"
+  :pass_too_early or :not_passed or :sat_another or :closed or :canceled => "muted"
 }
 
 pub view StatusBadge(entry: Entry, today: time.Date) {
