@@ -9,7 +9,7 @@ import subprocess
 import time
 import urllib.request
 
-NURSES, SITTINGS, EMPLOYERS, OFFERS, REPORTS = 400, 200, 40, 600, 1200
+NURSES, SITTINGS, EMPLOYERS, OFFERS, REPORTS = 2000, 500, 200, 3000, 6000
 LEVELS = ["n5", "n4", "n3", "n2", "n1"]
 ADMIN = {"email": "admin@example.com", "password": "a-long-test-password"}
 URL = os.environ["URL"].rstrip("/")
