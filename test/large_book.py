@@ -1,17 +1,21 @@
 #!/usr/bin/env python3
-"""Fills the built server with a large agency's book, and compares every count with a plain model."""
+"""Fills the built server with a large agency's book, runs each query, and checks each count."""
 import datetime
 import http.cookiejar
 import json
 import os
+import pathlib
 import random
+import re
 import subprocess
 import time
+import urllib.error
 import urllib.request
 
 NURSES, SITTINGS, EMPLOYERS, OFFERS, REPORTS = 2000, 500, 200, 3000, 6000
 LEVELS = ["n5", "n4", "n3", "n2", "n1"]
 ADMIN = {"email": "admin@example.com", "password": "a-long-test-password"}
+SOURCE = pathlib.Path(__file__).resolve().parent.parent / "src"
 URL = os.environ["URL"].rstrip("/")
 
 browser = urllib.request.build_opener(
@@ -94,16 +98,22 @@ def chances(offer, sittings, news, today):
     return len(days)
 
 
-def timed(export):
-    start = time.monotonic()
-    result = call(export)
-    print(f"{export} took {(time.monotonic() - start) * 1000:.0f} ms")
-    return result
+def run_every_query(nurse_id):
+    """Finds the queries in src/, so that a new one also has to fit a request's memory and time."""
+    refused = []
+    for file in sorted(SOURCE.glob("*.stet")):
+        for name, parameters in re.findall(r"export query (\w+)\(([^)]*)\)", file.read_text()):
+            export, start = f"{file.stem}/{name}", time.monotonic()
+            try:
+                call(export, **({"nurse_id": nurse_id} if "nurse_id" in parameters else {}))
+            except urllib.error.HTTPError as error:
+                refused.append((export, error.code))
+            print(f"{export} took {(time.monotonic() - start) * 1000:.0f} ms")
+    assert not refused, refused
 
 
 def check(sittings, news):
-    found, offers = timed("more_time/list"), timed("records/all_offers")
-    timed("to_do/counts")
+    found, offers = call("more_time/list"), call("records/all_offers")
     today = found["today"]
     if call("sittings/calendar")["today"] != today:
         return check(sittings, news)
@@ -124,7 +134,9 @@ with open("server.log", "w") as log:
 try:
     wait_for_server()
     call("account/sign_in", **ADMIN)
-    check(*fill(call("sittings/calendar")["today"]))
+    sittings, news = fill(call("sittings/calendar")["today"])
+    run_every_query(nurse_id=next(iter(news))[0])
+    check(sittings, news)
 finally:
     server.terminate()
     server.wait()
