@@ -60,7 +60,7 @@ Each of those rules is also checked at run time, on every change. They're about 
 - That no route at all gives away a nurse's records or email address, including those for accounts, which the privacy proof leaves out.
 - Each screen's figures, lists, letters and drawing, against answers worked out by hand.
 - Two people acting at once, screens that are out of date, lost replies, crashes and restarts.
-- The counts for 600 offers, 400 nurses and 200 sittings on the built server, against a plain model.
+- That every query answers with 3,000 offers, 2,000 nurses and 500 sittings on the built server, and that its counts match a plain model's. A coordinator's list then takes about 0.4 s, which grows with nurses times sittings.
 
 No native speaker has read the Japanese letter.
 

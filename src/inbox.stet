@@ -17,11 +17,15 @@ pub data Missing { nurse_id: Text, nurse: Text, sitting: Sitting }
 pub data Inbox { today: time.Date, waiting: List<Waiting>, missing: List<Missing> }
 
 export query list(staff: Staff, db: State, now: Now) -> Inbox {
-  everyone = records.everyone(db, staff, now)
+  everyone = records.summarize_everyone(db, staff, now, it => (waiting_in(it), missing_in(it)))
   Inbox {
     today: today.in_manila(now),
-    waiting: everyone.flat_map(waiting_in).sorted_by(it => it.submission.report.reported_on),
-    missing: everyone.flat_map(missing_in).sorted_by(it => it.sitting.details.results_on),
+    waiting: everyone
+      .flat_map(((waiting, _)) => copy waiting)
+      .sorted_by(it => it.submission.report.reported_on),
+    missing: everyone
+      .flat_map(((_, missing)) => copy missing)
+      .sorted_by(it => it.sitting.details.results_on),
   }
 }
 

@@ -48,20 +48,29 @@ export query list(staff: Staff, db: State, now: Now) -> Cases {
     }
   }
 
-  everyone = records.everyone(db, staff, now)
-  cases = everyone.flat_map(record => cases_in(db, record))
+  by_person = records.summarize_everyone(db, staff, now, record => cases_in(db, record))
+  cases = by_person.flatten()
+  spec ids = db.names.all().keys()
   prove if staff.role > 0 {
-    every case in cases { is_true_case(db, case, day) }
-  }
-
-  prove if staff.role > 0 {
-    every record in everyone {
+    every i, nurse_id in ids {
       every id: Text {
-        if book.offer(db, id) is some(offer) and offer.nurse_id == record.nurse_id {
-          is_listed_if_due(db, offer, cases, day)
+        if book.offer(db, id) is some(offer) and offer.nurse_id == nurse_id {
+          is_listed_if_due(db, offer, by_person[i], day)
         }
       }
     }
+  }
+
+  prove if staff.role > 0 {
+    every id: Text {
+      if book.offer(db, id) is some(offer) and ids.has(offer.nurse_id) {
+        is_listed_if_due(db, offer, cases, day)
+      }
+    }
+  }
+
+  prove if staff.role > 0 {
+    every case in cases { is_true_case(db, case, day) }
   }
 
   Cases {

@@ -52,24 +52,31 @@ export query all_offers(staff: Staff, db: State, now: Now) -> List<ListedOffer> 
     }
   }
 
-  everyone(db, staff, now).flat_map(record => copy record.offers)
+  by_person = summarize_everyone(db, staff, now, record => copy record.offers)
+  spec ids = db.names.all().keys()
+  prove if staff.role > 0 {
+    every i, nurse_id in ids {
+      every id: Text {
+        if book.offer(db, id) is some(offer) and offer.nurse_id == nurse_id {
+          any it in by_person[i] { it.offer == offer }
+        }
+      }
+    }
+  }
+
+  by_person.flatten()
 }
 
-pub fn everyone(db: State, staff: Staff, now: Moment) -> List<Record> {
-  claim if staff.role > 0 {
-    every record in result {
-      is_true_record(db, record, record.nurse_id, today.in_manila(now))
-    }
-  }
-
-  claim every id: Text {
-    if db.names.row(id) is not none {
-      any record in result { record.nurse_id == id }
-    }
-  }
-
-  (user, all_sittings) = (User.of_staff(staff), calendar(db))
-  db.names.all().keys().map(id => record_of(db, user, id, all_sittings, today.in_manila(now)))
+// What `summarize` makes of each person's record. A record has the whole calendar, so a large
+// book's wouldn't all fit in a request's memory, and this holds one at a time.
+pub fn summarize_everyone<T: Owned, E>(
+  db: State,
+  staff: Staff,
+  now: Moment,
+  summarize: fn(Record) -> T fails E,
+) -> List<T> {
+  (user, all_sittings, day) = (User.of_staff(staff), calendar(db), today.in_manila(now))
+  db.names.all().keys().map(id => summarize(record_of(db, user, id, all_sittings, day)))
 }
 
 fn calendar(db: State) -> List<Sitting> {

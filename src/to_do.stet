@@ -8,12 +8,15 @@ import ./state { State }
 pub data Counts { reports: Int, employers: Int }
 
 export query counts(staff: Staff, db: State, now: Now) -> Counts {
-  everyone = records.everyone(db, staff, now)
+  everyone = records.summarize_everyone(db, staff, now, record => {
+    (inbox.waiting_in(record).size, more_time.cases_in(db, record))
+  })
+
   urgent = everyone
-    .flat_map(record => more_time.cases_in(db, record))
+    .flat_map(((_, cases)) => copy cases)
     .filter(case => case.urgency is :ask_now | :check_first)
   Counts {
-    reports: everyone.flat_map(inbox.waiting_in).size,
+    reports: everyone.sum(((waiting, _)) => waiting),
     employers: Set.of(urgent.map(case => case.employer.id)).size,
   }
 }
