@@ -10,6 +10,7 @@ import ./employers
 import ./reviews
 import ./reporting
 import ./inbox
+import ./more_time
 
 with scenarios
 
@@ -63,6 +64,37 @@ test "the same offer isn't entered twice for one nurse" {
     }
 
     expect office.add_offer(office.ana_id, :n3, "2027-09-30") fails e
+      and e.message == "That offer is already in the book."
+  })
+}
+
+test "an offer isn't entered again with another note, or its position typed differently" {
+  play(() => {
+    office = open_office()
+    _ = office.add_offer(office.ana_id, :n3, "2027-09-30")
+    first = terms(:n3, "2027-09-30")
+    for again in [Terms { ..first, position: "ward nurse " }, Terms { ..first, note: "Nights" }] {
+      expect office.cora.send(Server.offers.add(office.ana_id, office.sakura, again)) fails e
+        and e.message == "That offer is already in the book."
+    }
+
+    other = Terms { ..first, position: "Care worker" }
+    _ = office.cora.send(Server.offers.add(office.ana_id, office.sakura, other))
+  })
+}
+
+test "neither an edit nor an extension turns an offer into one that's in the book" {
+  play(() => {
+    office = open_office()
+    (cora, early, late) = (office.cora, terms(:n3, "2027-07-31"), terms(:n3, "2027-09-30"))
+    id = office.add_offer(office.ana_id, :n3, "2027-07-31")
+    _ = office.add_offer(office.ana_id, :n3, "2027-09-30")
+    expect cora.send(Server.offers.update(id, Edit.of(early, late))) fails e
+      and e.message == "That offer is already in the book."
+
+    cora.send(Server.more_time.ask(Seen.of(first_offer(office.ana).offer), late.deadline))
+    seen = Seen.of(first_offer(office.ana).offer)
+    expect cora.send(Server.more_time.agree(seen, late.deadline)) fails e
       and e.message == "That offer is already in the book."
   })
 }
