@@ -73,6 +73,10 @@ pub State is saved_state.Stored {
     )
     proved require kept_requests
 
+    kept_distinct =
+      tx.keeps_rule("no offer is made the twin of another", rules.no_new_twin_offers(before, after))
+    proved require kept_distinct
+
     kept_reports = tx.keeps_rule(
       "a nurse changes only their own reports",
       rules.only_own_reports(before, after, author),

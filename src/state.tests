@@ -1,7 +1,7 @@
 // These tests break each rule on purpose. The mutations never do, so nothing else would notice if
 // one were weakened.
 import server/backend
-import ../share/exams { SittingDetails }
+import ../share/exams { Level, SittingDetails }
 import ../share/placements { TimeRequest }
 import ../share/reports { News, Review }
 import ./examples { day, jlpt_july, sakura }
@@ -26,8 +26,12 @@ fn report_by(nurse_id: Str, review: Review, news: News = :registered) -> Private
   Private(nurse_id, SavedReport { news, note: "", reported_on: day("2027-03-01"), review })
 }
 
-fn offer_for(nurse_id: Str, employer_id: Str = "sakura") -> Private<SavedOffer> {
-  Private(nurse_id, SavedOffer { employer_id, terms: terms(:n3, "2027-09-30") })
+fn offer_for(
+  nurse_id: Str,
+  employer_id: Str = "sakura",
+  level: Level = :n3,
+) -> Private<SavedOffer> {
+  Private(nurse_id, SavedOffer { employer_id, terms: terms(level, "2027-09-30") })
 }
 
 fn is_allowed(user_id: Str, role: Int, on: Str = "2027-03-01", make_edit: fn(edit State)) -> Bool {
@@ -65,9 +69,10 @@ test "only a coordinator changes sittings and employers" {
 }
 
 test "only a coordinator changes an offer, and never their own" {
-  expect is_allowed("cora", coordinator, db => db.offers.put("new", offer_for("ana")))
-  expect not is_allowed("ben", nurse, db => db.offers.put("new", offer_for("ana")))
-  expect not is_allowed("ana", coordinator, db => db.offers.put("new", offer_for("ana")))
+  second = offer_for("ana", level: :n2)
+  expect is_allowed("cora", coordinator, db => db.offers.put("new", second))
+  expect not is_allowed("ben", nurse, db => db.offers.put("new", second))
+  expect not is_allowed("ana", coordinator, db => db.offers.put("new", second))
   expect not is_allowed("ana", each(nurse, coordinator), db => db.offers.remove("anas"))
 }
 
@@ -79,6 +84,28 @@ test "an offer's requests lapse when its deadline moves" {
   row = Private("ana", SavedOffer { employer_id: "sakura", terms: terms(:n3, deadline), requests })
   expect is_allowed("cora", coordinator, db => db.offers.put("anas", row))
     == (has_lapsed or deadline == "2027-09-30")
+}
+
+test "no offer is made the twin of another" {
+  expect not is_allowed("cora", coordinator, db => db.offers.put("new", offer_for("ana")))
+
+  // An offer that was a twin already may stay one.
+  level = each(Level.n2, :n3)
+  var before = sample_state()
+  before.offers.insert("second", offer_for("ana", level: level))
+  closed = Private("ana", SavedOffer {
+    employer_id: "sakura",
+    terms: terms(:n3, "2027-09-30"),
+    is_closed: true,
+  })
+
+  expect is_allowed_from(
+    before,
+    "cora",
+    coordinator,
+    "2027-03-01",
+    db => db.offers.put("second", closed),
+  ) == (level == :n3)
 }
 
 test "an offer's employer is in the book" {
