@@ -1,7 +1,6 @@
 // Employers and their offers, as both the server and the page know them.
 import email { Email }
 import time
-import unicode
 import ./chances { Goal, Outlook, Standing }
 import ./exams { Day, Level, Name }
 import ./reports { Entry, Note }
@@ -15,9 +14,6 @@ pub data Employer { key id: Text, details: EmployerDetails }
 pub data Terms { position: Name, level: Level, deadline: Day, note: Note = "" }
 
 pub fn Terms.goal(self) -> Goal { Goal { level: @level, deadline: @deadline } }
-
-// One nurse's offers from one employer are the same offer if this is, whatever their notes say.
-pub fn Terms.twin_key(self) -> (Text, Goal) { (unicode.name_key(@position), @goal()) }
 
 pub type Answer = waiting | agreed(until: time.Date) | refused
 

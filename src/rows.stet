@@ -1,5 +1,6 @@
 // The rows that the server saves, and their indexes.
 import time
+import unicode
 import server/private_rows { Private }
 import server/store
 import ../share/exams { SittingDetails }
@@ -16,12 +17,25 @@ pub data SavedOffer {
   requests: List<TimeRequest> = [],
 }
 
-pub data OfferIndexes { nurse: store.Index<Text>, employer: store.Index<Text> }
+// Two offers with the same key are one offer entered twice, whatever their notes say.
+pub type TwinKey = (Text, Text, Text, Int, time.Date)
+
+pub fn twin_key(nurse_id: Str, employer_id: Str, terms: Terms) -> TwinKey {
+  (nurse_id, employer_id, unicode.name_key(terms.position), terms.level.height, terms.deadline)
+}
+
+pub data OfferIndexes {
+  nurse: store.Index<Text>,
+  employer: store.Index<Text>,
+  twins: store.Index<TwinKey>,
+}
 
 pub OfferIndexes is store.Indexes<Text, Private<SavedOffer>> {
   fn add_keys(edit self, _id: Text, stored: Private<SavedOffer>) {
     @nurse.add(stored.owner)
     @employer.add(stored.read_for_index(@employer).employer_id)
+    SavedOffer { employer_id, terms, .. } = stored.read_for_index(@twins)
+    @twins.add(twin_key(stored.owner, employer_id, terms))
   }
 }
 
