@@ -38,6 +38,20 @@ test "an employer isn't entered twice, though two in different cities may share 
   })
 }
 
+test "an employer isn't entered again with a Japanese keyboard's wide space" {
+  play(() => {
+    admin = signed_in("admin")
+    _ = admin.send(Server.employers.add(EmployerDetails {
+      name: "医療法人 さくら会",
+      city: "大阪",
+    }))
+
+    again = EmployerDetails { name: "医療法人\u{3000}さくら会", city: "大阪" }
+    expect admin.send(Server.employers.add(again)) fails e
+      and e.message == "That employer is already in the book."
+  })
+}
+
 test "a nurse can't see or add employers" {
   play(() => {
     ana = joined("ana")
