@@ -1,0 +1,60 @@
+// However a name is typed, the book knows it for the same one.
+import server/scenarios
+import ../share/exams { SittingDetails }
+import ../share/placements { EmployerDetails, Terms }
+import ./examples { jlpt_july, sakura }
+import ./main { play }
+import ./office { Office, open_office, terms }
+import ./employers
+import ./offers
+import ./sittings
+
+with scenarios
+
+type Field = exam | place | employer | city | position
+
+table Letters | first: Str | second: Str {
+  plain       | "Aoba"     | "2"
+  capital     | "AOBA"     | "2"
+  wide        | "Ａｏｂａ" | "２"
+}
+
+table Gap  | text: Str {
+  space    | " "
+  doubled  | "  "
+  tab      | "\t"
+  wide     | "\u{3000}"
+  no_break | "\u{a0}"
+}
+
+data Typing { letters: Letters, gap: Gap, is_padded: Bool }
+
+fn Typing.name(self) -> Text {
+  padding = if @is_padded { @gap.text } else { "" }
+  "{padding}{@letters.first}{@gap.text}{@letters.second}{padding}"
+}
+
+// Enters a row that has this name in this field.
+fn enter(office: Office, field: Field, name: Str) -> Text {
+  match field {
+    :exam => office.add_sitting(SittingDetails { ..jlpt_july(), exam: name })
+    :place => office.add_sitting(SittingDetails { ..jlpt_july(), place: name })
+    :employer => office.cora.send(Server.employers.add(EmployerDetails { ..sakura(), name }))
+    :city => office.cora.send(Server.employers.add(EmployerDetails { ..sakura(), city: name }))
+    :position => {
+      wanted = Terms { ..terms(:n3, "2027-09-30"), position: name }
+      office.cora.send(Server.offers.add(office.ana_id, office.sakura, wanted))
+    }
+  }
+}
+
+test "no row is entered twice by typing a name another way" (first: Typing, again: Typing) {
+  play(() => {
+    office = open_office()
+    for field in Field.all {
+      _ = enter(office, field, first.name())
+      expect enter(office, field, again.name()) fails e and e.message.contains("is already in")
+      _ = enter(office, field, "Aoba 3")
+    }
+  })
+}
