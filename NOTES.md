@@ -52,6 +52,6 @@ A visitor sees only the sign-in form. Nobody joins without an invitation.
 - Asking for more time doesn't move a deadline, and sends no mail. The deadline moves when the employer's agreement is entered. A request or a refusal stops applying once the deadline has changed, even if it's changed back.
 - An offer stays on the lists after its deadline, and after its nurse's account is disabled, until a coordinator closes it.
 - A nurse sees the note on their offer, and each request for more time with its answer.
-- The same sitting, employer or offer can't be entered twice, nor made by an edit or an extension. Offers are the same if their nurse, employer, position, level and deadline are, even if one is closed.
+- The same sitting, employer or offer can't be entered twice, nor made by an edit or an extension. Offers are the same if their nurse, employer, position, level and deadline are, even if one is closed. Names are the same whatever their case, the width of their letters, or the spaces in a gap.
 - Dates are from 2000 to 2099.
 - An invitation can't be withdrawn once the nurse has an offer or a report. Disable the account instead.

@@ -1,9 +1,9 @@
 // The hospitals and care homes that make offers. Only coordinators see their contact details.
 import calls { Edit, Seen }
-import unicode
 import server/backend { Staff, Tx }
 import ../share/placements { Employer, EmployerDetails }
 import ./rows { SavedEmployer }
+import ./spelling
 import ./state { State }
 
 export query list(_: Staff, db: State) -> List<Employer> {
@@ -11,8 +11,8 @@ export query list(_: Staff, db: State) -> List<Employer> {
 }
 
 export mutation add(_: Staff, edit db: State, edit tx: Tx, details: EmployerDetails) -> Text {
+  check_not_entered(db, details)
   id = tx.new_id()
-  check_not_entered(db, id, details)
   db.employers.insert(id, SavedEmployer { details })
   id
 }
@@ -23,8 +23,9 @@ export mutation update(
   id: Text,
   change: Edit<EmployerDetails>,
 ) -> EmployerDetails {
-  details = change.over(find(db, id).details)
-  check_not_entered(db, id, details)
+  saved = find(db, id)
+  details = change.over(saved.details)
+  if not are_twins(details, saved.details) { check_not_entered(db, details) }
   db.employers.put(id, SavedEmployer { details })
   details
 }
@@ -45,13 +46,14 @@ pub fn find(db: State, id: Str) -> Employer {
 }
 
 // An employer who is entered twice would be sent two separate requests for more time.
-fn check_not_entered(db: State, id: Str, details: EmployerDetails) {
+fn check_not_entered(db: State, details: EmployerDetails) {
   for row in db.employers.all() {
-    other = row.value().details
-    if row.key() != id
-        and unicode.name_key(other.name) == unicode.name_key(details.name)
-        and unicode.name_key(other.city) == unicode.name_key(details.city) {
+    if are_twins(row.value().details, details) {
       fail calls.invalid("That employer is already in the book.")
     }
   }
+}
+
+fn are_twins(a: EmployerDetails, b: EmployerDetails) -> Bool {
+  spelling.key(a.name) == spelling.key(b.name) and spelling.key(a.city) == spelling.key(b.city)
 }

@@ -1,11 +1,11 @@
 // The rows that the server saves, and their indexes.
 import time
-import unicode
 import server/private_rows { Private }
 import server/store
 import ../share/exams { SittingDetails }
 import ../share/placements { EmployerDetails, Terms, TimeRequest }
 import ../share/reports { News, Note, Review, Topic }
+import ./spelling
 
 pub data SavedSitting { details: SittingDetails, is_canceled: Bool = false }
 pub data SavedEmployer { details: EmployerDetails }
@@ -21,7 +21,7 @@ pub data SavedOffer {
 pub type TwinKey = (Text, Text, Text, Int, time.Date)
 
 pub fn twin_key(nurse_id: Str, employer_id: Str, terms: Terms) -> TwinKey {
-  (nurse_id, employer_id, unicode.name_key(terms.position), terms.level.height, terms.deadline)
+  (nurse_id, employer_id, spelling.key(terms.position), terms.level.height, terms.deadline)
 }
 
 pub data OfferIndexes {

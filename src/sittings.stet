@@ -1,11 +1,11 @@
 // The exam calendar, which coordinators keep.
 import calls { Edit, Seen }
 import time
-import unicode
 import server/backend { Now, Staff, Tx }
 import ../share/exams { Sitting, SittingDetails }
 import ./book
 import ./rows { ReportKey, SavedSitting }
+import ./spelling
 import ./state { State }
 import ./today
 
@@ -16,8 +16,8 @@ export query calendar(_: Staff, db: State, now: Now) -> Calendar {
 }
 
 export mutation add(_: Staff, edit db: State, edit tx: Tx, details: SittingDetails) -> Text {
+  check_not_entered(db, details)
   id = tx.new_id()
-  check_not_entered(db, id, details)
   db.sittings.insert(id, SavedSitting { details })
   id
 }
@@ -31,7 +31,7 @@ export mutation update(
 ) -> SittingDetails {
   saved = find(db, id)
   details = change.over(saved.details)
-  check_not_entered(db, id, details)
+  if not are_twins(details, saved.details) { check_not_entered(db, details) }
   if details.level != saved.details.level and has_reports(db, id) {
     fail calls.invalid("Nurses have reported on this sitting, so its level can't change.")
   }
@@ -94,9 +94,9 @@ fn has_marks(db: State, id: Str) -> Bool {
 }
 
 // A sitting that's entered twice would go on counting after a nurse had failed its twin.
-fn check_not_entered(db: State, id: Str, details: SittingDetails) {
+fn check_not_entered(db: State, details: SittingDetails) {
   for row in db.sittings.all() {
-    if row.key() != id and are_twins(row.value().details, details) {
+    if are_twins(row.value().details, details) {
       fail calls.invalid("That sitting is already in the calendar.")
     }
   }
@@ -105,6 +105,6 @@ fn check_not_entered(db: State, id: Str, details: SittingDetails) {
 fn are_twins(a: SittingDetails, b: SittingDetails) -> Bool {
   a.held_on == b.held_on
     and a.level == b.level
-    and unicode.name_key(a.exam) == unicode.name_key(b.exam)
-    and unicode.name_key(a.place) == unicode.name_key(b.place)
+    and spelling.key(a.exam) == spelling.key(b.exam)
+    and spelling.key(a.place) == spelling.key(b.place)
 }

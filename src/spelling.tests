@@ -1,4 +1,4 @@
-// However a name is typed, the book knows it for the same one.
+import calls { Edit }
 import server/scenarios
 import ../share/exams { SittingDetails }
 import ../share/placements { EmployerDetails, Terms }
@@ -55,6 +55,34 @@ test "no row is entered twice by typing a name another way" (first: Typing, agai
       _ = enter(office, field, first.name())
       expect enter(office, field, again.name()) fails e and e.message.contains("is already in")
       _ = enter(office, field, "Aoba 3")
+    }
+  })
+}
+
+test "an edit may respell a row's own name, but can't give it another's" {
+  play(() => {
+    office = open_office()
+    (cora, name) = (office.cora, each("aoba 2", "Ａｏｂａ 3"))
+    ids = [Field.place, :employer].map(field => {
+      _ = enter(office, field, "Aoba 3")
+      enter(office, field, "Aoba 2")
+    })
+
+    (sitting, employer) = (
+      SittingDetails { ..jlpt_july(), place: "Aoba 2" },
+      EmployerDetails { ..sakura(), name: "Aoba 2" },
+    )
+    for reply in [
+      cora.post_call(Server.sittings.update(ids[0], Edit.of(sitting, SittingDetails {
+        ..sitting,
+        place: name,
+      }))),
+      cora.post_call(Server.employers.update(ids[1], Edit.of(employer, EmployerDetails {
+        ..employer,
+        name,
+      }))),
+    ] {
+      expect if name == "aoba 2" { reply.status() == 200 } else { reply.contains("is already in") }
     }
   })
 }
