@@ -1,4 +1,4 @@
-import test_tabs { open_tab }
+import test_tabs { open_tab, wait }
 import server/scenarios { TestClient, anonymous, checkpoint }
 import ./account { mailed_code, signed_in }
 import ./examples { jlpt_past, sakura }
@@ -109,5 +109,25 @@ test "an invitation can't be withdrawn once a result has been recorded" with sce
     expect admin.send(Server.people.withdraw(id)) fails e
       and e.message == "They have records in the book, so disable their account instead."
     expect admin.send(Server.records.of_nurse(id)).name == "ann"
+  })
+}
+
+test "inviting an address again doesn't put that nurse's offers under another name"
+    with test_tabs, scenarios {
+  play(() => {
+    admin = signed_in("admin")
+    admin.send(Server.people.invite("Dee Cruz", "dee@example.com", :nurse))
+    (id, employer) = (id_of(admin, "dee"), admin.send(Server.employers.add(sakura())))
+    _ = admin.send(Server.offers.add(id, employer, terms(:n3, "2027-09-30")))
+    expect admin.send(Server.people.invite("Eve Lim", "dee@example.com", :nurse)) fails e
+      and e.message == "That address has already been invited, as Dee Cruz."
+
+    // Her link can still be sent again.
+    since = checkpoint()
+    admin.send(Server.people.invite("dee cruz", "dee@example.com", :nurse))
+    expect admin.send(Server.records.all_offers())[0].nurse == "Dee Cruz"
+    wait(1m)
+    anonymous().send(Server.reset.set_password(mailed_code("dee", since), "a-password"))
+    expect signed_in("dee").send(Server.records.mine()).offers.size == 1
   })
 }
