@@ -64,6 +64,13 @@ data Invitation { name: UserName, email: Text, role: Role }
 
 Invitation is backend.Change {
   fn save(self, staff: Staff, edit db: State, edit tx: Tx) {
+    // Someone who has been invited may have records already, which have to stay under their name.
+    claim if succeeds {
+      every id: Text {
+        if old db.names.row(id) is some(name) { db.names.row(id) == name }
+      }
+    }
+
     if @role is not :nurse { roles.check_at_least(staff.role, :admin) }
     member = password_reset.invite(edit tx, @email, members.as_staff(staff), database)
     members.set_role(edit tx, member.id, @role.rank(), members.as_staff(staff), database)
