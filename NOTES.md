@@ -54,4 +54,5 @@ A visitor sees only the sign-in form. Nobody joins without an invitation.
 - A nurse sees the note on their offer, and each request for more time with its answer.
 - The same sitting, employer or offer can't be entered twice, nor made by an edit or an extension. Offers are the same if their nurse, employer, position, level and deadline are, even if one is closed. Names are the same whatever their case, the width of their letters, or the spaces in a gap.
 - Dates are from 2000 to 2099.
+- Inviting someone again sends a new link, and is refused if it gives their address another name.
 - An invitation can't be withdrawn once the nurse has an offer or a report. Disable the account instead.

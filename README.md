@@ -49,9 +49,10 @@ These proofs take Stet's store and sign-in on trust: that rows are saved and rea
 
 Each of those rules is also checked at run time, on every change. They're about changes, so rows from a backup or another release are checked only by the invariants, at a start: an offer's nurse and employer are in the book, and a report is filed under its own nurse.
 
-**Two mutations** (src/reporting.stet and src/reviews.stet):
+**Three mutations** (src/reporting.stet, src/reviews.stet and src/people.stet):
 - A nurse's report is accepted exactly when the rules allow it, and is saved as it was sent.
 - Confirming changes only the report that the coordinator was looking at.
+- An invitation never changes a name that's in the book.
 
 ## What's only tested
 - That the other allowed changes go through and save what was asked for, and the other refusals, such as those for a duplicate.

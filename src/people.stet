@@ -14,6 +14,7 @@ import ./account { UserName }
 import ./account_mail
 import ./roles
 import ./roles { Role }
+import ./spelling
 import ./state { database, State }
 
 // If the role went to whoever joined first, a stranger could take over a new server. If no admin
@@ -74,7 +75,13 @@ Invitation is backend.Change {
     if @role is not :nurse { roles.check_at_least(staff.role, :admin) }
     member = password_reset.invite(edit tx, @email, members.as_staff(staff), database)
     members.set_role(edit tx, member.id, @role.rank(), members.as_staff(staff), database)
-    db.names.put(member.id, @name)
+    if db.names.get(member.id) is some(known) {
+      if spelling.key(known) != spelling.key(@name) {
+        fail calls.invalid("That address has already been invited, as {known}.", field: "email")
+      }
+    } else {
+      db.names.insert(member.id, @name)
+    }
   }
 }
 
