@@ -163,7 +163,7 @@ export mutation agree(staff: Staff, edit db: State, edit tx: Tx, seen: Seen<Offe
   var offer = offers.find_as_seen(db, staff, tx, seen)
   check_later(offer, until)
   answer(edit offer, :agreed(until))
-  offers.change_terms(db, edit offer, Terms { ..offer.terms, deadline: until })
+  offer.set_terms(Terms { ..offer.terms, deadline: until })
   offers.save(edit db, offer)
 }
 

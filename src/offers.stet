@@ -5,8 +5,7 @@ import server/private_rows { Private }
 import ../share/placements { Offer, Terms }
 import ./access
 import ./roles { Role }
-import ./rows
-import ./rows { SavedOffer, TwinKey }
+import ./rows { SavedOffer }
 import ./state { State }
 
 export mutation add(
@@ -26,7 +25,6 @@ export mutation add(
     fail calls.invalid("That employer has been deleted.", field: "employer_id")
   }
 
-  check_not_entered(db, rows.twin_key(nurse_id, employer_id, terms))
   id = tx.new_id()
   db.offers.insert(id, Private(nurse_id, SavedOffer { employer_id, terms }))
   id
@@ -40,7 +38,7 @@ export mutation update(
   change: Edit<Terms>,
 ) -> Terms {
   var offer = access.offer_to_change(db, staff, tx, id)
-  change_terms(db, edit offer, change.over(offer.terms))
+  offer.set_terms(change.over(offer.terms))
   save(edit db, offer)
   offer.terms
 }
@@ -64,24 +62,6 @@ pub fn find_as_seen(db: State, staff: Staff, tx: Tx, seen: Seen<Offer>) -> Offer
   offer = access.offer_to_change(db, staff, tx, seen.value.id)
   seen.check_unchanged(offer)
   offer
-}
-
-pub fn change_terms(db: State, edit offer: Offer, terms: Terms) {
-  claim offer.employer_id == old offer.employer_id
-
-  key = rows.twin_key(offer.nurse_id, offer.employer_id, terms)
-  if key != rows.twin_key(offer.nurse_id, offer.employer_id, offer.terms) {
-    check_not_entered(db, key)
-  }
-
-  offer.set_terms(terms)
-}
-
-// An offer that's entered twice would stay on the list after its twin had been extended.
-fn check_not_entered(db: State, key: TwinKey) {
-  if db.offers.count_by(it => it.twins, key) > 0 {
-    fail calls.invalid("That offer is already in the book.")
-  }
 }
 
 pub fn save(edit db: State, offer: Offer) {

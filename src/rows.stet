@@ -5,7 +5,6 @@ import server/store
 import ../share/exams { SittingDetails }
 import ../share/placements { EmployerDetails, Terms, TimeRequest }
 import ../share/reports { News, Note, Review, Topic }
-import ./spelling
 
 pub data SavedSitting { details: SittingDetails, is_canceled: Bool = false }
 pub data SavedEmployer { details: EmployerDetails }
@@ -17,25 +16,12 @@ pub data SavedOffer {
   requests: List<TimeRequest> = [],
 }
 
-// Two offers with the same key are one offer entered twice, whatever their notes say.
-pub type TwinKey = (Text, Text, Text, Int, time.Date)
-
-pub fn twin_key(nurse_id: Str, employer_id: Str, terms: Terms) -> TwinKey {
-  (nurse_id, employer_id, spelling.key(terms.position), terms.level.height, terms.deadline)
-}
-
-pub data OfferIndexes {
-  nurse: store.Index<Text>,
-  employer: store.Index<Text>,
-  twins: store.Index<TwinKey>,
-}
+pub data OfferIndexes { nurse: store.Index<Text>, employer: store.Index<Text> }
 
 pub OfferIndexes is store.Indexes<Text, Private<SavedOffer>> {
   fn add_keys(edit self, _id: Text, stored: Private<SavedOffer>) {
     @nurse.add(stored.owner)
     @employer.add(stored.read_for_index(@employer).employer_id)
-    SavedOffer { employer_id, terms, .. } = stored.read_for_index(@twins)
-    @twins.add(twin_key(stored.owner, employer_id, terms))
   }
 }
 

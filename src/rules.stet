@@ -1,9 +1,9 @@
 // The tests behind the rules that state.stet names. Each looks only at the rows that have changed.
 import time
-import server/private_rows
+import server/private_rows { Private }
 import ./book
-import ./rows
-import ./rows { ReportKey }
+import ./rows { ReportKey, SavedOffer }
+import ./spelling
 import ./state { State }
 import ./today
 
@@ -34,14 +34,25 @@ pub fn requests_lapse(before: State, after: State) -> Bool {
   })
 }
 
-// Twins that an earlier release let in can still be closed, extended and so on.
+// An offer that's entered twice would stay on the list after its twin had been extended. Twins that
+// an earlier release let in can still be changed.
 pub fn no_new_twin_offers(before: State, after: State) -> Bool {
-  after.offers.all_new_values(
-    before.offers,
-    row => row.read(private_rows.read_as(row.owner))
-      .map(it => rows.twin_key(row.owner, it.employer_id, it.terms)),
-    found => found is some(key) and after.offers.count_by(it => it.twins, key) <= 1,
-  )
+  after.offers.all_changes(before.offers, (id, old_row, new_row) => {
+    row = new_row else return true
+    (old_row is some(was) and are_twins(was, row))
+      or after.offers
+        .all_with_key(it => it.nurse, row.owner)
+        .to_list()
+        .all(((other_id, other)) => { other_id == id or not are_twins(other, row) })
+  })
+}
+
+fn are_twins(a: Private<SavedOffer>, b: Private<SavedOffer>) -> Bool {
+  nurse = private_rows.read_as(a.owner)
+  (some(one), some(other)) = (a.read(nurse), b.read(nurse)) else return false
+  one.employer_id == other.employer_id
+    and one.terms.goal() == other.terms.goal()
+    and spelling.key(one.terms.position) == spelling.key(other.terms.position)
 }
 
 // The row's owner has to match its key, since the next rule relies on both.

@@ -43,7 +43,8 @@ pub State is saved_state.Stored {
   keeps_jobs = true
   staff_role = Role.coordinator.rank()  // The lowest rank for an export that takes `Staff`.
 
-  // A change that breaks one of these saves nothing. `stet prove` shows that no mutation tries to.
+  // A change that breaks one of these saves nothing. For a `keeps_rule`, `stet prove` shows that no
+  // mutation tries to.
   fn rules(before: State, after: State, edit tx: saved_state.Tx) {
     // A new table won't compile until it's listed here, so give it a rule first.
     State { names: _, sittings: _, employers: _, offers: _, reports: _ } = after
@@ -73,9 +74,12 @@ pub State is saved_state.Stored {
     )
     proved require kept_requests
 
-    kept_distinct =
-      tx.keeps_rule("no offer is made the twin of another", rules.no_new_twin_offers(before, after))
-    proved require kept_distinct
+    // The mutations leave this refusal to the rule.
+    tx.guard_rule(
+      "no offer is made the twin of another",
+      rules.no_new_twin_offers(before, after),
+      message: "That offer is already in the book.",
+    )
 
     kept_reports = tx.keeps_rule(
       "a nurse changes only their own reports",
