@@ -8,6 +8,12 @@ The brief is silent on these. Each has the answer that the app gives today.
 - **When should an employer be asked for more time?** When an open offer isn't met and has no chances left. Offers with one chance left are listed apart, as an early warning.
 - **Do employers accept every exam?** The app takes it that they do. A coordinator enters each sitting with the JLPT level that it certifies, so should enter only exams that the employers accept.
 - **Whose midnight ends a day?** Manila's, for every date, including an employer's deadline.
+- **Should an unconfirmed report affect the date to ask for?** It doesn't. If a nurse's pass or late registration is waiting, or their result is owed, in a sitting that reports after the deadline, the list and the letter name a later sitting or none, and give no warning. They could say to check that report first.
+- **Should "Didn't sit it" end when the sitting is put off?** It stands until it's sent back or taken back, and nobody is prompted to do that. Meanwhile the new date shows as "Not passed", and isn't a chance. The move could be refused until such reports are sent back.
+- **May a coordinator who has an offer edit the sittings that it depends on?** Yes, so they can move the results day of their own late pass to before the deadline, which meets the offer. Refusing that would leave such sittings to another coordinator.
+- **How long may an employer take to answer?** For ever. The offer stays under "Waiting for an answer", and out of the count beside the link, even once its deadline has passed. It could go back to "Ask now".
+- **Should a nurse's first screen say that a report was sent back?** For a sitting that no longer counts, only "My exams" does, and no mail is sent.
+- **What if a nurse is invited at the wrong address?** Whoever gets the link can see that record until the account is disabled. An address can't be corrected, so the offers and reports have to be entered again.
 
 ## Who may do what
 | | Nurse | Coordinator | Admin |

@@ -26,7 +26,7 @@ These proofs take Stet's store and sign-in on trust: that rows are saved and rea
 - An open offer is met exactly when there's a confirmed pass that's high enough, in time and already out, in a sitting that isn't canceled.
 - Otherwise it's "On track" with two chances or more, and on its "Last chance" with one. With none, it's "Waiting for news" exactly when a confirmation, or a result that's owed, could still save it.
 - A report that isn't confirmed never makes a sitting count, and never meets an offer.
-- A new deadline is suggested whenever one would bring in a pass or another day to sit an exam, and it's the earliest that would. Moving to it meets the offer or raises its count.
+- A new deadline is suggested whenever one would bring in a confirmed pass or another day to sit an exam, and it's the earliest that would. Moving to it meets the offer or raises its count.
 
 **What the server sends,** from any saved rows that keep its invariants (src/records.stet and src/more_time.stet):
 - A nurse's record has the whole calendar, with their reports on it, and all of their offers, each counted as above. The nurse and the coordinators are never refused it. The coordinators' overview has every offer.
@@ -40,7 +40,7 @@ These proofs take Stet's store and sign-in on trust: that rows are saved and rea
 
 **Every mutation,** including any that's added later (src/state.stet):
 - No account confirms its own report, or changes its own once it's confirmed. A nurse changes nobody else's report or name.
-- Only a coordinator or an admin changes sittings, employers and offers, and never their own offer.
+- Only a coordinator or an admin changes sittings, employers and offers, and never their own offer. They can still change a sitting that it depends on.
 - When an offer's deadline moves, all of its requests for more time are marked as lapsed.
 - No pass or fail is reported or confirmed before the results day, and no missed exam before the exam day.
 - A sitting with a pass or a fail that hasn't been sent back isn't canceled, and its results day isn't moved past today. So the book never has such a result that isn't out yet, unless the server's clock goes back.
@@ -54,7 +54,7 @@ Each of those rules is also checked at run time, on every change. So is the rule
 - An invitation never changes a name that's in the book.
 
 ## What's only tested
-- That the other allowed changes go through and save what was asked for, and the other refusals, such as those for a duplicate.
+- That the other allowed changes go through and save what was asked for, and the other refusals, such as those for a duplicate, and which spellings count as one name.
 - That a lapsed request stays lapsed, that no offer is listed twice, and which sitting is named under "Check first".
 - The reports inbox, the counts beside the links, and the figures on the overview.
 - Who may invite, disable and give roles, and which exports are only for staff.
