@@ -1,8 +1,13 @@
 import test_tabs { BrowserTab, css, role }
 import server/scenarios
 import ./account { joined, signed_in }
-import ./examples { jlpt_july, sitting }
+import ./examples { day, jlpt_july, jlpt_past, sitting }
 import ./main { play }
+import ./office { first_offer, open_office, submission }
+import ./roles { Role }
+import ./people
+import ./reporting
+import ./reviews
 
 with scenarios, test_tabs
 
@@ -113,5 +118,61 @@ test "a canceled sitting stays canceled when it's edited" {
     _ = admin.send(Server.sittings.update(id, Edit.of(july.details, details)))
     expect admin.send(Server.sittings.calendar()).sittings
       == [Sitting { id, details, is_canceled: true }]
+  })
+}
+
+// ## A coordinator's own reports
+
+const ask_another = "You have a report on this sitting, so another coordinator has to change it."
+
+test "a coordinator can't meet her own offer by moving a results day" {
+  play(() => {
+    office = open_office()
+    december = office.add_sitting(jlpt_past())
+    _ = office.add_offer(office.ana_id, :n3, "2027-01-20")
+    office.cora.send(Server.reviews.record(office.ana_id, december, :passed, ""))
+    signed_in("admin").send(Server.people.set_role(office.ana_id, each(Role.coordinator, :admin)))
+    ana = signed_in("ana")
+    sooner = SittingDetails { ..jlpt_past(), results_on: day("2027-01-20") }
+    moving = Server.sittings.update(december, Edit.of(jlpt_past(), sooner))
+    expect ana.send(moving) fails e and e.kind is :forbidden and e.message == ask_another
+    expect first_offer(ana).outlook.standing == :overdue
+
+    _ = office.cora.send(moving)
+    expect first_offer(ana).outlook.standing == :met
+  })
+}
+
+test "nobody edits, cancels or restores a sitting until their own report on it is sent back" {
+  play(() => {
+    office = open_office()
+    signed_in("admin").send(Server.people.set_role(office.ana_id, :coordinator))
+    ana = signed_in("ana")
+    tab = ana.open_tab("/sittings")
+    tab.click(july_menu)
+    tab.click("Edit")
+    tab.type("Results day", "2027-08-24")
+    tab.click("Save")
+    expect column(tab, 5) == ["Aug 24, 2027"]
+
+    ana.send(Server.reporting.report(office.july, :registered, ""))
+    tab.click(july_menu)
+    tab.click("Edit")
+    tab.type("Results day", "2027-08-23")
+    tab.click("Save")
+    expect tab.has_text(role(:dialog), ask_another)
+    tab.click("Cancel")
+    tab.click(july_menu)
+    tab.click("Mark as canceled")
+    tab.click("Yes")
+    expect tab.has_text(css("body"), ask_another)
+    expect column(tab, 5) + column(tab, 6) == ["Aug 24, 2027", "Open"]
+
+    july = submission(ana, office.july).value.sitting
+    office.cora.send(Server.sittings.set_canceled(Seen.of(july), true))
+    restoring = Server.sittings.set_canceled(Seen.of(Sitting { ..july, is_canceled: true }), false)
+    expect ana.send(restoring) fails e and e.message == ask_another
+    office.cora.send(Server.reviews.send_back(submission(ana, office.july), "No receipt"))
+    ana.send(restoring)
   })
 }
