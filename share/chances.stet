@@ -153,7 +153,7 @@ spec fn is_usable(entry: Entry, goal: Goal, today: time.Date) -> Bool {
     and today <= details.results_on
 }
 
-spec fn is_good_pass(entry: Entry, goal: Goal, today: time.Date) -> Bool {
+pub spec fn is_good_pass(entry: Entry, goal: Goal, today: time.Date) -> Bool {
   entry.result is some(report)
     and report.news is :passed
     and report.review is :confirmed

@@ -1,6 +1,9 @@
 // The tests behind the rules that state.stet names. Each looks only at the rows that have changed.
 import time
 import server/private_rows { Private }
+import ../share/chances
+import ../share/chances { Goal }
+import ../share/reports { Topic }
 import ./book
 import ./rows { ReportKey, SavedOffer }
 import ./spelling
@@ -17,6 +20,16 @@ pub fn only_own_name(before: State, after: State, author: Author) -> Bool {
 pub fn calendar_by_coordinator(before: State, after: State, author: Author) -> Bool {
   after.sittings.all_changes(before.sittings, (_, _, _) => author.is_coordinator)
     and after.employers.all_changes(before.employers, (_, _, _) => author.is_coordinator)
+}
+
+pub fn sittings_by_another(before: State, after: State, author: Author) -> Bool {
+  own = private_rows.read_as(author.id)
+  after.sittings.all_changes(before.sittings, (id, old_row, _) => {
+    old_row is none or Topic.all.all(topic => {
+      stored = before.reports.get(rows.report_key(author.id, id, topic)) else return true
+      stored.read(own)?.review == :sent_back
+    })
+  })
 }
 
 pub fn offers_by_another(before: State, after: State, author: Author) -> Bool {
@@ -155,3 +168,30 @@ pub proof fn marks_stay_out(db: State, day: time.Date, later: time.Date) {
   claim marks_are_out(State {}, day)
   claim if marks_are_out(db, day) and day <= later { marks_are_out(db, later) }
 }
+
+// ## What the rules on a person's own records are for
+
+// Each of this person's offers that's met after the change was met before it, whatever the day.
+pub spec fn meets_no_offer_of(before: State, after: State, person_id: Str) -> Bool {
+  every id: Text {
+    every day: time.Date {
+      if is_met(after, id, person_id, day) { is_met(before, id, person_id, day) }
+    }
+  }
+}
+
+spec fn is_met(db: State, offer_id: Str, nurse_id: Str, day: time.Date) -> Bool {
+  offer = book.offer(db, offer_id) else return false
+  goal = Goal { level: offer.terms.level, deadline: offer.terms.deadline }
+  offer.nurse_id == nurse_id and not offer.is_closed and any id: Text {
+    book.entry_at(db, nurse_id, id) is some(entry) and chances.is_good_pass(entry, goal, day)
+  }
+}
+
+// This is true of a new book, and State.rules shows that each change keeps it true. Without it, a
+// new sitting might come with a pass.
+pub spec fn reports_have_sittings(db: State) -> Bool {
+  every key: ReportKey { db.reports.row(key) is none or db.sittings.row(key.1) is not none }
+}
+
+pub proof fn a_new_book_has_no_stray_reports() { claim reports_have_sittings(State {}) }

@@ -62,6 +62,12 @@ pub State is saved_state.Stored {
     )
     proved require kept_calendar
 
+    kept_sittings = tx.keeps_rule(
+      "nobody changes a sitting that they have a report on",
+      rules.sittings_by_another(before, after, author),
+    )
+    proved require kept_sittings
+
     kept_offers = tx.keeps_rule(
       "only a coordinator changes an offer, and never their own",
       rules.offers_by_another(before, after, author),
@@ -116,6 +122,11 @@ pub State is saved_state.Stored {
       spec day = today.in_manila(tx.now)
       proved require if rules.marks_are_out(before, day) { rules.marks_are_out(after, day) }
       proved require rules.reported_sittings_stay(before, after)
+
+      // No change that a person makes meets an offer of their own.
+      proved require if rules.reports_have_sittings(before) {
+        rules.reports_have_sittings(after) and rules.meets_no_offer_of(before, after, tx.user_id)
+      }
     }
   }
 

@@ -68,6 +68,21 @@ test "only a coordinator changes sittings and employers" {
   expect not is_allowed("ana", nurse, db => db.employers.put("new", employer))
 }
 
+test "nobody changes a sitting that they have a report on" {
+  (news, review) = (each(News.registered, :failed), each(Review.waiting, :confirmed, :sent_back))
+  var before = sample_state()
+  before.reports.insert(report_key("dan", "july", news.topic), report_by("dan", review, news))
+  moved = SavedSitting { details: SittingDetails { ..jlpt_july(), place: "Cebu" } }
+  (author, id) = (each("cora", "dan"), each("july", "new"))
+  expect is_allowed_from(
+    before,
+    author,
+    coordinator,
+    "2027-09-01",
+    db => db.sittings.put(id, moved),
+  ) == (author == "cora" or id == "new" or review == :sent_back)
+}
+
 test "only a coordinator changes an offer, and never their own" {
   second = offer_for("ana", level: :n2)
   expect is_allowed("cora", coordinator, db => db.offers.put("new", second))
