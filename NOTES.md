@@ -10,7 +10,6 @@ The brief is silent on these. Each has the answer that the app gives today.
 - **Whose midnight ends a day?** Manila's, for every date, including an employer's deadline.
 - **Should an unconfirmed report affect the date to ask for?** It doesn't. If a nurse's pass or late registration is waiting, or their result is owed, in a sitting that reports after the deadline, the list and the letter name a later sitting or none, and give no warning. They could say to check that report first.
 - **Should "Didn't sit it" end when the sitting is put off?** It stands until it's sent back or taken back, and nobody is prompted to do that. Meanwhile the new date shows as "Not passed", and isn't a chance. The move could be refused until such reports are sent back.
-- **May a coordinator who has an offer edit the sittings that it depends on?** Yes, so they can move the results day of their own late pass to before the deadline, which meets the offer. Refusing that would leave such sittings to another coordinator.
 - **How long may an employer take to answer?** For ever. The offer stays under "Waiting for an answer", and out of the count beside the link, even once its deadline has passed. It could go back to "Ask now".
 - **Should a nurse's first screen say that a report was sent back?** For a sitting that no longer counts, only "My exams" does, and no mail is sent.
 - **What if a nurse is invited at the wrong address?** Whoever gets the link can see that record until the account is disabled. An address can't be corrected, so the offers and reports have to be entered again.
@@ -25,6 +24,7 @@ The brief is silent on these. Each has the answer that the app gives today.
 | Confirm, send back or record a report | no | anyone's but their own | anyone's but their own |
 | Enter offers, and requests for more time | no | anyone's but their own | anyone's but their own |
 | Enter sittings and employers | no | yes | yes |
+| Edit, cancel or restore a sitting | no | unless they have a report on it | unless they have a report on it |
 | Invite and disable people | no | nurses | anyone else |
 | Correct a name | no | a nurse's or their own | anyone's |
 | Give roles | no | no | anyone else's |
@@ -45,6 +45,8 @@ A visitor sees only the sign-in form. Nobody joins without an invitation.
 11. Once someone has reported on a sitting, it isn't deleted and its level doesn't change.
 12. Once a pass or a fail has been reported, and until it's sent back or taken back, its sitting isn't canceled and its results day isn't moved past today.
 13. An employer or a nurse who has an offer is never deleted.
+14. No change that a person makes ever meets an offer of their own.
+15. Nobody edits, cancels or restores a sitting while they have a report of their own on it that hasn't been sent back. They're told that another coordinator has to.
 
 ## Other rules
 - Both deadlines include their last day. A booked sitting counts through its results day, and after that its result is listed as one to chase.

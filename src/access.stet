@@ -7,7 +7,7 @@ import server/members { Member }
 import server/private_rows { Private }
 import ../share/exams { Sitting }
 import ../share/placements { Offer }
-import ../share/reports { Entry, Report }
+import ../share/reports { Entry, Report, Topic }
 import ./book
 import ./roles { Role }
 import ./rows { ReportKey, SavedOffer, SavedReport }
@@ -54,6 +54,20 @@ pub fn may_change_account(staff: Staff, member: Member) -> Bool {
 
 pub fn may_rename(staff: Staff, member: Member) -> Bool {
   member.id == staff.id or may_change_account(staff, member)
+}
+
+// ## Sittings
+
+// A sitting's dates decide whether a report on it meets an offer.
+pub fn check_may_change_sitting(db: State, staff: Staff, tx: Tx, id: Str) {
+  for topic in Topic.all {
+    stored = db.reports.get(rows.report_key(tx.user_id, id, topic)) else continue
+    if open(User.of_staff(staff), stored)?.review != :sent_back {
+      fail calls.forbidden(
+        "You have a report on this sitting, so another coordinator has to change it."
+      )
+    }
+  }
 }
 
 // ## Offers

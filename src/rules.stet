@@ -23,11 +23,10 @@ pub fn calendar_by_coordinator(before: State, after: State, author: Author) -> B
 }
 
 pub fn sittings_by_another(before: State, after: State, author: Author) -> Bool {
-  own = private_rows.read_as(author.id)
   after.sittings.all_changes(before.sittings, (id, old_row, _) => {
     old_row is none or Topic.all.all(topic => {
       stored = before.reports.get(rows.report_key(author.id, id, topic)) else return true
-      stored.read(own)?.review == :sent_back
+      stored.read(private_rows.read_as(stored.owner))?.review == :sent_back
     })
   })
 }

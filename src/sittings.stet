@@ -3,6 +3,7 @@ import calls { Edit, Seen }
 import time
 import server/backend { Now, Staff, Tx }
 import ../share/exams { Sitting, SittingDetails }
+import ./access
 import ./book
 import ./rows { ReportKey, SavedSitting }
 import ./spelling
@@ -23,13 +24,14 @@ export mutation add(_: Staff, edit db: State, edit tx: Tx, details: SittingDetai
 }
 
 export mutation update(
-  _: Staff,
+  staff: Staff,
   edit db: State,
   edit tx: Tx,
   id: Text,
   change: Edit<SittingDetails>,
 ) -> SittingDetails {
   saved = find(db, id)
+  access.check_may_change_sitting(db, staff, tx, id)
   details = change.over(saved.details)
   if not are_twins(details, saved.details) { check_not_entered(db, details) }
   if details.level != saved.details.level and has_reports(db, id) {
@@ -46,8 +48,15 @@ export mutation update(
   details
 }
 
-export mutation set_canceled(_: Staff, edit db: State, seen: Seen<Sitting>, is_canceled: Bool) {
+export mutation set_canceled(
+  staff: Staff,
+  edit db: State,
+  edit tx: Tx,
+  seen: Seen<Sitting>,
+  is_canceled: Bool,
+) {
   saved = find_as_seen(db, seen)
+  access.check_may_change_sitting(db, staff, tx, saved.id)
   if is_canceled and has_marks(db, saved.id) {
     fail calls.invalid("Nurses have reported their results, so this sitting was held.")
   }
