@@ -1,10 +1,12 @@
 import test_tabs { BrowserTab, css, role }
 import server/scenarios
 import ./account { joined, signed_in }
+import ../share/chances { Outlook }
 import ./examples { day, jlpt_july, jlpt_past, sitting }
 import ./main { play }
-import ./office { first_offer, open_office, submission }
+import ./office { Office, first_offer, open_office, submission }
 import ./roles { Role }
+import ./more_time
 import ./people
 import ./reporting
 import ./reviews
@@ -174,5 +176,66 @@ test "nobody edits, cancels or restores a sitting until their own report on it i
     expect ana.send(restoring) fails e and e.message == ask_another
     office.cora.send(Server.reviews.send_back(submission(ana, office.july), "No receipt"))
     ana.send(restoring)
+  })
+}
+
+// ## An exam that's put off
+
+fn february(held_on: Str = "2027-02-28", results_on: Str = "2027-03-31") -> SittingDetails {
+  sitting(:n2, "2027-01-31", held_on, results_on)
+}
+
+// Ben needs N2, was booked on February's sitting, and reports today that he didn't sit it.
+fn miss_february(office: Office) -> Text {
+  id = office.add_sitting(february())
+  _ = office.add_offer(office.ben_id, :n2, "2027-04-30")
+  office.cora.send(Server.reviews.record(office.ben_id, id, :registered, ""))
+  office.ben.send(Server.reporting.report(id, :missed, "Typhoon"))
+  id
+}
+
+fn move(office: Office, id: Str, was: SittingDetails, moved: SittingDetails) {
+  _ = office.cora.send(Server.sittings.update(id, Edit.of(was, moved)))
+}
+
+test "a nurse who didn't sit an exam has a chance again once it's put off" {
+  play(() => {
+    office = open_office()
+    id = miss_february(office)
+    if each(false, true) {
+      office.cora.send(Server.reviews.confirm(submission(office.ben, id)))
+    }
+
+    expect first_offer(office.ben).outlook == Outlook { standing: :no_chance }
+
+    put_off = february("2027-03-14", "2027-04-14")
+    move(office, id, february(), put_off)
+    expect first_offer(office.ben).outlook == Outlook { standing: :last_chance, chances: 1 }
+    expect office.cora.open_tab("/more-time").texts(css("main h2")) == ["One chance left"]
+    phone = office.ben.open_tab("/exams")
+    expect phone.texts(css("td .badge")) == ["Booked", "Sent back", "Open"]
+    phone.click("View JLPT N2 in Manila on Mar 14, 2027")
+    expect phone.texts(css(".report .status"))
+      == ["Confirmed by cora", "Sent back by cora: The exam was put off."]
+
+    move(office, id, put_off, february())
+    expect submission(office.ben, id).value.report.review == :sent_back
+  })
+}
+
+test "a missed exam stays missed unless its day moves past the day of the report" {
+  play(() => {
+    office = open_office()
+    id = miss_february(office)
+    reported = submission(office.ben, id).value.report
+    later_results = february(results_on: "2027-04-14")
+    for (was, moved) in [
+      (february(), later_results),
+      (later_results, february("2027-03-01", "2027-04-14")),
+    ] {
+      move(office, id, was, moved)
+      expect submission(office.ben, id).value.report == reported
+      expect first_offer(office.ben).outlook.chances == 0
+    }
   })
 }
