@@ -5,7 +5,7 @@ import ../share/chances
 import ../share/chances { Goal }
 import ../share/reports { Topic }
 import ./book
-import ./rows { ReportKey, SavedOffer }
+import ./rows { ReportKey, SavedOffer, SavedReport }
 import ./spelling
 import ./state { State }
 import ./today
@@ -102,6 +102,30 @@ pub fn marked_sittings_stand(before: State, after: State, now: Moment) -> Bool {
   })
 }
 
+// A report that an earlier release left like that can stay until its exam day next moves.
+pub fn none_missed_ahead(before: State, after: State) -> Bool {
+  are_moves_clear = after.sittings.all_changes(before.sittings, (id, old_row, new_row) => {
+    (some(was), some(sitting)) = (old_row, new_row) else return true
+    held_on = sitting.details.held_on
+    held_on == was.details.held_on
+      or after.reports
+        .all_with_key(it => it.sitting, id)
+        .to_list()
+        .all(((_, row)) => not is_missed_before(row, held_on))
+  })
+
+  are_moves_clear and after.reports.all_changes(before.reports, (key, old_row, new_row) => {
+    row = new_row else return true
+    held_on = after.sittings.get(key.1)?.details.held_on else return false
+    not is_missed_before(row, held_on) or (old_row is some(was) and is_missed_before(was, held_on))
+  })
+}
+
+fn is_missed_before(row: Private<SavedReport>, day: time.Date) -> Bool {
+  report = row.read(private_rows.read_as(row.owner)) else return false
+  report.news == :missed and report.review != :sent_back and report.reported_on < day
+}
+
 pub fn levels_stay(before: State, after: State) -> Bool {
   after.sittings.all_changes(before.sittings, (id, old_row, new_row) => {
     old_row is none
@@ -149,6 +173,21 @@ pub spec fn reported_sittings_stay(before: State, after: State) -> Bool {
   }
 }
 
+// If a "Didn't sit it" stands for an exam day after the day that it was reported, it stood for that
+// same exam day before the change.
+pub spec fn adds_no_miss_ahead(before: State, after: State) -> Bool {
+  every key: ReportKey {
+    if day_missed_ahead(after, key) is some(day) { day_missed_ahead(before, key) == day }
+  }
+}
+
+spec fn day_missed_ahead(db: State, key: ReportKey) -> time.Date? {
+  report = try book.report(db, key)
+  held_on = try db.sittings.row(key.1)?.details.held_on
+  is_standing = report.news is :missed and report.review is :waiting | :confirmed
+  if is_standing and held_on > report.reported_on { held_on } else { none }
+}
+
 // Every pass or fail that hasn't been sent back is for a sitting that was held, and whose results
 // are out by this day.
 pub spec fn marks_are_out(db: State, day: time.Date) -> Bool {
@@ -188,7 +227,7 @@ spec fn is_met(db: State, offer_id: Str, nurse_id: Str, day: time.Date) -> Bool 
 }
 
 // This is true of a new book, and State.rules shows that each change keeps it true. Without it, a
-// new sitting might come with a pass.
+// new sitting might come with reports.
 pub spec fn reports_have_sittings(db: State) -> Bool {
   every key: ReportKey { db.reports.row(key) is none or db.sittings.row(key.1) is not none }
 }

@@ -105,6 +105,12 @@ pub State is saved_state.Stored {
     )
     proved require kept_dates
 
+    kept_misses = tx.keeps_rule(
+      "no missed exam is left standing for a day after it was reported",
+      rules.none_missed_ahead(before, after),
+    )
+    proved require kept_misses
+
     kept_marks = tx.keeps_rule(
       "a sitting with a pass or a fail isn't canceled, and its results aren't put off past today",
       rules.marked_sittings_stand(before, after, tx.now),
@@ -123,10 +129,10 @@ pub State is saved_state.Stored {
       proved require if rules.marks_are_out(before, day) { rules.marks_are_out(after, day) }
       proved require rules.reported_sittings_stay(before, after)
 
-      // No change that a person makes meets an offer of their own.
-      proved require if rules.reports_have_sittings(before) {
-        rules.reports_have_sittings(after) and rules.meets_no_offer_of(before, after, tx.user_id)
-      }
+      spec were_attached = rules.reports_have_sittings(before)
+      proved require if were_attached { rules.reports_have_sittings(after) }
+      proved require if were_attached { rules.meets_no_offer_of(before, after, tx.user_id) }
+      proved require if were_attached { rules.adds_no_miss_ahead(before, after) }
     }
   }
 

@@ -4,7 +4,7 @@ import server/backend
 import ../share/exams { Level, SittingDetails }
 import ../share/placements { TimeRequest }
 import ../share/reports { News, Review }
-import ./examples { day, jlpt_july, sakura }
+import ./examples { day, jlpt_july, sakura, sitting }
 import ./office { terms }
 import ./rows { report_key }
 
@@ -22,8 +22,13 @@ fn sample_state() -> State {
   sample
 }
 
-fn report_by(nurse_id: Str, review: Review, news: News = :registered) -> Private<SavedReport> {
-  Private(nurse_id, SavedReport { news, note: "", reported_on: day("2027-03-01"), review })
+fn report_by(
+  nurse_id: Str,
+  review: Review,
+  news: News = :registered,
+  on: Str = "2027-03-01",
+) -> Private<SavedReport> {
+  Private(nurse_id, SavedReport { news, note: "", reported_on: day(on), review })
 }
 
 fn offer_for(
@@ -152,9 +157,29 @@ test "no result is reported before it's known" {
     (News.failed, "2027-08-24", "2027-08-25"),
     (News.missed, "2027-07-03", "2027-07-04"),
   )
-  (key, row) = (report_key("ana", "july", :result), report_by("ana", :waiting, news))
+  (key, row) = (report_key("ana", "july", :result), report_by("ana", :waiting, news, on: soonest))
   expect not is_allowed("ana", nurse, on: too_early, db => db.reports.put(key, row))
   expect is_allowed("ana", nurse, on: soonest, db => db.reports.put(key, row))
+}
+
+test "no missed exam is left standing for a day after it was reported" {
+  // Each of these reports is dated March 1.
+  (key, review) = (report_key("ana", "july", :result), each(Review.waiting, :confirmed, :sent_back))
+  missed = report_by("ana", review, :missed)
+  expect is_allowed("cora", coordinator, on: "2027-09-01", db => db.reports.put(key, missed))
+    == (review == :sent_back)
+
+  // This one was left by an earlier release, so it can be confirmed, or its results day moved.
+  var before = sample_state()
+  before.reports.insert(key, report_by("ana", :waiting, :missed))
+  held_on = each("2027-03-01", "2027-03-02", "2027-07-04")
+  moved = SavedSitting { details: sitting(:n3, "2027-02-01", held_on, "2027-08-31") }
+  is_moved = is_allowed_from(before, "cora", coordinator, "2027-09-01", db => {
+    db.sittings.put("july", moved)
+    db.reports.put(key, missed)
+  })
+
+  expect is_moved == (held_on != "2027-03-02" or review == :sent_back)
 }
 
 test "a sitting with a pass or a fail isn't canceled, and its results aren't put off past today" {
