@@ -9,7 +9,6 @@ The brief is silent on these. Each has the answer that the app gives today.
 - **Do employers accept every exam?** The app takes it that they do. A coordinator enters each sitting with the JLPT level that it certifies, so should enter only exams that the employers accept.
 - **Whose midnight ends a day?** Manila's, for every date, including an employer's deadline.
 - **Should an unconfirmed report affect the date to ask for?** It doesn't. If a nurse's pass or late registration is waiting, or their result is owed, in a sitting that reports after the deadline, the list and the letter name a later sitting or none, and give no warning. They could say to check that report first.
-- **Should "Didn't sit it" end when the sitting is put off?** It stands until it's sent back or taken back, and nobody is prompted to do that. Meanwhile the new date shows as "Not passed", and isn't a chance. The move could be refused until such reports are sent back.
 - **How long may an employer take to answer?** For ever. The offer stays under "Waiting for an answer", and out of the count beside the link, even once its deadline has passed. It could go back to "Ask now".
 - **Should a nurse's first screen say that a report was sent back?** For a sitting that no longer counts, only "My exams" does, and no mail is sent.
 - **What if a nurse is invited at the wrong address?** Whoever gets the link can see that record until the account is disabled. An address can't be corrected, so the offers and reports have to be entered again.
@@ -47,6 +46,7 @@ A visitor sees only the sign-in form. Nobody joins without an invitation.
 13. An employer or a nurse who has an offer is never deleted.
 14. No change that a person makes ever meets an offer of their own.
 15. Nobody edits, cancels or restores a sitting while they have a report of their own on it that hasn't been sent back. They're told that another coordinator has to.
+16. No change leaves a "Didn't sit it" newly standing for an exam day after the day that it was reported.
 
 ## Other rules
 - Both deadlines include their last day. A booked sitting counts through its results day, and after that its result is listed as one to chase.
@@ -55,7 +55,8 @@ A visitor sees only the sign-in form. Nobody joins without an invitation.
 - If the server's clock is put back to before a pass's results day, the pass shows as "Results not out yet" and meets no offer until then.
 - A pass counts by the day that its results came out, however late it's confirmed.
 - A coordinator can record news for a nurse, which is confirmed at once, and can undo a confirmation by sending the report back with a reason.
-- A sitting can be put off after someone has reported missing it. That report stands until it's sent back or taken back, but can't be confirmed before the new exam day.
+- When an exam day is moved to after the day on which a "Didn't sit it" was reported, the same change sends that report back, confirmed or not, in the editor's name and with the reason "The exam was put off." Registrations stay as they are, and moving the day back doesn't restore the report.
+- A "Didn't sit it" that an earlier release left standing for a later exam day stays until it's sent back, taken back, or that day moves again. It can't be confirmed before the exam day.
 - An offer with no chances is listed under "Check first", and not "Ask now", while a missing or unconfirmed report could still save it. That's a pass or a late registration that waits to be confirmed, or a result that's owed for a sitting that the nurse registered for.
 - Asking for more time doesn't move a deadline, and sends no mail. The deadline moves when the employer's agreement is entered. A request or a refusal stops applying once the deadline has changed, even if it's changed back.
 - An offer stays on the lists after its deadline, and after its nurse's account is disabled, until a coordinator closes it.

@@ -44,6 +44,7 @@ These proofs take Stet's store and sign-in on trust: that rows are saved and rea
 - Nobody changes a sitting while they have a report on it that hasn't been sent back.
 - When an offer's deadline moves, all of its requests for more time are marked as lapsed.
 - No pass or fail is reported or confirmed before the results day, and no missed exam before the exam day.
+- No "Didn't sit it" is left newly standing for an exam day after the day that it was reported.
 - A sitting with a pass or a fail that hasn't been sent back isn't canceled, and its results day isn't moved past today. So the book never has such a result that isn't out yet, unless the server's clock goes back.
 - A sitting that has reports isn't deleted or given another level, and an offer's nurse and employer stay in the book.
 
@@ -51,9 +52,10 @@ It's also proved that no change by an account meets one of that account's own of
 
 Each rule in that list is also checked at run time, on every change. So is the rule that no offer is made a duplicate of another, which isn't proved. They're about changes, so rows from a backup or another release are checked only by the invariants, at a start: an offer's nurse and employer are in the book, and a report is filed under its own nurse.
 
-**Three mutations** (src/reporting.stet, src/reviews.stet and src/people.stet):
+**Four mutations** (src/reporting.stet, src/reviews.stet, src/sittings.stet and src/people.stet):
 - A nurse's report is accepted exactly when the rules allow it, and is saved as it was sent.
 - Confirming changes only the report that the coordinator was looking at.
+- Moving an exam day sends back each "Didn't sit it" that was reported before the new day, with the reason "The exam was put off." Editing a sitting changes no other report.
 - An invitation never changes a name that's in the book.
 
 ## What's only tested

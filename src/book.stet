@@ -50,6 +50,15 @@ pub spec fn is_marked(db: State, key: ReportKey) -> Bool {
     and saved.review is not :sent_back
 }
 
+// Whether there's a "Didn't sit it" here that hasn't been sent back, from before this day.
+pub spec fn is_missed_before(db: State, key: ReportKey, day: time.Date) -> Bool {
+  db.reports.row(key) is some(stored)
+    and stored.read(private_rows.read_as(stored.owner)) is some(saved)
+    and saved.news is :missed
+    and saved.review is :waiting | :confirmed
+    and day > saved.reported_on
+}
+
 pub spec fn entry(db: State, nurse_id: Str, for_sitting: Sitting) -> Entry {
   Entry {
     sitting: for_sitting,

@@ -33,6 +33,7 @@ export mutation report(
     book.report(db, saved_at) is some(saved)
       and saved.news == news
       and saved.note == note
+      and saved.reported_on == today.in_manila(tx.now)
       and saved.review == :waiting
       and db.reports.differs_only_at(old db.reports, saved_at)
   }

@@ -23,6 +23,7 @@ export mutation confirm(staff: Staff, edit db: State, edit tx: Tx, seen: Seen<Su
     book.report(old db, saved_at) == shown.report
       and book.report(db, saved_at) is some(saved)
       and saved.news == shown.report.news
+      and saved.reported_on == shown.report.reported_on
       and saved.review == :confirmed
       and db.reports.differs_only_at(old db.reports, saved_at)
   }

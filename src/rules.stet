@@ -107,11 +107,7 @@ pub fn none_missed_ahead(before: State, after: State) -> Bool {
   are_moves_clear = after.sittings.all_changes(before.sittings, (id, old_row, new_row) => {
     (some(was), some(sitting)) = (old_row, new_row) else return true
     held_on = sitting.details.held_on
-    held_on == was.details.held_on
-      or after.reports
-        .all_with_key(it => it.sitting, id)
-        .to_list()
-        .all(((_, row)) => not is_missed_before(row, held_on))
+    held_on == was.details.held_on or has_none_missed_before(after, id, held_on)
   })
 
   are_moves_clear and after.reports.all_changes(before.reports, (key, old_row, new_row) => {
@@ -119,6 +115,13 @@ pub fn none_missed_ahead(before: State, after: State) -> Bool {
     held_on = after.sittings.get(key.1)?.details.held_on else return false
     not is_missed_before(row, held_on) or (old_row is some(was) and is_missed_before(was, held_on))
   })
+}
+
+fn has_none_missed_before(db: State, id: Str, day: time.Date) -> Bool {
+  claim result == every key: ReportKey { key.1 != id or not book.is_missed_before(db, key, day) }
+
+  found = db.reports.all_with_key(it => it.sitting, id).to_list()
+  found.all(((_, row)) => not is_missed_before(row, day))
 }
 
 fn is_missed_before(row: Private<SavedReport>, day: time.Date) -> Bool {
@@ -177,15 +180,11 @@ pub spec fn reported_sittings_stay(before: State, after: State) -> Bool {
 // same exam day before the change.
 pub spec fn adds_no_miss_ahead(before: State, after: State) -> Bool {
   every key: ReportKey {
-    if day_missed_ahead(after, key) is some(day) { day_missed_ahead(before, key) == day }
+    if after.sittings.row(key.1)?.details.held_on is some(day)
+        and book.is_missed_before(after, key, day) {
+      before.sittings.row(key.1)?.details.held_on == day and book.is_missed_before(before, key, day)
+    }
   }
-}
-
-spec fn day_missed_ahead(db: State, key: ReportKey) -> time.Date? {
-  report = try book.report(db, key)
-  held_on = try db.sittings.row(key.1)?.details.held_on
-  is_standing = report.news is :missed and report.review is :waiting | :confirmed
-  if is_standing and held_on > report.reported_on { held_on } else { none }
 }
 
 // Every pass or fail that hasn't been sent back is for a sitting that was held, and whose results
@@ -229,7 +228,9 @@ spec fn is_met(db: State, offer_id: Str, nurse_id: Str, day: time.Date) -> Bool 
 // This is true of a new book, and State.rules shows that each change keeps it true. Without it, a
 // new sitting might come with reports.
 pub spec fn reports_have_sittings(db: State) -> Bool {
-  every key: ReportKey { db.reports.row(key) is none or db.sittings.row(key.1) is not none }
+  every key: ReportKey {
+    db.reports.row(key) is none or db.sittings.row(key.1) is not none
+  }
 }
 
 pub proof fn a_new_book_has_no_stray_reports() { claim reports_have_sittings(State {}) }

@@ -1,11 +1,12 @@
 // The exam calendar, which coordinators keep.
 import calls { Edit, Seen }
 import time
-import server/backend { Now, Staff, Tx }
+import server/backend { Now, Staff, Tx, User }
+import server/private_rows { Private }
 import ../share/exams { Sitting, SittingDetails }
 import ./access
 import ./book
-import ./rows { ReportKey, SavedSitting }
+import ./rows { ReportKey, SavedReport, SavedSitting }
 import ./spelling
 import ./state { State }
 import ./today
@@ -30,9 +31,24 @@ export mutation update(
   id: Text,
   change: Edit<SittingDetails>,
 ) -> SittingDetails {
+  // An edit sends back each "Didn't sit it" that it moves the exam past, and changes no other
+  // report.
+  claim if succeeds {
+    is_moved = result.held_on != old db.sittings.row(id)?.details.held_on
+    every key: ReportKey {
+      is_after_move(old db, db, key, is_moved and key.1 == id, result.held_on)
+    }
+  }
+
   saved = find(db, id)
   access.check_may_change_sitting(db, staff, tx, id)
   details = change.over(saved.details)
+
+  // The checks below then see the reports as they'll be saved, and a refusal undoes this too.
+  if details.held_on != saved.details.held_on {
+    send_back_missed(edit db, staff, tx, id, details.held_on)
+  }
+
   if not are_twins(details, saved.details) { check_not_entered(db, details) }
   if details.level != saved.details.level and has_reports(db, id) {
     fail calls.invalid("Nurses have reported on this sitting, so its level can't change.")
@@ -46,6 +62,53 @@ export mutation update(
 
   db.sittings.put(id, SavedSitting { details, is_canceled: saved.is_canceled })
   details
+}
+
+// Nobody can have missed an exam before it was held, so such a report is about the earlier date.
+fn send_back_missed(edit db: State, staff: Staff, tx: Tx, id: Str, held_on: time.Date) {
+  claim if succeeds {
+    every key: ReportKey { is_after_move(old db, db, key, key.1 == id, held_on) }
+  }
+
+  keys = db.reports.all_with_key(it => it.sitting, id).keys()
+  for done, key in keys {
+    invariant every it: ReportKey { is_after_move(old db, db, it, keys[..done].has(it), held_on) }
+
+    report = access.report(db, User.of_staff(staff), key) else panic("staff can open any report")
+    if report.news != :missed or report.review == :sent_back or report.reported_on >= held_on {
+      continue
+    }
+
+    access.check_not_own(tx, key.0)  // This is a review like any other.
+    db.reports.put(key, Private(key.0, SavedReport {
+      news: report.news,
+      note: report.note,
+      reported_on: report.reported_on,
+      review: :sent_back,
+      reviewer_id: tx.user_id,
+      reason: "The exam was put off.",
+    }))
+  }
+}
+
+// The report is sent back if it's a "Didn't sit it" from before the day that its exam has moved to,
+// and is otherwise left alone.
+spec fn is_after_move(
+  before: State,
+  after: State,
+  key: ReportKey,
+  is_moved: Bool,
+  day: time.Date,
+) -> Bool {
+  if not (is_moved and book.is_missed_before(before, key, day)) {
+    return identical(after.reports.row(key), before.reports.row(key))
+  }
+
+  after.reports.row(key)?.owner == key.0
+    and book.report(after, key) is some(it)
+    and it.news == :missed
+    and it.review == :sent_back
+    and it.reason == "The exam was put off."
 }
 
 export mutation set_canceled(

@@ -6,7 +6,6 @@ import ./examples { day, jlpt_july, jlpt_past, sitting }
 import ./main { play }
 import ./office { Office, first_offer, open_office, submission }
 import ./roles { Role }
-import ./more_time
 import ./people
 import ./reporting
 import ./reviews
@@ -237,5 +236,15 @@ test "a missed exam stays missed unless its day moves past the day of the report
       expect submission(office.ben, id).value.report == reported
       expect first_offer(office.ben).outlook.chances == 0
     }
+  })
+}
+
+test "a move that's refused sends nothing back" {
+  play(() => {
+    office = open_office()
+    id = miss_february(office)
+    regraded = SittingDetails { ..february("2027-03-14", "2027-04-14"), level: :n1 }
+    expect move(office, id, february(), regraded) fails e and e.kind is :invalid
+    expect submission(office.ben, id).value.report.review == :waiting
   })
 }

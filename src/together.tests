@@ -2,9 +2,10 @@
 import calls { Edit, Seen }
 import tasks
 import test_tabs { css, role, wait }
-import server/scenarios { kill, start }
+import server/scenarios { kill, move_clock, start }
 import ../share/exams { Sitting }
 import ../share/placements { Terms }
+import ../share/reports { Review }
 import ./account { signed_in }
 import ./examples { day, jlpt_past, sitting }
 import ./main { play }
@@ -185,7 +186,42 @@ test "a missed exam can't be confirmed once the sitting has been put off" {
     put_off = sitting(:n3, "2027-02-01", "2027-03-14", "2027-04-03")
     _ = office.cora.send(Server.sittings.update(id, Edit.of(details, put_off)))
     expect office.cora.send(Server.reviews.confirm(submission(office.ana, id))) fails e
-      and e.message == "That sitting has moved to a later date, so send this report back."
+      and e.message == "That report isn't waiting to be confirmed."
     office.cora.send(Server.reviews.send_back(submission(office.ana, id), "It's now on March 14."))
+  })
+}
+
+// An earlier release could also leave such a report, by putting the exam off.
+test "a missed exam can't be confirmed if the clock is put back to before the exam day" {
+  play(() => {
+    office = open_office()
+    id = office.add_sitting(sitting(:n3, "2027-02-01", "2027-03-01", "2027-03-20"))
+    office.ana.send(Server.reporting.report(id, :missed, ""))
+    move_clock(-24h)
+    expect office.cora.send(Server.reviews.confirm(submission(office.ana, id))) fails e
+      and e.message == "That sitting has moved to a later date, so send this report back."
+  })
+}
+
+test "no missed exam stands if it's reported or confirmed just as the sitting is put off" {
+  play(() => {
+    (office, (dan, _)) = (open_office(), invited("dan", :coordinator))
+    details = sitting(:n3, "2027-02-01", "2027-02-28", "2027-03-20")
+    id = office.add_sitting(details)
+    office.ana.send(Server.reporting.report(id, :missed, ""))
+    seen = submission(office.ana, id)
+    put_off = sitting(:n3, "2027-02-01", "2027-03-14", "2027-04-03")
+    simulate(only: [], () => {
+      replies = tasks.map_index(3, i => match i {
+        0 => office.cora.post_call(Server.sittings.update(id, Edit.of(details, put_off)))
+        1 => dan.post_call(Server.reviews.confirm(seen))
+        else => office.ben.post_call(Server.reporting.report(id, :missed, ""))
+      })
+
+      expect replies[0].status() == 200 and replies.all(reply => reply.status() < 500)
+      expect submission(office.ana, id).value.report.review == :sent_back
+      bens = office.ben.send(Server.records.mine()).entries.filter_map(it => it.result?.review)
+      expect bens == if replies[2].status() == 200 { [Review.sent_back] } else { [] }
+    })
   })
 }
