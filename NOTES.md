@@ -1,17 +1,7 @@
 # Notes
 
 ## Open questions
-The brief is silent on these. Each has the answer that the app gives today.
-
-- **Are two sittings on one day two chances?** No, since nobody can sit both. Both are shown as usable, and they add one to the count. A pass or a fail in either ends that day's chance. A booking at a lower level doesn't rule out a higher sitting on the same day, since the nurse may be able to switch.
-- **Is a nurse "already booked" on their own word?** No. Once registration has closed, a sitting counts only after a coordinator has confirmed the registration. A count that's too high would keep an employer from being asked in time.
-- **When should an employer be asked for more time?** When an open offer isn't met and has no chances left. Offers with one chance left are listed apart, as an early warning.
-- **Do employers accept every exam?** The app takes it that they do. A coordinator enters each sitting with the JLPT level that it certifies, so should enter only exams that the employers accept.
-- **Whose midnight ends a day?** Manila's, for every date, including an employer's deadline.
-- **Should an unconfirmed report affect the date to ask for?** It doesn't. If a nurse's pass or late registration is waiting, or their result is owed, in a sitting that reports after the deadline, the list and the letter name a later sitting or none, and give no warning. They could say to check that report first.
-- **How long may an employer take to answer?** For ever. The offer stays under "Waiting for an answer", and out of the count beside the link, even once its deadline has passed. It could go back to "Ask now".
-- **Should a nurse's first screen say that a report was sent back?** For a sitting that no longer counts, only "My exams" does, and no mail is sent.
-- **What if a nurse is invited at the wrong address?** Whoever gets the link can see that record until the account is disabled. An address can't be corrected, so the offers and reports have to be entered again.
+None.
 
 ## Who may do what
 | | Nurse | Coordinator | Admin |
@@ -47,8 +37,13 @@ A visitor sees only the sign-in form. Nobody joins without an invitation.
 14. No change that a person makes ever meets an offer of their own.
 15. Nobody edits, cancels or restores a sitting while they have a report of their own on it that hasn't been sent back. They're told that another coordinator has to.
 16. No change leaves a "Didn't sit it" newly standing for an exam day after the day that it was reported.
+17. Nobody is shown a letter without a warning, if awaited news could bring its date forward.
 
 ## Other rules
+- Every day ends at midnight in Manila, including an employer's deadline.
+- Every exam is taken to be one that the employers accept. A coordinator enters each sitting with the JLPT level that it certifies, so should enter only such exams.
+- Two sittings on one day are both shown as usable, but add one to the count. A booking at a lower level doesn't rule out a higher sitting on the same day, since the nurse may be able to switch.
+- Once registration has closed, a nurse is booked only after a coordinator has confirmed the registration.
 - Both deadlines include their last day. A booked sitting counts through its results day, and after that its result is listed as one to chase.
 - A result ends that chance as soon as it's reported. If it's sent back or taken back, it's as if it hadn't been reported.
 - A registration can be reported after registration has closed, until the results are out. The coordinator is shown that it came late. A result needs no registration.
@@ -57,11 +52,18 @@ A visitor sees only the sign-in form. Nobody joins without an invitation.
 - A coordinator can record news for a nurse, which is confirmed at once, and can undo a confirmation by sending the report back with a reason.
 - When an exam day is moved to after the day on which a "Didn't sit it" was reported, the same change sends that report back, confirmed or not, in the editor's name and with the reason "The exam was put off." Registrations stay as they are, and moving the day back doesn't restore the report.
 - A "Didn't sit it" that an earlier release left standing for a later exam day stays until it's sent back, taken back, or that day moves again. It can't be confirmed before the exam day.
+- An employer should be asked for more time when an open offer isn't met and has no chances left. Offers with one chance left are listed apart, as an early warning.
 - An offer with no chances is listed under "Check first", and not "Ask now", while a missing or unconfirmed report could still save it. That's a pass or a late registration that waits to be confirmed, or a result that's owed for a sitting that the nurse registered for.
+- The same kinds of news, in a sitting that reports after the deadline, bring a warning if they could make the date to ask for earlier, or supply one when there's none. It names the sitting, what's awaited, and its results day. Of several such sittings, it names one with the earliest results day. A sitting that's too low brings none, and nor does a late registration for a day that's already a chance.
+- That warning is on the offer's row in "Ask now", "Check first" and "One chance left", and in the letter's dialog, outside the text that's sent. It changes neither the offer's part, the suggested date nor the letter.
+- A waiting request is due to be chased from the 14th day after it was made. If it was made before the deadline day, and that day comes sooner, it's due from then. The offer stays under "Waiting for an answer", and is marked "Chase the answer" until the request stops waiting or the offer leaves the list.
+- The count beside "More time" has each employer once who has an offer under "Ask now" or "Check first", or an answer to chase.
 - Asking for more time doesn't move a deadline, and sends no mail. The deadline moves when the employer's agreement is entered. A request or a refusal stops applying once the deadline has changed, even if it's changed back.
 - An offer stays on the lists after its deadline, and after its nurse's account is disabled, until a coordinator closes it.
 - A nurse sees the note on their offer, and each request for more time with its answer.
+- Above the offers, a nurse's first screen lists each sitting that "My exams" marks "Sent back", with the coordinator's reason and a button that opens the report. That holds even if the sitting counts for no offer, or they have none. The notice goes when the mark does, and no mail is sent.
 - The same sitting, employer or offer can't be entered twice, nor made by an edit or an extension. Offers are the same if their nurse, employer, position, level and deadline are, even if one is closed. Names are the same whatever their case, the width of their letters, or the spaces in a gap.
 - Dates are from 2000 to 2099.
 - Inviting someone again sends a new link, and is refused if it gives their address another name.
 - An invitation can't be withdrawn once the nurse has an offer or a report. Disable the account instead.
+- An address can't be corrected. Whoever gets the link can see that record until the invitation is withdrawn or the account is disabled. README.md says what to do.
