@@ -93,6 +93,36 @@ pub fn Goal.next_to_help(self, entries: [Entry], today: time.Date) -> Entry? {
     .min_by(entry => entry.sitting.details.results_on.day_number())
 }
 
+// The sitting whose awaited news could make an extension shorter than the `suggested` one, or
+// supply a date if there's none.
+pub fn Goal.may_help_sooner(
+  self,
+  suggested: time.Date?,
+  entries: [Entry],
+  today: time.Date,
+) -> Entry? {
+  claim is_earliest_hope(result, suggested, entries, self, today)
+
+  entries
+    .filter(entry => {
+      @could_help_later(entry, entries, today)
+        and (suggested is not some(day) or entry.sitting.details.results_on < day)
+    })
+    .min_by(entry => entry.sitting.details.results_on.day_number())
+}
+
+fn Goal.could_help_later(self, entry: Entry, entries: [Entry], today: time.Date) -> Bool {
+  claim result == is_hope(entry, entries, self, today)
+
+  if @is_in_time(entry) or not @accepts_level(entry) { return false }
+
+  // A pass meets the offer, but a booking only helps on a day that isn't a chance already.
+  match entry.status(today) {
+    :booking_unconfirmed => not @exam_days(entries, today).has(entry.sitting.details.held_on)
+    status => status.is_unsettled
+  }
+}
+
 // The outlook for an offer that's open.
 pub fn Goal.outlook(self, entries: [Entry], today: time.Date) -> Outlook {
   spec is_met = any entry in entries { is_good_pass(entry, self, today) }
@@ -205,15 +235,25 @@ pub spec fn standing_by_the_rules(entries: [Entry], goal: Goal, today: time.Date
 
 // Moving the deadline would bring in a pass, or a chance on a day that has none yet.
 spec fn gains_by_moving(entries: [Entry], goal: Goal, until: time.Date, today: time.Date) -> Bool {
-  moved = Goal { ..goal, deadline: until }
-  any entry in entries {
-    is_new_day = every other in entries {
-      not is_usable(other, goal, today)
-        or other.sitting.details.held_on != entry.sitting.details.held_on
-    }
+  any entry in entries { gains(entry, entries, goal, until, today) }
+}
 
-    (is_good_pass(entry, moved, today) and not is_good_pass(entry, goal, today))
-      or (is_usable(entry, moved, today) and is_new_day)
+spec fn gains(
+  entry: Entry,
+  entries: [Entry],
+  goal: Goal,
+  until: time.Date,
+  today: time.Date,
+) -> Bool {
+  moved = Goal { ..goal, deadline: until }
+  (is_good_pass(entry, moved, today) and not is_good_pass(entry, goal, today))
+    or (is_usable(entry, moved, today) and is_new_day(entry, entries, goal, today))
+}
+
+spec fn is_new_day(entry: Entry, entries: [Entry], goal: Goal, today: time.Date) -> Bool {
+  every other in entries {
+    not is_usable(other, goal, today)
+      or other.sitting.details.held_on != entry.sitting.details.held_on
   }
 }
 
@@ -228,6 +268,37 @@ pub spec fn is_earliest_help(
   every until: time.Date {
     gains_by_moving(entries, goal, until, today)
       == (found is some(entry) and entry.sitting.details.results_on <= until)
+  }
+}
+
+// The sitting reports too late. But moving the deadline would bring it in, once its pass or its
+// late booking was confirmed, or if the result that's owed were a pass.
+spec fn is_hope(entry: Entry, entries: [Entry], goal: Goal, today: time.Date) -> Bool {
+  results_on = entry.sitting.details.results_on
+  may_be_a_pass = entry.result?.review == :waiting or today > results_on
+  results_on > goal.deadline
+    and could_still_save(entry, Goal { ..goal, deadline: results_on }, today)
+    and (may_be_a_pass or is_new_day(entry, entries, goal, today))
+}
+
+// Such a sitting is named whenever one reports before the suggested date, and it's the earliest.
+pub spec fn is_earliest_hope(
+  found: Entry?,
+  suggested: time.Date?,
+  entries: [Entry],
+  goal: Goal,
+  today: time.Date,
+) -> Bool {
+  if found is some(it) {
+    is_sooner = if suggested is some(day) { it.sitting.details.results_on < day } else { true }
+    if not (entries.has(it) and is_hope(it, entries, goal, today) and is_sooner) { return false }
+  }
+
+  earliest = if found is some(it) { some(it.sitting.details.results_on) } else { suggested }
+  every entry in entries {
+    if is_hope(entry, entries, goal, today) {
+      earliest is some(day) and day <= entry.sitting.details.results_on
+    }
   }
 }
 
@@ -296,10 +367,71 @@ pub proof fn asking_is_never_in_vain(entries: [Entry], goal: Goal, today: time.D
     or (days_after.has(new_day) and not days_before.has(new_day))
 }
 
+// However much of the awaited news comes, and whatever the owed results turn out to be, the date to
+// ask for never gets earlier without a warning, nor earlier than the warning said.
+pub proof fn no_date_falls_unwarned(now: [Entry], later: [Entry], goal: Goal, today: time.Date) {
+  require later.size == now.size and every i, entry in now { may_become(entry, later[i], today) }
+
+  // A result can spend an exam day, and then does so for every sitting on it.
+  require every a in later {
+    every b in later {
+      a.sitting.details.held_on != b.sitting.details.held_on or a.is_day_spent == b.is_day_spent
+    }
+  }
+
+  spec suggested = goal.next_to_help(now, today)?.sitting.details.results_on
+  spec warned = goal.may_help_sooner(suggested, now, today)?.sitting.details.results_on
+  claim if goal.next_to_help(later, today)?.sitting.details.results_on is some(enough) {
+    (suggested is some(day) and day <= enough) or (warned is some(day) and day <= enough)
+  }
+
+  until = goal.next_to_help(later, today)?.sitting.details.results_on else return
+  moved = Goal { ..goal, deadline: until }
+  prove gains_by_moving(later, goal, until, today)
+
+  // A day that still has a usable sitting isn't spent, so it has lost no chance to the news.
+  prove every entry in later {
+    every i, other in now {
+      if is_usable(entry, moved, today)
+          and is_usable(other, goal, today)
+          and other.sitting.details.held_on == entry.sitting.details.held_on {
+        is_usable(later[i], goal, today)
+      }
+    }
+  }
+
+  prove every i, was in now {
+    if gains(later[i], later, goal, until, today) {
+      was.sitting.details.results_on <= until
+        and (gains(was, now, goal, until, today) or is_hope(was, now, goal, today))
+    }
+  }
+}
+
+spec fn may_become(entry: Entry, later: Entry, today: time.Date) -> Bool {
+  later.sitting == entry.sitting
+    and (later.registration == entry.registration
+      or later.registration == once_confirmed(entry.registration))
+    and (later.result == entry.result
+      or later.result == once_confirmed(entry.result)
+      or entry.status(today) == :result_missing)
+    and (later.is_day_spent or not entry.is_day_spent)
+}
+
 pub proof fn order_makes_no_difference(a: [Entry], b: [Entry], goal: Goal, today: time.Date) {
   require is_permutation(a, b)
   claim standing_by_the_rules(a, goal, today) == standing_by_the_rules(b, goal, today)
   claim every found: Entry? {
     is_earliest_help(found, a, goal, today) == is_earliest_help(found, b, goal, today)
+  }
+
+  claim every found: Entry? {
+    every day: time.Date? {
+      is_earliest_hope(found, day, a, goal, today) == is_earliest_hope(found, day, b, goal, today)
+    }
+  }
+
+  prove every entry: Entry {
+    is_new_day(entry, a, goal, today) == is_new_day(entry, b, goal, today)
   }
 }

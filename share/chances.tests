@@ -105,3 +105,52 @@ test "an empty calendar leaves no chances, and no date to ask for" {
   expect outlook([], "2027-03-01") == Outlook { standing: :no_chance }
   expect ask_until([], "2027-03-01") is none
 }
+
+// ## News that could bring the date forward
+
+fn may_be_enough(entries: [Entry], today: Str, by: Str = "2027-07-31") -> time.Date? {
+  goal = Goal { level: :n3, deadline: day(by) }
+  awaited = goal.may_help_sooner(ask_until(entries, today, by), entries, day(today))
+  awaited?.sitting.details.results_on
+}
+
+test "a waiting pass, a late registration or an owed result may make a shorter extension enough" {
+  (reported, today, is_awaited) = each(
+    ((News.passed, Review.waiting), "2027-08-25", true),
+    ((News.passed, Review.confirmed), "2027-08-25", false),
+    ((News.passed, Review.sent_back), "2027-08-25", false),
+    ((News.failed, Review.waiting), "2027-08-25", false),
+    ((News.registered, Review.waiting), "2027-03-10", false),
+    ((News.registered, Review.waiting), "2027-03-11", true),
+    ((News.registered, Review.confirmed), "2027-08-25", false),
+    ((News.registered, Review.confirmed), "2027-08-26", true),
+  )
+  july = entry(jlpt_july(), [reported])
+  expected = if is_awaited { some(day("2027-08-25")) } else { none }
+  expect may_be_enough([december(), copy july], today) == expected
+  expect may_be_enough([copy july], today) == expected
+  expect may_be_enough([december(), july], today, by: "2027-08-25") is none
+}
+
+test "the awaited sitting with the earliest results day is named, if that beats the suggested date" {
+  late = [(News.registered, Review.waiting)]
+  too_low = entry(sitting(:n4, "2027-02-01", "2027-07-11", "2027-08-02"), late)
+  held_first = entry(sitting(:n3, "2027-02-01", "2027-06-06", "2027-08-20"), late)
+  out_first = entry(sitting(:n2, "2027-02-01", "2027-07-18", "2027-08-10"), late)
+  (results_on, expected) = each(
+    ("2027-08-25", some(day("2027-08-10"))),
+    ("2027-08-11", some(day("2027-08-10"))),
+    ("2027-08-10", none),
+  )
+  open = entry(sitting(:n3, "2027-03-10", "2027-07-04", results_on))
+  expect may_be_enough([too_low, held_first, open, out_first], "2027-03-01") == expected
+  expect may_be_enough([], "2027-03-01") is none
+}
+
+test "a late registration wouldn't help on a day that's already a chance" {
+  counted = entry(sitting(:n3, "2027-03-10", "2027-07-04", "2027-07-30"))
+  same_day =
+    entry(sitting(:n2, "2027-02-01", "2027-07-04", "2027-08-10"), [(:registered, :waiting)])
+  expect may_be_enough([counted, copy same_day, december()], "2027-03-01") is none
+  expect may_be_enough([same_day, december()], "2027-03-01") == day("2027-08-10")
+}
