@@ -3,7 +3,7 @@
 A placement book for Filipino nurses whose job offers in Japan depend on passing a language exam by a certain date.
 
 - **A nurse** sees how many exam chances are left for each of their offers, drawn against its deadline, with what to do next and why the other sittings don't count. They report their registrations and results.
-- **A coordinator** enters the sittings, employers and offers, and confirms those reports. They get a list of the employers to ask for more time, with the earliest date that would help and a draft letter in English and Japanese, and they note each answer.
+- **A coordinator** enters the sittings, employers and offers, and confirms those reports. They get a list of the employers to ask for more time, with the earliest date that would help and a draft letter in English and Japanese, and they note each answer. They're warned if news that's awaited could make an earlier date enough.
 
 NOTES.md has the rules, and the questions that the brief leaves open.
 
@@ -27,11 +27,12 @@ These proofs take Stet's store and sign-in on trust: that rows are saved and rea
 - Otherwise it's "On track" with two chances or more, and on its "Last chance" with one. With none, it's "Waiting for news" exactly when a confirmation, or a result that's owed, could still save it.
 - A report that isn't confirmed never makes a sitting count, and never meets an offer.
 - A new deadline is suggested whenever one would bring in a confirmed pass or another day to sit an exam, and it's the earliest that would. Moving to it meets the offer or raises its count.
+- A sitting is named as a warning exactly when it reports after the deadline and before the suggested date, if there's one, and a confirmation or an owed result could bring it in. It's the earliest such sitting. However the waiting reports are confirmed and the owed results turn out, the date never gets earlier without that warning, nor earlier than it said. That leaves out a report that's sent back or taken back.
 
 **What the server sends,** from any saved rows that keep its invariants (src/records.stet and src/more_time.stet):
 - A nurse's record has the whole calendar, with their reports on it, and all of their offers, each counted as above. The nurse and the coordinators are never refused it. The coordinators' overview has every offer.
 - Every open offer that isn't met and has no chances is on the list of employers. It's under "Ask now" or "Check first", unless there's a request or a refusal about its present deadline.
-- Each offer on that list is in the right part, under its own employer, with the right date to ask for. The nearest deadline is first.
+- Each offer on that list is in the right part, under its own employer, with the right date to ask for and the right warning. That the page shows the warning with each letter is only tested. The nearest deadline is first.
 
 **Privacy** (src/privacy.stet and src/access.stet):
 - The replies and refusals that a nurse gets from `account.me`, `records.mine`, `records.of_nurse`, `reporting.report` and `reporting.take_back` depend on nothing in the book but the calendar, their own name, offers and reports, their employers' names and cities, and their reviewers' names. Those are all the exports that read the book for a nurse. A new one has to be added to the proof by hand.

@@ -14,13 +14,14 @@ import ./records { ListedOffer, Record }
 import ./state { State }
 import ./today
 
-// `helpful` is the sitting that the shortest extension would bring in, and `unsettled` is one whose
-// news could save the offer.
+// `helpful` is the sitting that the shortest extension would bring in. `sooner` is one whose news
+// could make a shorter extension enough, and `unsettled` is one whose news could save the offer.
 pub data Case {
   urgency: Urgency,
   listed: ListedOffer,
   employer: Employer,
   helpful: Entry?,
+  sooner: Entry?,
   unsettled: Entry?,
   may_manage: Bool,
 }
@@ -106,7 +107,12 @@ pub fn cases_in(db: State, record: Record) -> List<Case> {
 
     urgency = offer.urgency(listed.outlook.standing) else continue
     helpful = goal.next_to_help(record.entries, record.today)
-    prove if is_true { chances.is_earliest_help(helpful, saved, goal, record.today) } by {
+    suggested = helpful?.sitting.details.results_on
+    sooner = goal.may_help_sooner(suggested, record.entries, record.today)
+    prove if is_true {
+      chances.is_earliest_help(helpful, saved, goal, record.today)
+        and chances.is_earliest_hope(sooner, suggested, saved, goal, record.today)
+    } by {
       chances.order_makes_no_difference(record.entries, saved, goal, record.today)
     }
 
@@ -115,6 +121,7 @@ pub fn cases_in(db: State, record: Record) -> List<Case> {
       listed,
       employer: employers.find(db, offer.employer_id),
       helpful,
+      sooner,
       unsettled: record.entries.first_where(entry => goal.hangs_on(entry, record.today)),
       may_manage: record.may_manage,
     })
@@ -132,19 +139,16 @@ spec fn is_listed_if_due(db: State, offer: Offer, cases: [Case], day: time.Date)
 }
 
 // The case is about an offer in the book. It's in the right part, under the right employer, and
-// has the right date to ask for.
+// has the right date to ask for and the right warning about that date.
 spec fn is_true_case(db: State, case: Case, day: time.Date) -> Bool {
-  offer = case.listed.offer
+  (offer, suggested) = (case.listed.offer, case.helpful?.sitting.details.results_on)
+  (entries, goal) = (book.entries(db, offer.nurse_id), offer.terms.goal())
   book.offer(db, offer.id) == offer
     and case.urgency == place_of(db, offer, day)
     and case.employer.id == offer.employer_id
     and case.employer.details == db.employers.row(offer.employer_id)?.details
-    and chances.is_earliest_help(
-      case.helpful,
-      book.entries(db, offer.nurse_id),
-      offer.terms.goal(),
-      day,
-    )
+    and chances.is_earliest_help(case.helpful, entries, goal, day)
+    and chances.is_earliest_hope(case.sooner, suggested, entries, goal, day)
 }
 
 // Notes that the employer has been asked. The deadline stays until they agree.

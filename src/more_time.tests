@@ -1,14 +1,15 @@
-import test_tabs { css, wait }
+import test_tabs { BrowserTab, css, wait }
 import server/scenarios
-import ../share/exams { Level }
+import ../share/exams { Level, Sitting }
 import ../share/placements { EmployerDetails }
 import ../share/reports { News }
-import ./examples { day, jlpt_past, sitting }
+import ./examples { day, jlpt_july, jlpt_past, sitting }
 import ./main { play }
 import ./office { Office, first_offer, open_office, submission, terms }
 import ./inbox
 import ./reporting
 import ./reviews
+import ./sittings
 import ./to_do
 
 with scenarios
@@ -280,5 +281,111 @@ test "a letter has just that employer's nurses, with their dates, in either lang
     tab.click("Draft a letter to Aoba")
     expect tab.has_text(css(".letter"), "to be discussed")
       and not tab.is_visible("Open in your email")
+  })
+}
+
+// ## News that could bring the date forward
+
+const december_name = "JLPT N3 in Manila on Dec 6, 2026"
+const january_is_enough = "Its results day, Jan 25, 2027, may be enough."
+
+// The parts of the list, the dates in them, and the warnings on their rows.
+fn shown(tab: BrowserTab) -> List<Text> {
+  wait(3s)
+  tab.texts(css("main h2")) + tab.texts(css(".suggestion p")) + tab.texts(css(".case .sooner"))
+}
+
+test "a waiting pass brings a warning on the row and beside the letter, but not in the letter"
+    with test_tabs {
+  play(() => {
+    office = open_office()
+    december = office.add_sitting(jlpt_past())
+    _ = office.add_offer(office.ana_id, :n3, "2027-01-20")
+    tab = office.cora.open_tab("/more-time")
+    tab.click("Draft a letter to Sakura Hospital")
+    letter = tab.texts(css(".letter"))
+    expect letter[0].contains("Requested deadline: August 25, 2027")
+    tab.click("Close")
+
+    office.ana.send(Server.reporting.report(december, :passed, ""))
+    warning: Text = "Pass to be confirmed for {december_name}. {january_is_enough}"
+    expect shown(tab) == ["Ask now", "Ask for Aug 25, 2027", warning]
+    tab.click("Draft a letter to Sakura Hospital")
+    expect tab.texts(css(".letter")) == letter
+    tab.click("Copy")
+    expect tab.copied() is some(sent) and not sent.contains("Pass") and not sent.contains("Jan 25")
+    tab.click("Japanese")
+    expect tab.texts(css("dialog .sooner")) == ["ana (N3): {warning}"]
+
+    seen = submission(office.ana, december)
+    (is_confirmed, date) = each((true, "Jan 25, 2027"), (false, "Aug 25, 2027"))
+    if is_confirmed {
+      office.cora.send(Server.reviews.confirm(seen))
+    } else {
+      office.cora.send(Server.reviews.send_back(seen, "Wrong sitting"))
+    }
+
+    wait(3s)
+    expect tab.is_visible(css(".letter")) and tab.count(css("dialog .sooner")) == 0
+    tab.click("Close")
+    expect shown(tab) == ["Ask now", "Ask for {date}"]
+  })
+}
+
+test "an owed result may supply a date, if its sitting is high enough" with test_tabs {
+  play(() => {
+    office = open_office()
+    july = Sitting { id: office.july, details: jlpt_july(), is_canceled: false }
+    office.cora.send(Server.sittings.delete(Seen.of(july)))
+    _ = office.add_offer(office.ana_id, :n3, "2027-01-20")
+    _ = office.add_offer(office.ben_id, :n2, "2027-01-20")
+
+    // A registration can only be recorded before the results are out.
+    unmarked = sitting(:n3, "2026-09-02", "2026-12-06", "2027-03-02")
+    december = office.add_sitting(unmarked)
+    for id in [office.ana_id, office.ben_id] {
+      office.cora.send(Server.reviews.record(id, december, :registered, ""))
+    }
+
+    _ = office.cora.send(Server.sittings.update(december, calls.Edit.of(unmarked, jlpt_past())))
+    tab = office.cora.open_tab("/more-time")
+    warning: Text = "Result not reported for {december_name}. {january_is_enough}"
+    expect shown(tab) == ["Ask now", "No date to suggest", "No date to suggest", warning]
+    expect tab.texts(css(".case:has(.sooner) .who a")) == ["ana"]
+    tab.click("Draft a letter to Sakura Hospital")
+    expect tab.texts(css("dialog .sooner")) == ["ana (N3): {warning}"]
+  })
+}
+
+test "the warning is in each part that offers a letter, and in no other" with test_tabs {
+  play(() => {
+    office = open_office()
+    _ = office.add_offer(office.ana_id, :n3, "2027-04-30")
+    late = office.add_sitting(sitting(:n2, "2027-02-01", "2027-04-11", "2027-05-05"))
+    office.ana.send(Server.reporting.report(late, :registered, ""))
+    part = each("Check first", "One chance left", "Waiting for an answer", "Said no")
+    if part == "Check first" {
+      office.ana.send(Server.reporting.report(office.add_sitting(jlpt_past()), :passed, ""))
+    } else if part == "One chance left" {
+      _ = office.add_sitting(sitting(:n3, "2027-03-10", "2027-04-04", "2027-04-20"))
+    } else {
+      office.cora.send(Server.more_time.ask(anas_offer(office), day("2027-08-25")))
+      if part == "Said no" {
+        office.cora.send(Server.more_time.refuse(anas_offer(office)))
+      }
+    }
+
+    tab = office.cora.open_tab("/more-time")
+    expect tab.texts(css("main h2")) == [part]
+    if part is "Waiting for an answer" | "Said no" {
+      expect not tab.is_visible("Draft a letter to Sakura Hospital")
+      expect tab.count(css(".sooner")) == 0
+      return
+    }
+
+    warning = "Registration to be confirmed for JLPT N2 in Manila on Apr 11, 2027. Its results day, May 5, 2027, may be enough."
+    expect tab.texts(css(".case .sooner")) == [warning]
+    tab.click("Draft a letter to Sakura Hospital")
+    expect tab.texts(css("dialog .sooner")) == ["ana (N3): {warning}"]
   })
 }

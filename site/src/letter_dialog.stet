@@ -1,13 +1,15 @@
 // Shows a draft letter, for the coordinator to send from their own email.
 import icons { Icon }
+import time
 import widgets/dialog
 import widgets/tabs
 import widgets/toasts
 import ../../share/placements { EmployerDetails }
 import ../../src/more_time { Case }
 import ./letter { Language }
+import ./wording { may_be_enough }
 
-pub view LetterButton(to: EmployerDetails, cases: List<Case>, sender: Str) {
+pub view LetterButton(to: EmployerDetails, cases: List<Case>, today: time.Date, sender: Str) {
   var is_open = false
 
   <button class="ghost end" aria-label="Draft a letter to {to.name}" on.click={@is_open = true}>
@@ -15,11 +17,11 @@ pub view LetterButton(to: EmployerDetails, cases: List<Case>, sender: Str) {
     "Draft a letter"
   </button>
   if @is_open {
-    <LetterDialog to={to} cases={cases} sender={sender} on.close={@is_open = false}/>
+    <LetterDialog to={to} cases={cases} today={today} sender={sender} on.close={@is_open = false}/>
   }
 }
 
-view LetterDialog(to: EmployerDetails, cases: List<Case>, sender: Str, on.close) {
+view LetterDialog(to: EmployerDetails, cases: List<Case>, today: time.Date, sender: Str, on.close) {
   var language = Language.english
   live draft = letter.draft(@language, to, cases, sender)
 
@@ -36,6 +38,12 @@ view LetterDialog(to: EmployerDetails, cases: List<Case>, sender: Str, on.close)
   <dialog.Dialog class="form-dialog" aria-label="Letter to {to.name}" on.close={on.close()}>
     <h2>"Letter to {to.name}"</h2>
     <div class="stack">
+      for case in cases key case.listed.offer.id {
+        entry = case.sooner else continue
+        <p class="alert warning sooner">
+          "{case.listed.nurse} ({case.listed.offer.terms.level.label}): {may_be_enough(entry, today)}"
+        </p>
+      }
       <tabs.Tabs
         id="letter"
         aria-label="Language"

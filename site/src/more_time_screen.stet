@@ -7,7 +7,7 @@ import ../../src/more_time { Case }
 import ./layout { Shell }
 import ./letter_dialog { LetterButton }
 import ./time_requests { RequestButton, RequestHistory }
-import ./wording { StandingBadge, days_away, sitting_name }
+import ./wording { StandingBadge, days_away, may_be_enough, sitting_name }
 
 table heading(urgency: Urgency) -> (Str, Str) {
   :ask_now     => ("Ask now", "These offers have no exam chances left.")
@@ -16,6 +16,8 @@ table heading(urgency: Urgency) -> (Str, Str) {
   :ask_soon    => ("One chance left", "You may want to ask before these nurses' last exam.")
   :refused     => ("Said no", "Ask again, or close the offer on the nurse's page.")
 }
+
+fn offers_letter(urgency: Urgency) -> Bool { urgency is not :asked | :refused }
 
 view MoreTimeScreen() at "/more-time" in Shell {
   live found = await Server.more_time.list()
@@ -57,8 +59,8 @@ view EmployerCard(cases: List<Case>, today: time.Date, sender: Str) {
           if details.contact is some(contact) { " · {contact}" }
         </p>
       </hgroup>
-      if first.urgency is not :asked | :refused {
-        <LetterButton to={details} cases={cases} sender={sender}/>
+      if offers_letter(first.urgency) {
+        <LetterButton to={details} cases={cases} today={today} sender={sender}/>
       }
     </div>
     <ul class="list">
@@ -104,6 +106,9 @@ view CaseRow(case: Case, today: time.Date) {
     </div>
     if case.may_manage {
       <RequestButton listed={case.listed} suggested={@suggested}/>
+    }
+    if offers_letter(case.urgency) and case.sooner is some(entry) {
+      <p class="alert warning sooner">{may_be_enough(entry, today)}</p>
     }
   </li>
 }

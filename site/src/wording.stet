@@ -11,6 +11,12 @@ pub fn sitting_name(sitting: Sitting) -> Text {
   "{details.title()} in {details.place} on {locale.date(details.held_on)}"
 }
 
+// The warning that a letter may be asking for more time than is needed.
+pub fn may_be_enough(awaited: Entry, today: time.Date) -> Text {
+  (news, sitting) = (awaited.status(today).label, awaited.sitting)
+  "{news} for {sitting_name(sitting)}. Its results day, {locale.date(sitting.details.results_on)}, may be enough."
+}
+
 // This stays in days, since "next month" is too vague for a deadline.
 pub fn days_away(day: time.Date, today: time.Date) -> Text {
   match time.days_between(today, day) {
