@@ -3,7 +3,7 @@
 A placement book for Filipino nurses whose job offers in Japan depend on passing a language exam by a certain date.
 
 - **A nurse** sees how many exam chances are left for each of their offers, drawn against its deadline, with what to do next and why the other sittings don't count. They report their registrations and results.
-- **A coordinator** enters the sittings, employers and offers, and confirms those reports. They get a list of the employers to ask for more time, with the earliest date that would help and a draft letter in English and Japanese, and they note each answer. They're warned if news that's awaited could make an earlier date enough.
+- **A coordinator** enters the sittings, employers and offers, and confirms those reports. They get a list of the employers to ask for more time, with the earliest date that would help and a draft letter in English and Japanese, and they note each answer. They're warned if news that's awaited could make an earlier date enough, and told when to chase an answer.
 
 NOTES.md has the rules, and the questions that the brief leaves open.
 
@@ -28,6 +28,7 @@ These proofs take Stet's store and sign-in on trust: that rows are saved and rea
 - A report that isn't confirmed never makes a sitting count, and never meets an offer.
 - A new deadline is suggested whenever one would bring in a confirmed pass or another day to sit an exam, and it's the earliest that would. Moving to it meets the offer or raises its count.
 - A sitting is named as a warning exactly when it reports after the deadline and before the suggested date, if there's one, and a confirmation or an owed result could bring it in. It's the earliest such sitting. However the waiting reports are confirmed and the owed results turn out, the date never gets earlier without that warning, nor earlier than it said. That leaves out a report that's sent back or taken back.
+- A request is due to be chased exactly when it's still waiting, and either 14 days have passed or it was made before a deadline day that has come.
 
 **What the server sends,** from any saved rows that keep its invariants (src/records.stet and src/more_time.stet):
 - A nurse's record has the whole calendar, with their reports on it, and all of their offers, each counted as above. The nurse and the coordinators are never refused it. The coordinators' overview has every offer.
@@ -62,7 +63,7 @@ Each rule in that list is also checked at run time, on every change. So is the r
 ## What's only tested
 - That the other allowed changes go through and save what was asked for, and the other refusals, such as those for a duplicate, and which spellings count as one name.
 - That a lapsed request stays lapsed, that no offer is listed twice, and which sitting is named under "Check first".
-- The reports inbox, the counts beside the links, and the figures on the overview.
+- The reports inbox, the mark on an answer to chase, the counts beside the links, and the figures on the overview.
 - Who may invite, disable and give roles, and which exports are only for staff.
 - That no route at all gives away a nurse's records or email address, including those for accounts, which the privacy proof leaves out.
 - Each screen's figures, lists, letters and drawing, against answers worked out by hand.

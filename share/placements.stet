@@ -69,6 +69,21 @@ pub fn Offer.current_request(self) -> TimeRequest? {
 
 pub fn Offer.awaits_answer(self) -> Bool { @current_request()?.answer == :waiting }
 
+const days_to_answer = 14
+
+// A request that was made on or after the deadline day gets the whole time.
+pub fn Offer.is_due_to_chase(self, today: time.Date) -> Bool {
+  claim result == should_be_chased(self, today)
+
+  // No employer is chased on the day that they were asked, or once they've answered.
+  claim if result { @requests.last() is some(it) and it.answer == :waiting and it.asked_on < today }
+
+  request = @current_request() else return false
+  request.answer == :waiting
+    and (time.days_between(request.asked_on, today) >= days_to_answer
+      or request.asked_on < @terms.deadline <= today)
+}
+
 // The parts of the list of employers, in the order that they're shown.
 pub type Urgency = ask_now | check_first | asked | ask_soon | refused
 
@@ -97,6 +112,13 @@ spec fn is_latest_answer(offer: Offer, answer: Answer) -> Bool {
     and request.answer == answer
     and request.was_due == offer.terms.deadline
     and not request.has_lapsed
+}
+
+spec fn should_be_chased(offer: Offer, today: time.Date) -> Bool {
+  asked = offer.requests.last()?.asked_on.day_number() else return false
+  deadline = offer.terms.deadline.day_number()
+  due = if asked < deadline { min(asked + 14, deadline) } else { asked + 14 }
+  is_latest_answer(offer, :waiting) and today.day_number() >= due
 }
 
 // Where the offer belongs on the list of employers, or none if it's not to be listed.

@@ -1,8 +1,9 @@
 import test_tabs { BrowserTab, css, wait }
 import server/scenarios
-import ../share/exams { Level, Sitting }
+import ../share/exams { Level, Sitting, SittingDetails }
 import ../share/placements { EmployerDetails }
 import ../share/reports { News }
+import ./account { signed_in }
 import ./examples { day, jlpt_july, jlpt_past, sitting }
 import ./main { play }
 import ./office { Office, first_offer, open_office, submission, terms }
@@ -387,5 +388,81 @@ test "the warning is in each part that offers a letter, and in no other" with te
     expect tab.texts(css(".case .sooner")) == [warning]
     tab.click("Draft a letter to Sakura Hospital")
     expect tab.texts(css("dialog .sooner")) == ["ana (N3): {warning}"]
+  })
+}
+
+// ## Chasing an answer
+
+fn ask_about_each_offer(office: Office) {
+  for listed in office.ana.send(Server.records.mine()).offers {
+    office.cora.send(Server.more_time.ask(Seen.of(listed.offer), day("2027-08-25")))
+  }
+}
+
+// What's needed of each offer that's marked, and then the count beside the link.
+fn to_chase(tab: BrowserTab) -> List<Text> {
+  tab.texts(css(".who:has(.chase) small")) + tab.texts(css(".tally"))
+}
+
+fn after_days(days: Int) -> BrowserTab {
+  scenarios.move_clock(24h * days)
+  signed_in("cora").open_tab("/more-time")
+}
+
+test "an answer is chased from the 14th day, until it comes or the offer leaves the list"
+    with test_tabs {
+  play(() => {
+    office = open_office()
+    id = office.add_offer(office.ana_id, :n2, "2027-06-30")
+    ask_about_each_offer(office)
+    expect to_chase(after_days(13)).is_empty()
+
+    tab = after_days(1)
+    expect tab.texts(css("main h2")) == ["Waiting for an answer"]
+    expect tab.is_visible("Chase the answer")
+    expect to_chase(tab) == ["Needs N2 by Jun 30, 2027, in 107 days", "1"]
+
+    cora = signed_in("cora")
+    seen = Seen.of(first_offer(signed_in("ana")).offer)
+    ending = each("refused", "closed", "met", "moved")
+    match ending {
+      "refused" => cora.send(Server.more_time.refuse(seen))
+      "closed" => cora.send(Server.offers.set_closed(seen, true))
+      "met" => {
+        passed = cora.send(Server.sittings.add(SittingDetails { ..jlpt_past(), level: :n2 }))
+        cora.send(Server.reviews.record(office.ana_id, passed, :passed, ""))
+      }
+      else => {
+        moving = calls.Edit.of(terms(:n2, "2027-06-30"), terms(:n2, "2027-07-01"))
+        _ = cora.send(Server.offers.update(id, moving))
+      }
+    }
+
+    // A new deadline that still leaves no chances puts the employer back under "Ask now".
+    wait(3s)
+    expect to_chase(tab).join("") == if ending == "moved" { "1" } else { "" }
+  })
+}
+
+test "an answer is chased from the deadline day, if it was asked for before that" with test_tabs {
+  play(() => {
+    office = open_office()
+    for deadline in ["2027-03-05", "2027-03-01", "2027-01-20"] {
+      _ = office.add_offer(office.ana_id, :n2, deadline)
+    }
+
+    ask_about_each_offer(office)
+    expect to_chase(after_days(3)).is_empty()
+    expect to_chase(after_days(1)) == ["Needs N2 by Mar 5, 2027, today", "1"]
+    expect to_chase(after_days(9)) == ["Needs N2 by Mar 5, 2027, 9 days ago", "1"]
+    tab = after_days(1)
+    expect tab.count(css(".chase")) == 3 and tab.texts(css(".tally")) == ["1"]
+
+    // Nor is the employer counted again for an offer under "Ask now".
+    _ = signed_in("cora")
+      .send(Server.offers.add(office.ben_id, office.sakura, terms(:n1, "2027-06-30")))
+    wait(3s)
+    expect tab.texts(css("main h2")) == ["Ask now", "Waiting for an answer"]
+    expect tab.texts(css(".tally")) == ["1"]
   })
 }

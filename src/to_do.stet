@@ -4,6 +4,7 @@ import ./inbox
 import ./more_time
 import ./records
 import ./state { State }
+import ./today
 
 pub data Counts { reports: Int, employers: Int }
 
@@ -12,9 +13,10 @@ export query counts(staff: Staff, db: State, now: Now) -> Counts {
     (inbox.waiting_in(record).size, more_time.cases_in(db, record))
   })
 
+  day = today.in_manila(now)
   urgent = everyone
     .flat_map(((_, cases)) => copy cases)
-    .filter(case => case.urgency is :ask_now | :check_first)
+    .filter(case => case.urgency is :ask_now | :check_first or case.listed.offer.is_due_to_chase(day))
   Counts {
     reports: everyone.sum(((waiting, _)) => waiting),
     employers: Set.of(urgent.map(case => case.employer.id)).size,
