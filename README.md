@@ -2,7 +2,7 @@
 
 A placement book for Filipino nurses whose job offers in Japan depend on passing a language exam by a certain date.
 
-- **A nurse** sees how many exam chances are left for each of their offers, drawn against its deadline, with what to do next and why the other sittings don't count. They report their registrations and results.
+- **A nurse** sees how many exam chances are left for each of their offers, drawn against its deadline, with what to do next and why the other sittings don't count. They report their registrations and results, and their first screen says if one was sent back.
 - **A coordinator** enters the sittings, employers and offers, and confirms those reports. They get a list of the employers to ask for more time, with the earliest date that would help and a draft letter in English and Japanese, and they note each answer. They're warned if news that's awaited could make an earlier date enough, and told when to chase an answer.
 
 NOTES.md has the rules, and the questions that the brief leaves open.

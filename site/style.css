@@ -77,6 +77,8 @@ fieldset[name=code] { display: contents }
 .report-row > .row { flex: none; margin-inline-start: auto }
 .waiting { padding-block: 1rem }
 .send-back { flex-basis: 100% }
+.sent-back { border-inline-start: 4px solid var(--destructive) }
+.sent-back h2 { margin: 0; font-size: 1.1rem; overflow-wrap: anywhere }
 
 /* Asking for more time */
 .employer { padding-bottom: 0.5rem }

@@ -1,8 +1,9 @@
 import test_tabs { BrowserTab, css, role, wait }
 import server/scenarios
-import ./examples { jlpt_past }
+import ./examples { jlpt_past, sitting }
 import ./main { play }
-import ./office { open_office }
+import ./office { open_office, submission }
+import ./reviews
 
 with scenarios, test_tabs
 
@@ -74,5 +75,70 @@ test "a coordinator records a certificate that a nurse already holds" {
     desk.click("Record")
     expect statuses(desk) == ["Passed", "Open"]
     expect desk.texts(css(".count")) == ["Passed"]
+  })
+}
+
+// ## The notice on a nurse's first screen
+
+fn notices(tab: BrowserTab) -> List<Text> {
+  wait(3s)
+  tab.texts(css(".sent-back :is(h2, .status)"))
+}
+
+test "a nurse with no offers is told of a report that was sent back, until they deal with it" {
+  play(() => {
+    office = open_office()
+    id = office.add_sitting(jlpt_past())
+    office.ben.send(Server.reporting.report(id, :passed, ""))
+    phone = office.ben.open_tab("/")
+    expect notices(phone).is_empty()
+
+    office.cora.send(
+      Server.reviews.send_back(submission(office.ben, id), "Please attach the score.")
+    )
+    expect notices(phone) == [december, "Sent back by cora: Please attach the score."]
+    anas = office.ana.open_tab("/").screen()
+    expect not anas.contains("Dec 6") and not anas.contains("score")
+
+    phone.click("Open the report on {december}")
+    if each(true, false) {
+      phone.click(css(".choices label", text: "Passed"))
+      phone.click("Send to my coordinator")
+    } else {
+      phone.click("Take back “Passed”")
+    }
+
+    expect notices(phone).is_empty()
+  })
+}
+
+test "the notices are above the offers, for just the sittings that are marked as sent back" {
+  play(() => {
+    office = open_office()
+    _ = office.add_offer(office.ana_id, :n2, "2027-09-30")
+    february = office.add_sitting(sitting(:n4, "2027-01-31", "2027-02-28", "2027-03-31"))
+    for (id, news, reason) in [
+      (office.july, News.registered, "No receipt"),
+      (february, News.registered, "Wrong number"),
+      (february, News.missed, "You were there"),
+    ] {
+      office.ana.send(Server.reporting.report(id, news, ""))
+      office.cora.send(Server.reviews.send_back(submission(office.ana, id), reason))
+    }
+
+    phone = office.ana.open_tab("/")
+    name = "JLPT N4 in Manila on Feb 28, 2027"
+    expect phone.texts(css("main h2")) == [name, july, "Sakura Hospital"]
+    expect phone.texts(css(".sent-back .status")) == [
+      "Sent back by cora: Wrong number",
+      "Sent back by cora: You were there",
+      "Sent back by cora: No receipt",
+    ]
+
+    // A result makes the registration that was sent back beside the point.
+    office.ana.send(Server.reporting.report(february, :missed, ""))
+    expect notices(phone) == [july, "Sent back by cora: No receipt"]
+    phone.visit("/exams")
+    expect statuses(phone) == ["Not passed", "Open", "Sent back"]
   })
 }
