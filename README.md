@@ -5,7 +5,7 @@ A placement book for Filipino nurses whose job offers in Japan depend on passing
 - **A nurse** sees how many exam chances are left for each of their offers, drawn against its deadline, with what to do next and why the other sittings don't count. They report their registrations and results, and their first screen says if one was sent back.
 - **A coordinator** enters the sittings, employers and offers, and confirms those reports. They get a list of the employers to ask for more time, with the earliest date that would help and a draft letter in English and Japanese, and they note each answer. They're warned if news that's awaited could make an earlier date enough, and told when to chase an answer.
 
-NOTES.md has the rules, and the questions that the brief leaves open.
+NOTES.md has the rules.
 
 ## Starting it
 It's written in Stet, and `stet run --watch` and the tests need Node 22.15 or later. One test script needs Python 3.9 or later.
@@ -17,6 +17,14 @@ Open http://127.0.0.1:8081 and sign in. An admin can do all that a coordinator c
     stet prove --thorough             # proves the claims
     stet test --thorough --scripts    # runs every test
     stet accept                       # records the saved types, after they change
+
+## After inviting a wrong address
+An address can't be corrected, and whoever gets the link can see that nurse's record. So do this at once, under People.
+
+1. Choose "Withdraw the invitation". If the link has been used, or the nurse has an offer or a report, choose "Disable" instead. Either one stops the link from working, and disabling also signs the person out.
+2. Invite the nurse at the right address. If the old account is still there, use "Correct the name" on it, so that the two can be told apart.
+3. Copy from the old account's page: enter each offer again, with any request for more time, and record each report that you've checked. A request is dated from the day that it's entered.
+4. Delete the old account's offers, and send back its reports. Otherwise they stay on the coordinators' lists.
 
 ## What's proved
 These proofs take Stet's store and sign-in on trust: that rows are saved and read back, that the caller is who the server says, and that only staff reach an export that takes `Staff`. They're about calls that return, so they don't rule out a panic. They all use one function for today's date in Manila, which is only tested.

@@ -1,3 +1,4 @@
+import calls { Seen }
 import test_tabs { open_tab, wait }
 import server/scenarios { TestClient, anonymous, checkpoint }
 import ./account { mailed_code, signed_in }
@@ -12,6 +13,7 @@ import ./offers
 import ./sittings
 import ./reviews
 import ./records
+import ./more_time
 
 // Returns someone whom the admin has invited, and their account's id.
 pub fn invited(name: Str, role: Role = :nurse) -> (TestClient, Text) {
@@ -129,5 +131,34 @@ test "inviting an address again doesn't put that nurse's offers under another na
     wait(1m)
     anonymous().send(Server.reset.set_password(mailed_code("dee", since), "a-password"))
     expect signed_in("dee").send(Server.records.mine()).offers.size == 1
+  })
+}
+
+test "a wrong address is shut out, and the nurse starts again at the right one, as README.md says"
+    with test_tabs, scenarios {
+  play(() => {
+    (admin, since) = (signed_in("admin"), checkpoint())
+    admin.send(Server.people.invite("dee", "stranger@example.com", :nurse))
+    (wrong_id, code) = (id_of(admin, "stranger"), mailed_code("stranger", since))
+    accepting = Server.reset.set_password(code, "a-password")
+    employer = admin.send(Server.employers.add(sakura()))
+    way = each("withdraw", "disable", "disable once accepted")
+    if way == "withdraw" {
+      admin.send(Server.people.withdraw(wrong_id))
+    } else {
+      _ = admin.send(Server.offers.add(wrong_id, employer, terms(:n3, "2027-09-30")))
+      if way == "disable once accepted" { anonymous().send(accepting) }
+      admin.send(Server.people.set_disabled(wrong_id, true))
+      admin.send(Server.offers.delete(Seen.of(admin.send(Server.records.all_offers())[0].offer)))
+    }
+
+    expect anonymous().post_call(accepting).status() != 200
+    signing_in = Server.account.sign_in("stranger@example.com", "a-password")
+    expect anonymous().post_call(signing_in).status() != 200
+
+    (dee, id) = invited("dee")
+    _ = admin.send(Server.offers.add(id, employer, terms(:n3, "2027-09-30")))
+    expect dee.send(Server.records.mine()).offers.size == 1
+    expect admin.send(Server.more_time.list()).cases.map(it => it.listed.offer.nurse_id) == [id]
   })
 }
