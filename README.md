@@ -76,7 +76,7 @@ Each rule in that list is also checked at run time, on every change. So is the r
 - That no route at all gives away a nurse's records or email address, including those for accounts, which the privacy proof leaves out.
 - Each screen's figures, lists, letters and drawing, against answers worked out by hand.
 - Two people acting at once, screens that are out of date, lost replies, crashes and restarts.
-- That every query answers with 3,000 offers, 2,000 nurses and 500 sittings on the built server, and that its counts match a plain model's. A coordinator's list then takes about 0.4 s, which grows with nurses times sittings.
+- That every query answers with 3,000 offers, 2,000 nurses and 500 sittings on the built server, that its counts and its warnings of owed results match a plain model's, and that an exam which all of them missed can be put off. A coordinator's list then takes about half a second, which grows with nurses times sittings.
 
 No native speaker has read the Japanese letter.
 

@@ -1,5 +1,5 @@
 #!/usr/bin/env python3
-"""Fills the built server with a large agency's book, runs each query, and checks each count."""
+"""Fills the built server with a large agency's book, runs each query, and checks each count and warning."""
 import datetime
 import http.cookiejar
 import json
@@ -79,7 +79,58 @@ def fill(today):
             continue  # Midnight may come while this runs.
         news[nurse, sitting] = rng.choice(["passed", "failed", "failed"]) if is_out else "registered"
         call("reviews/record", nurse_id=nurse, sitting_id=sitting, news=news[nurse, sitting], note="")
+    put_off_a_missed_exam(nurses, today)
+    owe_a_result(nurses[::2], sittings, news, today)
     return sittings, news
+
+
+def record_and_move(nurses, news, details, **dates):
+    """Records this news for each nurse in a new sitting, and then gives it these dates."""
+    sitting, moved = call("sittings/add", details=details), details | dates
+    for nurse in nurses:
+        call("reviews/record", nurse_id=nurse, sitting_id=sitting, news=news, note="")
+    start = time.monotonic()
+    call("sittings/update", id=sitting, change={"was": details, "now": moved})
+    print(f"Moving a sitting with {len(nurses)} reports took {(time.monotonic() - start) * 1000:.0f} ms")
+    return sitting, moved
+
+
+def held_lately(place, today):
+    """No other sitting is on this exam day."""
+    dates = {"closes_on": after(today, -90), "held_on": after(today, -10), "results_on": after(today, 40)}
+    return {"exam": "JLPT", "level": "n1", "place": place} | dates
+
+
+def put_off_a_missed_exam(nurses, today):
+    sitting, _ = record_and_move(nurses, "missed", held_lately("Cebu", today), held_on=after(today, 10))
+    for nurse in nurses[::200] + nurses[-1:]:
+        entries = call("records/of_nurse", nurse_id=nurse)["entries"]
+        [report] = [it["result"] for it in entries if it["sitting"]["id"] == sitting]
+        assert (report["review"], report["reason"]) == ("sent_back", "The exam was put off."), report
+
+
+def owe_a_result(nurses, sittings, news, today):
+    sitting, details = record_and_move(nurses, "registered", held_lately("Davao", today), results_on=after(today, -5))
+    sittings[sitting] = details
+    news.update({(nurse, sitting): "registered" for nurse in nurses})
+
+
+def may_be_enough(case, sittings, news, today):
+    """The earliest results day of an owed result that beats the date to ask for."""
+    offer = case["listed"]["offer"]
+    suggested = results_day(case.get("helpful")) or "9999"
+    days = [
+        sitting["results_on"]
+        for sitting_id, sitting in sittings.items()
+        if news.get((offer["nurse_id"], sitting_id)) == "registered"
+        and LEVELS.index(sitting["level"]) >= LEVELS.index(offer["terms"]["level"])
+        and offer["terms"]["deadline"] < sitting["results_on"] < min(today, suggested)
+    ]
+    return min(days, default=None)
+
+
+def results_day(entry):
+    return entry and entry["sitting"]["details"]["results_on"]
 
 
 def chances(offer, sittings, news, today):
@@ -126,6 +177,9 @@ def check(sittings, news):
         assert shown == expected[listed["offer"]["id"]], listed
     to_ask = {it["listed"]["offer"]["id"] for it in found["cases"] if it["urgency"] != "ask_soon"}
     assert to_ask == {offer_id for offer_id, count in expected.items() if count == 0}
+
+    warnings = [results_day(it.get("sooner")) for it in found["cases"]]
+    assert any(warnings) and warnings == [may_be_enough(it, sittings, news, today) for it in found["cases"]]
 
 
 settings = {"ADMIN_EMAIL": ADMIN["email"], "ADMIN_PASSWORD": ADMIN["password"], "SMTP": "log"}
