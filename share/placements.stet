@@ -76,7 +76,9 @@ pub fn Offer.is_due_to_chase(self, today: time.Date) -> Bool {
   claim result == should_be_chased(self, today)
 
   // No employer is chased on the day that they were asked, or once they've answered.
-  claim if result { @requests.last() is some(it) and it.answer == :waiting and it.asked_on < today }
+  claim if result {
+    @requests.last() is some(it) and it.answer == :waiting and it.asked_on < today
+  }
 
   request = @current_request() else return false
   request.answer == :waiting

@@ -16,7 +16,9 @@ export query counts(staff: Staff, db: State, now: Now) -> Counts {
   day = today.in_manila(now)
   urgent = everyone
     .flat_map(((_, cases)) => copy cases)
-    .filter(case => case.urgency is :ask_now | :check_first or case.listed.offer.is_due_to_chase(day))
+    .filter(
+      case => case.urgency is :ask_now | :check_first or case.listed.offer.is_due_to_chase(day)
+    )
   Counts {
     reports: everyone.sum(((waiting, _)) => waiting),
     employers: Set.of(urgent.map(case => case.employer.id)).size,

@@ -79,7 +79,9 @@ view CaseRow(case: Case, today: time.Date) {
       <p class="row">
         <a href="/nurses/{@offer.nurse_id}">{case.listed.nurse}</a>
         <StandingBadge standing={case.listed.outlook.standing}/>
-        if @offer.is_due_to_chase(today) { <span class="badge danger chase">"Chase the answer"</span> }
+        if @offer.is_due_to_chase(today) {
+          <span class="badge danger chase">"Chase the answer"</span>
+        }
       </p>
       <small class="muted">
         "Needs {@offer.terms.level.label} by {locale.date(@deadline)}, {days_away(@deadline, today)}"
