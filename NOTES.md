@@ -54,7 +54,7 @@ A visitor sees only the sign-in form. Nobody joins without an invitation.
 - A "Didn't sit it" that an earlier release left standing for a later exam day stays until it's sent back, taken back, or that day moves again. It can't be confirmed before the exam day.
 - An employer should be asked for more time when an open offer isn't met and has no chances left. Offers with one chance left are listed apart, as an early warning.
 - An offer with no chances is listed under "Check first", and not "Ask now", while a missing or unconfirmed report could still save it. That's a pass or a late registration that waits to be confirmed, or a result that's owed for a sitting that the nurse registered for.
-- The same kinds of news, in a sitting that reports after the deadline, bring a warning if they could make the date to ask for earlier, or supply one when there's none. It names the sitting, what's awaited, and its results day. Of several such sittings, it names one with the earliest results day. A sitting that's too low brings none, and nor does a late registration for a day that's already a chance.
+- The same kinds of news, in a sitting that reports after the deadline, bring a warning if they could make the date to ask for earlier, or supply one when there's none. It names the sitting, what's awaited, and its results day. Of several such sittings, it names one with the earliest results day. A sitting that's too low brings none, and nor does a late registration for a day that's already a chance. That a report might be sent back isn't awaited news.
 - That warning is on the offer's row in "Ask now", "Check first" and "One chance left", and in the letter's dialog, outside the text that's sent. It changes neither the offer's part, the suggested date nor the letter.
 - A waiting request is due to be chased from the 14th day after it was made. If it was made before the deadline day, and that day comes sooner, it's due from then. The offer stays under "Waiting for an answer", and is marked "Chase the answer" until the request stops waiting or the offer leaves the list.
 - The count beside "More time" has each employer once who has an offer under "Ask now" or "Check first", or an answer to chase.

@@ -58,7 +58,7 @@ These proofs take Stet's store and sign-in on trust: that rows are saved and rea
 - A sitting with a pass or a fail that hasn't been sent back isn't canceled, and its results day isn't moved past today. So the book never has such a result that isn't out yet, unless the server's clock goes back.
 - A sitting that has reports isn't deleted or given another level, and an offer's nurse and employer stay in the book.
 
-It's also proved that no change by an account meets one of that account's own offers. Nothing can tell that two accounts are one person, and an admin can invite a second.
+It's also proved that no change by an account meets one of that account's own offers. That rests on each report's sitting being in the book, which is true of a new book and kept by every change. Nothing can tell that two accounts are one person, and an admin can invite a second.
 
 Each rule in that list is also checked at run time, on every change. So is the rule that no offer is made a duplicate of another, which isn't proved. They're about changes, so rows from a backup or another release are checked only by the invariants, at a start: an offer's nurse and employer are in the book, and a report is filed under its own nurse.
 

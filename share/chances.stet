@@ -409,12 +409,14 @@ pub proof fn no_date_falls_unwarned(now: [Entry], later: [Entry], goal: Goal, to
 }
 
 spec fn may_become(entry: Entry, later: Entry, today: time.Date) -> Bool {
+  is_owed = entry.registration?.review is some(:waiting | :confirmed)
+    and entry.result?.review is none | some(:sent_back)
+    and today > entry.sitting.details.results_on
+    and not entry.is_day_spent
   later.sitting == entry.sitting
     and (later.registration == entry.registration
       or later.registration == once_confirmed(entry.registration))
-    and (later.result == entry.result
-      or later.result == once_confirmed(entry.result)
-      or entry.status(today) == :result_missing)
+    and (later.result == entry.result or later.result == once_confirmed(entry.result) or is_owed)
     and (later.is_day_spent or not entry.is_day_spent)
 }
 
