@@ -102,7 +102,8 @@ pub fn marked_sittings_stand(before: State, after: State, now: Moment) -> Bool {
   })
 }
 
-// A report that an earlier release left like that can stay until its exam day next moves.
+// No "Didn't sit it" stands for an exam day after the day that it was reported. One that an earlier
+// release left can stay until its exam day next moves.
 pub fn none_missed_ahead(before: State, after: State) -> Bool {
   are_moves_clear = after.sittings.all_changes(before.sittings, (id, old_row, new_row) => {
     (some(was), some(sitting)) = (old_row, new_row) else return true
