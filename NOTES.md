@@ -8,6 +8,8 @@ None.
 |-|-|-|-|
 | See the exam sittings | yes | yes | yes |
 | See offers and reports | their own | everyone's | everyone's |
+| See a plan | their own | everyone's | everyone's |
+| See "Registrations" and its count, and send reminders | no | yes | yes |
 | See employers' contact details | no | yes | yes |
 | Report a registration or a result | their own | their own | their own |
 | Confirm, send back or record a report | no | anyone's but their own | anyone's but their own |
@@ -38,6 +40,9 @@ A visitor sees only the sign-in form. Nobody joins without an invitation.
 15. Nobody edits, cancels or restores a sitting while they have a report of their own on it that hasn't been sent back. They're told that another coordinator has to.
 16. No change leaves a "Didn't sit it" newly standing for an exam day after the day that it was reported.
 17. Nobody is shown a letter without a warning, if awaited news could bring its date forward.
+18. A plan never picks two sittings on one day, nor says to register for one that's closed or canceled.
+19. Every chance whose exam day hasn't passed stays on the list of registrations, served or left out, until a confirmed booking covers it.
+20. Nobody is reminded of one sitting twice in seven days.
 
 ## Other rules
 - Every day ends at midnight in Manila, including an employer's deadline.
@@ -67,3 +72,22 @@ A visitor sees only the sign-in form. Nobody joins without an invitation.
 - Inviting someone again sends a new link, and is refused if it gives their address another name.
 - An invitation can't be withdrawn once the nurse has an offer or a report. Disable the account instead.
 - An address can't be corrected. Whoever gets the link can see that record until the invitation is withdrawn or the account is disabled. README.md says what to do.
+
+### Plans
+- Only open offers that aren't met take part. A sitting serves an offer if it would count once the nurse's waiting registrations were confirmed. It serves it "If extended" if it would do so only with a later deadline: the date in a waiting request, or the suggested date under "Ask now" or "Check first".
+- A plan has one line for each exam day, from today on, with a sitting that serves an offer, earliest first. The line picks the sitting that serves the most offers without an extension, and then the most offers. Ties go to a confirmed registration, a waiting one, the lowest level, the earliest last day to register, and then the exam's name and the place, alphabetically.
+- Alphabetical order ignores case and accents, and puts "Hall 2" before "Hall 10".
+- A line's step is "Booked" if its registration is confirmed, and "To be confirmed" if that's waiting. Otherwise it's "Switch", which names that day's other uncanceled sittings with a confirmed or waiting registration, or "Register" if there are none.
+- A line is marked "Last chance" if it serves, without an extension, an offer whose only chance is that day. A late registration isn't a chance until it's confirmed.
+- A line leaves out each offer that has a chance that day, and whose level or present deadline its sitting misses. So an offer can be both left out and served "If extended".
+- The plan is above the offers on a nurse's first screen and on their page, unless it's empty. Each line opens its sitting's report. A plan changes no count, standing, suggested date or letter.
+- A card advises registering for, switching to or sitting only the plan's picks, and says on which days the plan leaves its offer out. Its drawing still has every sitting that counts, but says "Register by" only of a pick, and "Registration closes" of the others.
+
+### Registrations and reminders
+- "Registrations" has everyone's lines, except "Booked" ones that leave nothing out. They're grouped by sitting: earliest last day first, then by exam day, lowest level, exam name and place. Within a sitting, "Last chance" is first, and then names go alphabetically.
+- The count beside its link has each nurse once who must "Register" or "Switch" with 14 days or fewer left, even if they've been reminded or can't be mailed.
+- "Remind them" mails each nurse whose step for that sitting is "Register" or "Switch" at that moment, separately. The mail gives the sitting, its last day and a link to the app, and no employer or offer. No reminder is sent unasked.
+- It skips anyone who was reminded of that sitting, by anybody, today or in the six days before. It also skips disabled accounts and unused invitations, whose rows say "Can't be mailed". It says how many were reminded and how many skipped, and a nurse with another step is neither.
+- If mail isn't set up, it's refused, and nothing is noted.
+- A reminder is dated from the day that it's noted, and each row shows its latest. Its mail is tried until the relay takes it, and goes as it was written, even if the sitting, the plan or the account has changed since. If it's still waiting when that nurse is reminded of that sitting again, only the newer mail goes.
+- Reminders never prevent deleting a sitting, and their dates go with it.
