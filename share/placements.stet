@@ -37,6 +37,8 @@ pub data Offer {
   requests: List<TimeRequest>,
 }
 
+pub data ListedOffer { offer: Offer, nurse: Text, employer: Text, city: Text, outlook: Outlook }
+
 pub fn Offer.outlook(self, entries: [Entry], today: time.Date) -> Outlook {
   spec goal = Goal { level: @terms.level, deadline: @terms.deadline }
   claim result

@@ -5,12 +5,12 @@ import server/backend { Now, Staff, Tx }
 import ../share/chances
 import ../share/exams { Day }
 import ../share/placements
-import ../share/placements { Answer, Employer, Offer, Terms, TimeRequest, Urgency }
+import ../share/placements { Answer, Employer, ListedOffer, Offer, Terms, TimeRequest, Urgency }
 import ../share/reports { Entry }
 import ./book
 import ./employers
 import ./offers
-import ./records { ListedOffer, Record }
+import ./records { Record }
 import ./state { State }
 import ./today
 

@@ -2,10 +2,10 @@
 import calls { Seen }
 import server/scenarios { TestClient }
 import ../share/exams { Level, SittingDetails }
-import ../share/placements { Terms }
+import ../share/placements { ListedOffer, Terms }
 import ./examples { day, jlpt_july, sakura }
 import ./people { invited }
-import ./records { ListedOffer }
+import ./records
 import ./reviews { Submission }
 import ./employers
 import ./sittings

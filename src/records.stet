@@ -3,7 +3,7 @@ import time
 import server/backend { Now, Staff, User }
 import ../share/chances { Goal, Outlook }
 import ../share/exams { Sitting }
-import ../share/placements { Offer }
+import ../share/placements { ListedOffer, Offer }
 import ../share/reports
 import ../share/reports { Entry }
 import ./access
@@ -12,8 +12,6 @@ import ./book
 import ./sittings
 import ./state { State }
 import ./today
-
-pub data ListedOffer { offer: Offer, nurse: Text, employer: Text, city: Text, outlook: Outlook }
 
 // `may_manage` says whether the person asking can act as this nurse's coordinator.
 pub data Record {

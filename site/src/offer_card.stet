@@ -3,8 +3,9 @@ import icons { Icon }
 import locale
 import time
 import ../../share/chances { Goal, Outlook }
+import ../../share/placements { ListedOffer }
 import ../../share/reports { Entry }
-import ../../src/records { ListedOffer, Record }
+import ../../src/records { Record }
 import ./advice { advice, why_not_counted }
 import ./offer_forms { OfferMenu }
 import ./time_requests { RequestHistory }

@@ -7,11 +7,10 @@ import text_search
 import widgets/combobox { Option }
 import widgets/dialog
 import widgets/menus
-import ../../share/placements { Offer, Terms }
+import ../../share/placements { ListedOffer, Offer, Terms }
 import ../../src/employers
 import ../../src/offers
 import ../../src/people
-import ../../src/records { ListedOffer }
 import ./form_parts { FormButtons, FormDialog, LevelField }
 import ./layout { Field }
 

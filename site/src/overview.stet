@@ -5,7 +5,8 @@ import time
 import extra/data_table { FilterOption }
 import ../../share/chances { Standing }
 import ../../share/exams { Level }
-import ../../src/records { ListedOffer }
+import ../../share/placements { ListedOffer }
+import ../../src/records
 import ./offer_forms { NewOfferDialog }
 import ./wording { StandingBadge }
 

@@ -3,9 +3,8 @@ import calls
 import locale
 import time
 import ../../share/exams { Day }
-import ../../share/placements { Offer, TimeRequest }
+import ../../share/placements { ListedOffer, Offer, TimeRequest }
 import ../../src/more_time
-import ../../src/records { ListedOffer }
 import ./form_parts { FormButtons, FormDialog }
 import ./layout { Field }
 
