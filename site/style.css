@@ -69,6 +69,14 @@ fieldset[name=code] { display: contents }
 .left-out > summary { color: var(--muted-foreground) }
 .badges { display: inline-flex; flex-wrap: wrap; gap: 0.25rem }
 
+/* Plans */
+.plan { padding-bottom: 0.5rem }
+.plan h2 { font-size: 1.25rem }
+.plan h3 { margin: 0; font-size: 1rem; overflow-wrap: anywhere }
+.plan > .list { margin-top: 0.5rem }
+.plan .last-day, .stakes { font-size: 0.9rem }
+.step, .stakes p { margin: 0; white-space: normal; overflow-wrap: anywhere }
+
 /* Reports */
 .report { display: grid; flex: 1 1 14rem; gap: 0.2rem; min-width: 0 }
 .report .status { white-space: normal; overflow-wrap: anywhere }

@@ -1,9 +1,11 @@
 // A small placement office, which most scenes start from.
 import calls { Seen }
-import server/scenarios { TestClient }
+import time
+import server/scenarios { TestClient, move_clock }
 import ../share/exams { Level, SittingDetails }
-import ../share/placements { ListedOffer, Terms }
-import ./examples { day, jlpt_july, sakura }
+import ../share/placements { EmployerDetails, ListedOffer, Terms }
+import ./account { signed_in }
+import ./examples { day, jlpt_july, sakura, sitting }
 import ./people { invited }
 import ./records
 import ./reviews { Submission }
@@ -47,6 +49,24 @@ pub fn Office.add_offer(self, nurse_id: Str, level: Level, deadline: Str) -> Tex
 
 pub fn Office.add_sitting(self, details: SittingDetails) -> Text {
   @cora.send(Server.sittings.add(details))
+}
+
+// Adds July's N2 and December's N3, and returns the id of July's N2.
+pub fn Office.fill_calendar(self) -> Text {
+  _ = @add_sitting(sitting(:n3, "2027-09-01", "2027-12-05", "2028-01-24"))
+  @add_sitting(sitting(:n2, "2027-03-10", "2027-07-04", "2027-08-25"))
+}
+
+pub fn Office.add_midori_offer(self, nurse_id: Str, level: Level, deadline: Str) -> Text {
+  midori = @cora.send(Server.employers.add(EmployerDetails { name: "Midori", city: "Kobe" }))
+  @cora.send(Server.offers.add(nurse_id, midori, terms(level, deadline)))
+}
+
+// Sets the server's date, and signs everyone in again, since their sessions may have ended.
+pub fn Office.go_to(edit self, date: Str) {
+  today = @cora.send(Server.sittings.calendar()).today
+  move_clock(24h * time.days_between(today, day(date)))
+  (@cora, @ana, @ben) = (signed_in("cora"), signed_in("ana"), signed_in("ben"))
 }
 
 pub fn first_offer(nurse: TestClient) -> ListedOffer {

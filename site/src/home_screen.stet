@@ -1,4 +1,5 @@
 // The first screen, which is every offer for a coordinator, and their own for a nurse.
+import ../../share/plans
 import ../../share/reports { Entry, Topic }
 import ../../src/account
 import ../../src/records
@@ -6,12 +7,14 @@ import ./entry_dialog { EntryDialog }
 import ./layout { Shell }
 import ./offer_card { OfferCards }
 import ./overview { Overview }
+import ./plan { Plan }
 import ./report_parts { ReportSummary }
 import ./wording { sitting_name }
 
 view HomeScreen() at "/" in Shell {
   live me = await Server.account.me()
   live record = await Server.records.mine()
+  live lines = plans.plan(@record.offers, @record.entries, @record.today)
   var open_id: Text? = none
 
   <title>"Offers"</title>
@@ -28,6 +31,7 @@ view HomeScreen() at "/" in Shell {
     if @record.offers.is_empty() {
       <p class="empty">"You have no offers yet. Your coordinator will enter each one here."</p>
     }
+    <Plan title="Your plan" lines={@lines} today={@record.today} on.open={@open_id = value}/>
     <OfferCards record={@record} on.open={@open_id = value}/>
     <EntryDialog record={@record} sitting_id={edit @open_id}/>
   }

@@ -1,0 +1,159 @@
+// What a nurse's plan shows, against answers that were worked out by hand.
+import calls { Seen }
+import test_tabs { css, role, wait }
+import server/scenarios { TestClient }
+import ../share/exams { SittingDetails }
+import ./examples { day, jlpt_july, nat_test }
+import ./main { play }
+import ./office { first_offer, open_office, submission }
+import ./more_time
+import ./offers
+import ./reporting
+import ./reviews
+
+with scenarios, test_tabs
+
+const july_n3 = "JLPT N3 in Manila on Jul 4, 2027"
+const july_n2 = "JLPT N2 in Manila on Jul 4, 2027"
+const december = "JLPT N3 in Manila on Dec 5, 2027"
+const by_september = "Serves Sakura Hospital (N3 by Sep 30, 2027)"
+
+// Each line's sitting, step and offers.
+fn plan_of(nurse: TestClient) -> List<Text> {
+  tab = nurse.open_tab("/")
+  shown = tab.texts(css(".plan :is(h3, .step, .stakes p)"))
+  expect tab.is_visible("Your plan") == not shown.is_empty()
+  tab.close()
+  shown
+}
+
+test "a plan has each exam day that serves an offer, until its registration closes" {
+  play(() => {
+    var office = open_office()
+    _ = office.fill_calendar()
+    expect plan_of(office.ana).is_empty()
+    _ = office.add_offer(office.ana_id, :n3, "2028-02-28")
+    _ = office.add_offer(office.ben_id, :n3, "2027-09-30")
+    anas = "Serves Sakura Hospital (N3 by Feb 28, 2028)"
+    for today in ["2027-03-01", "2027-03-10"] {
+      office.go_to(today)
+      expect plan_of(office.ana) == [july_n3, "Register", anas, december, "Register", anas]
+      expect plan_of(office.ben) == [july_n3, "Register Last chance", by_september]
+    }
+
+    office.go_to("2027-03-11")
+    expect plan_of(office.ana) == [december, "Register Last chance", anas]
+    expect plan_of(office.ben) == [december, "Register", "{by_september} If extended"]
+  })
+}
+
+test "a nurse with two offers is told to switch to the sitting that serves both" {
+  play(() => {
+    office = open_office()
+    n2 = office.fill_calendar()
+    _ = office.add_offer(office.ana_id, :n3, "2027-09-30")
+    _ = office.add_midori_offer(office.ana_id, :n2, "2027-10-31")
+    office.cora.send(Server.reviews.record(office.ana_id, office.july, :registered, ""))
+    midori = "Serves Midori (N2 by Oct 31, 2027)"
+    expect plan_of(office.ana)
+      == [july_n2, "Switch from JLPT N3 in Manila Last chance", by_september, midori]
+
+    tab = office.ana.open_tab("/")
+    expect tab.texts(css(".last-day")) == ["Last day to register: Mar 10, 2027, in 9 days"]
+    tab.click("Open the report on {july_n2}, from the plan")
+    tab.click("Send to my coordinator")
+    expect plan_of(office.ana) == [july_n2, "To be confirmed Last chance", by_september, midori]
+    office.cora.send(Server.reviews.confirm(submission(office.ana, n2)))
+    expect plan_of(office.ana) == [july_n2, "Booked Last chance", by_september, midori]
+  })
+}
+
+test "a closed offer takes no part in the plan" {
+  play(() => {
+    office = open_office()
+    _ = office.fill_calendar()
+    _ = office.add_midori_offer(office.ana_id, :n2, "2027-10-31")
+    office.cora.send(Server.offers.set_closed(Seen.of(first_offer(office.ana).offer), true))
+    _ = office.add_offer(office.ana_id, :n3, "2027-09-30")
+    office.cora.send(Server.reviews.record(office.ana_id, office.july, :registered, ""))
+    expect plan_of(office.ana) == [july_n3, "Booked Last chance", by_september]
+  })
+}
+
+test "a waiting registration stays the pick after it has closed, until it's sent back" {
+  play(() => {
+    var office = open_office()
+    _ = office.fill_calendar()
+    _ = office.add_sitting(SittingDetails {
+      ..jlpt_july(),
+      place: "Cebu",
+      closes_on: day("2027-03-20"),
+    })
+
+    _ = office.add_offer(office.ben_id, :n3, "2027-09-30")
+    expect plan_of(office.ben) == [july_n3, "Register Last chance", by_september]
+    office.ben.send(Server.reporting.report(office.july, :registered, ""))
+    office.go_to("2027-03-11")
+    expect plan_of(office.ben) == [july_n3, "To be confirmed Last chance", by_september]
+    office.cora.send(Server.reviews.send_back(submission(office.ben, office.july), "No receipt"))
+    expect plan_of(office.ben)
+      == ["JLPT N3 in Cebu on Jul 4, 2027", "Register Last chance", by_september]
+  })
+}
+
+test "a plan reaches as far as the date that's suggested or asked for, until there's an answer" {
+  play(() => {
+    office = open_office()
+    _ = office.fill_calendar()
+    _ = office.add_offer(office.ben_id, :n3, "2027-06-30")
+    hoped = "Serves Sakura Hospital (N3 by Jun 30, 2027) If extended"
+    expect plan_of(office.ben) == [july_n3, "Register", hoped]
+    office.cora.send(
+      Server.more_time.ask(Seen.of(first_offer(office.ben).offer), day("2028-01-31"))
+    )
+    expect plan_of(office.ben) == [july_n3, "Register", hoped, december, "Register", hoped]
+
+    asked = Seen.of(first_offer(office.ben).offer)
+    if each(false, true) {
+      office.cora.send(Server.more_time.refuse(asked))
+      expect plan_of(office.ben).is_empty()
+    } else {
+      office.cora.send(Server.more_time.agree(asked, day("2027-08-25")))
+      expect plan_of(office.ben)
+        == [july_n3, "Register Last chance", "Serves Sakura Hospital (N3 by Aug 25, 2027)"]
+    }
+  })
+}
+
+test "when no sitting serves both offers, the line names the one that it leaves out" {
+  play(() => {
+    office = open_office()
+    n2 = office.fill_calendar()
+    _ = office.add_sitting(nat_test())
+    _ = office.add_offer(office.ana_id, :n3, "2027-07-31")
+    _ = office.add_midori_offer(office.ana_id, :n2, "2027-09-30")
+    (sakura, midori) = ("Sakura Hospital (N3 by Jul 31, 2027)", "Midori (N2 by Sep 30, 2027)")
+    expect plan_of(office.ana) == [
+      "NAT-TEST N3 in Manila on Jul 4, 2027",
+      "Register Last chance",
+      "Serves {sakura}",
+      "Leaves out {midori}",
+    ]
+
+    office.cora.send(Server.reviews.record(office.ana_id, n2, :registered, ""))
+    expect plan_of(office.ana)
+      == [july_n2, "Booked Last chance", "Serves {midori}", "Leaves out {sakura}"]
+  })
+}
+
+test "a coordinator sees the plan above a nurse's offers, and records from it" {
+  play(() => {
+    office = open_office()
+    _ = office.add_offer(office.ben_id, :n3, "2027-09-30")
+    tab = office.cora.open_tab("/nurses/{office.ben_id}")
+    expect tab.texts(css("main h2")) == ["Plan", "Sakura Hospital", "Exams"]
+    tab.click("Open the report on {july_n3}, from the plan")
+    tab.click("Record")
+    expect tab.texts(css(".step")) == ["Booked Last chance"]
+  })
+}
