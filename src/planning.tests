@@ -1,9 +1,10 @@
-// What a nurse's plan shows, against answers that were worked out by hand.
+// What a nurse's plan shows, and what their cards advise, against answers that were worked out by
+// hand.
 import calls { Seen }
 import test_tabs { css, role, wait }
 import server/scenarios { TestClient }
 import ../share/exams { SittingDetails }
-import ./examples { day, jlpt_july, nat_test }
+import ./examples { day, jlpt_july, nat_test, sitting }
 import ./main { play }
 import ./office { first_offer, open_office, submission }
 import ./more_time
@@ -17,12 +18,21 @@ const july_n3 = "JLPT N3 in Manila on Jul 4, 2027"
 const july_n2 = "JLPT N2 in Manila on Jul 4, 2027"
 const december = "JLPT N3 in Manila on Dec 5, 2027"
 const by_september = "Serves Sakura Hospital (N3 by Sep 30, 2027)"
+const moving = "No sitting is left in time. Moving the deadline to Aug 25, 2027 would bring in"
 
 // Each line's sitting, step and offers.
 fn plan_of(nurse: TestClient) -> List<Text> {
   tab = nurse.open_tab("/")
   shown = tab.texts(css(".plan :is(h3, .step, .stakes p)"))
   expect tab.is_visible("Your plan") == not shown.is_empty()
+  tab.close()
+  shown
+}
+
+// What each card says, with the most urgent offer first.
+fn advice_to(nurse: TestClient) -> List<Text> {
+  tab = nurse.open_tab("/")
+  shown = tab.texts(css(".advice"))
   tab.close()
   shown
 }
@@ -57,6 +67,8 @@ test "a nurse with two offers is told to switch to the sitting that serves both"
     midori = "Serves Midori (N2 by Oct 31, 2027)"
     expect plan_of(office.ana)
       == [july_n2, "Switch from JLPT N3 in Manila Last chance", by_september, midori]
+    switch = "Next: switch to JLPT N2 in Manila by Mar 10, 2027, in 9 days."
+    expect advice_to(office.ana) == [switch, switch]
 
     tab = office.ana.open_tab("/")
     expect tab.texts(css(".last-day")) == ["Last day to register: Mar 10, 2027, in 9 days"]
@@ -65,6 +77,8 @@ test "a nurse with two offers is told to switch to the sitting that serves both"
     expect plan_of(office.ana) == [july_n2, "To be confirmed Last chance", by_september, midori]
     office.cora.send(Server.reviews.confirm(submission(office.ana, n2)))
     expect plan_of(office.ana) == [july_n2, "Booked Last chance", by_september, midori]
+    sit = "Next: sit JLPT N2 in Manila on Jul 4, 2027, in 125 days."
+    expect advice_to(office.ana) == [sit, sit]
   })
 }
 
@@ -95,6 +109,7 @@ test "a waiting registration stays the pick after it has closed, until it's sent
     office.ben.send(Server.reporting.report(office.july, :registered, ""))
     office.go_to("2027-03-11")
     expect plan_of(office.ben) == [july_n3, "To be confirmed Last chance", by_september]
+    expect advice_to(office.ben) == ["{july_n3} will count once the registration is confirmed."]
     office.cora.send(Server.reviews.send_back(submission(office.ben, office.july), "No receipt"))
     expect plan_of(office.ben)
       == ["JLPT N3 in Cebu on Jul 4, 2027", "Register Last chance", by_september]
@@ -108,6 +123,7 @@ test "a plan reaches as far as the date that's suggested or asked for, until the
     _ = office.add_offer(office.ben_id, :n3, "2027-06-30")
     hoped = "Serves Sakura Hospital (N3 by Jun 30, 2027) If extended"
     expect plan_of(office.ben) == [july_n3, "Register", hoped]
+    expect advice_to(office.ben) == ["{moving} JLPT N3, so register for that by Mar 10, 2027."]
     office.cora.send(
       Server.more_time.ask(Seen.of(first_offer(office.ben).offer), day("2028-01-31"))
     )
@@ -117,6 +133,7 @@ test "a plan reaches as far as the date that's suggested or asked for, until the
     if each(false, true) {
       office.cora.send(Server.more_time.refuse(asked))
       expect plan_of(office.ben).is_empty()
+      expect advice_to(office.ben) == ["{moving} JLPT N3."]
     } else {
       office.cora.send(Server.more_time.agree(asked, day("2027-08-25")))
       expect plan_of(office.ben)
@@ -139,10 +156,50 @@ test "when no sitting serves both offers, the line names the one that it leaves 
       "Serves {sakura}",
       "Leaves out {midori}",
     ]
+    left_out = "The plan leaves this offer out on Jul 4, 2027, since"
+    expect advice_to(office.ana) == [
+      "Next: register for NAT-TEST N3 in Manila by Jun 4, 2027, in 95 days.",
+      "{left_out} NAT-TEST N3 in Manila is below N2.",
+    ]
+    tab = office.ana.open_tab("/")
+    expect tab.texts(css(".count")) == ["1 chance left", "1 chance left"]
+    expect tab.texts(css(".sitting small")) == [
+      "Register by Jun 4 · Exam Jul 4 · Results Jul 25",
+      "Registration closes Sep 1 · Exam Dec 5 · Results Jan 24, 2028",
+      "Registration closes Mar 10 · Exam Jul 4 · Results Aug 25",
+    ]
 
     office.cora.send(Server.reviews.record(office.ana_id, n2, :registered, ""))
     expect plan_of(office.ana)
       == [july_n2, "Booked Last chance", "Serves {midori}", "Leaves out {sakura}"]
+    expect advice_to(office.ana) == [
+      "{left_out} JLPT N2 in Manila reports after the deadline.",
+      "Next: sit JLPT N2 in Manila on Jul 4, 2027, in 125 days.",
+    ]
+  })
+}
+
+test "a card with no chances names the plan's pick, and not the first sitting that would help" {
+  play(() => {
+    office = open_office()
+    _ = office.fill_calendar()
+    _ = office.add_offer(office.ana_id, :n3, "2027-06-30")
+    _ = office.add_midori_offer(office.ana_id, :n2, "2027-09-30")
+    expect advice_to(office.ana)[0] == "{moving} JLPT N2, so register for that by Mar 10, 2027."
+    office.ana.send(Server.reporting.report(office.july, :registered, ""))
+    expect advice_to(office.ana)[0] == "{moving} JLPT N2, so switch to that by Mar 10, 2027."
+  })
+}
+
+test "an offer that's left out on one day is still told of its next chance" {
+  play(() => {
+    office = open_office()
+    _ = (office.fill_calendar(), office.add_sitting(nat_test()))
+    _ = office.add_sitting(sitting(:n2, "2027-09-01", "2027-12-05", "2028-01-24"))
+    _ = office.add_offer(office.ana_id, :n3, "2027-07-31")
+    _ = office.add_midori_offer(office.ana_id, :n2, "2028-02-28")
+    expect advice_to(office.ana)[1]
+      == "Next: register for JLPT N2 in Manila by Sep 1, 2027, in 184 days. The plan leaves this offer out on Jul 4, 2027, since NAT-TEST N3 in Manila is below N2."
   })
 }
 

@@ -31,11 +31,11 @@ test "a card draws the sittings that count, and says why the others don't" {
     _ = office.add_offer(office.ana_id, :n3, "2027-09-17")
     tab = office.ana.open_tab("/")
     expect advice(tab)
-      == ["2 chances left", "Next: register for JLPT N2 in Manila by Mar 10, 2027, in 9 days."]
+      == ["2 chances left", "Next: register for JLPT N3 in Manila by Mar 10, 2027, in 9 days."]
     expect tab.texts(css(".sitting small")) == [
       "Register by Apr 20 · Exam May 10 · Results Jun 9",
       "Register by Mar 10 · Exam Jul 4 · Results Aug 25",
-      "Register by Mar 10 · Exam Jul 4 · Results Aug 25",
+      "Registration closes Mar 10 · Exam Jul 4 · Results Aug 25",
     ]
     expect tab.is_visible("Sittings on the same day are one chance, since nobody can sit both.")
     tab.click("Why 3 other sittings don't count")

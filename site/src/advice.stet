@@ -2,32 +2,60 @@
 import locale
 import time
 import ../../share/chances { Goal }
+import ../../share/exams { SittingDetails }
+import ../../share/placements { Offer }
+import ../../share/plans { Line, Step }
 import ../../share/reports { Entry }
 import ./wording { days_away, sitting_name }
 
-pub fn advice(goal: Goal, entries: [Entry], today: time.Date) -> Text {
+pub fn advice(offer: Offer, entries: [Entry], plan: [Line], today: time.Date) -> Text {
+  goal = offer.terms.goal()
   if entries.first_where(entry => goal.is_met_by(entry, today)) is some(pass) {
     return "The pass in {sitting_name(pass.sitting)} is confirmed. Omedetō!"
   }
 
   var sentences = entries.filter(it => goal.hangs_on(it, today)).map(it => loose_end(it, today))
-  if next_step(goal, entries, today) is some(step) { sentences.push(step) }
-  if sentences.is_empty() { way_out(goal, entries, today) } else { sentences.join(" ") }
+  if next_step(goal, entries, plan, today) is some(step) { sentences.push(step) }
+  for line in plan.filter(it => it.reasons.leaves_out.any(stake => stake.offer_id == offer.id)) {
+    sentences.push(left_out(goal, line.sitting.details))
+  }
+
+  if sentences.is_empty() { way_out(offer, entries, plan, today) } else { sentences.join(" ") }
+}
+
+fn left_out(goal: Goal, pick: SittingDetails) -> Text {
+  fault: Text = if pick.level.height < goal.level.height {
+    "is below {goal.level.label}"
+  } else {
+    "reports after the deadline"
+  }
+
+  "The plan leaves this offer out on {locale.date(pick.held_on)}, since {pick.title()} in {pick.place} {fault}."
 }
 
 // Registration for the later sitting may close before the employer has answered.
-fn way_out(goal: Goal, entries: [Entry], today: time.Date) -> Text {
-  entry = goal.next_to_help(entries, today)
+fn way_out(offer: Offer, entries: [Entry], plan: [Line], today: time.Date) -> Text {
+  entry = offer.terms.goal().next_to_help(entries, today)
     else return "No sitting is left in time, and the calendar has no later one that would help."
-  details = entry.sitting.details
-  moving: Text = "Moving the deadline to {locale.date(details.results_on)}"
+  until = entry.sitting.details.results_on
+  moving: Text = "Moving the deadline to {locale.date(until)}"
   if entry.status(today) == :passed {
     return "The pass came too late. {moving} would meet the offer."
   }
 
-  hope: Text = "No sitting is left in time. {moving} would bring in {details.title()}"
-  if entry.status(today) != :open { return "{hope}." }
-  "{hope}, so register for that by {locale.date(details.closes_on)}."
+  hope: Text = "No sitting is left in time. {moving} would bring in"
+  line = plan.first_where(it => {
+    it.sitting.details.results_on <= until
+      and it.reasons.if_extended.any(stake => stake.offer_id == offer.id)
+  }) else return "{hope} {entry.sitting.details.title()}."
+
+  (pick, step) = (line.sitting.details, line.reasons.step)
+  if not step.needs_registering { return "{hope} {pick.title()}." }
+  "{hope} {pick.title()}, so {verb(step)} that by {locale.date(pick.closes_on)}."
+}
+
+fn verb(step: Step) -> Str {
+  if step == :switch { "switch to" } else { "register for" }
 }
 
 fn loose_end(entry: Entry, today: time.Date) -> Text {
@@ -39,23 +67,23 @@ fn loose_end(entry: Entry, today: time.Date) -> Text {
   }
 }
 
-// Nobody is told to register for a day on which they already have an exam.
-fn next_step(goal: Goal, entries: [Entry], today: time.Date) -> Text? {
+fn next_step(goal: Goal, entries: [Entry], plan: [Line], today: time.Date) -> Text? {
   usable = entries.filter(entry => goal.counts(entry, today))
-  taken_days = usable.filter(it => it.status(today) != :open).map(it => it.sitting.details.held_on)
-  steps = usable
-    .filter(it => it.status(today) != :open or not taken_days.has(it.sitting.details.held_on))
-    .map(entry => step_for(entry, today))
-  (day, step) = try steps.min()
+  (day, step) = try usable.filter_map(entry => step_for(entry, plan, today)).min()
   "Next: {step} {locale.date(day)}, {days_away(day, today)}."
 }
 
-fn step_for(entry: Entry, today: time.Date) -> (time.Date, Text) {
+// Nobody is told to register for a sitting, or to sit it, unless their plan picks it.
+fn step_for(entry: Entry, plan: [Line], today: time.Date) -> (time.Date, Text)? {
   details = entry.sitting.details
   exam: Text = "{details.title()} in {details.place}"
-  if entry.status(today) == :open { return (details.closes_on, "register for {exam} by") }
-  if today <= details.held_on { return (details.held_on, "sit {exam} on") }
-  (details.results_on, "the results of {exam} come out on")
+  if today > details.held_on {
+    return (details.results_on, "the results of {exam} come out on")
+  }
+
+  step = try plan.first_where(line => line.sitting.id == entry.sitting.id)?.reasons.step
+  if step.needs_registering { return (details.closes_on, "{verb(step)} {exam} by") }
+  (details.held_on, "sit {exam} on")
 }
 
 pub fn why_not_counted(goal: Goal, entry: Entry, today: time.Date) -> Text {

@@ -32,7 +32,7 @@ view HomeScreen() at "/" in Shell {
       <p class="empty">"You have no offers yet. Your coordinator will enter each one here."</p>
     }
     <Plan title="Your plan" lines={@lines} today={@record.today} on.open={@open_id = value}/>
-    <OfferCards record={@record} on.open={@open_id = value}/>
+    <OfferCards record={@record} plan={@lines} on.open={@open_id = value}/>
     <EntryDialog record={@record} sitting_id={edit @open_id}/>
   }
 }

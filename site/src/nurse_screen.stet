@@ -16,7 +16,7 @@ view NurseScreen(id: Text) at "/nurses/{id}" in Shell {
   <h1>{@record.name}</h1>
   if @record.offers.is_empty() { <p class="empty">"{@record.name} has no offers yet."</p> }
   <Plan title="Plan" lines={@lines} today={@record.today} on.open={@open_id = value}/>
-  <OfferCards record={@record} on.open={@open_id = value}/>
+  <OfferCards record={@record} plan={@lines} on.open={@open_id = value}/>
   <section>
     <h2>"Exams"</h2>
     <ExamTable record={@record} on.open={@open_id = value}/>

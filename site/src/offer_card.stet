@@ -4,6 +4,7 @@ import locale
 import time
 import ../../share/chances { Goal, Outlook }
 import ../../share/placements { ListedOffer }
+import ../../share/plans { Line }
 import ../../share/reports { Entry }
 import ../../src/records { Record }
 import ./advice { advice, why_not_counted }
@@ -13,13 +14,13 @@ import ./timeline { Timeline }
 import ./wording { StandingBadge, days_away, sitting_name }
 
 // `on.open` is given the id of a sitting that the person wants to report on.
-pub view OfferCards(record: Record, on.open: Text) {
+pub view OfferCards(record: Record, plan: List<Line>, on.open: Text) {
   for listed in record.offers key listed.offer.id {
-    <OfferCard listed={listed} record={record} on.open={on.open(value)}/>
+    <OfferCard listed={listed} record={record} plan={plan} on.open={on.open(value)}/>
   }
 }
 
-view OfferCard(listed: ListedOffer, record: Record, on.open: Text) {
+view OfferCard(listed: ListedOffer, record: Record, plan: List<Line>, on.open: Text) {
   live terms = listed.offer.terms
   live standing = listed.outlook.standing
 
@@ -39,7 +40,7 @@ view OfferCard(listed: ListedOffer, record: Record, on.open: Text) {
     </header>
     if not @terms.note.is_blank() { <p class="note">{@terms.note}</p> }
     if @standing != :closed {
-      <p class="advice">{advice(@terms.goal(), record.entries, record.today)}</p>
+      <p class="advice">{advice(listed.offer, record.entries, plan, record.today)}</p>
     }
     <RequestHistory offer={listed.offer}/>
     if @standing.is_running {
@@ -47,6 +48,7 @@ view OfferCard(listed: ListedOffer, record: Record, on.open: Text) {
         goal={@terms.goal()}
         outlook={listed.outlook}
         record={record}
+        plan={plan}
         on.open={on.open(value)}
       />
     }
@@ -70,7 +72,7 @@ view Count(outlook: Outlook) {
 
 // The drawing has each sitting that counts or still might. If chances are short, it also has the
 // one that more time would bring in.
-view Sittings(goal: Goal, outlook: Outlook, record: Record, on.open: Text) {
+view Sittings(goal: Goal, outlook: Outlook, record: Record, plan: List<Line>, on.open: Text) {
   live today = record.today
   live helpful = if outlook.chances <= 1 { goal.next_to_help(record.entries, @today) } else { none }
   live drawn = record.entries.filter(entry => {
@@ -80,7 +82,7 @@ view Sittings(goal: Goal, outlook: Outlook, record: Record, on.open: Text) {
   live others = record.entries.filter(entry => entry.is_current(@today) and not @drawn.has(entry))
 
   if not @drawn.is_empty() {
-    <Timeline goal={goal} entries={@drawn} today={@today} on.open={on.open(value)}/>
+    <Timeline goal={goal} entries={@drawn} plan={plan} today={@today} on.open={on.open(value)}/>
   }
   if @drawn.count(entry => goal.counts(entry, @today)) > outlook.chances {
     <small class="muted">

@@ -2,6 +2,7 @@
 import locale
 import time
 import ../../share/chances { Goal }
+import ../../share/plans { Line }
 import ../../share/reports { Entry }
 import ./exam_table { EntryButton }
 import ./wording { StatusBadge }
@@ -21,7 +22,13 @@ fn Span.months(self) -> List<time.Date> {
   starts.filter(day => day > @first and (day.year * 12 + day.month - 1) % step == 0)
 }
 
-pub view Timeline(goal: Goal, entries: List<Entry>, today: time.Date, on.open: Text) {
+pub view Timeline(
+  goal: Goal,
+  entries: List<Entry>,
+  plan: List<Line>,
+  today: time.Date,
+  on.open: Text,
+) {
   live last_result = entries.map(entry => entry.sitting.details.results_on).max() else today
   live span = Span { first: today, last: max(today, max(goal.deadline, @last_result)) }
 
@@ -42,12 +49,19 @@ pub view Timeline(goal: Goal, entries: List<Entry>, today: time.Date, on.open: T
       </div>
     </div>
     for entry in entries key entry.sitting.id {
-      <Lane goal={goal} entry={entry} span={@span} on.open={on.open(entry.sitting.id)}/>
+      is_picked = plan.any(line => line.sitting.id == entry.sitting.id)
+      <Lane
+        goal={goal}
+        entry={entry}
+        is_picked={is_picked}
+        span={@span}
+        on.open={on.open(entry.sitting.id)}
+      />
     }
   </div>
 }
 
-view Lane(goal: Goal, entry: Entry, span: Span, on.open) {
+view Lane(goal: Goal, entry: Entry, is_picked: Bool, span: Span, on.open) {
   live details = entry.sitting.details
   live today = span.first
 
@@ -58,7 +72,7 @@ view Lane(goal: Goal, entry: Entry, span: Span, on.open) {
         <StatusBadge entry={entry} today={@today}/>
         if not goal.is_in_time(entry) { <span class="badge danger">"Too late"</span> }
       </p>
-      <small class="muted">{dates(entry, @today)}</small>
+      <small class="muted">{dates(entry, is_picked, @today)}</small>
     </div>
     <div class="track" aria-hidden="true">
       <i class="beyond" style.left="{span.at(goal.deadline)}%"></i>
@@ -75,11 +89,13 @@ view Lane(goal: Goal, entry: Entry, span: Span, on.open) {
   </div>
 }
 
-fn dates(entry: Entry, today: time.Date) -> Text {
+// "Register by" reads as advice, so it's only said of the plan's picks.
+fn dates(entry: Entry, is_picked: Bool, today: time.Date) -> Text {
   details = entry.sitting.details
   rest: Text = "Exam {short(details.held_on, today)} · Results {short(details.results_on, today)}"
   if entry.status(today) != :open { return rest }
-  "Register by {short(details.closes_on, today)} · {rest}"
+  closing = if is_picked { "Register by" } else { "Registration closes" }
+  "{closing} {short(details.closes_on, today)} · {rest}"
 }
 
 fn short(day: time.Date, today: time.Date) -> Text {
