@@ -16,12 +16,21 @@
 .totals { margin-bottom: 1.5rem }
 main > section { border-top: 1px solid var(--border) }
 
-/* A tablet has no room for a coordinator's six links unless the bar loses its trimmings. */
-@media (48rem <= width < 68rem) {
+/* A tablet has no room for a coordinator's seven links unless the bar loses its trimmings. */
+@media (48rem <= width < 78rem) {
   .shell > header:has([href="/people"]) .brand-name { display: none }
 }
-@media (48rem <= width < 58rem) {
+@media (48rem <= width < 68rem) {
   .shell > header:has([href="/people"]) nav svg { display: none }
+}
+@media (48rem <= width < 58rem) {
+  .shell > header:has([href="/people"]) { gap: 0.5rem; padding-inline: 1rem }
+  .shell > header:has([href="/people"]) nav a { gap: 0.25rem; padding-inline: 0.35rem; font-size: 0.85rem }
+}
+
+/* On a phone, each link takes the width of its word, and the words shrink with the screen. */
+@media (width < 26rem) {
+  .shell > header:has([href="/people"]) nav a { flex: auto; min-width: 0; padding-inline: 0; font-size: 2.8vw }
 }
 
 /* Signing in */
@@ -76,6 +85,14 @@ fieldset[name=code] { display: contents }
 .plan > .list { margin-top: 0.5rem }
 .plan .last-day, .stakes { font-size: 0.9rem }
 .step, .stakes p { margin: 0; white-space: normal; overflow-wrap: anywhere }
+
+/* The sittings' tables line up with each other. */
+@media (width >= 48rem) {
+  .registrations table { table-layout: fixed }
+  .registrations th:first-child { width: 22% }
+  .registrations th:nth-child(3) { width: 36% }
+  .registrations td { padding-block: 0.5rem; overflow-wrap: anywhere }
+}
 
 /* Reports */
 .report { display: grid; flex: 1 1 14rem; gap: 0.2rem; min-width: 0 }

@@ -216,13 +216,13 @@ test "each employer is listed once, with their offers and the dates to ask for" 
     ]
     expect tab.texts(css(".suggestion small"))[2]
       == "The results day of JLPT N3 in Manila on Jul 4, 2027. Register by Mar 10, 2027."
-    expect tab.texts(css(".tally")) == ["2"]
+    expect tab.texts(css(".tally")) == ["2", "2"]  // The first is for "Registrations".
 
     office.ana.send(Server.reporting.report(office.add_sitting(jlpt_past()), :passed, ""))
     wait(3s)
     expect tab.texts(css("[data-urgency=check_first] h3")) == ["Aoba"]
     expect tab.texts(css("[data-urgency=check_first] .suggestion p")) == ["Pass to be confirmed"]
-    expect tab.texts(css(".tally")) == ["2", "1"]
+    expect tab.texts(css(".tally")) == ["2", "2", "1"]
   })
 }
 

@@ -9,6 +9,7 @@ import ./more_time
 import ./offers
 import ./people
 import ./records
+import ./registrations
 import ./reporting
 import ./reset
 import ./reviews
@@ -32,6 +33,7 @@ pub fn add(edit router: backend.Router) {
   offers.add_routes(edit router)
   people.add_routes(edit router)
   records.add_routes(edit router)
+  registrations.add_routes(edit router)
   reporting.add_routes(edit router)
   reset.add_routes(edit router)
   reviews.add_routes(edit router)

@@ -11,6 +11,7 @@ import ./inbox_screen
 import ./more_time_screen
 import ./nurse_screen
 import ./people_screen
+import ./registrations_screen
 import ./reset_screens
 import ./sign_in { Welcome }
 import ./sittings_screen

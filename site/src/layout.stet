@@ -59,6 +59,11 @@ pub view Seal() { <span class="seal"><Icon name={icons.hourglass}/></span> }
 view CoordinatorLinks() {
   live counts = Server.to_do.counts()
 
+  <NavLink to="/registrations">
+    <Icon name={icons.clipboard_pen}/>
+    "Registrations"
+    <Tally count={@counts?.nurses else 0}/>
+  </NavLink>
   <NavLink to="/more-time">
     <Icon name={icons.calendar_clock}/>
     "More time"
