@@ -159,7 +159,7 @@ fn set_up_users(name: Str) -> Customer {
     staff_only: [
       "/_calls/people/*", "/_calls/sittings/*", "/_calls/employers/*", "/_calls/offers/*",
       "/_calls/reviews/*", "/_calls/inbox/*", "/_calls/to_do/*", "/_calls/more_time/*",
-      "/_calls/registrations/*", "/_calls/records/all_offers",
+      "/_calls/registrations/*", "/_calls/reminders/*", "/_calls/records/all_offers",
     ],
     refused: [(signed_out, "/_calls/account/me"), (clerk, only_for_admins)],
     leavers: [(leaver, admin.new_call(Server.people.set_disabled(leaver_id, true)))],

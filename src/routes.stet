@@ -10,6 +10,7 @@ import ./offers
 import ./people
 import ./records
 import ./registrations
+import ./reminders
 import ./reporting
 import ./reset
 import ./reviews
@@ -34,6 +35,7 @@ pub fn add(edit router: backend.Router) {
   people.add_routes(edit router)
   records.add_routes(edit router)
   registrations.add_routes(edit router)
+  reminders.add_routes(edit router)
   reporting.add_routes(edit router)
   reset.add_routes(edit router)
   reviews.add_routes(edit router)
@@ -42,6 +44,7 @@ pub fn add(edit router: backend.Router) {
   backend.add_sign_out(edit router, database)
   router.background(() => account_mail.send_codes(database))
   router.background(() => account_mail.send_links(database))
+  router.background(() => reminders.deliver())
 }
 
 // Says who sent each request.

@@ -138,6 +138,16 @@ pub fn levels_stay(before: State, after: State) -> Bool {
   })
 }
 
+// A reminder is only forgotten with its sitting, or another could follow it at once.
+pub fn reminders_are_spaced(before: State, after: State, author: Author, now: Moment) -> Bool {
+  after.reminders.all_changes(before.reminders, (key, old_row, new_row) => {
+    day = new_row else return not after.sittings.has(key.0)
+    author.is_coordinator
+      and day == today.in_manila(now)
+      and (old_row is not some(last) or last.day_number() + 7 <= day.day_number())
+  })
+}
+
 pub fn employers_stay(before: State, after: State) -> Bool {
   are_known = after.offers.all_new_values(
     before.offers,

@@ -134,6 +134,7 @@ export mutation delete(_: Staff, edit db: State, seen: Seen<Sitting>) {
   }
 
   db.sittings.remove(sitting.id)
+  for key in db.reminders.all().under(sitting.id).keys() { db.reminders.remove(key) }
 }
 
 pub fn all(db: State) -> List<Sitting> {

@@ -1,4 +1,5 @@
 // What the server saves, and the rules that every change to it has to follow.
+import time
 import server/members
 import server/private_rows { Private }
 import server/saved_state
@@ -23,6 +24,9 @@ pub type State {
   pub offers: store.Table<Text, Private<SavedOffer>, store.InMemory, OfferIndexes> = store.Table(),
   pub reports: store.Table<ReportKey, Private<SavedReport>, store.InMemory, ReportIndexes> =
     store.Table(),
+
+  // The day of the latest reminder, by sitting and then nurse.
+  pub reminders: store.Table<(Text, Text), time.Date> = store.Table(),
 }
 
 pub State is store.Tables
@@ -47,7 +51,7 @@ pub State is saved_state.Stored {
   // mutation tries to.
   fn rules(before: State, after: State, edit tx: saved_state.Tx) {
     // A new table won't compile until it's listed here, so give it a rule first.
-    State { names: _, sittings: _, employers: _, offers: _, reports: _ } = after
+    State { names: _, sittings: _, employers: _, offers: _, reports: _, reminders: _ } = after
     author = rules.Author { id: tx.user_id, is_coordinator: tx.role >= Role.coordinator.rank() }
 
     kept_names = tx.keeps_rule(
@@ -122,6 +126,12 @@ pub State is saved_state.Stored {
       rules.levels_stay(before, after),
     )
     proved require kept_levels
+
+    kept_reminders = tx.keeps_rule(
+      "only a coordinator reminds someone of a sitting, and never twice in seven days",
+      rules.reminders_are_spaced(before, after, author, tx.now),
+    )
+    proved require kept_reminders
 
     // Only the tests that break a rule on purpose skip these, as package.stet makes sure.
     if not tx.skips_proof {

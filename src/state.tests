@@ -220,3 +220,15 @@ test "an offer's nurse is in the book" {
   expect not is_allowed("cora", coordinator, db => db.offers.put("new", offer_for("nobody")))
   expect not is_allowed("cora", coordinator, db => db.names.remove("ana"))
 }
+
+test "only a coordinator reminds someone of a sitting, and never twice in seven days" {
+  var before = sample_state()
+  before.reminders.insert(("july", "ana"), day("2027-03-01"))
+  (on, role) = (each("2027-02-20", "2027-03-07", "2027-03-08"), each(nurse, coordinator))
+  expect is_allowed_from(before, "cora", role, on, db => db.reminders.put(("july", "ana"), day(on)))
+    == (on == "2027-03-08" and role == coordinator)
+
+  // Nor can the rule be got round by a false date, or by forgetting the last reminder.
+  expect not is_allowed("cora", role, db => db.reminders.put(("july", "ana"), day("2027-02-01")))
+  expect not is_allowed_from(before, "cora", role, on, db => db.reminders.remove(("july", "ana")))
+}

@@ -1,0 +1,171 @@
+// Who gets a reminder, and that it arrives.
+import calls { Seen }
+import tasks
+import server/scenarios {
+  Checkpoint, TestClient, anonymous, checkpoint, kill, power_loss, set_peer, start, stored_rows,
+  wait,
+}
+import ../share/exams { Sitting }
+import ./account { signed_in }
+import ./examples { jlpt_july }
+import ./main { play }
+import ./office { Office, open_office }
+import ./people { invited }
+import ./reminders
+import ./reporting
+import ./reviews
+
+with scenarios
+
+// Ana and Ben each need N3 by September 30. This also returns the id of July's N2.
+fn open_with_offers() -> (Office, Text) {
+  office = open_office()
+  n2 = office.fill_calendar()
+  for id in [office.ana_id, office.ben_id] { _ = office.add_offer(id, :n3, "2027-09-30") }
+  (office, n2)
+}
+
+// How many were reminded, and how many skipped.
+fn remind(office: Office, sitting_id: Str) -> (Int, Int) {
+  tally = office.cora.send(Server.reminders.send(sitting_id))
+  (tally.reminded, tally.skipped)
+}
+
+// How many mails have gone to Ana, to Ben, and to anyone.
+fn mails(since: Checkpoint) -> (Int, Int, Int) {
+  wait(30s)
+  (
+    since.outgoing_calls("MAIL ana@example.com").size,
+    since.outgoing_calls("MAIL ben@example.com").size,
+    since.outgoing_calls("MAIL").size,
+  )
+}
+
+test "a reminder goes to those who must register and can be mailed, at most once a week" {
+  play(() => {
+    var (office, _) = open_with_offers()
+    (_, cel_id) = invited("cel")
+    office.cora.send(Server.people.invite("dina", "dina@example.com", :nurse))
+    for person in office.cora.send(Server.people.list()) {
+      if person.name is "cel" | "dina" { _ = office.add_offer(person.id, :n3, "2027-09-30") }
+    }
+
+    office.cora.send(Server.people.set_disabled(cel_id, true))
+    office.ben.send(Server.reporting.report(office.july, :registered, ""))
+    wait(30s)
+    since = checkpoint()
+    expect remind(office, office.july) == (1, 2) and mails(since) == (1, 0, 1)
+    sent = copy since.outgoing_calls("MAIL")[0]
+    expect sent.body.lines().filter(it => not it.is_blank()) == [
+      "This is a reminder to register for JLPT N3 in Manila on July 4, 2027.",
+      "The last day to register is March 10, 2027.",
+      "Check your plan first. Once you've registered with the exam's organizer, report it there:",
+      "https://app.example/",
+    ]
+    expect not sent.contains("Sakura")
+
+    office.go_to("2027-03-07")
+    expect remind(office, office.july) == (0, 3) and mails(since) == (1, 0, 1)
+    office.go_to("2027-03-08")
+    expect mails(since) == (1, 0, 1)
+    expect remind(office, office.july) == (1, 2) and mails(since) == (2, 0, 2)
+  })
+}
+
+test "a nurse who must switch is reminded, but not of a sitting that their plan doesn't pick" {
+  play(() => {
+    (office, n2) = open_with_offers()
+    _ = office.add_midori_offer(office.ana_id, :n2, "2027-10-31")
+    office.cora.send(Server.reviews.record(office.ana_id, office.july, :registered, ""))
+    since = checkpoint()
+    expect remind(office, n2) == (1, 0) and mails(since) == (1, 0, 1)
+    expect remind(office, office.july) == (1, 0) and mails(since) == (1, 1, 2)
+  })
+}
+
+test "nobody is reminded of a sitting that has closed or been canceled" {
+  play(() => {
+    var (office, _) = open_with_offers()
+    if each(false, true) {
+      office.go_to("2027-03-11")
+    } else {
+      office.cora.send(Server.sittings.set_canceled(seen_july(office), true))
+    }
+
+    since = checkpoint()
+    expect remind(office, office.july) == (0, 0) and mails(since) == (0, 0, 0)
+  })
+}
+
+fn seen_july(office: Office) -> Seen<Sitting> {
+  Seen.of(Sitting { id: office.july, details: jlpt_july(), is_canceled: false })
+}
+
+test "when two people remind at once, a nurse gets one mail" {
+  play(() => {
+    ((office, _), admin) = (open_with_offers(), signed_in("admin"))
+    office.ben.send(Server.reporting.report(office.july, :registered, ""))
+    (staff, since) = ([copy office.cora, admin], checkpoint())
+    simulate(only: [], () => {
+      tallies = tasks.map_index(2, i => staff[i].send(Server.reminders.send(office.july)))
+      expect tallies.map(it => (it.reminded, it.skipped)).sorted() == [(0, 1), (1, 0)]
+    })
+
+    expect mails(since) == (1, 0, 1)
+  })
+}
+
+test "a reminder that's noted goes once the relay is back, even after days and a restart" {
+  play(() => {
+    (office, _) = open_with_offers()
+    office.ben.send(Server.reporting.report(office.july, :registered, ""))
+    set_peer("smtp", :down)
+    since = checkpoint()
+    expect remind(office, office.july) == (1, 0)
+    wait(each(1m, 120h))
+    if each(false, true) { kill() } else { power_loss() }
+    start([])
+    expect mails(since) == (0, 0, 0)
+    set_peer("smtp", :ok)
+    wait(15m)
+    expect mails(since) == (1, 0, 1)
+  })
+}
+
+test "two reminders that waited through one outage don't arrive together" {
+  play(() => {
+    var (office, _) = open_with_offers()
+    set_peer("smtp", :down)
+    since = checkpoint()
+    expect remind(office, office.july) == (2, 0)
+    office.go_to("2027-03-08")
+    expect remind(office, office.july) == (2, 0)
+    set_peer("smtp", :ok)
+    wait(15m)
+    expect mails(since) == (1, 1, 2)
+  })
+}
+
+test "if mail isn't set up, reminding is refused and nothing is noted" {
+  play(() => {
+    (office, _) = open_with_offers()
+    kill()
+    start([each("SMTP=", "MAIL_FROM=", "SITE_URL=")])
+    expect remind(office, office.july) fails e and e.message == "This site can't send email yet."
+    expect stored_rows("reminders").is_empty()
+  })
+}
+
+test "a sitting can be deleted after its reminders, which only staff can send" {
+  play(() => {
+    (office, n2) = open_with_offers()
+    since = checkpoint()
+    expect office.ana.post_call(Server.reminders.send(office.july)).status() == 403
+    expect anonymous().post_call(Server.reminders.send(office.july)).status() == 401
+    expect remind(office, office.july) == (2, 0) and stored_rows("reminders").size == 2
+    office.cora.send(Server.sittings.delete(seen_july(office)))
+    expect stored_rows("reminders").is_empty()
+    expect remind(office, office.july) fails e and e.message == "That sitting has been deleted."
+    expect remind(office, n2) == (2, 0) and mails(since) == (2, 2, 4)
+  })
+}
