@@ -91,6 +91,7 @@ fieldset[name=code] { display: contents }
   .registrations table { table-layout: fixed }
   .registrations th:first-child { width: 22% }
   .registrations th:nth-child(3) { width: 36% }
+  .registrations th:last-child { width: 9rem }
   .registrations td { padding-block: 0.5rem; overflow-wrap: anywhere }
 }
 

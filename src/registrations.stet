@@ -10,14 +10,16 @@ import ./sittings
 import ./state { State }
 import ./today
 
-pub data Row { key nurse_id: Text, nurse: Text, reasons: Reasons }
+pub data Row { key nurse_id: Text, nurse: Text, reasons: Reasons, reminded_on: time.Date? }
 pub data Group { sitting: Sitting, rows: List<Row> }
 pub data Registrations { today: time.Date, groups: List<Group> }
 
 // The earliest last day to register comes first.
 export query list(staff: Staff, db: State, now: Now) -> Registrations {
   var by_sitting = Map<Text, List<Row>>()
-  for (id, row) in records.summarize_everyone(db, staff, now, rows_in).flatten() {
+  for (id, row) in records
+      .summarize_everyone(db, staff, now, record => rows_in(db, record))
+      .flatten() {
     by_sitting.get_or_insert(id, []).push(row)
   }
 
@@ -30,15 +32,15 @@ export query list(staff: Staff, db: State, now: Now) -> Registrations {
 }
 
 // Each row comes with the id of its sitting.
-fn rows_in(record: Record) -> List<(Text, Row)> {
+fn rows_in(db: State, record: Record) -> List<(Text, Row)> {
   plan_of(record)
     .filter(line => line.reasons.step != :booked or not line.reasons.leaves_out.is_empty())
-    .map(line => {
-      (
-        line.sitting.id,
-        Row { nurse_id: record.nurse_id, nurse: record.name, reasons: line.reasons },
-      )
-    })
+    .map(line => (line.sitting.id, row_for(db, record, line)))
+}
+
+fn row_for(db: State, record: Record, line: Line) -> Row {
+  reminded_on = db.reminders.get((line.sitting.id, record.nurse_id))
+  Row { nurse_id: record.nurse_id, nurse: record.name, reasons: line.reasons, reminded_on }
 }
 
 fn plan_of(record: Record) -> List<Line> { plans.plan(record.offers, record.entries, record.today) }

@@ -62,8 +62,13 @@ fn to_register_for(db: State, staff: Staff, now: Moment, sitting_id: Str) -> Lis
   everyone.filter(((_, is_due)) => is_due).map(((id, _)) => id)
 }
 
+// The ids of the people who can't be mailed.
+export query unreachable(_: Staff) -> List<Text> {
+  database.members().list().items.filter(it => not can_be_mailed(it)).map(it => it.id)
+}
+
 // Nobody has shown that an unused invitation went to the right address.
-pub fn can_be_mailed(member: Member) -> Bool { not member.disabled and not member.invited }
+fn can_be_mailed(member: Member) -> Bool { not member.disabled and not member.invited }
 
 const days_between_reminders = 7
 

@@ -1,9 +1,10 @@
 // Who gets a reminder, and that it arrives.
 import calls { Seen }
 import tasks
+import test_tabs { BrowserTab, css }
 import server/scenarios {
-  Checkpoint, TestClient, anonymous, checkpoint, kill, power_loss, set_peer, start, stored_rows,
-  wait,
+  Checkpoint, TestClient, anonymous, becomes_true, checkpoint, kill, power_loss, set_peer, start,
+  stored_rows, wait,
 }
 import ../share/exams { Sitting }
 import ./account { signed_in }
@@ -25,6 +26,21 @@ fn open_with_offers() -> (Office, Text) {
   (office, n2)
 }
 
+// Each needs N3 by September 30. Ben has reported registering for July's N3, Cel is disabled, and
+// Dina hasn't used her invitation.
+fn open_with_four_nurses() -> Office {
+  ((office, _), (_, cel_id)) = (open_with_offers(), invited("cel"))
+  office.cora.send(Server.people.invite("dina", "dina@example.com", :nurse))
+  for person in office.cora.send(Server.people.list()) {
+    if person.name is "cel" | "dina" { _ = office.add_offer(person.id, :n3, "2027-09-30") }
+  }
+
+  office.cora.send(Server.people.set_disabled(cel_id, true))
+  office.ben.send(Server.reporting.report(office.july, :registered, ""))
+  wait(30s)  // for Dina's invitation to go
+  office
+}
+
 // How many were reminded, and how many skipped.
 fn remind(office: Office, sitting_id: Str) -> (Int, Int) {
   tally = office.cora.send(Server.reminders.send(sitting_id))
@@ -43,16 +59,7 @@ fn mails(since: Checkpoint) -> (Int, Int, Int) {
 
 test "a reminder goes to those who must register and can be mailed, at most once a week" {
   play(() => {
-    var (office, _) = open_with_offers()
-    (_, cel_id) = invited("cel")
-    office.cora.send(Server.people.invite("dina", "dina@example.com", :nurse))
-    for person in office.cora.send(Server.people.list()) {
-      if person.name is "cel" | "dina" { _ = office.add_offer(person.id, :n3, "2027-09-30") }
-    }
-
-    office.cora.send(Server.people.set_disabled(cel_id, true))
-    office.ben.send(Server.reporting.report(office.july, :registered, ""))
-    wait(30s)
+    var office = open_with_four_nurses()
     since = checkpoint()
     expect remind(office, office.july) == (1, 2) and mails(since) == (1, 0, 1)
     sent = copy since.outgoing_calls("MAIL")[0]
@@ -167,5 +174,82 @@ test "a sitting can be deleted after its reminders, which only staff can send" {
     expect stored_rows("reminders").is_empty()
     expect remind(office, office.july) fails e and e.message == "That sitting has been deleted."
     expect remind(office, n2) == (2, 0) and mails(since) == (2, 2, 4)
+  })
+}
+
+// ## On the page
+
+const remind_of_july = "Remind them of JLPT N3 in Manila on Jul 4, 2027"
+
+// Each row's nurse, and what it says of reminders.
+fn rows(tab: BrowserTab) -> List<Text> {
+  wait(3s)
+  tab.texts(css(".registrations :is(a, .reminded > *)"))
+}
+
+test "the list says who was reminded and when, and who can't be mailed" with test_tabs {
+  play(() => {
+    var office = open_with_four_nurses()
+    tab = office.cora.open_tab("/registrations")
+    others: List<Text> = ["ben", "cel", "Can't be mailed", "dina", "Can't be mailed"]
+    expect rows(tab) == ["ana"] + others
+    expect tab.texts(css("[href='/registrations'] .tally")) == ["3"]
+    tab.click(remind_of_july)
+    expect tab.is_visible("1 reminded and 2 skipped.")
+    expect rows(tab) == ["ana", "Mar 1, 2027"] + others
+    expect tab.texts(css("[href='/registrations'] .tally")) == ["3"]
+    tab.close()
+
+    for (today, said, latest) in [
+      ("2027-03-07", "0 reminded and 3 skipped.", "Mar 1, 2027"),
+      ("2027-03-08", "1 reminded and 2 skipped.", "Mar 8, 2027"),
+    ] {
+      office.go_to(today)
+      later = office.cora.open_tab("/registrations", browser: today)
+      later.click(remind_of_july)
+      expect later.is_visible(said) and rows(later) == ["ana", latest] + others
+      later.close()
+    }
+  })
+}
+
+test "a list that's behind reminds nobody who has registered, or has been reminded" with test_tabs {
+  play(() => {
+    (office, _) = open_with_offers()
+    tabs = [office.cora.open_tab("/registrations"), signed_in("admin").open_tab("/registrations")]
+    for tab in tabs { tab.hide() }
+    office.ben.send(Server.reporting.report(office.july, :registered, ""))
+    since = checkpoint()
+    for i, said in ["1 reminded and 0 skipped.", "0 reminded and 1 skipped."] {
+      tabs[i].show()
+      tabs[i].click(remind_of_july)
+      expect tabs[i].is_visible(said)
+    }
+
+    expect mails(since) == (1, 0, 1)
+  })
+}
+
+test "a reminder is sent and counted once, whatever the network does" with test_tabs {
+  play(() => {
+    (office, _) = open_with_offers()
+    (tab, since) = (office.cora.open_tab("/registrations"), checkpoint())
+    tab.set_network(each(:lost_request(1), :lost_reply(1), :repeat(5s)))
+    tab.click(remind_of_july)
+    expect becomes_true(20s, () => tab.is_visible("2 reminded and 0 skipped."))
+    expect mails(since) == (1, 1, 2)
+  })
+}
+
+test "a deleted sitting's reminders don't show on the sitting that takes its place" with test_tabs {
+  play(() => {
+    (office, _) = open_with_offers()
+    tab = office.cora.open_tab("/registrations")
+    tab.click(remind_of_july)
+    expect rows(tab) == ["ana", "Mar 1, 2027", "ben", "Mar 1, 2027"]
+    office.cora.send(Server.sittings.delete(seen_july(office)))
+    expect rows(tab) == ["ana", "ben"]
+    expect tab.texts(css(".registrations h2")) == ["JLPT N2 in Manila on Jul 4, 2027"]
+    expect tab.texts(css(".step")) == ["Register Last chance", "Register Last chance"]
   })
 }
