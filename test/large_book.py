@@ -1,5 +1,5 @@
 #!/usr/bin/env python3
-"""Fills the built server with a large agency's book, runs each query, and checks each count and warning."""
+"""Fills the built server with a large agency's book, runs each query, and checks each count, warning and plan."""
 import datetime
 import http.cookiejar
 import json
@@ -149,6 +149,46 @@ def chances(offer, sittings, news, today):
     return len(days)
 
 
+def picks(nurse, goals, sittings, news, today):
+    """The id of the sitting for each exam day. A goal is a level, a deadline, and the one that's hoped for."""
+    ranked = {}
+    for sitting_id, sitting in sittings.items():
+        is_booked = news.get((nurse, sitting_id)) == "registered"
+        if today > sitting["held_on" if is_booked else "closes_on"]:
+            continue
+        height, out = LEVELS.index(sitting["level"]), sitting["results_on"]
+        served = [out <= deadline for level, deadline, hoped in goals if LEVELS.index(level) <= height and out <= hoped]
+        if served:
+            hall = int(sitting["place"].split()[1])
+            rank = (-sum(served), -len(served), not is_booked, height, sitting["closes_on"], hall, sitting_id)
+            ranked.setdefault(sitting["held_on"], []).append(rank)
+    return [min(ranks)[-1] for ranks in ranked.values()]
+
+
+def check_registrations(listed, offers, cases, sittings, news):
+    today, goals = listed["today"], {}
+    to_ask = [it for it in cases if it["urgency"] != "ask_soon"]
+    suggested = {it["listed"]["offer"]["id"]: results_day(it.get("helpful")) for it in to_ask}
+    for offer in (it["offer"] for it in offers if it["outlook"]["standing"] != "met"):
+        level, deadline = offer["terms"]["level"], offer["terms"]["deadline"]
+        goals.setdefault(offer["nurse_id"], []).append((level, deadline, suggested.get(offer["id"]) or deadline))
+
+    lines = {(nurse, it) for nurse in goals for it in picks(nurse, goals[nurse], sittings, news, today)}
+    steps = {(row["nurse_id"], it["sitting"]["id"]): row["reasons"]["step"] for it in listed["groups"] for row in it["rows"]}
+    assert {"register", "switch"} <= set(steps.values()) and steps.keys() <= lines
+    assert {line for line, step in steps.items() if step != "booked"} == lines - news.keys()
+    print(f"The list of registrations has {len(steps)} rows")
+
+
+def remind_the_largest_group():
+    """Nobody here has used their invitation, so each is skipped."""
+    group = max(call("registrations/list")["groups"], key=lambda it: len(it["rows"]))
+    start = time.monotonic()
+    tally = call("reminders/send", sitting_id=group["sitting"]["id"])
+    print(f"Going through {tally['skipped']} nurses to remind took {(time.monotonic() - start) * 1000:.0f} ms")
+    assert tally == {"reminded": 0, "skipped": sum(it["reasons"]["step"] != "booked" for it in group["rows"])}
+
+
 def run_every_query(nurse_id):
     """Finds the queries in src/, so that a new one also has to fit a request's memory and time."""
     refused = []
@@ -164,7 +204,7 @@ def run_every_query(nurse_id):
 
 
 def check(sittings, news):
-    found, offers = call("more_time/list"), call("records/all_offers")
+    found, offers, listed_lines = call("more_time/list"), call("records/all_offers"), call("registrations/list")
     today = found["today"]
     if call("sittings/calendar")["today"] != today:
         return check(sittings, news)
@@ -180,6 +220,7 @@ def check(sittings, news):
 
     warnings = [results_day(it.get("sooner")) for it in found["cases"]]
     assert any(warnings) and warnings == [may_be_enough(it, sittings, news, today) for it in found["cases"]]
+    check_registrations(listed_lines, offers, found["cases"], sittings, news)
 
 
 settings = {"ADMIN_EMAIL": ADMIN["email"], "ADMIN_PASSWORD": ADMIN["password"], "SMTP": "log"}
@@ -191,6 +232,7 @@ try:
     sittings, news = fill(call("sittings/calendar")["today"])
     run_every_query(nurse_id=next(iter(news))[0])
     check(sittings, news)
+    remind_the_largest_group()
 finally:
     server.terminate()
     server.wait()
