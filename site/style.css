@@ -17,13 +17,13 @@
 main > section { border-top: 1px solid var(--border) }
 
 /* A tablet has no room for a coordinator's seven links unless the bar loses its trimmings. */
-@media (48rem <= width < 78rem) {
+@media (48rem < width < 78rem) {
   .shell > header:has([href="/people"]) .brand-name { display: none }
 }
-@media (48rem <= width < 68rem) {
+@media (48rem < width < 68rem) {
   .shell > header:has([href="/people"]) nav svg { display: none }
 }
-@media (48rem <= width < 58rem) {
+@media (48rem < width < 58rem) {
   .shell > header:has([href="/people"]) { gap: 0.5rem; padding-inline: 1rem }
   .shell > header:has([href="/people"]) nav a { gap: 0.25rem; padding-inline: 0.35rem; font-size: 0.85rem }
 }
@@ -86,8 +86,14 @@ fieldset[name=code] { display: contents }
 .plan .last-day, .stakes { font-size: 0.9rem }
 .step, .stakes p { margin: 0; white-space: normal; overflow-wrap: anywhere }
 
+/* Where rows become cards, the offers get the whole width. */
+@media (width <= 48rem) {
+  .registrations td:has(.stakes) { flex-basis: 100%; order: 1 }
+  .registrations td:has(.reminded):not(:has(.reminded > *)) { display: none }
+}
+
 /* The sittings' tables line up with each other. */
-@media (width >= 48rem) {
+@media (width > 48rem) {
   .registrations table { table-layout: fixed }
   .registrations th:first-child { width: 22% }
   .registrations th:nth-child(3) { width: 36% }

@@ -144,6 +144,24 @@ test "names go alphabetically, whatever their case or accents, and a nurse is co
   })
 }
 
+test "a sitting with many nurses has them in pages" {
+  play(() => {
+    office = open_office()
+    for i in 1..=26 {
+      office.cora.send(Server.people.invite("Nurse {i}", "n{i}@example.com", :nurse))
+    }
+
+    for person in office.cora.send(Server.people.list()).filter(it => it.is_invited) {
+      _ = office.add_offer(person.id, :n3, "2027-09-30")
+    }
+
+    tab = office.cora.open_tab("/registrations")
+    expect tab.texts(css(".registrations td a")) == List.filled_by(25, i => "Nurse {i + 1}")
+    tab.click("Next page")
+    expect tab.texts(css(".registrations td a")) == ["Nurse 26"]
+  })
+}
+
 test "a nurse and a visitor are refused the list, its count and another nurse's plan" {
   play(() => {
     office = open_office()
