@@ -170,7 +170,7 @@ spec fn is_sufficient(tested: Level, needed: Level) -> Bool {
   }
 }
 
-spec fn is_usable(entry: Entry, goal: Goal, today: time.Date) -> Bool {
+pub spec fn is_usable(entry: Entry, goal: Goal, today: time.Date) -> Bool {
   details = entry.sitting.details
   is_booked = entry.registration is some(booking) and booking.review is :confirmed
   has_result = entry.result is some(report) and report.review is not :sent_back

@@ -30,25 +30,104 @@ pub data Reasons {
 pub data Line { sitting: Sitting, reasons: Reasons }
 
 // An offer that takes part. `hoped` is its goal with the later deadline, if it has one.
-data Need { stake: Stake, hoped: Goal, chance_days: List<time.Date> }
+type Need { stake: Stake, hoped: Goal, chance_days: List<time.Date> }
+  claim @hoped.level == @stake.goal.level and @hoped.deadline >= @stake.goal.deadline
 
 // The earliest exam day comes first.
 pub fn plan(offers: [ListedOffer], entries: [Entry], today: time.Date) -> List<Line> {
+  claim can_be_followed(result, entries, today)
+
+  // No chance is dropped without a word.
+  claim every listed in offers {
+    goal = Goal { level: listed.offer.terms.level, deadline: listed.offer.terms.deadline }
+    every entry in entries {
+      if listed.outlook.standing is not :met | :closed and is_chance_ahead(goal, entry, today) {
+        has_line_for(result, entry.sitting.details.held_on, listed.offer.id, goal, entries, today)
+      }
+    }
+  }
+
   needs = offers.filter(it => it.outlook.standing.is_running).map(it => need_of(it, entries, today))
+  lines_for(needs, entries, today)
+}
+
+fn lines_for(needs: [Need], entries: [Entry], today: time.Date) -> List<Line> {
+  claim can_be_followed(result, entries, today)
+  claim every need in needs {
+    every entry in entries {
+      if is_chance_ahead(need.stake.goal, entry, today) and need.chance_days.has(exam_day(entry)) {
+        has_line_for(result, exam_day(entry), need.stake.offer_id, need.stake.goal, entries, today)
+      }
+    }
+  }
+
   candidates = entries.filter(entry => {
-    exam_day(entry) >= today and needs.any(need => would_count(need.hoped, entry, today))
+    exam_day(entry) >= today
+      and is_possible(entry, today)
+      and needs.any(need => need.hoped.fits(entry))
   })
 
-  Set.of(candidates.map(exam_day)).into_list().sorted().map(day => {
-    pick = candidates.filter(it => exam_day(it) == day).min_by(it => rank(it, needs))
-      else panic("each of these days has a candidate")
-    line_for(pick, needs, entries)
-  })
+  days = days_of(candidates)
+  var lines = List<Line>()
+  for done, day in days {
+    invariant lines.size == done
+    invariant every i, line in lines { line.sitting.details.held_on == days[i] }
+    invariant every line in lines {
+      any entry in entries { is_true_line(line, entry, today) }
+    }
+
+    invariant every line in lines {
+      every need in needs {
+        if need.chance_days.has(line.sitting.details.held_on) {
+          accounts_for(line, need.stake.offer_id, need.stake.goal, entries, today)
+        }
+      }
+    }
+
+    lines.push(line_on(day, candidates, needs, entries, today))
+  }
+
+  prove every i, day in days { lines[i].sitting.details.held_on == day }
+  prove every need in needs {
+    every day in days {
+      if need.chance_days.has(day) {
+        has_line_for(lines, day, need.stake.offer_id, need.stake.goal, entries, today)
+      }
+    }
+  }
+
+  prove every need in needs {
+    every entry in entries {
+      if is_chance_ahead(need.stake.goal, entry, today) { candidates.has(entry) }
+    }
+  }
+
+  lines
+}
+
+fn days_of(entries: [Entry]) -> List<time.Date> {
+  claim every entry in entries { result.has(exam_day(entry)) }
+  claim every day in result {
+    any entry in entries { exam_day(entry) == day }
+  }
+
+  claim every i in 0..result.size {
+    every j in 0..i { result[j] < result[i] }
+  }
+
+  Set.of(entries.map(exam_day)).into_list().sorted()
 }
 
 fn exam_day(entry: Entry) -> time.Date { entry.sitting.details.held_on }
 
 fn need_of(listed: ListedOffer, entries: [Entry], today: time.Date) -> Need {
+  claim result.stake.offer_id == listed.offer.id and result.stake.goal == listed.offer.terms.goal()
+  claim every entry in entries {
+    if is_chance_ahead(listed.offer.terms.goal(), entry, today) {
+      result.chance_days.has(exam_day(entry))
+    }
+  }
+
   (offer, goal) = (listed.offer, listed.offer.terms.goal())
   later = match offer.urgency(listed.outlook.standing) {
     some(:asked) => offer.current_request()?.asked_for
@@ -58,14 +137,17 @@ fn need_of(listed: ListedOffer, entries: [Entry], today: time.Date) -> Need {
 
   Need {
     stake: Stake { offer_id: offer.id, employer: listed.employer, goal },
-    hoped: Goal { ..goal, deadline: later else goal.deadline },
+    hoped: Goal {
+      ..goal,
+      deadline: if later is some(day) and day > goal.deadline { day } else { goal.deadline },
+    },
     chance_days: goal.exam_days(entries, today),
   }
 }
 
-// Whether the sitting would count once a waiting registration was confirmed.
-fn would_count(goal: Goal, entry: Entry, today: time.Date) -> Bool {
-  goal.fits(entry) and entry.status(today) is :open | :applied | :booked | :booking_unconfirmed
+// Whether the sitting would be a chance once a waiting registration was confirmed.
+fn is_possible(entry: Entry, today: time.Date) -> Bool {
+  entry.status(today) is :open | :applied | :booked | :booking_unconfirmed
 }
 
 // The least is the best.
@@ -90,8 +172,27 @@ fn step_for(entry: Entry, is_day_taken: Bool) -> Step {
   }
 }
 
-fn line_for(pick: Entry, needs: [Need], entries: [Entry]) -> Line {
-  day = exam_day(pick)
+fn line_on(
+  day: time.Date,
+  candidates: [Entry],
+  needs: [Need],
+  entries: [Entry],
+  today: time.Date,
+) -> Line {
+  proved require every it in candidates {
+    entries.has(it) and exam_day(it) >= today and is_possible(it, today)
+  }
+
+  claim result.sitting.details.held_on == day
+  claim any entry in entries { is_true_line(result, entry, today) }
+  claim every need in needs {
+    if need.chance_days.has(day) {
+      accounts_for(result, need.stake.offer_id, need.stake.goal, entries, today)
+    }
+  }
+
+  pick = candidates.filter(it => exam_day(it) == day).min_by(it => rank(it, needs))
+    else panic("the day is a candidate's")
   taken = entries.filter(it => {
     exam_day(it) == day and not it.sitting.is_canceled and it.has_report(:registration)
   })
@@ -108,5 +209,90 @@ fn line_for(pick: Entry, needs: [Need], entries: [Entry]) -> Line {
     is_last_chance: served.any(need => need.chance_days == [day]),
   }
 
-  Line { sitting: pick.sitting, reasons }
+  line = Line { sitting: pick.sitting, reasons }
+  prove entries.has(pick) and is_true_line(line, pick, today)
+  prove every need in needs {
+    if need.stake.goal.fits(pick) {
+      line.reasons.serves.has(need.stake)
+        and (step != :booked or is_covered(need.stake.goal, day, entries, today))
+    } else {
+      not need.chance_days.has(day) or line.reasons.leaves_out.has(need.stake)
+    }
+  }
+
+  line
+}
+
+// ## The rules, as NOTES.md gives them
+// These share no code with what they check, so that one slip can't change both.
+
+// Nobody is sent to two exams on one day, or to one that's over.
+spec fn can_be_followed(lines: [Line], entries: [Entry], today: time.Date) -> Bool {
+  are_days_apart = every i in 0..lines.size {
+    every j in 0..i {
+      lines[j].sitting.details.held_on < lines[i].sitting.details.held_on
+    }
+  }
+
+  are_days_apart and every line in lines {
+    line.sitting.details.held_on >= today
+      and any entry in entries { is_true_line(line, entry, today) }
+  }
+}
+
+// The step is the one for the nurse's registration, and can still be taken.
+spec fn is_true_line(line: Line, entry: Entry, today: time.Date) -> Bool {
+  review = entry.registration?.review
+  line.sitting == entry.sitting and not entry.sitting.is_canceled and match line.reasons.step {
+    :booked => review == :confirmed
+    :to_be_confirmed => review == :waiting
+    :switch | :register =>
+      review is none | some(:sent_back) and today <= entry.sitting.details.closes_on
+  }
+}
+
+pub spec fn is_chance_ahead(goal: Goal, entry: Entry, today: time.Date) -> Bool {
+  chances.is_usable(entry, goal, today) and entry.sitting.details.held_on >= today
+}
+
+spec fn has_line_for(
+  lines: [Line],
+  day: time.Date,
+  offer_id: Str,
+  goal: Goal,
+  entries: [Entry],
+  today: time.Date,
+) -> Bool {
+  opaque
+
+  any line in lines {
+    line.sitting.details.held_on == day and accounts_for(line, offer_id, goal, entries, today)
+  }
+}
+
+// The line says that it leaves the offer out, or else that it serves it. If it then says "Booked",
+// a confirmed booking covers that day's chance.
+spec fn accounts_for(
+  line: Line,
+  offer_id: Str,
+  goal: Goal,
+  entries: [Entry],
+  today: time.Date,
+) -> Bool {
+  (reasons, day) = (line.reasons, line.sitting.details.held_on)
+  names(reasons.leaves_out, offer_id)
+    or (names(reasons.serves, offer_id)
+      and (reasons.step != :booked or is_covered(goal, day, entries, today)))
+}
+
+pub spec fn names(stakes: [Stake], offer_id: Str) -> Bool {
+  any it in stakes { it.offer_id == offer_id }
+}
+
+pub spec fn is_covered(goal: Goal, day: time.Date, entries: [Entry], today: time.Date) -> Bool {
+  any entry in entries {
+    chances.is_usable(entry, goal, today)
+      and entry.sitting.details.held_on == day
+      and entry.registration?.review == :confirmed
+  }
 }

@@ -26,16 +26,16 @@ test "the plan is the model's, for any calendar, reports and offers" (seed: u32)
 
 fn date(number: Int) -> time.Date { day("2027-03-01").plus_days(number) else panic("too far") }
 
-const names: List<Text> = ["apo", "Baguio", "cebu"]
+const spellings: List<Text> = ["apo", "Baguio", "cebu"]
 
 fn draw_entries(edit rng: random.Rng) -> List<Entry> {
   var entries = List<Entry>()
   for id in 0..rng.below(12) {
     held_on = 2 + rng.below(3)
     details = SittingDetails {
-      exam: names[rng.below(3)],
+      exam: spellings[rng.below(3)],
       level: Level.all[rng.below(3)],
-      place: names[rng.below(3)],
+      place: spellings[rng.below(3)],
       closes_on: date(held_on - rng.below(3)),
       held_on: date(held_on),
       results_on: date(held_on + rng.below(3)),

@@ -62,7 +62,16 @@ export query all_offers(staff: Staff, db: State, now: Now) -> List<ListedOffer> 
     }
   }
 
-  by_person.flatten()
+  offers = by_person.flatten()
+  prove if staff.role > 0 {
+    every id: Text {
+      if book.offer(db, id) is some(offer) and ids.has(offer.nurse_id) {
+        any it in offers { it.offer == offer }
+      }
+    }
+  }
+
+  offers
 }
 
 // What `summarize` makes of each person's record. A record has the whole calendar, so a large
