@@ -255,7 +255,7 @@ pub spec fn is_chance_ahead(goal: Goal, entry: Entry, today: time.Date) -> Bool 
   chances.is_usable(entry, goal, today) and entry.sitting.details.held_on >= today
 }
 
-spec fn has_line_for(
+pub spec fn has_line_for(
   lines: [Line],
   day: time.Date,
   offer_id: Str,

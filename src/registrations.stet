@@ -2,9 +2,13 @@
 import time
 import extra/text_order
 import server/backend { Now, Staff }
+import ../share/chances
+import ../share/chances { Goal }
 import ../share/exams { Sitting }
+import ../share/placements { Offer }
 import ../share/plans
 import ../share/plans { Line, Reasons }
+import ./book
 import ./records { Record }
 import ./sittings
 import ./state { State }
@@ -14,12 +18,62 @@ pub data Row { key nurse_id: Text, nurse: Text, reasons: Reasons, reminded_on: t
 pub data Group { sitting: Sitting, rows: List<Row> }
 pub data Registrations { today: time.Date, groups: List<Group> }
 
+// A row, with the id of its sitting.
+type Placed = (Text, Row)
+
 // The earliest last day to register comes first.
 export query list(staff: Staff, db: State, now: Now) -> Registrations {
+  spec day = today.in_manila(now)
+
+  // The server only lets in staff whose rank is above 0.
+  claim if book.is_sound(db) and staff.role > 0 {
+    succeeds and every id: Text {
+      every exam_day: time.Date {
+        if book.offer(db, id) is some(offer) and is_uncovered_chance(db, offer, exam_day, day) {
+          is_in_a_group(result.groups, offer, exam_day)
+        }
+      }
+    }
+  }
+
+  by_person = records.summarize_everyone(db, staff, now, record => rows_in(db, record))
+  placed = by_person.flatten()
+  spec ids = db.names.all().keys()
+  prove if staff.role > 0 {
+    every i, nurse_id in ids { has_each_chance(db, nurse_id, by_person[i], day) }
+  }
+
+  prove every part in by_person {
+    every it in part { placed.has(it) }
+  }
+
+  prove if staff.role > 0 {
+    every nurse_id in ids { has_each_chance(db, nurse_id, placed, day) }
+  }
+
+  groups = grouped(db, placed)
+  prove every offer: Offer {
+    every exam_day: time.Date {
+      if is_placed(db, placed, offer, exam_day) { is_in_a_group(groups, offer, exam_day) }
+    }
+  }
+
+  Registrations { today: today.in_manila(now), groups }
+}
+
+fn grouped(db: State, placed: [Placed]) -> List<Group> {
+  claim every it in placed {
+    if db.sittings.row(it.0) is some(saved) {
+      any group in result {
+        group.sitting.details == saved.details and group.rows.has(it.1)
+      }
+    }
+  }
+
   var by_sitting = Map<Text, List<Row>>()
-  for (id, row) in records
-      .summarize_everyone(db, staff, now, record => rows_in(db, record))
-      .flatten() {
+  for done, (id, row) in placed {
+    invariant every it in placed[..done] { by_sitting.get(it.0) is some(rows) and rows.has(it.1) }
+
     by_sitting.get_or_insert(id, []).push(row)
   }
 
@@ -28,14 +82,88 @@ export query list(staff: Staff, db: State, now: Now) -> Registrations {
     some(Group { sitting, rows: rows.sorted_by(place_in_group) })
   })
 
-  Registrations { today: today.in_manila(now), groups: groups.sorted_by(place_in_list) }
+  prove every sitting in book.calendar(db) {
+    if by_sitting.get(sitting.id) is some(rows) {
+      any group in groups {
+        group.sitting == sitting and is_permutation(group.rows, rows)
+      }
+    }
+  }
+
+  prove every it in placed {
+    if db.sittings.row(it.0) is some(saved) {
+      book.calendar(db)
+        .has(Sitting { id: it.0, details: saved.details, is_canceled: saved.is_canceled })
+    }
+  }
+
+  groups.sorted_by(place_in_list)
 }
 
-// Each row comes with the id of its sitting.
-fn rows_in(db: State, record: Record) -> List<(Text, Row)> {
-  plan_of(record)
-    .filter(line => line.reasons.step != :booked or not line.reasons.leaves_out.is_empty())
-    .map(line => (line.sitting.id, row_for(db, record, line)))
+fn rows_in(db: State, record: Record) -> List<Placed> {
+  claim if records.is_true_record(db, record, record.nurse_id, record.today) {
+    has_each_chance(db, record.nurse_id, result, record.today)
+  }
+
+  plan = plan_of(record)
+  lines =
+    plan.filter(line => line.reasons.step != :booked or not line.reasons.leaves_out.is_empty())
+  placed: List<Placed> = lines.map(line => (line.sitting.id, row_for(db, record, line)))
+  spec is_true = records.is_true_record(db, record, record.nurse_id, record.today)
+  prove if is_true {
+    every entry in record.entries {
+      db.sittings.row(entry.sitting.id)?.details == entry.sitting.details
+    }
+  }
+
+  prove if is_true {
+    every line in lines {
+      db.sittings.row(line.sitting.id)?.details == line.sitting.details
+    }
+  }
+
+  prove if is_true {
+    every listed in record.offers {
+      every exam_day: time.Date {
+        if is_uncovered_chance(db, listed.offer, exam_day, record.today) {
+          plans.has_line_for(
+            plan,
+            exam_day,
+            listed.offer.id,
+            listed.offer.terms.goal(),
+            record.entries,
+            record.today,
+          )
+            and not plans.is_covered(
+              listed.offer.terms.goal(),
+              exam_day,
+              record.entries,
+              record.today,
+            )
+        }
+      }
+    }
+  }
+
+  prove every offer: Offer {
+    every exam_day: time.Date {
+      if is_true
+          and offer.nurse_id == record.nurse_id
+          and plans.has_line_for(
+            plan,
+            exam_day,
+            offer.id,
+            offer.terms.goal(),
+            record.entries,
+            record.today,
+          )
+          and not plans.is_covered(offer.terms.goal(), exam_day, record.entries, record.today) {
+        is_placed(db, placed, offer, exam_day)
+      }
+    }
+  }
+
+  placed
 }
 
 fn row_for(db: State, record: Record, line: Line) -> Row {
@@ -62,4 +190,50 @@ pub fn must_register_soon(record: Record) -> Bool {
     line.reasons.step.needs_registering
       and time.days_between(record.today, line.sitting.details.closes_on) <= days_of_notice
   })
+}
+
+// ## The rule, as NOTES.md gives it
+
+// The offer is open and isn't met. It has a chance on this exam day, which hasn't passed, and no
+// confirmed booking covers that.
+spec fn is_uncovered_chance(db: State, offer: Offer, exam_day: time.Date, day: time.Date) -> Bool {
+  opaque
+
+  entries = book.entries(db, offer.nurse_id)
+  goal = Goal { level: offer.terms.level, deadline: offer.terms.deadline }
+  not offer.is_closed
+    and (every entry in entries { not chances.is_good_pass(entry, goal, day) })
+    and not plans.is_covered(goal, exam_day, entries, day)
+    and any entry in entries {
+      plans.is_chance_ahead(goal, entry, day) and entry.sitting.details.held_on == exam_day
+    }
+}
+
+spec fn is_about(row: Row, offer: Offer) -> Bool {
+  row.nurse_id == offer.nurse_id
+    and (plans.names(row.reasons.serves, offer.id) or plans.names(row.reasons.leaves_out, offer.id))
+}
+
+spec fn is_in_a_group(groups: [Group], offer: Offer, exam_day: time.Date) -> Bool {
+  any group in groups {
+    group.sitting.details.held_on == exam_day and any row in group.rows { is_about(row, offer) }
+  }
+}
+
+spec fn is_placed(db: State, placed: [Placed], offer: Offer, exam_day: time.Date) -> Bool {
+  any it in placed {
+    db.sittings.row(it.0)?.details.held_on == exam_day and is_about(it.1, offer)
+  }
+}
+
+spec fn has_each_chance(db: State, nurse_id: Str, placed: [Placed], day: time.Date) -> Bool {
+  every id: Text {
+    every exam_day: time.Date {
+      if book.offer(db, id) is some(offer)
+          and offer.nurse_id == nurse_id
+          and is_uncovered_chance(db, offer, exam_day, day) {
+        is_placed(db, placed, offer, exam_day)
+      }
+    }
+  }
 }
