@@ -12,6 +12,7 @@ import ./examples { jlpt_july }
 import ./main { play }
 import ./office { Office, open_office }
 import ./people { invited }
+import ./registrations
 import ./reminders
 import ./reporting
 import ./reviews
@@ -136,6 +137,21 @@ test "a reminder that's noted goes once the relay is back, even after days and a
     set_peer("smtp", :ok)
     wait(15m)
     expect mails(since) == (1, 0, 1)
+  })
+}
+
+test "a reminder is mailed exactly if it's noted, even if the server crashes or its disk fails" {
+  play(() => {
+    (office, _) = open_with_offers()
+    since = checkpoint()
+    _ = simulate(() => office.cora.post_call(Server.reminders.send(office.july)))
+    wait(15m)
+    (to_ana, to_ben, _) = mails(since)
+    groups = office.cora.send(Server.registrations.list()).groups
+    noted = groups[0].rows.map(row => row.reminded_on is not none)
+
+    // A crash just after the relay has taken a mail makes it go again.
+    expect noted == [to_ana > 0, to_ben > 0] and noted[0] == noted[1]
   })
 }
 
