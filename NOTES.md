@@ -89,5 +89,5 @@ A visitor sees only the sign-in form. Nobody joins without an invitation.
 - "Remind them" mails each nurse whose step for that sitting is "Register" or "Switch" at that moment, separately. The mail gives the sitting, its last day and a link to the app, and no employer or offer. No reminder is sent unasked.
 - It skips anyone who was reminded of that sitting, by anybody, today or in the six days before. It also skips disabled accounts and unused invitations, whose rows say "Can't be mailed". It says how many were reminded and how many skipped, and a nurse with another step is neither.
 - If mail isn't set up, it's refused, and nothing is noted.
-- A reminder is dated from the day that it's noted, and each row shows its latest. Its mail is tried until the relay takes it, and goes as it was written, even if the sitting, the plan or the account has changed since. If it's still waiting when that nurse is reminded of that sitting again, only the newer mail goes.
+- A reminder is dated, and its seven days are counted, from the day that it's noted, however late its mail goes. Each row shows its latest. Its mail is tried until the relay takes it, and goes as it was written, even if the sitting, the plan or the account has changed since. If it's still waiting when that nurse is reminded of that sitting again, only the newer mail goes.
 - Reminders never prevent deleting a sitting, and their dates go with it.

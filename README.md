@@ -2,8 +2,8 @@
 
 A placement book for Filipino nurses whose job offers in Japan depend on passing a language exam by a certain date.
 
-- **A nurse** sees how many exam chances are left for each of their offers, drawn against its deadline, with what to do next and why the other sittings don't count. They report their registrations and results, and their first screen says if one was sent back.
-- **A coordinator** enters the sittings, employers and offers, and confirms those reports. They get a list of the employers to ask for more time, with the earliest date that would help and a draft letter in English and Japanese, and they note each answer. They're warned if news that's awaited could make an earlier date enough, and told when to chase an answer.
+- **A nurse** sees how many exam chances are left for each of their offers, drawn against its deadline, with what to do next and why the other sittings don't count. Above the offers, their plan picks one sitting for each exam day. They report their registrations and results, and their first screen says if one was sent back.
+- **A coordinator** enters the sittings, employers and offers, and confirms those reports. They get a list of the employers to ask for more time, with the earliest date that would help and a draft letter in English and Japanese, and they note each answer. They're warned if news that's awaited could make an earlier date enough, and told when to chase an answer. Under Registrations they see who still has to register for each sitting, and can remind them by mail.
 
 NOTES.md has the rules.
 
@@ -12,7 +12,7 @@ It's written in Stet, and `stet run --watch` and the tests need Node 22.15 or la
 
     ADMIN_EMAIL=you@example.com ADMIN_PASSWORD=a-long-password stet run --watch
 
-Open http://127.0.0.1:8081 and sign in. An admin can do all that a coordinator can. Add some sittings and an employer, invite a nurse under People, and add their offer. `stet run` prints each invitation instead of mailing it. Admins can demote or disable each other.
+Open http://127.0.0.1:8081 and sign in. An admin can do all that a coordinator can. Add some sittings and an employer, invite a nurse under People, and add their offer. `stet run` prints each invitation and reminder instead of mailing it. Admins can demote or disable each other.
 
     stet prove --thorough             # proves the claims
     stet test --thorough --scripts    # runs every test
@@ -38,10 +38,16 @@ These proofs take Stet's store and sign-in on trust: that rows are saved and rea
 - A sitting is named as a warning exactly when it reports after the deadline and before the suggested date, if there's one, and a confirmation or an owed result could bring it in. It's the earliest such sitting. However the waiting reports are confirmed and the owed results turn out, the date never gets earlier without that warning, nor earlier than it said. That leaves out a report that's sent back or taken back.
 - A request is due to be chased exactly when it's still waiting, and either 14 days have passed or it was made before a deadline day that has come.
 
-**What the server sends,** from any saved rows that keep its invariants (src/records.stet and src/more_time.stet):
+**Plans,** for any calendar, reports, offers and date (share/plans.stet):
+- A plan has at most one line for each exam day, earliest first, and none for a day that has passed or a sitting that's canceled.
+- A line says "Booked" exactly when its registration is confirmed, and "To be confirmed" exactly when that's waiting. It says "Register" or "Switch" only while registration is open.
+- If an open offer that isn't met has a chance on a day that hasn't passed, that day has a line, which names the offer as served or as left out.
+
+**What the server sends,** from any saved rows that keep its invariants (src/records.stet, src/more_time.stet and src/registrations.stet):
 - A nurse's record has the whole calendar, with their reports on it, and all of their offers, each counted as above. The nurse and the coordinators are never refused it. The coordinators' overview has every offer.
 - Every open offer that isn't met and has no chances is on the list of employers. It's under "Ask now" or "Check first", unless there's a request or a refusal about its present deadline.
 - Each offer on that list is in the right part, under its own employer, with the right date to ask for and the right warning. That the page shows the warning with each letter is only tested. The nearest deadline is first.
+- Each chance whose exam day hasn't passed is on the list of registrations, unless a confirmed booking that counts for its offer is on that day. Its nurse has a row under a sitting on that day, which names the offer as served or as left out. That it's named as the right one of those is only tested.
 
 **Privacy** (src/privacy.stet and src/access.stet):
 - The replies and refusals that a nurse gets from `account.me`, `records.mine`, `records.of_nurse`, `reporting.report` and `reporting.take_back` depend on nothing in the book but the calendar, their own name, offers and reports, their employers' names and cities, and their reviewers' names. Those are all the exports that read the book for a nurse. A new one has to be added to the proof by hand.
@@ -57,6 +63,7 @@ These proofs take Stet's store and sign-in on trust: that rows are saved and rea
 - No "Didn't sit it" is left newly standing for an exam day after the day that it was reported.
 - A sitting with a pass or a fail that hasn't been sent back isn't canceled, and its results day isn't moved past today. So the book never has such a result that isn't out yet, unless the server's clock goes back.
 - A sitting that has reports isn't deleted or given another level, and an offer's nurse and employer stay in the book.
+- Only a coordinator or an admin notes a reminder. It's dated today, at least seven days after that nurse's last for that sitting, and is only forgotten when the sitting is deleted. That one mail goes for each is only tested.
 
 It's also proved that no change by an account meets one of that account's own offers. That rests on each report's sitting being in the book, which is true of a new book and kept by every change. Nothing can tell that two accounts are one person, and an admin can invite a second.
 
@@ -71,21 +78,24 @@ Each rule in that list is also checked at run time, on every change. So is the r
 ## What's only tested
 - That the other allowed changes go through and save what was asked for, and the other refusals, such as those for a duplicate, and which spellings count as one name.
 - That a lapsed request stays lapsed, that no offer is listed twice, and which sitting is named under "Check first".
+- Which sitting a line picks, which offers it serves, "If extended", "Last chance", and "Switch" as against "Register". They're compared with a slow model on generated records.
+- That a card advises only the plan's picks, the order of the list of registrations, and that it has nothing more than it should.
+- Who is reminded or skipped, what the mail says, and that it goes after a crash or an outage.
 - The reports inbox, the mark on an answer to chase, the counts beside the links, and the figures on the overview.
 - Who may invite, disable and give roles, and which exports are only for staff.
 - That no route at all gives away a nurse's records or email address, including those for accounts, which the privacy proof leaves out.
 - Each screen's figures, lists, letters and drawing, against answers worked out by hand.
 - Two people acting at once, screens that are out of date, lost replies, crashes and restarts.
-- That every query answers with 3,000 offers, 2,000 nurses and 500 sittings on the built server, that its counts and its warnings of owed results match a plain model's, and that an exam which all of them missed can be put off. A coordinator's list then takes about half a second, which grows with nurses times sittings.
+- That every query answers with 3,000 offers, 2,000 nurses and 500 sittings on the built server, that its counts, its warnings of owed results and its plans' picks match a plain model's, and that an exam which all of them missed can be put off. A coordinator's list then takes up to half a second, which grows with nurses times sittings. "Remind them" takes as long, and other changes wait for it.
 
 No native speaker has read the Japanese letter.
 
 ## The code
-- share/ has the types and the counting, which the server and the page both use. Start with chances.stet.
+- share/ has the types, the counting and the planning, which the server and the page both use. Start with chances.stet, and then plans.stet.
 - src/ is the server. state.stet names the rules for saved data, and access.stet says who may see what. book.stet and privacy.stet are only for proofs.
 - site/ is the page, which starts in site/src/app.stet.
 
-The page uses Stet's look, data tables, dialogs, menus, tabs, toasts and combobox. It leaves out widgets/relative_time, which counts from a moment by the device's clock, since a deadline here is a day in Manila. The timeline is drawn by hand, since there's no part for charts.
+The page uses Stet's look, data tables, dialogs, menus, tabs, toasts and combobox. It leaves out widgets/relative_time, which counts from a moment by the device's clock, since a deadline here is a day in Manila. Registrations has a table for each sitting and not one GroupedTable, so that each has its own heading, button and pages. The timeline is drawn by hand, since there's no part for charts.
 
 ## Putting it online
 Stet's pages are experimental, and `stet doc KNOWN.pages` lists their known bugs.
@@ -95,4 +105,4 @@ For a hosting service, run `stet release --verify --target x86_64-linux-gnu` and
 - STET_BEHIND_PROXY=https says that a proxy in front of it handles TLS. With no proxy, as on a local network, set it to `none`. Passwords and cookies then travel unencrypted.
 - DATA is the folder that it saves in, which has to be on a disk that lasts. After the first start, set DATA_THERE=1, so that it won't start empty if that disk is missing. Back it up with `out/backup --from FOLDER --to NEW_FOLDER`, and never with cp.
 - ADMIN_EMAIL and ADMIN_PASSWORD add an admin. Use an address that's yours, since its mail can reset the password. If no admin can sign in, a new address adds another.
-- SMTP is the mail relay's HOST:PORT, and SMTP_LOGIN is user:password@HOST if it needs a login. MAIL_FROM is the sender's address, and SITE_URL is where a mail's links lead. Nobody can be invited without mail.
+- SMTP is the mail relay's HOST:PORT, and SMTP_LOGIN is user:password@HOST if it needs a login. MAIL_FROM is the sender's address, and SITE_URL is where a mail's links lead. Nobody can be invited or reminded without mail. A reminder is tried until the relay takes it, and can arrive twice if the server is killed just as it does.
