@@ -6,6 +6,7 @@ import ./exams { Sitting }
 import ./placements { ListedOffer }
 import ./reports { Entry }
 
+// A plan prefers a sitting whose step comes earlier here.
 pub table Step    | label: Str        | needs_registering: Bool {
   booked          | "Booked"          | false
   to_be_confirmed | "To be confirmed" | false
@@ -150,7 +151,7 @@ fn is_possible(entry: Entry, today: time.Date) -> Bool {
   entry.status(today) is :open | :applied | :booked | :booking_unconfirmed
 }
 
-// The least is the best.
+// The sitting with the least rank is picked.
 fn rank(entry: Entry, needs: [Need]) -> (Int, Int, Int, Int, time.Date, Text, Text) {
   details = entry.sitting.details
   (
