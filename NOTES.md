@@ -1,7 +1,7 @@
 # Notes
 
 ## Open questions
-None.
+- May a coordinator who has an offer from an employer change that employer's "Accepts only the JLPT"? The ticket lets the box be unticked, but rule 14 says that nobody's change meets their own offer. So unticking is refused just where it would do that. Any other tick or untick is taken to be a change to the employer, and not to their own offer (rule 9), even if it changes their own count.
 
 ## Who may do what
 | | Nurse | Coordinator | Admin |
@@ -15,6 +15,7 @@ None.
 | Confirm, send back or record a report | no | anyone's but their own | anyone's but their own |
 | Enter offers, and requests for more time | no | anyone's but their own | anyone's but their own |
 | Enter sittings and employers | no | yes | yes |
+| Tick or untick "Accepts only the JLPT" | no | unless that would meet their own offer | unless that would meet their own offer |
 | Edit, cancel or restore a sitting | no | unless they have a report on it | unless they have a report on it |
 | Invite and disable people | no | nurses | anyone else |
 | Correct a name | no | a nurse's or their own | anyone's |
@@ -43,10 +44,12 @@ A visitor sees only the sign-in form. Nobody joins without an invitation.
 18. A plan never picks two sittings on one day, nor says to register for one that's closed or canceled.
 19. Every chance whose exam day hasn't passed stays on the list of registrations, served or left out, until a confirmed booking covers it.
 20. Nobody is reminded of one sitting twice in seven days.
+21. While an employer's "Accepts only the JLPT" is ticked, no other exam counts for, meets or serves their offers.
+22. One employer's box never changes the count or standing of another employer's offer.
 
 ## Other rules
 - Every day ends at midnight in Manila, including an employer's deadline.
-- Every exam is taken to be one that the employers accept. A coordinator enters each sitting with the JLPT level that it certifies, so should enter only such exams.
+- An employer accepts every exam in the book, unless they're marked as accepting only the JLPT. A coordinator enters each sitting with the JLPT level that it certifies, so should enter only such exams.
 - Two sittings on one day are both shown as usable, but add one to the count. A booking at a lower level doesn't rule out a higher sitting on the same day, since the nurse may be able to switch.
 - Once registration has closed, a nurse is booked only after a coordinator has confirmed the registration.
 - Both deadlines include their last day. A booked sitting counts through its results day, and after that its result is listed as one to chase.
@@ -73,13 +76,22 @@ A visitor sees only the sign-in form. Nobody joins without an invitation.
 - An invitation can't be withdrawn once the nurse has an offer or a report. Disable the account instead.
 - An address can't be corrected. Whoever gets the link can see that record until the invitation is withdrawn or the account is disabled. README.md says what to do.
 
+### Employers who accept only the JLPT
+- The box starts unticked, also in an older book. It applies at once to all of that employer's offers, even met ones, and changes no report, deadline or request for more time.
+- A sitting is the JLPT if its exam's name is "JLPT", compared as other names are. Any other name, such as "JLPT mock", is another exam, so renaming a sitting can change counts.
+- For such an employer's offer, another exam brings no "Waiting for news", warning or date to ask for, and serves it in no plan, even "If extended". A report on it stays in the inbox, but doesn't say that it matters for that employer.
+- A pass or a fail in another exam still uses up its day, and a nurse can still report any exam.
+- Nobody unticks the box if their own confirmed pass in another exam would then meet an open offer of theirs that no JLPT pass has met. They're told that another coordinator has to. That includes a pass whose results aren't out yet because the server's clock was put back.
+- "JLPT only" is on each of those offers' cards, which the nurse sees too, and in the table of employers.
+- On the card, another exam's reason for not counting is "Not accepted by this employer", unless it's canceled. That comes before its level and its dates, also where the card says why the plan leaves the offer out.
+
 ### Plans
 - Only open offers that aren't met take part. A sitting serves an offer if it would count once the nurse's waiting registrations were confirmed. It serves it "If extended" if it would do so only with a later deadline: the date in a waiting request, or the suggested date under "Ask now" or "Check first".
 - A plan has one line for each exam day, from today on, with a sitting that serves an offer, earliest first. The line picks the sitting that serves the most offers without an extension, and then the most offers. Ties go to a confirmed registration, a waiting one, the lowest level, the earliest last day to register, and then the exam's name and the place, alphabetically.
 - Alphabetical order ignores case and accents, and puts "Hall 2" before "Hall 10".
 - A line's step is "Booked" if its registration is confirmed, and "To be confirmed" if that's waiting. Otherwise it's "Switch", which names that day's other uncanceled sittings with a confirmed or waiting registration, or "Register" if there are none.
 - A line is marked "Last chance" if it serves, without an extension, an offer whose only chance is that day. A late registration isn't a chance until it's confirmed.
-- A line leaves out each offer that has a chance that day, and whose level or present deadline its sitting misses. So an offer can be both left out and served "If extended".
+- A line leaves out each offer that has a chance that day, and whose level or present deadline its sitting misses, or whose employer doesn't accept its exam. So an offer can be both left out and served "If extended".
 - The plan is above the offers on a nurse's first screen and on their page, unless it's empty. Each line opens its sitting's report. A plan changes no count, standing, suggested date or letter.
 - A card advises registering for, switching to or sitting only the plan's picks, and says on which days the plan leaves its offer out. Its drawing still has every sitting that counts, but says "Register by" only of a pick, and "Registration closes" of the others.
 
