@@ -3,7 +3,7 @@ import ./reports { Entry, News, Report, Review }
 import ../src/examples { day, jlpt_july, sitting }
 
 fn entry(details: SittingDetails, reports: [(News, Review)] = []) -> Entry {
-  var made = Entry { sitting: Sitting { id: "", details, is_canceled: false } }
+  var made = Entry { sitting: Sitting { id: "", details, is_canceled: false, is_jlpt: true } }
   for (news, review) in reports {
     report = Report { news, review, reported_on: details.closes_on }
     if news == :registered { made.registration = report } else { made.result = report }

@@ -28,7 +28,9 @@ pub data SittingDetails {
   where closes_on <= held_on, "Registration has to close by the day of the exam.",
     held_on <= results_on, "Results can't come out before the exam."
 
-pub data Sitting { key id: Text, details: SittingDetails, is_canceled: Bool }
+// The server works out `is_jlpt` from the exam's name, once for each sitting, since comparing names
+// is too slow to do for every offer.
+pub data Sitting { key id: Text, details: SittingDetails, is_canceled: Bool, is_jlpt: Bool }
 
 pub fn SittingDetails.title(self) -> Text { "{@exam} {@level.label}" }
 

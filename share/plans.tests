@@ -43,7 +43,7 @@ fn draw_entries(edit rng: random.Rng) -> List<Entry> {
 
     news = [News.passed, :failed, :missed][rng.below(3)]
     entries.push(Entry {
-      sitting: Sitting { id: "{id}", details, is_canceled: rng.below(8) == 0 },
+      sitting: Sitting { id: "{id}", details, is_canceled: rng.below(8) == 0, is_jlpt: true },
       registration: draw_report(edit rng, :registered, one_in: 3),
       result: draw_report(edit rng, news, one_in: 12),
     })

@@ -58,7 +58,7 @@ fn report_and_take_back(nurse: TestClient, sitting_id: Str, news: News) {
 // Sends the writes whose arguments two_worlds can't make up. Each has to be refused.
 fn try_as_coordinator(nurse: TestClient, victim_id: Str, sitting_id: Str) {
   (details, today) = (jlpt_past(), day("2027-03-01"))
-  seen_sitting = Sitting { id: sitting_id, details, is_canceled: false }
+  seen_sitting = Sitting { id: sitting_id, details, is_canceled: false, is_jlpt: true }
   report = Report { news: :passed, note: "Score 112", reported_on: today }
   guess = Seen.of(Submission { nurse_id: victim_id, sitting: seen_sitting, report })
   for reply in [

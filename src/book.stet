@@ -6,6 +6,7 @@ import ../share/exams { Sitting }
 import ../share/placements { Offer }
 import ../share/reports { Entry, News, Report }
 import ./rows { ReportKey, SavedOffer, SavedSitting }
+import ./spelling
 import ./state { State }
 
 pub spec fn offer(db: State, id: Str) -> Offer? {
@@ -68,13 +69,16 @@ pub spec fn entry(db: State, nurse_id: Str, for_sitting: Sitting) -> Entry {
 }
 
 pub spec fn entry_at(db: State, nurse_id: Str, id: Str) -> Entry? {
-  saved = try db.sittings.row(id)
-  entry(db, nurse_id, Sitting { id, details: saved.details, is_canceled: saved.is_canceled })
+  entry(db, nurse_id, sitting(id, try db.sittings.row(id)))
+}
+
+pub spec fn sitting(id: Str, saved: SavedSitting) -> Sitting {
+  SavedSitting { details, is_canceled } = saved
+  Sitting { id, details, is_canceled, is_jlpt: spelling.key(details.exam) == spelling.key("JLPT") }
 }
 
 pub spec fn calendar(db: State) -> [Sitting] {
-  db.sittings.entries()
-    .map(((id, saved)) => Sitting { id, details: saved.details, is_canceled: saved.is_canceled })
+  db.sittings.entries().map(((id, saved)) => sitting(id, saved))
 }
 
 // Each sitting in the calendar, with this nurse's reports on it.

@@ -336,7 +336,7 @@ test "a waiting pass brings a warning on the row and beside the letter, but not 
 test "an owed result may supply a date, if its sitting is high enough" with test_tabs {
   play(() => {
     office = open_office()
-    july = Sitting { id: office.july, details: jlpt_july(), is_canceled: false }
+    july = Sitting { id: office.july, details: jlpt_july(), is_canceled: false, is_jlpt: true }
     office.cora.send(Server.sittings.delete(Seen.of(july)))
     _ = office.add_offer(office.ana_id, :n3, "2027-01-20")
     _ = office.add_offer(office.ben_id, :n2, "2027-01-20")

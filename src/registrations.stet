@@ -91,10 +91,7 @@ fn grouped(db: State, placed: [Placed]) -> List<Group> {
   }
 
   prove every it in placed {
-    if db.sittings.row(it.0) is some(saved) {
-      book.calendar(db)
-        .has(Sitting { id: it.0, details: saved.details, is_canceled: saved.is_canceled })
-    }
+    if db.sittings.row(it.0) is some(saved) { book.calendar(db).has(book.sitting(it.0, saved)) }
   }
 
   groups.sorted_by(place_in_list)

@@ -106,7 +106,7 @@ test "nobody is reminded of a sitting that has closed or been canceled" {
 }
 
 fn seen_july(office: Office) -> Seen<Sitting> {
-  Seen.of(Sitting { id: office.july, details: jlpt_july(), is_canceled: false })
+  Seen.of(Sitting { id: office.july, details: jlpt_july(), is_canceled: false, is_jlpt: true })
 }
 
 test "when two people remind at once, a nurse gets one mail" {

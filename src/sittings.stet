@@ -149,7 +149,8 @@ pub fn find(db: State, id: Str) -> Sitting {
 }
 
 fn shown(id: Str, saved: SavedSitting) -> Sitting {
-  Sitting { id, details: saved.details, is_canceled: saved.is_canceled }
+  is_jlpt = spelling.key(saved.details.exam) == spelling.key("JLPT")
+  Sitting { id, details: saved.details, is_canceled: saved.is_canceled, is_jlpt }
 }
 
 fn find_as_seen(db: State, seen: Seen<Sitting>) -> Sitting {

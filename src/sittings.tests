@@ -113,12 +113,12 @@ test "a canceled sitting stays canceled when it's edited" {
   play(() => {
     admin = signed_in("admin")
     id = admin.send(Server.sittings.add(jlpt_july()))
-    july = Sitting { id, details: jlpt_july(), is_canceled: false }
+    july = Sitting { id, details: jlpt_july(), is_canceled: false, is_jlpt: true }
     admin.send(Server.sittings.set_canceled(Seen.of(july), true))
     details = SittingDetails { ..july.details, place: "Cebu" }
     _ = admin.send(Server.sittings.update(id, Edit.of(july.details, details)))
     expect admin.send(Server.sittings.calendar()).sittings
-      == [Sitting { id, details, is_canceled: true }]
+      == [Sitting { id, details, is_canceled: true, is_jlpt: true }]
   })
 }
 

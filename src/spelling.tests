@@ -86,3 +86,17 @@ test "an edit may respell a row's own name, but can't give it another's" {
     }
   })
 }
+
+test "a sitting is the JLPT if its exam has that name, however it's typed" {
+  play(() => {
+    office = open_office()
+    for number, (exam, is_jlpt) in [
+      ("JLPT", true), ("jlpt", true), ("ＪＬＰＴ", true), (" Jlpt\u{3000}", true),
+      ("JLPT mock", false), ("JLPT N3", false), ("J LPT", false), ("J.TEST", false),
+    ] {
+      id = office.add_sitting(SittingDetails { ..jlpt_july(), exam, place: "Hall {number}" })
+      calendar = office.cora.send(Server.sittings.calendar())
+      expect calendar.sittings.first_where(it => it.id == id)?.is_jlpt == is_jlpt
+    }
+  })
+}

@@ -64,7 +64,7 @@ test "a sitting isn't called off under a pass that's reported at the same moment
   play(() => {
     (admin, (ana, _)) = (signed_in("admin"), invited("ana"))
     id = admin.send(Server.sittings.add(jlpt_past()))
-    past = Sitting { id, details: jlpt_past(), is_canceled: false }
+    past = Sitting { id, details: jlpt_past(), is_canceled: false, is_jlpt: true }
     put_off = sitting(:n3, "2026-09-02", "2026-12-06", "2027-03-02")
     way = each("cancel", "put off", "delete")
     simulate(only: [], () => {
