@@ -1,10 +1,11 @@
 // Counts the exam chances that a nurse has left for an offer.
 import time
-import ./exams { Level }
+import ./exams { Level, Sitting }
 import ./reports { Entry, Report }
 
-// What an offer depends on: a pass at this level or higher, announced by this day.
-pub data Goal { level: Level, deadline: time.Date }
+// What an offer depends on: a pass at this level or higher, announced by this day, in an exam that
+// the employer accepts.
+pub data Goal { level: Level, deadline: time.Date, is_jlpt_only: Bool }
 
 // The most urgent comes first. An offer `is_running` until it's met or closed.
 pub table Standing | label: Str         | needs_time: Bool | is_running: Bool {
@@ -19,13 +20,19 @@ pub table Standing | label: Str         | needs_time: Bool | is_running: Bool {
 
 pub data Outlook { standing: Standing, chances: Int = 0 }
 
+pub fn Goal.accepts_exam(self, sitting: Sitting) -> Bool { sitting.is_jlpt or not @is_jlpt_only }
+
 pub fn Goal.accepts_level(self, entry: Entry) -> Bool {
   entry.sitting.details.level.height >= @level.height
 }
 
+fn Goal.accepts(self, entry: Entry) -> Bool {
+  @accepts_exam(entry.sitting) and @accepts_level(entry)
+}
+
 pub fn Goal.is_in_time(self, entry: Entry) -> Bool { entry.sitting.details.results_on <= @deadline }
 
-pub fn Goal.fits(self, entry: Entry) -> Bool { @accepts_level(entry) and @is_in_time(entry) }
+pub fn Goal.fits(self, entry: Entry) -> Bool { @accepts(entry) and @is_in_time(entry) }
 
 pub fn Goal.counts(self, entry: Entry, today: time.Date) -> Bool {
   claim result == is_usable(entry, self, today)
@@ -75,7 +82,7 @@ pub fn Goal.exam_days(self, entries: [Entry], today: time.Date) -> List<time.Dat
 // else one more chance.
 pub fn Goal.next_to_help(self, entries: [Entry], today: time.Date) -> Entry? {
   claim if result is some(found) {
-    later = Goal { level: @level, deadline: found.sitting.details.results_on }
+    later = Goal { ..self, deadline: found.sitting.details.results_on }
     entries.has(found)
       and later.deadline > @deadline
       and (is_usable(found, later, today) or is_good_pass(found, later, today))
@@ -85,7 +92,7 @@ pub fn Goal.next_to_help(self, entries: [Entry], today: time.Date) -> Entry? {
 
   days = @exam_days(entries, today)
   entries
-    .filter(entry => @accepts_level(entry) and not @is_in_time(entry))
+    .filter(entry => @accepts(entry) and not @is_in_time(entry))
     .filter(
       entry => entry.status(today) == :passed
         or (entry.status(today).is_chance and not days.has(entry.sitting.details.held_on))
@@ -114,7 +121,7 @@ pub fn Goal.may_help_sooner(
 fn Goal.could_help_later(self, entry: Entry, entries: [Entry], today: time.Date) -> Bool {
   claim result == is_hope(entry, entries, self, today)
 
-  if @is_in_time(entry) or not @accepts_level(entry) { return false }
+  if @is_in_time(entry) or not @accepts(entry) { return false }
 
   // A pass meets the offer, but a booking only helps on a day that isn't a chance already.
   match entry.status(today) {
@@ -170,11 +177,16 @@ spec fn is_sufficient(tested: Level, needed: Level) -> Bool {
   }
 }
 
+spec fn is_accepted(entry: Entry, goal: Goal) -> Bool {
+  if goal.is_jlpt_only { entry.sitting.is_jlpt } else { true }
+}
+
 pub spec fn is_usable(entry: Entry, goal: Goal, today: time.Date) -> Bool {
   details = entry.sitting.details
   is_booked = entry.registration is some(booking) and booking.review is :confirmed
   has_result = entry.result is some(report) and report.review is not :sent_back
   is_sufficient(details.level, goal.level)
+    and is_accepted(entry, goal)
     and details.results_on <= goal.deadline
     and (today <= details.closes_on or is_booked)
     and not entry.sitting.is_canceled
@@ -188,6 +200,7 @@ pub spec fn is_good_pass(entry: Entry, goal: Goal, today: time.Date) -> Bool {
     and report.news is :passed
     and report.review is :confirmed
     and is_sufficient(entry.sitting.details.level, goal.level)
+    and is_accepted(entry, goal)
     and entry.sitting.details.results_on <= goal.deadline
     and entry.sitting.details.results_on <= today
     and not entry.sitting.is_canceled
@@ -199,6 +212,7 @@ spec fn could_still_save(entry: Entry, goal: Goal, today: time.Date) -> Bool {
   details = entry.sitting.details
   if entry.sitting.is_canceled
       or not is_sufficient(details.level, goal.level)
+      or not is_accepted(entry, goal)
       or details.results_on > goal.deadline {
     return false
   }

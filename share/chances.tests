@@ -1,9 +1,10 @@
 import ./exams { Level, Sitting, SittingDetails }
 import ./reports { Entry, News, Report, Review }
-import ../src/examples { day, jlpt_july, sitting }
+import ../src/examples { day, jlpt_july, nat_test, sitting }
 
 fn entry(details: SittingDetails, reports: [(News, Review)] = []) -> Entry {
-  var made = Entry { sitting: Sitting { id: "", details, is_canceled: false, is_jlpt: true } }
+  is_jlpt = details.exam == "JLPT"
+  var made = Entry { sitting: Sitting { id: "", details, is_canceled: false, is_jlpt } }
   for (news, review) in reports {
     report = Report { news, review, reported_on: details.closes_on }
     if news == :registered { made.registration = report } else { made.result = report }
@@ -13,11 +14,12 @@ fn entry(details: SittingDetails, reports: [(News, Review)] = []) -> Entry {
 }
 
 fn outlook(entries: [Entry], today: Str, level: Level = :n3, by: Str = "2027-08-25") -> Outlook {
-  Goal { level, deadline: day(by) }.outlook(entries, day(today))
+  Goal { level, deadline: day(by), is_jlpt_only: false }.outlook(entries, day(today))
 }
 
 fn ask_until(entries: [Entry], today: Str, by: Str = "2027-08-25") -> time.Date? {
-  helpful = Goal { level: :n3, deadline: day(by) }.next_to_help(entries, day(today))
+  helpful =
+    Goal { level: :n3, deadline: day(by), is_jlpt_only: false }.next_to_help(entries, day(today))
   helpful?.sitting.details.results_on
 }
 
@@ -109,7 +111,7 @@ test "an empty calendar leaves no chances, and no date to ask for" {
 // ## News that could bring the date forward
 
 fn may_be_enough(entries: [Entry], today: Str, by: Str = "2027-07-31") -> time.Date? {
-  goal = Goal { level: :n3, deadline: day(by) }
+  goal = Goal { level: :n3, deadline: day(by), is_jlpt_only: false }
   awaited = goal.may_help_sooner(ask_until(entries, today, by), entries, day(today))
   awaited?.sitting.details.results_on
 }
@@ -153,4 +155,24 @@ test "a late registration wouldn't help on a day that's already a chance" {
     entry(sitting(:n2, "2027-02-01", "2027-07-04", "2027-08-10"), [(:registered, :waiting)])
   expect may_be_enough([counted, copy same_day, december()], "2027-03-01") is none
   expect may_be_enough([same_day, december()], "2027-03-01") == day("2027-08-10")
+}
+
+// ## Employers who accept only the JLPT
+
+test "whatever is reported of another exam, it's as if that weren't in the calendar" {
+  reported = [(each(News.registered, :passed, :failed, :missed), each(Review.all))]
+  (other, today) =
+    (entry(nat_test(), reported), day(each("2027-03-01", "2027-06-05", "2027-07-26")))
+  deadline = day(each("2027-07-24", "2027-07-25", "2028-01-25"))
+  goal = Goal { level: :n3, deadline, is_jlpt_only: true }
+  expect goal.outlook([copy other, december()], today) == goal.outlook([december()], today)
+  expect goal.next_to_help([copy other, december()], today)
+    == goal.next_to_help([december()], today)
+  expect goal.may_help_sooner(none, [other], today) is none
+}
+
+test "the JLPT counts whether or not other exams do" {
+  goal = Goal { level: :n3, deadline: day("2028-01-25"), is_jlpt_only: each(false, true) }
+  chances = goal.outlook([entry(nat_test()), december()], day("2027-03-01")).chances
+  expect chances == if goal.is_jlpt_only { 1 } else { 2 }
 }

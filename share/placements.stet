@@ -6,14 +6,22 @@ import ./exams { Day, Level, Name }
 import ./reports { Entry, Note }
 
 // `contact` is the person to write to.
-pub data EmployerDetails { name: Name, city: Name, contact: Name? = none, email: Email? = none }
+pub data EmployerDetails {
+  name: Name,
+  city: Name,
+  contact: Name? = none,
+  email: Email? = none,
+  is_jlpt_only: Bool = false,
+}
 
 pub data Employer { key id: Text, details: EmployerDetails }
 
 // The job, and what the nurse has to do to get it. The nurse sees the note.
 pub data Terms { position: Name, level: Level, deadline: Day, note: Note = "" }
 
-pub fn Terms.goal(self) -> Goal { Goal { level: @level, deadline: @deadline } }
+pub fn Terms.goal(self, is_jlpt_only: Bool) -> Goal {
+  Goal { level: @level, deadline: @deadline, is_jlpt_only }
+}
 
 pub type Answer = waiting | agreed(until: time.Date) | refused
 
@@ -37,10 +45,20 @@ pub data Offer {
   requests: List<TimeRequest>,
 }
 
-pub data ListedOffer { offer: Offer, nurse: Text, employer: Text, city: Text, outlook: Outlook }
+// An offer, with all that its nurse may know of the employer.
+pub data ListedOffer {
+  offer: Offer,
+  nurse: Text,
+  employer: Text,
+  city: Text,
+  is_jlpt_only: Bool,
+  outlook: Outlook,
+}
 
-pub fn Offer.outlook(self, entries: [Entry], today: time.Date) -> Outlook {
-  spec goal = Goal { level: @terms.level, deadline: @terms.deadline }
+pub fn ListedOffer.goal(self) -> Goal { @offer.terms.goal(@is_jlpt_only) }
+
+pub fn Offer.outlook(self, is_jlpt_only: Bool, entries: [Entry], today: time.Date) -> Outlook {
+  spec goal = Goal { level: @terms.level, deadline: @terms.deadline, is_jlpt_only }
   claim result
     == if @is_closed {
       Outlook { standing: :closed, chances: 0 }
@@ -48,7 +66,8 @@ pub fn Offer.outlook(self, entries: [Entry], today: time.Date) -> Outlook {
       goal.outlook(entries, today)
     }
 
-  if @is_closed { Outlook { standing: :closed } } else { @terms.goal().outlook(entries, today) }
+  if @is_closed { return Outlook { standing: :closed } }
+  @terms.goal(is_jlpt_only).outlook(entries, today)
 }
 
 // ## Asking for more time
@@ -126,10 +145,15 @@ spec fn should_be_chased(offer: Offer, today: time.Date) -> Bool {
 }
 
 // Where the offer belongs on the list of employers, or none if it's not to be listed.
-pub spec fn place_by_the_rules(offer: Offer, entries: [Entry], today: time.Date) -> Urgency? {
+pub spec fn place_by_the_rules(
+  offer: Offer,
+  is_jlpt_only: Bool,
+  entries: [Entry],
+  today: time.Date,
+) -> Urgency? {
   opaque
 
-  goal = Goal { level: offer.terms.level, deadline: offer.terms.deadline }
+  goal = Goal { level: offer.terms.level, deadline: offer.terms.deadline, is_jlpt_only }
   standing = chances.standing_by_the_rules(entries, goal, today)
   if offer.is_closed or standing is :met { return none }
   if is_latest_answer(offer, :waiting) { return :asked }
@@ -146,26 +170,32 @@ pub spec fn place_by_the_rules(offer: Offer, entries: [Entry], today: time.Date)
 
 pub proof fn each_offer_has_its_place(
   offer: Offer,
+  is_jlpt_only: Bool,
   entries: [Entry],
   reordered: [Entry],
   today: time.Date,
 ) {
   require is_permutation(entries, reordered)
-  claim offer.urgency(offer.outlook(entries, today).standing)
-    == place_by_the_rules(offer, reordered, today)
+  claim offer.urgency(offer.outlook(is_jlpt_only, entries, today).standing)
+    == place_by_the_rules(offer, is_jlpt_only, reordered, today)
 
-  chances.order_makes_no_difference(entries, reordered, offer.terms.goal(), today)
+  chances.order_makes_no_difference(entries, reordered, offer.terms.goal(is_jlpt_only), today)
 }
 
 // No open offer runs out of chances without being listed, and a coordinator is never told to ask
 // at once about one that's safe.
-pub proof fn nobody_is_forgotten(offer: Offer, entries: [Entry], today: time.Date) {
-  spec goal = Goal { level: offer.terms.level, deadline: offer.terms.deadline }
+pub proof fn nobody_is_forgotten(
+  offer: Offer,
+  is_jlpt_only: Bool,
+  entries: [Entry],
+  today: time.Date,
+) {
+  spec goal = Goal { level: offer.terms.level, deadline: offer.terms.deadline, is_jlpt_only }
   spec is_stranded = not offer.is_closed and every entry in entries {
     not goal.counts(entry, today) and not goal.is_met_by(entry, today)
   }
 
-  spec urgency = offer.urgency(offer.outlook(entries, today).standing)
+  spec urgency = offer.urgency(offer.outlook(is_jlpt_only, entries, today).standing)
   claim if is_stranded { urgency is some(:ask_now | :check_first | :asked | :refused) }
 
   // Only a request about the present deadline excuses a coordinator from acting.

@@ -32,7 +32,8 @@ pub data Line { sitting: Sitting, reasons: Reasons }
 
 // An offer that takes part. `hoped` is its goal with the later deadline, if it has one.
 type Need { stake: Stake, hoped: Goal, chance_days: List<time.Date> }
-  claim @hoped.level == @stake.goal.level and @hoped.deadline >= @stake.goal.deadline
+  claim @hoped == Goal { ..@stake.goal, deadline: @hoped.deadline }
+  claim @hoped.deadline >= @stake.goal.deadline
 
 // The earliest exam day comes first.
 pub fn plan(offers: [ListedOffer], entries: [Entry], today: time.Date) -> List<Line> {
@@ -40,7 +41,8 @@ pub fn plan(offers: [ListedOffer], entries: [Entry], today: time.Date) -> List<L
 
   // No chance is dropped without a word.
   claim every listed in offers {
-    goal = Goal { level: listed.offer.terms.level, deadline: listed.offer.terms.deadline }
+    (terms, is_jlpt_only) = (listed.offer.terms, listed.is_jlpt_only)
+    goal = Goal { level: terms.level, deadline: terms.deadline, is_jlpt_only }
     every entry in entries {
       if listed.outlook.standing is not :met | :closed and is_chance_ahead(goal, entry, today) {
         has_line_for(result, entry.sitting.details.held_on, listed.offer.id, goal, entries, today)
@@ -122,14 +124,12 @@ fn days_of(entries: [Entry]) -> List<time.Date> {
 fn exam_day(entry: Entry) -> time.Date { entry.sitting.details.held_on }
 
 fn need_of(listed: ListedOffer, entries: [Entry], today: time.Date) -> Need {
-  claim result.stake.offer_id == listed.offer.id and result.stake.goal == listed.offer.terms.goal()
+  claim result.stake.offer_id == listed.offer.id and result.stake.goal == listed.goal()
   claim every entry in entries {
-    if is_chance_ahead(listed.offer.terms.goal(), entry, today) {
-      result.chance_days.has(exam_day(entry))
-    }
+    if is_chance_ahead(listed.goal(), entry, today) { result.chance_days.has(exam_day(entry)) }
   }
 
-  (offer, goal) = (listed.offer, listed.offer.terms.goal())
+  (offer, goal) = (listed.offer, listed.goal())
   later = match offer.urgency(listed.outlook.standing) {
     some(:asked) => offer.current_request()?.asked_for
     some(:ask_now | :check_first) => goal.next_to_help(entries, today)?.sitting.details.results_on

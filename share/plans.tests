@@ -13,8 +13,16 @@ test "the plan is the model's, for any calendar, reports and offers" (seed: u32)
     var offers = List<ListedOffer>()
     for id in 0..rng.below(4) {
       offer = draw_offer(edit rng, id)
-      outlook = offer.outlook(entries, today)
-      offers.push(ListedOffer { offer, nurse: "Ana", employer: "No. {id}", city: "Kobe", outlook })
+      is_jlpt_only = rng.below(3) == 0
+      outlook = offer.outlook(is_jlpt_only, entries, today)
+      offers.push(ListedOffer {
+        offer,
+        nurse: "Ana",
+        employer: "No. {id}",
+        city: "Kobe",
+        is_jlpt_only,
+        outlook,
+      })
     }
 
     expect plan(offers, entries, today) == model(offers, entries, today)
@@ -27,13 +35,14 @@ test "the plan is the model's, for any calendar, reports and offers" (seed: u32)
 fn date(number: Int) -> time.Date { day("2027-03-01").plus_days(number) else panic("too far") }
 
 const spellings: List<Text> = ["apo", "Baguio", "cebu"]
+const exam_names: List<Text> = ["j.test", "JLPT", "nat-test"]
 
 fn draw_entries(edit rng: random.Rng) -> List<Entry> {
   var entries = List<Entry>()
   for id in 0..rng.below(12) {
     held_on = 2 + rng.below(3)
     details = SittingDetails {
-      exam: spellings[rng.below(3)],
+      exam: exam_names[rng.below(3)],
       level: Level.all[rng.below(3)],
       place: spellings[rng.below(3)],
       closes_on: date(held_on - rng.below(3)),
@@ -43,7 +52,12 @@ fn draw_entries(edit rng: random.Rng) -> List<Entry> {
 
     news = [News.passed, :failed, :missed][rng.below(3)]
     entries.push(Entry {
-      sitting: Sitting { id: "{id}", details, is_canceled: rng.below(8) == 0, is_jlpt: true },
+      sitting: Sitting {
+        id: "{id}",
+        details,
+        is_canceled: rng.below(8) == 0,
+        is_jlpt: details.exam == "JLPT",
+      },
       registration: draw_report(edit rng, :registered, one_in: 3),
       result: draw_report(edit rng, news, one_in: 12),
     })
@@ -141,9 +155,14 @@ fn model_line(entry: Entry, running: [ListedOffer], entries: [Entry], today: tim
   }
 
   for listed in running {
-    goal = listed.offer.terms.goal()
+    goal = listed.goal()
     stake = Stake { offer_id: listed.offer.id, employer: listed.employer, goal }
     has_chance = same_day.any(it => goal.counts(it, today))
+    if listed.is_jlpt_only and entry.sitting.details.exam != "JLPT" {
+      if has_chance { reasons.leaves_out.push(stake) }
+      continue
+    }
+
     if goal.counts(confirmed, today) {
       reasons.serves.push(stake)
       if has_chance and listed.outlook.chances == 1 { reasons.is_last_chance = true }
@@ -164,5 +183,5 @@ fn later_deadline(listed: ListedOffer, entries: [Entry], today: time.Date) -> ti
   }
 
   if listed.outlook.chances > 0 { return none }
-  listed.offer.terms.goal().next_to_help(entries, today)?.sitting.details.results_on
+  listed.goal().next_to_help(entries, today)?.sitting.details.results_on
 }

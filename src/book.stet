@@ -2,6 +2,7 @@
 // shares no code with the queries, so that one slip can't change both.
 import time
 import server/private_rows { Private }
+import ../share/chances { Goal }
 import ../share/exams { Sitting }
 import ../share/placements { Offer }
 import ../share/reports { Entry, News, Report }
@@ -14,6 +15,18 @@ pub spec fn offer(db: State, id: Str) -> Offer? {
   SavedOffer { employer_id, terms, is_closed, requests } =
     try stored.read(private_rows.read_as(stored.owner))
   Offer { id, nurse_id: stored.owner, employer_id, terms, is_closed, requests }
+}
+
+pub spec fn is_jlpt_only(db: State, employer_id: Str) -> Bool {
+  db.employers.row(employer_id)?.details.is_jlpt_only == true
+}
+
+pub spec fn goal(db: State, it: Offer) -> Goal {
+  Goal {
+    level: it.terms.level,
+    deadline: it.terms.deadline,
+    is_jlpt_only: is_jlpt_only(db, it.employer_id),
+  }
 }
 
 // These are all of this nurse's offers, and no others, in the order of their ids.

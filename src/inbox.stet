@@ -49,7 +49,7 @@ pub fn waiting_in(record: Record) -> List<Waiting> {
 
 fn employers_served(record: Record, entry: Entry) -> List<Text> {
   record.offers
-    .filter(it => it.outlook.standing.is_running and it.offer.terms.goal().fits(entry))
+    .filter(it => it.outlook.standing.is_running and it.goal().fits(entry))
     .map(it => it.employer)
 }
 

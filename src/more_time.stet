@@ -97,12 +97,14 @@ pub fn cases_in(db: State, record: Record) -> List<Case> {
 
   var cases = List<Case>()
   for listed in record.offers {
-    (offer, goal) = (listed.offer, listed.offer.terms.goal())
+    (offer, goal) = (listed.offer, listed.goal())
     spec saved = book.entries(db, record.nurse_id)
     prove if is_true {
       offer.urgency(listed.outlook.standing) == place_of(db, offer, record.today)
     } by {
-      placements.each_offer_has_its_place(offer, record.entries, saved, record.today)
+      placements.each_offer_has_its_place(
+        offer, listed.is_jlpt_only, record.entries, saved, record.today,
+      )
     }
 
     urgency = offer.urgency(listed.outlook.standing) else continue
@@ -131,7 +133,8 @@ pub fn cases_in(db: State, record: Record) -> List<Case> {
 }
 
 spec fn place_of(db: State, offer: Offer, day: time.Date) -> Urgency? {
-  placements.place_by_the_rules(offer, book.entries(db, offer.nurse_id), day)
+  is_jlpt_only = book.is_jlpt_only(db, offer.employer_id)
+  placements.place_by_the_rules(offer, is_jlpt_only, book.entries(db, offer.nurse_id), day)
 }
 
 spec fn is_listed_if_due(db: State, offer: Offer, cases: [Case], day: time.Date) -> Bool {
@@ -142,7 +145,7 @@ spec fn is_listed_if_due(db: State, offer: Offer, cases: [Case], day: time.Date)
 // has the right date to ask for and the right warning about that date.
 spec fn is_true_case(db: State, case: Case, day: time.Date) -> Bool {
   (offer, suggested) = (case.listed.offer, case.helpful?.sitting.details.results_on)
-  (entries, goal) = (book.entries(db, offer.nurse_id), offer.terms.goal())
+  (entries, goal) = (book.entries(db, offer.nurse_id), book.goal(db, offer))
   book.offer(db, offer.id) == offer
     and case.urgency == place_of(db, offer, day)
     and case.employer.id == offer.employer_id

@@ -25,7 +25,7 @@ spec fn look_alike(a: State, b: State, nurse_id: Str) -> Bool {
     and every key: ReportKey { key.0 != nurse_id or report_looks_alike(a, b, key) }
 }
 
-// A nurse sees their own offer, with its employer's name and city.
+// A nurse sees their own offer, with its employer's name and city, and which exams they accept.
 spec fn offer_looks_alike(a: State, b: State, nurse_id: Str, id: Str) -> Bool {
   if a.offers.row(id)?.owner != nurse_id { return b.offers.row(id)?.owner != nurse_id }
   offer = book.offer(a, id) else return false
@@ -33,6 +33,7 @@ spec fn offer_looks_alike(a: State, b: State, nurse_id: Str, id: Str) -> Bool {
   book.offer(b, id) == offer
     and in_a?.details.name == in_b?.details.name
     and in_a?.details.city == in_b?.details.city
+    and in_a?.details.is_jlpt_only == in_b?.details.is_jlpt_only
 }
 
 // They see their own report, with the name of its reviewer.

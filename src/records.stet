@@ -1,7 +1,7 @@
 // A nurse's record: their offers, and the sittings that those are counted from.
 import time
 import server/backend { Now, Staff, User }
-import ../share/chances { Goal, Outlook }
+import ../share/chances { Goal }
 import ../share/exams { Sitting }
 import ../share/placements { ListedOffer, Offer }
 import ../share/reports
@@ -123,22 +123,23 @@ pub fn all_listed(
   entries: [Entry],
   day: time.Date,
 ) -> List<ListedOffer> {
-  offers.map(offer => listed(db, offer, offer.outlook(entries, day)))
+  offers.map(offer => listed(db, offer, entries, day))
 }
 
-fn listed(db: State, offer: Offer, outlook: Outlook) -> ListedOffer {
+fn listed(db: State, offer: Offer, entries: [Entry], day: time.Date) -> ListedOffer {
   employer = db.employers.get(offer.employer_id) else panic("an offer's employer is never deleted")
   ListedOffer {
     offer,
     nurse: account.name_of(db, offer.nurse_id),
     employer: employer.details.name,
     city: employer.details.city,
-    outlook,
+    is_jlpt_only: employer.details.is_jlpt_only,
+    outlook: offer.outlook(employer.details.is_jlpt_only, entries, day),
   }
 }
 
 // The record has all of this nurse's offers and reports, and no others, and each offer's outlook is
-// worked out from those.
+// worked out from those and its own employer's box.
 pub spec fn is_true_record(db: State, record: Record, nurse_id: Str, day: time.Date) -> Bool {
   are_all_there = every id: Text {
     if book.offer(db, id) is some(offer) and offer.nurse_id == nurse_id {
@@ -149,7 +150,8 @@ pub spec fn is_true_record(db: State, record: Record, nurse_id: Str, day: time.D
   are_all_right = every it in record.offers {
     it.offer.nurse_id == nurse_id
       and book.offer(db, it.offer.id) == it.offer
-      and it.outlook == it.offer.outlook(record.entries, day)
+      and it.is_jlpt_only == book.is_jlpt_only(db, it.offer.employer_id)
+      and it.outlook == it.offer.outlook(it.is_jlpt_only, record.entries, day)
   }
 
   record.nurse_id == nurse_id

@@ -3,7 +3,6 @@ import time
 import extra/text_order
 import server/backend { Now, Staff }
 import ../share/chances
-import ../share/chances { Goal }
 import ../share/exams { Sitting }
 import ../share/placements { Offer }
 import ../share/plans
@@ -127,16 +126,10 @@ fn rows_in(db: State, record: Record) -> List<Placed> {
             plan,
             exam_day,
             listed.offer.id,
-            listed.offer.terms.goal(),
+            listed.goal(),
             record.entries,
             record.today,
-          )
-            and not plans.is_covered(
-              listed.offer.terms.goal(),
-              exam_day,
-              record.entries,
-              record.today,
-            )
+          ) and not plans.is_covered(listed.goal(), exam_day, record.entries, record.today)
         }
       }
     }
@@ -150,11 +143,11 @@ fn rows_in(db: State, record: Record) -> List<Placed> {
             plan,
             exam_day,
             offer.id,
-            offer.terms.goal(),
+            book.goal(db, offer),
             record.entries,
             record.today,
           )
-          and not plans.is_covered(offer.terms.goal(), exam_day, record.entries, record.today) {
+          and not plans.is_covered(book.goal(db, offer), exam_day, record.entries, record.today) {
         is_placed(db, placed, offer, exam_day)
       }
     }
@@ -197,7 +190,7 @@ spec fn is_uncovered_chance(db: State, offer: Offer, exam_day: time.Date, day: t
   opaque
 
   entries = book.entries(db, offer.nurse_id)
-  goal = Goal { level: offer.terms.level, deadline: offer.terms.deadline }
+  goal = book.goal(db, offer)
   not offer.is_closed
     and (every entry in entries { not chances.is_good_pass(entry, goal, day) })
     and not plans.is_covered(goal, exam_day, entries, day)

@@ -2,7 +2,6 @@
 import time
 import server/private_rows { Private }
 import ../share/chances
-import ../share/chances { Goal }
 import ../share/reports { Topic }
 import ./book
 import ./rows { ReportKey, SavedOffer, SavedReport }
@@ -63,7 +62,8 @@ fn are_twins(a: Private<SavedOffer>, b: Private<SavedOffer>) -> Bool {
   nurse = private_rows.read_as(a.owner)
   (some(one), some(other)) = (a.read(nurse), b.read(nurse)) else return false
   one.employer_id == other.employer_id
-    and one.terms.goal() == other.terms.goal()
+    and one.terms.level == other.terms.level
+    and one.terms.deadline == other.terms.deadline
     and spelling.key(one.terms.position) == spelling.key(other.terms.position)
 }
 
@@ -230,7 +230,7 @@ pub spec fn meets_no_offer_of(before: State, after: State, person_id: Str) -> Bo
 
 spec fn is_met(db: State, offer_id: Str, nurse_id: Str, day: time.Date) -> Bool {
   offer = book.offer(db, offer_id) else return false
-  goal = Goal { level: offer.terms.level, deadline: offer.terms.deadline }
+  goal = book.goal(db, offer)
   offer.nurse_id == nurse_id and not offer.is_closed and any id: Text {
     book.entry_at(db, nurse_id, id) is some(entry) and chances.is_good_pass(entry, goal, day)
   }

@@ -3,13 +3,13 @@ import locale
 import time
 import ../../share/chances { Goal }
 import ../../share/exams { SittingDetails }
-import ../../share/placements { Offer }
+import ../../share/placements { ListedOffer }
 import ../../share/plans { Line, Step }
 import ../../share/reports { Entry }
 import ./wording { days_away, sitting_name }
 
-pub fn advice(offer: Offer, entries: [Entry], plan: [Line], today: time.Date) -> Text {
-  goal = offer.terms.goal()
+pub fn advice(listed: ListedOffer, entries: [Entry], plan: [Line], today: time.Date) -> Text {
+  (offer, goal) = (listed.offer, listed.goal())
   if entries.first_where(entry => goal.is_met_by(entry, today)) is some(pass) {
     return "The pass in {sitting_name(pass.sitting)} is confirmed. Omedetō!"
   }
@@ -20,7 +20,7 @@ pub fn advice(offer: Offer, entries: [Entry], plan: [Line], today: time.Date) ->
     sentences.push(left_out(goal, line.sitting.details))
   }
 
-  if sentences.is_empty() { way_out(offer, entries, plan, today) } else { sentences.join(" ") }
+  if sentences.is_empty() { way_out(listed, entries, plan, today) } else { sentences.join(" ") }
 }
 
 fn left_out(goal: Goal, pick: SittingDetails) -> Text {
@@ -34,8 +34,8 @@ fn left_out(goal: Goal, pick: SittingDetails) -> Text {
 }
 
 // Registration for the later sitting may close before the employer has answered.
-fn way_out(offer: Offer, entries: [Entry], plan: [Line], today: time.Date) -> Text {
-  entry = offer.terms.goal().next_to_help(entries, today)
+fn way_out(listed: ListedOffer, entries: [Entry], plan: [Line], today: time.Date) -> Text {
+  entry = listed.goal().next_to_help(entries, today)
     else return "No sitting is left in time, and the calendar has no later one that would help."
   until = entry.sitting.details.results_on
   moving: Text = "Moving the deadline to {locale.date(until)}"
@@ -46,7 +46,7 @@ fn way_out(offer: Offer, entries: [Entry], plan: [Line], today: time.Date) -> Te
   hope: Text = "No sitting is left in time. {moving} would bring in"
   line = plan.first_where(it => {
     it.sitting.details.results_on <= until
-      and it.reasons.if_extended.any(stake => stake.offer_id == offer.id)
+      and it.reasons.if_extended.any(stake => stake.offer_id == listed.offer.id)
   }) else return "{hope} {entry.sitting.details.title()}."
 
   (pick, step) = (line.sitting.details, line.reasons.step)

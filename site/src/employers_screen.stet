@@ -53,7 +53,7 @@ view EmployersScreen() at "/employers" in Shell {
 }
 
 fn row_for(employer: Employer) -> Row {
-  EmployerDetails { name, city, contact, email } = employer.details
+  EmployerDetails { name, city, contact, email, is_jlpt_only: _ } = employer.details
   address = email.map(it => "{it}") else ""
   Row { id: employer.id, name, city, contact: contact else "", email: address }
 }

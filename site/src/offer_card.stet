@@ -40,12 +40,12 @@ view OfferCard(listed: ListedOffer, record: Record, plan: List<Line>, on.open: T
     </header>
     if not @terms.note.is_blank() { <p class="note">{@terms.note}</p> }
     if @standing != :closed {
-      <p class="advice">{advice(listed.offer, record.entries, plan, record.today)}</p>
+      <p class="advice">{advice(listed, record.entries, plan, record.today)}</p>
     }
     <RequestHistory offer={listed.offer}/>
     if @standing.is_running {
       <Sittings
-        goal={@terms.goal()}
+        goal={listed.goal()}
         outlook={listed.outlook}
         record={record}
         plan={plan}
