@@ -2,16 +2,19 @@
 // other test of who the user is goes here. Offers and reports are private rows, which only this
 // file can open.
 import calls
+import time
 import server/backend { Staff, Tx, User }
 import server/members { Member }
 import server/private_rows { Private }
 import ../share/exams { Sitting }
-import ../share/placements { Offer }
+import ../share/placements { Offer, Terms }
 import ../share/reports { Entry, Report, Topic }
 import ./book
 import ./roles { Role }
 import ./rows { ReportKey, SavedOffer, SavedReport }
+import ./sittings
 import ./state { State }
+import ./today
 
 pub fn is_coordinator(user: User) -> Bool { user.role >= Role.coordinator.rank() }
 pub fn is_admin(user: User) -> Bool { user.role >= Role.admin.rank() }
@@ -68,6 +71,32 @@ pub fn check_may_change_sitting(db: State, staff: Staff, tx: Tx, id: Str) {
       )
     }
   }
+}
+
+// ## Employers
+
+// Once an employer accepts any exam, a pass that they didn't accept could meet an offer.
+pub fn check_may_accept_any_exam(db: State, staff: Staff, tx: Tx, employer_id: Str) {
+  (user, day) = (User.of_staff(staff), today.in_manila(tx.now))
+  entries = sittings.all(db).map(sitting => entry(db, user, tx.user_id, sitting))
+  for offer in offers_of(db, user, tx.user_id) {
+    if offer.employer_id == employer_id
+        and not offer.is_closed
+        and is_met_only_by_another_exam(offer.terms, entries, day) {
+      fail calls.forbidden(
+        "That would meet your own offer, so another coordinator has to untick the box."
+      )
+    }
+  }
+}
+
+// If the server's clock has been put back, a pass would meet the offer later, on its results day.
+fn is_met_only_by_another_exam(terms: Terms, entries: [Entry], from: time.Date) -> Bool {
+  entries.any(pass => {
+    day = max(from, pass.sitting.details.results_on)
+    terms.goal(is_jlpt_only: false).is_met_by(pass, day)
+      and not entries.any(it => terms.goal(is_jlpt_only: true).is_met_by(it, day))
+  })
 }
 
 // ## Offers

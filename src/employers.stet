@@ -2,6 +2,7 @@
 import calls { Edit, Seen }
 import server/backend { Staff, Tx }
 import ../share/placements { Employer, EmployerDetails }
+import ./access
 import ./rows { SavedEmployer }
 import ./spelling
 import ./state { State }
@@ -18,14 +19,19 @@ export mutation add(_: Staff, edit db: State, edit tx: Tx, details: EmployerDeta
 }
 
 export mutation update(
-  _: Staff,
+  staff: Staff,
   edit db: State,
+  edit tx: Tx,
   id: Text,
   change: Edit<EmployerDetails>,
 ) -> EmployerDetails {
   saved = find(db, id)
   details = change.over(saved.details)
   if not are_twins(details, saved.details) { check_not_entered(db, details) }
+  if saved.details.is_jlpt_only and not details.is_jlpt_only {
+    access.check_may_accept_any_exam(db, staff, tx, id)
+  }
+
   db.employers.put(id, SavedEmployer { details })
   details
 }

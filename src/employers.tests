@@ -1,8 +1,15 @@
+import calls { Edit, Seen }
 import test_tabs { css, role }
-import server/scenarios
+import server/scenarios { TestClient, move_clock }
+import ../share/exams { SittingDetails }
 import ./account { joined, signed_in }
-import ./examples { sakura }
+import ./examples { sakura, sitting }
 import ./main { play }
+import ./office { Office, first_offer, open_office }
+import ./offers
+import ./people
+import ./reporting
+import ./reviews
 
 with scenarios, test_tabs
 
@@ -57,5 +64,90 @@ test "a nurse can't see or add employers" {
     ana = joined("ana")
     expect ana.send(Server.employers.list()) fails e and e.kind is :forbidden
     expect ana.send(Server.employers.add(sakura())) fails e and e.kind is :forbidden
+  })
+}
+
+// ## A coordinator who has an offer of their own
+
+const ask_another = "That would meet your own offer, so another coordinator has to untick the box."
+
+// Its results come out the day before a scene begins.
+fn past_nat_test() -> SittingDetails {
+  SittingDetails { ..sitting(:n3, "2027-01-08", "2027-02-07", "2027-02-28"), exam: "NAT-TEST" }
+}
+
+// Sakura is ticked, and Ana needs N3 by September 30. This also returns the past NAT-TEST's id.
+fn open_with_ticked_offer() -> (Office, Text) {
+  office = open_office()
+  _ = office.add_offer(office.ana_id, :n3, "2027-09-30")
+  office.set_jlpt_only(office.cora, true)
+  past = office.add_sitting(past_nat_test())
+  (office, past)
+}
+
+fn promote_ana(office: Office) -> TestClient {
+  signed_in("admin").send(Server.people.set_role(office.ana_id, :coordinator))
+  signed_in("ana")
+}
+
+test "nobody meets their own offer by unticking its employer's box" {
+  play(() => {
+    (office, past) = open_with_ticked_offer()
+    office.cora.send(Server.reviews.record(office.ana_id, past, :passed, ""))
+    ana = promote_ana(office)
+    tick = EmployerDetails { ..sakura(), is_jlpt_only: true }
+    expect office.set_jlpt_only(ana, false) fails e
+      and e.kind is :forbidden
+      and e.message == ask_another
+    expect first_offer(ana).outlook.standing == :last_chance
+
+    // She can still change the rest.
+    moved = EmployerDetails { ..tick, city: "Kyoto" }
+    _ = ana.send(Server.employers.update(office.sakura, Edit.of(tick, moved)))
+    _ = office.cora.send(Server.employers.update(office.sakura, Edit.of(moved, sakura())))
+    expect first_offer(ana).outlook.standing == :met
+    office.set_jlpt_only(ana, true)
+    expect first_offer(ana).outlook.standing == :last_chance
+  })
+}
+
+test "nor by unticking it while the clock is put back to before their results day" {
+  play(() => {
+    (office, past) = open_with_ticked_offer()
+    office.cora.send(Server.reviews.record(office.ana_id, past, :passed, ""))
+    ana = promote_ana(office)
+    move_clock(-48h)
+    expect office.set_jlpt_only(ana, false) fails e and e.message == ask_another
+  })
+}
+
+type Harmless = no_pass | unconfirmed | too_low | closed | met_by_the_jlpt | other_employer
+
+test "a coordinator may untick the box whenever that meets no offer of theirs" {
+  play(() => {
+    ((office, past), why) = (open_with_ticked_offer(), each(Harmless.all))
+    (cora, offer) = (office.cora, Seen.of(first_offer(office.ana).offer))
+    cora.send(Server.reviews.record(office.ben_id, past, :passed, ""))
+    _ = office.add_offer(office.ben_id, :n3, "2027-09-30")
+    if why is not :no_pass | :unconfirmed {
+      cora.send(Server.reviews.record(office.ana_id, past, :passed, ""))
+    }
+
+    if why is :too_low | :other_employer { cora.send(Server.offers.delete(offer)) }
+    match why {
+      :no_pass => {}
+      :unconfirmed => office.ana.send(Server.reporting.report(past, :passed, ""))
+      :too_low => _ = office.add_offer(office.ana_id, :n2, "2027-09-30")
+      :closed => cora.send(Server.offers.set_closed(offer, true))
+      :other_employer => _ = office.add_midori_offer(office.ana_id, :n3, "2027-09-30")
+      :met_by_the_jlpt => {
+        // This one's results came out after the NAT-TEST's.
+        jlpt = office.add_sitting(sitting(:n3, "2026-09-02", "2026-12-06", "2027-03-01"))
+        cora.send(Server.reviews.record(office.ana_id, jlpt, :passed, ""))
+      }
+    }
+
+    office.set_jlpt_only(promote_ana(office), false)
+    expect first_offer(office.ben).outlook.standing == :met
   })
 }

@@ -1,5 +1,5 @@
 // A small placement office, which most scenes start from.
-import calls { Seen }
+import calls { Edit, Seen }
 import time
 import server/scenarios { TestClient, move_clock }
 import ../share/exams { Level, SittingDetails }
@@ -60,6 +60,13 @@ pub fn Office.fill_calendar(self) -> Text {
 pub fn Office.add_midori_offer(self, nurse_id: Str, level: Level, deadline: Str) -> Text {
   midori = @cora.send(Server.employers.add(EmployerDetails { name: "Midori", city: "Kobe" }))
   @cora.send(Server.offers.add(nurse_id, midori, terms(level, deadline)))
+}
+
+// Ticks or unticks Sakura's "Accepts only the JLPT", as this person.
+pub fn Office.set_jlpt_only(self, person: TestClient, is_jlpt_only: Bool) {
+  was = EmployerDetails { ..sakura(), is_jlpt_only: not is_jlpt_only }
+  change = Edit.of(was, EmployerDetails { ..sakura(), is_jlpt_only })
+  _ = person.send(Server.employers.update(@sakura, change))
 }
 
 // Sets the server's date, and signs everyone in again, since their sessions may have ended.
