@@ -35,6 +35,29 @@ test "a coordinator adds an employer, edits them and deletes them" {
   })
 }
 
+test "the box starts unticked, and either form can tick it" {
+  play(() => {
+    (tab, box) = (signed_in("admin").open_tab("/employers"), "Accepts only the JLPT")
+    is_ticked_at_first = each(false, true)
+    tab.click("Add an employer")
+    expect not tab.is_checked(box)
+    expect tab.has_text(role(:dialog), "A sitting is the JLPT if its exam's name is “JLPT”")
+    tab.type("Name", "Aoba Care Home")
+    tab.type(role(:field, "City"), "Sendai")
+    if is_ticked_at_first { tab.click(box) }
+    tab.click("Add")
+
+    for is_ticked in [is_ticked_at_first, not is_ticked_at_first, is_ticked_at_first] {
+      expect tab.texts(css("td"))[4] == if is_ticked { "JLPT only" } else { "Any exam" }
+      tab.click("Change Aoba Care Home")
+      tab.click("Edit")
+      expect tab.is_checked(box) == is_ticked
+      tab.click(box)
+      tab.click("Save")
+    }
+  })
+}
+
 test "an employer isn't entered twice, though two in different cities may share a name" {
   play(() => {
     admin = signed_in("admin")

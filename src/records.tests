@@ -1,11 +1,14 @@
 // What an offer's card shows, against answers that were worked out by hand.
+import calls { Seen }
 import test_tabs { BrowserTab, css, wait }
 import server/scenarios
+import ../share/exams { SittingDetails }
 import ./examples { jlpt_past, sitting }
 import ./main { play }
 import ./office { Office, open_office, submission }
 import ./reporting
 import ./reviews
+import ./sittings
 
 with scenarios, test_tabs
 
@@ -45,6 +48,39 @@ test "a card draws the sittings that count, and says why the others don't" {
     // Once she's registered for July 4, the other sitting on that day is no use to her.
     office.ana.send(Server.reporting.report(office.july, :registered, ""))
     expect advice(tab)[1] == "Next: register for JLPT N3 in Manila by Apr 20, 2027, in 50 days."
+  })
+}
+
+test "a card gives an exam that isn't accepted as the reason, unless the sitting is canceled" {
+  play(() => {
+    office = open_office()
+    for details in [
+      sitting(:n3, "2027-04-20", "2027-05-09", "2027-06-09"),  // canceled below
+      sitting(:n4, "2027-04-20", "2027-05-10", "2027-06-09"),  // too low
+      sitting(:n3, "2027-02-28", "2027-05-11", "2027-06-09"),  // closed
+      sitting(:n3, "2027-08-01", "2027-09-05", "2027-10-01"),  // too late
+    ] {
+      _ = office.add_sitting(SittingDetails { ..details, exam: "NAT-TEST" })
+    }
+
+    calendar = office.cora.send(Server.sittings.calendar())
+    first = calendar.sittings.min_by(it => it.details.held_on) else panic("there are five")
+    office.cora.send(Server.sittings.set_canceled(Seen.of(first), true))
+
+    // With a second chance, the drawing has no need of the sitting that's too late.
+    _ = office.add_sitting(sitting(:n3, "2027-04-20", "2027-06-06", "2027-07-01"))
+    _ = office.add_offer(office.ana_id, :n3, "2027-09-30")
+    tab = office.ana.open_tab("/")
+    tab.click("Why 4 other sittings don't count")
+    expect tab.texts(css(".left-out span"))
+      == ["Canceled", "Below N3", "Registration closed", "Results are 1 day too late"]
+    expect not tab.is_visible("JLPT only")
+
+    office.set_jlpt_only(office.cora, true)
+    wait(3s)
+    refused = "Not accepted by this employer"
+    expect tab.texts(css(".left-out span")) == ["Canceled", refused, refused, refused]
+    expect tab.is_visible("JLPT only")
   })
 }
 

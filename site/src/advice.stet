@@ -2,7 +2,7 @@
 import locale
 import time
 import ../../share/chances { Goal }
-import ../../share/exams { SittingDetails }
+import ../../share/exams { Sitting }
 import ../../share/placements { ListedOffer }
 import ../../share/plans { Line, Step }
 import ../../share/reports { Entry }
@@ -17,14 +17,17 @@ pub fn advice(listed: ListedOffer, entries: [Entry], plan: [Line], today: time.D
   var sentences = entries.filter(it => goal.hangs_on(it, today)).map(it => loose_end(it, today))
   if next_step(goal, entries, plan, today) is some(step) { sentences.push(step) }
   for line in plan.filter(it => it.reasons.leaves_out.any(stake => stake.offer_id == offer.id)) {
-    sentences.push(left_out(goal, line.sitting.details))
+    sentences.push(left_out(goal, line.sitting))
   }
 
   if sentences.is_empty() { way_out(listed, entries, plan, today) } else { sentences.join(" ") }
 }
 
-fn left_out(goal: Goal, pick: SittingDetails) -> Text {
-  fault: Text = if pick.level.height < goal.level.height {
+fn left_out(goal: Goal, sitting: Sitting) -> Text {
+  pick = sitting.details
+  fault: Text = if not goal.accepts_exam(sitting) {
+    "is not accepted by this employer"
+  } else if pick.level.height < goal.level.height {
     "is below {goal.level.label}"
   } else {
     "reports after the deadline"
@@ -89,6 +92,7 @@ fn step_for(entry: Entry, plan: [Line], today: time.Date) -> (time.Date, Text)? 
 pub fn why_not_counted(goal: Goal, entry: Entry, today: time.Date) -> Text {
   details = entry.sitting.details
   if entry.sitting.is_canceled { return "Canceled" }
+  if not goal.accepts_exam(entry.sitting) { return "Not accepted by this employer" }
   if not goal.accepts_level(entry) { return "Below {goal.level.label}" }
   if goal.is_in_time(entry) { return entry.status(today).label }
   late_by = time.days_between(goal.deadline, details.results_on)

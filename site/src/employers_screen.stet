@@ -11,7 +11,7 @@ import ../../src/employers
 import ./form_parts { FormButtons, FormDialog }
 import ./layout { Field, Shell }
 
-data Row { id: Text, name: Text, city: Text, contact: Text, email: Text }
+data Row { id: Text, name: Text, city: Text, contact: Text, email: Text, accepts: Text }
 
 Row is fields.Fields
 
@@ -23,6 +23,7 @@ view EmployersScreen() at "/employers" in Shell {
     data_table.column("city", "City"),
     data_table.column("contact", "Contact"),
     data_table.column("email", "Email"),
+    data_table.column("accepts", "Accepts"),
     data_table.actions_column("Actions"),
   ]
   live table = data_table.table(@rows, row => row.id, @columns, default_sort: "name")
@@ -33,7 +34,7 @@ view EmployersScreen() at "/employers" in Shell {
   <header>
     <hgroup>
       <h1>"Employers"</h1>
-      <p>"Nurses see an employer's name and city, and only on their own offers."</p>
+      <p>"Nurses see an employer's name, city and which exams they accept, and only on their own offers."</p>
     </hgroup>
     <button class="primary" on.click={@is_adding = true}>"Add an employer"</button>
   </header>
@@ -53,9 +54,10 @@ view EmployersScreen() at "/employers" in Shell {
 }
 
 fn row_for(employer: Employer) -> Row {
-  EmployerDetails { name, city, contact, email, is_jlpt_only: _ } = employer.details
+  EmployerDetails { name, city, contact, email, is_jlpt_only } = employer.details
   address = email.map(it => "{it}") else ""
-  Row { id: employer.id, name, city, contact: contact else "", email: address }
+  accepts = if is_jlpt_only { "JLPT only" } else { "Any exam" }
+  Row { id: employer.id, name, city, contact: contact else "", email: address, accepts }
 }
 
 view EmployerMenu(employer: Employer, on.edit) {
@@ -121,5 +123,14 @@ view EmployerFields(edit details: Draft<EmployerDetails>) {
   <div class="fields">
     <Field label="Who to write to (optional)" value={edit @details.contact}/>
     <Field label="Their email (optional)" type="email" value={edit @details.email}/>
+  </div>
+  <div>
+    <label>
+      <input type="checkbox" aria-describedby="jlpt-hint" checked={edit @details.is_jlpt_only}/>
+      "Accepts only the JLPT"
+    </label>
+    <small id="jlpt-hint" class="muted">
+      "A sitting is the JLPT if its exam's name is “JLPT”, whatever its case or the width of its letters. Any other name is another exam. This applies at once to all of this employer's offers."
+    </small>
   </div>
 }
