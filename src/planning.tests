@@ -21,7 +21,7 @@ const by_september = "Serves Sakura Hospital (N3 by Sep 30, 2027)"
 const moving = "No sitting is left in time. Moving the deadline to Aug 25, 2027 would bring in"
 
 // Each line's sitting, step and offers.
-fn plan_of(nurse: TestClient) -> List<Text> {
+pub fn plan_of(nurse: TestClient) -> List<Text> {
   tab = nurse.open_tab("/")
   shown = tab.texts(css(".plan :is(h3, .step, .stakes p)"))
   expect tab.is_visible("Your plan") == not shown.is_empty()
@@ -30,7 +30,7 @@ fn plan_of(nurse: TestClient) -> List<Text> {
 }
 
 // What each card says, with the most urgent offer first.
-fn advice_to(nurse: TestClient) -> List<Text> {
+pub fn advice_to(nurse: TestClient) -> List<Text> {
   tab = nurse.open_tab("/")
   shown = tab.texts(css(".advice"))
   tab.close()
