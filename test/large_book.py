@@ -22,6 +22,7 @@ browser = urllib.request.build_opener(
     urllib.request.ProxyHandler({}), urllib.request.HTTPCookieProcessor(http.cookiejar.CookieJar())
 )
 rng = random.Random(1)
+jlpt_only = set()  # The ids of the employers whose box is ticked.
 
 
 def call(export, **arguments):
@@ -47,7 +48,7 @@ def after(day, days):
 def add_sitting(number, today):
     held_on = after(today, rng.randrange(-900, 500, 7))
     details = {
-        "exam": "JLPT",
+        "exam": "NAT-TEST" if number % 3 == 0 else "JLPT",
         "level": rng.choice(LEVELS),
         "place": f"Hall {number}",
         "closes_on": after(held_on, -90),
@@ -79,9 +80,31 @@ def fill(today):
             continue  # Midnight may come while this runs.
         news[nurse, sitting] = rng.choice(["passed", "failed", "failed"]) if is_out else "registered"
         call("reviews/record", nurse_id=nurse, sitting_id=sitting, news=news[nurse, sitting], note="")
+    tick(set(employers[::3]))
     put_off_a_missed_exam(nurses, today)
     owe_a_result(nurses[::2], sittings, news, today)
     return sittings, news
+
+
+def set_box(employer, is_ticked):
+    was, now = (employer["details"] | {"is_jlpt_only": it} for it in (not is_ticked, is_ticked))
+    call("employers/update", id=employer["id"], change={"was": was, "now": now})
+
+
+def tick(ids):
+    """Ticks every employer's box, and then unticks all but these."""
+    everyone = call("employers/list")
+    for employer in everyone:
+        set_box(employer, True)
+    others, start = [it for it in everyone if it["id"] not in ids], time.monotonic()
+    for employer in others:
+        set_box(employer, False)
+    print(f"Unticking a box took {(time.monotonic() - start) * 1000 / len(others):.0f} ms")
+    jlpt_only.update(ids)
+
+
+def is_accepted(sitting, employer_id):
+    return sitting["exam"] == "JLPT" or employer_id not in jlpt_only
 
 
 def record_and_move(nurses, news, details, **dates):
@@ -123,6 +146,7 @@ def may_be_enough(case, sittings, news, today):
         sitting["results_on"]
         for sitting_id, sitting in sittings.items()
         if news.get((offer["nurse_id"], sitting_id)) == "registered"
+        and is_accepted(sitting, offer["employer_id"])
         and LEVELS.index(sitting["level"]) >= LEVELS.index(offer["terms"]["level"])
         and offer["terms"]["deadline"] < sitting["results_on"] < min(today, suggested)
     ]
@@ -139,7 +163,7 @@ def chances(offer, sittings, news, today):
     for sitting_id, sitting in sittings.items():
         if LEVELS.index(sitting["level"]) < LEVELS.index(terms["level"]):
             continue
-        if sitting["results_on"] > terms["deadline"]:
+        if sitting["results_on"] > terms["deadline"] or not is_accepted(sitting, offer["employer_id"]):
             continue
         known = news.get((offer["nurse_id"], sitting_id))
         if known == "passed":
@@ -150,17 +174,21 @@ def chances(offer, sittings, news, today):
 
 
 def picks(nurse, goals, sittings, news, today):
-    """The id of the sitting for each exam day. A goal is a level, a deadline, and the one that's hoped for."""
+    """The id of the sitting for each exam day. A goal is an employer, a level, a deadline, and the one that's hoped for."""
     ranked = {}
     for sitting_id, sitting in sittings.items():
         is_booked = news.get((nurse, sitting_id)) == "registered"
         if today > sitting["held_on" if is_booked else "closes_on"]:
             continue
         height, out = LEVELS.index(sitting["level"]), sitting["results_on"]
-        served = [out <= deadline for level, deadline, hoped in goals if LEVELS.index(level) <= height and out <= hoped]
+        served = [
+            out <= deadline
+            for employer_id, level, deadline, hoped in goals
+            if is_accepted(sitting, employer_id) and LEVELS.index(level) <= height and out <= hoped
+        ]
         if served:
             hall = int(sitting["place"].split()[1])
-            rank = (-sum(served), -len(served), not is_booked, height, sitting["closes_on"], hall, sitting_id)
+            rank = (-sum(served), -len(served), not is_booked, height, sitting["closes_on"], sitting["exam"], hall, sitting_id)
             ranked.setdefault(sitting["held_on"], []).append(rank)
     return [min(ranks)[-1] for ranks in ranked.values()]
 
@@ -171,7 +199,8 @@ def check_registrations(listed, offers, cases, sittings, news):
     suggested = {it["listed"]["offer"]["id"]: results_day(it.get("helpful")) for it in to_ask}
     for offer in (it["offer"] for it in offers if it["outlook"]["standing"] != "met"):
         level, deadline = offer["terms"]["level"], offer["terms"]["deadline"]
-        goals.setdefault(offer["nurse_id"], []).append((level, deadline, suggested.get(offer["id"]) or deadline))
+        hoped = suggested.get(offer["id"]) or deadline
+        goals.setdefault(offer["nurse_id"], []).append((offer["employer_id"], level, deadline, hoped))
 
     lines = {(nurse, it) for nurse in goals for it in picks(nurse, goals[nurse], sittings, news, today)}
     steps = {(row["nurse_id"], it["sitting"]["id"]): row["reasons"]["step"] for it in listed["groups"] for row in it["rows"]}
