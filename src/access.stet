@@ -77,8 +77,27 @@ pub fn check_may_change_sitting(db: State, staff: Staff, tx: Tx, id: Str) {
 
 // Once an employer accepts any exam, a pass that they didn't accept could meet an offer.
 pub fn check_may_accept_any_exam(db: State, staff: Staff, tx: Tx, employer_id: Str) {
+  claim if succeeds {
+    every id: Text {
+      if book.offer(db, id) is some(it)
+          and it.nurse_id == tx.user_id
+          and it.employer_id == employer_id
+          and not it.is_closed {
+        book.needs_no_other_exam(db, tx.user_id, it.terms, today.in_manila(tx.now))
+      }
+    }
+  }
+
   (user, day) = (User.of_staff(staff), today.in_manila(tx.now))
+  if not is_coordinator(user) { panic("the server only lets in coordinators") }
+
   entries = sittings.all(db).map(sitting => entry(db, user, tx.user_id, sitting))
+  prove entries == book.calendar(db).map(it => book.entry(db, tx.user_id, it))
+  prove every id: Text {
+    if book.entry_at(db, tx.user_id, id) is some(it) { entries.has(it) }
+  }
+
+  prove every it in entries { book.entry_at(db, tx.user_id, it.sitting.id) == it }
   for offer in offers_of(db, user, tx.user_id) {
     if offer.employer_id == employer_id
         and not offer.is_closed
@@ -92,10 +111,10 @@ pub fn check_may_accept_any_exam(db: State, staff: Staff, tx: Tx, employer_id: S
 
 // If the server's clock has been put back, a pass would meet the offer later, on its results day.
 fn is_met_only_by_another_exam(terms: Terms, entries: [Entry], from: time.Date) -> Bool {
+  (any_exam, jlpt) = (terms.goal(is_jlpt_only: false), terms.goal(is_jlpt_only: true))
   entries.any(pass => {
     day = max(from, pass.sitting.details.results_on)
-    terms.goal(is_jlpt_only: false).is_met_by(pass, day)
-      and not entries.any(it => terms.goal(is_jlpt_only: true).is_met_by(it, day))
+    any_exam.is_met_by(pass, day) and not entries.any(it => jlpt.is_met_by(it, day))
   })
 }
 

@@ -2,9 +2,10 @@
 // shares no code with the queries, so that one slip can't change both.
 import time
 import server/private_rows { Private }
+import ../share/chances
 import ../share/chances { Goal }
 import ../share/exams { Sitting }
-import ../share/placements { Offer }
+import ../share/placements { Offer, Terms }
 import ../share/reports { Entry, News, Report }
 import ./rows { ReportKey, SavedOffer, SavedSitting }
 import ./spelling
@@ -87,7 +88,33 @@ pub spec fn entry_at(db: State, nurse_id: Str, id: Str) -> Entry? {
 
 pub spec fn sitting(id: Str, saved: SavedSitting) -> Sitting {
   SavedSitting { details, is_canceled } = saved
-  Sitting { id, details, is_canceled, is_jlpt: spelling.key(details.exam) == spelling.key("JLPT") }
+  Sitting { id, details, is_canceled, is_jlpt: is_named_jlpt(details.exam) }
+}
+
+// The `if` leaves out a comparison that never returns. Without it, every mutation would have to
+// prove that Stet's Unicode library does.
+pub spec fn is_named_jlpt(exam: Str) -> Bool {
+  opaque
+
+  if spelling.key(exam) returns name { name == "jlpt" }
+}
+
+pub spec fn has_good_pass(db: State, nurse_id: Str, wanted: Goal, day: time.Date) -> Bool {
+  any id: Text {
+    entry_at(db, nurse_id, id) is some(it) and chances.is_good_pass(it, wanted, day)
+  }
+}
+
+// From this day on, the terms are met by the JLPT whenever they would be by any exam.
+pub spec fn needs_no_other_exam(db: State, nurse_id: Str, terms: Terms, from: time.Date) -> Bool {
+  opaque
+
+  jlpt = Goal { level: terms.level, deadline: terms.deadline, is_jlpt_only: true }
+  every day: time.Date {
+    if day >= from and has_good_pass(db, nurse_id, Goal { ..jlpt, is_jlpt_only: false }, day) {
+      has_good_pass(db, nurse_id, jlpt, day)
+    }
+  }
 }
 
 pub spec fn calendar(db: State) -> [Sitting] {

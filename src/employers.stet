@@ -3,6 +3,7 @@ import calls { Edit, Seen }
 import server/backend { Staff, Tx }
 import ../share/placements { Employer, EmployerDetails }
 import ./access
+import ./book
 import ./rows { SavedEmployer }
 import ./spelling
 import ./state { State }
@@ -39,7 +40,7 @@ export mutation update(
 export mutation delete(_: Staff, edit db: State, seen: Seen<Employer>) {
   employer = find(db, seen.value.id)
   seen.check_unchanged(employer)
-  if db.offers.count_by(it => it.employer, employer.id) > 0 {
+  if has_offers(db, employer.id) {
     fail calls.invalid("This employer has made offers, so they stay in the book.")
   }
 
@@ -49,6 +50,12 @@ export mutation delete(_: Staff, edit db: State, seen: Seen<Employer>) {
 pub fn find(db: State, id: Str) -> Employer {
   saved = db.employers.get(id) else fail calls.not_found("That employer has been deleted.")
   Employer { id, details: saved.details }
+}
+
+fn has_offers(db: State, id: Str) -> Bool {
+  claim result or every offer_id: Text { book.offer(db, offer_id)?.employer_id != id }
+
+  db.offers.count_by(it => it.employer, id) > 0
 }
 
 // An employer who is entered twice would be sent two separate requests for more time.

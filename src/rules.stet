@@ -1,7 +1,6 @@
 // The tests behind the rules that state.stet names. Each looks only at the rows that have changed.
 import time
 import server/private_rows { Private }
-import ../share/chances
 import ../share/reports { Topic }
 import ./book
 import ./rows { ReportKey, SavedOffer, SavedReport }
@@ -220,20 +219,34 @@ pub proof fn marks_stay_out(db: State, day: time.Date, later: time.Date) {
 // ## What the rules on a person's own records are for
 
 // Each of this person's offers that's met after the change was met before it, whatever the day.
-pub spec fn meets_no_offer_of(before: State, after: State, person_id: Str) -> Bool {
+// Only unticking a box may make a difference to a day that has passed, where a JLPT pass has since
+// met the offer anyway.
+pub spec fn meets_no_offer_of(
+  before: State,
+  after: State,
+  person_id: Text,
+  today_is: time.Date,
+) -> Bool {
   every id: Text {
     every day: time.Date {
-      if is_met(after, id, person_id, day) { is_met(before, id, person_id, day) }
+      if is_met(after, id, person_id, day)
+          and (day >= today_is or not is_unticked(before, after, id)) {
+        is_met(before, id, person_id, day)
+      }
     }
   }
 }
 
+spec fn is_unticked(before: State, after: State, offer_id: Text) -> Bool {
+  offer = book.offer(after, offer_id) else return false
+  book.is_jlpt_only(before, offer.employer_id) and not book.is_jlpt_only(after, offer.employer_id)
+}
+
 spec fn is_met(db: State, offer_id: Str, nurse_id: Str, day: time.Date) -> Bool {
   offer = book.offer(db, offer_id) else return false
-  goal = book.goal(db, offer)
-  offer.nurse_id == nurse_id and not offer.is_closed and any id: Text {
-    book.entry_at(db, nurse_id, id) is some(entry) and chances.is_good_pass(entry, goal, day)
-  }
+  offer.nurse_id == nurse_id
+    and not offer.is_closed
+    and book.has_good_pass(db, nurse_id, book.goal(db, offer), day)
 }
 
 // This is true of a new book, and State.rules shows that each change keeps it true. Without it, a

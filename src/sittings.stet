@@ -149,8 +149,14 @@ pub fn find(db: State, id: Str) -> Sitting {
 }
 
 fn shown(id: Str, saved: SavedSitting) -> Sitting {
-  is_jlpt = spelling.key(saved.details.exam) == spelling.key("JLPT")
-  Sitting { id, details: saved.details, is_canceled: saved.is_canceled, is_jlpt }
+  SavedSitting { details, is_canceled } = saved
+  Sitting { id, details, is_canceled, is_jlpt: is_jlpt(details.exam) }
+}
+
+fn is_jlpt(exam: Str) -> Bool {
+  claim result == book.is_named_jlpt(exam)
+
+  spelling.key(exam) == "jlpt"
 }
 
 fn find_as_seen(db: State, seen: Seen<Sitting>) -> Sitting {

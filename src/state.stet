@@ -141,7 +141,7 @@ pub State is saved_state.Stored {
 
       spec were_attached = rules.reports_have_sittings(before)
       proved require if were_attached { rules.reports_have_sittings(after) }
-      proved require if were_attached { rules.meets_no_offer_of(before, after, tx.user_id) }
+      proved require if were_attached { rules.meets_no_offer_of(before, after, tx.user_id, day) }
       proved require if were_attached { rules.adds_no_miss_ahead(before, after) }
     }
   }

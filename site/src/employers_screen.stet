@@ -34,7 +34,9 @@ view EmployersScreen() at "/employers" in Shell {
   <header>
     <hgroup>
       <h1>"Employers"</h1>
-      <p>"Nurses see an employer's name, city and which exams they accept, and only on their own offers."</p>
+      <p>
+        "Nurses see an employer's name, city and which exams they accept, and only on their own offers."
+      </p>
     </hgroup>
     <button class="primary" on.click={@is_adding = true}>"Add an employer"</button>
   </header>
