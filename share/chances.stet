@@ -329,6 +329,22 @@ pub proof fn own_word_gains_nothing(entry: Entry, goal: Goal, today: time.Date) 
   claim goal.is_met_by(entry, today) == goal.is_met_by(confirmed_only, today)
 }
 
+// No nurse relies on an exam that their employer would turn down, and no coordinator waits for one
+// or asks for time to sit it.
+pub proof fn other_exams_do_nothing(entries: [Entry], goal: Goal, today: time.Date) {
+  require goal.is_jlpt_only
+  claim every entry in entries {
+    if goal.counts(entry, today) or goal.is_met_by(entry, today) or goal.hangs_on(entry, today) {
+      entry.sitting.is_jlpt
+    }
+  }
+
+  claim goal.next_to_help(entries, today)?.sitting.is_jlpt != false
+  claim every suggested: time.Date? {
+    goal.may_help_sooner(suggested, entries, today)?.sitting.is_jlpt != false
+  }
+}
+
 // Nobody puts off asking for the sake of news that couldn't help, and nobody is told to ask when
 // confirming the nurse's reports would have been enough.
 pub proof fn checking_first_is_worthwhile(entry: Entry, goal: Goal, today: time.Date) {

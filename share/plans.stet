@@ -50,6 +50,15 @@ pub fn plan(offers: [ListedOffer], entries: [Entry], today: time.Date) -> List<L
     }
   }
 
+  // Nobody is sent to another exam for the sake of an employer who accepts only the JLPT.
+  claim every line in result {
+    every stake in line.reasons.serves + line.reasons.if_extended {
+      any listed in offers {
+        listed.offer.id == stake.offer_id and (line.sitting.is_jlpt or not listed.is_jlpt_only)
+      }
+    }
+  }
+
   needs = offers.filter(it => it.outlook.standing.is_running).map(it => need_of(it, entries, today))
   lines_for(needs, entries, today)
 }
@@ -63,6 +72,8 @@ fn lines_for(needs: [Need], entries: [Entry], today: time.Date) -> List<Line> {
       }
     }
   }
+
+  claim every line in result { serves_only_who_accept(line, needs) }
 
   candidates = entries.filter(entry => {
     exam_day(entry) >= today
@@ -86,6 +97,8 @@ fn lines_for(needs: [Need], entries: [Entry], today: time.Date) -> List<Line> {
         }
       }
     }
+
+    invariant every line in lines { serves_only_who_accept(line, needs) }
 
     lines.push(line_on(day, candidates, needs, entries, today))
   }
@@ -186,6 +199,7 @@ fn line_on(
 
   claim result.sitting.details.held_on == day
   claim any entry in entries { is_true_line(result, entry, today) }
+  claim serves_only_who_accept(result, needs)
   claim every need in needs {
     if need.chance_days.has(day) {
       accounts_for(result, need.stake.offer_id, need.stake.goal, entries, today)
@@ -249,6 +263,13 @@ spec fn is_true_line(line: Line, entry: Entry, today: time.Date) -> Bool {
     :to_be_confirmed => review == :waiting
     :switch | :register =>
       review is none | some(:sent_back) and today <= entry.sitting.details.closes_on
+  }
+}
+
+spec fn serves_only_who_accept(line: Line, needs: [Need]) -> Bool {
+  every stake in line.reasons.serves + line.reasons.if_extended {
+    (line.sitting.is_jlpt or not stake.goal.is_jlpt_only)
+      and any need in needs { need.stake == stake }
   }
 }
 

@@ -1,9 +1,10 @@
 // The hospitals and care homes that make offers. Only coordinators see their contact details.
 import calls { Edit, Seen }
-import server/backend { Staff, Tx }
+import server/backend { Now, Staff, Tx, User }
 import ../share/placements { Employer, EmployerDetails }
 import ./access
 import ./book
+import ./records
 import ./rows { SavedEmployer }
 import ./spelling
 import ./state { State }
@@ -69,4 +70,31 @@ fn check_not_entered(db: State, details: EmployerDetails) {
 
 fn are_twins(a: EmployerDetails, b: EmployerDetails) -> Bool {
   spelling.key(a.name) == spelling.key(b.name) and spelling.key(a.city) == spelling.key(b.city)
+}
+
+// Editing an employer changes no nurse's reports or offers, nor the count or the standing of an
+// offer from anyone else. Nothing calls this code.
+pub fn an_edit_affects_no_other_employer(
+  edit db: State,
+  edit tx: Tx,
+  staff: Staff,
+  now: Now,
+  id: Text,
+  change: Edit<EmployerDetails>,
+  nurse_id: Text,
+) -> ProofOnly<Bool> {
+  claim if succeeds { result }
+
+  spec applies = staff.role > 0 and book.is_sound(db)
+  user = User.of_staff(staff)
+  before = records.of_nurse(user, db, now, nurse_id)
+  _ = update(staff, edit db, edit tx, id, change)
+  after = records.of_nurse(user, db, now, nurse_id)
+  spec are_offers_alike = every was in before.offers {
+    any it in after.offers {
+      it.offer == was.offer and (it.offer.employer_id == id or it.outlook == was.outlook)
+    }
+  }
+
+  proof_only(not applies or (identical(after.entries, before.entries) and are_offers_alike))
 }
