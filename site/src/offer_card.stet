@@ -31,7 +31,7 @@ view OfferCard(listed: ListedOffer, record: Record, plan: List<Line>, on.open: T
         <div class="row">
           <h2>{listed.employer}</h2>
           <StandingBadge standing={@standing}/>
-          if listed.is_jlpt_only { <span class="badge jlpt-only">"JLPT only"</span> }
+          if listed.is_jlpt_only { <span class="badge">"JLPT only"</span> }
         </div>
         <p class="muted">"{@terms.position} in {listed.city}"</p>
         <p class="goal">
