@@ -5,6 +5,8 @@ A placement book for Filipino nurses whose job offers in Japan depend on passing
 - **A nurse** sees how many exam chances are left for each of their offers, drawn against its deadline, with what to do next and why the other sittings don't count. Above the offers, their plan picks one sitting for each exam day. They report their registrations and results, and their first screen says if one was sent back.
 - **A coordinator** enters the sittings, employers and offers, and confirms those reports. They get a list of the employers to ask for more time, with the earliest date that would help and a draft letter in English and Japanese, and they note each answer. They're warned if news that's awaited could make an earlier date enough, and told when to chase an answer. Under Registrations they see who still has to register for each sitting, and can remind them by mail.
 
+An employer can be marked "Accepts only the JLPT", and no other exam then counts for their offers, meets them or serves them in a plan. A sitting is the JLPT if its exam's name is "JLPT", compared as other names are: whatever its case, the width of its letters or the spaces around it. Any other name, such as "JLPT mock" or "JLPT N3", is another exam.
+
 NOTES.md has the rules.
 
 ## Starting it
@@ -27,13 +29,14 @@ An address can't be corrected, and whoever gets the link can see that nurse's re
 4. Delete the old account's offers, and send back its reports. Otherwise they stay on the coordinators' lists.
 
 ## What's proved
-These proofs take Stet's store and sign-in on trust: that rows are saved and read back, that the caller is who the server says, and that only staff reach an export that takes `Staff`. They're about calls that return, so they don't rule out a panic. They all use one function for today's date in Manila, which is only tested.
+These proofs take Stet's store and sign-in on trust: that rows are saved and read back, that the caller is who the server says, and that only staff reach an export that takes `Staff`. They're about calls that return, so they don't rule out a panic. They all use one function for today's date in Manila, and one for comparing an exam's name with "JLPT". Both are only tested.
 
 **Counting,** for any calendar, reports and date (share/chances.stet and share/placements.stet):
-- An offer's count is the number of days that have a usable sitting. A sitting is usable exactly when it tests a high enough level, reports in time, is open or has a confirmed booking, isn't canceled, isn't past its results day, has no result reported, and isn't on the day of an exam that the nurse has passed or failed.
-- An open offer is met exactly when there's a confirmed pass that's high enough, in time and already out, in a sitting that isn't canceled.
+- An offer's count is the number of days that have a usable sitting. A sitting is usable exactly when the employer accepts its exam, and it tests a high enough level, reports in time, is open or has a confirmed booking, isn't canceled, isn't past its results day, has no result reported, and isn't on the day of an exam that the nurse has passed or failed.
+- An open offer is met exactly when there's a confirmed pass that's high enough, in time and already out, in an exam that the employer accepts and a sitting that isn't canceled.
 - Otherwise it's "On track" with two chances or more, and on its "Last chance" with one. With none, it's "Waiting for news" exactly when a confirmation, or a result that's owed, could still save it.
 - A report that isn't confirmed never makes a sitting count, and never meets an offer.
+- If the employer accepts only the JLPT, no other exam is a chance, meets the offer, is waited for, or supplies a date to ask for or a warning.
 - A new deadline is suggested whenever one would bring in a confirmed pass or another day to sit an exam, and it's the earliest that would. Moving to it meets the offer or raises its count.
 - A sitting is named as a warning exactly when it reports after the deadline and before the suggested date, if there's one, and a confirmation or an owed result could bring it in. It's the earliest such sitting. However the waiting reports are confirmed and the owed results turn out, the date never gets earlier without that warning, nor earlier than it said. That leaves out a report that's sent back or taken back.
 - A request is due to be chased exactly when it's still waiting, and either 14 days have passed or it was made before a deadline day that has come.
@@ -42,15 +45,16 @@ These proofs take Stet's store and sign-in on trust: that rows are saved and rea
 - A plan has at most one line for each exam day, earliest first, and none for a day that has passed or a sitting that's canceled.
 - A line says "Booked" exactly when its registration is confirmed, and "To be confirmed" exactly when that's waiting. It says "Register" or "Switch" only while registration is open.
 - If an open offer that isn't met has a chance on a day that hasn't passed, that day has a line, which names the offer as served or as left out.
+- A line that picks another exam serves no offer whose employer accepts only the JLPT, even "If extended".
 
 **What the server sends,** from any saved rows that keep its invariants (src/records.stet, src/more_time.stet and src/registrations.stet):
-- A nurse's record has the whole calendar, with their reports on it, and all of their offers, each counted as above. The nurse and the coordinators are never refused it. The coordinators' overview has every offer.
+- A nurse's record has the whole calendar, with their reports on it, and all of their offers, each counted as above by its own employer's box. The nurse and the coordinators are never refused it. The coordinators' overview has every offer.
 - Every open offer that isn't met and has no chances is on the list of employers. It's under "Ask now" or "Check first", unless there's a request or a refusal about its present deadline.
 - Each offer on that list is in the right part, under its own employer, with the right date to ask for and the right warning. That the page shows the warning with each letter is only tested. The nearest deadline is first.
 - Each chance whose exam day hasn't passed is on the list of registrations, unless a confirmed booking that counts for its offer is on that day. Its nurse has a row under a sitting on that day, which names the offer as served or as left out. That it's named as the right one of those is only tested.
 
 **Privacy** (src/privacy.stet and src/access.stet):
-- The replies and refusals that a nurse gets from `account.me`, `records.mine`, `records.of_nurse`, `reporting.report` and `reporting.take_back` depend on nothing in the book but the calendar, their own name, offers and reports, their employers' names and cities, and their reviewers' names. Those are all the exports that read the book for a nurse. A new one has to be added to the proof by hand.
+- The replies and refusals that a nurse gets from `account.me`, `records.mine`, `records.of_nurse`, `reporting.report` and `reporting.take_back` depend on nothing in the book but the calendar, their own name, offers and reports, their employers' names, cities and "JLPT only" boxes, and their reviewers' names. Those are all the exports that read the book for a nurse. A new one has to be added to the proof by hand.
 - The proof says nothing of timing, or of what a coordinator chooses to write in a note.
 - Any query, even a new one, can open an offer or a report only through `access.open`, which the compiler checks. That opens it for just its nurse, a coordinator or an admin.
 
@@ -65,18 +69,20 @@ These proofs take Stet's store and sign-in on trust: that rows are saved and rea
 - A sitting that has reports isn't deleted or given another level, and an offer's nurse and employer stay in the book.
 - Only a coordinator or an admin notes a reminder. It's dated today, at least seven days after that nurse's last for that sitting, and is only forgotten when the sitting is deleted. That one mail goes for each is only tested.
 
-It's also proved that no change by an account meets one of that account's own offers. That rests on each report's sitting being in the book, which is true of a new book and kept by every change. Nothing can tell that two accounts are one person, and an admin can invite a second.
+It's also proved that no change by an account meets one of that account's own offers, even by unticking an employer's box. That rests on each report's sitting being in the book, which is true of a new book and kept by every change. Nothing can tell that two accounts are one person, and an admin can invite a second.
 
 Each rule in that list is also checked at run time, on every change. So is the rule that no offer is made a duplicate of another, which isn't proved. They're about changes, so rows from a backup or another release are checked only by the invariants, at a start: an offer's nurse and employer are in the book, and a report is filed under its own nurse.
 
-**Four mutations** (src/reporting.stet, src/reviews.stet, src/sittings.stet and src/people.stet):
+**Five mutations** (src/reporting.stet, src/reviews.stet, src/sittings.stet, src/employers.stet and src/people.stet):
 - A nurse's report is accepted exactly when the rules allow it, and is saved as it was sent.
 - Confirming changes only the report that the coordinator was looking at.
 - Moving an exam day sends back each "Didn't sit it" that was reported before the new day, with the reason "The exam was put off." Editing a sitting changes no other report.
+- Editing an employer, which includes ticking or unticking their box, changes no report, deadline or request on a nurse's record, nor the count or standing of another employer's offer.
 - An invitation never changes a name that's in the book.
 
 ## What's only tested
 - That the other allowed changes go through and save what was asked for, and the other refusals, such as those for a duplicate, and which spellings count as one name.
+- That unticking a box is refused only where it would meet the coordinator's own offer, and what the page says of exams that aren't accepted.
 - That a lapsed request stays lapsed, that no offer is listed twice, and which sitting is named under "Check first".
 - Which sitting a line picks, which offers it serves, "If extended", "Last chance", and "Switch" as against "Register". They're compared with a slow model on generated records.
 - That a card advises only the plan's picks, the order of the list of registrations, and that it has nothing more than it should.
@@ -86,7 +92,7 @@ Each rule in that list is also checked at run time, on every change. So is the r
 - That no route at all gives away a nurse's records or email address, including those for accounts, which the privacy proof leaves out.
 - Each screen's figures, lists, letters and drawing, against answers worked out by hand.
 - Two people acting at once, screens that are out of date, lost replies, crashes and restarts.
-- That every query answers with 3,000 offers, 2,000 nurses and 500 sittings on the built server, that its counts, its warnings of owed results and its plans' picks match a plain model's, and that an exam which all of them missed can be put off. A coordinator's list then takes up to half a second, which grows with nurses times sittings. "Remind them" takes as long, and other changes wait for it.
+- That every query answers with 3,000 offers, 2,000 nurses and 500 sittings on the built server, with some employers accepting only the JLPT, that its counts, its warnings of owed results and its plans' picks match a plain model's, and that an exam which all of them missed can be put off. A coordinator's list then takes up to half a second, which grows with nurses times sittings. "Remind them" takes as long, and other changes wait for it.
 
 No native speaker has read the Japanese letter.
 
