@@ -91,26 +91,25 @@ pub fn check_may_accept_any_exam(db: State, staff: Staff, tx: Tx, employer_id: S
   (user, day) = (User.of_staff(staff), today.in_manila(tx.now))
   if not is_coordinator(user) { panic("the server only lets in coordinators") }
 
+  offers =
+    offers_of(db, user, tx.user_id).filter(it => it.employer_id == employer_id and not it.is_closed)
   entries = sittings.all(db).map(sitting => entry(db, user, tx.user_id, sitting))
-  prove entries == book.calendar(db).map(it => book.entry(db, tx.user_id, it))
-  prove every id: Text {
-    if book.entry_at(db, tx.user_id, id) is some(it) { entries.has(it) }
+  if offers.any(it => is_met_only_by_another_exam(it.terms, entries, day)) {
+    fail calls.forbidden(
+      "That would meet your own offer, so another coordinator has to untick the box."
+    )
   }
 
-  prove every it in entries { book.entry_at(db, tx.user_id, it.sitting.id) == it }
-  for offer in offers_of(db, user, tx.user_id) {
-    if offer.employer_id == employer_id
-        and not offer.is_closed
-        and is_met_only_by_another_exam(offer.terms, entries, day) {
-      fail calls.forbidden(
-        "That would meet your own offer, so another coordinator has to untick the box."
-      )
-    }
+  prove entries == book.calendar(db).map(it => book.entry(db, tx.user_id, it))
+  prove every it in offers { book.needs_no_other_exam(db, tx.user_id, it.terms, day) } by {
+    book.entries_show_every_pass(db, tx.user_id, entries, it.terms, day)
   }
 }
 
 // If the server's clock has been put back, a pass would meet the offer later, on its results day.
 fn is_met_only_by_another_exam(terms: Terms, entries: [Entry], from: time.Date) -> Bool {
+  claim result or book.shows_no_need(entries, terms, from)
+
   (any_exam, jlpt) = (terms.goal(is_jlpt_only: false), terms.goal(is_jlpt_only: true))
   entries.any(pass => {
     day = max(from, pass.sitting.details.results_on)

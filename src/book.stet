@@ -117,6 +117,40 @@ pub spec fn needs_no_other_exam(db: State, nurse_id: Str, terms: Terms, from: ti
   }
 }
 
+// The same, of a list of entries.
+pub spec fn shows_no_need(all: [Entry], terms: Terms, from: time.Date) -> Bool {
+  opaque
+
+  jlpt = Goal { level: terms.level, deadline: terms.deadline, is_jlpt_only: true }
+  every day: time.Date {
+    every pass in all {
+      if day >= from and chances.is_good_pass(pass, Goal { ..jlpt, is_jlpt_only: false }, day) {
+        any it in all { chances.is_good_pass(it, jlpt, day) }
+      }
+    }
+  }
+}
+
+pub proof fn entries_show_every_pass(
+  db: State,
+  nurse_id: Text,
+  all: [Entry],
+  terms: Terms,
+  from: time.Date,
+) {
+  require all == calendar(db).map(it => entry(db, nurse_id, it)), shows_no_need(all, terms, from)
+  claim needs_no_other_exam(db, nurse_id, terms, from)
+
+  prove every id: Text {
+    if entry_at(db, nurse_id, id) is some(it) { all.has(it) }
+  }
+
+  prove every it in all { entry_at(db, nurse_id, it.sitting.id) == it }
+
+  unfold shows_no_need(all, terms, from)
+  unfold needs_no_other_exam(db, nurse_id, terms, from)
+}
+
 pub spec fn calendar(db: State) -> [Sitting] {
   db.sittings.entries().map(((id, saved)) => sitting(id, saved))
 }
