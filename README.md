@@ -29,16 +29,21 @@ An address can't be corrected, and whoever gets the link can see that nurse's re
 4. Delete the old account's offers, and send back its reports. Otherwise they stay on the coordinators' lists.
 
 ## What's proved
-These proofs take Stet's store and sign-in on trust: that rows are saved and read back, that the caller is who the server says, and that only staff reach an export that takes `Staff`. They're about calls that return, so they don't rule out a panic. They all use one function for today's date in Manila, and one for comparing an exam's name with "JLPT". Both are only tested.
+All of the proofs have these limits:
+- They stop short of the screen. What the page shows, including its letters and warnings, is only tested. So is what its forms send.
+- Today's date in Manila, and which names count as "JLPT", are only tested.
+- They take Stet's store and sign-in on trust: that rows are saved and read back, that the caller is who the server says, and that only staff reach an export that takes `Staff`.
+- They don't rule out a panic.
 
 **Counting,** for any calendar, reports and date (share/chances.stet and share/placements.stet):
-- An offer's count is the number of days that have a usable sitting. A sitting is usable exactly when the employer accepts its exam, and it tests a high enough level, reports in time, is open or has a confirmed booking, isn't canceled, isn't past its results day, has no result reported, and isn't on the day of an exam that the nurse has passed or failed.
+- Until an offer is met or closed, its count is the number of days that have a usable sitting. A sitting is usable exactly when the employer accepts its exam, and it tests a high enough level, reports in time, is open or has a confirmed booking, isn't canceled, isn't past its results day, has no result reported, and isn't on the day of an exam that the nurse has passed or failed.
 - An open offer is met exactly when there's a confirmed pass that's high enough, in time and already out, in an exam that the employer accepts and a sitting that isn't canceled.
 - Otherwise it's "On track" with two chances or more, and on its "Last chance" with one. With none, it's "Waiting for news" exactly when a confirmation, or a result that's owed, could still save it.
 - A report that isn't confirmed never makes a sitting count, and never meets an offer.
 - If the employer accepts only the JLPT, no other exam is a chance, meets the offer, is waited for, or supplies a date to ask for or a warning.
 - A new deadline is suggested whenever one would bring in a confirmed pass or another day to sit an exam, and it's the earliest that would. Moving to it meets the offer or raises its count.
-- A sitting is named as a warning exactly when it reports after the deadline and before the suggested date, if there's one, and a confirmation or an owed result could bring it in. It's the earliest such sitting. However the waiting reports are confirmed and the owed results turn out, the date never gets earlier without that warning, nor earlier than it said. That leaves out a report that's sent back or taken back.
+- There's a warning exactly when a confirmation or an owed result could make the suggested date earlier, or supply one, by bringing in a sitting that reports after the deadline. It names the earliest such sitting. News that could meet the offer as it stands brings no warning.
+- However that news turns out, the suggested date never gets earlier without a warning, nor earlier than the warning said. That doesn't cover a report that's sent back or taken back.
 - A request is due to be chased exactly when it's still waiting, and either 14 days have passed or it was made before a deadline day that has come.
 
 **Plans,** for any calendar, reports, offers and date (share/plans.stet):
@@ -47,16 +52,17 @@ These proofs take Stet's store and sign-in on trust: that rows are saved and rea
 - If an open offer that isn't met has a chance on a day that hasn't passed, that day has a line, which names the offer as served or as left out.
 - A line that picks another exam serves no offer whose employer accepts only the JLPT, even "If extended".
 
-**What the server sends,** from any saved rows that keep its invariants (src/records.stet, src/more_time.stet and src/registrations.stet):
-- A nurse's record has the whole calendar, with their reports on it, and all of their offers, each counted as above by its own employer's box. The nurse and the coordinators are never refused it. The coordinators' overview has every offer.
+**What the server sends,** from any book that passes the two checks at a start, below (src/records.stet, src/more_time.stet and src/registrations.stet):
+- A nurse's record has the whole calendar, with their reports on it, and all of their offers, each counted as above by its own employer's box. The nurse and the coordinators are never refused it.
+- The coordinators' overview has every offer. The counts and standings that it gives them are only tested.
 - Every open offer that isn't met and has no chances is on the list of employers. It's under "Ask now" or "Check first", unless there's a request or a refusal about its present deadline.
-- Each offer on that list is in the right part, under its own employer, with the right date to ask for and the right warning. That the page shows the warning with each letter is only tested. The nearest deadline is first.
+- Each offer on that list is in the right part, under its own employer, with the right date to ask for and the right warning. The nearest deadline is first. The nurse's name on it, which goes into the letter, is only tested.
 - Each chance whose exam day hasn't passed is on the list of registrations, unless a confirmed booking that counts for its offer is on that day. Its nurse has a row under a sitting on that day, which names the offer as served or as left out. That it's named as the right one of those is only tested.
 
 **Privacy** (src/privacy.stet and src/access.stet):
-- The replies and refusals that a nurse gets from `account.me`, `records.mine`, `records.of_nurse`, `reporting.report` and `reporting.take_back` depend on nothing in the book but the calendar, their own name, offers and reports, their employers' names, cities and "JLPT only" boxes, and their reviewers' names. Those are all the exports that read the book for a nurse. A new one has to be added to the proof by hand.
-- The proof says nothing of timing, or of what a coordinator chooses to write in a note.
-- Any query, even a new one, can open an offer or a report only through `access.open`, which the compiler checks. That opens it for just its nurse, a coordinator or an admin.
+- The server's replies to a nurse reveal nothing in the book but the calendar, their own name, offers and reports, their employers' names, cities and "JLPT only" boxes, and their reviewers' names. Nor do its refusals. The proof says nothing of timing, or of what a coordinator chooses to write in a note.
+- It covers the five exports that read the book for a nurse: `account.me`, `records.mine`, `records.of_nurse`, `reporting.report` and `reporting.take_back`. A new one has to be added to it by hand.
+- Any query, even a new one, can look inside an offer or a report only for its nurse, a coordinator or an admin. That alone wouldn't stop a new query from telling who has an offer or a report, or from giving out names and contact details.
 
 **Every mutation,** including any that's added later (src/state.stet):
 - No account confirms its own report, or changes its own once it's confirmed. A nurse changes nobody else's report or name.
@@ -69,13 +75,15 @@ These proofs take Stet's store and sign-in on trust: that rows are saved and rea
 - A sitting that has reports isn't deleted or given another level, and an offer's nurse and employer stay in the book.
 - Only a coordinator or an admin notes a reminder. It's dated today, at least seven days after that nurse's last for that sitting, and is only forgotten when the sitting is deleted. That one mail goes for each is only tested.
 
-It's also proved that no change by an account meets one of that account's own offers, even by unticking an employer's box. That rests on each report's sitting being in the book, which is true of a new book and kept by every change. Nothing can tell that two accounts are one person, and an admin can invite a second.
+Those rules are also checked on every change, as the server runs. So is the rule that no offer is made a duplicate of another, which isn't proved. Rows from a backup or another release get just two checks, when the server starts: that an offer's nurse and employer are in the book, and that a report is filed under its own nurse.
 
-Each rule in that list is also checked at run time, on every change. So is the rule that no offer is made a duplicate of another, which isn't proved. They're about changes, so rows from a backup or another release are checked only by the invariants, at a start: an offer's nurse and employer are in the book, and a report is filed under its own nurse.
+It's also proved that no single change by an account meets one of that account's own offers, even by unticking an employer's box. A coordinator can still clear the way, by editing a sitting before they report on it or unticking a box before their pass is confirmed. The offer is then met when someone else confirms the pass. The proof needs each report's sitting to be in the book, which is true of a new book and kept by every change.
+
+These rules are about accounts. Nothing can tell that two accounts are one person, so an admin could invite a second and confirm their own pass from it.
 
 **Five mutations** (src/reporting.stet, src/reviews.stet, src/sittings.stet, src/employers.stet and src/people.stet):
 - A nurse's report is accepted exactly when the rules allow it, and is saved as it was sent.
-- Confirming changes only the report that the coordinator was looking at.
+- What's confirmed is the report that the coordinator was looking at, and no other report changes.
 - Moving an exam day sends back each "Didn't sit it" that was reported before the new day, with the reason "The exam was put off." Editing a sitting changes no other report.
 - Editing an employer, which includes ticking or unticking their box, changes no report, deadline or request on a nurse's record, nor the count or standing of another employer's offer.
 - An invitation never changes a name that's in the book.
