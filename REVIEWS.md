@@ -27,3 +27,42 @@ Each of these was seen, and the ticket, NOTES.md or README.md allows it or leave
 5. **Should invisible characters in a name be ignored?** "JLPT" pasted with a zero-width space, a soft hyphen or a direction mark looks like "JLPT", but is another exam. It then counts for no "JLPT only" offer.
 
 A small thing: with two offers from one employer, the inbox says "Matters for Sakura and Sakura".
+
+## January 9, 2027, at a83f41f
+A second review, which looked where the first didn't. Two more bugs were found, both on "More time". No code has changed since the first review, so its bug and its questions stand.
+
+### What was tried
+These ran on the built server, with Chromium for the page, or in scenes. Only what's listed below went wrong.
+- The advice, drawing and "Why … don't count" of 293 cards from random records, against their counts and plans. Also seven runs of random clicks and typing on the pages of three people.
+- Books made by three earlier releases and opened by this one, with a page left open across the upgrade, and going back, which is refused.
+- Invitations that are repeated, disabled, promoted or to odd addresses, and an ADMIN_EMAIL that's already someone's.
+- Two people on one browser, Back after signing out, a session that ends during an edit, ten windows at once, and screens down to 320 pixels wide.
+- Dialogs whose rows move, a row that changes under the pointer, two edits whose dates clash, and letters with `&`, `#` and Japanese in a mail link.
+- A relay that defers or stalls on some addresses, and README.md's settings for a proxy, a missing disk and mail links.
+- Each of the coordinator's lists with 2,000 nurses, 3,000 offers and 1,500 waiting reports. Each opened in about a second or less.
+
+Backups and the Dockerfile weren't tried, since this toolchain lacks the extra tools that `stet deploy` needs.
+
+### Bugs
+**1. An open "Mark as asked" form changes its date, and saves a date that the employer was never asked for.**
+- **Input.** It's January 9. Ben's N3 offer is due on January 29. He's booked on a JLPT N3 that was held on January 7 and reports on February 18, and the next is open and reports on April 19. Cora drafts the letter, which asks for February 18, and presses "Mark as asked". The form shows February 18. Meanwhile Ben reports "Didn't sit it". Cora submits the form.
+- **Right answer.** February 18 is saved, or Cora is stopped and told of the change. The field is "You asked them to wait until", and later news can't change what she asked.
+- **What it did.** The field changed to April 19 with no message, and the first press saved that. The history says that the employer "was asked to wait until Apr 19". "Enter their answer" then starts on "They agreed" and April 19, so saving it moved the deadline two months past the date in the letter.
+- It needs no second person. With July's and December's JLPT from the ticket and an offer due on July 31, a form opened at 23:55 on March 10 shows August 25. Submitted ten minutes later, it saves January 24, 2028.
+
+**2. "More time" says "Register by" of another city's sitting, for a nurse who's already booked.**
+- **Input.** Enter a JLPT N3 in Cebu, and then one in Manila. Both close on January 19, are held on March 10 and report on April 19. Ana's N3 offer is due on February 28, and she has a confirmed registration in Manila. Open "More time" on January 9.
+- **Right answer.** Her row names Manila and says "Booked", as it does if Manila was entered first. Her plan says "Booked", and "Registrations" has nothing for her to do.
+- **What it did.** The row says "The results day of JLPT N3 in Cebu on Mar 10, 2027. Register by Jan 19, 2027." Her card draws Cebu, as "Open", and has the sitting that she's booked on only under "Why 1 other sitting doesn't count". The date to ask for is right.
+- If she's booked on that day's N2 instead, her card says that more time "would bring in JLPT N2", but the row, the drawing and the letter to the employer name the N3.
+
+### For the owner to decide
+Each of these was seen, and NOTES.md or README.md allows it or leaves it open. The most harmful is first.
+1. **Should "Didn't sit it" ever start out chosen?** From the exam day until the results, it's a booked nurse's only choice, and is already selected. Gia opened the report from her plan on the exam day, typed "Sat it today, room 4" and sent it without touching the choice. Her 1 chance became 0 at once.
+2. **Should two nurses with one name be told apart?** Two called Maria Santos each reported a pass in one sitting. Their rows in the inbox are identical, and a nurse's page has no address. So a coordinator with one certificate in hand can confirm the other's pass.
+3. **Should a pass be flagged if the nurse sat another exam that day?** Cel has a confirmed fail in a JLPT, and reported a pass in that day's NAT-TEST. The inbox didn't mention the fail, and confirming met her offer, though nobody can sit both.
+4. **Should an early "no" still apply once the last chance is gone?** Midori refused while Eva had one chance left. When she missed that exam, her offer went straight to "Said no", and the count beside "More time" didn't change.
+5. **Should a pass that's sent back still hold up a letter?** Dia's was sent back as "Blurred photo", and she had reported no registration. Her offer went to "Ask now" with no warning, and she isn't under "Results to chase".
+6. **Should disabling an admin end the invitations that they sent?** One that invited another admin still worked afterward.
+
+Two small things. In "Enter their answer", choosing "They said no" and then "They agreed" again puts the date that was asked for back in place of the one that was typed. And when an admin sends an invitation again, it takes the form's role, which starts as nurse.
