@@ -19,6 +19,8 @@ pub fn sitting(level: Level, closes_on: Str, held_on: Str, results_on: Str) -> S
 
 pub fn jlpt_july() -> SittingDetails { sitting(:n3, "2027-03-10", "2027-07-04", "2027-08-25") }
 
+pub fn jlpt_december() -> SittingDetails { sitting(:n3, "2027-09-01", "2027-12-05", "2028-01-24") }
+
 // It's on the same day as July's JLPT, but closes later and reports sooner.
 pub fn nat_test() -> SittingDetails {
   SittingDetails { ..sitting(:n3, "2027-06-04", "2027-07-04", "2027-07-25"), exam: "NAT-TEST" }

@@ -5,7 +5,7 @@ import server/scenarios { TestClient, move_clock }
 import ../share/exams { Level, SittingDetails }
 import ../share/placements { EmployerDetails, ListedOffer, Terms }
 import ./account { signed_in }
-import ./examples { day, jlpt_july, sakura, sitting }
+import ./examples { day, jlpt_december, jlpt_july, sakura, sitting }
 import ./people { invited }
 import ./records
 import ./reviews { Submission }
@@ -53,7 +53,7 @@ pub fn Office.add_sitting(self, details: SittingDetails) -> Text {
 
 // Adds July's N2 and December's N3, and returns the id of July's N2.
 pub fn Office.fill_calendar(self) -> Text {
-  _ = @add_sitting(sitting(:n3, "2027-09-01", "2027-12-05", "2028-01-24"))
+  _ = @add_sitting(jlpt_december())
   @add_sitting(sitting(:n2, "2027-03-10", "2027-07-04", "2027-08-25"))
 }
 
