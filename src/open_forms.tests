@@ -1,12 +1,17 @@
 // A form saves only what its user opened it with or entered, whatever happens while it's open.
+import random
 import test_tabs { BrowserTab, css, wait }
-import server/scenarios
-import ./examples { jlpt_december }
+import server/scenarios { move_clock }
+import ../share/exams { SittingDetails }
+import ../share/reports { News, Report, Topic }
+import ./examples { jlpt_december, jlpt_july }
 import ./main { play }
-import ./office { first_offer, open_office, submission }
+import ./office { Office, first_offer, open_office, submission }
 import ./inbox
+import ./records
 import ./reporting
 import ./reviews
+import ./sittings
 
 with scenarios, test_tabs
 
@@ -16,10 +21,12 @@ const july = "JLPT N3 in Manila on Jul 4, 2027"
 
 fn choice(label: Str) -> Text { css(".choices label", text: label) }
 
-fn chosen(tab: BrowserTab) -> List<Text> {
+fn offered(tab: BrowserTab) -> List<Text> {
   wait(3s)
-  tab.texts(css(".choices label")).filter(label => tab.is_checked(label))
+  tab.texts(css(".choices label"))
 }
+
+fn chosen(tab: BrowserTab) -> List<Text> { offered(tab).filter(label => tab.is_checked(label)) }
 
 test "a coordinator's form keeps its note and records nothing once its choice has gone" {
   play(() => {
@@ -82,4 +89,72 @@ test "a booked nurse who sends only a note on the exam day keeps her chance" {
     phone.click("Report JLPT N3 in Manila on Dec 5, 2027")
     expect chosen(phone) == ["Registered"]
   })
+}
+
+test "a report form saves the choice that it opened with or was given, and no other" (seed: u32) {
+  set_time_limit(2m)
+  play(() => {
+    office = open_office()
+    var rng = random.new(seed)
+    for _ in 0..4 { use_a_report_form(office, edit rng) }
+  })
+}
+
+// Each form is for a new sitting, whose exam day and results day are the next two.
+fn use_a_report_form(office: Office, edit rng: random.Rng) {
+  held_on = office.cora.send(Server.sittings.calendar()).today.plus_days(1) else panic("too far")
+  results_on = held_on.plus_days(1) else panic("too far")
+  id = office.add_sitting(SittingDetails { ..jlpt_july(), closes_on: held_on, held_on, results_on })
+  is_coordinator = rng.below(2) == 0
+  for _ in 0..rng.below(3) { interfere(office, id, is_coordinator, edit rng) }
+  tab = if is_coordinator {
+    office.cora.open_tab("/nurses/{office.ana_id}")
+  } else {
+    office.ana.open_tab("/exams")
+  }
+
+  tab.click("Show past sittings")
+  button = "Report JLPT N3 in Manila on Mar {held_on.day}, 2027"
+  if tab.is_visible(button) {
+    tab.click(button)
+    tab.type(css("textarea"), id)
+    var meant = if offered(tab) == ["Registered"] { "Registered" } else { "" }
+    expect chosen(tab).join("") == meant
+    for _ in 0..=rng.below(3) {
+      labels = offered(tab)
+      if not labels.is_empty() and rng.below(2) == 0 {
+        meant = labels[rng.below(labels.size)]
+        tab.click(choice(meant))
+      }
+
+      interfere(office, id, is_coordinator, edit rng)
+      if not offered(tab).has(meant) { meant = "" }
+      expect chosen(tab).join("") == meant and tab.value(css("textarea")) == id
+    }
+
+    tab.click(css("form footer .primary"))
+    saved = anas_reports(office, id).filter(it => it.note == id)
+    expect saved.map(it => it.news.label).join("") == meant
+  }
+
+  tab.close()
+  move_clock(24h)
+}
+
+// A day passes, a report is sent back, or the other person tries to enter some news.
+fn interfere(office: Office, sitting_id: Str, is_by_nurse: Bool, edit rng: random.Rng) {
+  news = if rng.below(2) == 0 { News.registered } else { News.all[rng.below(4)] }
+  match rng.below(3) {
+    0 => move_clock(24h)
+    1 if not anas_reports(office, sitting_id).is_empty() =>
+      office.cora.send(Server.reviews.send_back(submission(office.ana, sitting_id), "Why?"))
+    _ if is_by_nurse => _ = office.ana.post_call(Server.reporting.report(sitting_id, news, ""))
+    else => _ = office.cora.post_call(Server.reviews.record(office.ana_id, sitting_id, news, ""))
+  }
+}
+
+fn anas_reports(office: Office, sitting_id: Str) -> List<Report> {
+  entries = office.ana.send(Server.records.mine()).entries
+  entry = entries.first_where(it => it.sitting.id == sitting_id) else panic("no such sitting")
+  Topic.all.filter_map(topic => entry.report_on(topic))
 }
