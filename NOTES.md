@@ -46,6 +46,7 @@ A visitor sees only the sign-in form. Nobody joins without an invitation.
 20. Nobody is reminded of one sitting twice in seven days.
 21. While an employer's "Accepts only the JLPT" is ticked, no other exam counts for, meets or serves their offers.
 22. One employer's box never changes the count or standing of another employer's offer.
+23. A form saves only the news that its user opened it with or entered.
 
 ## Other rules
 - Every day ends at midnight in Manila, including an employer's deadline.
@@ -75,6 +76,9 @@ A visitor sees only the sign-in form. Nobody joins without an invitation.
 - Inviting someone again sends a new link, and is refused if it gives their address another name.
 - An invitation can't be withdrawn once the nurse has an offer or a report. Disable the account instead.
 - An address can't be corrected. Whoever gets the link can see that record until the invitation is withdrawn or the account is disabled. README.md says what to do.
+
+### Open forms
+- A report form starts with nothing chosen, unless "Registered" is the only choice. It never changes its choice. If that goes away, nothing is saved until the person chooses again, even if it comes back. The form and its note stay, even with no choice left.
 
 ### Employers who accept only the JLPT
 - The box starts unticked, also in an older book. It applies at once to all of that employer's offers, even met ones, and changes no report, deadline or request for more time.

@@ -24,18 +24,12 @@ pub view EntryDialog(record: Record, edit sitting_id: Text?) {
           <ReportRow record={record} entry={entry} report={report}/>
         }
       }
-      if entry.reportable(record.today).is_empty() {
-        <div class="row">
-          <button class="end" on.click={@sitting_id = none}>"Close"</button>
-        </div>
-      } else {
-        <NewsForm
-          key={entry.sitting.id}
-          record={record}
-          entry={entry}
-          on.close={@sitting_id = none}
-        />
-      }
+      <FormOrClose
+        key={entry.sitting.id}
+        record={record}
+        entry={entry}
+        on.close={@sitting_id = none}
+      />
     </div>
   </FormDialog>
 }
@@ -56,8 +50,33 @@ view ReportRow(record: Record, entry: Entry, report: Report) {
   </div>
 }
 
-view NewsForm(record: Record, entry: Entry, on.close) {
+// Once the form is there it stays, even with nothing left to choose, so that its note isn't lost.
+view FormOrClose(record: Record, entry: Entry, on.close) {
   live choices = entry.reportable(record.today)
+  var has_begun = false
+
+  task notice_choices {
+    run while not @choices.is_empty()
+
+    @has_begun = true
+  }
+
+  if @has_begun or not @choices.is_empty() {
+    <NewsForm record={record} entry={entry} choices={@choices} on.close={on.close()}/>
+  } else {
+    <div class="row"><button class="end" on.click={on.close()}>"Close"</button></div>
+  }
+}
+
+view NewsForm(record: Record, entry: Entry, choices: List<News>, on.close) {
+  // A result ends a chance, so it never starts out chosen.
+  var chosen: News? = if choices == [News.registered] { :registered } else { none }
+
+  task forget_lost_choice {
+    run while @chosen is some(news) and not choices.has(news)
+
+    @chosen = none
+  }
 
   action save(news: News, note: Note) {
     skip if running
@@ -78,14 +97,24 @@ view NewsForm(record: Record, entry: Entry, on.close) {
       <legend>
         if record.may_manage { "Record for {record.name}" } else { "What's your news?" }
       </legend>
-      for news in @choices {
+      for news in choices {
         <label>
-          <input type="radio" name="news" value={news.name} checked={@choices.size == 1} required/>
+          <input
+            type="radio"
+            name="news"
+            value={news.name}
+            checked={@chosen == news}
+            on.change={@chosen = news}
+            required
+          />
           {news.label}
         </label>
       }
+      if choices.is_empty() {
+        <p class="muted">"There's nothing more to report for now."</p>
+      }
     </fieldset>
-    if @choices.has(:registered) and not record.may_manage {
+    if choices.has(:registered) and not record.may_manage {
       <small class="muted">
         "This doesn't book a seat. Register with the exam's organizer first."
       </small>
