@@ -158,3 +158,54 @@ fn anas_reports(office: Office, sitting_id: Str) -> List<Report> {
   entry = entries.first_where(it => it.sitting.id == sitting_id) else panic("no such sitting")
   Topic.all.filter_map(topic => entry.report_on(topic))
 }
+
+// ## Requests for more time
+
+const mark_as_asked = "Mark ana's offer from Sakura Hospital as asked"
+const enter_the_answer = "Enter the answer on ana's offer from Sakura Hospital"
+const asked_until = "You asked them to wait until"
+
+fn save(tab: BrowserTab) { tab.click(css("dialog .primary")) }
+
+fn dates_asked_for(office: Office) -> List<Text> {
+  first_offer(office.ana).offer.requests.map(it => "{it.asked_for}")
+}
+
+test "a request keeps the letter's date when news comes, and an answer keeps the date that's typed" {
+  play(() => {
+    var office = open_office()
+    _ = (office.add_sitting(jlpt_december()), office.add_offer(office.ana_id, :n3, "2027-07-31"))
+    office.cora.send(Server.reviews.record(office.ana_id, office.july, :registered, ""))
+    office.go_to("2027-07-06")
+    tab = office.cora.open_tab("/more-time")
+    tab.click(mark_as_asked)
+    office.ana.send(Server.reporting.report(office.july, :missed, ""))
+    wait(3s)
+    expect tab.texts(css(".suggestion p")) == ["Ask for Jan 24, 2028"]
+    expect tab.value(asked_until) == "2027-08-25"
+    save(tab)
+    expect dates_asked_for(office) == ["2027-08-25"]
+
+    tab.click(enter_the_answer)
+    tab.type("New deadline", "2027-08-15")
+    tab.type("Their answer", "refused")
+    tab.type("Their answer", "agreed")
+    save(tab)
+    expect "{first_offer(office.ana).offer.terms.deadline}" == "2027-08-15"
+  })
+}
+
+test "a request keeps its date past midnight" {
+  play(() => {
+    var office = open_office()
+    _ = (office.add_sitting(jlpt_december()), office.add_offer(office.ana_id, :n3, "2027-07-31"))
+    move_clock(6h + 55m)  // It's then 23:55.
+    office.go_to("2027-03-10")
+    tab = office.cora.open_tab("/more-time")
+    tab.click(mark_as_asked)
+    wait(10m)
+    expect tab.texts(css(".suggestion p")) == ["Ask for Jan 24, 2028"]
+    save(tab)
+    expect dates_asked_for(office) == ["2027-08-25"]
+  })
+}
