@@ -1,13 +1,17 @@
 // A form saves only what its user opened it with or entered, whatever happens while it's open.
+import calls { Edit, Seen }
 import random
 import test_tabs { BrowserTab, css, wait }
 import server/scenarios { move_clock }
-import ../share/exams { SittingDetails }
+import ../share/exams { Sitting, SittingDetails }
+import ../share/placements { Offer }
 import ../share/reports { News, Report, Topic }
-import ./examples { jlpt_december, jlpt_july }
+import ./examples { day, jlpt_december, jlpt_july, jlpt_past, sitting }
 import ./main { play }
-import ./office { Office, first_offer, open_office, submission }
+import ./office { Office, first_offer, open_office, submission, terms }
 import ./inbox
+import ./more_time
+import ./offers
 import ./records
 import ./reporting
 import ./reviews
@@ -207,5 +211,101 @@ test "a request keeps its date past midnight" {
     expect tab.texts(css(".suggestion p")) == ["Ask for Jan 24, 2028"]
     save(tab)
     expect dates_asked_for(office) == ["2027-08-25"]
+  })
+}
+
+// Between them, these change the suggested date, move the row to another part, and take it off the
+// list. None changes the offer.
+type Event = pass_reported | pass_recorded | july_canceled | sitting_added | july_closed
+
+fn bring_about(office: Office, event: Event) {
+  match event {
+    :pass_reported =>
+      office.ana.send(Server.reporting.report(office.add_sitting(jlpt_past()), :passed, ""))
+    :pass_recorded => {
+      past = office.add_sitting(jlpt_past())
+      office.cora.send(Server.reviews.record(office.ana_id, past, :passed, ""))
+    }
+    :july_canceled => {
+      seen = Sitting { id: office.july, details: jlpt_july(), is_canceled: false, is_jlpt: true }
+      office.cora.send(Server.sittings.set_canceled(Seen.of(seen), true))
+    }
+    :sitting_added => _ = office.add_sitting(sitting(:n3, "2027-04-01", "2027-06-06", "2027-08-10"))
+    :july_closed => move_clock(24h)
+  }
+
+  wait(3s)
+}
+
+// It's the last day to register for July's JLPT. Returns the tab, and the label of the date's
+// field.
+fn open_request_form(edit office: Office, deadline: Str, is_answer: Bool) -> (BrowserTab, Text) {
+  _ = (office.add_sitting(jlpt_december()), office.add_offer(office.ana_id, :n3, deadline))
+  office.go_to("2027-03-10")
+  if is_answer {
+    office.cora.send(Server.more_time.ask(anas_offer(office), day("2028-01-31")))
+  }
+
+  tab = office.cora.open_tab("/more-time")
+  tab.click(if is_answer { enter_the_answer } else { mark_as_asked })
+  (tab, if is_answer { "New deadline" } else { asked_until })
+}
+
+fn anas_offer(office: Office) -> Seen<Offer> { Seen.of(first_offer(office.ana).offer) }
+
+test "a request's form saves the date that it opened with or was given, whatever news comes" {
+  play(() => {
+    var office = open_office()
+    (deadline, is_answer, opened_with) = each(
+      ("2027-07-31", false, "2027-08-25"),
+      ("2027-09-30", false, "2028-01-24"),
+      ("2027-09-30", true, "2028-01-31"),
+    )
+    (tab, field) = open_request_form(edit office, deadline, is_answer)
+    meant = each(opened_with, "2027-10-15")
+    if meant != opened_with { tab.type(field, meant) }
+    if is_answer { tab.type("Their answer", "never_asked") }
+    bring_about(office, each(Event.all))
+    if is_answer { tab.type("Their answer", "agreed") }
+    expect tab.value(field) == meant
+
+    save(tab)
+    request = first_offer(office.ana).offer.requests.last() else panic("nothing was saved")
+    expect if is_answer {
+      request.answer == :agreed(day(meant))
+    } else {
+      request.asked_for == day(meant)
+    }
+
+    expect tab.count(css("dialog")) == 0
+  })
+}
+
+test "a request's form stops if the offer itself has changed, and stays the form that it was" {
+  play(() => {
+    var office = open_office()
+    is_answer = each(false, true)
+    (tab, field) = open_request_form(edit office, "2027-07-31", is_answer)
+    opened_with = tab.value(field)
+    if each(false, true) { bring_about(office, :pass_recorded) }
+
+    seen = anas_offer(office)
+    change = each("edited", "closed", "dealt with")
+    if change == "edited" {
+      moving = Edit.of(seen.value.terms, terms(:n3, "2027-08-01"))
+      _ = office.cora.send(Server.offers.update(seen.value.id, moving))
+    } else if change == "closed" {
+      office.cora.send(Server.offers.set_closed(seen, true))
+    } else if is_answer {
+      office.cora.send(Server.more_time.refuse(seen))
+    } else {
+      office.cora.send(Server.more_time.ask(seen, day("2027-12-31")))
+    }
+
+    changed = first_offer(office.ana).offer
+    wait(3s)
+    save(tab)
+    expect tab.has_text(css("dialog"), "has changed since") and tab.value(field) == opened_with
+    expect first_offer(office.ana).offer == changed
   })
 }
