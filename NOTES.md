@@ -46,7 +46,7 @@ A visitor sees only the sign-in form. Nobody joins without an invitation.
 20. Nobody is reminded of one sitting twice in seven days.
 21. While an employer's "Accepts only the JLPT" is ticked, no other exam counts for, meets or serves their offers.
 22. One employer's box never changes the count or standing of another employer's offer.
-23. A form saves only the news that its user opened it with or entered.
+23. A form saves only the news and the date that its user opened it with or entered.
 
 ## Other rules
 - Every day ends at midnight in Manila, including an employer's deadline.
@@ -79,6 +79,7 @@ A visitor sees only the sign-in form. Nobody joins without an invitation.
 
 ### Open forms
 - A report form starts with nothing chosen, unless "Registered" is the only choice. It never changes its choice. If that goes away, nothing is saved until the person chooses again, even if it comes back. The form and its note stay, even with no choice left.
+- "Mark as asked" starts on the suggested date, and "Enter their answer" on the date that was asked for. Each stays open with that date, or the one that's typed, even if its row moves or leaves the list. If the offer itself has changed, the next press is stopped to say so.
 
 ### Employers who accept only the JLPT
 - The box starts unticked, also in an older book. It applies at once to all of that employer's offers, even met ones, and changes no report, deadline or request for more time.

@@ -6,7 +6,7 @@ import ../../src/account
 import ../../src/more_time { Case }
 import ./layout { Shell }
 import ./letter_dialog { LetterButton }
-import ./time_requests { RequestButton, RequestHistory }
+import ./time_requests { RequestButton, RequestDialog, RequestHistory }
 import ./wording { StandingBadge, days_away, may_be_enough, sitting_name }
 
 table heading(urgency: Urgency) -> (Str, Str) {
@@ -22,6 +22,9 @@ fn offers_letter(urgency: Urgency) -> Bool { urgency is not :asked | :refused }
 view MoreTimeScreen() at "/more-time" in Shell {
   live found = await Server.more_time.list()
   live me = await Server.account.me()
+
+  // The form is the screen's and not a row's, so that it stays open if news moves the row.
+  var opened: Case? = none
 
   <title>"More time"</title>
   <hgroup>
@@ -40,13 +43,15 @@ view MoreTimeScreen() at "/more-time" in Shell {
           cases={cases.filter(it => it.employer.id == id)}
           today={@found.today}
           sender={@me.name}
+          on.open={@opened = value}
         />
       }
     </section>
   }
+  if @opened is some(case) { <RequestDialog opened={case} on.close={@opened = none}/> }
 }
 
-view EmployerCard(cases: List<Case>, today: time.Date, sender: Str) {
+view EmployerCard(cases: List<Case>, today: time.Date, sender: Str, on.open: Case) {
   first = cases.first() else return
   details = first.employer.details
 
@@ -64,15 +69,16 @@ view EmployerCard(cases: List<Case>, today: time.Date, sender: Str) {
       }
     </div>
     <ul class="list">
-      for case in cases key case.listed.offer.id { <CaseRow case={case} today={today}/> }
+      for case in cases key case.listed.offer.id {
+        <CaseRow case={case} today={today} on.open={on.open(case)}/>
+      }
     </ul>
   </div>
 }
 
-view CaseRow(case: Case, today: time.Date) {
+view CaseRow(case: Case, today: time.Date, on.open) {
   live offer = case.listed.offer
   live deadline = @offer.terms.deadline
-  live suggested = case.helpful?.sitting.details.results_on
 
   <li class="case" tabindex="-1">
     <div class="who">
@@ -108,7 +114,7 @@ view CaseRow(case: Case, today: time.Date) {
       }
     </div>
     if case.may_manage {
-      <RequestButton listed={case.listed} suggested={@suggested}/>
+      <RequestButton listed={case.listed} on.open={on.open()}/>
     }
     if offers_letter(case.urgency) and case.sooner is some(entry) {
       <p class="alert warning sooner">{may_be_enough(entry, today)}</p>

@@ -4,7 +4,8 @@ import locale
 import time
 import ../../share/exams { Day }
 import ../../share/placements { ListedOffer, Offer, TimeRequest }
-import ../../src/more_time
+import ../../src/more_time { Case }
+import ../../src/records
 import ./form_parts { FormButtons, FormDialog }
 import ./layout { Field }
 
@@ -35,27 +36,33 @@ fn answered(request: TimeRequest, is_current: Bool) -> Text {
   }
 }
 
-// `suggested` is the day that the form starts with.
-pub view RequestButton(listed: ListedOffer, suggested: time.Date?) {
-  live about = "{listed.nurse}'s offer from {listed.employer}"
-  var is_open = false
+fn about(listed: ListedOffer) -> Text { "{listed.nurse}'s offer from {listed.employer}" }
 
+pub view RequestButton(listed: ListedOffer, on.open) {
   if listed.offer.awaits_answer() {
-    <button aria-label="Enter the answer on {@about}" on.click={@is_open = true}>
+    <button aria-label="Enter the answer on {about(listed)}" on.click={on.open()}>
       "Enter their answer"
     </button>
   } else {
-    <button aria-label="Mark {@about} as asked" on.click={@is_open = true}>"Mark as asked"</button>
+    <button aria-label="Mark {about(listed)} as asked" on.click={on.open()}>"Mark as asked"</button>
   }
-  if @is_open {
-    <FormDialog title="More time for {@about}" on.close={@is_open = false}>
-      if listed.offer.current_request() is some(request) and request.answer == :waiting {
-        <AnswerForm offer={listed.offer} request={request} on.close={@is_open = false}/>
-      } else {
-        <AskForm offer={listed.offer} suggested={suggested} on.close={@is_open = false}/>
-      }
-    </FormDialog>
-  }
+}
+
+// `opened` is the row as it was when its button was pressed, which decides the form and its first
+// date. Only the offer is kept up to date, and not from the list, since news can take it off that.
+pub view RequestDialog(opened: Case, on.close) {
+  live was = opened.listed.offer
+  live record = Server.records.of_nurse(@was.nurse_id)
+  live offer = @record?.offers.first_where(it => it.offer.id == @was.id)?.offer else @was
+
+  <FormDialog title="More time for {about(opened.listed)}" on.close={on.close()}>
+    if @was.current_request() is some(request) and request.answer == :waiting {
+      <AnswerForm offer={@offer} asked_for={request.asked_for} on.close={on.close()}/>
+    } else {
+      suggested = opened.helpful?.sitting.details.results_on
+      <AskForm offer={@offer} suggested={suggested} on.close={on.close()}/>
+    }
+  </FormDialog>
 }
 
 view AskForm(offer: Offer, suggested: time.Date?, on.close) {
@@ -83,9 +90,10 @@ view AskForm(offer: Offer, suggested: time.Date?, on.close) {
 
 type Outcome = agreed | refused | never_asked
 
-view AnswerForm(offer: Offer, request: TimeRequest, on.close) {
+view AnswerForm(offer: Offer, asked_for: time.Date, on.close) {
   live decision = calls.deciding_on(offer)
   var outcome = Outcome.agreed
+  var typed: time.Date? = asked_for  // This outlasts its field, which only an agreement has.
 
   action save(until: Day?) {
     skip if running
@@ -103,7 +111,7 @@ view AnswerForm(offer: Offer, request: TimeRequest, on.close) {
   }
 
   <form on.submit={save(form)}>
-    <p>{asked(request)}</p>
+    if offer.requests.last() is some(request) { <p>{asked(request)}</p> }
     <label>
       "Their answer"
       <select value={edit @outcome}>
@@ -113,7 +121,7 @@ view AnswerForm(offer: Offer, request: TimeRequest, on.close) {
       </select>
     </label>
     if @outcome == :agreed {
-      <Field label="New deadline" name="until" type="date" value={request.asked_for} required/>
+      <Field label="New deadline" name="until" type="date" value={edit @typed} required/>
     }
     <FormButtons submit="Save" on.cancel={on.close()}/>
   </form>
