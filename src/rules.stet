@@ -91,6 +91,29 @@ pub fn none_too_early(before: State, after: State, now: Moment) -> Bool {
   })
 }
 
+// Moving an exam day changes no report, so that can still leave a nurse with two.
+pub fn one_mark_a_day(before: State, after: State) -> Bool {
+  after.reports.all_changes(before.reports, (key, _, new_row) => {
+    row = new_row else return true
+    not is_mark_of(key.0, row) or has_no_other_mark(after, key.0, key.1)
+  })
+}
+
+fn has_no_other_mark(db: State, nurse_id: Str, sitting_id: Str) -> Bool {
+  held_on = db.sittings.get(sitting_id)?.details.held_on else return false
+  db.reports.all().under(nurse_id).to_list().all(((key, row)) => {
+    key.1 == sitting_id
+      or key.2 != Topic.result.name
+      or not is_mark_of(nurse_id, row)
+      or db.sittings.get(key.1)?.details.held_on != held_on
+  })
+}
+
+fn is_mark_of(nurse_id: Str, row: Private<SavedReport>) -> Bool {
+  report = row.read(private_rows.read_as(nurse_id)) else return false
+  report.news is :passed | :failed and report.review != :sent_back
+}
+
 pub fn marked_sittings_stand(before: State, after: State, now: Moment) -> Bool {
   after.sittings.all_changes(before.sittings, (id, old_row, new_row) => {
     (some(was), some(sitting)) = (old_row, new_row) else return true

@@ -109,6 +109,12 @@ pub State is saved_state.Stored {
     )
     proved require kept_dates
 
+    kept_days = tx.keeps_rule(
+      "no pass or fail is reported or confirmed while its nurse has another for that exam day",
+      rules.one_mark_a_day(before, after),
+    )
+    proved require kept_days
+
     kept_misses = tx.keeps_rule(
       "no missed exam is left standing for a day after it was reported",
       rules.none_missed_ahead(before, after),

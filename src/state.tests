@@ -162,6 +162,26 @@ test "no result is reported before it's known" {
   expect is_allowed("ana", nurse, on: soonest, db => db.reports.put(key, row))
 }
 
+test "no pass or fail is reported or confirmed while its nurse has another for that exam day" {
+  (news, review) = (each(News.passed, :failed, :missed), each(Review.all))
+  (other_news, other_review) = (each(News.passed, :failed, :missed), each(Review.all))
+  (other_nurse, held_on) = each(("ana", "2027-07-04"), ("ana", "2027-07-11"), ("ben", "2027-07-04"))
+  var before = sample_state()
+  before.sittings.insert("other", SavedSitting {
+    details: sitting(:n2, "2027-03-10", held_on, "2027-08-25"),
+  })
+
+  other = report_by(other_nurse, other_review, other_news, on: "2027-09-01")
+  before.reports.insert(report_key(other_nurse, "other", :result), other)
+
+  (key, row) =
+    (report_key("ana", "july", :result), report_by("ana", review, news, on: "2027-09-01"))
+  are_both_marks =
+    not [news, other_news].has(:missed) and not [review, other_review].has(:sent_back)
+  expect is_allowed_from(before, "cora", coordinator, "2027-09-01", db => db.reports.put(key, row))
+    != (are_both_marks and other_nurse == "ana" and held_on == "2027-07-04")
+}
+
 test "no missed exam is left standing for a day after it was reported" {
   // Each of these reports is dated March 1.
   (key, review) = (report_key("ana", "july", :result), each(Review.waiting, :confirmed, :sent_back))
