@@ -47,6 +47,7 @@ A visitor sees only the sign-in form. Nobody joins without an invitation.
 21. While an employer's "Accepts only the JLPT" is ticked, no other exam counts for, meets or serves their offers.
 22. One employer's box never changes the count or standing of another employer's offer.
 23. A form saves only the news and the date that its user opened it with or entered.
+24. No pass or fail is reported, recorded or confirmed while that nurse has another, waiting or confirmed, for that exam day.
 
 ## Other rules
 - Every day ends at midnight in Manila, including an employer's deadline.
@@ -55,6 +56,8 @@ A visitor sees only the sign-in form. Nobody joins without an invitation.
 - Once registration has closed, a nurse is booked only after a coordinator has confirmed the registration.
 - Both deadlines include their last day. A booked sitting counts through its results day, and after that its result is listed as one to chase.
 - A result ends that chance as soon as it's reported. If it's sent back or taken back, it's as if it hadn't been reported.
+- A second pass or fail for one exam day is refused with the name of the other sitting, whose report has to be taken back or sent back first. The form says so in place of those two choices. Registrations and "Didn't sit it" are unaffected.
+- An older book or a corrected exam day can leave two such results. Both stay as they are, and count as before, but neither can be confirmed until the other has gone.
 - A registration can be reported after registration has closed, until the results are out. The coordinator is shown that it came late. A result needs no registration.
 - If the server's clock is put back to before a pass's results day, the pass shows as "Results not out yet" and meets no offer until then.
 - A pass counts by the day that its results came out, however late it's confirmed.

@@ -147,8 +147,8 @@ pub fn News.is_known_by(self, today: time.Date, details: SittingDetails) -> Bool
   }
 }
 
-// Says why this news can't be added, or returns none if it can. The page offers just what this
-// allows.
+// Says why this sitting can't take this news, or returns none if it can. A `clash` can still rule
+// it out.
 pub fn Entry.refusal(self, news: News, today: time.Date) -> Str? {
   claim (result is none) == may_be_reported(self, news, today)
 
@@ -166,8 +166,25 @@ pub fn Entry.refusal(self, news: News, today: time.Date) -> Str? {
   if news == :missed { "That exam hasn't been held yet." } else { "Those results aren't out yet." }
 }
 
+// Says why this news can't be reported or confirmed beside the nurse's other `entries`, or returns
+// none if it can.
+pub fn clash(sitting: Sitting, news: News, entries: [Entry]) -> Text? {
+  if news is not :passed | :failed { return none }
+  other = try entries.first_where(it => {
+    it.was_sat()
+      and it.sitting.details.held_on == sitting.details.held_on
+      and it.sitting.id != sitting.id
+  })
+
+  name = "{other.sitting.details.title()} in {other.sitting.details.place}"
+  "There's already a pass or a fail for {name} that day. Nobody can sit both, so that report has to be taken back or sent back first."
+}
+
+// What the page offers.
 pub fn Entry.reportable(self, today: time.Date) -> List<News> {
-  News.all.filter(news => @refusal(news, today) is none)
+  News.all.filter(news => {
+    @refusal(news, today) is none and not (@is_day_spent and news is :passed | :failed)
+  })
 }
 
 // The rule as NOTES.md gives it. This shares no code with what it checks.

@@ -8,7 +8,8 @@ import server/members { Member }
 import server/private_rows { Private }
 import ../share/exams { Sitting }
 import ../share/placements { Offer, Terms }
-import ../share/reports { Entry, Report, Topic }
+import ../share/reports
+import ../share/reports { Entry, News, Report, Topic }
 import ./book
 import ./roles { Role }
 import ./rows { ReportKey, SavedOffer, SavedReport }
@@ -154,6 +155,23 @@ pub fn entry(db: State, user: User, nurse_id: Str, sitting: Sitting) -> Entry {
     registration: report(db, user, rows.report_key(nurse_id, sitting.id, :registration)),
     result: report(db, user, rows.report_key(nurse_id, sitting.id, :result)),
   }
+}
+
+pub fn entries_for(db: State, user: User, nurse_id: Str, all: [Sitting]) -> List<Entry> {
+  all.map(it => entry(db, user, nurse_id, it))
+}
+
+// Refuses a pass or a fail if the nurse has another for this sitting's exam day.
+pub fn check_no_clash(db: State, user: User, nurse_id: Str, sitting: Sitting, news: News) {
+  spec is_saved = db.sittings.row(sitting.id)?.details == sitting.details
+  spec clashes = news is :passed | :failed and book.has_sat_another(db, nurse_id, sitting.id)
+  claim if is_saved and clashes { fails }
+  claim if is_saved and fails and book.is_sound(db) { clashes }
+
+  if not may_see(user, nurse_id) { panic("the reports would seem not to be there") }
+
+  same_day = entries_for(db, user, nurse_id, sittings.all_on(db, sitting.details.held_on))
+  if reports.clash(sitting, news, same_day) is some(reason) { fail calls.invalid(reason) }
 }
 
 pub fn report(db: State, user: User, key: ReportKey) -> Report? {

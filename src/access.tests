@@ -102,8 +102,8 @@ fn play_with_calendar(scene: fn()) {
   play(() => {
     admin = signed_in("admin")
     _ = admin.send(Server.sittings.add(jlpt_july()))
-    for place in ["Manila", "Cebu", "Davao", "Iloilo", "Baguio", "Bacolod", "Naga"] {
-      _ = admin.send(Server.sittings.add(past_in(place)))
+    for i, place in ["Manila", "Cebu", "Davao", "Iloilo", "Baguio", "Bacolod", "Naga"] {
+      _ = admin.send(Server.sittings.add(past_in(place, days_later: i)))
     }
 
     scene()
@@ -125,7 +125,8 @@ fn send_each_result(admin: TestClient, nurse: TestClient, nurse_id: Str, name: S
   var free =
     record.entries.filter(it => it.reportable(record.today).has(:passed)).map(it => it.sitting.id)
   while free.size < 2 * results.size {
-    free.push(admin.send(Server.sittings.add(past_in("Hall {name} {free.size}"))))
+    details = past_in("Hall {name} {free.size}", days_later: 10 + free.size)
+    free.push(admin.send(Server.sittings.add(details)))
   }
 
   for i, news in results {
@@ -137,7 +138,11 @@ fn send_each_result(admin: TestClient, nurse: TestClient, nurse_id: Str, name: S
   }
 }
 
-fn past_in(place: Str) -> SittingDetails { SittingDetails { ..jlpt_past(), place } }
+// Each pass or fail needs an exam day of its own.
+fn past_in(place: Str, days_later: Int) -> SittingDetails {
+  held_on = jlpt_past().held_on.plus_days(days_later) else panic("too far")
+  SittingDetails { ..jlpt_past(), place, held_on }
+}
 
 // This is called for each of two users, on one server. If the test can't make an export work, it
 // prints a line to add here, and a release waits for that.

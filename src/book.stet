@@ -170,6 +170,16 @@ spec fn has_sat_on(db: State, nurse_id: Str, day: time.Date) -> Bool {
   }
 }
 
+// The nurse has a pass or a fail for another sitting on this one's exam day.
+pub spec fn has_sat_another(db: State, nurse_id: Str, sitting_id: Str) -> Bool {
+  any id: Text {
+    id != sitting_id
+      and db.sittings.row(id)?.details.held_on == db.sittings.row(sitting_id)?.details.held_on
+      and db.reports.row((nurse_id, id, "result"))?.owner == nurse_id
+      and is_marked(db, (nurse_id, id, "result"))
+  }
+}
+
 // State.invariants proves this of every change, and of the rows that a release starts with.
 pub spec fn is_sound(db: State) -> Bool {
   are_reports_filed = every key: ReportKey {

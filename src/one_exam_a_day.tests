@@ -1,5 +1,6 @@
 // Nobody can sit two exams on one day, so a nurse has one pass or fail for it at most.
 import calls { Edit, Seen }
+import tasks
 import test_tabs { css }
 import server/scenarios { kill, start_build }
 import ../share/exams { SittingDetails }
@@ -52,6 +53,23 @@ test "a waiting pass rules out another result for its day, until it's taken back
     seen = Seen.of(submission(office.ben, office.july).value.report)
     office.ben.send(Server.reporting.take_back(office.july, seen))
     office.ben.send(Server.reporting.report(id, news, ""))
+  })
+}
+
+test "of three results that are entered for one day at once, one is saved" {
+  play(() => {
+    var office = open_office()
+    ids = [copy office.july, office.add_sitting(nat_test()), office.fill_calendar()]
+    office.go_to("2027-08-26")
+    simulate(only: [], () => {
+      replies = tasks.map_index(3, i => match i {
+        0 => office.cora.post_call(Server.reviews.record(office.ana_id, ids[i], :failed, ""))
+        else => office.ana.post_call(Server.reporting.report(ids[i], :passed, ""))
+      })
+
+      expect replies.map(reply => reply.status()).sorted() == [200, 400, 400]
+      expect office.ana.send(Server.records.mine()).entries.count(it => it.result is not none) == 1
+    })
   })
 }
 

@@ -151,8 +151,28 @@ pub fn no_mutation_tells(
     every id: Text { identical(a.sittings.row(id), b.sittings.row(id)) }
   }
 
+  // A pass or a fail is checked against just the nurse's own reports for its exam day.
+  if mutation is :report(sitting_id, news, _)
+      and outcome(() => sittings.find(a, sitting_id)) is :replied(sitting) {
+    day = sitting.details.held_on
+    (on_a, on_b) = (sittings.all_on(a, day), sittings.all_on(b, day))
+    prove if applies { identical(on_a, on_b) }
+    entries_a = access.entries_for(a, user, user.id, on_a)
+    entries_b = access.entries_for(b, user, user.id, on_b)
+    prove if applies {
+      every i in 0..on_a.size { identical(entries_a[i], entries_b[i]) }
+    }
+
+    prove if applies { identical(entries_a, entries_b) }
+    check_a = outcome(() => access.check_no_clash(a, user, user.id, sitting, news))
+    check_b = outcome(() => access.check_no_clash(b, user, user.id, sitting, news))
+    prove if applies { identical(check_a, check_b) }
+  }
+
   first = send(edit a, user, edit tx, mutation)
   second = send(edit b, user, edit tx, mutation)
+
+  prove if applies { identical(first, second) }
 
   // A new report has no reviewer, so it shows nobody's name.
   prove identical(a.names, old a.names) and identical(b.names, old b.names)

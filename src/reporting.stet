@@ -26,7 +26,8 @@ export mutation report(
   claim if book.is_sound(old db) and user.id == tx.user_id {
     succeeds
       == (book.entry_at(old db, user.id, sitting_id) is some(it)
-        and reports.may_be_reported(it, news, today.in_manila(tx.now)))
+        and reports.may_be_reported(it, news, today.in_manila(tx.now))
+        and not (news is :passed | :failed and book.has_sat_another(old db, user.id, sitting_id)))
   }
 
   claim if succeeds {
@@ -41,6 +42,7 @@ export mutation report(
   day = today.in_manila(tx.now)
   entry = access.entry(db, user, tx.user_id, sittings.find(db, sitting_id))
   if entry.refusal(news, day) is some(reason) { fail calls.invalid(reason) }
+  access.check_no_clash(db, user, tx.user_id, entry.sitting, news)
 
   key = rows.report_key(tx.user_id, sitting_id, news.topic)
   db.reports.put(key, Private(tx.user_id, SavedReport { news, note, reported_on: day }))

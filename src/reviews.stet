@@ -29,7 +29,7 @@ export mutation confirm(staff: Staff, edit db: State, edit tx: Tx, seen: Seen<Su
   }
 
   submission = find_as_seen(db, staff, tx, seen)
-  Submission { sitting, report, .. } = submission
+  Submission { nurse_id, sitting, report } = submission
   if report.review != :waiting {
     fail calls.invalid("That report isn't waiting to be confirmed.")
   }
@@ -38,6 +38,7 @@ export mutation confirm(staff: Staff, edit db: State, edit tx: Tx, seen: Seen<Su
     fail calls.invalid("That sitting has moved to a later date, so send this report back.")
   }
 
+  access.check_no_clash(db, User.of_staff(staff), nurse_id, sitting, report.news)
   save_review(edit db, tx, submission, :confirmed, "")
 }
 
@@ -72,6 +73,7 @@ export mutation record(
     fail calls.invalid(reason)
   }
 
+  access.check_no_clash(db, user, nurse_id, sitting, news)
   report = Report { news, note, reported_on: day }
   save_review(edit db, tx, Submission { nurse_id, sitting, report }, :confirmed, "")
 }

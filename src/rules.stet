@@ -100,6 +100,10 @@ pub fn one_mark_a_day(before: State, after: State) -> Bool {
 }
 
 fn has_no_other_mark(db: State, nurse_id: Str, sitting_id: Str) -> Bool {
+  claim result
+    == (db.sittings.row(sitting_id) is not none
+      and not book.has_sat_another(db, nurse_id, sitting_id))
+
   held_on = db.sittings.get(sitting_id)?.details.held_on else return false
   db.reports.all().under(nurse_id).to_list().all(((key, row)) => {
     key.1 == sitting_id

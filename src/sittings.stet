@@ -143,6 +143,21 @@ pub fn all(db: State) -> List<Sitting> {
   db.sittings.all().to_list().map(((id, saved)) => shown(id, saved))
 }
 
+pub fn all_on(db: State, day: time.Date) -> List<Sitting> {
+  claim every it in result {
+    it.details.held_on == day and db.sittings.row(it.id)?.details == it.details
+  }
+
+  claim every id: Text {
+    if db.sittings.row(id)?.details.held_on == day {
+      any it in result { it.id == id }
+    }
+  }
+
+  found = db.sittings.all().to_list().filter(((_, saved)) => saved.details.held_on == day)
+  found.map(((id, saved)) => shown(id, saved))
+}
+
 pub fn find(db: State, id: Str) -> Sitting {
   saved = db.sittings.get(id) else fail calls.not_found("That sitting has been deleted.")
   shown(id, saved)

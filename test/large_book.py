@@ -58,6 +58,17 @@ def add_sitting(number, today):
     return call("sittings/add", details=details), details
 
 
+def is_recorded(nurse, sitting, news):
+    """Returns False if it's refused as the nurse's second pass or fail for one exam day."""
+    try:
+        call("reviews/record", nurse_id=nurse, sitting_id=sitting, news=news, note="")
+    except urllib.error.HTTPError as error:
+        if b"Nobody can sit both" not in error.read():
+            raise
+        return False
+    return True
+
+
 def fill(today):
     """Returns the sittings by id, and the news that's confirmed for each nurse and sitting."""
     for number in range(NURSES):
@@ -73,13 +84,19 @@ def fill(today):
         terms = {"position": "Nurse", "level": rng.choice(LEVELS), "deadline": deadline}
         call("offers/add", nurse_id=rng.choice(nurses), employer_id=rng.choice(employers), terms=terms)
 
-    news = {}
+    news, days_sat = {}, set()
     for nurse, sitting in rng.sample([(n, s) for n in nurses for s in sittings], REPORTS):
         is_out = sittings[sitting]["results_on"] <= after(today, 1)
         if is_out and sittings[sitting]["results_on"] > today:
             continue  # Midnight may come while this runs.
-        news[nurse, sitting] = rng.choice(["passed", "failed", "failed"]) if is_out else "registered"
-        call("reviews/record", nurse_id=nurse, sitting_id=sitting, news=news[nurse, sitting], note="")
+        heard = rng.choice(["passed", "failed", "failed"]) if is_out else "registered"
+        day_sat = (nurse, sittings[sitting]["held_on"])
+        is_second = is_out and day_sat in days_sat
+        assert is_recorded(nurse, sitting, heard) != is_second
+        if not is_second:
+            news[nurse, sitting] = heard
+        if is_out:
+            days_sat.add(day_sat)
     tick(set(employers[::3]))
     put_off_a_missed_exam(nurses, today)
     owe_a_result(nurses[::2], sittings, news, today)

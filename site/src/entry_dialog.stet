@@ -1,6 +1,7 @@
 // All that's been reported about one sitting for one nurse, with a form to add to it.
 import locale
 import widgets/toasts
+import ../../share/reports
 import ../../share/reports { Entry, News, Note, Report, Topic }
 import ../../src/records { Record }
 import ../../src/reporting
@@ -114,6 +115,10 @@ view NewsForm(record: Record, entry: Entry, choices: List<News>, on.close) {
         <p class="muted">"There's nothing more to report for now."</p>
       }
     </fieldset>
+    if entry.refusal(:passed, record.today) is none
+        and reports.clash(entry.sitting, :passed, record.entries) is some(reason) {
+      <p class="alert warning">{reason}</p>
+    }
     if choices.has(:registered) and not record.may_manage {
       <small class="muted">
         "This doesn't book a seat. Register with the exam's organizer first."
