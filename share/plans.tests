@@ -4,47 +4,49 @@ import ./exams { Level, SittingDetails }
 import ./placements { Answer, Offer, Terms, TimeRequest }
 import ./reports
 import ./reports { News, Report, Review }
-import ../src/examples { day }
+import ../src/examples { day, jlpt_july }
 
 test "the plan is the model's, for any calendar, reports and offers" (seed: u32) {
   var rng = random.new(seed)
   for _ in 0..20 {
     (today, entries) = (date(rng.below(4)), draw_entries(edit rng))
-    var offers = List<ListedOffer>()
-    for id in 0..rng.below(4) {
-      offer = draw_offer(edit rng, id)
-      is_jlpt_only = rng.below(3) == 0
-      outlook = offer.outlook(is_jlpt_only, entries, today)
-      offers.push(ListedOffer {
-        offer,
-        nurse: "Ana",
-        employer: "No. {id}",
-        city: "Kobe",
-        is_jlpt_only,
-        outlook,
-      })
-    }
-
+    offers = draw_offers(edit rng, entries, today)
     expect plan(offers, entries, today) == model(offers, entries, today)
   }
+}
+
+test "of two places that differ only by an accent, the pick isn't just the first to be entered" {
+  entries = each(["Binan", "Biñan"], ["Biñan", "Binan"]).map(place => {
+    details = SittingDetails { ..jlpt_july(), place }
+    Entry { sitting: Sitting { id: place, details, is_canceled: false, is_jlpt: true } }
+  })
+
+  goal = Goal { level: :n3, deadline: day("2027-09-30"), is_jlpt_only: false }
+  need = Need {
+    stake: Stake { offer_id: "1", employer: "Sakura", goal },
+    hoped: goal,
+    chance_days: [],
+  }
+
+  expect lines_for([need], entries, date(0)).map(line => line.sitting.id) == ["Binan"]
 }
 
 // ## Drawing a record
 // There are few days, levels and names, so that ties and last days are common.
 
-fn date(number: Int) -> time.Date { day("2027-03-01").plus_days(number) else panic("too far") }
+pub fn date(number: Int) -> time.Date { day("2027-03-01").plus_days(number) else panic("too far") }
 
-const spellings: List<Text> = ["apo", "Baguio", "cebu"]
-const exam_names: List<Text> = ["j.test", "JLPT", "nat-test"]
+const spellings: List<Text> = ["apo", "Binan", "Biñan", "cebu"]
+const exam_names: List<Text> = ["j.test", "JLPT", "nat-test", "ñat-test"]
 
-fn draw_entries(edit rng: random.Rng) -> List<Entry> {
+pub fn draw_entries(edit rng: random.Rng) -> List<Entry> {
   var entries = List<Entry>()
   for id in 0..rng.below(12) {
     held_on = 2 + rng.below(3)
     details = SittingDetails {
-      exam: exam_names[rng.below(3)],
+      exam: exam_names[rng.below(4)],
       level: Level.all[rng.below(3)],
-      place: spellings[rng.below(3)],
+      place: spellings[rng.below(4)],
       closes_on: date(held_on - rng.below(3)),
       held_on: date(held_on),
       results_on: date(held_on + rng.below(3)),
@@ -71,6 +73,25 @@ fn draw_report(edit rng: random.Rng, news: News, one_in: Int) -> Report? {
   Report { news, review: Review.all[rng.below(3)], reported_on: date(0) }
 }
 
+pub fn draw_offers(edit rng: random.Rng, entries: [Entry], today: time.Date) -> List<ListedOffer> {
+  var offers = List<ListedOffer>()
+  for id in 0..rng.below(4) {
+    offer = draw_offer(edit rng, id)
+    is_jlpt_only = rng.below(3) == 0
+    outlook = offer.outlook(is_jlpt_only, entries, today)
+    offers.push(ListedOffer {
+      offer,
+      nurse: "Ana",
+      employer: "No. {id}",
+      city: "Kobe",
+      is_jlpt_only,
+      outlook,
+    })
+  }
+
+  offers
+}
+
 fn draw_offer(edit rng: random.Rng, id: Int) -> Offer {
   due = 1 + rng.below(6)
   request = TimeRequest {
@@ -94,7 +115,7 @@ fn draw_offer(edit rng: random.Rng, id: Int) -> Offer {
 // ## The model
 // It uses the counting, which is proved, and nothing in plans.stet but the types.
 
-fn model(offers: [ListedOffer], entries: [Entry], today: time.Date) -> List<Line> {
+pub fn model(offers: [ListedOffer], entries: [Entry], today: time.Date) -> List<Line> {
   running = offers.filter(it => not it.offer.is_closed and it.outlook.standing != :met)
   var lines = List<Line>()
   for exam_on in today.through(date(9)) {
@@ -125,7 +146,13 @@ fn is_preferred(a: Line, b: Line) -> Bool {
   (x, y) = (a.sitting.details, b.sitting.details)
   if x.level != y.level { return x.level.label > y.level.label }  // N5 is the lowest.
   if x.closes_on != y.closes_on { return x.closes_on < y.closes_on }
-  "{x.exam} {x.place}".lower_ascii() < "{y.exam} {y.place}".lower_ascii()
+  alphabetical(x) < alphabetical(y)
+}
+
+// An accent only matters between names that are otherwise the same.
+pub fn alphabetical(details: SittingDetails) -> (Text, Text) {
+  name: Text = "{details.exam} {details.place}"
+  (name.replace("ñ", "n").lower_ascii(), name)
 }
 
 fn model_line(entry: Entry, running: [ListedOffer], entries: [Entry], today: time.Date) -> Line {

@@ -1,13 +1,24 @@
 // Which sitting a row, its letter and its card name, when several report on the date to ask for.
 import calls { Seen }
+import random
 import test_tabs { css }
+import time
 import server/scenarios
-import ../share/exams { Sitting, SittingDetails }
-import ./examples { jlpt_july }
+import ../share/chances { Goal }
+import ../share/exams { Level, Sitting, SittingDetails }
+import ../share/placements { ListedOffer }
+import ../share/plans
+import ../share/reports
+import ../share/reports { Entry }
+import ./examples { jlpt_july, sakura }
 import ./main { play }
+import ./more_time { Case }
 import ./office { Office, open_office }
+import ./records { Record }
 import ./reviews
+import ./rows { SavedEmployer }
 import ./sittings
+import ./state { State }
 
 // Enters July's three sittings in every order, and gives Ana an offer that they're all too late
 // for. Returns the ids of Manila's N3 and N2.
@@ -61,4 +72,67 @@ test "with no registration, the plan's pick is named" with scenarios, test_tabs 
     _ = office.add_midori_offer(office.ana_id, :n2, "2027-09-30")
     expect_named(office, "JLPT N2", "Manila", "Register by Mar 10, 2027")
   })
+}
+
+// ## Any record
+
+test "the sitting that's named is the model's, in whatever order they were entered" (seed: u32) {
+  var rng = random.new(seed)
+  for _ in 0..50 {
+    today = plans.date(rng.below(5))
+    var entries = without_twins(plans.draw_entries(edit rng))
+    offers = plans.draw_offers(edit rng, entries, today)
+    picks = plans.model(offers, entries, today).map(line => line.sitting)
+    expected = cases_for(offers, entries, today).map(case => model(case, entries, picks, today))
+
+    rng.shuffle(edit entries)
+    for i in 0..entries.size { entries[i].sitting.id = "{i}" }
+    expect cases_for(offers, entries, today).map(case => case.helpful?.sitting.details) == expected
+  }
+}
+
+// The server refuses to enter the same sitting twice.
+fn without_twins(entries: [Entry]) -> List<Entry> {
+  by_name = Map.of(entries, entry => {
+    SittingDetails { exam, level, place, held_on, .. } = entry.sitting.details
+    ("{exam} {level.label} {place} {held_on}", entry)
+  })
+
+  reports.with_spent_days(by_name.values())
+}
+
+fn cases_for(offers: [ListedOffer], entries: [Entry], today: time.Date) -> List<Case> {
+  var db = State {}
+  for it in offers {
+    db.employers.put(it.offer.employer_id, SavedEmployer { details: sakura() })
+  }
+
+  record = Record { nurse_id: "ana", name: "Ana", today, offers, entries, may_manage: true }
+  more_time.cases_in(db, record)
+}
+
+// This is written from the rule in NOTES.md. It takes only the date from the case, which is proved.
+fn model(case: Case, entries: [Entry], picks: [Sitting], today: time.Date) -> SittingDetails? {
+  until = try case.helpful?.sitting.details.results_on
+  goal = case.listed.goal()
+  (moved, days) = (Goal { ..goal, deadline: until }, goal.exam_days(entries, today))
+  var left = entries.filter(it => {
+    it.sitting.details.results_on == until
+      and (moved.is_met_by(it, today)
+        or (moved.counts(it, today) and not days.has(it.sitting.details.held_on)))
+  })
+
+  prefer(edit left, it => moved.is_met_by(it, today))
+  prefer(edit left, it => it.registration?.review == :confirmed)
+  prefer(edit left, it => it.registration?.review == :waiting)
+  prefer(edit left, it => picks.has(it.sitting))
+  for level in [Level.n5, :n4, :n3] { prefer(edit left, it => it.sitting.details.level == level) }
+  days_in_order = plans.date(0).through(until)
+  for day in days_in_order { prefer(edit left, it => it.sitting.details.closes_on == day) }
+  for day in days_in_order { prefer(edit left, it => it.sitting.details.held_on == day) }
+  left.map(it => it.sitting.details).min_by(plans.alphabetical)
+}
+
+fn prefer(edit left: List<Entry>, is_preferred: fn(Entry) -> Bool) {
+  if left.any(is_preferred) { left.retain(is_preferred) }
 }
