@@ -48,6 +48,7 @@ A visitor sees only the sign-in form. Nobody joins without an invitation.
 22. One employer's box never changes the count or standing of another employer's offer.
 23. A form saves only the news and the date that its user opened it with or entered.
 24. No pass or fail is reported, recorded or confirmed while that nurse has another, waiting or confirmed, for that exam day.
+25. The sitting that a letter names never depends on the order of entry.
 
 ## Other rules
 - Every day ends at midnight in Manila, including an employer's deadline.
@@ -66,7 +67,8 @@ A visitor sees only the sign-in form. Nobody joins without an invitation.
 - A "Didn't sit it" that an earlier release left standing for a later exam day stays until it's sent back, taken back, or that day moves again. It can't be confirmed before the exam day.
 - An employer should be asked for more time when an open offer isn't met and has no chances left. Offers with one chance left are listed apart, as an early warning.
 - An offer with no chances is listed under "Check first", and not "Ask now", while a missing or unconfirmed report could still save it. That's a pass or a late registration that waits to be confirmed, or a result that's owed for a sitting that the nurse registered for.
-- The same kinds of news, in a sitting that reports after the deadline, bring a warning if they could make the date to ask for earlier, or supply one when there's none. It names the sitting, what's awaited, and its results day. Of several such sittings, it names one with the earliest results day. A sitting that's too low brings none, and nor does a late registration for a day that's already a chance. That a report might be sent back isn't awaited news.
+- Of the sittings that would help and report on the date to ask for, the row, the letter and the card's drawing name the same one. Ties go to a confirmed pass, a confirmed registration, a waiting one, the plan's pick, the lowest level, the earliest last day to register, the earliest exam day, and then the exam's name and the place, alphabetically. A late registration doesn't help until it's confirmed, so its sitting isn't named.
+- The kinds of news that put an offer under "Check first", in a sitting that reports after the deadline, bring a warning if they could make the date to ask for earlier, or supply one when there's none. It names the sitting, what's awaited, and its results day. Of several such sittings, it names one with the earliest results day. A sitting that's too low brings none, and nor does a late registration for a day that's already a chance. That a report might be sent back isn't awaited news.
 - That warning is on the offer's row in "Ask now", "Check first" and "One chance left", and in the letter's dialog, outside the text that's sent. It changes neither the offer's part, the suggested date nor the letter.
 - A waiting request is due to be chased from the 14th day after it was made. If it was made before the deadline day, and that day comes sooner, it's due from then. The offer stays under "Waiting for an answer", and is marked "Chase the answer" until the request stops waiting or the offer leaves the list.
 - The count beside "More time" has each employer once who has an offer under "Ask now" or "Check first", or an answer to chase.
@@ -96,11 +98,11 @@ A visitor sees only the sign-in form. Nobody joins without an invitation.
 ### Plans
 - Only open offers that aren't met take part. A sitting serves an offer if it would count once the nurse's waiting registrations were confirmed. It serves it "If extended" if it would do so only with a later deadline: the date in a waiting request, or the suggested date under "Ask now" or "Check first".
 - A plan has one line for each exam day, from today on, with a sitting that serves an offer, earliest first. The line picks the sitting that serves the most offers without an extension, and then the most offers. Ties go to a confirmed registration, a waiting one, the lowest level, the earliest last day to register, and then the exam's name and the place, alphabetically.
-- Alphabetical order ignores case and accents, and puts "Hall 2" before "Hall 10".
+- Alphabetical order ignores case and accents, and puts "Hall 2" before "Hall 10". Names that it can't tell apart go by their exact spelling.
 - A line's step is "Booked" if its registration is confirmed, and "To be confirmed" if that's waiting. Otherwise it's "Switch", which names that day's other uncanceled sittings with a confirmed or waiting registration, or "Register" if there are none.
 - A line is marked "Last chance" if it serves, without an extension, an offer whose only chance is that day. A late registration isn't a chance until it's confirmed.
 - A line leaves out each offer that has a chance that day, and whose level or present deadline its sitting misses, or whose employer doesn't accept its exam. So an offer can be both left out and served "If extended".
-- The plan is above the offers on a nurse's first screen and on their page, unless it's empty. Each line opens its sitting's report. A plan changes no count, standing, suggested date or letter.
+- The plan is above the offers on a nurse's first screen and on their page, unless it's empty. Each line opens its sitting's report. A plan changes no count, standing or suggested date, though it can decide which exam a letter names.
 - A card advises registering for, switching to or sitting only the plan's picks, and says on which days the plan leaves its offer out. Its drawing still has every sitting that counts, but says "Register by" only of a pick, and "Registration closes" of the others.
 
 ### Registrations and reminders

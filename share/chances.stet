@@ -1,6 +1,6 @@
 // Counts the exam chances that a nurse has left for an offer.
 import time
-import ./exams { Level, Sitting }
+import ./exams { Alphabetical, Level, Sitting }
 import ./reports { Entry, Report }
 
 // What an offer depends on: a pass at this level or higher, announced by this day, in an exam that
@@ -78,26 +78,71 @@ pub fn Goal.exam_days(self, entries: [Entry], today: time.Date) -> List<time.Dat
   days
 }
 
-// The sitting that the shortest extension would bring in: a pass that was announced too late, or
-// else one more chance.
-pub fn Goal.next_to_help(self, entries: [Entry], today: time.Date) -> Entry? {
-  claim if result is some(found) {
-    later = Goal { ..self, deadline: found.sitting.details.results_on }
-    entries.has(found)
-      and later.deadline > @deadline
-      and (is_usable(found, later, today) or is_good_pass(found, later, today))
+// The sittings that the shortest extension would bring in, which all report on one day. Each is a
+// pass that was announced too late, or else one more chance.
+fn Goal.soonest_to_help(self, entries: [Entry], today: time.Date) -> List<Entry> {
+  claim is_earliest_help(result.first()?.sitting.details.results_on, entries, self, today)
+  claim if result.first()?.sitting.details.results_on is some(until) {
+    until > @deadline and every it: Entry {
+      result.has(it)
+        == (entries.has(it)
+          and it.sitting.details.results_on == until
+          and gains(it, entries, self, until, today))
+    }
   }
 
+  days = @exam_days(entries, today)
+  helpful = entries.filter(entry => {
+    @accepts(entry)
+      and not @is_in_time(entry)
+      and (entry.status(today) == :passed
+        or (entry.status(today).is_chance and not days.has(entry.sitting.details.held_on)))
+  })
+
+  first = helpful.min_by(entry => entry.sitting.details.results_on.day_number()) else return []
+  date = first.sitting.details.results_on
+  prove every entry in entries {
+    if entry.sitting.details.results_on == date {
+      helpful.has(entry) == gains(entry, entries, self, date, today)
+    }
+  }
+
+  soonest = helpful.filter(entry => entry.sitting.details.results_on == date)
+  prove soonest.first()?.sitting.details.results_on == date
+  soonest
+}
+
+pub fn Goal.date_to_ask(self, entries: [Entry], today: time.Date) -> time.Date? {
   claim is_earliest_help(result, entries, self, today)
 
-  days = @exam_days(entries, today)
-  entries
-    .filter(entry => @accepts(entry) and not @is_in_time(entry))
-    .filter(
-      entry => entry.status(today) == :passed
-        or (entry.status(today).is_chance and not days.has(entry.sitting.details.held_on))
-    )
-    .min_by(entry => entry.sitting.details.results_on.day_number())
+  @soonest_to_help(entries, today).first()?.sitting.details.results_on
+}
+
+// The sitting to name beside the date to ask for. `picks` are those of the nurse's plan.
+pub fn Goal.next_to_help(self, entries: [Entry], picks: [Sitting], today: time.Date) -> Entry? {
+  claim is_earliest_help(result?.sitting.details.results_on, entries, self, today)
+  claim if result is some(found) { is_fit_to_name(found, entries, self, today) }
+
+  @soonest_to_help(entries, today).min_by(entry => rank(entry, picks, today))
+}
+
+// The sitting with the least rank is named, and false comes before true.
+fn rank(
+  entry: Entry,
+  picks: [Sitting],
+  today: time.Date,
+) -> (Bool, Bool, Bool, Bool, Int, time.Date, time.Date, Alphabetical) {
+  (details, registration) = (entry.sitting.details, entry.registration?.review)
+  (
+    entry.status(today) != :passed,
+    registration != :confirmed,
+    registration != :waiting,
+    not picks.has(entry.sitting),
+    details.level.height,
+    details.closes_on,
+    details.held_on,
+    details.alphabetical(),
+  )
 }
 
 // The sitting whose awaited news could make an extension shorter than the `suggested` one, or
@@ -271,17 +316,40 @@ spec fn is_new_day(entry: Entry, entries: [Entry], goal: Goal, today: time.Date)
   }
 }
 
-// A new deadline would gain something exactly if it's that sitting's results day or later. So a
-// date is suggested whenever one would help, and it's the earliest.
+// A new deadline would gain something exactly if it's the suggested date or later. So a date is
+// suggested whenever one would help, and it's the earliest.
 pub spec fn is_earliest_help(
-  found: Entry?,
+  suggested: time.Date?,
   entries: [Entry],
   goal: Goal,
   today: time.Date,
 ) -> Bool {
   every until: time.Date {
-    gains_by_moving(entries, goal, until, today)
-      == (found is some(entry) and entry.sitting.details.results_on <= until)
+    gains_by_moving(entries, goal, until, today) == (suggested is some(day) and day <= until)
+  }
+}
+
+// Moving the deadline to its results day would bring this sitting in. If that would also bring in a
+// pass or a sitting that the nurse has registered for, nobody is sent off to register for another.
+pub spec fn is_fit_to_name(named: Entry, entries: [Entry], goal: Goal, today: time.Date) -> Bool {
+  until = named.sitting.details.results_on
+  moved = Goal { ..goal, deadline: until }
+  entries.has(named)
+    and until > goal.deadline
+    and gains(named, entries, goal, until, today)
+    and every other in entries {
+      if gains(other, entries, goal, until, today) {
+        progress(other, moved, today) <= progress(named, moved, today)
+      }
+    }
+}
+
+spec fn progress(entry: Entry, goal: Goal, today: time.Date) -> Int {
+  if is_good_pass(entry, goal, today) { return 3 }
+  match entry.registration?.review {
+    some(:confirmed) => 2
+    some(:waiting) => 1
+    else => 0
   }
 }
 
@@ -339,7 +407,7 @@ pub proof fn other_exams_do_nothing(entries: [Entry], goal: Goal, today: time.Da
     }
   }
 
-  claim goal.next_to_help(entries, today)?.sitting.is_jlpt != false
+  claim every entry in goal.soonest_to_help(entries, today) { entry.sitting.is_jlpt }
   claim every suggested: time.Date? {
     goal.may_help_sooner(suggested, entries, today)?.sitting.is_jlpt != false
   }
@@ -380,13 +448,13 @@ spec fn once_confirmed(report: Report?) -> Report? {
 // An employer who agrees to the suggested date has given the nurse something: the offer is then
 // met, or its count is higher.
 pub proof fn asking_is_never_in_vain(entries: [Entry], goal: Goal, today: time.Date) {
-  claim if goal.next_to_help(entries, today) is some(found) {
+  claim if goal.date_to_ask(entries, today) is some(until) {
     before = goal.outlook(entries, today)
-    after = Goal { ..goal, deadline: found.sitting.details.results_on }.outlook(entries, today)
+    after = Goal { ..goal, deadline: until }.outlook(entries, today)
     after.standing == :met or after.chances > before.chances
   }
 
-  found = goal.next_to_help(entries, today) else return
+  found = goal.soonest_to_help(entries, today).first() else return
   moved = Goal { ..goal, deadline: found.sitting.details.results_on }
   (days_before, days_after) = (goal.exam_days(entries, today), moved.exam_days(entries, today))
 
@@ -409,13 +477,13 @@ pub proof fn no_date_falls_unwarned(now: [Entry], later: [Entry], goal: Goal, to
     }
   }
 
-  spec suggested = goal.next_to_help(now, today)?.sitting.details.results_on
+  spec suggested = goal.date_to_ask(now, today)
   spec warned = goal.may_help_sooner(suggested, now, today)?.sitting.details.results_on
-  claim if goal.next_to_help(later, today)?.sitting.details.results_on is some(enough) {
+  claim if goal.date_to_ask(later, today) is some(enough) {
     (suggested is some(day) and day <= enough) or (warned is some(day) and day <= enough)
   }
 
-  until = goal.next_to_help(later, today)?.sitting.details.results_on else return
+  until = goal.date_to_ask(later, today) else return
   moved = Goal { ..goal, deadline: until }
   prove gains_by_moving(later, goal, until, today)
 
@@ -453,8 +521,12 @@ spec fn may_become(entry: Entry, later: Entry, today: time.Date) -> Bool {
 pub proof fn order_makes_no_difference(a: [Entry], b: [Entry], goal: Goal, today: time.Date) {
   require is_permutation(a, b)
   claim standing_by_the_rules(a, goal, today) == standing_by_the_rules(b, goal, today)
-  claim every found: Entry? {
-    is_earliest_help(found, a, goal, today) == is_earliest_help(found, b, goal, today)
+  claim every day: time.Date? {
+    is_earliest_help(day, a, goal, today) == is_earliest_help(day, b, goal, today)
+  }
+
+  claim every named: Entry {
+    is_fit_to_name(named, a, goal, today) == is_fit_to_name(named, b, goal, today)
   }
 
   claim every found: Entry? {
@@ -466,4 +538,21 @@ pub proof fn order_makes_no_difference(a: [Entry], b: [Entry], goal: Goal, today
   prove every entry: Entry {
     is_new_day(entry, a, goal, today) == is_new_day(entry, b, goal, today)
   }
+}
+
+// Given the plan's picks, the sitting that a letter names doesn't depend on the order of entry.
+pub proof fn order_never_decides_the_name(
+  a: [Entry],
+  b: [Entry],
+  picks: [Sitting],
+  goal: Goal,
+  today: time.Date,
+) {
+  require is_permutation(a, b)
+  claim if goal.next_to_help(a, picks, today) returns one
+      and goal.next_to_help(b, picks, today) returns other {
+    one?.sitting.details == other?.sitting.details
+  }
+
+  order_makes_no_difference(a, b, goal, today)
 }

@@ -18,9 +18,7 @@ fn outlook(entries: [Entry], today: Str, level: Level = :n3, by: Str = "2027-08-
 }
 
 fn ask_until(entries: [Entry], today: Str, by: Str = "2027-08-25") -> time.Date? {
-  helpful =
-    Goal { level: :n3, deadline: day(by), is_jlpt_only: false }.next_to_help(entries, day(today))
-  helpful?.sitting.details.results_on
+  Goal { level: :n3, deadline: day(by), is_jlpt_only: false }.date_to_ask(entries, day(today))
 }
 
 fn december(level: Level = :n3) -> Entry {
@@ -166,8 +164,8 @@ test "whatever is reported of another exam, it's as if that weren't in the calen
   deadline = day(each("2027-07-24", "2027-07-25", "2028-01-25"))
   goal = Goal { level: :n3, deadline, is_jlpt_only: true }
   expect goal.outlook([copy other, december()], today) == goal.outlook([december()], today)
-  expect goal.next_to_help([copy other, december()], today)
-    == goal.next_to_help([december()], today)
+  expect goal.next_to_help([copy other, december()], [], today)
+    == goal.next_to_help([december()], [], today)
   expect goal.may_help_sooner(none, [other], today) is none
 }
 

@@ -1,5 +1,6 @@
 // Language levels and exam sittings, as both the server and the page know them.
 import time
+import extra/text_order
 
 // The levels of the JLPT. Its numbers count down, so N1 is the highest.
 pub table Level | label: Str | height: Int {
@@ -33,6 +34,14 @@ pub data SittingDetails {
 pub data Sitting { key id: Text, details: SittingDetails, is_canceled: Bool, is_jlpt: Bool }
 
 pub fn SittingDetails.title(self) -> Text { "{@exam} {@level.label}" }
+
+pub type Alphabetical = (Text, Text, Text, Text)
+
+// Sorts by the exam's name and then the place. Names that differ only by an accent have the same
+// key, so their spelling comes last, or else the order of entry would decide.
+pub fn SittingDetails.alphabetical(self) -> Alphabetical {
+  (text_order.sort_key(@exam), text_order.sort_key(@place), @exam, @place)
+}
 
 pub table Stage | label: Str {
   open          | "Open"

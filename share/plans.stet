@@ -1,8 +1,7 @@
 // Picks the one sitting that a nurse should take on each exam day, given all of their offers.
 import time
-import extra/text_order
 import ./chances { Goal }
-import ./exams { Sitting }
+import ./exams { Alphabetical, Sitting }
 import ./placements { ListedOffer }
 import ./reports { Entry }
 
@@ -62,6 +61,8 @@ pub fn plan(offers: [ListedOffer], entries: [Entry], today: time.Date) -> List<L
   needs = offers.filter(it => it.outlook.standing.is_running).map(it => need_of(it, entries, today))
   lines_for(needs, entries, today)
 }
+
+pub fn picks(lines: [Line]) -> List<Sitting> { lines.map(line => line.sitting) }
 
 fn lines_for(needs: [Need], entries: [Entry], today: time.Date) -> List<Line> {
   claim can_be_followed(result, entries, today)
@@ -145,7 +146,7 @@ fn need_of(listed: ListedOffer, entries: [Entry], today: time.Date) -> Need {
   (offer, goal) = (listed.offer, listed.goal())
   later = match offer.urgency(listed.outlook.standing) {
     some(:asked) => offer.current_request()?.asked_for
-    some(:ask_now | :check_first) => goal.next_to_help(entries, today)?.sitting.details.results_on
+    some(:ask_now | :check_first) => goal.date_to_ask(entries, today)
     else => none
   }
 
@@ -165,7 +166,7 @@ fn is_possible(entry: Entry, today: time.Date) -> Bool {
 }
 
 // The sitting with the least rank is picked.
-fn rank(entry: Entry, needs: [Need]) -> (Int, Int, Int, Int, time.Date, Text, Text) {
+fn rank(entry: Entry, needs: [Need]) -> (Int, Int, Int, Int, time.Date, Alphabetical) {
   details = entry.sitting.details
   (
     -needs.count(need => need.stake.goal.fits(entry)),
@@ -173,8 +174,7 @@ fn rank(entry: Entry, needs: [Need]) -> (Int, Int, Int, Int, time.Date, Text, Te
     Int(step_for(entry, is_day_taken: false)),
     details.level.height,
     details.closes_on,
-    text_order.sort_key(details.exam),
-    text_order.sort_key(details.place),
+    details.alphabetical(),
   )
 }
 

@@ -210,5 +210,5 @@ fn later_deadline(listed: ListedOffer, entries: [Entry], today: time.Date) -> ti
   }
 
   if listed.outlook.chances > 0 { return none }
-  listed.goal().next_to_help(entries, today)?.sitting.details.results_on
+  listed.goal().date_to_ask(entries, today)
 }

@@ -6,6 +6,7 @@ import ../share/chances
 import ../share/exams { Day }
 import ../share/placements
 import ../share/placements { Answer, Employer, ListedOffer, Offer, Terms, TimeRequest, Urgency }
+import ../share/plans
 import ../share/reports { Entry }
 import ./book
 import ./employers
@@ -95,6 +96,7 @@ pub fn cases_in(db: State, record: Record) -> List<Case> {
     every case in result { is_true_case(db, case, record.today) }
   }
 
+  picks = plans.picks(plans.plan(record.offers, record.entries, record.today))
   var cases = List<Case>()
   for listed in record.offers {
     (offer, goal) = (listed.offer, listed.goal())
@@ -108,11 +110,12 @@ pub fn cases_in(db: State, record: Record) -> List<Case> {
     }
 
     urgency = offer.urgency(listed.outlook.standing) else continue
-    helpful = goal.next_to_help(record.entries, record.today)
+    helpful = goal.next_to_help(record.entries, picks, record.today)
     suggested = helpful?.sitting.details.results_on
     sooner = goal.may_help_sooner(suggested, record.entries, record.today)
     prove if is_true {
-      chances.is_earliest_help(helpful, saved, goal, record.today)
+      chances.is_earliest_help(suggested, saved, goal, record.today)
+        and (helpful is not some(named) or chances.is_fit_to_name(named, saved, goal, record.today))
         and chances.is_earliest_hope(sooner, suggested, saved, goal, record.today)
     } by {
       chances.order_makes_no_difference(record.entries, saved, goal, record.today)
@@ -142,7 +145,7 @@ spec fn is_listed_if_due(db: State, offer: Offer, cases: [Case], day: time.Date)
 }
 
 // The case is about an offer in the book. It's in the right part, under the right employer, and
-// has the right date to ask for and the right warning about that date.
+// has the right date to ask for, a fit sitting to name, and the right warning about that date.
 spec fn is_true_case(db: State, case: Case, day: time.Date) -> Bool {
   (offer, suggested) = (case.listed.offer, case.helpful?.sitting.details.results_on)
   (entries, goal) = (book.entries(db, offer.nurse_id), book.goal(db, offer))
@@ -150,7 +153,8 @@ spec fn is_true_case(db: State, case: Case, day: time.Date) -> Bool {
     and case.urgency == place_of(db, offer, day)
     and case.employer.id == offer.employer_id
     and case.employer.details == db.employers.row(offer.employer_id)?.details
-    and chances.is_earliest_help(case.helpful, entries, goal, day)
+    and chances.is_earliest_help(suggested, entries, goal, day)
+    and (case.helpful is not some(named) or chances.is_fit_to_name(named, entries, goal, day))
     and chances.is_earliest_hope(case.sooner, suggested, entries, goal, day)
 }
 

@@ -3,7 +3,7 @@ import time
 import extra/text_order
 import server/backend { Now, Staff }
 import ../share/chances
-import ../share/exams { Sitting }
+import ../share/exams { Alphabetical, Sitting }
 import ../share/placements { Offer }
 import ../share/plans
 import ../share/plans { Line, Reasons }
@@ -163,10 +163,9 @@ fn row_for(db: State, record: Record, line: Line) -> Row {
 
 fn plan_of(record: Record) -> List<Line> { plans.plan(record.offers, record.entries, record.today) }
 
-fn place_in_list(group: Group) -> (time.Date, time.Date, Int, Text, Text) {
+fn place_in_list(group: Group) -> (time.Date, time.Date, Int, Alphabetical) {
   details = group.sitting.details
-  (exam, place) = (text_order.sort_key(details.exam), text_order.sort_key(details.place))
-  (details.closes_on, details.held_on, details.level.height, exam, place)
+  (details.closes_on, details.held_on, details.level.height, details.alphabetical())
 }
 
 fn place_in_group(row: Row) -> (Bool, Text) {

@@ -4,6 +4,7 @@ import locale
 import time
 import ../../share/chances { Goal, Outlook }
 import ../../share/placements { ListedOffer }
+import ../../share/plans
 import ../../share/plans { Line }
 import ../../share/reports { Entry }
 import ../../src/records { Record }
@@ -78,7 +79,12 @@ view Count(outlook: Outlook) {
 // one that more time would bring in.
 view Sittings(goal: Goal, outlook: Outlook, record: Record, plan: List<Line>, on.open: Text) {
   live today = record.today
-  live helpful = if outlook.chances <= 1 { goal.next_to_help(record.entries, @today) } else { none }
+  live helpful = if outlook.chances <= 1 {
+    goal.next_to_help(record.entries, plans.picks(plan), @today)
+  } else {
+    none
+  }
+
   live drawn = record.entries.filter(entry => {
     goal.counts(entry, @today) or goal.hangs_on(entry, @today) or entry == @helpful
   })
