@@ -1,0 +1,103 @@
+// The warning that more time may not be needed, on a row and beside its letter.
+import test_tabs { css }
+import server/scenarios
+import ./examples { jlpt_december, nat_test, sitting }
+import ./main { play }
+import ./office { Office, open_office }
+import ./reporting
+import ./reviews
+
+with scenarios, test_tabs
+
+const july = "JLPT N3 in Manila on Jul 4, 2027"
+const not_needed = "More time may not be needed."
+
+// What "More time" shows of Ana's offer. `on_row` and `in_dialog` are the warnings.
+data Shown { part: Text, on_row: List<Text>, in_dialog: List<Text>, letter: Text }
+
+fn shown(office: Office) -> Shown {
+  tab = office.cora.open_tab("/more-time")
+  (part, on_row) = (tab.texts(css("main h2")).join(""), tab.texts(css(".case .alert")))
+  tab.click("Draft a letter to Sakura Hospital")
+  (in_dialog, letter) = (tab.texts(css("dialog .alert")), tab.texts(css(".letter")).join(""))
+  tab.close()
+  Shown { part, on_row, in_dialog, letter }
+}
+
+test "an owed result or a waiting pass brings a warning, and leaves the letter as it is" {
+  play(() => {
+    var office = open_office()
+    _ = office.add_sitting(jlpt_december())
+    _ = office.add_sitting(sitting(:n3, "2028-03-08", "2028-07-02", "2028-08-23"))
+    _ = office.add_offer(office.ana_id, :n3, "2028-01-31")
+    office.cora.send(Server.reviews.record(office.ana_id, office.july, :registered, ""))
+    office.go_to("2027-08-26")
+    first = shown(office)
+    owed: Text = "{not_needed} Result not reported for {july}."
+    expect first.part == "One chance left"
+    expect first.on_row == [owed] and first.in_dialog == ["ana (N3): {owed}"]
+    expect first.letter.contains("Requested deadline: August 23, 2028")
+
+    if each(true, false) {
+      office.ana.send(Server.reporting.report(office.july, :passed, ""))
+      waiting: Text = "{not_needed} Pass to be confirmed for {july}."
+      expect shown(office)
+        == Shown { ..first, on_row: [waiting], in_dialog: ["ana (N3): {waiting}"] }
+    } else {
+      office.ana.send(Server.reporting.report(office.july, :failed, ""))
+      expect shown(office) == Shown { ..first, on_row: [], in_dialog: [] }
+    }
+  })
+}
+
+test "under “Check first” the letter's dialog warns of a pass, if the employer accepts its exam" {
+  play(() => {
+    var office = open_office()
+    nat = office.add_sitting(nat_test())
+    _ = office.add_offer(office.ana_id, :n3, "2027-09-30")
+    office.go_to("2027-08-26")
+    office.ana.send(Server.reporting.report(nat, :passed, ""))
+    first = shown(office)
+    expect first.part == "Check first" and first.on_row.is_empty()
+    expect first.in_dialog
+      == ["ana (N3): {not_needed} Pass to be confirmed for NAT-TEST N3 in Manila on Jul 4, 2027."]
+
+    office.set_jlpt_only(office.cora, true)
+    expect shown(office) == Shown { ..first, part: "Ask now", in_dialog: [] }
+  })
+}
+
+test "a late registration for a day that's already a chance brings no warning" {
+  play(() => {
+    var office = open_office()
+    _ = (office.add_sitting(nat_test()), office.add_offer(office.ana_id, :n3, "2027-09-30"))
+    office.go_to("2027-03-15")
+    office.ana.send(Server.reporting.report(office.july, :registered, ""))
+    Shown { part, on_row, in_dialog, .. } = shown(office)
+    expect part == "One chance left" and on_row.is_empty() and in_dialog.is_empty()
+  })
+}
+
+test "the news with the earliest results day is named, and both warnings can show" {
+  play(() => {
+    office = open_office()
+    _ = office.add_offer(office.ana_id, :n3, "2027-09-30")
+    for (held_on, results_on) in [
+      ("2027-04-04", "2027-06-20"),
+      ("2027-05-09", "2027-06-01"),
+      ("2027-09-05", "2027-10-10"),
+    ] {
+      id = office.add_sitting(sitting(:n3, "2027-02-01", held_on, results_on))
+      office.ana.send(Server.reporting.report(id, :registered, ""))
+    }
+
+    late = "Registration to be confirmed for JLPT N3 in Manila on"
+    warnings: List<Text> = [
+      "{not_needed} {late} May 9, 2027.",
+      "{late} Sep 5, 2027. Its results day, Oct 10, 2027, may be enough.",
+    ]
+
+    Shown { on_row, in_dialog, .. } = shown(office)
+    expect on_row == warnings and in_dialog == warnings.map(it => "ana (N3): {it}")
+  })
+}
