@@ -1,9 +1,12 @@
 // The warning that more time may not be needed, on a row and beside its letter.
 import test_tabs { css }
 import server/scenarios
-import ./examples { jlpt_december, nat_test, sitting }
+import ../share/exams { SittingDetails }
+import ../share/reports { News }
+import ./examples { jlpt_december, jlpt_past, nat_test, sitting }
 import ./main { play }
-import ./office { Office, open_office }
+import ./office { Office, first_offer, open_office, submission }
+import ./inbox
 import ./reporting
 import ./reviews
 
@@ -99,5 +102,41 @@ test "the news with the earliest results day is named, and both warnings can sho
 
     Shown { on_row, in_dialog, .. } = shown(office)
     expect on_row == warnings and in_dialog == warnings.map(it => "ana (N3): {it}")
+  })
+}
+
+// This doesn't look at the rule, but at what the news does to the offer when it comes.
+test "a letter has the warning exactly if good news would meet its offer or add a chance" {
+  play(() => {
+    var office = open_office()
+    has_a_chance = each(false, true)
+    _ = office.add_offer(office.ana_id, :n3, if has_a_chance { "2027-09-30" } else { "2027-07-31" })
+    (details, news) = each(
+      (jlpt_past(), News.passed),
+      (jlpt_past(), News.failed),
+      (jlpt_past(), News.missed),
+      (SittingDetails { ..jlpt_past(), level: :n4 }, News.passed),
+      (sitting(:n3, "2027-02-01", "2027-02-14", "2027-03-02"), News.registered),  // It's then owed.
+      (sitting(:n3, "2027-02-01", "2027-04-11", "2027-05-05"), News.registered),
+      (sitting(:n2, "2027-02-01", "2027-07-04", "2027-07-25"), News.registered),
+      (sitting(:n2, "2027-02-01", "2027-09-05", "2027-10-10"), News.registered),
+      (nat_test(), News.registered),
+    )
+    id = office.add_sitting(details)
+    office.ana.send(Server.reporting.report(id, news, ""))
+    office.go_to("2027-03-03")
+    (before, first) = (first_offer(office.ana).outlook, shown(office))
+
+    office.cora.send(Server.reviews.confirm(submission(office.ana, id)))
+    for it in office.cora.send(Server.inbox.list()).missing {
+      office.cora.send(Server.reviews.record(office.ana_id, it.sitting.id, :passed, ""))
+    }
+
+    after = first_offer(office.ana).outlook
+    has_helped = after.standing == :met or after.chances > before.chances
+    expect first.in_dialog.any(it => it.contains(not_needed)) == has_helped
+    expect first.on_row.any(it => it.contains(not_needed))
+      == (has_helped and first.part == "One chance left")
+    expect not first.letter.contains(not_needed)
   })
 }
