@@ -40,7 +40,7 @@ A visitor sees only the sign-in form. Nobody joins without an invitation.
 14. No change that a person makes ever meets an offer of their own.
 15. Nobody edits, cancels or restores a sitting while they have a report of their own on it that hasn't been sent back. They're told that another coordinator has to.
 16. No change leaves a "Didn't sit it" newly standing for an exam day after the day that it was reported.
-17. Nobody is shown a letter without a warning, if awaited news could bring its date forward.
+17. Nobody is shown a letter without a warning, if awaited news could bring its date forward, meet its offer or add a chance in time.
 18. A plan never picks two sittings on one day, nor says to register for one that's closed or canceled.
 19. Every chance whose exam day hasn't passed stays on the list of registrations, served or left out, until a confirmed booking covers it.
 20. Nobody is reminded of one sitting twice in seven days.
@@ -70,6 +70,8 @@ A visitor sees only the sign-in form. Nobody joins without an invitation.
 - Of the sittings that would help and report on the date to ask for, the row, the letter and the card's drawing name the same one. Ties go to a confirmed pass, a confirmed registration, a waiting one, the plan's pick, the lowest level, the earliest last day to register, the earliest exam day, and then the exam's name and the place, alphabetically. A late registration doesn't help until it's confirmed, so its sitting isn't named.
 - The kinds of news that put an offer under "Check first", in a sitting that reports after the deadline, bring a warning if they could make the date to ask for earlier, or supply one when there's none. It names the sitting, what's awaited, and its results day. Of several such sittings, it names one with the earliest results day. A sitting that's too low brings none, and nor does a late registration for a day that's already a chance. That a report might be sent back isn't awaited news.
 - That warning is on the offer's row in "Ask now", "Check first" and "One chance left", and in the letter's dialog, outside the text that's sent. It changes neither the offer's part, the suggested date nor the letter.
+- "More time may not be needed" is a second warning, of the same kinds of news in a sitting that reports in time. It names what's awaited and the sitting, which is one with the earliest results day. A late registration for a day that's already a chance brings none.
+- It's on the row under "One chance left", and in the letter's dialog there and under "Check first", outside the text that's sent. Both warnings can show, and it changes no part, count or date. The row under "Check first" names the awaited sitting with the earliest exam day, which may be another.
 - A waiting request is due to be chased from the 14th day after it was made. If it was made before the deadline day, and that day comes sooner, it's due from then. The offer stays under "Waiting for an answer", and is marked "Chase the answer" until the request stops waiting or the offer leaves the list.
 - The count beside "More time" has each employer once who has an offer under "Ask now" or "Check first", or an answer to chase.
 - Asking for more time doesn't move a deadline, and sends no mail. The deadline moves when the employer's agreement is entered. A request or a refusal stops applying once the deadline has changed, even if it's changed back.

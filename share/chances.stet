@@ -157,16 +157,30 @@ pub fn Goal.may_help_sooner(
 
   entries
     .filter(entry => {
-      @could_help_later(entry, entries, today)
+      not @is_in_time(entry)
+        and @news_could_help(entry, entries, today)
         and (suggested is not some(day) or entry.sitting.details.results_on < day)
     })
     .min_by(entry => entry.sitting.details.results_on.day_number())
 }
 
-fn Goal.could_help_later(self, entry: Entry, entries: [Entry], today: time.Date) -> Bool {
-  claim result == is_hope(entry, entries, self, today)
+// The sitting whose awaited news could meet the offer or add a chance, with no extension.
+pub fn Goal.may_help_in_time(self, entries: [Entry], today: time.Date) -> Entry? {
+  claim is_earliest_reprieve(result, entries, self, today)
 
-  if @is_in_time(entry) or not @accepts(entry) { return false }
+  entries
+    .filter(entry => @is_in_time(entry) and @news_could_help(entry, entries, today))
+    .min_by(entry => entry.sitting.details.results_on.day_number())
+}
+
+fn Goal.news_could_help(self, entry: Entry, entries: [Entry], today: time.Date) -> Bool {
+  claim if @is_in_time(entry) {
+    result == is_reprieve(entry, entries, self, today)
+  } else {
+    result == is_hope(entry, entries, self, today)
+  }
+
+  if not @accepts(entry) { return false }
 
   // A pass meets the offer, but a booking only helps on a day that isn't a chance already.
   match entry.status(today) {
@@ -384,6 +398,32 @@ pub spec fn is_earliest_hope(
   }
 }
 
+// The sitting reports in time, and its news is of a kind that puts an offer under "Check first". A
+// late registration only counts on a day that isn't a chance already.
+spec fn is_reprieve(entry: Entry, entries: [Entry], goal: Goal, today: time.Date) -> Bool {
+  may_be_a_pass = entry.result?.review == :waiting or today > entry.sitting.details.results_on
+  could_still_save(entry, goal, today)
+    and (may_be_a_pass or is_new_day(entry, entries, goal, today))
+}
+
+// Such a sitting is named whenever there is one, and none reports earlier.
+pub spec fn is_earliest_reprieve(
+  found: Entry?,
+  entries: [Entry],
+  goal: Goal,
+  today: time.Date,
+) -> Bool {
+  if found is some(it) and not (entries.has(it) and is_reprieve(it, entries, goal, today)) {
+    return false
+  }
+
+  every entry in entries {
+    if is_reprieve(entry, entries, goal, today) {
+      found is some(it) and it.sitting.details.results_on <= entry.sitting.details.results_on
+    }
+  }
+}
+
 // Whatever a nurse reports, a sitting does no more for them than if they had said nothing, until
 // a coordinator confirms it.
 pub proof fn own_word_gains_nothing(entry: Entry, goal: Goal, today: time.Date) {
@@ -408,6 +448,7 @@ pub proof fn other_exams_do_nothing(entries: [Entry], goal: Goal, today: time.Da
   }
 
   claim every entry in goal.soonest_to_help(entries, today) { entry.sitting.is_jlpt }
+  claim goal.may_help_in_time(entries, today)?.sitting.is_jlpt != false
   claim every suggested: time.Date? {
     goal.may_help_sooner(suggested, entries, today)?.sitting.is_jlpt != false
   }
@@ -506,6 +547,25 @@ pub proof fn no_date_falls_unwarned(now: [Entry], later: [Entry], goal: Goal, to
   }
 }
 
+// Unless there's a warning that more time may not be needed, no awaited news can meet the offer or
+// give it a chance on another day.
+pub proof fn no_offer_is_saved_unwarned(
+  now: [Entry],
+  later: [Entry],
+  goal: Goal,
+  today: time.Date,
+) {
+  require later.size == now.size and every i, entry in now { may_become(entry, later[i], today) }
+  require goal.may_help_in_time(now, today) is none
+  claim every i, entry in later {
+    if is_good_pass(entry, goal, today) { is_good_pass(now[i], goal, today) }
+  }
+
+  claim every entry in later {
+    if is_usable(entry, goal, today) { not is_new_day(entry, now, goal, today) }
+  }
+}
+
 spec fn may_become(entry: Entry, later: Entry, today: time.Date) -> Bool {
   is_owed = entry.registration?.review is some(:waiting | :confirmed)
     and entry.result?.review is none | some(:sent_back)
@@ -533,6 +593,10 @@ pub proof fn order_makes_no_difference(a: [Entry], b: [Entry], goal: Goal, today
     every day: time.Date? {
       is_earliest_hope(found, day, a, goal, today) == is_earliest_hope(found, day, b, goal, today)
     }
+  }
+
+  claim every found: Entry? {
+    is_earliest_reprieve(found, a, goal, today) == is_earliest_reprieve(found, b, goal, today)
   }
 
   prove every entry: Entry {

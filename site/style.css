@@ -119,8 +119,8 @@ fieldset[name=code] { display: contents }
 .case { display: flex; flex-wrap: wrap; gap: 0.5rem 1.5rem }
 .case > .who { flex: 2 1 15rem }
 .case > .suggestion { flex: 3 1 20rem }
-.sooner { margin: 0; max-width: none; white-space: normal }
-.case > .sooner { flex: 1 0 100% }
+.reprieve, .sooner { margin: 0; max-width: none; white-space: normal }
+.case > :is(.reprieve, .sooner) { flex: 1 0 100% }
 .history { padding: 0; list-style: none; color: var(--muted-foreground) }
 .letter {
   max-width: none; padding: 1rem; border-radius: var(--radius); background: var(--muted);

@@ -16,13 +16,15 @@ import ./state { State }
 import ./today
 
 // `helpful` is the sitting that the shortest extension would bring in. `sooner` is one whose news
-// could make a shorter extension enough, and `unsettled` is one whose news could save the offer.
+// could make a shorter extension enough, and `reprieve` is one whose news could make it needless.
+// `unsettled` is the one that a row under "Check first" names.
 pub data Case {
   urgency: Urgency,
   listed: ListedOffer,
   employer: Employer,
   helpful: Entry?,
   sooner: Entry?,
+  reprieve: Entry?,
   unsettled: Entry?,
   may_manage: Bool,
 }
@@ -113,10 +115,12 @@ pub fn cases_in(db: State, record: Record) -> List<Case> {
     helpful = goal.next_to_help(record.entries, picks, record.today)
     suggested = helpful?.sitting.details.results_on
     sooner = goal.may_help_sooner(suggested, record.entries, record.today)
+    reprieve = goal.may_help_in_time(record.entries, record.today)
     prove if is_true {
       chances.is_earliest_help(suggested, saved, goal, record.today)
         and (helpful is not some(named) or chances.is_fit_to_name(named, saved, goal, record.today))
         and chances.is_earliest_hope(sooner, suggested, saved, goal, record.today)
+        and chances.is_earliest_reprieve(reprieve, saved, goal, record.today)
     } by {
       chances.order_makes_no_difference(record.entries, saved, goal, record.today)
     }
@@ -127,6 +131,7 @@ pub fn cases_in(db: State, record: Record) -> List<Case> {
       employer: employers.find(db, offer.employer_id),
       helpful,
       sooner,
+      reprieve,
       unsettled: record.entries.first_where(entry => goal.hangs_on(entry, record.today)),
       may_manage: record.may_manage,
     })
@@ -145,7 +150,7 @@ spec fn is_listed_if_due(db: State, offer: Offer, cases: [Case], day: time.Date)
 }
 
 // The case is about an offer in the book. It's in the right part, under the right employer, and
-// has the right date to ask for, a fit sitting to name, and the right warning about that date.
+// has the right date to ask for, a fit sitting to name, and the right warnings.
 spec fn is_true_case(db: State, case: Case, day: time.Date) -> Bool {
   (offer, suggested) = (case.listed.offer, case.helpful?.sitting.details.results_on)
   (entries, goal) = (book.entries(db, offer.nurse_id), book.goal(db, offer))
@@ -156,6 +161,7 @@ spec fn is_true_case(db: State, case: Case, day: time.Date) -> Bool {
     and chances.is_earliest_help(suggested, entries, goal, day)
     and (case.helpful is not some(named) or chances.is_fit_to_name(named, entries, goal, day))
     and chances.is_earliest_hope(case.sooner, suggested, entries, goal, day)
+    and chances.is_earliest_reprieve(case.reprieve, entries, goal, day)
 }
 
 // Notes that the employer has been asked. The deadline stays until they agree.

@@ -155,19 +155,20 @@ def owe_a_result(nurses, sittings, news, today):
     news.update({(nurse, sitting): "registered" for nurse in nurses})
 
 
-def may_be_enough(case, sittings, news, today):
-    """The earliest results day of an owed result that beats the date to ask for."""
+def warnings_for(case, sittings, news, today):
+    """The earliest results day of an owed result that's in time, and of one that beats the date to ask for."""
     offer = case["listed"]["offer"]
-    suggested = results_day(case.get("helpful")) or "9999"
-    days = [
+    deadline, suggested = offer["terms"]["deadline"], results_day(case.get("helpful")) or "9999"
+    owed = [
         sitting["results_on"]
         for sitting_id, sitting in sittings.items()
         if news.get((offer["nurse_id"], sitting_id)) == "registered"
         and is_accepted(sitting, offer["employer_id"])
         and LEVELS.index(sitting["level"]) >= LEVELS.index(offer["terms"]["level"])
-        and offer["terms"]["deadline"] < sitting["results_on"] < min(today, suggested)
+        and sitting["results_on"] < today
     ]
-    return min(days, default=None)
+    in_time, sooner = [it for it in owed if it <= deadline], [it for it in owed if deadline < it < suggested]
+    return min(in_time, default=None), min(sooner, default=None)
 
 
 def results_day(entry):
@@ -264,8 +265,9 @@ def check(sittings, news):
     to_ask = {it["listed"]["offer"]["id"] for it in found["cases"] if it["urgency"] != "ask_soon"}
     assert to_ask == {offer_id for offer_id, count in expected.items() if count == 0}
 
-    warnings = [results_day(it.get("sooner")) for it in found["cases"]]
-    assert any(warnings) and warnings == [may_be_enough(it, sittings, news, today) for it in found["cases"]]
+    warnings = [(results_day(it.get("reprieve")), results_day(it.get("sooner"))) for it in found["cases"]]
+    assert any(it[0] for it in warnings) and any(it[1] for it in warnings)
+    assert warnings == [warnings_for(it, sittings, news, today) for it in found["cases"]]
     check_registrations(listed_lines, offers, found["cases"], sittings, news)
 
 

@@ -7,7 +7,7 @@ import widgets/toasts
 import ../../share/placements { EmployerDetails }
 import ../../src/more_time { Case }
 import ./letter { Language }
-import ./wording { may_be_enough }
+import ./wording { may_be_enough, may_not_be_needed }
 
 pub view LetterButton(to: EmployerDetails, cases: List<Case>, today: time.Date, sender: Str) {
   var is_open = false
@@ -39,10 +39,13 @@ view LetterDialog(to: EmployerDetails, cases: List<Case>, today: time.Date, send
     <h2>"Letter to {to.name}"</h2>
     <div class="stack">
       for case in cases key case.listed.offer.id {
-        entry = case.sooner else continue
-        <p class="alert warning sooner">
-          "{case.listed.nurse} ({case.listed.offer.terms.level.label}): {may_be_enough(entry, today)}"
-        </p>
+        who: Text = "{case.listed.nurse} ({case.listed.offer.terms.level.label})"
+        if case.reprieve is some(entry) {
+          <p class="alert warning reprieve">"{who}: {may_not_be_needed(entry, today)}"</p>
+        }
+        if case.sooner is some(entry) {
+          <p class="alert warning sooner">"{who}: {may_be_enough(entry, today)}"</p>
+        }
       }
       <tabs.Tabs
         id="letter"

@@ -11,6 +11,11 @@ pub fn sitting_name(sitting: Sitting) -> Text {
   "{details.title()} in {details.place} on {locale.date(details.held_on)}"
 }
 
+// The warning that there may be no need to write at all.
+pub fn may_not_be_needed(awaited: Entry, today: time.Date) -> Text {
+  "More time may not be needed. {awaited.status(today).label} for {sitting_name(awaited.sitting)}."
+}
+
 // The warning that a letter may be asking for more time than is needed.
 pub fn may_be_enough(awaited: Entry, today: time.Date) -> Text {
   (news, sitting) = (awaited.status(today).label, awaited.sitting)
