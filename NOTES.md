@@ -1,7 +1,7 @@
 # Notes
 
 ## Open questions
-- May a coordinator who has an offer from an employer change that employer's "Accepts only the JLPT"? The ticket lets the box be unticked, but rule 14 says that nobody's change meets their own offer. So unticking is refused just where it would do that. Any other tick or untick is taken to be a change to the employer, and not to their own offer (rule 9), even if it changes their own count.
+None.
 
 ## Who may do what
 | | Nurse | Coordinator | Admin |
@@ -93,7 +93,7 @@ A visitor sees only the sign-in form. Nobody joins without an invitation.
 - A sitting is the JLPT if its exam's name is "JLPT", compared as other names are. Any other name, such as "JLPT mock", is another exam, so renaming a sitting can change counts.
 - For such an employer's offer, another exam brings no "Waiting for news", warning or date to ask for, and serves it in no plan, even "If extended". A report on it stays in the inbox, but doesn't say that it matters for that employer.
 - A pass or a fail in another exam still uses up its day, and a nurse can still report any exam.
-- Nobody unticks the box if their own confirmed pass in another exam would then meet an open offer of theirs that no JLPT pass has met. They're told that another coordinator has to. That includes a pass whose results aren't out yet because the server's clock was put back.
+- Nobody unticks the box if their own confirmed pass in another exam would then meet an open offer of theirs that no JLPT pass has met. They're told that another coordinator has to. That includes a pass whose results aren't out yet because the server's clock was put back. Any other tick or untick is a change to the employer, and not to their own offer, even if it changes their own count.
 - "JLPT only" is on each of those offers' cards, which the nurse sees too, and in the table of employers.
 - On the card, another exam's reason for not counting is "Not accepted by this employer", unless it's canceled. That comes before its level and its dates, also where the card says why the plan leaves the offer out.
 

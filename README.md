@@ -3,7 +3,7 @@
 A placement book for Filipino nurses whose job offers in Japan depend on passing a language exam by a certain date.
 
 - **A nurse** sees how many exam chances are left for each of their offers, drawn against its deadline, with what to do next and why the other sittings don't count. Above the offers, their plan picks one sitting for each exam day. They report their registrations and results, and their first screen says if one was sent back.
-- **A coordinator** enters the sittings, employers and offers, and confirms those reports. They get a list of the employers to ask for more time, with the earliest date that would help and a draft letter in English and Japanese, and they note each answer. They're warned if news that's awaited could make an earlier date enough, and told when to chase an answer. Under Registrations they see who still has to register for each sitting, and can remind them by mail.
+- **A coordinator** enters the sittings, employers and offers, and confirms those reports. They get a list of the employers to ask for more time, with the earliest date that would help and a draft letter in English and Japanese, and they note each answer. They're warned if news that's awaited could make an earlier date enough or the letter needless, and told when to chase an answer. Under Registrations they see who still has to register for each sitting, and can remind them by mail.
 
 An employer can be marked "Accepts only the JLPT", and no other exam then counts for their offers, meets them or serves them in a plan. A sitting is the JLPT if its exam's name is "JLPT", compared as other names are: whatever its case, the width of its letters or the spaces around it. Any other name, such as "JLPT mock" or "JLPT N3", is another exam.
 
@@ -28,6 +28,18 @@ An address can't be corrected, and whoever gets the link can see that nurse's re
 3. Copy from the old account's page: enter each offer again, with any request for more time, and record each report that you've checked. A request is dated from the day that it's entered.
 4. Delete the old account's offers, and send back its reports. Otherwise they stay on the coordinators' lists.
 
+## Limits, and what to do about them
+- **A request that can no longer help isn't flagged,** as when the employer's box is ticked after they were asked to wait for another exam. The nurse's plan may then miss the next sitting, with no reminder. After ticking a box or changing a sitting, look through "Waiting for an answer". Choose "They weren't asked after all" to get a new date and letter, which takes the old request out of the history, and ask again.
+- **An early "no" still applies once the last chance has gone.** The offer goes to "Said no", and the count beside "More time" doesn't rise. Look through that part regularly, and either ask again and mark the offer as asked, or close it.
+- **A pass that's sent back isn't awaited news.** If the nurse has no registration for it, the letter has no warning and there's no result to chase. Before writing, look for "Sent back" on the nurse's page, and ask them to report it again, or record it once you've seen the certificate.
+- **Two nurses with one name look the same** in the inbox and on their pages. Use "Correct the name", under People, to add a middle name, which also goes in letters. Until then, open each one's page from People, which has their addresses, and confirm there.
+- **A coordinator who has an offer can clear the way for their own pass,** by unticking a box or editing a sitting before it's confirmed. An admin can invite a second account of their own and confirm it from there. Before confirming a colleague's pass, check the sitting against the certificate, and the box with the employer. Don't make anyone an admin while they have an open offer.
+- **Nobody is told of mail that the relay refuses.** The nurse still counts as reminded or invited, and only the server's log shows it. If someone stays "Invited" under People, or doesn't register after a reminder, reach them another way, and ask whoever runs the server to look at the log.
+- **An invisible character in a name makes it another name.** So a pasted "JLPT" may count for no "JLPT only" offer, and its cards then say "Not accepted by this employer". Edit the sitting, clear the exam's name and type it by hand.
+- **Disabling an admin doesn't end the invitations that they sent.** Look under People for accounts that are "Invited", and withdraw any that you don't expect. Only an admin can withdraw a coordinator's or an admin's.
+- **An admin who sends an invitation again sets its role again,** and the form starts on nurse. Choose the role each time.
+- **The inbox names an employer once for each offer,** as in "Matters for Sakura and Sakura". The nurse's page has the offers.
+
 ## What's proved
 All of the proofs have these limits:
 - They stop short of the screen. What the page shows, including its letters and warnings, is only tested. So is what its forms send.
@@ -42,8 +54,10 @@ All of the proofs have these limits:
 - A report that isn't confirmed never makes a sitting count, and never meets an offer.
 - If the employer accepts only the JLPT, no other exam is a chance, meets the offer, is waited for, or supplies a date to ask for or a warning.
 - A new deadline is suggested whenever one would bring in a confirmed pass or another day to sit an exam, and it's the earliest that would. Moving to it meets the offer or raises its count.
-- There's a warning exactly when a confirmation or an owed result could make the suggested date earlier, or supply one, by bringing in a sitting that reports after the deadline. It names the earliest such sitting. News that could meet the offer as it stands brings no warning.
+- The sitting that's named with that date reports on it, and would help. If a confirmed pass would help by then, it's one of those, and failing that one with a confirmed registration, and then a waiting one. The plan's picks never change the date. Given those picks, the order of the calendar never changes the sitting.
+- There's a warning that an earlier date may be enough exactly when a confirmation or an owed result could make the suggested date earlier, or supply one, by bringing in a sitting that reports after the deadline. It names the earliest such sitting.
 - However that news turns out, the suggested date never gets earlier without a warning, nor earlier than the warning said. That doesn't cover a report that's sent back or taken back.
+- There's a warning that more time may not be needed exactly when a sitting that reports in time has a waiting pass, an owed result, or a late registration on a day that isn't a chance already. It names one with the earliest results day. Without that warning, no awaited news can meet the offer or give it a chance on another day.
 - A request is due to be chased exactly when it's still waiting, and either 14 days have passed or it was made before a deadline day that has come.
 
 **Plans,** for any calendar, reports, offers and date (share/plans.stet):
@@ -56,7 +70,7 @@ All of the proofs have these limits:
 - A nurse's record has the whole calendar, with their reports on it, and all of their offers, each counted as above by its own employer's box. The nurse and the coordinators are never refused it.
 - The coordinators' overview has every offer. The counts and standings that it gives them are only tested.
 - Every open offer that isn't met and has no chances is on the list of employers. It's under "Ask now" or "Check first", unless there's a request or a refusal about its present deadline.
-- Each offer on that list is in the right part, under its own employer, with the right date to ask for and the right warning. The nearest deadline is first. The nurse's name on it, which goes into the letter, is only tested.
+- Each offer on that list is in the right part, under its own employer, with the right date to ask for, a sitting that would help as above, and the right warnings. The nearest deadline is first. The nurse's name on it, which goes into the letter, is only tested.
 - Each chance whose exam day hasn't passed is on the list of registrations, unless a confirmed booking that counts for its offer is on that day. Its nurse has a row under a sitting on that day, which names the offer as served or as left out. That it's named as the right one of those is only tested.
 
 **Privacy** (src/privacy.stet and src/access.stet):
@@ -70,6 +84,7 @@ All of the proofs have these limits:
 - Nobody changes a sitting while they have a report on it that hasn't been sent back.
 - When an offer's deadline moves, all of its requests for more time are marked as lapsed.
 - No pass or fail is reported or confirmed before the results day, and no missed exam before the exam day.
+- No pass or fail is reported, recorded or confirmed while that nurse has another for that exam day. A corrected exam day can still leave two.
 - No "Didn't sit it" is left newly standing for an exam day after the day that it was reported.
 - A sitting with a pass or a fail that hasn't been sent back isn't canceled, and its results day isn't moved past today. So the book never has such a result that isn't out yet, unless the server's clock goes back.
 - A sitting that has reports isn't deleted or given another level, and an offer's nurse and employer stay in the book.
@@ -77,9 +92,9 @@ All of the proofs have these limits:
 
 Those rules are also checked on every change, as the server runs. So is the rule that no offer is made a duplicate of another, which isn't proved. Rows from a backup or another release get just two checks, when the server starts: that an offer's nurse and employer are in the book, and that a report is filed under its own nurse.
 
-It's also proved that no single change by an account meets one of that account's own offers, even by unticking an employer's box. A coordinator can still clear the way, by editing a sitting before they report on it or unticking a box before their pass is confirmed. The offer is then met when someone else confirms the pass. The proof needs each report's sitting to be in the book, which is true of a new book and kept by every change.
+It's also proved that no single change by an account meets one of that account's own offers, even by unticking an employer's box. They can still clear the way for someone else's confirmation, as the limits above say. The proof needs each report's sitting to be in the book, which is true of a new book and kept by every change.
 
-These rules are about accounts. Nothing can tell that two accounts are one person, so an admin could invite a second and confirm their own pass from it.
+These rules are about accounts. Nothing can tell that two accounts are one person.
 
 **Five mutations** (src/reporting.stet, src/reviews.stet, src/sittings.stet, src/employers.stet and src/people.stet):
 - A nurse's report is accepted exactly when the rules allow it, and is saved as it was sent.
@@ -93,6 +108,9 @@ These rules are about accounts. Nothing can tell that two accounts are one perso
 - That unticking a box is refused only where it would meet the coordinator's own offer, and what the page says of exams that aren't accepted.
 - That a lapsed request stays lapsed, that no offer is listed twice, and which sitting is named under "Check first".
 - Which sitting a line picks, which offers it serves, "If extended", "Last chance", and "Switch" as against "Register". They're compared with a slow model on generated records.
+- The rest of the order of preference for the sitting that a letter names, and that the plan's picks don't depend on the order of entry. They're compared with a slow model on shuffled calendars. That the row, the letter and the card's drawing agree is tested on the page.
+- That an open form keeps its choice, note and date through other people's news and past midnight, and stops if its offer has changed.
+- That the refusal of a second pass or fail names the other sitting, and which parts of "More time" show each warning.
 - That a card advises only the plan's picks, the order of the list of registrations, and that it has nothing more than it should.
 - Who is reminded or skipped, what the mail says, and that it goes after a crash or an outage.
 - The reports inbox, the mark on an answer to chase, the counts beside the links, and the figures on the overview.
