@@ -1,7 +1,7 @@
 # Notes
 
 ## Open questions
-None.
+- Should a late registration that's still waiting decide which sitting "More time" names? The ticket prefers "a waiting one" among the sittings that would help, but a late one doesn't help until it's confirmed (rule 4). So its sitting isn't named, and until then the row can say to register in another city.
 
 ## Who may do what
 | | Nurse | Coordinator | Admin |
@@ -58,7 +58,7 @@ A visitor sees only the sign-in form. Nobody joins without an invitation.
 - Both deadlines include their last day. A booked sitting counts through its results day, and after that its result is listed as one to chase.
 - A result ends that chance as soon as it's reported. If it's sent back or taken back, it's as if it hadn't been reported.
 - A second pass or fail for one exam day is refused with the name of the other sitting, whose report has to be taken back or sent back first. The form says so in place of those two choices. Registrations and "Didn't sit it" are unaffected.
-- An older book or a corrected exam day can leave two such results. Both stay as they are, and count as before, but neither can be confirmed until the other has gone.
+- An older book or a corrected exam day can leave two such results. Both stay as they are, and count as before, but one that's waiting can't be confirmed until the other has gone.
 - A registration can be reported after registration has closed, until the results are out. The coordinator is shown that it came late. A result needs no registration.
 - If the server's clock is put back to before a pass's results day, the pass shows as "Results not out yet" and meets no offer until then.
 - A pass counts by the day that its results came out, however late it's confirmed.
@@ -67,7 +67,7 @@ A visitor sees only the sign-in form. Nobody joins without an invitation.
 - A "Didn't sit it" that an earlier release left standing for a later exam day stays until it's sent back, taken back, or that day moves again. It can't be confirmed before the exam day.
 - An employer should be asked for more time when an open offer isn't met and has no chances left. Offers with one chance left are listed apart, as an early warning.
 - An offer with no chances is listed under "Check first", and not "Ask now", while a missing or unconfirmed report could still save it. That's a pass or a late registration that waits to be confirmed, or a result that's owed for a sitting that the nurse registered for.
-- Of the sittings that would help and report on the date to ask for, the row, the letter and the card's drawing name the same one. Ties go to a confirmed pass, a confirmed registration, a waiting one, the plan's pick, the lowest level, the earliest last day to register, the earliest exam day, and then the exam's name and the place, alphabetically. A late registration doesn't help until it's confirmed, so its sitting isn't named.
+- Of the sittings that would help and report on the date to ask for, the row, the letter and the card's drawing name the same one. Ties go to a confirmed pass, a confirmed registration, a waiting one, the plan's pick, the lowest level, the earliest last day to register, the earliest exam day, and then the exam's name and the place, alphabetically.
 - The kinds of news that put an offer under "Check first", in a sitting that reports after the deadline, bring a warning if they could make the date to ask for earlier, or supply one when there's none. It names the sitting, what's awaited, and its results day. Of several such sittings, it names one with the earliest results day. A sitting that's too low brings none, and nor does a late registration for a day that's already a chance. That a report might be sent back isn't awaited news.
 - That warning is on the offer's row in "Ask now", "Check first" and "One chance left", and in the letter's dialog, outside the text that's sent. It changes neither the offer's part, the suggested date nor the letter.
 - "More time may not be needed" is a second warning, of the same kinds of news in a sitting that reports in time. It names what's awaited and the sitting, which is one with the earliest results day. A late registration for a day that's already a chance brings none.
