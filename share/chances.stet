@@ -618,5 +618,25 @@ pub proof fn order_never_decides_the_name(
     one?.sitting.details == other?.sitting.details
   }
 
+  // Both give the same date and the same sittings, and no two of those tie unless their details do.
   order_makes_no_difference(a, b, goal, today)
+  (from_a, from_b) = (goal.soonest_to_help(a, today), goal.soonest_to_help(b, today))
+  date = from_a.first()?.sitting.details.results_on
+  prove from_b.first()?.sitting.details.results_on == date
+  prove every it: Entry {
+    is_new_day(it, a, goal, today) == is_new_day(it, b, goal, today)
+  }
+
+  prove every it in from_a + from_b {
+    a.has(it) and b.has(it) and it.sitting.details.results_on == date
+  }
+
+  prove every it in from_a { from_b.has(it) }
+  prove every it in from_b { from_a.has(it) }
+  prove if goal.next_to_help(a, picks, today) returns some(one)
+      and goal.next_to_help(b, picks, today) returns some(other)
+      and rank(one, picks, today) returns x
+      and rank(other, picks, today) returns y {
+    from_a.has(other) and from_b.has(one) and x <= y and y <= x
+  }
 }

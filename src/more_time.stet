@@ -125,7 +125,7 @@ pub fn cases_in(db: State, record: Record) -> List<Case> {
       chances.order_makes_no_difference(record.entries, saved, goal, record.today)
     }
 
-    cases.push(Case {
+    case = Case {
       urgency,
       listed,
       employer: employers.find(db, offer.employer_id),
@@ -134,7 +134,10 @@ pub fn cases_in(db: State, record: Record) -> List<Case> {
       reprieve,
       unsettled: record.entries.first_where(entry => goal.hangs_on(entry, record.today)),
       may_manage: record.may_manage,
-    })
+    }
+
+    prove if is_true { is_true_case(db, case, record.today) }
+    cases.push(case)
   }
 
   cases
