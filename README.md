@@ -31,6 +31,7 @@ An address can't be corrected, and whoever gets the link can see that nurse's re
 ## Limits, and what to do about them
 - **A request that can no longer help isn't flagged,** as when the employer's box is ticked after they were asked to wait for another exam. The nurse's plan may then miss the next sitting, with no reminder. After ticking a box or changing a sitting, look through "Waiting for an answer". Choose "They weren't asked after all" to get a new date and letter, which takes the old request out of the history, and ask again.
 - **An early "no" still applies once the last chance has gone.** The offer goes to "Said no", and the count beside "More time" doesn't rise. Look through that part regularly, and either ask again and mark the offer as asked, or close it.
+- **A late registration decides the named sitting only once it's confirmed.** Until then, the row can tell the nurse to register in another city. Review the registration first, under Reports, and then write the letter.
 - **A pass that's sent back isn't awaited news.** If the nurse has no registration for it, the letter has no warning and there's no result to chase. Before writing, look for "Sent back" on the nurse's page, and ask them to report it again, or record it once you've seen the certificate.
 - **Two nurses with one name look the same** in the inbox and on their pages. Use "Correct the name", under People, to add a middle name, which also goes in letters. Until then, open each one's page from People, which has their addresses, and confirm there.
 - **A coordinator who has an offer can clear the way for their own pass,** by unticking a box or editing a sitting before it's confirmed. An admin can invite a second account of their own and confirm it from there. Before confirming a colleague's pass, check the sitting against the certificate, and the box with the employer. Don't make anyone an admin while they have an open offer.
