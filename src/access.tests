@@ -2,12 +2,12 @@ import calls { Edit, Seen }
 import server/access_test { Customer }
 import server/scenarios { TestClient, anonymous }
 import server/two_worlds
-import ../share/exams { Sitting, SittingDetails }
+import ../share/exams { SittingDetails }
 import ../share/reports { News, Report }
 import ./reviews { Submission }
 import ../share/placements { EmployerDetails }
 import ./account { joined, signed_in }
-import ./examples { day, jlpt_july, jlpt_past, sakura, sitting }
+import ./examples { as_saved, day, jlpt_july, jlpt_past, sakura, sitting }
 import ./main { play }
 import ./office { first_offer, open_office, submission, terms }
 import ./people { invited }
@@ -58,7 +58,7 @@ fn report_and_take_back(nurse: TestClient, sitting_id: Str, news: News) {
 // Sends the writes whose arguments two_worlds can't make up. Each has to be refused.
 fn try_as_coordinator(nurse: TestClient, victim_id: Str, sitting_id: Str) {
   (details, today) = (jlpt_past(), day("2027-03-01"))
-  seen_sitting = Sitting { id: sitting_id, details, is_canceled: false, is_jlpt: true }
+  seen_sitting = as_saved(sitting_id, details)
   report = Report { news: :passed, note: "Score 112", reported_on: today }
   guess = Seen.of(Submission { nurse_id: victim_id, sitting: seen_sitting, report })
   for reply in [

@@ -6,7 +6,9 @@ import test_tabs { css, wait }
 import server/scenarios { TestClient, checkpoint, kill, start }
 import ../share/exams { SittingDetails }
 import ../share/placements { EmployerDetails }
-import ./examples { day, jlpt_july, nat_test, sakura, sitting }
+import ./examples {
+  day, jlpt_december, jlpt_july, july_name, nat_test, nat_test_name, sakura, sitting,
+}
 import ./main { play }
 import ./office { Office, first_offer, open_office }
 import ./people { invited }
@@ -24,15 +26,13 @@ import ./to_do
 with scenarios, test_tabs
 
 const april_nat = "NAT-TEST N3 in Manila on Apr 11, 2027"
-const july_nat = "NAT-TEST N3 in Manila on Jul 4, 2027"
-const july_jlpt = "JLPT N3 in Manila on Jul 4, 2027"
 const sakura_by_september = "Sakura Hospital (N3 by Sep 30, 2027)"
 
 // There are NAT-TESTs in April and June, and JLPTs in July and December. This also returns the id
 // of April's.
 fn open_with_both_exams() -> (Office, Text) {
   office = open_office()
-  _ = office.add_sitting(sitting(:n3, "2027-09-01", "2027-12-05", "2028-01-24"))
+  _ = office.add_sitting(jlpt_december())
   ids = [
     sitting(:n3, "2027-03-12", "2027-04-11", "2027-05-02"),
     sitting(:n3, "2027-05-14", "2027-06-13", "2027-07-04"),
@@ -85,7 +85,7 @@ test "ticking the box takes away that employer's chances in other exams, and no 
       "Not accepted by this employer",
     ]
     expect plan_of(office.ana)
-      == [july_jlpt, "Register", "Serves Sakura Hospital (N3 by Jul 31, 2027) If extended"]
+      == [july_name, "Register", "Serves Sakura Hospital (N3 by Jul 31, 2027) If extended"]
 
     since = checkpoint()
     tally = office.cora.send(Server.reminders.send(april))
@@ -115,7 +115,7 @@ test "a pass in another exam meets an offer only while its employer's box is unt
       "1 chance left", "Sakura Hospital", "Last chance", "JLPT only",
       "Passed", "Midori", "Level reached",
     ]
-    expect plan_of(office.ana) == [july_jlpt, "Booked Last chance", "Serves {sakura_by_september}"]
+    expect plan_of(office.ana) == [july_name, "Booked Last chance", "Serves {sakura_by_september}"]
 
     office.set_jlpt_only(office.cora, false)
     expect office.ana.send(Server.records.mine()) == before
@@ -153,7 +153,7 @@ test "a line that picks another exam leaves the offer out, and the card says why
     )
     _ = office.add_offer(office.ana_id, :n3, "2027-09-30")
     expect plan_of(office.ana) == [
-      july_jlpt,
+      july_name,
       "Switch from NAT-TEST N3 in Manila Last chance",
       "Serves {sakura_by_september}",
     ]
@@ -161,7 +161,7 @@ test "a line that picks another exam leaves the offer out, and the card says why
     // Her lines for April and June come first.
     _ = office.add_midori_offer(office.ana_id, :n3, "2027-07-31")
     line: List<Text> = [
-      july_nat,
+      nat_test_name,
       "Booked",
       "Serves Midori (N3 by Jul 31, 2027)",
       "Leaves out {sakura_by_september}",

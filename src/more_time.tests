@@ -1,10 +1,10 @@
 import test_tabs { BrowserTab, css, wait }
 import server/scenarios
-import ../share/exams { Level, Sitting, SittingDetails }
+import ../share/exams { Level, SittingDetails }
 import ../share/placements { EmployerDetails }
 import ../share/reports { News }
 import ./account { signed_in }
-import ./examples { day, jlpt_july, jlpt_past, sitting }
+import ./examples { day, jlpt_past, july_name, past_name, sitting }
 import ./main { play }
 import ./office { Office, first_offer, open_office, submission, terms }
 import ./inbox
@@ -123,10 +123,10 @@ test "the sitting to check first is one that could save that offer" {
     office.ana.send(Server.reporting.report(too_low, :passed, ""))
     expect urgencies(office) == [:ask_now]
 
-    december = office.add_sitting(jlpt_past())
-    office.ana.send(Server.reporting.report(december, :passed, ""))
+    past = office.add_sitting(jlpt_past())
+    office.ana.send(Server.reporting.report(past, :passed, ""))
     [case] = office.cora.send(Server.more_time.list()).cases else panic("there's one offer")
-    expect case.urgency == :check_first and case.unsettled?.sitting.id == december
+    expect case.urgency == :check_first and case.unsettled?.sitting.id == past
   })
 }
 
@@ -215,7 +215,7 @@ test "each employer is listed once, with their offers and the dates to ask for" 
       "Ask for Jan 25, 2028",
     ]
     expect tab.texts(css(".suggestion small"))[2]
-      == "The results day of JLPT N3 in Manila on Jul 4, 2027. Register by Mar 10, 2027."
+      == "The results day of {july_name}. Register by Mar 10, 2027."
     expect tab.texts(css(".tally")) == ["2", "2"]  // The first is for "Registrations".
 
     office.ana.send(Server.reporting.report(office.add_sitting(jlpt_past()), :passed, ""))
@@ -287,7 +287,6 @@ test "a letter has just that employer's nurses, with their dates, in either lang
 
 // ## News that could bring the date forward
 
-const december_name = "JLPT N3 in Manila on Dec 6, 2026"
 const january_is_enough = "Its results day, Jan 25, 2027, may be enough."
 
 // The parts of the list, the dates in them, and the warnings on their rows.
@@ -300,7 +299,7 @@ test "a waiting pass brings a warning on the row and beside the letter, but not 
     with test_tabs {
   play(() => {
     office = open_office()
-    december = office.add_sitting(jlpt_past())
+    past = office.add_sitting(jlpt_past())
     _ = office.add_offer(office.ana_id, :n3, "2027-01-20")
     tab = office.cora.open_tab("/more-time")
     tab.click("Draft a letter to Sakura Hospital")
@@ -308,8 +307,8 @@ test "a waiting pass brings a warning on the row and beside the letter, but not 
     expect letter[0].contains("Requested deadline: August 25, 2027")
     tab.click("Close")
 
-    office.ana.send(Server.reporting.report(december, :passed, ""))
-    warning: Text = "Pass to be confirmed for {december_name}. {january_is_enough}"
+    office.ana.send(Server.reporting.report(past, :passed, ""))
+    warning: Text = "Pass to be confirmed for {past_name}. {january_is_enough}"
     expect shown(tab) == ["Ask now", "Ask for Aug 25, 2027", warning]
     tab.click("Draft a letter to Sakura Hospital")
     expect tab.texts(css(".letter")) == letter
@@ -318,7 +317,7 @@ test "a waiting pass brings a warning on the row and beside the letter, but not 
     tab.click("Japanese")
     expect tab.texts(css("dialog .sooner")) == ["ana (N3): {warning}"]
 
-    seen = submission(office.ana, december)
+    seen = submission(office.ana, past)
     (is_confirmed, date) = each((true, "Jan 25, 2027"), (false, "Aug 25, 2027"))
     if is_confirmed {
       office.cora.send(Server.reviews.confirm(seen))
@@ -336,21 +335,20 @@ test "a waiting pass brings a warning on the row and beside the letter, but not 
 test "an owed result may supply a date, if its sitting is high enough" with test_tabs {
   play(() => {
     office = open_office()
-    july = Sitting { id: office.july, details: jlpt_july(), is_canceled: false, is_jlpt: true }
-    office.cora.send(Server.sittings.delete(Seen.of(july)))
+    office.cora.send(Server.sittings.delete(office.seen_july()))
     _ = office.add_offer(office.ana_id, :n3, "2027-01-20")
     _ = office.add_offer(office.ben_id, :n2, "2027-01-20")
 
     // A registration can only be recorded before the results are out.
     unmarked = sitting(:n3, "2026-09-02", "2026-12-06", "2027-03-02")
-    december = office.add_sitting(unmarked)
+    past = office.add_sitting(unmarked)
     for id in [office.ana_id, office.ben_id] {
-      office.cora.send(Server.reviews.record(id, december, :registered, ""))
+      office.cora.send(Server.reviews.record(id, past, :registered, ""))
     }
 
-    _ = office.cora.send(Server.sittings.update(december, calls.Edit.of(unmarked, jlpt_past())))
+    _ = office.cora.send(Server.sittings.update(past, calls.Edit.of(unmarked, jlpt_past())))
     tab = office.cora.open_tab("/more-time")
-    warning: Text = "Result not reported for {december_name}. {january_is_enough}"
+    warning: Text = "Result not reported for {past_name}. {january_is_enough}"
     expect shown(tab) == ["Ask now", "No date to suggest", "No date to suggest", warning]
     expect tab.texts(css(".case:has(.sooner) .who a")) == ["ana"]
     tab.click("Draft a letter to Sakura Hospital")

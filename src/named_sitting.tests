@@ -1,5 +1,4 @@
 // Which sitting a row, its letter and its card name, when several report on the date to ask for.
-import calls { Seen }
 import random
 import test_tabs { css }
 import time
@@ -10,7 +9,7 @@ import ../share/placements { ListedOffer }
 import ../share/plans
 import ../share/reports
 import ../share/reports { Entry }
-import ./examples { jlpt_july, sakura }
+import ./examples { jlpt_july, jlpt_july_n2, sakura }
 import ./main { play }
 import ./more_time { Case }
 import ./office { Office, open_office }
@@ -23,13 +22,8 @@ import ./state { State }
 // Enters July's three sittings in every order, and gives Ana an offer that they're all too late
 // for. Returns the ids of Manila's N3 and N2.
 fn enter_july(office: Office) -> (Text, Text) {
-  entered = Sitting { id: office.july, details: jlpt_july(), is_canceled: false, is_jlpt: true }
-  office.cora.send(Server.sittings.delete(Seen.of(entered)))
-  all = [
-    jlpt_july(),
-    SittingDetails { ..jlpt_july(), level: :n2 },
-    SittingDetails { ..jlpt_july(), place: "Cebu" },
-  ]
+  office.cora.send(Server.sittings.delete(office.seen_july()))
+  all = [jlpt_july(), jlpt_july_n2(), SittingDetails { ..jlpt_july(), place: "Cebu" }]
 
   var ids = List.filled(3, Text())
   for i in each([0, 1, 2], [0, 2, 1], [1, 0, 2], [1, 2, 0], [2, 0, 1], [2, 1, 0]) {

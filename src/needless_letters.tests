@@ -3,7 +3,7 @@ import test_tabs { css }
 import server/scenarios
 import ../share/exams { SittingDetails }
 import ../share/reports { News }
-import ./examples { jlpt_december, jlpt_past, nat_test, sitting }
+import ./examples { jlpt_december, jlpt_past, july_name, nat_test, nat_test_name, sitting }
 import ./main { play }
 import ./office { Office, first_offer, open_office, submission }
 import ./inbox
@@ -12,7 +12,6 @@ import ./reviews
 
 with scenarios, test_tabs
 
-const july = "JLPT N3 in Manila on Jul 4, 2027"
 const not_needed = "More time may not be needed."
 
 // What "More time" shows of Ana's offer. `on_row` and `in_dialog` are the warnings.
@@ -36,14 +35,14 @@ test "an owed result or a waiting pass brings a warning, and leaves the letter a
     office.cora.send(Server.reviews.record(office.ana_id, office.july, :registered, ""))
     office.go_to("2027-08-26")
     first = shown(office)
-    owed: Text = "{not_needed} Result not reported for {july}."
+    owed: Text = "{not_needed} Result not reported for {july_name}."
     expect first.part == "One chance left"
     expect first.on_row == [owed] and first.in_dialog == ["ana (N3): {owed}"]
     expect first.letter.contains("Requested deadline: August 23, 2028")
 
     if each(true, false) {
       office.ana.send(Server.reporting.report(office.july, :passed, ""))
-      waiting: Text = "{not_needed} Pass to be confirmed for {july}."
+      waiting: Text = "{not_needed} Pass to be confirmed for {july_name}."
       expect shown(office)
         == Shown { ..first, on_row: [waiting], in_dialog: ["ana (N3): {waiting}"] }
     } else {
@@ -62,8 +61,7 @@ test "under “Check first” the letter's dialog warns of a pass, if the employ
     office.ana.send(Server.reporting.report(nat, :passed, ""))
     first = shown(office)
     expect first.part == "Check first" and first.on_row.is_empty()
-    expect first.in_dialog
-      == ["ana (N3): {not_needed} Pass to be confirmed for NAT-TEST N3 in Manila on Jul 4, 2027."]
+    expect first.in_dialog == ["ana (N3): {not_needed} Pass to be confirmed for {nat_test_name}."]
 
     office.set_jlpt_only(office.cora, true)
     expect shown(office) == Shown { ..first, part: "Ask now", in_dialog: [] }

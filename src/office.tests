@@ -2,10 +2,10 @@
 import calls { Edit, Seen }
 import time
 import server/scenarios { TestClient, move_clock }
-import ../share/exams { Level, SittingDetails }
+import ../share/exams { Level, Sitting, SittingDetails }
 import ../share/placements { EmployerDetails, ListedOffer, Terms }
 import ./account { signed_in }
-import ./examples { day, jlpt_december, jlpt_july, sakura, sitting }
+import ./examples { as_saved, day, jlpt_december, jlpt_july, jlpt_july_n2, sakura }
 import ./people { invited }
 import ./records
 import ./reviews { Submission }
@@ -51,11 +51,13 @@ pub fn Office.add_sitting(self, details: SittingDetails) -> Text {
   @cora.send(Server.sittings.add(details))
 }
 
-// Adds July's N2 and December's N3, and returns the id of July's N2.
-pub fn Office.fill_calendar(self) -> Text {
-  _ = @add_sitting(jlpt_december())
-  @add_sitting(sitting(:n2, "2027-03-10", "2027-07-04", "2027-08-25"))
+pub data AddedIds { december: Text, july_n2: Text }
+
+pub fn Office.add_december_and_n2(self) -> AddedIds {
+  AddedIds { december: @add_sitting(jlpt_december()), july_n2: @add_sitting(jlpt_july_n2()) }
 }
+
+pub fn Office.seen_july(self) -> Seen<Sitting> { Seen.of(as_saved(@july, jlpt_july())) }
 
 pub fn Office.add_midori_offer(self, nurse_id: Str, level: Level, deadline: Str) -> Text {
   midori = @cora.send(Server.employers.add(EmployerDetails { name: "Midori", city: "Kobe" }))

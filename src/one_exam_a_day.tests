@@ -5,7 +5,7 @@ import test_tabs { css }
 import server/scenarios { kill, start_build }
 import ../share/exams { SittingDetails }
 import ../share/reports { News }
-import ./examples { day, nat_test }
+import ./examples { day, nat_test, nat_test_name }
 import ./main { play }
 import ./office { first_offer, open_office, submission }
 import ./records
@@ -16,7 +16,6 @@ import ./sittings
 with scenarios, test_tabs
 
 const names_july = "There's already a pass or a fail for JLPT N3 in Manila that day. Nobody can sit both, so that report has to be taken back or sent back first."
-const nat = "NAT-TEST N3 in Manila on Jul 4, 2027"
 
 test "nobody can enter a pass for the day of a confirmed fail, and each is told of that sitting" {
   play(() => {
@@ -31,7 +30,7 @@ test "nobody can enter a pass for the day of a confirmed fail, and each is told 
 
     for tab in [office.ana.open_tab("/exams"), office.cora.open_tab("/nurses/{office.ana_id}")] {
       tab.click("Show past sittings")
-      tab.click("Report {nat}")
+      tab.click("Report {nat_test_name}")
       expect tab.texts(css(".choices label")) == ["Didn't sit it"] and tab.is_visible(names_july)
     }
 
@@ -59,7 +58,7 @@ test "a waiting pass rules out another result for its day, until it's taken back
 test "of three results that are entered for one day at once, one is saved" {
   play(() => {
     var office = open_office()
-    ids = [copy office.july, office.add_sitting(nat_test()), office.fill_calendar()]
+    ids = [copy office.july, office.add_sitting(nat_test()), office.add_december_and_n2().july_n2]
     office.go_to("2027-08-26")
     simulate(only: [], () => {
       replies = tasks.map_index(3, i => match i {

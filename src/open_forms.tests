@@ -3,10 +3,10 @@ import calls { Edit, Seen }
 import random
 import test_tabs { BrowserTab, css, wait }
 import server/scenarios { move_clock }
-import ../share/exams { Sitting, SittingDetails }
+import ../share/exams { SittingDetails }
 import ../share/placements { Offer }
 import ../share/reports { News, Report, Topic }
-import ./examples { day, jlpt_december, jlpt_july, jlpt_past, sitting }
+import ./examples { day, december_name, jlpt_december, jlpt_july, jlpt_past, july_name, sitting }
 import ./main { play }
 import ./office { Office, first_offer, open_office, submission, terms }
 import ./inbox
@@ -18,8 +18,6 @@ import ./reviews
 import ./sittings
 
 with scenarios, test_tabs
-
-const july = "JLPT N3 in Manila on Jul 4, 2027"
 
 // ## Reports
 
@@ -38,7 +36,7 @@ test "a coordinator's form keeps its note and records nothing once its choice ha
     _ = office.add_offer(office.ben_id, :n3, "2027-09-30")
     office.go_to("2027-07-06")
     desk = office.cora.open_tab("/nurses/{office.ben_id}")
-    desk.click("Report {july}")
+    desk.click("Report {july_name}")
     desk.click(choice("Registered"))
     desk.type(css("textarea"), "No. 5678")
     office.ben.send(Server.reporting.report(office.july, :registered, ""))
@@ -59,7 +57,7 @@ test "a nurse's form keeps its note and sends nothing once a coordinator has rec
     // Before the exam day, she's then left with no choice at all.
     office.go_to(each("2027-07-06", "2027-03-01"))
     phone = office.ana.open_tab("/exams")
-    phone.click("Report {july}")
+    phone.click("Report {july_name}")
     phone.click(choice("Registered"))
     phone.type(css("textarea"), "No. 4471")
     office.cora.send(Server.reviews.record(office.ana_id, office.july, :registered, ""))
@@ -79,7 +77,7 @@ test "a booked nurse who sends only a note on the exam day keeps her chance" {
     office.cora.send(Server.reviews.record(office.ana_id, office.july, :registered, ""))
     office.go_to("2027-07-04")
     phone = office.ana.open_tab("/exams")
-    phone.click("Report {july}")
+    phone.click("Report {july_name}")
     phone.type(css("textarea"), "Sat it today")
     phone.click("Send to my coordinator")
     expect office.cora.send(Server.inbox.list()).waiting.is_empty()
@@ -90,7 +88,7 @@ test "a booked nurse who sends only a note on the exam day keeps her chance" {
     expect submission(office.ana, office.july).value.report.note == "Sat it today"
     expect first_offer(office.ana).outlook.chances == 0
 
-    phone.click("Report JLPT N3 in Manila on Dec 5, 2027")
+    phone.click("Report {december_name}")
     expect chosen(phone) == ["Registered"]
   })
 }
@@ -226,10 +224,7 @@ fn bring_about(office: Office, event: Event) {
       past = office.add_sitting(jlpt_past())
       office.cora.send(Server.reviews.record(office.ana_id, past, :passed, ""))
     }
-    :july_canceled => {
-      seen = Sitting { id: office.july, details: jlpt_july(), is_canceled: false, is_jlpt: true }
-      office.cora.send(Server.sittings.set_canceled(Seen.of(seen), true))
-    }
+    :july_canceled => office.cora.send(Server.sittings.set_canceled(office.seen_july(), true))
     :sitting_added => _ = office.add_sitting(sitting(:n3, "2027-04-01", "2027-06-06", "2027-08-10"))
     :july_closed => move_clock(24h)
   }

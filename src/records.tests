@@ -3,7 +3,7 @@ import calls { Seen }
 import test_tabs { BrowserTab, css, wait }
 import server/scenarios
 import ../share/exams { SittingDetails }
-import ./examples { jlpt_past, sitting }
+import ./examples { jlpt_july_n2, jlpt_past, sitting }
 import ./main { play }
 import ./office { Office, open_office, submission }
 import ./reporting
@@ -21,7 +21,7 @@ test "a card draws the sittings that count, and says why the others don't" {
   play(() => {
     office = open_office()
     for details in [
-      sitting(:n2, "2027-03-10", "2027-07-04", "2027-08-25"),
+      jlpt_july_n2(),
       sitting(:n3, "2027-04-20", "2027-05-10", "2027-06-09"),
       sitting(:n4, "2027-04-20", "2027-05-11", "2027-06-09"),
       sitting(:n3, "2027-02-28", "2027-04-11", "2027-04-30"),

@@ -3,7 +3,10 @@ import test_tabs { css }
 import server/scenarios { anonymous }
 import ../share/exams { SittingDetails }
 import ./account { signed_in }
-import ./examples { day, jlpt_july, nat_test, sitting }
+import ./examples {
+  day, december_name, jlpt_july, jlpt_july_cebu, july_cebu_name, july_n2_name, july_name, nat_test,
+  nat_test_name, sitting,
+}
 import ./main { play }
 import ./office { Office, open_office, submission }
 import ./people { invited }
@@ -13,10 +16,6 @@ import ./reviews
 import ./to_do
 
 with scenarios, test_tabs
-
-const july_n3 = "JLPT N3 in Manila on Jul 4, 2027"
-const july_n2 = "JLPT N2 in Manila on Jul 4, 2027"
-const december = "JLPT N3 in Manila on Dec 5, 2027"
 
 // Each sitting with its nurses and their steps, and then the count beside the link.
 fn listed(office: Office) -> (List<Text>, Text) {
@@ -31,21 +30,19 @@ fn listed(office: Office) -> (List<Text>, Text) {
 test "a last chance is listed first, and a nurse is counted with 14 days or fewer left" {
   play(() => {
     var office = open_office()
-    _ = office.fill_calendar()
+    _ = office.add_december_and_n2()
     _ = office.add_offer(office.ana_id, :n3, "2028-02-28")
     _ = office.add_offer(office.ben_id, :n3, "2027-09-30")
+    in_july: List<Text> = [july_name, "ben", "Register Last chance", "ana", "Register"]
     for today in ["2027-03-01", "2027-03-10"] {
       office.go_to(today)
-      expect listed(office)
-        == (
-          [july_n3, "ben", "Register Last chance", "ana", "Register", december, "ana", "Register"],
-          "2",
-        )
+      expect listed(office) == (in_july + [december_name, "ana", "Register"], "2")
     }
 
     for (today, count) in [("2027-03-11", "0"), ("2027-08-17", "0"), ("2027-08-18", "2")] {
       office.go_to(today)
-      expect listed(office) == ([december, "ana", "Register Last chance", "ben", "Register"], count)
+      expect listed(office)
+        == ([december_name, "ana", "Register Last chance", "ben", "Register"], count)
     }
   })
 }
@@ -53,13 +50,14 @@ test "a last chance is listed first, and a nurse is counted with 14 days or fewe
 test "a nurse is counted until they report a registration, and listed until it's confirmed" {
   play(() => {
     office = open_office()
-    n2 = office.fill_calendar()
+    n2 = office.add_december_and_n2().july_n2
     _ = office.add_offer(office.ana_id, :n3, "2027-09-30")
     _ = office.add_midori_offer(office.ana_id, :n2, "2027-10-31")
     office.cora.send(Server.reviews.record(office.ana_id, office.july, :registered, ""))
-    expect listed(office) == ([july_n2, "ana", "Switch from JLPT N3 in Manila Last chance"], "1")
+    expect listed(office)
+      == ([july_n2_name, "ana", "Switch from JLPT N3 in Manila Last chance"], "1")
     office.ana.send(Server.reporting.report(n2, :registered, ""))
-    expect listed(office) == ([july_n2, "ana", "To be confirmed Last chance"], "0")
+    expect listed(office) == ([july_n2_name, "ana", "To be confirmed Last chance"], "0")
     office.cora.send(Server.reviews.confirm(submission(office.ana, n2)))
     expect listed(office) == ([], "0")
   })
@@ -68,28 +66,26 @@ test "a nurse is counted until they report a registration, and listed until it's
 test "a registration that's sent back puts the nurse under a sitting that's still open" {
   play(() => {
     var office = open_office()
-    _ = office.fill_calendar()
-    cebu = SittingDetails { ..jlpt_july(), place: "Cebu", closes_on: day("2027-03-20") }
-    _ = (office.add_sitting(cebu), office.add_offer(office.ben_id, :n3, "2027-09-30"))
+    _ = office.add_december_and_n2()
+    _ = office.add_sitting(jlpt_july_cebu())
+    _ = office.add_offer(office.ben_id, :n3, "2027-09-30")
     office.ben.send(Server.reporting.report(office.july, :registered, ""))
     office.go_to("2027-03-11")
-    expect listed(office) == ([july_n3, "ben", "To be confirmed Last chance"], "0")
+    expect listed(office) == ([july_name, "ben", "To be confirmed Last chance"], "0")
     office.cora.send(Server.reviews.send_back(submission(office.ben, office.july), "No receipt"))
-    expect listed(office)
-      == (["JLPT N3 in Cebu on Jul 4, 2027", "ben", "Register Last chance"], "1")
+    expect listed(office) == ([july_cebu_name, "ben", "Register Last chance"], "1")
   })
 }
 
 test "a booking that leaves an offer out stays on the list, and its row leads to the nurse" {
   play(() => {
     office = open_office()
-    (n2, _) = (office.fill_calendar(), office.add_sitting(nat_test()))
+    (n2, _) = (office.add_december_and_n2().july_n2, office.add_sitting(nat_test()))
     _ = office.add_offer(office.ana_id, :n3, "2027-07-31")
     _ = office.add_midori_offer(office.ana_id, :n2, "2027-09-30")
-    expect listed(office)
-      == (["NAT-TEST N3 in Manila on Jul 4, 2027", "ana", "Register Last chance"], "0")
+    expect listed(office) == ([nat_test_name, "ana", "Register Last chance"], "0")
     office.cora.send(Server.reviews.record(office.ana_id, n2, :registered, ""))
-    expect listed(office) == ([july_n2, "ana", "Booked Last chance"], "0")
+    expect listed(office) == ([july_n2_name, "ana", "Booked Last chance"], "0")
 
     tab = office.cora.open_tab("/")
     tab.click("Registrations")

@@ -1,14 +1,12 @@
 // Who gets a reminder, and that it arrives.
-import calls { Seen }
 import tasks
 import test_tabs { BrowserTab, css }
 import server/scenarios {
-  Checkpoint, TestClient, anonymous, becomes_true, checkpoint, kill, power_loss, set_peer, start,
-  stored_rows, wait,
+  Checkpoint, anonymous, becomes_true, checkpoint, kill, power_loss, set_peer, start, stored_rows,
+  wait,
 }
-import ../share/exams { Sitting }
 import ./account { signed_in }
-import ./examples { jlpt_july }
+import ./examples { july_n2_name, july_name }
 import ./main { play }
 import ./office { Office, open_office }
 import ./people { invited }
@@ -22,7 +20,7 @@ with scenarios
 // Ana and Ben each need N3 by September 30. This also returns the id of July's N2.
 fn open_with_offers() -> (Office, Text) {
   office = open_office()
-  n2 = office.fill_calendar()
+  n2 = office.add_december_and_n2().july_n2
   for id in [office.ana_id, office.ben_id] { _ = office.add_offer(id, :n3, "2027-09-30") }
   (office, n2)
 }
@@ -97,16 +95,12 @@ test "nobody is reminded of a sitting that has closed or been canceled" {
     if each(false, true) {
       office.go_to("2027-03-11")
     } else {
-      office.cora.send(Server.sittings.set_canceled(seen_july(office), true))
+      office.cora.send(Server.sittings.set_canceled(office.seen_july(), true))
     }
 
     since = checkpoint()
     expect remind(office, office.july) == (0, 0) and mails(since) == (0, 0, 0)
   })
-}
-
-fn seen_july(office: Office) -> Seen<Sitting> {
-  Seen.of(Sitting { id: office.july, details: jlpt_july(), is_canceled: false, is_jlpt: true })
 }
 
 test "when two people remind at once, a nurse gets one mail" {
@@ -186,7 +180,7 @@ test "a sitting can be deleted after its reminders, which only staff can send" {
     expect office.ana.post_call(Server.reminders.send(office.july)).status() == 403
     expect anonymous().post_call(Server.reminders.send(office.july)).status() == 401
     expect remind(office, office.july) == (2, 0) and stored_rows("reminders").size == 2
-    office.cora.send(Server.sittings.delete(seen_july(office)))
+    office.cora.send(Server.sittings.delete(office.seen_july()))
     expect stored_rows("reminders").is_empty()
     expect remind(office, office.july) fails e and e.message == "That sitting has been deleted."
     expect remind(office, n2) == (2, 0) and mails(since) == (2, 2, 4)
@@ -195,7 +189,7 @@ test "a sitting can be deleted after its reminders, which only staff can send" {
 
 // ## On the page
 
-const remind_of_july = "Remind them of JLPT N3 in Manila on Jul 4, 2027"
+const remind_of_july = "Remind them of {july_name}"
 
 // Each row's nurse, and what it says of reminders.
 fn rows(tab: BrowserTab) -> List<Text> {
@@ -263,9 +257,9 @@ test "a deleted sitting's reminders don't show on the sitting that takes its pla
     tab = office.cora.open_tab("/registrations")
     tab.click(remind_of_july)
     expect rows(tab) == ["ana", "Mar 1, 2027", "ben", "Mar 1, 2027"]
-    office.cora.send(Server.sittings.delete(seen_july(office)))
+    office.cora.send(Server.sittings.delete(office.seen_july()))
     expect rows(tab) == ["ana", "ben"]
-    expect tab.texts(css(".registrations h2")) == ["JLPT N2 in Manila on Jul 4, 2027"]
+    expect tab.texts(css(".registrations h2")) == [july_n2_name]
     expect tab.texts(css(".step")) == ["Register Last chance", "Register Last chance"]
   })
 }

@@ -1,14 +1,11 @@
 import test_tabs { BrowserTab, css, role, wait }
 import server/scenarios
-import ./examples { jlpt_past, sitting }
+import ./examples { jlpt_past, july_name, past_name, sitting }
 import ./main { play }
 import ./office { open_office, submission }
 import ./reviews
 
 with scenarios, test_tabs
-
-const july = "JLPT N3 in Manila on Jul 4, 2027"
-const december = "JLPT N3 in Manila on Dec 6, 2026"
 
 fn statuses(tab: BrowserTab) -> List<Text> {
   wait(3s)
@@ -21,19 +18,19 @@ test "a nurse reports a registration, and a coordinator confirms it" {
     phone = office.ana.open_tab("/exams")
     expect phone.texts(css("td"))
       == ["JLPT N3", "Manila", "Mar 10, 2027", "Jul 4, 2027", "Aug 25, 2027", "Open", "Report"]
-    phone.click("Report {july}")
+    phone.click("Report {july_name}")
     expect phone.texts(css(".choices label")) == ["Registered"]
     phone.type(css("textarea"), "No. 4471")
     phone.click("Send to my coordinator")
     expect statuses(phone) == ["Registration reported"] and not phone.is_visible(role(:dialog))
 
     desk = office.cora.open_tab("/nurses/{office.ana_id}")
-    desk.click("View {july}")
+    desk.click("View {july_name}")
     expect desk.has_text(css(".report"), "Registered · reported Mar 1, 2027")
     expect desk.is_visible("“No. 4471”")
     desk.click("Confirm ana's registration")
     expect statuses(phone) == ["Booked"]
-    phone.click("View {july}")
+    phone.click("View {july_name}")
     expect phone.is_visible("Confirmed by cora") and not phone.is_visible("Take back “Registered”")
   })
 }
@@ -43,21 +40,21 @@ test "a nurse reads why a result was sent back, reports it again, and takes that
     office = open_office()
     office.ana.send(Server.reporting.report(office.add_sitting(jlpt_past()), :passed, ""))
     desk = office.cora.open_tab("/nurses/{office.ana_id}")
-    desk.click("View {december}")
+    desk.click("View {past_name}")
     desk.click("Send back ana's result")
     desk.type("Why? The nurse will read this.", "The slip says 88.")
     desk.click("Send it back")
 
     phone = office.ana.open_tab("/exams")
     expect statuses(phone) == ["Registration closed", "Sent back", "Open"]
-    phone.click("Report {december}")
+    phone.click("Report {past_name}")
     expect phone.is_visible("Sent back by cora: The slip says 88.")
     expect phone.texts(css(".choices label")) == ["Passed", "Didn't pass", "Didn't sit it"]
     phone.click("Didn't pass")
     phone.click("Send to my coordinator")
     expect statuses(phone) == ["Not passed", "Open"]
 
-    phone.click("View {december}")
+    phone.click("View {past_name}")
     phone.click("Take back “Didn't pass”")
     phone.click("Cancel")
     expect statuses(phone) == ["Open"]
@@ -70,7 +67,7 @@ test "a coordinator records a certificate that a nurse already holds" {
     _ = (office.add_sitting(jlpt_past()), office.add_offer(office.ana_id, :n4, "2027-06-30"))
     desk = office.cora.open_tab("/nurses/{office.ana_id}")
     desk.click("Show past sittings")
-    desk.click("Report {december}")
+    desk.click("Report {past_name}")
     desk.click("Passed")
     desk.click("Record")
     expect statuses(desk) == ["Passed", "Open"]
@@ -96,11 +93,11 @@ test "a nurse with no offers is told of a report that was sent back, until they 
     office.cora.send(
       Server.reviews.send_back(submission(office.ben, id), "Please attach the score.")
     )
-    expect notices(phone) == [december, "Sent back by cora: Please attach the score."]
+    expect notices(phone) == [past_name, "Sent back by cora: Please attach the score."]
     anas = office.ana.open_tab("/").screen()
     expect not anas.contains("Dec 6") and not anas.contains("score")
 
-    phone.click("Open the report on {december}")
+    phone.click("Open the report on {past_name}")
     if each(true, false) {
       phone.click(css(".choices label", text: "Passed"))
       phone.click("Send to my coordinator")
@@ -128,7 +125,7 @@ test "the notices are above the offers, for just the sittings that are marked as
 
     phone = office.ana.open_tab("/")
     name = "JLPT N4 in Manila on Feb 28, 2027"
-    expect phone.texts(css("main h2")) == [name, july, "Sakura Hospital"]
+    expect phone.texts(css("main h2")) == [name, july_name, "Sakura Hospital"]
     expect phone.texts(css(".sent-back .status")) == [
       "Sent back by cora: Wrong number",
       "Sent back by cora: You were there",
@@ -137,7 +134,7 @@ test "the notices are above the offers, for just the sittings that are marked as
 
     // A result makes the registration that was sent back beside the point.
     office.ana.send(Server.reporting.report(february, :missed, ""))
-    expect notices(phone) == [july, "Sent back by cora: No receipt"]
+    expect notices(phone) == [july_name, "Sent back by cora: No receipt"]
     phone.visit("/exams")
     expect statuses(phone) == ["Not passed", "Open", "Sent back"]
   })

@@ -14,14 +14,14 @@ test "a pass meets an offer only while it's confirmed" {
   play(() => {
     office = open_office()
     _ = office.add_offer(office.ana_id, :n3, "2027-03-31")
-    december = office.add_sitting(jlpt_past())
-    office.ana.send(Server.reporting.report(december, :passed, "Score 112"))
+    past = office.add_sitting(jlpt_past())
+    office.ana.send(Server.reporting.report(past, :passed, "Score 112"))
     expect first_offer(office.ana).outlook.standing == :unsettled
-    office.cora.send(Server.reviews.confirm(submission(office.ana, december)))
+    office.cora.send(Server.reviews.confirm(submission(office.ana, past)))
     expect first_offer(office.ana).outlook.standing == :met
-    office.cora.send(Server.reviews.send_back(submission(office.ana, december), "Wrong nurse"))
+    office.cora.send(Server.reviews.send_back(submission(office.ana, past), "Wrong nurse"))
     expect first_offer(office.ana).outlook.standing == :no_chance
-    expect office.cora.send(Server.reviews.confirm(submission(office.ana, december))) fails e
+    expect office.cora.send(Server.reviews.confirm(submission(office.ana, past))) fails e
       and e.message == "That report isn't waiting to be confirmed."
   })
 }
@@ -29,14 +29,14 @@ test "a pass meets an offer only while it's confirmed" {
 test "nobody confirms or records their own pass, whatever their role" {
   play(() => {
     office = open_office()
-    december = office.add_sitting(jlpt_past())
+    past = office.add_sitting(jlpt_past())
     role = each(Role.nurse, :coordinator, :admin)
     signed_in("admin").send(Server.people.set_role(office.ana_id, role))
     ana = signed_in("ana")
-    expect ana.send(Server.reviews.record(office.ana_id, december, :passed, "")) fails e
+    expect ana.send(Server.reviews.record(office.ana_id, past, :passed, "")) fails e
       and e.kind is :forbidden
-    ana.send(Server.reporting.report(december, :passed, ""))
-    seen = submission(ana, december)
+    ana.send(Server.reporting.report(past, :passed, ""))
+    seen = submission(ana, past)
     expect ana.send(Server.reviews.confirm(seen)) fails e and e.kind is :forbidden
     expect office.ben.send(Server.reviews.confirm(seen)) fails e and e.kind is :forbidden
     office.cora.send(Server.reviews.confirm(seen))
@@ -46,12 +46,11 @@ test "nobody confirms or records their own pass, whatever their role" {
 test "a nurse can't take back or replace a confirmed result" {
   play(() => {
     office = open_office()
-    december = office.add_sitting(jlpt_past())
-    office.cora.send(Server.reviews.record(office.ana_id, december, :failed, ""))
-    seen = Seen.of(submission(office.ana, december).value.report)
-    expect office.ana.send(Server.reporting.take_back(december, seen)) fails e
-      and e.kind is :forbidden
-    expect office.ana.send(Server.reporting.report(december, :passed, "")) fails e
+    past = office.add_sitting(jlpt_past())
+    office.cora.send(Server.reviews.record(office.ana_id, past, :failed, ""))
+    seen = Seen.of(submission(office.ana, past).value.report)
+    expect office.ana.send(Server.reporting.take_back(past, seen)) fails e and e.kind is :forbidden
+    expect office.ana.send(Server.reporting.report(past, :passed, "")) fails e
       and e.message == "A result has already been reported for that sitting."
   })
 }
@@ -59,13 +58,13 @@ test "a nurse can't take back or replace a confirmed result" {
 test "a report that has changed since the coordinator saw it isn't confirmed" {
   play(() => {
     office = open_office()
-    december = office.add_sitting(jlpt_past())
-    office.ana.send(Server.reporting.report(december, :failed, ""))
-    seen = submission(office.ana, december)
-    office.ana.send(Server.reporting.take_back(december, Seen.of(seen.value.report)))
+    past = office.add_sitting(jlpt_past())
+    office.ana.send(Server.reporting.report(past, :failed, ""))
+    seen = submission(office.ana, past)
+    office.ana.send(Server.reporting.take_back(past, Seen.of(seen.value.report)))
     expect office.cora.send(Server.reviews.confirm(seen)) fails e
       and e.message == "The nurse has taken that report back."
-    office.ana.send(Server.reporting.report(december, :passed, ""))
+    office.ana.send(Server.reporting.report(past, :passed, ""))
     expect office.cora.send(Server.reviews.confirm(seen)) fails e and e.code == "changed_elsewhere"
   })
 }
@@ -73,13 +72,13 @@ test "a report that has changed since the coordinator saw it isn't confirmed" {
 test "news is refused if it's too early, too late or already known" {
   play(() => {
     office = open_office()
-    (ana, july, december) = (office.ana, office.july, office.add_sitting(jlpt_past()))
+    (ana, july, past) = (office.ana, office.july, office.add_sitting(jlpt_past()))
     ana.send(Server.reporting.report(july, :registered, ""))
     for (sitting_id, news, message) in [
       (july, News.passed, "Those results aren't out yet."),
       (july, News.missed, "That exam hasn't been held yet."),
       (july, News.registered, "That registration has already been reported."),
-      (december, News.registered, "That sitting's results are out, so report the result instead."),
+      (past, News.registered, "That sitting's results are out, so report the result instead."),
     ] {
       expect ana.send(Server.reporting.report(sitting_id, news, "")) fails e
         and e.message == message

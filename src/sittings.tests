@@ -2,7 +2,7 @@ import test_tabs { BrowserTab, css, role }
 import server/scenarios
 import ./account { joined, signed_in }
 import ../share/chances { Outlook }
-import ./examples { day, jlpt_july, jlpt_past, sitting }
+import ./examples { as_saved, day, jlpt_july, jlpt_past, july_name, sitting }
 import ./main { play }
 import ./office { Office, first_offer, open_office, submission }
 import ./roles { Role }
@@ -12,7 +12,7 @@ import ./reviews
 
 with scenarios, test_tabs
 
-const july_menu = "Change JLPT N3 in Manila on Jul 4, 2027"
+const july_menu = "Change {july_name}"
 
 fn fill_in(tab: BrowserTab, closes_on: Str, held_on: Str, results_on: Str) {
   tab.click("Add a sitting")
@@ -113,12 +113,12 @@ test "a canceled sitting stays canceled when it's edited" {
   play(() => {
     admin = signed_in("admin")
     id = admin.send(Server.sittings.add(jlpt_july()))
-    july = Sitting { id, details: jlpt_july(), is_canceled: false, is_jlpt: true }
+    july = as_saved(id, jlpt_july())
     admin.send(Server.sittings.set_canceled(Seen.of(july), true))
     details = SittingDetails { ..july.details, place: "Cebu" }
     _ = admin.send(Server.sittings.update(id, Edit.of(july.details, details)))
     expect admin.send(Server.sittings.calendar()).sittings
-      == [Sitting { id, details, is_canceled: true, is_jlpt: true }]
+      == [as_saved(id, details, is_canceled: true)]
   })
 }
 
@@ -129,13 +129,13 @@ const ask_another = "You have a report on this sitting, so another coordinator h
 test "a coordinator can't meet her own offer by moving a results day" {
   play(() => {
     office = open_office()
-    december = office.add_sitting(jlpt_past())
+    past = office.add_sitting(jlpt_past())
     _ = office.add_offer(office.ana_id, :n3, "2027-01-20")
-    office.cora.send(Server.reviews.record(office.ana_id, december, :passed, ""))
+    office.cora.send(Server.reviews.record(office.ana_id, past, :passed, ""))
     signed_in("admin").send(Server.people.set_role(office.ana_id, each(Role.coordinator, :admin)))
     ana = signed_in("ana")
     sooner = SittingDetails { ..jlpt_past(), results_on: day("2027-01-20") }
-    moving = Server.sittings.update(december, Edit.of(jlpt_past(), sooner))
+    moving = Server.sittings.update(past, Edit.of(jlpt_past(), sooner))
     expect ana.send(moving) fails e and e.kind is :forbidden and e.message == ask_another
     expect first_offer(ana).outlook.standing == :overdue
 

@@ -3,11 +3,10 @@ import calls { Edit, Seen }
 import tasks
 import test_tabs { css, role, wait }
 import server/scenarios { kill, move_clock, start }
-import ../share/exams { Sitting }
 import ../share/placements { Terms }
 import ../share/reports { Review }
 import ./account { signed_in }
-import ./examples { day, jlpt_past, sitting }
+import ./examples { as_saved, day, jlpt_past, july_name, sitting }
 import ./main { play }
 import ./office { first_offer, open_office, submission, terms }
 import ./people { invited }
@@ -64,7 +63,7 @@ test "a sitting isn't called off under a pass that's reported at the same moment
   play(() => {
     (admin, (ana, _)) = (signed_in("admin"), invited("ana"))
     id = admin.send(Server.sittings.add(jlpt_past()))
-    past = Sitting { id, details: jlpt_past(), is_canceled: false, is_jlpt: true }
+    past = as_saved(id, jlpt_past())
     put_off = sitting(:n3, "2026-09-02", "2026-12-06", "2027-03-02")
     way = each("cancel", "put off", "delete")
     simulate(only: [], () => {
@@ -127,11 +126,10 @@ test "a nurse is told if a sitting is canceled as they report on it" with test_t
   play(() => {
     office = open_office()
     tab = office.ana.open_tab("/exams")
-    tab.click("Report JLPT N3 in Manila on Jul 4, 2027")
+    tab.click("Report {july_name}")
     tab.set_network(:late_request(1s))
     tab.click("Send to my coordinator")
-    july = copy office.cora.send(Server.sittings.calendar()).sittings[0]
-    office.cora.send(Server.sittings.set_canceled(Seen.of(july), true))
+    office.cora.send(Server.sittings.set_canceled(office.seen_july(), true))
     wait(3s)
     expect tab.has_text(css("body"), "That sitting has been canceled.")
     expect office.cora.send(Server.inbox.list()).waiting.is_empty()
@@ -142,7 +140,7 @@ test "a report is sent once, whatever the network does" with test_tabs {
   play(() => {
     office = open_office()
     tab = office.ana.open_tab("/exams")
-    tab.click("Report JLPT N3 in Manila on Jul 4, 2027")
+    tab.click("Report {july_name}")
     tab.set_network(each(:lost_request(1), :lost_reply(1), :repeat(5s)))
     tab.click("Send to my coordinator")
     wait(45s)
