@@ -9,7 +9,7 @@ import ../share/placements { EmployerDetails }
 import ./account { joined, signed_in }
 import ./examples { as_saved, day, jlpt_july, jlpt_past, sakura, sitting }
 import ./main { play }
-import ./office { first_offer, open_office, submission, terms }
+import ./office { open_office, seen_offer, submission, terms }
 import ./people { invited }
 import ./employers
 import ./offers
@@ -39,7 +39,7 @@ test "a nurse can't tell that another has an offer, a pass or a request for time
     _ = office.add_offer(office.ben_id, :n3, "2027-07-31")
     _ = worlds.secretly(owner: office.ana, outsiders: [office.ben, anonymous()], () => {
       _ = office.add_offer(office.ana_id, :n2, "2027-07-31")
-      cora.send(Server.more_time.ask(Seen.of(first_offer(office.ana).offer), day("2027-08-25")))
+      cora.send(Server.more_time.ask(seen_offer(office.ana), day("2027-08-25")))
       cora.send(Server.reviews.record(office.ana_id, office.july, :registered, "No. 4471"))
       office.ana.post_call(Server.reporting.report(past, :passed, "Score 112"))
     })

@@ -1,11 +1,11 @@
-import calls { Edit, Seen }
+import calls { Edit }
 import test_tabs { css, role }
 import server/scenarios { TestClient, move_clock }
 import ../share/exams { SittingDetails }
 import ./account { joined, signed_in }
 import ./examples { sakura, sitting }
 import ./main { play }
-import ./office { Office, first_offer, open_office }
+import ./office { Office, first_offer, open_office, seen_offer }
 import ./offers
 import ./people
 import ./reporting
@@ -149,7 +149,7 @@ type Harmless = no_pass | unconfirmed | too_low | closed | met_by_the_jlpt | oth
 test "a coordinator may untick the box whenever that meets no offer of theirs" {
   play(() => {
     ((office, past), why) = (open_with_ticked_offer(), each(Harmless.all))
-    (cora, offer) = (office.cora, Seen.of(first_offer(office.ana).offer))
+    (cora, offer) = (office.cora, seen_offer(office.ana))
     cora.send(Server.reviews.record(office.ben_id, past, :passed, ""))
     _ = office.add_offer(office.ben_id, :n3, "2027-09-30")
     if why is not :no_pass | :unconfirmed {

@@ -10,9 +10,8 @@ import ./examples {
   day, jlpt_december, jlpt_july, july_name, nat_test, nat_test_name, sakura, sitting,
 }
 import ./main { play }
-import ./office { Office, first_offer, open_office }
+import ./office { Office, advice_to, first_offer, open_office, plan_of, seen_offer, texts_at }
 import ./people { invited }
-import ./planning { advice_to, plan_of }
 import ./employers
 import ./inbox
 import ./more_time
@@ -40,21 +39,9 @@ fn open_with_both_exams() -> (Office, Text) {
   (office, ids[0])
 }
 
-fn shown(person: TestClient, address: Str, selector: Str) -> List<Text> {
-  tab = person.open_tab(address)
-  texts = tab.texts(css(selector))
-  tab.close()
-  texts
-}
-
 // Each card's count, employer and badges, with the most urgent offer first.
 fn cards(nurse: TestClient) -> List<Text> {
-  shown(nurse, "/", ".offer > header :is(.count, h2, .badge)")
-}
-
-// The parts of "More time", each with its offers' suggestions and warnings.
-fn to_ask(office: Office) -> List<Text> {
-  shown(office.cora, "/more-time", "main :is(h2, .suggestion p, .sooner)")
+  texts_at(nurse, "/", ".offer > header :is(.count, h2, .badge)")
 }
 
 test "ticking the box takes away that employer's chances in other exams, and no other's" {
@@ -70,7 +57,7 @@ test "ticking the box takes away that employer's chances in other exams, and no 
     expect cards(office.ana)
       == ["0 chances left", "Sakura Hospital", "No chances left", "JLPT only"]
     expect cards(office.ben) == bens
-    expect to_ask(office) == ["Ask now", "Ask for Aug 25, 2027"]
+    expect office.to_ask() == ["Ask now", "Ask for Aug 25, 2027"]
     expect office.cora.send(Server.to_do.counts()).employers == 1
     desk = office.cora.open_tab("/more-time")
     desk.click("Draft a letter to Sakura Hospital")
@@ -95,7 +82,7 @@ test "ticking the box takes away that employer's chances in other exams, and no 
     expect since.outgoing_calls("MAIL ben@example.com").size == 1
 
     office.set_jlpt_only(office.cora, false)
-    expect cards(office.ana) == anas and to_ask(office).is_empty()
+    expect cards(office.ana) == anas and office.to_ask().is_empty()
   })
 }
 
@@ -130,15 +117,15 @@ test "a waiting pass in another exam stays in the inbox, but holds up no letter"
     is_in_time = each(true, false)
     _ = office.add_offer(office.ana_id, :n3, if is_in_time { "2027-05-31" } else { "2027-04-30" })
     if is_in_time {
-      expect to_ask(office) == ["Check first", "Pass to be confirmed"]
+      expect office.to_ask() == ["Check first", "Pass to be confirmed"]
       expect office.cora.send(Server.inbox.list()).waiting[0].employers == ["Sakura Hospital"]
     } else {
       warning = "Pass to be confirmed for {april_nat}. Its results day, May 2, 2027, may be enough."
-      expect to_ask(office) == ["Ask now", "Ask for Jul 4, 2027", warning]
+      expect office.to_ask() == ["Ask now", "Ask for Jul 4, 2027", warning]
     }
 
     office.set_jlpt_only(office.cora, true)
-    expect to_ask(office) == ["Ask now", "Ask for Jan 24, 2028"]
+    expect office.to_ask() == ["Ask now", "Ask for Jan 24, 2028"]
     [waiting] = office.cora.send(Server.inbox.list()).waiting else panic("there's one report")
     expect waiting.submission.sitting.id == april and waiting.employers.is_empty()
   })
@@ -167,7 +154,7 @@ test "a line that picks another exam leaves the offer out, and the card says why
       "Leaves out {sakura_by_september}",
     ]
     expect plan_of(office.ana)[6..] == line
-    expect shown(office.cora, "/registrations", "main :is(h2, .step, .stakes p)")[6..] == line
+    expect texts_at(office.cora, "/registrations", "main :is(h2, .step, .stakes p)")[6..] == line
     expect cards(office.ana)[..2] == ["1 chance left", "Sakura Hospital"]
     expect advice_to(office.ana)[0]
       == "The plan leaves this offer out on Jul 4, 2027, since NAT-TEST N3 in Manila is not accepted by this employer."
@@ -188,7 +175,7 @@ test "a fail in another exam still uses up its day" {
     expect first_offer(office.ana).outlook.chances == 1
     office.ana.send(Server.reporting.report(nat, :failed, ""))
     expect first_offer(office.ana).outlook.chances == 0
-    expect to_ask(office) == ["Ask now", "Ask for Jan 24, 2028"]
+    expect office.to_ask() == ["Ask now", "Ask for Jan 24, 2028"]
   })
 }
 
@@ -211,16 +198,16 @@ test "a request for more time stays as it was, though the date that it asks for 
     (office, _) = open_with_both_exams()
     _ = office.add_offer(office.ana_id, :n3, "2027-04-30")
     may_2 = day("2027-05-02")
-    office.cora.send(Server.more_time.ask(Seen.of(first_offer(office.ana).offer), may_2))
+    office.cora.send(Server.more_time.ask(seen_offer(office.ana), may_2))
     asked = first_offer(office.ana).offer
     expect plan_of(office.ana)
       == [april_nat, "Register", "Serves Sakura Hospital (N3 by Apr 30, 2027) If extended"]
 
     office.set_jlpt_only(office.cora, true)
     expect first_offer(office.ana).offer == asked
-    expect to_ask(office) == ["Waiting for an answer"] and plan_of(office.ana).is_empty()
+    expect office.to_ask() == ["Waiting for an answer"] and plan_of(office.ana).is_empty()
     office.cora.send(Server.more_time.agree(Seen.of(asked), may_2))
-    expect to_ask(office) == ["Ask now", "Ask for Aug 25, 2027"]
+    expect office.to_ask() == ["Ask now", "Ask for Aug 25, 2027"]
   })
 }
 

@@ -3,10 +3,9 @@ import server/scenarios
 import ../share/exams { Level, SittingDetails }
 import ../share/placements { EmployerDetails }
 import ../share/reports { News }
-import ./account { signed_in }
 import ./examples { day, jlpt_past, july_name, past_name, sitting }
 import ./main { play }
-import ./office { Office, first_offer, open_office, submission, terms }
+import ./office { Office, first_offer, open_office, seen_offer, submission, terms, to_ask_parts }
 import ./inbox
 import ./reporting
 import ./reviews
@@ -15,24 +14,18 @@ import ./to_do
 
 with scenarios
 
-fn urgencies(office: Office) -> List<Urgency> {
-  office.cora.send(Server.more_time.list()).cases.map(it => it.urgency)
-}
-
-fn anas_offer(office: Office) -> Seen<Offer> { Seen.of(first_offer(office.ana).offer) }
-
 test "asking changes nothing, and an extension that's too short puts the employer back on the list" {
   play(() => {
     office = open_office()
     _ = office.add_offer(office.ana_id, :n3, "2027-07-31")
-    expect urgencies(office) == [:ask_now]
-    office.cora.send(Server.more_time.ask(anas_offer(office), day("2027-08-25")))
-    expect urgencies(office) == [:asked] and first_offer(office.ana).outlook.chances == 0
-    office.cora.send(Server.more_time.agree(anas_offer(office), day("2027-08-24")))
-    expect urgencies(office) == [:ask_now]
-    office.cora.send(Server.more_time.ask(anas_offer(office), day("2027-08-25")))
-    office.cora.send(Server.more_time.agree(anas_offer(office), day("2027-08-25")))
-    expect urgencies(office) == [:ask_soon] and first_offer(office.ana).outlook.chances == 1
+    expect office.urgencies() == [:ask_now]
+    office.cora.send(Server.more_time.ask(seen_offer(office.ana), day("2027-08-25")))
+    expect office.urgencies() == [:asked] and first_offer(office.ana).outlook.chances == 0
+    office.cora.send(Server.more_time.agree(seen_offer(office.ana), day("2027-08-24")))
+    expect office.urgencies() == [:ask_now]
+    office.cora.send(Server.more_time.ask(seen_offer(office.ana), day("2027-08-25")))
+    office.cora.send(Server.more_time.agree(seen_offer(office.ana), day("2027-08-25")))
+    expect office.urgencies() == [:ask_soon] and first_offer(office.ana).outlook.chances == 1
   })
 }
 
@@ -40,16 +33,16 @@ test "an employer who has refused is listed apart, until the deadline moves or t
   play(() => {
     office = open_office()
     id = office.add_offer(office.ana_id, :n3, "2027-07-31")
-    office.cora.send(Server.more_time.ask(anas_offer(office), day("2027-08-25")))
-    office.cora.send(Server.more_time.refuse(anas_offer(office)))
-    expect urgencies(office) == [:refused]
+    office.cora.send(Server.more_time.ask(seen_offer(office.ana), day("2027-08-25")))
+    office.cora.send(Server.more_time.refuse(seen_offer(office.ana)))
+    expect office.urgencies() == [:refused]
 
     (was, moved) = (terms(:n3, "2027-07-31"), terms(:n3, "2027-08-01"))
     _ = office.cora.send(Server.offers.update(id, calls.Edit.of(was, moved)))
-    expect urgencies(office) == [:ask_now]
-    office.cora.send(Server.offers.set_closed(anas_offer(office), true))
-    expect urgencies(office).is_empty()
-    expect office.cora.send(Server.more_time.ask(anas_offer(office), day("2027-08-25"))) fails e
+    expect office.urgencies() == [:ask_now]
+    office.cora.send(Server.offers.set_closed(seen_offer(office.ana), true))
+    expect office.urgencies().is_empty()
+    expect office.cora.send(Server.more_time.ask(seen_offer(office.ana), day("2027-08-25"))) fails e
       and e.message == "That offer is closed."
   })
 }
@@ -58,26 +51,26 @@ test "a request doesn't apply again if the deadline moves away and back" {
   play(() => {
     office = open_office()
     id = office.add_offer(office.ana_id, :n3, "2027-07-31")
-    office.cora.send(Server.more_time.ask(anas_offer(office), day("2027-08-25")))
+    office.cora.send(Server.more_time.ask(seen_offer(office.ana), day("2027-08-25")))
     is_refused = each(false, true)
     if is_refused {
-      office.cora.send(Server.more_time.refuse(anas_offer(office)))
+      office.cora.send(Server.more_time.refuse(seen_offer(office.ana)))
     }
 
     // Other edits leave the request alone.
     first = terms(:n3, "2027-07-31")
     (was, moved) = (Terms { ..first, note: "Night shifts" }, terms(:n3, "2027-09-30"))
     _ = office.cora.send(Server.offers.update(id, calls.Edit.of(first, was)))
-    expect urgencies(office) == [if is_refused { :refused } else { :asked }]
+    expect office.urgencies() == [if is_refused { :refused } else { :asked }]
 
     _ = office.cora.send(Server.offers.update(id, calls.Edit.of(was, moved)))
     _ = office.cora.send(Server.offers.update(id, calls.Edit.of(moved, was)))
-    expect urgencies(office) == [:ask_now]
+    expect office.urgencies() == [:ask_now]
 
     // Nor does it when a newer request is forgotten.
-    office.cora.send(Server.more_time.ask(anas_offer(office), day("2027-08-25")))
-    office.cora.send(Server.more_time.forget(anas_offer(office)))
-    expect urgencies(office) == [:ask_now]
+    office.cora.send(Server.more_time.ask(seen_offer(office.ana), day("2027-08-25")))
+    office.cora.send(Server.more_time.forget(seen_offer(office.ana)))
+    expect office.urgencies() == [:ask_now]
   })
 }
 
@@ -86,20 +79,20 @@ test "a request has to be for a later day, and an answer needs a request" {
     office = open_office()
     (cora, later) = (office.cora, day("2027-08-25"))
     _ = office.add_offer(office.ana_id, :n3, "2027-07-31")
-    expect cora.send(Server.more_time.ask(anas_offer(office), day("2027-07-31"))) fails e
+    expect cora.send(Server.more_time.ask(seen_offer(office.ana), day("2027-07-31"))) fails e
       and e.message == "Choose a day after the present deadline."
-    expect cora.send(Server.more_time.agree(anas_offer(office), later)) fails e
+    expect cora.send(Server.more_time.agree(seen_offer(office.ana), later)) fails e
       and e.message == "No request is waiting for an answer."
 
-    cora.send(Server.more_time.ask(anas_offer(office), later))
-    expect cora.send(Server.more_time.ask(anas_offer(office), later)) fails e
+    cora.send(Server.more_time.ask(seen_offer(office.ana), later))
+    expect cora.send(Server.more_time.ask(seen_offer(office.ana), later)) fails e
       and e.message == "The employer has already been asked."
-    expect cora.send(Server.more_time.agree(anas_offer(office), day("2027-07-01"))) fails e
+    expect cora.send(Server.more_time.agree(seen_offer(office.ana), day("2027-07-01"))) fails e
       and e.message == "Choose a day after the present deadline."
-    expect office.ana.send(Server.more_time.agree(anas_offer(office), later)) fails e
+    expect office.ana.send(Server.more_time.agree(seen_offer(office.ana), later)) fails e
       and e.kind is :forbidden
-    cora.send(Server.more_time.forget(anas_offer(office)))
-    expect urgencies(office) == [:ask_now]
+    cora.send(Server.more_time.forget(seen_offer(office.ana)))
+    expect office.urgencies() == [:ask_now]
   })
 }
 
@@ -108,9 +101,9 @@ test "the count beside the link leaves out employers who have been asked, or hav
     office = open_office()
     _ = office.add_offer(office.ana_id, :n3, "2027-07-31")
     expect office.cora.send(Server.to_do.counts()).employers == 1
-    office.cora.send(Server.more_time.ask(anas_offer(office), day("2027-08-25")))
+    office.cora.send(Server.more_time.ask(seen_offer(office.ana), day("2027-08-25")))
     expect office.cora.send(Server.to_do.counts()).employers == 0
-    office.cora.send(Server.more_time.refuse(anas_offer(office)))
+    office.cora.send(Server.more_time.refuse(seen_offer(office.ana)))
     expect office.cora.send(Server.to_do.counts()).employers == 0
   })
 }
@@ -121,7 +114,7 @@ test "the sitting to check first is one that could save that offer" {
     _ = office.add_offer(office.ana_id, :n3, "2027-07-31")
     too_low = office.add_sitting(sitting(:n4, "2026-03-10", "2026-07-05", "2026-08-25"))
     office.ana.send(Server.reporting.report(too_low, :passed, ""))
-    expect urgencies(office) == [:ask_now]
+    expect office.urgencies() == [:ask_now]
 
     past = office.add_sitting(jlpt_past())
     office.ana.send(Server.reporting.report(past, :passed, ""))
@@ -134,11 +127,11 @@ test "an offer that's closed and opened again is still waiting for its answer" {
   play(() => {
     office = open_office()
     _ = office.add_offer(office.ana_id, :n3, "2027-07-31")
-    office.cora.send(Server.more_time.ask(anas_offer(office), day("2027-08-25")))
-    office.cora.send(Server.offers.set_closed(anas_offer(office), true))
-    expect urgencies(office).is_empty()
-    office.cora.send(Server.offers.set_closed(anas_offer(office), false))
-    expect urgencies(office) == [:asked]
+    office.cora.send(Server.more_time.ask(seen_offer(office.ana), day("2027-08-25")))
+    office.cora.send(Server.offers.set_closed(seen_offer(office.ana), true))
+    expect office.urgencies().is_empty()
+    office.cora.send(Server.offers.set_closed(seen_offer(office.ana), false))
+    expect office.urgencies() == [:asked]
   })
 }
 
@@ -156,14 +149,14 @@ test "a nurse who was booked twice on one day has no chance left once she has a 
       office.cora.send(Server.reviews.record(office.ana_id, id, :registered, ""))
     }
 
-    expect urgencies(office) == [:ask_soon]
+    expect office.urgencies() == [:ask_soon]
     wait(24h)
     office.ana.send(Server.reporting.report(sat, news, ""))
-    expect urgencies(office) == [:ask_now] and first_offer(office.ana).outlook.chances == 0
+    expect office.urgencies() == [:ask_now] and first_offer(office.ana).outlook.chances == 0
 
     // If that report was a mistake, the chance is back.
     office.cora.send(Server.reviews.send_back(submission(office.ana, sat), "Wrong sitting"))
-    expect urgencies(office) == [:ask_soon]
+    expect office.urgencies() == [:ask_soon]
   })
 }
 
@@ -185,7 +178,7 @@ test "no result is owed for a second booking on the day of an exam that the nurs
     // Missing one of them leaves her free to have sat the other.
     (news, urgency, owed) = each((News.failed, Urgency.ask_now, 0), (:missed, :check_first, 1))
     office.ana.send(Server.reporting.report(ids[0], news, ""))
-    expect urgencies(office) == [urgency]
+    expect office.urgencies() == [urgency]
     expect office.cora.send(Server.inbox.list()).missing.size == owed
   })
 }
@@ -289,10 +282,9 @@ test "a letter has just that employer's nurses, with their dates, in either lang
 
 const january_is_enough = "Its results day, Jan 25, 2027, may be enough."
 
-// The parts of the list, the dates in them, and the warnings on their rows.
-fn shown(tab: BrowserTab) -> List<Text> {
+fn to_ask_in(tab: BrowserTab) -> List<Text> {
   wait(3s)
-  tab.texts(css("main h2")) + tab.texts(css(".suggestion p")) + tab.texts(css(".case .sooner"))
+  tab.texts(css(to_ask_parts))
 }
 
 test "a waiting pass brings a warning on the row and beside the letter, but not in the letter"
@@ -309,7 +301,7 @@ test "a waiting pass brings a warning on the row and beside the letter, but not 
 
     office.ana.send(Server.reporting.report(past, :passed, ""))
     warning: Text = "Pass to be confirmed for {past_name}. {january_is_enough}"
-    expect shown(tab) == ["Ask now", "Ask for Aug 25, 2027", warning]
+    expect to_ask_in(tab) == ["Ask now", "Ask for Aug 25, 2027", warning]
     tab.click("Draft a letter to Sakura Hospital")
     expect tab.texts(css(".letter")) == letter
     tab.click("Copy")
@@ -328,7 +320,7 @@ test "a waiting pass brings a warning on the row and beside the letter, but not 
     wait(3s)
     expect tab.is_visible(css(".letter")) and tab.count(css("dialog .sooner")) == 0
     tab.click("Close")
-    expect shown(tab) == ["Ask now", "Ask for {date}"]
+    expect to_ask_in(tab) == ["Ask now", "Ask for {date}"]
   })
 }
 
@@ -349,7 +341,7 @@ test "an owed result may supply a date, if its sitting is high enough" with test
     _ = office.cora.send(Server.sittings.update(past, calls.Edit.of(unmarked, jlpt_past())))
     tab = office.cora.open_tab("/more-time")
     warning: Text = "Result not reported for {past_name}. {january_is_enough}"
-    expect shown(tab) == ["Ask now", "No date to suggest", "No date to suggest", warning]
+    expect to_ask_in(tab) == ["Ask now", "No date to suggest", warning, "No date to suggest"]
     expect tab.texts(css(".case:has(.sooner) .who a")) == ["ana"]
     tab.click("Draft a letter to Sakura Hospital")
     expect tab.texts(css("dialog .sooner")) == ["ana (N3): {warning}"]
@@ -368,9 +360,9 @@ test "the warning is in each part that offers a letter, and in no other" with te
     } else if part == "One chance left" {
       _ = office.add_sitting(sitting(:n3, "2027-03-10", "2027-04-04", "2027-04-20"))
     } else {
-      office.cora.send(Server.more_time.ask(anas_offer(office), day("2027-08-25")))
+      office.cora.send(Server.more_time.ask(seen_offer(office.ana), day("2027-08-25")))
       if part == "Said no" {
-        office.cora.send(Server.more_time.refuse(anas_offer(office)))
+        office.cora.send(Server.more_time.refuse(seen_offer(office.ana)))
       }
     }
 
@@ -402,26 +394,25 @@ fn to_chase(tab: BrowserTab) -> List<Text> {
   tab.texts(css(".who:has(.chase) small")) + tab.texts(css(".tally"))
 }
 
-fn after_days(days: Int) -> BrowserTab {
-  scenarios.move_clock(24h * days)
-  signed_in("cora").open_tab("/more-time")
+fn list_on(edit office: Office, date: Str) -> BrowserTab {
+  office.go_to(date)
+  office.cora.open_tab("/more-time")
 }
 
 test "an answer is chased from the 14th day, until it comes or the offer leaves the list"
     with test_tabs {
   play(() => {
-    office = open_office()
+    var office = open_office()
     id = office.add_offer(office.ana_id, :n2, "2027-06-30")
     ask_about_each_offer(office)
-    expect to_chase(after_days(13)).is_empty()
+    expect to_chase(list_on(edit office, "2027-03-14")).is_empty()
 
-    tab = after_days(1)
+    tab = list_on(edit office, "2027-03-15")
     expect tab.texts(css("main h2")) == ["Waiting for an answer"]
     expect tab.is_visible("Chase the answer")
     expect to_chase(tab) == ["Needs N2 by Jun 30, 2027, in 107 days", "1"]
 
-    cora = signed_in("cora")
-    seen = Seen.of(first_offer(signed_in("ana")).offer)
+    (cora, seen) = (office.cora, seen_offer(office.ana))
     ending = each("refused", "closed", "met", "moved")
     match ending {
       "refused" => cora.send(Server.more_time.refuse(seen))
@@ -444,21 +435,21 @@ test "an answer is chased from the 14th day, until it comes or the offer leaves 
 
 test "an answer is chased from the deadline day, if it was asked for before that" with test_tabs {
   play(() => {
-    office = open_office()
+    var office = open_office()
     for deadline in ["2027-03-05", "2027-03-01", "2027-01-20"] {
       _ = office.add_offer(office.ana_id, :n2, deadline)
     }
 
     ask_about_each_offer(office)
-    expect to_chase(after_days(3)).is_empty()
-    expect to_chase(after_days(1)) == ["Needs N2 by Mar 5, 2027, today", "1"]
-    expect to_chase(after_days(9)) == ["Needs N2 by Mar 5, 2027, 9 days ago", "1"]
-    tab = after_days(1)
+    expect to_chase(list_on(edit office, "2027-03-04")).is_empty()
+    expect to_chase(list_on(edit office, "2027-03-05")) == ["Needs N2 by Mar 5, 2027, today", "1"]
+    expect to_chase(list_on(edit office, "2027-03-14"))
+      == ["Needs N2 by Mar 5, 2027, 9 days ago", "1"]
+    tab = list_on(edit office, "2027-03-15")
     expect tab.count(css(".chase")) == 3 and tab.texts(css(".tally")) == ["1"]
 
     // Nor is the employer counted again for an offer under "Ask now".
-    _ = signed_in("cora")
-      .send(Server.offers.add(office.ben_id, office.sakura, terms(:n1, "2027-06-30")))
+    _ = office.add_offer(office.ben_id, :n1, "2027-06-30")
     wait(3s)
     expect tab.texts(css("main h2")) == ["Ask now", "Waiting for an answer"]
     expect tab.texts(css(".tally")) == ["1"]

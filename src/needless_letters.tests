@@ -15,15 +15,15 @@ with scenarios, test_tabs
 const not_needed = "More time may not be needed."
 
 // What "More time" shows of Ana's offer. `on_row` and `in_dialog` are the warnings.
-data Shown { part: Text, on_row: List<Text>, in_dialog: List<Text>, letter: Text }
+data WarningsShown { part: Text, on_row: List<Text>, in_dialog: List<Text>, letter: Text }
 
-fn shown(office: Office) -> Shown {
+fn warnings_shown(office: Office) -> WarningsShown {
   tab = office.cora.open_tab("/more-time")
   (part, on_row) = (tab.texts(css("main h2")).join(""), tab.texts(css(".case .alert")))
   tab.click("Draft a letter to Sakura Hospital")
   (in_dialog, letter) = (tab.texts(css("dialog .alert")), tab.texts(css(".letter")).join(""))
   tab.close()
-  Shown { part, on_row, in_dialog, letter }
+  WarningsShown { part, on_row, in_dialog, letter }
 }
 
 test "an owed result or a waiting pass brings a warning, and leaves the letter as it is" {
@@ -34,7 +34,7 @@ test "an owed result or a waiting pass brings a warning, and leaves the letter a
     _ = office.add_offer(office.ana_id, :n3, "2028-01-31")
     office.cora.send(Server.reviews.record(office.ana_id, office.july, :registered, ""))
     office.go_to("2027-08-26")
-    first = shown(office)
+    first = warnings_shown(office)
     owed: Text = "{not_needed} Result not reported for {july_name}."
     expect first.part == "One chance left"
     expect first.on_row == [owed] and first.in_dialog == ["ana (N3): {owed}"]
@@ -43,11 +43,11 @@ test "an owed result or a waiting pass brings a warning, and leaves the letter a
     if each(true, false) {
       office.ana.send(Server.reporting.report(office.july, :passed, ""))
       waiting: Text = "{not_needed} Pass to be confirmed for {july_name}."
-      expect shown(office)
-        == Shown { ..first, on_row: [waiting], in_dialog: ["ana (N3): {waiting}"] }
+      expect warnings_shown(office)
+        == WarningsShown { ..first, on_row: [waiting], in_dialog: ["ana (N3): {waiting}"] }
     } else {
       office.ana.send(Server.reporting.report(office.july, :failed, ""))
-      expect shown(office) == Shown { ..first, on_row: [], in_dialog: [] }
+      expect warnings_shown(office) == WarningsShown { ..first, on_row: [], in_dialog: [] }
     }
   })
 }
@@ -59,12 +59,12 @@ test "under “Check first” the letter's dialog warns of a pass, if the employ
     _ = office.add_offer(office.ana_id, :n3, "2027-09-30")
     office.go_to("2027-08-26")
     office.ana.send(Server.reporting.report(nat, :passed, ""))
-    first = shown(office)
+    first = warnings_shown(office)
     expect first.part == "Check first" and first.on_row.is_empty()
     expect first.in_dialog == ["ana (N3): {not_needed} Pass to be confirmed for {nat_test_name}."]
 
     office.set_jlpt_only(office.cora, true)
-    expect shown(office) == Shown { ..first, part: "Ask now", in_dialog: [] }
+    expect warnings_shown(office) == WarningsShown { ..first, part: "Ask now", in_dialog: [] }
   })
 }
 
@@ -74,7 +74,7 @@ test "a late registration for a day that's already a chance brings no warning" {
     _ = (office.add_sitting(nat_test()), office.add_offer(office.ana_id, :n3, "2027-09-30"))
     office.go_to("2027-03-15")
     office.ana.send(Server.reporting.report(office.july, :registered, ""))
-    Shown { part, on_row, in_dialog, .. } = shown(office)
+    WarningsShown { part, on_row, in_dialog, .. } = warnings_shown(office)
     expect part == "One chance left" and on_row.is_empty() and in_dialog.is_empty()
   })
 }
@@ -98,7 +98,7 @@ test "the news with the earliest results day is named, and both warnings can sho
       "{late} Sep 5, 2027. Its results day, Oct 10, 2027, may be enough.",
     ]
 
-    Shown { on_row, in_dialog, .. } = shown(office)
+    WarningsShown { on_row, in_dialog, .. } = warnings_shown(office)
     expect on_row == warnings and in_dialog == warnings.map(it => "ana (N3): {it}")
   })
 }
@@ -123,7 +123,7 @@ test "a letter has the warning exactly if good news would meet its offer or add 
     id = office.add_sitting(details)
     office.ana.send(Server.reporting.report(id, news, ""))
     office.go_to("2027-03-03")
-    (before, first) = (first_offer(office.ana).outlook, shown(office))
+    (before, first) = (first_offer(office.ana).outlook, warnings_shown(office))
 
     office.cora.send(Server.reviews.confirm(submission(office.ana, id)))
     for it in office.cora.send(Server.inbox.list()).missing {

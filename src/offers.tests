@@ -3,7 +3,7 @@ import server/scenarios { anonymous }
 import ./account { signed_in }
 import ./examples { jlpt_past, sitting }
 import ./main { play }
-import ./office { first_offer, open_office, terms }
+import ./office { first_offer, open_office, seen_offer, terms }
 import ./records
 import ./people
 import ./employers
@@ -92,8 +92,8 @@ test "neither an edit nor an extension turns an offer into one that's in the boo
     expect cora.send(Server.offers.update(id, Edit.of(early, late))) fails e
       and e.message == "That offer is already in the book."
 
-    cora.send(Server.more_time.ask(Seen.of(first_offer(office.ana).offer), late.deadline))
-    seen = Seen.of(first_offer(office.ana).offer)
+    cora.send(Server.more_time.ask(seen_offer(office.ana), late.deadline))
+    seen = seen_offer(office.ana)
     expect cora.send(Server.more_time.agree(seen, late.deadline)) fails e
       and e.message == "That offer is already in the book."
   })
@@ -182,7 +182,7 @@ test "offers that are met or closed have no count, and come after the rest" with
   play(() => {
     office = open_office()
     _ = office.add_offer(office.ana_id, :n5, "2027-04-30")
-    office.cora.send(Server.offers.set_closed(Seen.of(first_offer(office.ana).offer), true))
+    office.cora.send(Server.offers.set_closed(seen_offer(office.ana), true))
     _ = office.add_offer(office.ana_id, :n4, "2027-05-31")
     _ = office.add_offer(office.ana_id, :n3, "2027-09-30")
     _ = office.add_offer(office.ana_id, :n2, "2027-07-31")

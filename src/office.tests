@@ -1,11 +1,13 @@
 // A small placement office, which most scenes start from.
 import calls { Edit, Seen }
+import test_tabs { css }
 import time
 import server/scenarios { TestClient, move_clock }
 import ../share/exams { Level, Sitting, SittingDetails }
-import ../share/placements { EmployerDetails, ListedOffer, Terms }
+import ../share/placements { EmployerDetails, ListedOffer, Offer, Terms, Urgency }
 import ./account { signed_in }
 import ./examples { as_saved, day, jlpt_december, jlpt_july, jlpt_july_n2, sakura }
+import ./more_time
 import ./people { invited }
 import ./records
 import ./reviews { Submission }
@@ -71,6 +73,11 @@ pub fn Office.set_jlpt_only(self, person: TestClient, is_jlpt_only: Bool) {
   _ = person.send(Server.employers.update(@sakura, change))
 }
 
+// The part of "More time" that each listed offer is in.
+pub fn Office.urgencies(self) -> List<Urgency> {
+  @cora.send(Server.more_time.list()).cases.map(it => it.urgency)
+}
+
 // Sets the server's date, and signs everyone in again, since their sessions may have ended.
 pub fn Office.go_to(edit self, date: Str) {
   today = @cora.send(Server.sittings.calendar()).today
@@ -82,6 +89,9 @@ pub fn first_offer(nurse: TestClient) -> ListedOffer {
   copy nurse.send(Server.records.mine()).offers[0]
 }
 
+// That offer, as a coordinator who is about to decide on it would have seen it.
+pub fn seen_offer(nurse: TestClient) -> Seen<Offer> { Seen.of(first_offer(nurse).offer) }
+
 // The nurse's result for this sitting, or else their registration, as a coordinator would see it.
 pub fn submission(nurse: TestClient, sitting_id: Str) -> Seen<Submission> {
   record = nurse.send(Server.records.mine())
@@ -90,3 +100,28 @@ pub fn submission(nurse: TestClient, sitting_id: Str) -> Seen<Submission> {
   report = entry.result else entry.registration else panic("nothing is reported")
   Seen.of(Submission { nurse_id: record.nurse_id, sitting: entry.sitting, report })
 }
+
+// A tab that's left open for days makes a scene slow, so this opens one for a moment.
+pub fn texts_at(person: TestClient, address: Str, selector: Str) -> List<Text> {
+  tab = person.open_tab(address)
+  texts = tab.texts(css(selector))
+  tab.close()
+  texts
+}
+
+// The parts of "More time", each with its offers' suggestions and their "may be enough" warnings.
+pub const to_ask_parts = "main :is(h2, .suggestion p, .case .sooner)"
+
+pub fn Office.to_ask(self) -> List<Text> { texts_at(@cora, "/more-time", to_ask_parts) }
+
+// Each line of the nurse's plan, with its sitting, step and offers.
+pub fn plan_of(nurse: TestClient) -> List<Text> {
+  tab = nurse.open_tab("/")
+  lines = tab.texts(css(".plan :is(h3, .step, .stakes p)"))
+  expect tab.is_visible("Your plan") == not lines.is_empty()
+  tab.close()
+  lines
+}
+
+// What each of the nurse's cards says, with the most urgent offer first.
+pub fn advice_to(nurse: TestClient) -> List<Text> { texts_at(nurse, "/", ".advice") }

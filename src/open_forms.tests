@@ -1,14 +1,13 @@
 // A form saves only what its user opened it with or entered, whatever happens while it's open.
-import calls { Edit, Seen }
+import calls { Edit }
 import random
 import test_tabs { BrowserTab, css, wait }
 import server/scenarios { move_clock }
 import ../share/exams { SittingDetails }
-import ../share/placements { Offer }
 import ../share/reports { News, Report, Topic }
 import ./examples { day, december_name, jlpt_december, jlpt_july, jlpt_past, july_name, sitting }
 import ./main { play }
-import ./office { Office, first_offer, open_office, submission, terms }
+import ./office { Office, first_offer, open_office, seen_offer, submission, terms }
 import ./inbox
 import ./more_time
 import ./offers
@@ -238,15 +237,13 @@ fn open_request_form(edit office: Office, deadline: Str, is_answer: Bool) -> (Br
   _ = (office.add_sitting(jlpt_december()), office.add_offer(office.ana_id, :n3, deadline))
   office.go_to("2027-03-10")
   if is_answer {
-    office.cora.send(Server.more_time.ask(anas_offer(office), day("2028-01-31")))
+    office.cora.send(Server.more_time.ask(seen_offer(office.ana), day("2028-01-31")))
   }
 
   tab = office.cora.open_tab("/more-time")
   tab.click(if is_answer { enter_the_answer } else { mark_as_asked })
   (tab, if is_answer { "New deadline" } else { asked_until })
 }
-
-fn anas_offer(office: Office) -> Seen<Offer> { Seen.of(first_offer(office.ana).offer) }
 
 test "a request's form saves the date that it opened with or was given, whatever news comes" {
   play(() => {
@@ -284,7 +281,7 @@ test "a request's form stops if the offer itself has changed, and stays the form
     opened_with = tab.value(field)
     if each(false, true) { bring_about(office, :pass_recorded) }
 
-    seen = anas_offer(office)
+    seen = seen_offer(office.ana)
     change = each("edited", "closed", "dealt with")
     if change == "edited" {
       moving = Edit.of(seen.value.terms, terms(:n3, "2027-08-01"))

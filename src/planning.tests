@@ -1,14 +1,13 @@
 // What a nurse's plan shows, and what their cards advise, against answers that were worked out by
 // hand.
-import calls { Seen }
 import test_tabs { css }
-import server/scenarios { TestClient }
+import server/scenarios
 import ./examples {
   day, december_name, jlpt_july_cebu, july_cebu_name, july_n2_name, july_name, nat_test,
   nat_test_name, sitting,
 }
 import ./main { play }
-import ./office { first_offer, open_office, submission }
+import ./office { advice_to, open_office, plan_of, seen_offer, submission }
 import ./more_time
 import ./offers
 import ./reporting
@@ -18,23 +17,6 @@ with scenarios, test_tabs
 
 const by_september = "Serves Sakura Hospital (N3 by Sep 30, 2027)"
 const moving = "No sitting is left in time. Moving the deadline to Aug 25, 2027 would bring in"
-
-// Each line's sitting, step and offers.
-pub fn plan_of(nurse: TestClient) -> List<Text> {
-  tab = nurse.open_tab("/")
-  shown = tab.texts(css(".plan :is(h3, .step, .stakes p)"))
-  expect tab.is_visible("Your plan") == not shown.is_empty()
-  tab.close()
-  shown
-}
-
-// What each card says, with the most urgent offer first.
-pub fn advice_to(nurse: TestClient) -> List<Text> {
-  tab = nurse.open_tab("/")
-  shown = tab.texts(css(".advice"))
-  tab.close()
-  shown
-}
 
 test "a plan has each exam day that serves an offer, until its registration closes" {
   play(() => {
@@ -87,7 +69,7 @@ test "a closed offer takes no part in the plan" {
     office = open_office()
     _ = office.add_december_and_n2()
     _ = office.add_midori_offer(office.ana_id, :n2, "2027-10-31")
-    office.cora.send(Server.offers.set_closed(Seen.of(first_offer(office.ana).offer), true))
+    office.cora.send(Server.offers.set_closed(seen_offer(office.ana), true))
     _ = office.add_offer(office.ana_id, :n3, "2027-09-30")
     office.cora.send(Server.reviews.record(office.ana_id, office.july, :registered, ""))
     expect plan_of(office.ana) == [july_name, "Booked Last chance", by_september]
@@ -119,12 +101,10 @@ test "a plan reaches as far as the date that's suggested or asked for, until the
     hoped = "Serves Sakura Hospital (N3 by Jun 30, 2027) If extended"
     expect plan_of(office.ben) == [july_name, "Register", hoped]
     expect advice_to(office.ben) == ["{moving} JLPT N3, so register for that by Mar 10, 2027."]
-    office.cora.send(
-      Server.more_time.ask(Seen.of(first_offer(office.ben).offer), day("2028-01-31"))
-    )
+    office.cora.send(Server.more_time.ask(seen_offer(office.ben), day("2028-01-31")))
     expect plan_of(office.ben) == [july_name, "Register", hoped, december_name, "Register", hoped]
 
-    asked = Seen.of(first_offer(office.ben).offer)
+    asked = seen_offer(office.ben)
     if each(false, true) {
       office.cora.send(Server.more_time.refuse(asked))
       expect plan_of(office.ben).is_empty()

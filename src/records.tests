@@ -5,7 +5,7 @@ import server/scenarios
 import ../share/exams { SittingDetails }
 import ./examples { jlpt_july_n2, jlpt_past, sitting }
 import ./main { play }
-import ./office { Office, open_office, submission }
+import ./office { Office, open_office, submission, texts_at }
 import ./reporting
 import ./reviews
 import ./sittings
@@ -16,6 +16,8 @@ fn advice(tab: BrowserTab) -> List<Text> {
   wait(3s)
   tab.texts(css(".count")) + tab.texts(css(".advice"))
 }
+
+fn card(office: Office) -> List<Text> { texts_at(office.ana, "/", ".count, .advice") }
 
 test "a card draws the sittings that count, and says why the others don't" {
   play(() => {
@@ -156,14 +158,6 @@ test "a card follows a nurse from registering to passing" {
     office.cora.send(Server.reviews.confirm(submission(office.ana, id)))
     expect card(office) == ["Passed", "The pass in {name} is confirmed. Omedetō!"]
   })
-}
-
-// A tab that's left open for days makes a scene slow, so this opens one for a moment.
-fn card(office: Office) -> List<Text> {
-  tab = office.ana.open_tab("/")
-  shown = advice(tab)
-  tab.close()
-  shown
 }
 
 test "a page that's left open loses a chance at midnight in Manila" {

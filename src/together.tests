@@ -8,7 +8,7 @@ import ../share/reports { Review }
 import ./account { signed_in }
 import ./examples { as_saved, day, jlpt_past, july_name, sitting }
 import ./main { play }
-import ./office { first_offer, open_office, submission, terms }
+import ./office { first_offer, open_office, seen_offer, submission, terms }
 import ./people { invited }
 import ./reporting
 import ./reviews
@@ -45,8 +45,8 @@ test "of two coordinators who enter different answers at once, one is refused" {
     (office, (dan, _)) = (open_office(), invited("dan", :coordinator))
     _ = office.add_offer(office.ana_id, :n3, "2027-07-31")
     later = day("2027-08-25")
-    office.cora.send(Server.more_time.ask(Seen.of(first_offer(office.ana).offer), later))
-    seen = Seen.of(first_offer(office.ana).offer)
+    office.cora.send(Server.more_time.ask(seen_offer(office.ana), later))
+    seen = seen_offer(office.ana)
     simulate(only: [], () => {
       replies = tasks.map_index(2, i => match i {
         0 => office.cora.post_call(Server.more_time.agree(seen, later))
@@ -95,8 +95,8 @@ test "an editor that was opened before an extension doesn't undo it" with test_t
     tab.type("Position", "ICU nurse")
 
     later = day("2027-08-25")
-    office.cora.send(Server.more_time.ask(Seen.of(first_offer(office.ana).offer), later))
-    office.cora.send(Server.more_time.agree(Seen.of(first_offer(office.ana).offer), later))
+    office.cora.send(Server.more_time.ask(seen_offer(office.ana), later))
+    office.cora.send(Server.more_time.agree(seen_offer(office.ana), later))
     wait(3s)
     tab.click("Save")  // This press is stopped, to show Dan the new deadline.
     tab.click("Save")
@@ -164,9 +164,7 @@ test "offers, requests and reports are the same after a restart" {
   play(() => {
     office = open_office()
     _ = office.add_offer(office.ana_id, :n3, "2027-07-31")
-    office.cora.send(
-      Server.more_time.ask(Seen.of(first_offer(office.ana).offer), day("2027-08-25"))
-    )
+    office.cora.send(Server.more_time.ask(seen_offer(office.ana), day("2027-08-25")))
     office.cora.send(Server.reviews.record(office.ana_id, office.july, :registered, "No. 4471"))
     before = office.ana.send(Server.records.mine())
     kill()
