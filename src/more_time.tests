@@ -1,12 +1,10 @@
 import test_tabs { BrowserTab, css, wait }
 import server/scenarios
-import ../share/exams { Level, SittingDetails }
+import ../share/exams { SittingDetails }
 import ../share/placements { EmployerDetails }
-import ../share/reports { News }
-import ./examples { day, jlpt_past, july_name, past_name, sitting }
+import ./examples { day, jlpt_past, july_name, sitting }
 import ./main { play }
-import ./office { Office, first_offer, open_office, seen_offer, submission, terms, to_ask_parts }
-import ./inbox
+import ./office { Office, first_offer, open_office, seen_offer, terms }
 import ./reporting
 import ./reviews
 import ./sittings
@@ -135,54 +133,6 @@ test "an offer that's closed and opened again is still waiting for its answer" {
   })
 }
 
-test "a nurse who was booked twice on one day has no chance left once she has a result"
-    with test_tabs {
-  play(() => {
-    office = open_office()
-    _ = office.add_offer(office.ana_id, :n3, "2027-03-31")
-
-    // She switched to the first of these, whose results come out tomorrow.
-    (level, news) = each((Level.n3, News.failed), (Level.n4, News.passed))
-    sat = office.add_sitting(sitting(level, "2027-01-10", "2027-02-14", "2027-03-02"))
-    given_up = office.add_sitting(sitting(:n2, "2027-01-10", "2027-02-14", "2027-03-28"))
-    for id in [copy sat, given_up] {
-      office.cora.send(Server.reviews.record(office.ana_id, id, :registered, ""))
-    }
-
-    expect office.urgencies() == [:ask_soon]
-    wait(24h)
-    office.ana.send(Server.reporting.report(sat, news, ""))
-    expect office.urgencies() == [:ask_now] and first_offer(office.ana).outlook.chances == 0
-
-    // If that report was a mistake, the chance is back.
-    office.cora.send(Server.reviews.send_back(submission(office.ana, sat), "Wrong sitting"))
-    expect office.urgencies() == [:ask_soon]
-  })
-}
-
-test "no result is owed for a second booking on the day of an exam that the nurse sat"
-    with test_tabs {
-  play(() => {
-    office = open_office()
-    _ = office.add_offer(office.ana_id, :n3, "2027-03-31")
-    ids = [Level.n3, :n2].map(level => {
-      office.add_sitting(sitting(level, "2027-01-10", "2027-02-14", "2027-03-02"))
-    })
-
-    for id in ids {
-      office.cora.send(Server.reviews.record(office.ana_id, id, :registered, ""))
-    }
-
-    wait(48h)
-
-    // Missing one of them leaves her free to have sat the other.
-    (news, urgency, owed) = each((News.failed, Urgency.ask_now, 0), (:missed, :check_first, 1))
-    office.ana.send(Server.reporting.report(ids[0], news, ""))
-    expect office.urgencies() == [urgency]
-    expect office.cora.send(Server.inbox.list()).missing.size == owed
-  })
-}
-
 // ## Through the page
 
 test "each employer is listed once, with their offers and the dates to ask for" with test_tabs {
@@ -275,109 +225,6 @@ test "a letter has just that employer's nurses, with their dates, in either lang
     tab.click("Draft a letter to Aoba")
     expect tab.has_text(css(".letter"), "to be discussed")
       and not tab.is_visible("Open in your email")
-  })
-}
-
-// ## News that could bring the date forward
-
-const january_is_enough = "Its results day, Jan 25, 2027, may be enough."
-
-fn to_ask_in(tab: BrowserTab) -> List<Text> {
-  wait(3s)
-  tab.texts(css(to_ask_parts))
-}
-
-test "a waiting pass brings a warning on the row and beside the letter, but not in the letter"
-    with test_tabs {
-  play(() => {
-    office = open_office()
-    past = office.add_sitting(jlpt_past())
-    _ = office.add_offer(office.ana_id, :n3, "2027-01-20")
-    tab = office.cora.open_tab("/more-time")
-    tab.click("Draft a letter to Sakura Hospital")
-    letter = tab.texts(css(".letter"))
-    expect letter[0].contains("Requested deadline: August 25, 2027")
-    tab.click("Close")
-
-    office.ana.send(Server.reporting.report(past, :passed, ""))
-    warning: Text = "Pass to be confirmed for {past_name}. {january_is_enough}"
-    expect to_ask_in(tab) == ["Ask now", "Ask for Aug 25, 2027", warning]
-    tab.click("Draft a letter to Sakura Hospital")
-    expect tab.texts(css(".letter")) == letter
-    tab.click("Copy")
-    expect tab.copied() is some(sent) and not sent.contains("Pass") and not sent.contains("Jan 25")
-    tab.click("Japanese")
-    expect tab.texts(css("dialog .sooner")) == ["ana (N3): {warning}"]
-
-    seen = submission(office.ana, past)
-    (is_confirmed, date) = each((true, "Jan 25, 2027"), (false, "Aug 25, 2027"))
-    if is_confirmed {
-      office.cora.send(Server.reviews.confirm(seen))
-    } else {
-      office.cora.send(Server.reviews.send_back(seen, "Wrong sitting"))
-    }
-
-    wait(3s)
-    expect tab.is_visible(css(".letter")) and tab.count(css("dialog .sooner")) == 0
-    tab.click("Close")
-    expect to_ask_in(tab) == ["Ask now", "Ask for {date}"]
-  })
-}
-
-test "an owed result may supply a date, if its sitting is high enough" with test_tabs {
-  play(() => {
-    office = open_office()
-    office.cora.send(Server.sittings.delete(office.seen_july()))
-    _ = office.add_offer(office.ana_id, :n3, "2027-01-20")
-    _ = office.add_offer(office.ben_id, :n2, "2027-01-20")
-
-    // A registration can only be recorded before the results are out.
-    unmarked = sitting(:n3, "2026-09-02", "2026-12-06", "2027-03-02")
-    past = office.add_sitting(unmarked)
-    for id in [office.ana_id, office.ben_id] {
-      office.cora.send(Server.reviews.record(id, past, :registered, ""))
-    }
-
-    _ = office.cora.send(Server.sittings.update(past, calls.Edit.of(unmarked, jlpt_past())))
-    tab = office.cora.open_tab("/more-time")
-    warning: Text = "Result not reported for {past_name}. {january_is_enough}"
-    expect to_ask_in(tab) == ["Ask now", "No date to suggest", warning, "No date to suggest"]
-    expect tab.texts(css(".case:has(.sooner) .who a")) == ["ana"]
-    tab.click("Draft a letter to Sakura Hospital")
-    expect tab.texts(css("dialog .sooner")) == ["ana (N3): {warning}"]
-  })
-}
-
-test "the warning is in each part that offers a letter, and in no other" with test_tabs {
-  play(() => {
-    office = open_office()
-    _ = office.add_offer(office.ana_id, :n3, "2027-04-30")
-    late = office.add_sitting(sitting(:n2, "2027-02-01", "2027-04-11", "2027-05-05"))
-    office.ana.send(Server.reporting.report(late, :registered, ""))
-    part = each("Check first", "One chance left", "Waiting for an answer", "Said no")
-    if part == "Check first" {
-      office.ana.send(Server.reporting.report(office.add_sitting(jlpt_past()), :passed, ""))
-    } else if part == "One chance left" {
-      _ = office.add_sitting(sitting(:n3, "2027-03-10", "2027-04-04", "2027-04-20"))
-    } else {
-      office.cora.send(Server.more_time.ask(seen_offer(office.ana), day("2027-08-25")))
-      if part == "Said no" {
-        office.cora.send(Server.more_time.refuse(seen_offer(office.ana)))
-      }
-    }
-
-    tab = office.cora.open_tab("/more-time")
-    expect tab.texts(css("main h2")) == [part]
-    if part is "Waiting for an answer" | "Said no" {
-      expect not tab.is_visible("Draft a letter to Sakura Hospital")
-      expect tab.count(css(".sooner")) == 0
-      return
-    }
-
-    warning = "Registration to be confirmed for JLPT N2 in Manila on Apr 11, 2027. Its results day, May 5, 2027, may be enough."
-    expect tab.texts(css(".case .sooner")) == [warning]
-    tab.click("Draft a letter to Sakura Hospital")
-    expect tab.texts(css("dialog .sooner")) == ["ana (N3): {warning}"]
   })
 }
 

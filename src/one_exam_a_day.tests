@@ -1,11 +1,13 @@
 // Nobody can sit two exams on one day, so a nurse has one pass or fail for it at most.
 import calls { Edit, Seen }
 import tasks
-import test_tabs { css }
+import test_tabs { css, wait }
 import server/scenarios { kill, start_build }
-import ../share/exams { SittingDetails }
+import ../share/exams { Level, SittingDetails }
+import ../share/placements { Urgency }
 import ../share/reports { News }
-import ./examples { day, nat_test, nat_test_name }
+import ./examples { day, nat_test, nat_test_name, sitting }
+import ./inbox
 import ./main { play }
 import ./office { first_offer, open_office, submission }
 import ./records
@@ -14,6 +16,56 @@ import ./reviews
 import ./sittings
 
 with scenarios, test_tabs
+
+// ## A day that's spent
+
+test "a nurse who was booked twice on one day has no chance left once she has a result" {
+  play(() => {
+    office = open_office()
+    _ = office.add_offer(office.ana_id, :n3, "2027-03-31")
+
+    // She switched to the first of these, whose results come out tomorrow.
+    (level, news) = each((Level.n3, News.failed), (Level.n4, News.passed))
+    sat = office.add_sitting(sitting(level, "2027-01-10", "2027-02-14", "2027-03-02"))
+    given_up = office.add_sitting(sitting(:n2, "2027-01-10", "2027-02-14", "2027-03-28"))
+    for id in [copy sat, given_up] {
+      office.cora.send(Server.reviews.record(office.ana_id, id, :registered, ""))
+    }
+
+    expect office.urgencies() == [:ask_soon]
+    wait(24h)
+    office.ana.send(Server.reporting.report(sat, news, ""))
+    expect office.urgencies() == [:ask_now] and first_offer(office.ana).outlook.chances == 0
+
+    // If that report was a mistake, the chance is back.
+    office.cora.send(Server.reviews.send_back(submission(office.ana, sat), "Wrong sitting"))
+    expect office.urgencies() == [:ask_soon]
+  })
+}
+
+test "no result is owed for a second booking on the day of an exam that the nurse sat" {
+  play(() => {
+    office = open_office()
+    _ = office.add_offer(office.ana_id, :n3, "2027-03-31")
+    ids = [Level.n3, :n2].map(level => {
+      office.add_sitting(sitting(level, "2027-01-10", "2027-02-14", "2027-03-02"))
+    })
+
+    for id in ids {
+      office.cora.send(Server.reviews.record(office.ana_id, id, :registered, ""))
+    }
+
+    wait(48h)
+
+    // Missing one of them leaves her free to have sat the other.
+    (news, urgency, owed) = each((News.failed, Urgency.ask_now, 0), (:missed, :check_first, 1))
+    office.ana.send(Server.reporting.report(ids[0], news, ""))
+    expect office.urgencies() == [urgency]
+    expect office.cora.send(Server.inbox.list()).missing.size == owed
+  })
+}
+
+// ## A second result
 
 const names_july = "There's already a pass or a fail for JLPT N3 in Manila that day. Nobody can sit both, so that report has to be taken back or sent back first."
 

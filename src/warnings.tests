@@ -1,16 +1,23 @@
-// The warning that more time may not be needed, on a row and beside its letter.
-import test_tabs { css }
+// The two warnings of awaited news, on a row and beside its letter.
+import calls { Edit }
+import test_tabs { BrowserTab, css, wait }
 import server/scenarios
 import ../share/exams { SittingDetails }
 import ../share/reports { News }
-import ./examples { jlpt_december, jlpt_past, july_name, nat_test, nat_test_name, sitting }
+import ./examples {
+  day, jlpt_december, jlpt_past, july_name, nat_test, nat_test_name, past_name, sitting,
+}
 import ./main { play }
-import ./office { Office, first_offer, open_office, submission }
+import ./more_time
+import ./office { Office, first_offer, open_office, seen_offer, submission, to_ask_parts }
 import ./inbox
 import ./reporting
 import ./reviews
+import ./sittings
 
 with scenarios, test_tabs
+
+// ## "More time may not be needed"
 
 const not_needed = "More time may not be needed."
 
@@ -136,5 +143,107 @@ test "a letter has the warning exactly if good news would meet its offer or add 
     expect first.on_row.any(it => it.contains(not_needed))
       == (has_helped and first.part == "One chance left")
     expect not first.letter.contains(not_needed)
+  })
+}
+
+// ## An earlier date "may be enough"
+
+const january_is_enough = "Its results day, Jan 25, 2027, may be enough."
+
+fn to_ask_in(tab: BrowserTab) -> List<Text> {
+  wait(3s)
+  tab.texts(css(to_ask_parts))
+}
+
+test "a waiting pass brings a warning on the row and beside the letter, but not in the letter" {
+  play(() => {
+    office = open_office()
+    past = office.add_sitting(jlpt_past())
+    _ = office.add_offer(office.ana_id, :n3, "2027-01-20")
+    tab = office.cora.open_tab("/more-time")
+    tab.click("Draft a letter to Sakura Hospital")
+    letter = tab.texts(css(".letter"))
+    expect letter[0].contains("Requested deadline: August 25, 2027")
+    tab.click("Close")
+
+    office.ana.send(Server.reporting.report(past, :passed, ""))
+    warning: Text = "Pass to be confirmed for {past_name}. {january_is_enough}"
+    expect to_ask_in(tab) == ["Ask now", "Ask for Aug 25, 2027", warning]
+    tab.click("Draft a letter to Sakura Hospital")
+    expect tab.texts(css(".letter")) == letter
+    tab.click("Copy")
+    expect tab.copied() is some(sent) and not sent.contains("Pass") and not sent.contains("Jan 25")
+    tab.click("Japanese")
+    expect tab.texts(css("dialog .sooner")) == ["ana (N3): {warning}"]
+
+    seen = submission(office.ana, past)
+    (is_confirmed, date) = each((true, "Jan 25, 2027"), (false, "Aug 25, 2027"))
+    if is_confirmed {
+      office.cora.send(Server.reviews.confirm(seen))
+    } else {
+      office.cora.send(Server.reviews.send_back(seen, "Wrong sitting"))
+    }
+
+    wait(3s)
+    expect tab.is_visible(css(".letter")) and tab.count(css("dialog .sooner")) == 0
+    tab.click("Close")
+    expect to_ask_in(tab) == ["Ask now", "Ask for {date}"]
+  })
+}
+
+test "an owed result may supply a date, if its sitting is high enough" {
+  play(() => {
+    office = open_office()
+    office.cora.send(Server.sittings.delete(office.seen_july()))
+    _ = office.add_offer(office.ana_id, :n3, "2027-01-20")
+    _ = office.add_offer(office.ben_id, :n2, "2027-01-20")
+
+    // A registration can only be recorded before the results are out.
+    unmarked = sitting(:n3, "2026-09-02", "2026-12-06", "2027-03-02")
+    past = office.add_sitting(unmarked)
+    for id in [office.ana_id, office.ben_id] {
+      office.cora.send(Server.reviews.record(id, past, :registered, ""))
+    }
+
+    _ = office.cora.send(Server.sittings.update(past, Edit.of(unmarked, jlpt_past())))
+    tab = office.cora.open_tab("/more-time")
+    warning: Text = "Result not reported for {past_name}. {january_is_enough}"
+    expect to_ask_in(tab) == ["Ask now", "No date to suggest", warning, "No date to suggest"]
+    expect tab.texts(css(".case:has(.sooner) .who a")) == ["ana"]
+    tab.click("Draft a letter to Sakura Hospital")
+    expect tab.texts(css("dialog .sooner")) == ["ana (N3): {warning}"]
+  })
+}
+
+test "the warning is in each part that offers a letter, and in no other" {
+  play(() => {
+    office = open_office()
+    _ = office.add_offer(office.ana_id, :n3, "2027-04-30")
+    late = office.add_sitting(sitting(:n2, "2027-02-01", "2027-04-11", "2027-05-05"))
+    office.ana.send(Server.reporting.report(late, :registered, ""))
+    part = each("Check first", "One chance left", "Waiting for an answer", "Said no")
+    if part == "Check first" {
+      office.ana.send(Server.reporting.report(office.add_sitting(jlpt_past()), :passed, ""))
+    } else if part == "One chance left" {
+      _ = office.add_sitting(sitting(:n3, "2027-03-10", "2027-04-04", "2027-04-20"))
+    } else {
+      office.cora.send(Server.more_time.ask(seen_offer(office.ana), day("2027-08-25")))
+      if part == "Said no" {
+        office.cora.send(Server.more_time.refuse(seen_offer(office.ana)))
+      }
+    }
+
+    tab = office.cora.open_tab("/more-time")
+    expect tab.texts(css("main h2")) == [part]
+    if part is "Waiting for an answer" | "Said no" {
+      expect not tab.is_visible("Draft a letter to Sakura Hospital")
+      expect tab.count(css(".sooner")) == 0
+      return
+    }
+
+    warning = "Registration to be confirmed for JLPT N2 in Manila on Apr 11, 2027. Its results day, May 5, 2027, may be enough."
+    expect tab.texts(css(".case .sooner")) == [warning]
+    tab.click("Draft a letter to Sakura Hospital")
+    expect tab.texts(css("dialog .sooner")) == ["ana (N3): {warning}"]
   })
 }
