@@ -4,9 +4,10 @@ import test_tabs { css }
 import time
 import server/scenarios
 import ../share/chances { Goal }
+import ../share/drawn_records { date, draw_entries, draw_offers }
 import ../share/exams { Level, Sitting, SittingDetails }
 import ../share/placements { ListedOffer }
-import ../share/plans
+import ../share/plan_model
 import ../share/reports
 import ../share/reports { Entry }
 import ./examples { jlpt_july, jlpt_july_n2, sakura }
@@ -73,10 +74,10 @@ test "with no registration, the plan's pick is named" with scenarios, test_tabs 
 test "the sitting that's named is the model's, in whatever order they were entered" (seed: u32) {
   var rng = random.new(seed)
   for _ in 0..50 {
-    today = plans.date(rng.below(5))
-    var entries = without_twins(plans.draw_entries(edit rng))
-    offers = plans.draw_offers(edit rng, entries, today)
-    picks = plans.model(offers, entries, today).map(line => line.sitting)
+    today = date(rng.below(5))
+    var entries = without_twins(draw_entries(edit rng))
+    offers = draw_offers(edit rng, entries, today)
+    picks = plan_model.plan(offers, entries, today).map(line => line.sitting)
     expected = cases_for(offers, entries, today).map(case => model(case, entries, picks, today))
 
     rng.shuffle(edit entries)
@@ -121,10 +122,10 @@ fn model(case: Case, entries: [Entry], picks: [Sitting], today: time.Date) -> Si
   prefer(edit left, it => it.registration?.review == :waiting)
   prefer(edit left, it => picks.has(it.sitting))
   for level in [Level.n5, :n4, :n3] { prefer(edit left, it => it.sitting.details.level == level) }
-  days_in_order = plans.date(0).through(until)
+  days_in_order = date(0).through(until)
   for day in days_in_order { prefer(edit left, it => it.sitting.details.closes_on == day) }
   for day in days_in_order { prefer(edit left, it => it.sitting.details.held_on == day) }
-  left.map(it => it.sitting.details).min_by(plans.alphabetical)
+  left.map(it => it.sitting.details).min_by(plan_model.alphabetical)
 }
 
 fn prefer(edit left: List<Entry>, is_preferred: fn(Entry) -> Bool) {
