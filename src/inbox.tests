@@ -3,9 +3,10 @@ import server/scenarios
 import ./account { signed_in }
 import ./examples { jlpt_past, sitting }
 import ./main { play }
-import ./office { open_office }
+import ./office { open_office, texts_at }
 import ./reporting
 import ./people
+import ./sittings
 
 with scenarios, test_tabs
 
@@ -48,6 +49,18 @@ test "a result is chased from the day after it's out, until it's reported" {
     office.ana.send(Server.reporting.report(february, :failed, ""))
     wait(3s)
     expect not tab.is_visible("Results to chase")
+  })
+}
+
+test "a report stays in the inbox when its sitting is canceled, and is marked so" {
+  play(() => {
+    office = open_office()
+    _ = office.add_offer(office.ana_id, :n3, "2027-09-30")
+    office.ana.send(Server.reporting.report(office.july, :registered, ""))
+    office.cora.send(Server.sittings.set_canceled(office.seen_july(), true))
+    expect texts_at(office.cora, "/reports", ".waiting :is(a, .badge)")
+      == ["ana", "Registered", "Sitting canceled"]
+    expect texts_at(office.ana, "/", ".offer > header .badge") == ["No chances left"]
   })
 }
 

@@ -2,9 +2,9 @@ import test_tabs { BrowserTab, css, wait }
 import server/scenarios
 import ../share/exams { SittingDetails }
 import ../share/placements { EmployerDetails }
-import ./examples { day, jlpt_past, july_name, sitting }
+import ./examples { day, jlpt_december, jlpt_past, july_name, sitting }
 import ./main { play }
-import ./office { Office, first_offer, open_office, seen_offer, terms }
+import ./office { Office, first_offer, open_office, plan_of, seen_offer, terms, texts_at }
 import ./reporting
 import ./reviews
 import ./sittings
@@ -225,6 +225,57 @@ test "a letter has just that employer's nurses, with their dates, in either lang
     tab.click("Draft a letter to Aoba")
     expect tab.has_text(css(".letter"), "to be discussed")
       and not tab.is_visible("Open in your email")
+  })
+}
+
+test "a letter to an employer with no contact, and no date to ask for, reads well in either language"
+    with test_tabs {
+  play(() => {
+    office = open_office()
+    _ = office.add_midori_offer(office.ben_id, :n1, "2027-06-30")
+    tab = office.cora.open_tab("/more-time")
+    tab.click("Draft a letter to Midori")
+    tab.click("Copy")
+    expect (tab.copied() else "").starts_with("Dear Midori,\n")
+    tab.click("Japanese")
+    tab.click("Copy")
+    japanese = tab.copied() else ""
+    expect japanese.starts_with("Midori\nご担当者 様\n")
+    expect japanese.contains("希望する期限：次回の試験日程が決まり次第、ご相談させてください")
+    expect not tab.is_visible("Open in your email")
+  })
+}
+
+test "an early “no” still applies once the last chance has gone" with test_tabs {
+  play(() => {
+    var office = open_office()
+    _ = office.add_sitting(jlpt_december())
+    _ = office.add_offer(office.ana_id, :n3, "2027-09-30")
+    office.cora.send(Server.more_time.ask(seen_offer(office.ana), day("2028-01-24")))
+    office.cora.send(Server.more_time.refuse(seen_offer(office.ana)))
+    expect texts_at(office.cora, "/more-time", ".empty") == ["No employer needs to be asked today."]
+
+    office.go_to("2027-03-11")
+    tab = office.cora.open_tab("/more-time")
+    expect tab.texts(css("main h2")) == ["Said no"]
+    expect tab.texts(css("main button")) == ["Mark as asked"]
+    expect tab.count(css("[href='/more-time'] .tally")) == 0
+    expect plan_of(office.ana).is_empty()
+  })
+}
+
+test "a card says that a request is about an earlier deadline, and the offer is asked for again"
+    with test_tabs {
+  play(() => {
+    office = open_office()
+    id = office.add_offer(office.ana_id, :n3, "2027-07-31")
+    office.cora.send(Server.more_time.ask(seen_offer(office.ana), day("2027-08-25")))
+    moving = calls.Edit.of(terms(:n3, "2027-07-31"), terms(:n3, "2027-08-10"))
+    _ = office.cora.send(Server.offers.update(id, moving))
+    expect texts_at(office.ana, "/", ".history li") == [
+      "On Mar 1, 2027, the employer was asked to wait until Aug 25, 2027. The deadline has changed since.",
+    ]
+    expect office.to_ask() == ["Ask now", "Ask for Aug 25, 2027"]
   })
 }
 

@@ -10,11 +10,12 @@ import ../share/placements { ListedOffer }
 import ../share/plan_model
 import ../share/reports
 import ../share/reports { Entry }
-import ./examples { jlpt_july, jlpt_july_n2, sakura }
+import ./examples { jlpt_july, jlpt_july_cebu, jlpt_july_n2, july_n2_name, july_name, sakura }
 import ./main { play }
 import ./more_time { Case }
-import ./office { Office, open_office }
+import ./office { Office, advice_to, open_office, plan_of, submission, texts_at }
 import ./records { Record }
+import ./reporting
 import ./reviews
 import ./rows { SavedEmployer }
 import ./sittings
@@ -66,6 +67,38 @@ test "with no registration, the plan's pick is named" with scenarios, test_tabs 
     expect_named(office, "JLPT N3", "Cebu", "Register by Mar 10, 2027")
     _ = office.add_midori_offer(office.ana_id, :n2, "2027-09-30")
     expect_named(office, "JLPT N2", "Manila", "Register by Mar 10, 2027")
+  })
+}
+
+test "a late registration decides which sitting is named only once it's confirmed"
+    with scenarios, test_tabs {
+  play(() => {
+    var office = open_office()
+    _ = office.add_sitting(jlpt_july_cebu())
+    _ = office.add_offer(office.ana_id, :n3, "2027-07-31")
+    office.go_to("2027-03-11")
+    office.ana.send(Server.reporting.report(office.july, :registered, ""))
+    expect plan_of(office.ana)[..2] == [july_name, "To be confirmed"]
+    expect_named(office, "JLPT N3", "Cebu", "Register by Mar 20, 2027")
+    expect texts_at(office.cora, "/more-time", ".case .alert").is_empty()
+
+    office.cora.send(Server.reviews.confirm(submission(office.ana, office.july)))
+    expect_named(office, "JLPT N3", "Manila", "Booked")
+  })
+}
+
+test "a booking is named even if the plan says to switch, and the card's advice follows the plan"
+    with scenarios, test_tabs {
+  play(() => {
+    office = open_office()
+    _ = office.add_sitting(jlpt_july_n2())
+    office.cora.send(Server.reviews.record(office.ana_id, office.july, :registered, ""))
+    _ = office.add_offer(office.ana_id, :n3, "2027-07-31")
+    _ = office.add_midori_offer(office.ana_id, :n2, "2027-09-30")
+    expect_named(office, "JLPT N3", "Manila", "Booked")
+    expect plan_of(office.ana)[..2] == [july_n2_name, "Switch from JLPT N3 in Manila Last chance"]
+    expect advice_to(office.ana)[0]
+      == "No sitting is left in time. Moving the deadline to Aug 25, 2027 would bring in JLPT N2, so switch to that by Mar 10, 2027."
   })
 }
 

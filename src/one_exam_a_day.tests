@@ -6,10 +6,10 @@ import server/scenarios { kill, start_build }
 import ../share/exams { Level, SittingDetails }
 import ../share/placements { Urgency }
 import ../share/reports { News }
-import ./examples { day, nat_test, nat_test_name, sitting }
+import ./examples { day, july_name, nat_test, nat_test_name, sitting }
 import ./inbox
 import ./main { play }
-import ./office { first_offer, open_office, submission }
+import ./office { first_offer, open_office, submission, texts_at }
 import ./records
 import ./reporting
 import ./reviews
@@ -62,6 +62,31 @@ test "no result is owed for a second booking on the day of an exam that the nurs
     office.ana.send(Server.reporting.report(ids[0], news, ""))
     expect office.urgencies() == [urgency]
     expect office.cora.send(Server.inbox.list()).missing.size == owed
+  })
+}
+
+test "each screen says that a booking no longer counts once another exam was sat that day" {
+  play(() => {
+    var office = open_office()
+    nat = office.add_sitting(nat_test())
+    _ = office.add_offer(office.ana_id, :n3, "2027-09-30")
+    office.cora.send(Server.reviews.record(office.ana_id, office.july, :registered, ""))
+    office.go_to("2027-07-26")
+    office.ana.send(Server.reporting.report(nat, :failed, ""))
+    sat_another = "Sat another exam that day"
+    expect texts_at(office.ana, "/exams", "td:first-child, td .badge")
+      == ["JLPT N3", sat_another, "NAT-TEST N3", "Not passed"]
+
+    phone = office.ana.open_tab("/")
+    expect phone.texts(css(".count")) == ["0 chances left"]
+    phone.click("Why 2 other sittings don't count")
+    expect phone.texts(css(".left-out li > *"))
+      == [july_name, sat_another, nat_test_name, "Not passed"]
+
+    desk = office.cora.open_tab("/sittings")
+    desk.click("Show past sittings")
+    expect desk.texts(css("td:first-child, td:nth-child(6)"))
+      == ["JLPT N3", "Being marked", "NAT-TEST N3", "Results out"]
   })
 }
 

@@ -9,7 +9,7 @@ import ./examples {
 }
 import ./main { play }
 import ./more_time
-import ./office { Office, first_offer, open_office, seen_offer, submission, to_ask_parts }
+import ./office { Office, first_offer, open_office, seen_offer, submission, texts_at, to_ask_parts }
 import ./inbox
 import ./reporting
 import ./reviews
@@ -107,6 +107,25 @@ test "the news with the earliest results day is named, and both warnings can sho
 
     WarningsShown { on_row, in_dialog, .. } = warnings_shown(office)
     expect on_row == warnings and in_dialog == warnings.map(it => "ana (N3): {it}")
+  })
+}
+
+test "a row under “Check first” names the earliest exam day, and its warning the earliest results" {
+  play(() => {
+    office = open_office()
+    _ = office.add_offer(office.ana_id, :n3, "2027-07-31")
+    for (held_on, results_on) in [("2027-05-09", "2027-06-01"), ("2027-04-04", "2027-06-20")] {
+      id = office.add_sitting(sitting(:n3, "2027-02-01", held_on, results_on))
+      office.ana.send(Server.reporting.report(id, :registered, ""))
+    }
+
+    late = "Registration to be confirmed"
+    expect texts_at(office.cora, "/more-time", ".suggestion > *")
+      == [late, "JLPT N3 in Manila on Apr 4, 2027"]
+    WarningsShown { part, on_row, in_dialog, letter } = warnings_shown(office)
+    expect part == "Check first" and on_row.is_empty()
+    expect in_dialog == ["ana (N3): {not_needed} {late} for JLPT N3 in Manila on May 9, 2027."]
+    expect letter.contains("Requested deadline: August 25, 2027")
   })
 }
 
