@@ -26,7 +26,7 @@ pub fn Goal.accepts_level(self, entry: Entry) -> Bool {
   entry.sitting.details.level.height >= @level.height
 }
 
-fn Goal.accepts(self, entry: Entry) -> Bool {
+pub fn Goal.accepts(self, entry: Entry) -> Bool {
   @accepts_exam(entry.sitting) and @accepts_level(entry)
 }
 
@@ -145,50 +145,6 @@ fn rank(
   )
 }
 
-// The sitting whose awaited news could make an extension shorter than the `suggested` one, or
-// supply a date if there's none.
-pub fn Goal.may_help_sooner(
-  self,
-  suggested: time.Date?,
-  entries: [Entry],
-  today: time.Date,
-) -> Entry? {
-  claim is_earliest_hope(result, suggested, entries, self, today)
-
-  entries
-    .filter(entry => {
-      not @is_in_time(entry)
-        and @news_could_help(entry, entries, today)
-        and (suggested is not some(day) or entry.sitting.details.results_on < day)
-    })
-    .min_by(entry => entry.sitting.details.results_on.day_number())
-}
-
-// The sitting whose awaited news could meet the offer or add a chance, with no extension.
-pub fn Goal.may_help_in_time(self, entries: [Entry], today: time.Date) -> Entry? {
-  claim is_earliest_reprieve(result, entries, self, today)
-
-  entries
-    .filter(entry => @is_in_time(entry) and @news_could_help(entry, entries, today))
-    .min_by(entry => entry.sitting.details.results_on.day_number())
-}
-
-fn Goal.news_could_help(self, entry: Entry, entries: [Entry], today: time.Date) -> Bool {
-  claim if @is_in_time(entry) {
-    result == is_reprieve(entry, entries, self, today)
-  } else {
-    result == is_hope(entry, entries, self, today)
-  }
-
-  if not @accepts(entry) { return false }
-
-  // A pass meets the offer, but a booking only helps on a day that isn't a chance already.
-  match entry.status(today) {
-    :booking_unconfirmed => not @exam_days(entries, today).has(entry.sitting.details.held_on)
-    status => status.is_unsettled
-  }
-}
-
 // The outlook for an offer that's open.
 pub fn Goal.outlook(self, entries: [Entry], today: time.Date) -> Outlook {
   spec is_met = any entry in entries { is_good_pass(entry, self, today) }
@@ -267,7 +223,7 @@ pub spec fn is_good_pass(entry: Entry, goal: Goal, today: time.Date) -> Bool {
 
 // The sitting doesn't count now, but a pass or a late booking is waiting to be confirmed, or the
 // nurse had registered and hasn't given the result.
-spec fn could_still_save(entry: Entry, goal: Goal, today: time.Date) -> Bool {
+pub spec fn could_still_save(entry: Entry, goal: Goal, today: time.Date) -> Bool {
   details = entry.sitting.details
   if entry.sitting.is_canceled
       or not is_sufficient(details.level, goal.level)
@@ -307,11 +263,16 @@ pub spec fn standing_by_the_rules(entries: [Entry], goal: Goal, today: time.Date
 }
 
 // Moving the deadline would bring in a pass, or a chance on a day that has none yet.
-spec fn gains_by_moving(entries: [Entry], goal: Goal, until: time.Date, today: time.Date) -> Bool {
+pub spec fn gains_by_moving(
+  entries: [Entry],
+  goal: Goal,
+  until: time.Date,
+  today: time.Date,
+) -> Bool {
   any entry in entries { gains(entry, entries, goal, until, today) }
 }
 
-spec fn gains(
+pub spec fn gains(
   entry: Entry,
   entries: [Entry],
   goal: Goal,
@@ -323,7 +284,7 @@ spec fn gains(
     or (is_usable(entry, moved, today) and is_new_day(entry, entries, goal, today))
 }
 
-spec fn is_new_day(entry: Entry, entries: [Entry], goal: Goal, today: time.Date) -> Bool {
+pub spec fn is_new_day(entry: Entry, entries: [Entry], goal: Goal, today: time.Date) -> Bool {
   every other in entries {
     not is_usable(other, goal, today)
       or other.sitting.details.held_on != entry.sitting.details.held_on
@@ -367,63 +328,6 @@ spec fn progress(entry: Entry, goal: Goal, today: time.Date) -> Int {
   }
 }
 
-// The sitting reports too late. But moving the deadline would bring it in, once its pass or its
-// late booking was confirmed, or if the result that's owed were a pass.
-spec fn is_hope(entry: Entry, entries: [Entry], goal: Goal, today: time.Date) -> Bool {
-  results_on = entry.sitting.details.results_on
-  may_be_a_pass = entry.result?.review == :waiting or today > results_on
-  results_on > goal.deadline
-    and could_still_save(entry, Goal { ..goal, deadline: results_on }, today)
-    and (may_be_a_pass or is_new_day(entry, entries, goal, today))
-}
-
-// Such a sitting is named whenever one reports before the suggested date, and it's the earliest.
-pub spec fn is_earliest_hope(
-  found: Entry?,
-  suggested: time.Date?,
-  entries: [Entry],
-  goal: Goal,
-  today: time.Date,
-) -> Bool {
-  if found is some(it) {
-    is_sooner = if suggested is some(day) { it.sitting.details.results_on < day } else { true }
-    if not (entries.has(it) and is_hope(it, entries, goal, today) and is_sooner) { return false }
-  }
-
-  earliest = if found is some(it) { some(it.sitting.details.results_on) } else { suggested }
-  every entry in entries {
-    if is_hope(entry, entries, goal, today) {
-      earliest is some(day) and day <= entry.sitting.details.results_on
-    }
-  }
-}
-
-// The sitting reports in time, and its news is of a kind that puts an offer under "Check first". A
-// late registration only counts on a day that isn't a chance already.
-spec fn is_reprieve(entry: Entry, entries: [Entry], goal: Goal, today: time.Date) -> Bool {
-  may_be_a_pass = entry.result?.review == :waiting or today > entry.sitting.details.results_on
-  could_still_save(entry, goal, today)
-    and (may_be_a_pass or is_new_day(entry, entries, goal, today))
-}
-
-// Such a sitting is named whenever there is one, and none reports earlier.
-pub spec fn is_earliest_reprieve(
-  found: Entry?,
-  entries: [Entry],
-  goal: Goal,
-  today: time.Date,
-) -> Bool {
-  if found is some(it) and not (entries.has(it) and is_reprieve(it, entries, goal, today)) {
-    return false
-  }
-
-  every entry in entries {
-    if is_reprieve(entry, entries, goal, today) {
-      found is some(it) and it.sitting.details.results_on <= entry.sitting.details.results_on
-    }
-  }
-}
-
 // Whatever a nurse reports, a sitting does no more for them than if they had said nothing, until
 // a coordinator confirms it.
 pub proof fn own_word_gains_nothing(entry: Entry, goal: Goal, today: time.Date) {
@@ -448,10 +352,6 @@ pub proof fn other_exams_do_nothing(entries: [Entry], goal: Goal, today: time.Da
   }
 
   claim every entry in goal.soonest_to_help(entries, today) { entry.sitting.is_jlpt }
-  claim goal.may_help_in_time(entries, today)?.sitting.is_jlpt != false
-  claim every suggested: time.Date? {
-    goal.may_help_sooner(suggested, entries, today)?.sitting.is_jlpt != false
-  }
 }
 
 // Nobody puts off asking for the sake of news that couldn't help, and nobody is told to ask when
@@ -481,7 +381,7 @@ spec fn helps(entry: Entry, goal: Goal, today: time.Date) -> Bool {
   is_usable(entry, goal, today) or is_good_pass(entry, goal, today)
 }
 
-spec fn once_confirmed(report: Report?) -> Report? {
+pub spec fn once_confirmed(report: Report?) -> Report? {
   found = try report
   if found.review is :waiting { Report { ..found, review: :confirmed } } else { found }
 }
@@ -506,78 +406,6 @@ pub proof fn asking_is_never_in_vain(entries: [Entry], goal: Goal, today: time.D
     or (days_after.has(new_day) and not days_before.has(new_day))
 }
 
-// However much of the awaited news comes, and whatever the owed results turn out to be, the date to
-// ask for never gets earlier without a warning, nor earlier than the warning said.
-pub proof fn no_date_falls_unwarned(now: [Entry], later: [Entry], goal: Goal, today: time.Date) {
-  require later.size == now.size and every i, entry in now { may_become(entry, later[i], today) }
-
-  // A result can spend an exam day, and then does so for every sitting on it.
-  require every a in later {
-    every b in later {
-      a.sitting.details.held_on != b.sitting.details.held_on or a.is_day_spent == b.is_day_spent
-    }
-  }
-
-  spec suggested = goal.date_to_ask(now, today)
-  spec warned = goal.may_help_sooner(suggested, now, today)?.sitting.details.results_on
-  claim if goal.date_to_ask(later, today) is some(enough) {
-    (suggested is some(day) and day <= enough) or (warned is some(day) and day <= enough)
-  }
-
-  until = goal.date_to_ask(later, today) else return
-  moved = Goal { ..goal, deadline: until }
-  prove gains_by_moving(later, goal, until, today)
-
-  // A day that still has a usable sitting isn't spent, so it has lost no chance to the news.
-  prove every entry in later {
-    every i, other in now {
-      if is_usable(entry, moved, today)
-          and is_usable(other, goal, today)
-          and other.sitting.details.held_on == entry.sitting.details.held_on {
-        is_usable(later[i], goal, today)
-      }
-    }
-  }
-
-  prove every i, was in now {
-    if gains(later[i], later, goal, until, today) {
-      was.sitting.details.results_on <= until
-        and (gains(was, now, goal, until, today) or is_hope(was, now, goal, today))
-    }
-  }
-}
-
-// Unless there's a warning that more time may not be needed, no awaited news can meet the offer or
-// give it a chance on another day.
-pub proof fn no_offer_is_saved_unwarned(
-  now: [Entry],
-  later: [Entry],
-  goal: Goal,
-  today: time.Date,
-) {
-  require later.size == now.size and every i, entry in now { may_become(entry, later[i], today) }
-  require goal.may_help_in_time(now, today) is none
-  claim every i, entry in later {
-    if is_good_pass(entry, goal, today) { is_good_pass(now[i], goal, today) }
-  }
-
-  claim every entry in later {
-    if is_usable(entry, goal, today) { not is_new_day(entry, now, goal, today) }
-  }
-}
-
-spec fn may_become(entry: Entry, later: Entry, today: time.Date) -> Bool {
-  is_owed = entry.registration?.review is some(:waiting | :confirmed)
-    and entry.result?.review is none | some(:sent_back)
-    and today > entry.sitting.details.results_on
-    and not entry.is_day_spent
-  later.sitting == entry.sitting
-    and (later.registration == entry.registration
-      or later.registration == once_confirmed(entry.registration))
-    and (later.result == entry.result or later.result == once_confirmed(entry.result) or is_owed)
-    and (later.is_day_spent or not entry.is_day_spent)
-}
-
 pub proof fn order_makes_no_difference(a: [Entry], b: [Entry], goal: Goal, today: time.Date) {
   require is_permutation(a, b)
   claim standing_by_the_rules(a, goal, today) == standing_by_the_rules(b, goal, today)
@@ -587,16 +415,6 @@ pub proof fn order_makes_no_difference(a: [Entry], b: [Entry], goal: Goal, today
 
   claim every named: Entry {
     is_fit_to_name(named, a, goal, today) == is_fit_to_name(named, b, goal, today)
-  }
-
-  claim every found: Entry? {
-    every day: time.Date? {
-      is_earliest_hope(found, day, a, goal, today) == is_earliest_hope(found, day, b, goal, today)
-    }
-  }
-
-  claim every found: Entry? {
-    is_earliest_reprieve(found, a, goal, today) == is_earliest_reprieve(found, b, goal, today)
   }
 
   prove every entry: Entry {

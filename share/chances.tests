@@ -1,28 +1,16 @@
-import ./exams { Level, Sitting, SittingDetails }
-import ./reports { Entry, News, Report, Review }
-import ../src/examples { day, jlpt_july, nat_test, sitting }
-
-fn entry(details: SittingDetails, reports: [(News, Review)] = []) -> Entry {
-  is_jlpt = details.exam == "JLPT"
-  var made = Entry { sitting: Sitting { id: "", details, is_canceled: false, is_jlpt } }
-  for (news, review) in reports {
-    report = Report { news, review, reported_on: details.closes_on }
-    if news == :registered { made.registration = report } else { made.result = report }
-  }
-
-  made
+import ./exams { Level }
+import ./reports { Entry, News, Review }
+import ../src/examples {
+  day, entry, jlpt_december, jlpt_july, jlpt_july_n2, n3_by, nat_test, sitting,
 }
+import ./warnings
 
 fn outlook(entries: [Entry], today: Str, level: Level = :n3, by: Str = "2027-08-25") -> Outlook {
-  Goal { level, deadline: day(by), is_jlpt_only: false }.outlook(entries, day(today))
+  Goal { ..n3_by(by), level }.outlook(entries, day(today))
 }
 
 fn ask_until(entries: [Entry], today: Str, by: Str = "2027-08-25") -> time.Date? {
-  Goal { level: :n3, deadline: day(by), is_jlpt_only: false }.date_to_ask(entries, day(today))
-}
-
-fn december(level: Level = :n3) -> Entry {
-  entry(sitting(level, "2027-09-01", "2027-12-05", "2028-01-25"))
+  n3_by(by).date_to_ask(entries, day(today))
 }
 
 test "a sitting has to test the offer's level or a higher one" {
@@ -70,7 +58,8 @@ test "a pass that's too low or too late doesn't meet the offer" {
   passed = entry(jlpt_july(), [(:passed, :confirmed)])
   expect outlook([copy passed], "2027-09-01", :n2) == Outlook { standing: :overdue }
   expect outlook([copy passed], "2027-09-01", by: "2027-08-01") == Outlook { standing: :overdue }
-  expect ask_until([december(), passed], "2027-09-01", by: "2027-08-01") == day("2027-08-25")
+  expect ask_until([entry(jlpt_december()), passed], "2027-09-01", by: "2027-08-01")
+    == day("2027-08-25")
 }
 
 test "a pass doesn't meet the offer before its results day" {
@@ -80,8 +69,8 @@ test "a pass doesn't meet the offer before its results day" {
 }
 
 test "two sittings on one day are one chance" {
-  july_n2 = entry(sitting(:n2, "2027-03-10", "2027-07-04", "2027-08-25"))
-  entries = [entry(jlpt_july()), december(), july_n2]
+  july_n2 = entry(jlpt_july_n2())
+  entries = [entry(jlpt_july()), entry(jlpt_december()), july_n2]
   expect outlook(entries, "2027-03-01", by: "2028-03-31")
     == Outlook { standing: :on_track, chances: 2 }
 }
@@ -97,62 +86,13 @@ test "the date to ask for skips sittings that wouldn't add a chance" {
   closed = entry(sitting(:n3, "2027-02-01", "2027-09-12", "2027-09-25"))
   same_day = entry(sitting(:n2, "2027-03-10", "2027-07-04", "2027-08-31"))
   later = entry(sitting(:n3, "2028-03-10", "2028-07-02", "2028-08-25"))
-  entries = [later, too_low, closed, same_day, entry(jlpt_july()), december()]
-  expect ask_until(entries, "2027-03-01") == day("2028-01-25")
+  entries = [later, too_low, closed, same_day, entry(jlpt_july()), entry(jlpt_december())]
+  expect ask_until(entries, "2027-03-01") == day("2028-01-24")
 }
 
 test "an empty calendar leaves no chances, and no date to ask for" {
   expect outlook([], "2027-03-01") == Outlook { standing: :no_chance }
   expect ask_until([], "2027-03-01") is none
-}
-
-// ## News that could bring the date forward
-
-fn may_be_enough(entries: [Entry], today: Str, by: Str = "2027-07-31") -> time.Date? {
-  goal = Goal { level: :n3, deadline: day(by), is_jlpt_only: false }
-  awaited = goal.may_help_sooner(ask_until(entries, today, by), entries, day(today))
-  awaited?.sitting.details.results_on
-}
-
-test "a waiting pass, a late registration or an owed result may make a shorter extension enough" {
-  (reported, today, is_awaited) = each(
-    ((News.passed, Review.waiting), "2027-08-25", true),
-    ((News.passed, Review.confirmed), "2027-08-25", false),
-    ((News.passed, Review.sent_back), "2027-08-25", false),
-    ((News.failed, Review.waiting), "2027-08-25", false),
-    ((News.registered, Review.waiting), "2027-03-10", false),
-    ((News.registered, Review.waiting), "2027-03-11", true),
-    ((News.registered, Review.confirmed), "2027-08-25", false),
-    ((News.registered, Review.confirmed), "2027-08-26", true),
-  )
-  july = entry(jlpt_july(), [reported])
-  expected = if is_awaited { some(day("2027-08-25")) } else { none }
-  expect may_be_enough([december(), copy july], today) == expected
-  expect may_be_enough([copy july], today) == expected
-  expect may_be_enough([december(), july], today, by: "2027-08-25") is none
-}
-
-test "the awaited sitting with the earliest results day is named, if that beats the suggested date" {
-  late = [(News.registered, Review.waiting)]
-  too_low = entry(sitting(:n4, "2027-02-01", "2027-07-11", "2027-08-02"), late)
-  held_first = entry(sitting(:n3, "2027-02-01", "2027-06-06", "2027-08-20"), late)
-  out_first = entry(sitting(:n2, "2027-02-01", "2027-07-18", "2027-08-10"), late)
-  (results_on, expected) = each(
-    ("2027-08-25", some(day("2027-08-10"))),
-    ("2027-08-11", some(day("2027-08-10"))),
-    ("2027-08-10", none),
-  )
-  open = entry(sitting(:n3, "2027-03-10", "2027-07-04", results_on))
-  expect may_be_enough([too_low, held_first, open, out_first], "2027-03-01") == expected
-  expect may_be_enough([], "2027-03-01") is none
-}
-
-test "a late registration wouldn't help on a day that's already a chance" {
-  counted = entry(sitting(:n3, "2027-03-10", "2027-07-04", "2027-07-30"))
-  same_day =
-    entry(sitting(:n2, "2027-02-01", "2027-07-04", "2027-08-10"), [(:registered, :waiting)])
-  expect may_be_enough([counted, copy same_day, december()], "2027-03-01") is none
-  expect may_be_enough([same_day, december()], "2027-03-01") == day("2027-08-10")
 }
 
 // ## Employers who accept only the JLPT
@@ -161,16 +101,17 @@ test "whatever is reported of another exam, it's as if that weren't in the calen
   reported = [(each(News.registered, :passed, :failed, :missed), each(Review.all))]
   (other, today) =
     (entry(nat_test(), reported), day(each("2027-03-01", "2027-06-05", "2027-07-26")))
-  deadline = day(each("2027-07-24", "2027-07-25", "2028-01-25"))
+  deadline = day(each("2027-07-24", "2027-07-25", "2028-01-24"))
   goal = Goal { level: :n3, deadline, is_jlpt_only: true }
-  expect goal.outlook([copy other, december()], today) == goal.outlook([december()], today)
-  expect goal.next_to_help([copy other, december()], [], today)
-    == goal.next_to_help([december()], [], today)
-  expect goal.may_help_sooner(none, [other], today) is none
+  expect goal.outlook([copy other, entry(jlpt_december())], today)
+    == goal.outlook([entry(jlpt_december())], today)
+  expect goal.next_to_help([copy other, entry(jlpt_december())], [], today)
+    == goal.next_to_help([entry(jlpt_december())], [], today)
+  expect warnings.sooner(goal, none, [other], today) is none
 }
 
 test "the JLPT counts whether or not other exams do" {
-  goal = Goal { level: :n3, deadline: day("2028-01-25"), is_jlpt_only: each(false, true) }
-  chances = goal.outlook([entry(nat_test()), december()], day("2027-03-01")).chances
+  goal = Goal { level: :n3, deadline: day("2028-01-24"), is_jlpt_only: each(false, true) }
+  chances = goal.outlook([entry(nat_test()), entry(jlpt_december())], day("2027-03-01")).chances
   expect chances == if goal.is_jlpt_only { 1 } else { 2 }
 }

@@ -2,7 +2,7 @@ import random
 import ./drawn_records { date, draw_entries, draw_offers }
 import ./exams { SittingDetails }
 import ./plan_model
-import ../src/examples { as_saved, day, jlpt_july }
+import ../src/examples { as_saved, jlpt_july, n3_by }
 
 test "the plan is the model's, for any calendar, reports and offers" (seed: u32) {
   var rng = random.new(seed)
@@ -18,7 +18,7 @@ test "of two places that differ only by an accent, the pick isn't just the first
     Entry { sitting: as_saved(place, SittingDetails { ..jlpt_july(), place }) }
   })
 
-  goal = Goal { level: :n3, deadline: day("2027-09-30"), is_jlpt_only: false }
+  goal = n3_by("2027-09-30")
   need = Need {
     stake: Stake { offer_id: "1", employer: "Sakura", goal },
     hoped: goal,

@@ -1,8 +1,10 @@
 // Values that several tests use.
 import email { Email }
 import time
+import ../share/chances { Goal }
 import ../share/exams { Day, Level, Sitting, SittingDetails }
 import ../share/placements { EmployerDetails }
+import ../share/reports { Entry, News, Report, Review }
 
 pub fn day(text: Str) -> Day { time.Date.parse(text) else panic("not a date") }
 
@@ -47,6 +49,22 @@ pub const past_name = "JLPT N3 in Manila on Dec 6, 2026"
 // The sitting as the server gives it out, once it has been saved under this id.
 pub fn as_saved(id: Str, details: SittingDetails, is_canceled: Bool = false) -> Sitting {
   Sitting { id, details, is_canceled, is_jlpt: details.exam == "JLPT" }
+}
+
+// That sitting, with these reports on it from one nurse.
+pub fn entry(details: SittingDetails, reported: [(News, Review)] = []) -> Entry {
+  var made = Entry { sitting: as_saved("", details) }
+  for (news, review) in reported {
+    report = Report { news, review, reported_on: details.closes_on }
+    if news == :registered { made.registration = report } else { made.result = report }
+  }
+
+  made
+}
+
+// What an offer of N3 by this day depends on, if its employer accepts any exam.
+pub fn n3_by(deadline: Str) -> Goal {
+  Goal { level: :n3, deadline: day(deadline), is_jlpt_only: false }
 }
 
 pub fn sakura() -> EmployerDetails {

@@ -8,6 +8,7 @@ import ../share/placements
 import ../share/placements { Answer, Employer, ListedOffer, Offer, Terms, TimeRequest, Urgency }
 import ../share/plans
 import ../share/reports { Entry }
+import ../share/warnings
 import ./book
 import ./employers
 import ./offers
@@ -114,15 +115,16 @@ pub fn cases_in(db: State, record: Record) -> List<Case> {
     urgency = offer.urgency(listed.outlook.standing) else continue
     helpful = goal.next_to_help(record.entries, picks, record.today)
     suggested = helpful?.sitting.details.results_on
-    sooner = goal.may_help_sooner(suggested, record.entries, record.today)
-    reprieve = goal.may_help_in_time(record.entries, record.today)
+    sooner = warnings.sooner(goal, suggested, record.entries, record.today)
+    reprieve = warnings.reprieve(goal, record.entries, record.today)
     prove if is_true {
       chances.is_earliest_help(suggested, saved, goal, record.today)
         and (helpful is not some(named) or chances.is_fit_to_name(named, saved, goal, record.today))
-        and chances.is_earliest_hope(sooner, suggested, saved, goal, record.today)
-        and chances.is_earliest_reprieve(reprieve, saved, goal, record.today)
+        and warnings.is_earliest_sooner(sooner, suggested, saved, goal, record.today)
+        and warnings.is_earliest_reprieve(reprieve, saved, goal, record.today)
     } by {
       chances.order_makes_no_difference(record.entries, saved, goal, record.today)
+      warnings.order_changes_no_warning(record.entries, saved, goal, record.today)
     }
 
     case = Case {
@@ -163,8 +165,8 @@ spec fn is_true_case(db: State, case: Case, day: time.Date) -> Bool {
     and case.employer.details == db.employers.row(offer.employer_id)?.details
     and chances.is_earliest_help(suggested, entries, goal, day)
     and (case.helpful is not some(named) or chances.is_fit_to_name(named, entries, goal, day))
-    and chances.is_earliest_hope(case.sooner, suggested, entries, goal, day)
-    and chances.is_earliest_reprieve(case.reprieve, entries, goal, day)
+    and warnings.is_earliest_sooner(case.sooner, suggested, entries, goal, day)
+    and warnings.is_earliest_reprieve(case.reprieve, entries, goal, day)
 }
 
 // Notes that the employer has been asked. The deadline stays until they agree.

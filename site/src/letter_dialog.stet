@@ -7,7 +7,7 @@ import widgets/toasts
 import ../../share/placements { EmployerDetails }
 import ../../src/more_time { Case }
 import ./letter { Language }
-import ./wording { may_be_enough, may_not_be_needed }
+import ./wording { sooner_warning, reprieve_warning }
 
 pub view LetterButton(to: EmployerDetails, cases: List<Case>, today: time.Date, sender: Str) {
   var is_open = false
@@ -41,10 +41,10 @@ view LetterDialog(to: EmployerDetails, cases: List<Case>, today: time.Date, send
       for case in cases key case.listed.offer.id {
         who: Text = "{case.listed.nurse} ({case.listed.offer.terms.level.label})"
         if case.reprieve is some(entry) {
-          <p class="alert warning reprieve">"{who}: {may_not_be_needed(entry, today)}"</p>
+          <p class="alert warning reprieve">"{who}: {reprieve_warning(entry, today)}"</p>
         }
         if case.sooner is some(entry) {
-          <p class="alert warning sooner">"{who}: {may_be_enough(entry, today)}"</p>
+          <p class="alert warning sooner">"{who}: {sooner_warning(entry, today)}"</p>
         }
       }
       <tabs.Tabs

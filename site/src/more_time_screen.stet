@@ -7,7 +7,7 @@ import ../../src/more_time { Case }
 import ./layout { Shell }
 import ./letter_dialog { LetterButton }
 import ./time_requests { RequestButton, RequestDialog, RequestHistory }
-import ./wording { StandingBadge, days_away, may_be_enough, may_not_be_needed, sitting_name }
+import ./wording { StandingBadge, days_away, sooner_warning, reprieve_warning, sitting_name }
 
 table heading(urgency: Urgency) -> (Str, Str) {
   :ask_now     => ("Ask now", "These offers have no exam chances left.")
@@ -117,10 +117,10 @@ view CaseRow(case: Case, today: time.Date, on.open) {
       <RequestButton listed={case.listed} on.open={on.open()}/>
     }
     if case.urgency == :ask_soon and case.reprieve is some(entry) {
-      <p class="alert warning reprieve">{may_not_be_needed(entry, today)}</p>
+      <p class="alert warning reprieve">{reprieve_warning(entry, today)}</p>
     }
     if offers_letter(case.urgency) and case.sooner is some(entry) {
-      <p class="alert warning sooner">{may_be_enough(entry, today)}</p>
+      <p class="alert warning sooner">{sooner_warning(entry, today)}</p>
     }
   </li>
 }

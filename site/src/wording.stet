@@ -12,12 +12,12 @@ pub fn sitting_name(sitting: Sitting) -> Text {
 }
 
 // The warning that there may be no need to write at all.
-pub fn may_not_be_needed(awaited: Entry, today: time.Date) -> Text {
+pub fn reprieve_warning(awaited: Entry, today: time.Date) -> Text {
   "More time may not be needed. {awaited.status(today).label} for {sitting_name(awaited.sitting)}."
 }
 
 // The warning that a letter may be asking for more time than is needed.
-pub fn may_be_enough(awaited: Entry, today: time.Date) -> Text {
+pub fn sooner_warning(awaited: Entry, today: time.Date) -> Text {
   (news, sitting) = (awaited.status(today).label, awaited.sitting)
   "{news} for {sitting_name(sitting)}. Its results day, {locale.date(sitting.details.results_on)}, may be enough."
 }
