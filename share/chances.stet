@@ -1,6 +1,6 @@
 // Counts the exam chances that a nurse has left for an offer.
 import time
-import ./exams { Alphabetical, Level, Sitting }
+import ./exams { Level, Sitting }
 import ./reports { Entry, Report }
 
 // What an offer depends on: a pass at this level or higher, announced by this day, in an exam that
@@ -76,73 +76,6 @@ pub fn Goal.exam_days(self, entries: [Entry], today: time.Date) -> List<time.Dat
   }
 
   days
-}
-
-// The sittings that the shortest extension would bring in, which all report on one day. Each is a
-// pass that was announced too late, or else one more chance.
-fn Goal.soonest_to_help(self, entries: [Entry], today: time.Date) -> List<Entry> {
-  claim is_earliest_help(result.first()?.sitting.details.results_on, entries, self, today)
-  claim if result.first()?.sitting.details.results_on is some(until) {
-    until > @deadline and every it: Entry {
-      result.has(it)
-        == (entries.has(it)
-          and it.sitting.details.results_on == until
-          and gains(it, entries, self, until, today))
-    }
-  }
-
-  days = @exam_days(entries, today)
-  helpful = entries.filter(entry => {
-    @accepts(entry)
-      and not @is_in_time(entry)
-      and (entry.status(today) == :passed
-        or (entry.status(today).is_chance and not days.has(entry.sitting.details.held_on)))
-  })
-
-  first = helpful.min_by(entry => entry.sitting.details.results_on.day_number()) else return []
-  date = first.sitting.details.results_on
-  prove every entry in entries {
-    if entry.sitting.details.results_on == date {
-      helpful.has(entry) == gains(entry, entries, self, date, today)
-    }
-  }
-
-  soonest = helpful.filter(entry => entry.sitting.details.results_on == date)
-  prove soonest.first()?.sitting.details.results_on == date
-  soonest
-}
-
-pub fn Goal.date_to_ask(self, entries: [Entry], today: time.Date) -> time.Date? {
-  claim is_earliest_help(result, entries, self, today)
-
-  @soonest_to_help(entries, today).first()?.sitting.details.results_on
-}
-
-// The sitting to name beside the date to ask for. `picks` are those of the nurse's plan.
-pub fn Goal.next_to_help(self, entries: [Entry], picks: [Sitting], today: time.Date) -> Entry? {
-  claim is_earliest_help(result?.sitting.details.results_on, entries, self, today)
-  claim if result is some(found) { is_fit_to_name(found, entries, self, today) }
-
-  @soonest_to_help(entries, today).min_by(entry => rank(entry, picks, today))
-}
-
-// The sitting with the least rank is named, and false comes before true.
-fn rank(
-  entry: Entry,
-  picks: [Sitting],
-  today: time.Date,
-) -> (Bool, Bool, Bool, Bool, Int, time.Date, time.Date, Alphabetical) {
-  (details, registration) = (entry.sitting.details, entry.registration?.review)
-  (
-    entry.status(today) != :passed,
-    registration != :confirmed,
-    registration != :waiting,
-    not picks.has(entry.sitting),
-    details.level.height,
-    details.closes_on,
-    details.held_on,
-    details.alphabetical(),
-  )
 }
 
 // The outlook for an offer that's open.
@@ -262,28 +195,7 @@ pub spec fn standing_by_the_rules(entries: [Entry], goal: Goal, today: time.Date
   if today > goal.deadline { :overdue } else { :no_chance }
 }
 
-// Moving the deadline would bring in a pass, or a chance on a day that has none yet.
-pub spec fn gains_by_moving(
-  entries: [Entry],
-  goal: Goal,
-  until: time.Date,
-  today: time.Date,
-) -> Bool {
-  any entry in entries { gains(entry, entries, goal, until, today) }
-}
-
-pub spec fn gains(
-  entry: Entry,
-  entries: [Entry],
-  goal: Goal,
-  until: time.Date,
-  today: time.Date,
-) -> Bool {
-  moved = Goal { ..goal, deadline: until }
-  (is_good_pass(entry, moved, today) and not is_good_pass(entry, goal, today))
-    or (is_usable(entry, moved, today) and is_new_day(entry, entries, goal, today))
-}
-
+// No sitting on this one's exam day is a chance yet.
 pub spec fn is_new_day(entry: Entry, entries: [Entry], goal: Goal, today: time.Date) -> Bool {
   every other in entries {
     not is_usable(other, goal, today)
@@ -291,42 +203,7 @@ pub spec fn is_new_day(entry: Entry, entries: [Entry], goal: Goal, today: time.D
   }
 }
 
-// A new deadline would gain something exactly if it's the suggested date or later. So a date is
-// suggested whenever one would help, and it's the earliest.
-pub spec fn is_earliest_help(
-  suggested: time.Date?,
-  entries: [Entry],
-  goal: Goal,
-  today: time.Date,
-) -> Bool {
-  every until: time.Date {
-    gains_by_moving(entries, goal, until, today) == (suggested is some(day) and day <= until)
-  }
-}
-
-// Moving the deadline to its results day would bring this sitting in. If that would also bring in a
-// pass or a sitting that the nurse has registered for, nobody is sent off to register for another.
-pub spec fn is_fit_to_name(named: Entry, entries: [Entry], goal: Goal, today: time.Date) -> Bool {
-  until = named.sitting.details.results_on
-  moved = Goal { ..goal, deadline: until }
-  entries.has(named)
-    and until > goal.deadline
-    and gains(named, entries, goal, until, today)
-    and every other in entries {
-      if gains(other, entries, goal, until, today) {
-        progress(other, moved, today) <= progress(named, moved, today)
-      }
-    }
-}
-
-spec fn progress(entry: Entry, goal: Goal, today: time.Date) -> Int {
-  if is_good_pass(entry, goal, today) { return 3 }
-  match entry.registration?.review {
-    some(:confirmed) => 2
-    some(:waiting) => 1
-    else => 0
-  }
-}
+// ## What follows from them
 
 // Whatever a nurse reports, a sitting does no more for them than if they had said nothing, until
 // a coordinator confirms it.
@@ -341,8 +218,7 @@ pub proof fn own_word_gains_nothing(entry: Entry, goal: Goal, today: time.Date) 
   claim goal.is_met_by(entry, today) == goal.is_met_by(confirmed_only, today)
 }
 
-// No nurse relies on an exam that their employer would turn down, and no coordinator waits for one
-// or asks for time to sit it.
+// No nurse relies on an exam that their employer would turn down, and no coordinator waits for one.
 pub proof fn other_exams_do_nothing(entries: [Entry], goal: Goal, today: time.Date) {
   require goal.is_jlpt_only
   claim every entry in entries {
@@ -350,8 +226,6 @@ pub proof fn other_exams_do_nothing(entries: [Entry], goal: Goal, today: time.Da
       entry.sitting.is_jlpt
     }
   }
-
-  claim every entry in goal.soonest_to_help(entries, today) { entry.sitting.is_jlpt }
 }
 
 // Nobody puts off asking for the sake of news that couldn't help, and nobody is told to ask when
@@ -386,75 +260,7 @@ pub spec fn once_confirmed(report: Report?) -> Report? {
   if found.review is :waiting { Report { ..found, review: :confirmed } } else { found }
 }
 
-// An employer who agrees to the suggested date has given the nurse something: the offer is then
-// met, or its count is higher.
-pub proof fn asking_is_never_in_vain(entries: [Entry], goal: Goal, today: time.Date) {
-  claim if goal.date_to_ask(entries, today) is some(until) {
-    before = goal.outlook(entries, today)
-    after = Goal { ..goal, deadline: until }.outlook(entries, today)
-    after.standing == :met or after.chances > before.chances
-  }
-
-  found = goal.soonest_to_help(entries, today).first() else return
-  moved = Goal { ..goal, deadline: found.sitting.details.results_on }
-  (days_before, days_after) = (goal.exam_days(entries, today), moved.exam_days(entries, today))
-
-  // No day is lost, so if the count were the same, none would be new.
-  pigeonhole(days_before, day => day, days_after)
-  new_day = found.sitting.details.held_on
-  prove is_good_pass(found, moved, today)
-    or (days_after.has(new_day) and not days_before.has(new_day))
-}
-
-pub proof fn order_makes_no_difference(a: [Entry], b: [Entry], goal: Goal, today: time.Date) {
+pub proof fn order_changes_no_standing(a: [Entry], b: [Entry], goal: Goal, today: time.Date) {
   require is_permutation(a, b)
   claim standing_by_the_rules(a, goal, today) == standing_by_the_rules(b, goal, today)
-  claim every day: time.Date? {
-    is_earliest_help(day, a, goal, today) == is_earliest_help(day, b, goal, today)
-  }
-
-  claim every named: Entry {
-    is_fit_to_name(named, a, goal, today) == is_fit_to_name(named, b, goal, today)
-  }
-
-  prove every entry: Entry {
-    is_new_day(entry, a, goal, today) == is_new_day(entry, b, goal, today)
-  }
-}
-
-// Given the plan's picks, the sitting that a letter names doesn't depend on the order of entry.
-pub proof fn order_never_decides_the_name(
-  a: [Entry],
-  b: [Entry],
-  picks: [Sitting],
-  goal: Goal,
-  today: time.Date,
-) {
-  require is_permutation(a, b)
-  claim if goal.next_to_help(a, picks, today) returns one
-      and goal.next_to_help(b, picks, today) returns other {
-    one?.sitting.details == other?.sitting.details
-  }
-
-  // Both give the same date and the same sittings, and no two of those tie unless their details do.
-  order_makes_no_difference(a, b, goal, today)
-  (from_a, from_b) = (goal.soonest_to_help(a, today), goal.soonest_to_help(b, today))
-  date = from_a.first()?.sitting.details.results_on
-  prove from_b.first()?.sitting.details.results_on == date
-  prove every it: Entry {
-    is_new_day(it, a, goal, today) == is_new_day(it, b, goal, today)
-  }
-
-  prove every it in from_a + from_b {
-    a.has(it) and b.has(it) and it.sitting.details.results_on == date
-  }
-
-  prove every it in from_a { from_b.has(it) }
-  prove every it in from_b { from_a.has(it) }
-  prove if goal.next_to_help(a, picks, today) returns some(one)
-      and goal.next_to_help(b, picks, today) returns some(other)
-      and rank(one, picks, today) returns x
-      and rank(other, picks, today) returns y {
-    from_a.has(other) and from_b.has(one) and x <= y and y <= x
-  }
 }

@@ -1,4 +1,5 @@
 import ./exams { Level }
+import ./extensions
 import ./reports { Entry, News, Review }
 import ../src/examples {
   day, entry, jlpt_december, jlpt_july, jlpt_july_n2, n3_by, nat_test, sitting,
@@ -7,10 +8,6 @@ import ./warnings
 
 fn outlook(entries: [Entry], today: Str, level: Level = :n3, by: Str = "2027-08-25") -> Outlook {
   Goal { ..n3_by(by), level }.outlook(entries, day(today))
-}
-
-fn ask_until(entries: [Entry], today: Str, by: Str = "2027-08-25") -> time.Date? {
-  n3_by(by).date_to_ask(entries, day(today))
 }
 
 test "a sitting has to test the offer's level or a higher one" {
@@ -23,7 +20,6 @@ test "results on the day of the deadline are in time, and a day later they aren'
     == Outlook { standing: :last_chance, chances: 1 }
   expect outlook([entry(jlpt_july())], "2027-03-01", by: "2027-08-24")
     == Outlook { standing: :no_chance }
-  expect ask_until([entry(jlpt_july())], "2027-03-01", by: "2027-08-24") == day("2027-08-25")
 }
 
 test "after the last day to register, only a confirmed booking counts" {
@@ -58,8 +54,6 @@ test "a pass that's too low or too late doesn't meet the offer" {
   passed = entry(jlpt_july(), [(:passed, :confirmed)])
   expect outlook([copy passed], "2027-09-01", :n2) == Outlook { standing: :overdue }
   expect outlook([copy passed], "2027-09-01", by: "2027-08-01") == Outlook { standing: :overdue }
-  expect ask_until([entry(jlpt_december()), passed], "2027-09-01", by: "2027-08-01")
-    == day("2027-08-25")
 }
 
 test "a pass doesn't meet the offer before its results day" {
@@ -81,18 +75,8 @@ test "a canceled sitting doesn't count, even for a nurse who is booked" {
   expect outlook([booked], "2027-03-01").standing == :no_chance
 }
 
-test "the date to ask for skips sittings that wouldn't add a chance" {
-  too_low = entry(sitting(:n4, "2027-08-01", "2027-09-05", "2027-09-20"))
-  closed = entry(sitting(:n3, "2027-02-01", "2027-09-12", "2027-09-25"))
-  same_day = entry(sitting(:n2, "2027-03-10", "2027-07-04", "2027-08-31"))
-  later = entry(sitting(:n3, "2028-03-10", "2028-07-02", "2028-08-25"))
-  entries = [later, too_low, closed, same_day, entry(jlpt_july()), entry(jlpt_december())]
-  expect ask_until(entries, "2027-03-01") == day("2028-01-24")
-}
-
-test "an empty calendar leaves no chances, and no date to ask for" {
+test "an empty calendar leaves no chances" {
   expect outlook([], "2027-03-01") == Outlook { standing: :no_chance }
-  expect ask_until([], "2027-03-01") is none
 }
 
 // ## Employers who accept only the JLPT
@@ -105,8 +89,8 @@ test "whatever is reported of another exam, it's as if that weren't in the calen
   goal = Goal { level: :n3, deadline, is_jlpt_only: true }
   expect goal.outlook([copy other, entry(jlpt_december())], today)
     == goal.outlook([entry(jlpt_december())], today)
-  expect goal.next_to_help([copy other, entry(jlpt_december())], [], today)
-    == goal.next_to_help([entry(jlpt_december())], [], today)
+  expect extensions.sitting_to_name(goal, [copy other, entry(jlpt_december())], [], today)
+    == extensions.sitting_to_name(goal, [entry(jlpt_december())], [], today)
   expect warnings.sooner(goal, none, [other], today) is none
 }
 

@@ -179,7 +179,7 @@ pub proof fn each_offer_has_its_place(
   claim offer.urgency(offer.outlook(is_jlpt_only, entries, today).standing)
     == place_by_the_rules(offer, is_jlpt_only, reordered, today)
 
-  chances.order_makes_no_difference(entries, reordered, offer.terms.goal(is_jlpt_only), today)
+  chances.order_changes_no_standing(entries, reordered, offer.terms.goal(is_jlpt_only), today)
 }
 
 // No open offer runs out of chances without being listed, and a coordinator is never told to ask

@@ -4,6 +4,7 @@ import time
 import ./chances { Goal }
 import ./drawn_records { date }
 import ./exams { SittingDetails }
+import ./extensions
 import ./placements { ListedOffer }
 import ./plans { Line, Reasons, Stake, Step }
 import ./reports { Entry }
@@ -103,5 +104,5 @@ fn later_deadline(listed: ListedOffer, entries: [Entry], today: time.Date) -> ti
   }
 
   if listed.outlook.chances > 0 { return none }
-  listed.goal().date_to_ask(entries, today)
+  extensions.date_to_ask(listed.goal(), entries, today)
 }

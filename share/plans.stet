@@ -2,6 +2,7 @@
 import time
 import ./chances { Goal }
 import ./exams { Alphabetical, Sitting }
+import ./extensions
 import ./placements { ListedOffer }
 import ./reports { Entry }
 
@@ -146,7 +147,7 @@ fn need_of(listed: ListedOffer, entries: [Entry], today: time.Date) -> Need {
   (offer, goal) = (listed.offer, listed.goal())
   later = match offer.urgency(listed.outlook.standing) {
     some(:asked) => offer.current_request()?.asked_for
-    some(:ask_now | :check_first) => goal.date_to_ask(entries, today)
+    some(:ask_now | :check_first) => extensions.date_to_ask(goal, entries, today)
     else => none
   }
 

@@ -6,10 +6,8 @@
 // The spec functions give the rules as NOTES.md does. They share no code with what they check, so
 // that one slip can't change both.
 import time
-import ./chances {
-  Goal, could_still_save, gains, gains_by_moving, is_good_pass, is_new_day, is_usable,
-  once_confirmed,
-}
+import ./chances { Goal, could_still_save, is_good_pass, is_new_day, is_usable, once_confirmed }
+import ./extensions { date_to_ask, gains, gains_by_moving }
 import ./reports { Entry }
 
 // ## More time may not be needed
@@ -129,13 +127,13 @@ pub proof fn no_date_falls_unwarned(now: [Entry], later: [Entry], goal: Goal, to
     }
   }
 
-  spec suggested = goal.date_to_ask(now, today)
+  spec suggested = date_to_ask(goal, now, today)
   spec warned = sooner(goal, suggested, now, today)?.sitting.details.results_on
-  claim if goal.date_to_ask(later, today) is some(enough) {
+  claim if date_to_ask(goal, later, today) is some(enough) {
     (suggested is some(day) and day <= enough) or (warned is some(day) and day <= enough)
   }
 
-  until = goal.date_to_ask(later, today) else return
+  until = date_to_ask(goal, later, today) else return
   moved = Goal { ..goal, deadline: until }
   prove gains_by_moving(later, goal, until, today)
 

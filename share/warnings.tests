@@ -3,7 +3,7 @@ import ../src/examples { day, entry, jlpt_december, jlpt_july, n3_by, sitting }
 
 // The results day that the warning says may be enough.
 fn sooner_day(entries: [Entry], today: Str, by: Str = "2027-07-31") -> time.Date? {
-  suggested = n3_by(by).date_to_ask(entries, day(today))
+  suggested = date_to_ask(n3_by(by), entries, day(today))
   sooner(n3_by(by), suggested, entries, day(today))?.sitting.details.results_on
 }
 

@@ -2,8 +2,8 @@
 import calls { Seen }
 import time
 import server/backend { Now, Staff, Tx }
-import ../share/chances
 import ../share/exams { Day }
+import ../share/extensions
 import ../share/placements
 import ../share/placements { Answer, Employer, ListedOffer, Offer, Terms, TimeRequest, Urgency }
 import ../share/plans
@@ -113,17 +113,18 @@ pub fn cases_in(db: State, record: Record) -> List<Case> {
     }
 
     urgency = offer.urgency(listed.outlook.standing) else continue
-    helpful = goal.next_to_help(record.entries, picks, record.today)
+    helpful = extensions.sitting_to_name(goal, record.entries, picks, record.today)
     suggested = helpful?.sitting.details.results_on
     sooner = warnings.sooner(goal, suggested, record.entries, record.today)
     reprieve = warnings.reprieve(goal, record.entries, record.today)
     prove if is_true {
-      chances.is_earliest_help(suggested, saved, goal, record.today)
-        and (helpful is not some(named) or chances.is_fit_to_name(named, saved, goal, record.today))
+      extensions.is_date_to_ask(suggested, saved, goal, record.today)
+        and (helpful is not some(named)
+          or extensions.is_fit_to_name(named, saved, goal, record.today))
         and warnings.is_earliest_sooner(sooner, suggested, saved, goal, record.today)
         and warnings.is_earliest_reprieve(reprieve, saved, goal, record.today)
     } by {
-      chances.order_makes_no_difference(record.entries, saved, goal, record.today)
+      extensions.order_changes_no_date(record.entries, saved, goal, record.today)
       warnings.order_changes_no_warning(record.entries, saved, goal, record.today)
     }
 
@@ -163,8 +164,8 @@ spec fn is_true_case(db: State, case: Case, day: time.Date) -> Bool {
     and case.urgency == place_of(db, offer, day)
     and case.employer.id == offer.employer_id
     and case.employer.details == db.employers.row(offer.employer_id)?.details
-    and chances.is_earliest_help(suggested, entries, goal, day)
-    and (case.helpful is not some(named) or chances.is_fit_to_name(named, entries, goal, day))
+    and extensions.is_date_to_ask(suggested, entries, goal, day)
+    and (case.helpful is not some(named) or extensions.is_fit_to_name(named, entries, goal, day))
     and warnings.is_earliest_sooner(case.sooner, suggested, entries, goal, day)
     and warnings.is_earliest_reprieve(case.reprieve, entries, goal, day)
 }

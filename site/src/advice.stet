@@ -3,6 +3,7 @@ import locale
 import time
 import ../../share/chances { Goal }
 import ../../share/exams { Sitting }
+import ../../share/extensions
 import ../../share/placements { ListedOffer }
 import ../../share/plans
 import ../../share/plans { Line, Step }
@@ -39,7 +40,7 @@ fn left_out(goal: Goal, sitting: Sitting) -> Text {
 
 // Registration for the later sitting may close before the employer has answered.
 fn way_out(listed: ListedOffer, entries: [Entry], plan: [Line], today: time.Date) -> Text {
-  entry = listed.goal().next_to_help(entries, plans.picks(plan), today)
+  entry = extensions.sitting_to_name(listed.goal(), entries, plans.picks(plan), today)
     else return "No sitting is left in time, and the calendar has no later one that would help."
   until = entry.sitting.details.results_on
   moving: Text = "Moving the deadline to {locale.date(until)}"

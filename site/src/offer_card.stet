@@ -3,6 +3,7 @@ import icons { Icon }
 import locale
 import time
 import ../../share/chances { Goal, Outlook }
+import ../../share/extensions
 import ../../share/placements { ListedOffer }
 import ../../share/plans
 import ../../share/plans { Line }
@@ -80,7 +81,7 @@ view Count(outlook: Outlook) {
 view Sittings(goal: Goal, outlook: Outlook, record: Record, plan: List<Line>, on.open: Text) {
   live today = record.today
   live helpful = if outlook.chances <= 1 {
-    goal.next_to_help(record.entries, plans.picks(plan), @today)
+    extensions.sitting_to_name(goal, record.entries, plans.picks(plan), @today)
   } else {
     none
   }
