@@ -120,23 +120,31 @@ pub fn sitting_to_name(goal: Goal, entries: [Entry], picks: [Sitting], today: ti
   brought_in(goal, entries, today).min_by(entry => rank(entry, picks, today))
 }
 
-// The sitting with the least rank is named, and false comes before true.
-fn rank(
-  entry: Entry,
-  picks: [Sitting],
-  today: time.Date,
-) -> (Bool, Bool, Bool, Bool, Int, time.Date, time.Date, Alphabetical) {
-  (details, registration) = (entry.sitting.details, entry.registration?.review)
-  (
-    entry.status(today) != :passed,
-    registration != :confirmed,
-    registration != :waiting,
-    not picks.has(entry.sitting),
-    details.level.height,
-    details.closes_on,
-    details.held_on,
-    details.alphabetical(),
-  )
+// The sitting with the least rank is named. Earlier fields decide first, and false comes before
+// true.
+data Rank {
+  is_not_passed: Bool,
+  registration: Int,
+  is_not_picked: Bool,
+  height: Int,
+  closes_on: time.Date,
+  held_on: time.Date,
+  name: Alphabetical,
+}
+
+Rank is Ordered
+
+fn rank(entry: Entry, picks: [Sitting], today: time.Date) -> Rank {
+  details = entry.sitting.details
+  Rank {
+    is_not_passed: entry.status(today) != :passed,
+    registration: entry.registration_rank(),
+    is_not_picked: not picks.has(entry.sitting),
+    height: details.level.height,
+    closes_on: details.closes_on,
+    held_on: details.held_on,
+    name: details.alphabetical(),
+  }
 }
 
 // Moving the deadline to its results day would bring this sitting in. If that would also bring in a

@@ -6,7 +6,6 @@ import ./extensions
 import ./placements { ListedOffer }
 import ./reports { Entry }
 
-// A plan prefers a sitting whose step comes earlier here.
 pub table Step    | label: Str        | needs_registering: Bool {
   booked          | "Booked"          | false
   to_be_confirmed | "To be confirmed" | false
@@ -166,17 +165,28 @@ fn is_possible(entry: Entry, today: time.Date) -> Bool {
   entry.status(today) is :open | :applied | :booked | :booking_unconfirmed
 }
 
-// The sitting with the least rank is picked.
-fn rank(entry: Entry, needs: [Need]) -> (Int, Int, Int, Int, time.Date, Alphabetical) {
+// The sitting with the least rank is picked, and earlier fields decide first.
+data Rank {
+  offers_missed: Int,
+  offers_missed_if_extended: Int,
+  registration: Int,
+  height: Int,
+  closes_on: time.Date,
+  name: Alphabetical,
+}
+
+Rank is Ordered
+
+fn rank(entry: Entry, needs: [Need]) -> Rank {
   details = entry.sitting.details
-  (
-    -needs.count(need => need.stake.goal.fits(entry)),
-    -needs.count(need => need.hoped.fits(entry)),
-    Int(step_for(entry, is_day_taken: false)),
-    details.level.height,
-    details.closes_on,
-    details.alphabetical(),
-  )
+  Rank {
+    offers_missed: needs.count(need => not need.stake.goal.fits(entry)),
+    offers_missed_if_extended: needs.count(need => not need.hoped.fits(entry)),
+    registration: entry.registration_rank(),
+    height: details.level.height,
+    closes_on: details.closes_on,
+    name: details.alphabetical(),
+  }
 }
 
 fn step_for(entry: Entry, is_day_taken: Bool) -> Step {

@@ -109,6 +109,15 @@ table registration_status(review: Review, is_open: Bool, is_over: Bool) -> Statu
   :waiting   | false | _    => :booking_unconfirmed
 }
 
+// A plan and a letter both prefer a confirmed registration, and then a waiting one.
+pub fn Entry.registration_rank(self) -> Int {
+  match @registration?.review {
+    some(:confirmed) => 0
+    some(:waiting) => 1
+    else => 2
+  }
+}
+
 // ## What may be reported
 
 pub fn Entry.report_on(self, topic: Topic) -> Report? {
