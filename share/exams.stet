@@ -35,6 +35,9 @@ pub data Sitting { key id: Text, details: SittingDetails, is_canceled: Bool, is_
 
 pub fn SittingDetails.title(self) -> Text { "{@exam} {@level.label}" }
 
+// As in "JLPT N3 in Manila".
+pub fn SittingDetails.title_and_place(self) -> Text { "{@title()} in {@place}" }
+
 pub type Alphabetical = (Text, Text, Text, Text)
 
 // Sorts by the exam's name and then the place. Names that differ only by an accent have the same

@@ -185,7 +185,7 @@ pub fn clash(sitting: Sitting, news: News, entries: [Entry]) -> Text? {
       and it.sitting.id != sitting.id
   })
 
-  name = "{other.sitting.details.title()} in {other.sitting.details.place}"
+  name = other.sitting.details.title_and_place()
   "There's already a pass or a fail for {name} that day. Nobody can sit both, so that report has to be taken back or sent back first."
 }
 

@@ -94,7 +94,7 @@ Outbox is jobs.Queue {
 fn reminder(to: Str, details: SittingDetails) -> Reminder {
   (held_on, closes_on) = (in_words(details.held_on), in_words(details.closes_on))
   text = """
-    This is a reminder to register for {details.title()} in {details.place} on {held_on}.
+    This is a reminder to register for {details.title_and_place()} on {held_on}.
 
     The last day to register is {closes_on}.
 

@@ -35,7 +35,7 @@ fn left_out(goal: Goal, sitting: Sitting) -> Text {
     "reports after the deadline"
   }
 
-  "The plan leaves this offer out on {locale.date(pick.held_on)}, since {pick.title()} in {pick.place} {fault}."
+  "The plan leaves this offer out on {locale.date(pick.held_on)}, since {pick.title_and_place()} {fault}."
 }
 
 // Registration for the later sitting may close before the employer has answered.
@@ -81,7 +81,7 @@ fn next_step(goal: Goal, entries: [Entry], plan: [Line], today: time.Date) -> Te
 // Nobody is told to register for a sitting, or to sit it, unless their plan picks it.
 fn step_for(entry: Entry, plan: [Line], today: time.Date) -> (time.Date, Text)? {
   details = entry.sitting.details
-  exam: Text = "{details.title()} in {details.place}"
+  exam = details.title_and_place()
   if today > details.held_on {
     return (details.results_on, "the results of {exam} come out on")
   }

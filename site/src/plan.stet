@@ -46,7 +46,7 @@ table step_tone(step: Step) -> Literal {
 }
 
 pub view NextStep(reasons: Reasons) {
-  live others = reasons.instead_of.map(it => "{it.details.title()} in {it.details.place}")
+  live others = reasons.instead_of.map(it => it.details.title_and_place())
 
   <p class="step">
     <span class="badge {step_tone(reasons.step)}">{reasons.step.label}</span>

@@ -8,7 +8,7 @@ import ../../share/reports { Entry, Status }
 // As in "JLPT N3 in Manila on Jul 4, 2027".
 pub fn sitting_name(sitting: Sitting) -> Text {
   details = sitting.details
-  "{details.title()} in {details.place} on {locale.date(details.held_on)}"
+  "{details.title_and_place()} on {locale.date(details.held_on)}"
 }
 
 // The warning that there may be no need to write at all.
