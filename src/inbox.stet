@@ -2,8 +2,9 @@
 import time
 import server/backend { Now, Staff }
 import ../share/exams { Sitting }
+import ../share/nurses { Record }
 import ../share/reports { Entry, Topic }
-import ./records { Record }
+import ./records
 import ./reviews { Submission }
 import ./state { State }
 import ./today

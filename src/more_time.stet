@@ -4,15 +4,16 @@ import time
 import server/backend { Now, Staff, Tx }
 import ../share/exams { Day }
 import ../share/extensions
+import ../share/nurses { Record }
 import ../share/placements
 import ../share/placements { Answer, Employer, ListedOffer, Offer, Terms, TimeRequest, Urgency }
-import ../share/plans
+import ../share/plans { Line }
 import ../share/reports { Entry }
 import ../share/warnings
 import ./book
 import ./employers
 import ./offers
-import ./records { Record }
+import ./records
 import ./state { State }
 import ./today
 
@@ -53,7 +54,8 @@ export query list(staff: Staff, db: State, now: Now) -> Cases {
     }
   }
 
-  by_person = records.summarize_everyone(db, staff, now, record => cases_in(db, record))
+  by_person =
+    records.summarize_everyone(db, staff, now, record => cases_in(db, record, record.plan()))
   cases = by_person.flatten()
   spec ids = db.names.all().keys()
   prove if staff.role > 0 {
@@ -84,7 +86,8 @@ export query list(staff: Staff, db: State, now: Now) -> Cases {
   }
 }
 
-pub fn cases_in(db: State, record: Record) -> List<Case> {
+// `plan` is the record's, and only decides which sitting is named.
+pub fn cases_in(db: State, record: Record, plan: [Line]) -> List<Case> {
   spec is_true = records.is_true_record(db, record, record.nurse_id, record.today)
   claim if is_true and book.is_sound(db) { succeeds }
   claim if succeeds and is_true {
@@ -99,7 +102,7 @@ pub fn cases_in(db: State, record: Record) -> List<Case> {
     every case in result { is_true_case(db, case, record.today) }
   }
 
-  picks = plans.picks(plans.plan(record.offers, record.entries, record.today))
+  picks = plans.picks(plan)
   var cases = List<Case>()
   for listed in record.offers {
     (offer, goal) = (listed.offer, listed.goal())

@@ -6,6 +6,7 @@ import server/scenarios
 import ../share/chances { Goal }
 import ../share/drawn_records { date, draw_entries, draw_offers }
 import ../share/exams { Level, Sitting, SittingDetails }
+import ../share/nurses { Record }
 import ../share/placements { ListedOffer }
 import ../share/plan_model
 import ../share/reports
@@ -14,7 +15,6 @@ import ./examples { jlpt_july, jlpt_july_cebu, jlpt_july_n2, july_n2_name, july_
 import ./main { play }
 import ./more_time { Case }
 import ./office { Office, advice_to, open_office, plan_of, submission, texts_at }
-import ./records { Record }
 import ./reporting
 import ./reviews
 import ./rows { SavedEmployer }
@@ -136,7 +136,7 @@ fn cases_for(offers: [ListedOffer], entries: [Entry], today: time.Date) -> List<
   }
 
   record = Record { nurse_id: "ana", name: "Ana", today, offers, entries, may_manage: true }
-  more_time.cases_in(db, record)
+  more_time.cases_in(db, record, record.plan())
 }
 
 // This is written from the rule in NOTES.md. It takes only the date from the case, which is proved.

@@ -4,11 +4,12 @@ import error
 import server/backend { Now, Tx, User }
 import server/private_rows
 import ../share/exams { Sitting }
+import ../share/nurses { Record }
 import ../share/reports { News, Note, Report }
 import ./access
 import ./account { Me }
 import ./book
-import ./records { Record }
+import ./records
 import ./reporting
 import ./rows { ReportKey }
 import ./sittings

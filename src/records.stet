@@ -1,8 +1,9 @@
-// A nurse's record: their offers, and the sittings that those are counted from.
+// Reads a nurse's record: their offers, and the sittings that those are counted from.
 import time
 import server/backend { Now, Staff, User }
 import ../share/chances { Goal }
 import ../share/exams { Sitting }
+import ../share/nurses { Record }
 import ../share/placements { ListedOffer, Offer }
 import ../share/reports
 import ../share/reports { Entry }
@@ -12,16 +13,6 @@ import ./book
 import ./sittings
 import ./state { State }
 import ./today
-
-// `may_manage` says whether the person asking can act as this nurse's coordinator.
-pub data Record {
-  nurse_id: Text,
-  name: Text,
-  today: time.Date,
-  offers: List<ListedOffer>,
-  entries: List<Entry>,
-  may_manage: Bool,
-}
 
 export query mine(user: User, db: State, now: Now) -> Record {
   claim if book.is_sound(db) {

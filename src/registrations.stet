@@ -4,11 +4,12 @@ import extra/text_order
 import server/backend { Now, Staff }
 import ../share/chances
 import ../share/exams { Alphabetical, Sitting }
+import ../share/nurses { Record }
 import ../share/placements { Offer }
 import ../share/plans
 import ../share/plans { Line, Reasons }
 import ./book
-import ./records { Record }
+import ./records
 import ./sittings
 import ./state { State }
 import ./today
@@ -101,7 +102,7 @@ fn rows_in(db: State, record: Record) -> List<Placed> {
     has_each_chance(db, record.nurse_id, result, record.today)
   }
 
-  plan = plan_of(record)
+  plan = record.plan()
   lines =
     plan.filter(line => line.reasons.step != :booked or not line.reasons.leaves_out.is_empty())
   placed: List<Placed> = lines.map(line => (line.sitting.id, row_for(db, record, line)))
@@ -161,8 +162,6 @@ fn row_for(db: State, record: Record, line: Line) -> Row {
   Row { nurse_id: record.nurse_id, nurse: record.name, reasons: line.reasons, reminded_on }
 }
 
-fn plan_of(record: Record) -> List<Line> { plans.plan(record.offers, record.entries, record.today) }
-
 fn place_in_list(group: Group) -> (time.Date, time.Date, Int, Alphabetical) {
   details = group.sitting.details
   (details.closes_on, details.held_on, details.level.height, details.alphabetical())
@@ -174,10 +173,10 @@ fn place_in_group(row: Row) -> (Bool, Text) {
 
 const days_of_notice = 14
 
-pub fn must_register_soon(record: Record) -> Bool {
-  plan_of(record).any(line => {
+pub fn must_register_soon(plan: [Line], today: time.Date) -> Bool {
+  plan.any(line => {
     line.reasons.step.needs_registering
-      and time.days_between(record.today, line.sitting.details.closes_on) <= days_of_notice
+      and time.days_between(today, line.sitting.details.closes_on) <= days_of_notice
   })
 }
 

@@ -9,7 +9,6 @@ import server/jobs
 import server/mail
 import server/members { Member }
 import ../share/exams { SittingDetails }
-import ../share/plans
 import ./account_mail
 import ./mail_settings { Mailer }
 import ./records
@@ -54,8 +53,8 @@ Round is backend.Change {
 // The ids of the nurses whose step for this sitting is "Register" or "Switch".
 fn to_register_for(db: State, staff: Staff, now: Moment, sitting_id: Str) -> List<Text> {
   everyone = records.summarize_everyone(db, staff, now, record => {
-    plan = plans.plan(record.offers, record.entries, record.today)
-    is_due = plan.any(it => it.sitting.id == sitting_id and it.reasons.step.needs_registering)
+    is_due =
+      record.plan().any(it => it.sitting.id == sitting_id and it.reasons.step.needs_registering)
     (record.nurse_id, is_due)
   })
 

@@ -11,10 +11,11 @@ pub data Counts { reports: Int, employers: Int, nurses: Int }
 
 export query counts(staff: Staff, db: State, now: Now) -> Counts {
   everyone = records.summarize_everyone(db, staff, now, record => {
+    plan = record.plan()
     (
       inbox.waiting_in(record).size,
-      more_time.cases_in(db, record),
-      registrations.must_register_soon(record),
+      more_time.cases_in(db, record, plan),
+      registrations.must_register_soon(plan, record.today),
     )
   })
 

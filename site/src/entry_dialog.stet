@@ -1,9 +1,9 @@
 // All that's been reported about one sitting for one nurse, with a form to add to it.
 import locale
 import widgets/toasts
+import ../../share/nurses { Record }
 import ../../share/reports
 import ../../share/reports { Entry, News, Note, Report, Topic }
-import ../../src/records { Record }
 import ../../src/reporting
 import ../../src/reviews { Submission }
 import ./form_parts { FormButtons, FormDialog }

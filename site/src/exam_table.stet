@@ -4,8 +4,8 @@ import locale
 import time
 import extra/data_table { FilterOption }
 import ../../share/exams { Level, SittingDetails }
+import ../../share/nurses { Record }
 import ../../share/reports { Entry, Status, Topic }
-import ../../src/records { Record }
 import ./form_parts { PastSwitch }
 import ./wording { StatusBadge, sitting_name }
 

@@ -1,5 +1,4 @@
 // The first screen, which is every offer for a coordinator, and their own for a nurse.
-import ../../share/plans
 import ../../share/reports { Entry, Topic }
 import ../../src/account
 import ../../src/records
@@ -14,7 +13,7 @@ import ./wording { sitting_name }
 view HomeScreen() at "/" in Shell {
   live me = await Server.account.me()
   live record = await Server.records.mine()
-  live lines = plans.plan(@record.offers, @record.entries, @record.today)
+  live lines = @record.plan()
   var open_id: Text? = none
 
   <title>"Offers"</title>

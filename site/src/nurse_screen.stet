@@ -1,5 +1,4 @@
 // One nurse's record, as a coordinator sees it.
-import ../../share/plans
 import ../../src/records
 import ./entry_dialog { EntryDialog }
 import ./exam_table { ExamTable }
@@ -9,7 +8,7 @@ import ./plan { Plan }
 
 view NurseScreen(id: Text) at "/nurses/{id}" in Shell {
   live record = await Server.records.of_nurse(id)
-  live lines = plans.plan(@record.offers, @record.entries, @record.today)
+  live lines = @record.plan()
   var open_id: Text? = none
 
   <title>{@record.name}</title>

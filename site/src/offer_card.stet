@@ -4,11 +4,11 @@ import locale
 import time
 import ../../share/chances { Goal, Outlook }
 import ../../share/extensions
+import ../../share/nurses { Record }
 import ../../share/placements { ListedOffer }
 import ../../share/plans
 import ../../share/plans { Line }
 import ../../share/reports { Entry }
-import ../../src/records { Record }
 import ./advice { advice, why_not_counted }
 import ./offer_forms { OfferMenu }
 import ./time_requests { RequestHistory }
