@@ -52,6 +52,21 @@ pub fn Goal.hangs_on(self, entry: Entry, today: time.Date) -> Bool {
   @fits(entry) and entry.status(today).is_unsettled
 }
 
+// Of the sittings that the offer hangs on, the one with the earliest exam day, and then the lowest
+// level.
+pub fn Goal.first_unsettled(self, entries: [Entry], today: time.Date) -> Entry? {
+  claim if result is some(found) { entries.has(found) and could_still_save(found, self, today) }
+  claim every entry in entries {
+    if could_still_save(entry, self, today) {
+      result is some(found) and found.sitting.details.held_on <= entry.sitting.details.held_on
+    }
+  }
+
+  entries
+    .filter(entry => @hangs_on(entry, today))
+    .min_by(entry => (entry.sitting.details.held_on, entry.sitting.details.level.height))
+}
+
 // The days on which the nurse could sit an exam that counts. Nobody can sit two exams on one day,
 // so each of these is one chance.
 pub fn Goal.exam_days(self, entries: [Entry], today: time.Date) -> List<time.Date> {

@@ -79,6 +79,17 @@ test "an empty calendar leaves no chances" {
   expect outlook([], "2027-03-01") == Outlook { standing: :no_chance }
 }
 
+test "the first unsettled sitting has the earliest exam day and then level, in any calendar order" {
+  late = [(News.registered, Review.waiting)]
+  all = [
+    entry(sitting(:n3, "2027-02-01", "2027-04-04", "2027-06-20"), late),
+    entry(sitting(:n2, "2027-02-01", "2027-04-04", "2027-06-10"), late),
+    entry(sitting(:n3, "2027-02-01", "2027-05-09", "2027-06-01"), late),
+  ]
+  entries = each([0, 1, 2], [2, 1, 0], [1, 0, 2]).map(i => copy all[i])
+  expect n3_by("2027-07-31").first_unsettled(entries, day("2027-03-01")) == all[0]
+}
+
 // ## Employers who accept only the JLPT
 
 test "whatever is reported of another exam, it's as if that weren't in the calendar" {

@@ -126,6 +126,22 @@ table urgency_for(standing: Standing, answer: Answer?) -> Urgency? {
   :overdue or :no_chance | none           => :ask_now
 }
 
+// An offer on the list of employers. `helpful` is the sitting to name beside the date to ask for,
+// `sooner` and `reprieve` are the two warnings, and `unsettled` is the sitting that a row under
+// "Check first" names.
+pub data Case {
+  urgency: Urgency,
+  listed: ListedOffer,
+  employer: Employer,
+  helpful: Entry?,
+  sooner: Entry?,
+  reprieve: Entry?,
+  unsettled: Entry?,
+  may_manage: Bool,
+}
+
+pub fn Case.date_to_ask(self) -> time.Date? { @helpful?.sitting.details.results_on }
+
 // ## The rules, as NOTES.md gives them
 // These share no code with what they check, so that one slip can't change both.
 

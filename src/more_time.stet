@@ -5,10 +5,8 @@ import server/backend { Now, Staff, Tx }
 import ../share/exams { Day }
 import ../share/extensions
 import ../share/nurses { Record }
-import ../share/placements
-import ../share/placements { Answer, Employer, ListedOffer, Offer, Terms, TimeRequest, Urgency }
+import ../share/placements { Answer, Case, Offer, Terms, TimeRequest, Urgency }
 import ../share/plans { Line }
-import ../share/reports { Entry }
 import ../share/warnings
 import ./book
 import ./employers
@@ -16,20 +14,6 @@ import ./offers
 import ./records
 import ./state { State }
 import ./today
-
-// `helpful` is the sitting that the shortest extension would bring in. `sooner` is one whose news
-// could make a shorter extension enough, and `reprieve` is one whose news could make it needless.
-// `unsettled` is the one that a row under "Check first" names.
-pub data Case {
-  urgency: Urgency,
-  listed: ListedOffer,
-  employer: Employer,
-  helpful: Entry?,
-  sooner: Entry?,
-  reprieve: Entry?,
-  unsettled: Entry?,
-  may_manage: Bool,
-}
 
 pub data Cases { today: time.Date, cases: List<Case> }
 
@@ -102,47 +86,37 @@ pub fn cases_in(db: State, record: Record, plan: [Line]) -> List<Case> {
     every case in result { is_true_case(db, case, record.today) }
   }
 
-  picks = plans.picks(plan)
+  (entries, picks, day) = (record.entries, plans.picks(plan), record.today)
   var cases = List<Case>()
   for listed in record.offers {
     (offer, goal) = (listed.offer, listed.goal())
+
+    // The claims go by the book's entries, which the record has in another order.
     spec saved = book.entries(db, record.nurse_id)
     prove if is_true {
-      offer.urgency(listed.outlook.standing) == place_of(db, offer, record.today)
+      offer.urgency(listed.outlook.standing) == place_of(db, offer, day)
     } by {
-      placements.each_offer_has_its_place(
-        offer, listed.is_jlpt_only, record.entries, saved, record.today,
-      )
+      placements.each_offer_has_its_place(offer, listed.is_jlpt_only, entries, saved, day)
     }
 
     urgency = offer.urgency(listed.outlook.standing) else continue
-    helpful = extensions.sitting_to_name(goal, record.entries, picks, record.today)
-    suggested = helpful?.sitting.details.results_on
-    sooner = warnings.sooner(goal, suggested, record.entries, record.today)
-    reprieve = warnings.reprieve(goal, record.entries, record.today)
-    prove if is_true {
-      extensions.is_date_to_ask(suggested, saved, goal, record.today)
-        and (helpful is not some(named)
-          or extensions.is_fit_to_name(named, saved, goal, record.today))
-        and warnings.is_earliest_sooner(sooner, suggested, saved, goal, record.today)
-        and warnings.is_earliest_reprieve(reprieve, saved, goal, record.today)
-    } by {
-      extensions.order_changes_no_date(record.entries, saved, goal, record.today)
-      warnings.order_changes_no_warning(record.entries, saved, goal, record.today)
-    }
-
-    case = Case {
+    var case = Case {
       urgency,
       listed,
       employer: employers.find(db, offer.employer_id),
-      helpful,
-      sooner,
-      reprieve,
-      unsettled: record.entries.first_where(entry => goal.hangs_on(entry, record.today)),
+      helpful: extensions.sitting_to_name(goal, entries, picks, day),
+      sooner: none,
+      reprieve: warnings.reprieve(goal, entries, day),
+      unsettled: goal.first_unsettled(entries, day),
       may_manage: record.may_manage,
     }
 
-    prove if is_true { is_true_case(db, case, record.today) }
+    case.sooner = warnings.sooner(goal, case.date_to_ask(), entries, day)
+    prove if is_true { is_true_case(db, case, day) } by {
+      extensions.order_changes_no_date(entries, saved, goal, day)
+      warnings.order_changes_no_warning(entries, saved, goal, day)
+    }
+
     cases.push(case)
   }
 

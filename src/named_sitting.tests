@@ -7,13 +7,13 @@ import ../share/chances { Goal }
 import ../share/drawn_records { date, draw_entries, draw_offers }
 import ../share/exams { Level, Sitting, SittingDetails }
 import ../share/nurses { Record }
-import ../share/placements { ListedOffer }
+import ../share/placements { Case, ListedOffer }
 import ../share/plan_model
 import ../share/reports
 import ../share/reports { Entry }
 import ./examples { jlpt_july, jlpt_july_cebu, jlpt_july_n2, july_n2_name, july_name, sakura }
 import ./main { play }
-import ./more_time { Case }
+import ./more_time
 import ./office { Office, advice_to, open_office, plan_of, submission, texts_at }
 import ./reporting
 import ./reviews
@@ -141,7 +141,7 @@ fn cases_for(offers: [ListedOffer], entries: [Entry], today: time.Date) -> List<
 
 // This is written from the rule in NOTES.md. It takes only the date from the case, which is proved.
 fn model(case: Case, entries: [Entry], picks: [Sitting], today: time.Date) -> SittingDetails? {
-  until = try case.helpful?.sitting.details.results_on
+  until = try case.date_to_ask()
   goal = case.listed.goal()
   (moved, days) = (Goal { ..goal, deadline: until }, goal.exam_days(entries, today))
   var left = entries.filter(it => {

@@ -77,6 +77,7 @@ pub fn summarize_everyone<T: Owned, E>(
   db.names.all().keys().map(id => summarize(record_of(db, user, id, all_sittings, day)))
 }
 
+// A card draws and explains its sittings in this order.
 fn calendar(db: State) -> List<Sitting> {
   claim is_permutation(result, book.calendar(db))
 

@@ -1,8 +1,7 @@
 // A draft of the letter that asks one employer for more time, in Japanese and in English.
 import locale
 import time
-import ../../share/placements { EmployerDetails }
-import ../../src/more_time { Case }
+import ../../share/placements { Case, EmployerDetails }
 
 pub type Language = english | japanese
 
@@ -13,6 +12,11 @@ pub fn draft(language: Language, to: EmployerDetails, cases: [Case], sender: Str
     :japanese => in_japanese(to, cases, sender)
     :english => in_english(to, cases, sender)
   }
+}
+
+// The date to ask for, and the exam whose results day it is.
+fn requested(case: Case) -> (time.Date, Text)? {
+  (try case.date_to_ask(), try case.helpful?.sitting.details.title())
 }
 
 fn in_english(to: EmployerDetails, cases: [Case], sender: Str) -> Letter {
@@ -32,10 +36,8 @@ fn in_english(to: EmployerDetails, cases: [Case], sender: Str) -> Letter {
 
 fn english_paragraph(case: Case) -> Text {
   terms = case.listed.offer.terms
-  wanted = case.helpful.map(entry => {
-    details = entry.sitting.details
-    "{locale.date(details.results_on, :long)} (the results day of {details.title()})"
-  })
+  wanted = requested(case)
+    .map(((until, exam)) => { "{locale.date(until, :long)} (the results day of {exam})" })
 
   """
     {case.listed.nurse} ({terms.level.label})
@@ -63,10 +65,7 @@ fn in_japanese(to: EmployerDetails, cases: [Case], sender: Str) -> Letter {
 
 fn japanese_paragraph(case: Case) -> Text {
   terms = case.listed.offer.terms
-  wanted = case.helpful.map(entry => {
-    details = entry.sitting.details
-    "{japanese_date(details.results_on)}（{details.title()}の結果発表日）"
-  })
+  wanted = requested(case).map(((until, exam)) => "{japanese_date(until)}（{exam}の結果発表日）")
 
   """
     {case.listed.nurse}（{terms.level.label}）

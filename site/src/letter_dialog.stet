@@ -4,8 +4,7 @@ import time
 import widgets/dialog
 import widgets/tabs
 import widgets/toasts
-import ../../share/placements { EmployerDetails }
-import ../../src/more_time { Case }
+import ../../share/placements { Case, EmployerDetails }
 import ./letter { Language }
 import ./wording { sooner_warning, reprieve_warning }
 

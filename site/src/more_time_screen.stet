@@ -1,9 +1,9 @@
 // The employers who should be asked for more time, each with the offers that need it.
 import locale
 import time
-import ../../share/placements { Urgency }
+import ../../share/placements { Case, Urgency }
 import ../../src/account
-import ../../src/more_time { Case }
+import ../../src/more_time
 import ./layout { Shell }
 import ./letter_dialog { LetterButton }
 import ./time_requests { RequestButton, RequestDialog, RequestHistory }
@@ -99,8 +99,8 @@ view CaseRow(case: Case, today: time.Date, on.open) {
       } else if case.urgency == :check_first and case.unsettled is some(entry) {
         <p>{entry.status(today).label}</p>
         <small class="muted">{sitting_name(entry.sitting)}</small>
-      } else if case.helpful is some(entry) {
-        <p>"Ask for " <strong>{locale.date(entry.sitting.details.results_on)}</strong></p>
+      } else if case.date_to_ask() is some(until) and case.helpful is some(entry) {
+        <p>"Ask for " <strong>{locale.date(until)}</strong></p>
         <small class="muted">
           "The results day of {sitting_name(entry.sitting)}. "
           match entry.status(today) {

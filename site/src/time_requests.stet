@@ -3,8 +3,8 @@ import calls
 import locale
 import time
 import ../../share/exams { Day }
-import ../../share/placements { ListedOffer, Offer, TimeRequest }
-import ../../src/more_time { Case }
+import ../../share/placements { Case, ListedOffer, Offer, TimeRequest }
+import ../../src/more_time
 import ../../src/records
 import ./form_parts { FormButtons, FormDialog }
 import ./layout { Field }
@@ -59,8 +59,7 @@ pub view RequestDialog(opened: Case, on.close) {
     if @was.current_request() is some(request) and request.answer == :waiting {
       <AnswerForm offer={@offer} asked_for={request.asked_for} on.close={on.close()}/>
     } else {
-      suggested = opened.helpful?.sitting.details.results_on
-      <AskForm offer={@offer} suggested={suggested} on.close={on.close()}/>
+      <AskForm offer={@offer} suggested={opened.date_to_ask()} on.close={on.close()}/>
     }
   </FormDialog>
 }
