@@ -5,8 +5,8 @@ import widgets/dialog
 import widgets/tabs
 import widgets/toasts
 import ../../share/placements { Case, EmployerDetails }
+import ./case_warnings { Warnings }
 import ./letter { Language }
-import ./wording { sooner_warning, reprieve_warning }
 
 pub view LetterButton(to: EmployerDetails, cases: List<Case>, today: time.Date, sender: Str) {
   var is_open = false
@@ -38,13 +38,7 @@ view LetterDialog(to: EmployerDetails, cases: List<Case>, today: time.Date, send
     <h2>"Letter to {to.name}"</h2>
     <div class="stack">
       for case in cases key case.listed.offer.id {
-        who: Text = "{case.listed.nurse} ({case.listed.offer.terms.level.label})"
-        if case.reprieve is some(entry) {
-          <p class="alert warning reprieve">"{who}: {reprieve_warning(entry, today)}"</p>
-        }
-        if case.sooner is some(entry) {
-          <p class="alert warning sooner">"{who}: {sooner_warning(entry, today)}"</p>
-        }
+        <Warnings case={case} spot={:letter} today={today}/>
       }
       <tabs.Tabs
         id="letter"

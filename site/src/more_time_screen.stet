@@ -4,10 +4,11 @@ import time
 import ../../share/placements { Case, Urgency }
 import ../../src/account
 import ../../src/more_time
+import ./case_warnings { Warnings }
 import ./layout { Shell }
 import ./letter_dialog { LetterButton }
 import ./time_requests { RequestButton, RequestDialog, RequestHistory }
-import ./wording { StandingBadge, days_away, sooner_warning, reprieve_warning, sitting_name }
+import ./wording { StandingBadge, days_away, sitting_name }
 
 table heading(urgency: Urgency) -> (Str, Str) {
   :ask_now     => ("Ask now", "These offers have no exam chances left.")
@@ -116,11 +117,6 @@ view CaseRow(case: Case, today: time.Date, on.open) {
     if case.may_manage {
       <RequestButton listed={case.listed} on.open={on.open()}/>
     }
-    if case.urgency == :ask_soon and case.reprieve is some(entry) {
-      <p class="alert warning reprieve">{reprieve_warning(entry, today)}</p>
-    }
-    if offers_letter(case.urgency) and case.sooner is some(entry) {
-      <p class="alert warning sooner">{sooner_warning(entry, today)}</p>
-    }
+    <Warnings case={case} spot={:row} today={today}/>
   </li>
 }

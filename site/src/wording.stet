@@ -11,17 +11,6 @@ pub fn sitting_name(sitting: Sitting) -> Text {
   "{details.title_and_place()} on {locale.date(details.held_on)}"
 }
 
-// The warning that there may be no need to write at all.
-pub fn reprieve_warning(awaited: Entry, today: time.Date) -> Text {
-  "More time may not be needed. {awaited.status(today).label} for {sitting_name(awaited.sitting)}."
-}
-
-// The warning that a letter may be asking for more time than is needed.
-pub fn sooner_warning(awaited: Entry, today: time.Date) -> Text {
-  (news, sitting) = (awaited.status(today).label, awaited.sitting)
-  "{news} for {sitting_name(sitting)}. Its results day, {locale.date(sitting.details.results_on)}, may be enough."
-}
-
 // This stays in days, since "next month" is too vague for a deadline.
 pub fn days_away(day: time.Date, today: time.Date) -> Text {
   match time.days_between(today, day) {
