@@ -6,7 +6,7 @@ import ../share/exams { SittingDetails }
 import ../share/reports { News, Report }
 import ./reviews { Submission }
 import ../share/placements { EmployerDetails }
-import ./account { joined, signed_in }
+import ./account { signed_in }
 import ./examples { as_saved, day, jlpt_july, jlpt_past, sakura, sitting }
 import ./main { play }
 import ./office { open_office, seen_offer, submission, terms }
@@ -147,7 +147,7 @@ fn past_in(place: Str, days_later: Int) -> SittingDetails {
 // This is called for each of two users, on one server. If the test can't make an export work, it
 // prints a line to add here, and a release waits for that.
 fn set_up_users(name: Str) -> Customer {
-  ((user, id), signed_out, admin) = (invited(name), joined("old-{name}"), signed_in("admin"))
+  ((user, id), signed_out, admin) = (invited(name), invited("old-{name}").0, signed_in("admin"))
   employer =
     admin.send(Server.employers.add(EmployerDetails { name: "{name} clinic", city: "Kobe" }))
   _ = admin.send(Server.offers.add(id, employer, terms(:n3, "2027-09-30")))

@@ -2,12 +2,12 @@ import calls { Edit }
 import test_tabs { css, role }
 import server/scenarios { TestClient, move_clock }
 import ../share/exams { SittingDetails }
-import ./account { joined, signed_in }
+import ./account { signed_in }
 import ./examples { sakura, sitting }
 import ./main { play }
 import ./office { Office, first_offer, open_office, seen_offer }
 import ./offers
-import ./people
+import ./people { invited }
 import ./reporting
 import ./reviews
 
@@ -84,7 +84,7 @@ test "an employer isn't entered again with a Japanese keyboard's wide space" {
 
 test "a nurse can't see or add employers" {
   play(() => {
-    ana = joined("ana")
+    ana = invited("ana").0
     expect ana.send(Server.employers.list()) fails e and e.kind is :forbidden
     expect ana.send(Server.employers.add(sakura())) fails e and e.kind is :forbidden
   })

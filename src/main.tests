@@ -1,6 +1,7 @@
 // Scenes run the real main on a simulated network, disk and clock.
 import server/scenarios
-import ./account { joined, signed_in }  // so that stet eval has them
+
+// These are so that stet eval has them.
 
 // Starts the server and runs a scene. It begins at 17:00 on Monday, March 1, 2027, in Manila.
 pub fn play(scene: fn()) {

@@ -1,12 +1,12 @@
 import test_tabs { BrowserTab, css, role }
 import server/scenarios
-import ./account { joined, signed_in }
+import ./account { signed_in }
 import ../share/chances { Outlook }
 import ./examples { as_saved, day, jlpt_july, jlpt_past, july_name, sitting }
 import ./main { play }
 import ./office { Office, first_offer, open_office, submission }
 import ./roles { Role }
-import ./people
+import ./people { invited }
 import ./reporting
 import ./reviews
 
@@ -105,7 +105,7 @@ test "the calendar is in order of exam day, and hides the past until it's asked 
 
 test "a nurse can't add a sitting" {
   play(() => {
-    expect joined("ana").send(Server.sittings.add(jlpt_july())) fails e and e.kind is :forbidden
+    expect invited("ana").0.send(Server.sittings.add(jlpt_july())) fails e and e.kind is :forbidden
   })
 }
 
