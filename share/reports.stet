@@ -156,28 +156,49 @@ pub fn News.is_known_by(self, today: time.Date, details: SittingDetails) -> Bool
   }
 }
 
-// Says why this sitting can't take this news, or returns none if it can. A `clash` can still rule
-// it out.
-pub fn Entry.refusal(self, news: News, today: time.Date) -> Str? {
-  claim (result is none) == may_be_reported(self, news, today)
+pub type Refusal =
+  | canceled
+  | result_reported
+  | registration_reported
+  | results_are_out
+  | not_held_yet
+  | results_not_out
+  | second_result(other: Sitting)
 
-  if @sitting.is_canceled { return "That sitting has been canceled." }
-  if @has_report(:result) {
-    return "A result has already been reported for that sitting."
+pub fn Refusal.message(self) -> Text {
+  match self {
+    :canceled => "That sitting has been canceled."
+    :result_reported => "A result has already been reported for that sitting."
+    :registration_reported => "That registration has already been reported."
+    :results_are_out => "That sitting's results are out, so report the result instead."
+    :not_held_yet => "That exam hasn't been held yet."
+    :results_not_out => "Those results aren't out yet."
+    :second_result(other) => "There's already a pass or a fail for {other.details.title_and_place()} that day. Nobody can sit both, so that report has to be taken back or sent back first."
   }
-
-  if @has_report(news.topic) { return "That registration has already been reported." }
-  if news == :registered and today >= @sitting.details.results_on {
-    return "That sitting's results are out, so report the result instead."
-  }
-
-  if news.is_known_by(today, @sitting.details) { return none }
-  if news == :missed { "That exam hasn't been held yet." } else { "Those results aren't out yet." }
 }
 
-// Says why this news can't be reported or confirmed beside the nurse's other `entries`, or returns
-// none if it can.
-pub fn clash(sitting: Sitting, news: News, entries: [Entry]) -> Text? {
+// Says why this news can't be reported, or returns none if it can. `entries` are the nurse's, and
+// have to include all of those on this exam day.
+pub fn Entry.refusal(self, news: News, entries: [Entry], today: time.Date) -> Refusal? {
+  claim (result is none)
+    == (may_be_reported(self, news, today) and not is_second_result(@sitting, news, entries))
+
+  if @sitting.is_canceled { return :canceled }
+  if @has_report(:result) { return :result_reported }
+  if @has_report(news.topic) { return :registration_reported }
+  if news == :registered and today >= @sitting.details.results_on { return :results_are_out }
+  if not news.is_known_by(today, @sitting.details) {
+    return if news == :missed { :not_held_yet } else { :results_not_out }
+  }
+
+  second_result(@sitting, news, entries)
+}
+
+// Refuses a pass or a fail if the nurse sat another exam that day. This part of a refusal also
+// applies to confirming a report, since a corrected exam day can leave a nurse with two.
+pub fn second_result(sitting: Sitting, news: News, entries: [Entry]) -> Refusal? {
+  claim (result is not none) == is_second_result(sitting, news, entries)
+
   if news is not :passed | :failed { return none }
   other = try entries.first_where(it => {
     it.was_sat()
@@ -185,18 +206,38 @@ pub fn clash(sitting: Sitting, news: News, entries: [Entry]) -> Text? {
       and it.sitting.id != sitting.id
   })
 
-  name = other.sitting.details.title_and_place()
-  "There's already a pass or a fail for {name} that day. Nobody can sit both, so that report has to be taken back or sent back first."
+  :second_result(other.sitting)
 }
 
-// What the page offers.
-pub fn Entry.reportable(self, today: time.Date) -> List<News> {
-  News.all.filter(news => {
-    @refusal(news, today) is none and not (@is_day_spent and news is :passed | :failed)
-  })
+// What a report form offers. If a pass and a fail are missing only because the nurse sat another
+// exam that day, `why_no_result` says so.
+pub data Choices { news: List<News> = [], why_no_result: Text? = none }
+
+pub fn Entry.choices(self, entries: [Entry], today: time.Date) -> Choices {
+  var choices = Choices {}
+  for news in News.all {
+    match @refusal(news, entries, today) {
+      none => choices.news.push(news)
+      some(refusal) if refusal is :second_result(_) => choices.why_no_result = refusal.message()
+      some(_) => {}
+    }
+  }
+
+  choices
 }
 
-// The rule as NOTES.md gives it. This shares no code with what it checks.
+// This needs no other entries, since a result for another exam still leaves "Didn't sit it".
+pub fn Entry.can_report(self, today: time.Date) -> Bool {
+  claim every entries: List<Entry> {
+    result == any news: News { @refusal(news, entries, today) is none }
+  }
+
+  News.all.any(news => @refusal(news, [], today) is none)
+}
+
+// ## The rules, as NOTES.md gives them
+// These share no code with what they check, so that one slip can't change both.
+
 pub spec fn may_be_reported(entry: Entry, news: News, today: time.Date) -> Bool {
   details = entry.sitting.details
   has_result = entry.result?.review is some(:waiting | :confirmed)
@@ -208,4 +249,13 @@ pub spec fn may_be_reported(entry: Entry, news: News, today: time.Date) -> Bool 
   }
 
   is_time and not has_result and not entry.sitting.is_canceled
+}
+
+spec fn is_second_result(sitting: Sitting, news: News, entries: [Entry]) -> Bool {
+  news is :passed | :failed and any other in entries {
+    other.sitting.id != sitting.id
+      and other.sitting.details.held_on == sitting.details.held_on
+      and other.result?.news is some(:passed | :failed)
+      and other.result?.review is some(:waiting | :confirmed)
+  }
 }

@@ -8,8 +8,7 @@ import server/members { Member }
 import server/private_rows { Private }
 import ../share/exams { Sitting }
 import ../share/placements { Offer, Terms }
-import ../share/reports
-import ../share/reports { Entry, News, Report, Topic }
+import ../share/reports { Entry, Report, Topic }
 import ./book
 import ./roles { Role }
 import ./rows { ReportKey, SavedOffer, SavedReport }
@@ -94,7 +93,7 @@ pub fn check_may_accept_any_exam(db: State, staff: Staff, tx: Tx, employer_id: S
 
   offers =
     offers_of(db, user, tx.user_id).filter(it => it.employer_id == employer_id and not it.is_closed)
-  entries = sittings.all(db).map(sitting => entry(db, user, tx.user_id, sitting))
+  entries = bare_entries(db, user, tx.user_id, sittings.all(db))
   if offers.any(it => is_met_only_by_another_exam(it.terms, entries, day)) {
     fail calls.forbidden(
       "That would meet your own offer, so another coordinator has to untick the box."
@@ -145,7 +144,9 @@ pub fn offer_to_change(db: State, staff: Staff, tx: Tx, id: Str) -> Offer {
 
 // ## Reports
 
-pub fn entry(db: State, user: User, nurse_id: Str, sitting: Sitting) -> Entry {
+// A bare entry has just the reports on its own sitting, so its day never seems spent. Before
+// counting chances from such entries, pass them through `reports.with_spent_days`.
+pub fn bare_entry(db: State, user: User, nurse_id: Str, sitting: Sitting) -> Entry {
   claim if user.role > 0 or (user.id == nurse_id and book.is_sound(db)) {
     result == book.entry(db, nurse_id, sitting)
   }
@@ -154,24 +155,13 @@ pub fn entry(db: State, user: User, nurse_id: Str, sitting: Sitting) -> Entry {
     sitting,
     registration: report(db, user, rows.report_key(nurse_id, sitting.id, :registration)),
     result: report(db, user, rows.report_key(nurse_id, sitting.id, :result)),
+    is_day_spent: false,
   }
 }
 
-pub fn entries_for(db: State, user: User, nurse_id: Str, all: [Sitting]) -> List<Entry> {
-  all.map(it => entry(db, user, nurse_id, it))
-}
-
-// Refuses a pass or a fail if the nurse has another for this sitting's exam day.
-pub fn check_no_clash(db: State, user: User, nurse_id: Str, sitting: Sitting, news: News) {
-  spec is_saved = db.sittings.row(sitting.id)?.details == sitting.details
-  spec clashes = news is :passed | :failed and book.has_sat_another(db, nurse_id, sitting.id)
-  claim if is_saved and clashes { fails }
-  claim if is_saved and fails and book.is_sound(db) { clashes }
-
+pub fn bare_entries(db: State, user: User, nurse_id: Str, all: [Sitting]) -> List<Entry> {
   if not may_see(user, nurse_id) { panic("the reports would seem not to be there") }
-
-  same_day = entries_for(db, user, nurse_id, sittings.all_on(db, sitting.details.held_on))
-  if reports.clash(sitting, news, same_day) is some(reason) { fail calls.invalid(reason) }
+  all.map(it => bare_entry(db, user, nurse_id, it))
 }
 
 pub fn report(db: State, user: User, key: ReportKey) -> Report? {

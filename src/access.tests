@@ -122,8 +122,9 @@ fn open_sitting(admin: TestClient) -> Text {
 fn send_each_result(admin: TestClient, nurse: TestClient, nurse_id: Str, name: Str) {
   results = [News.passed, :failed, :missed]
   record = nurse.send(Server.records.mine())
-  var free =
-    record.entries.filter(it => it.reportable(record.today).has(:passed)).map(it => it.sitting.id)
+  var free = record.entries
+    .filter(it => it.refusal(:passed, record.entries, record.today) is none)
+    .map(it => it.sitting.id)
   while free.size < 2 * results.size {
     details = past_in("Hall {name} {free.size}", days_later: 10 + free.size)
     free.push(admin.send(Server.sittings.add(details)))

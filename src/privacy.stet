@@ -10,10 +10,12 @@ import ./access
 import ./account { Me }
 import ./book
 import ./records
+import ./refusals
 import ./reporting
 import ./rows { ReportKey }
 import ./sittings
 import ./state { State }
+import ./today
 
 // The two books agree on all that this nurse may see. They may differ in anything else, such as
 // other people's names, offers and reports, and employers' contact details.
@@ -85,7 +87,7 @@ pub fn no_query_tells(a: State, b: State, user: User, now: Now, query: Query) ->
 
   prove if applies {
     every it: Sitting {
-      identical(access.entry(a, user, user.id, it), access.entry(b, user, user.id, it))
+      identical(access.bare_entry(a, user, user.id, it), access.bare_entry(b, user, user.id, it))
     }
   }
 
@@ -155,18 +157,18 @@ pub fn no_mutation_tells(
   // A pass or a fail is checked against just the nurse's own reports for its exam day.
   if mutation is :report(sitting_id, news, _)
       and outcome(() => sittings.find(a, sitting_id)) is :replied(sitting) {
-    day = sitting.details.held_on
-    (on_a, on_b) = (sittings.all_on(a, day), sittings.all_on(b, day))
+    (held_on, day) = (sitting.details.held_on, today.in_manila(tx.now))
+    (on_a, on_b) = (sittings.all_on(a, held_on), sittings.all_on(b, held_on))
     prove if applies { identical(on_a, on_b) }
-    entries_a = access.entries_for(a, user, user.id, on_a)
-    entries_b = access.entries_for(b, user, user.id, on_b)
+    entries_a = access.bare_entries(a, user, user.id, on_a)
+    entries_b = access.bare_entries(b, user, user.id, on_b)
     prove if applies {
       every i in 0..on_a.size { identical(entries_a[i], entries_b[i]) }
     }
 
     prove if applies { identical(entries_a, entries_b) }
-    check_a = outcome(() => access.check_no_clash(a, user, user.id, sitting, news))
-    check_b = outcome(() => access.check_no_clash(b, user, user.id, sitting, news))
+    check_a = outcome(() => refusals.check_may_report(a, user, user.id, sitting, news, day))
+    check_b = outcome(() => refusals.check_may_report(b, user, user.id, sitting, news, day))
     prove if applies { identical(check_a, check_b) }
   }
 

@@ -91,7 +91,8 @@ fn record_of(db: State, user: User, nurse_id: Str, all: [Sitting], day: time.Dat
     is_true_record(db, result, nurse_id, day)
   }
 
-  entries = reports.with_spent_days(all.map(sitting => access.entry(db, user, nurse_id, sitting)))
+  entries =
+    reports.with_spent_days(all.map(sitting => access.bare_entry(db, user, nurse_id, sitting)))
   proof permutation_map(all, book.calendar(db), it => book.entry_in_calendar(db, nurse_id, it))
   prove if user.role > 0 or (user.id == nurse_id and book.is_sound(db)) {
     every i, it in all { entries[i] == book.entry_in_calendar(db, nurse_id, it) }

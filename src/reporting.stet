@@ -6,6 +6,7 @@ import ../share/reports
 import ../share/reports { News, Note, Report }
 import ./access
 import ./book
+import ./refusals
 import ./sittings
 import ./rows { SavedReport }
 import ./state { State }
@@ -40,9 +41,7 @@ export mutation report(
   }
 
   day = today.in_manila(tx.now)
-  entry = access.entry(db, user, tx.user_id, sittings.find(db, sitting_id))
-  if entry.refusal(news, day) is some(reason) { fail calls.invalid(reason) }
-  access.check_no_clash(db, user, tx.user_id, entry.sitting, news)
+  refusals.check_may_report(db, user, tx.user_id, sittings.find(db, sitting_id), news, day)
 
   key = rows.report_key(tx.user_id, sitting_id, news.topic)
   db.reports.put(key, Private(tx.user_id, SavedReport { news, note, reported_on: day }))

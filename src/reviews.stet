@@ -6,6 +6,7 @@ import ../share/exams { Sitting }
 import ../share/reports { News, Note, Reason, Report, Review }
 import ./access
 import ./book
+import ./refusals
 import ./sittings
 import ./rows { SavedReport }
 import ./state { State }
@@ -34,11 +35,8 @@ export mutation confirm(staff: Staff, edit db: State, edit tx: Tx, seen: Seen<Su
     fail calls.invalid("That report isn't waiting to be confirmed.")
   }
 
-  if not report.news.is_known_by(today.in_manila(tx.now), sitting.details) {
-    fail calls.invalid("That sitting has moved to a later date, so send this report back.")
-  }
-
-  access.check_no_clash(db, User.of_staff(staff), nurse_id, sitting, report.news)
+  (user, day) = (User.of_staff(staff), today.in_manila(tx.now))
+  refusals.check_may_confirm(db, user, nurse_id, sitting, report.news, day)
   save_review(edit db, tx, submission, :confirmed, "")
 }
 
@@ -69,11 +67,7 @@ export mutation record(
   access.check_may_see(db, user, nurse_id)
   access.check_not_own(tx, nurse_id)
   sitting = sittings.find(db, sitting_id)
-  if access.entry(db, user, nurse_id, sitting).refusal(news, day) is some(reason) {
-    fail calls.invalid(reason)
-  }
-
-  access.check_no_clash(db, user, nurse_id, sitting, news)
+  refusals.check_may_report(db, user, nurse_id, sitting, news, day)
   report = Report { news, note, reported_on: day }
   save_review(edit db, tx, Submission { nurse_id, sitting, report }, :confirmed, "")
 }

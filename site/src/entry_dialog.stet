@@ -2,8 +2,7 @@
 import locale
 import widgets/toasts
 import ../../share/nurses { Record }
-import ../../share/reports
-import ../../share/reports { Entry, News, Note, Report, Topic }
+import ../../share/reports { Choices, Entry, News, Note, Report, Topic }
 import ../../src/reporting
 import ../../src/reviews { Submission }
 import ./form_parts { FormButtons, FormDialog }
@@ -53,28 +52,28 @@ view ReportRow(record: Record, entry: Entry, report: Report) {
 
 // Once the form is there it stays, even with nothing left to choose, so that its note isn't lost.
 view FormOrClose(record: Record, entry: Entry, on.close) {
-  live choices = entry.reportable(record.today)
+  live choices = entry.choices(record.entries, record.today)
   var has_begun = false
 
   task notice_choices {
-    run while not @choices.is_empty()
+    run while not @choices.news.is_empty()
 
     @has_begun = true
   }
 
-  if @has_begun or not @choices.is_empty() {
+  if @has_begun or not @choices.news.is_empty() {
     <NewsForm record={record} entry={entry} choices={@choices} on.close={on.close()}/>
   } else {
     <div class="row"><button class="end" on.click={on.close()}>"Close"</button></div>
   }
 }
 
-view NewsForm(record: Record, entry: Entry, choices: List<News>, on.close) {
+view NewsForm(record: Record, entry: Entry, choices: Choices, on.close) {
   // A result ends a chance, so it never starts out chosen.
-  var chosen: News? = if choices == [News.registered] { :registered } else { none }
+  var chosen: News? = if choices.news == [News.registered] { :registered } else { none }
 
   task forget_lost_choice {
-    run while @chosen is some(news) and not choices.has(news)
+    run while @chosen is some(news) and not choices.news.has(news)
 
     @chosen = none
   }
@@ -98,7 +97,7 @@ view NewsForm(record: Record, entry: Entry, choices: List<News>, on.close) {
       <legend>
         if record.may_manage { "Record for {record.name}" } else { "What's your news?" }
       </legend>
-      for news in choices {
+      for news in choices.news {
         <label>
           <input
             type="radio"
@@ -111,15 +110,14 @@ view NewsForm(record: Record, entry: Entry, choices: List<News>, on.close) {
           {news.label}
         </label>
       }
-      if choices.is_empty() {
+      if choices.news.is_empty() {
         <p class="muted">"There's nothing more to report for now."</p>
       }
     </fieldset>
-    if entry.refusal(:passed, record.today) is none
-        and reports.clash(entry.sitting, :passed, record.entries) is some(reason) {
+    if choices.why_no_result is some(reason) {
       <p class="alert warning">{reason}</p>
     }
-    if choices.has(:registered) and not record.may_manage {
+    if choices.news.has(:registered) and not record.may_manage {
       <small class="muted">
         "This doesn't book a seat. Register with the exam's organizer first."
       </small>

@@ -59,7 +59,7 @@ fn row_for(entry: Entry, today: time.Date) -> Row {
 }
 
 pub view EntryButton(entry: Entry, today: time.Date, on.open) {
-  live can_report = not entry.reportable(today).is_empty()
+  live can_report = entry.can_report(today)
   live verb: Text = if @can_report { "Report" } else { "View" }
 
   if @can_report or entry.has_history() {
