@@ -1,7 +1,7 @@
 // Scenes run the real main on a simulated network, disk and clock.
 import server/scenarios
-
-// These are so that stet eval has them.
+import ./account { signed_in }  // so that stet eval has it
+import ./people { invited }     // and this too
 
 // Starts the server and runs a scene. It begins at 17:00 on Monday, March 1, 2027, in Manila.
 pub fn play(scene: fn()) {
