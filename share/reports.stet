@@ -57,6 +57,7 @@ pub fn with_spent_days(take entries: List<Entry>) -> List<Entry> {
   entries
 }
 
+// Throughout the code, a sitting was *sat* if it has a pass or a fail that hasn't been sent back.
 fn Entry.was_sat(self) -> Bool {
   @has_report(:result) and @result?.news is some(:passed | :failed)
 }

@@ -58,7 +58,7 @@ pub spec fn report(db: State, key: ReportKey) -> Report? {
 }
 
 // Whether there's a pass or a fail here that hasn't been sent back.
-pub spec fn is_marked(db: State, key: ReportKey) -> Bool {
+pub spec fn was_sat(db: State, key: ReportKey) -> Bool {
   db.reports.row(key) is some(stored)
     and stored.read(private_rows.read_as(stored.owner)) is some(saved)
     and saved.news is :passed | :failed
@@ -166,7 +166,7 @@ pub spec fn entry_in_calendar(db: State, nurse_id: Str, it: Sitting) -> Entry {
 
 spec fn has_sat_on(db: State, nurse_id: Str, day: time.Date) -> Bool {
   any it in calendar(db) {
-    it.details.held_on == day and is_marked(db, (nurse_id, it.id, "result"))
+    it.details.held_on == day and was_sat(db, (nurse_id, it.id, "result"))
   }
 }
 
@@ -176,7 +176,7 @@ pub spec fn has_sat_another(db: State, nurse_id: Str, sitting_id: Str) -> Bool {
     id != sitting_id
       and db.sittings.row(id)?.details.held_on == db.sittings.row(sitting_id)?.details.held_on
       and db.reports.row((nurse_id, id, "result"))?.owner == nurse_id
-      and is_marked(db, (nurse_id, id, "result"))
+      and was_sat(db, (nurse_id, id, "result"))
   }
 }
 

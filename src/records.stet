@@ -163,9 +163,9 @@ pub spec fn is_true_record(db: State, record: Record, nurse_id: Str, day: time.D
 // they've reported can make a coordinator wait for it.
 spec fn counts_no_spent_day(entries: [Entry], day: time.Date) -> Bool {
   every sat in entries {
-    is_marked = sat.result is some(it) and it.news is :passed | :failed and it.review != :sent_back
+    was_sat = sat.result is some(it) and it.news is :passed | :failed and it.review != :sent_back
     every other in entries {
-      if is_marked and other.sitting.details.held_on == sat.sitting.details.held_on {
+      if was_sat and other.sitting.details.held_on == sat.sitting.details.held_on {
         every goal: Goal {
           not goal.counts(other, day)
             and (not goal.hangs_on(other, day) or other.result?.news == :passed)

@@ -41,13 +41,13 @@ pub fn report_key(nurse_id: Str, sitting_id: Str, topic: Topic) -> ReportKey {
   (nurse_id, sitting_id, topic.name)
 }
 
-// Both are by sitting. `marked` has the passes and fails that haven't been sent back.
-pub data ReportIndexes { sitting: store.Index<Text>, marked: store.Index<Text> }
+// Both are by sitting. `sat` has the passes and fails that haven't been sent back.
+pub data ReportIndexes { sitting: store.Index<Text>, sat: store.Index<Text> }
 
 pub ReportIndexes is store.Indexes<ReportKey, Private<SavedReport>> {
   fn add_keys(edit self, key: ReportKey, stored: Private<SavedReport>) {
     @sitting.add(key.1)
-    SavedReport { news, review, .. } = stored.read_for_index(@marked)
-    if news is :passed | :failed and review != :sent_back { @marked.add(key.1) }
+    SavedReport { news, review, .. } = stored.read_for_index(@sat)
+    if news is :passed | :failed and review != :sent_back { @sat.add(key.1) }
   }
 }

@@ -1,4 +1,6 @@
-// The tests behind the rules that state.stet names. Each looks only at the rows that have changed.
+// The tests behind the rules that state.stet names. Each starts from the rows that have changed,
+// and some then look up related rows, such as that nurse's other reports. The spec functions at the
+// end are about the whole book, and are only for proofs.
 import time
 import server/private_rows { Private }
 import ../share/reports { Topic }
@@ -92,14 +94,14 @@ pub fn none_too_early(before: State, after: State, now: Moment) -> Bool {
 }
 
 // Moving an exam day changes no report, so that can still leave a nurse with two.
-pub fn one_mark_a_day(before: State, after: State) -> Bool {
+pub fn one_exam_a_day(before: State, after: State) -> Bool {
   after.reports.all_changes(before.reports, (key, _, new_row) => {
     row = new_row else return true
-    not is_mark_of(key.0, row) or has_no_other_mark(after, key.0, key.1)
+    not was_sat_by(key.0, row) or sat_no_other_exam(after, key.0, key.1)
   })
 }
 
-fn has_no_other_mark(db: State, nurse_id: Str, sitting_id: Str) -> Bool {
+fn sat_no_other_exam(db: State, nurse_id: Str, sitting_id: Str) -> Bool {
   claim result
     == (db.sittings.row(sitting_id) is not none
       and not book.has_sat_another(db, nurse_id, sitting_id))
@@ -108,23 +110,23 @@ fn has_no_other_mark(db: State, nurse_id: Str, sitting_id: Str) -> Bool {
   db.reports.all().under(nurse_id).to_list().all(((key, row)) => {
     key.1 == sitting_id
       or key.2 != Topic.result.name
-      or not is_mark_of(nurse_id, row)
+      or not was_sat_by(nurse_id, row)
       or db.sittings.get(key.1)?.details.held_on != held_on
   })
 }
 
-fn is_mark_of(nurse_id: Str, row: Private<SavedReport>) -> Bool {
+fn was_sat_by(nurse_id: Str, row: Private<SavedReport>) -> Bool {
   report = row.read(private_rows.read_as(nurse_id)) else return false
   report.news is :passed | :failed and report.review != :sent_back
 }
 
-pub fn marked_sittings_stand(before: State, after: State, now: Moment) -> Bool {
+pub fn sat_sittings_stand(before: State, after: State, now: Moment) -> Bool {
   after.sittings.all_changes(before.sittings, (id, old_row, new_row) => {
     (some(was), some(sitting)) = (old_row, new_row) else return true
     results_on = sitting.details.results_on
     is_called_off = sitting.is_canceled and not was.is_canceled
     is_put_off = results_on != was.details.results_on and results_on > today.in_manila(now)
-    not (is_called_off or is_put_off) or after.reports.count_by(it => it.marked, id) == 0
+    not (is_called_off or is_put_off) or after.reports.count_by(it => it.sat, id) == 0
   })
 }
 
@@ -226,9 +228,9 @@ pub spec fn adds_no_miss_ahead(before: State, after: State) -> Bool {
 
 // Every pass or fail that hasn't been sent back is for a sitting that was held, and whose results
 // are out by this day.
-pub spec fn marks_are_out(db: State, day: time.Date) -> Bool {
+pub spec fn sat_results_are_out(db: State, day: time.Date) -> Bool {
   every key: ReportKey {
-    if book.is_marked(db, key) {
+    if book.was_sat(db, key) {
       db.sittings.row(key.1) is some(sitting)
         and not sitting.is_canceled
         and sitting.details.results_on <= day
@@ -238,9 +240,9 @@ pub spec fn marks_are_out(db: State, day: time.Date) -> Bool {
 
 // State.rules shows that each change keeps this true, so it holds for as long as the clock doesn't
 // go back.
-pub proof fn marks_stay_out(db: State, day: time.Date, later: time.Date) {
-  claim marks_are_out(State {}, day)
-  claim if marks_are_out(db, day) and day <= later { marks_are_out(db, later) }
+pub proof fn sat_results_stay_out(db: State, day: time.Date, later: time.Date) {
+  claim sat_results_are_out(State {}, day)
+  claim if sat_results_are_out(db, day) and day <= later { sat_results_are_out(db, later) }
 }
 
 // ## What the rules on a person's own records are for

@@ -54,7 +54,7 @@ export mutation update(
     fail calls.invalid("Nurses have reported on this sitting, so its level can't change.")
   }
 
-  if details.results_on > today.in_manila(tx.now) and has_marks(db, id) {
+  if details.results_on > today.in_manila(tx.now) and has_been_sat(db, id) {
     fail calls.invalid(
       "Nurses have reported their results, so the results day can't be after today."
     )
@@ -120,7 +120,7 @@ export mutation set_canceled(
 ) {
   saved = find_as_seen(db, seen)
   access.check_may_change_sitting(db, staff, tx, saved.id)
-  if is_canceled and has_marks(db, saved.id) {
+  if is_canceled and has_been_sat(db, saved.id) {
     fail calls.invalid("Nurses have reported their results, so this sitting was held.")
   }
 
@@ -182,10 +182,10 @@ fn find_as_seen(db: State, seen: Seen<Sitting>) -> Sitting {
 
 fn has_reports(db: State, id: Str) -> Bool { db.reports.count_by(it => it.sitting, id) > 0 }
 
-fn has_marks(db: State, id: Str) -> Bool {
-  claim result or every key: ReportKey { key.1 != id or not book.is_marked(db, key) }
+fn has_been_sat(db: State, id: Str) -> Bool {
+  claim result or every key: ReportKey { key.1 != id or not book.was_sat(db, key) }
 
-  db.reports.count_by(it => it.marked, id) > 0
+  db.reports.count_by(it => it.sat, id) > 0
 }
 
 // A sitting that's entered twice would go on counting after a nurse had failed its twin.

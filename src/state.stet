@@ -111,7 +111,7 @@ pub State is saved_state.Stored {
 
     kept_days = tx.keeps_rule(
       "no pass or fail is reported or confirmed while its nurse has another for that exam day",
-      rules.one_mark_a_day(before, after),
+      rules.one_exam_a_day(before, after),
     )
     proved require kept_days
 
@@ -121,11 +121,11 @@ pub State is saved_state.Stored {
     )
     proved require kept_misses
 
-    kept_marks = tx.keeps_rule(
+    kept_sat = tx.keeps_rule(
       "a sitting with a pass or a fail isn't canceled, and its results aren't put off past today",
-      rules.marked_sittings_stand(before, after, tx.now),
+      rules.sat_sittings_stand(before, after, tx.now),
     )
-    proved require kept_marks
+    proved require kept_sat
 
     kept_levels = tx.keeps_rule(
       "a sitting that has reports stays, at the same level",
@@ -142,7 +142,10 @@ pub State is saved_state.Stored {
     // Only the tests that break a rule on purpose skip these, as package.stet makes sure.
     if not tx.skips_proof {
       spec day = today.in_manila(tx.now)
-      proved require if rules.marks_are_out(before, day) { rules.marks_are_out(after, day) }
+      proved require if rules.sat_results_are_out(before, day) {
+        rules.sat_results_are_out(after, day)
+      }
+
       proved require rules.reported_sittings_stay(before, after)
 
       spec were_attached = rules.reports_have_sittings(before)

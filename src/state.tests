@@ -176,10 +176,9 @@ test "no pass or fail is reported or confirmed while its nurse has another for t
 
   (key, row) =
     (report_key("ana", "july", :result), report_by("ana", review, news, on: "2027-09-01"))
-  are_both_marks =
-    not [news, other_news].has(:missed) and not [review, other_review].has(:sent_back)
+  were_both_sat = not [news, other_news].has(:missed) and not [review, other_review].has(:sent_back)
   expect is_allowed_from(before, "cora", coordinator, "2027-09-01", db => db.reports.put(key, row))
-    != (are_both_marks and other_nurse == "ana" and held_on == "2027-07-04")
+    != (were_both_sat and other_nurse == "ana" and held_on == "2027-07-04")
 }
 
 test "no missed exam is left standing for a day after it was reported" {
@@ -207,7 +206,7 @@ test "a sitting with a pass or a fail isn't canceled, and its results aren't put
     (each(News.passed, :failed, :missed), each(Review.waiting, :confirmed, :sent_back))
   var before = sample_state()
   before.reports.insert(report_key("ana", "july", :result), report_by("ana", review, news))
-  is_marked = news != :missed and review != :sent_back
+  was_sat = news != :missed and review != :sent_back
 
   for (results_on, is_canceled, is_harmless) in [
     ("2027-08-25", true, false),
@@ -226,7 +225,7 @@ test "a sitting with a pass or a fail isn't canceled, and its results aren't put
       coordinator,
       "2027-09-01",
       db => db.sittings.put("july", row),
-    ) == (is_harmless or not is_marked)
+    ) == (is_harmless or not was_sat)
   }
 }
 
