@@ -41,27 +41,14 @@ export query list(staff: Staff, db: State, now: Now) -> Cases {
   by_person =
     records.summarize_everyone(db, staff, now, record => cases_in(db, record, record.plan()))
   cases = by_person.flatten()
-  spec ids = db.names.all().keys()
-  prove if staff.role > 0 {
-    every i, nurse_id in ids {
-      every id: Text {
-        if book.offer(db, id) is some(offer) and offer.nurse_id == nurse_id {
-          is_listed_if_due(db, offer, by_person[i], day)
-        }
-      }
-    }
-  }
-
-  prove if staff.role > 0 {
-    every id: Text {
-      if book.offer(db, id) is some(offer) and ids.has(offer.nurse_id) {
-        is_listed_if_due(db, offer, cases, day)
-      }
-    }
-  }
-
-  prove if staff.role > 0 {
-    every case in cases { is_true_case(db, case, day) }
+  proof if staff.role > 0 {
+    records.flattening_loses_nobody(
+      db,
+      by_person,
+      cases,
+      offer => place_of(db, offer, day) is not none,
+      (case, offer) => case.listed.offer == offer,
+    )
   }
 
   Cases {

@@ -42,24 +42,9 @@ export query all_offers(staff: Staff, db: State, now: Now) -> List<ListedOffer> 
   }
 
   by_person = summarize_everyone(db, staff, now, record => copy record.offers)
-  spec ids = db.names.all().keys()
-  prove if staff.role > 0 {
-    every i, nurse_id in ids {
-      every id: Text {
-        if book.offer(db, id) is some(offer) and offer.nurse_id == nurse_id {
-          any it in by_person[i] { it.offer == offer }
-        }
-      }
-    }
-  }
-
   offers = by_person.flatten()
-  prove if staff.role > 0 {
-    every id: Text {
-      if book.offer(db, id) is some(offer) and ids.has(offer.nurse_id) {
-        any it in offers { it.offer == offer }
-      }
-    }
+  proof if staff.role > 0 {
+    flattening_loses_nobody(db, by_person, offers, _ => true, (it, offer) => it.offer == offer)
   }
 
   offers
@@ -75,6 +60,36 @@ pub fn summarize_everyone<T: Owned, E>(
 ) -> List<T> {
   (user, all_sittings, day) = (User.of_staff(staff), calendar(db), today.in_manila(now))
   db.names.all().keys().map(id => summarize(record_of(db, user, id, all_sittings, day)))
+}
+
+// If each person's part has an item about each of their offers that's due, so has the whole list.
+pub proof fn flattening_loses_nobody<T: Equal>(
+  db: State,
+  by_person: [List<T>],
+  whole: [T],
+  is_due: fn(Offer) -> Bool,
+  is_about: fn(T, Offer) -> Bool,
+) {
+  spec ids = db.names.all().keys()
+
+  require by_person.size == ids.size
+  require every part in by_person {
+    every it in part { whole.has(it) }
+  }
+
+  require every i, nurse_id in ids {
+    every id: Text {
+      if book.offer(db, id) is some(offer) and offer.nurse_id == nurse_id and is_due(offer) {
+        any it in by_person[i] { is_about(it, offer) }
+      }
+    }
+  }
+
+  claim every id: Text {
+    if book.is_sound(db) and book.offer(db, id) is some(offer) and is_due(offer) {
+      any it in whole { is_about(it, offer) }
+    }
+  }
 }
 
 // A card draws and explains its sittings in this order.

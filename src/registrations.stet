@@ -38,27 +38,8 @@ export query list(staff: Staff, db: State, now: Now) -> Registrations {
 
   by_person = records.summarize_everyone(db, staff, now, record => rows_in(db, record))
   placed = by_person.flatten()
-  spec ids = db.names.all().keys()
-  prove if staff.role > 0 {
-    every i, nurse_id in ids { has_each_chance(db, nurse_id, by_person[i], day) }
-  }
-
-  prove every part in by_person {
-    every it in part { placed.has(it) }
-  }
-
-  prove if staff.role > 0 {
-    every nurse_id in ids { has_each_chance(db, nurse_id, placed, day) }
-  }
-
-  groups = grouped(db, placed)
-  prove every offer: Offer {
-    every exam_day: time.Date {
-      if is_placed(db, placed, offer, exam_day) { is_in_a_group(groups, offer, exam_day) }
-    }
-  }
-
-  Registrations { today: today.in_manila(now), groups }
+  proof if staff.role > 0 { flattening_keeps_each_chance(db, by_person, placed, day) }
+  Registrations { today: today.in_manila(now), groups: grouped(db, placed) }
 }
 
 fn grouped(db: State, placed: [Placed]) -> List<Group> {
@@ -67,6 +48,12 @@ fn grouped(db: State, placed: [Placed]) -> List<Group> {
       any group in result {
         group.sitting.details == saved.details and group.rows.has(it.1)
       }
+    }
+  }
+
+  claim every offer: Offer {
+    every exam_day: time.Date {
+      if is_placed(db, placed, offer, exam_day) { is_in_a_group(result, offer, exam_day) }
     }
   }
 
@@ -82,6 +69,7 @@ fn grouped(db: State, placed: [Placed]) -> List<Group> {
     some(Group { sitting, rows: rows.sorted_by(place_in_group) })
   })
 
+  // Each sitting that has rows gets a group, and each row's sitting is in the calendar.
   prove every sitting in book.calendar(db) {
     if by_sitting.get(sitting.id) is some(rows) {
       any group in groups {
@@ -103,58 +91,17 @@ fn rows_in(db: State, record: Record) -> List<Placed> {
   }
 
   plan = record.plan()
-  lines =
-    plan.filter(line => line.reasons.step != :booked or not line.reasons.leaves_out.is_empty())
-  placed: List<Placed> = lines.map(line => (line.sitting.id, row_for(db, record, line)))
-  spec is_true = records.is_true_record(db, record, record.nurse_id, record.today)
-  prove if is_true {
-    every entry in record.entries {
-      db.sittings.row(entry.sitting.id)?.details == entry.sitting.details
-    }
-  }
-
-  prove if is_true {
-    every line in lines {
-      db.sittings.row(line.sitting.id)?.details == line.sitting.details
-    }
-  }
-
-  prove if is_true {
-    every listed in record.offers {
-      every exam_day: time.Date {
-        if is_uncovered_chance(db, listed.offer, exam_day, record.today) {
-          plans.has_line_for(
-            plan,
-            exam_day,
-            listed.offer.id,
-            listed.goal(),
-            record.entries,
-            record.today,
-          ) and not plans.is_covered(listed.goal(), exam_day, record.entries, record.today)
-        }
-      }
-    }
-  }
-
-  prove every offer: Offer {
-    every exam_day: time.Date {
-      if is_true
-          and offer.nurse_id == record.nurse_id
-          and plans.has_line_for(
-            plan,
-            exam_day,
-            offer.id,
-            book.goal(db, offer),
-            record.entries,
-            record.today,
-          )
-          and not plans.is_covered(book.goal(db, offer), exam_day, record.entries, record.today) {
-        is_placed(db, placed, offer, exam_day)
-      }
-    }
+  placed: List<Placed> =
+    plan.filter(needs_attention).map(line => (line.sitting.id, row_for(db, record, line)))
+  proof if records.is_true_record(db, record, record.nurse_id, record.today) {
+    rows_have_each_chance(db, record, plan, placed)
   }
 
   placed
+}
+
+fn needs_attention(line: Line) -> Bool {
+  line.reasons.step != :booked or not line.reasons.leaves_out.is_empty()
 }
 
 fn row_for(db: State, record: Record, line: Line) -> Row {
@@ -223,5 +170,90 @@ spec fn has_each_chance(db: State, nurse_id: Str, placed: [Placed], day: time.Da
         is_placed(db, placed, offer, exam_day)
       }
     }
+  }
+}
+
+// ## Why no chance is lost on the way to the list
+
+proof fn rows_have_each_chance(db: State, record: Record, plan: [Line], placed: [Placed]) {
+  spec (entries, day) = (record.entries, record.today)
+
+  require records.is_true_record(db, record, record.nurse_id, day)
+  require record.plan() returns _, plan == record.plan()
+  require every line in plan {
+    if needs_attention(line) {
+      any it in placed {
+        it.0 == line.sitting.id
+          and it.1.nurse_id == record.nurse_id
+          and it.1.reasons == line.reasons
+      }
+    }
+  }
+
+  claim has_each_chance(db, record.nurse_id, placed, day)
+
+  // A row has only its sitting's id, and the book has the line's own exam day under that.
+  prove every entry in entries {
+    db.sittings.row(entry.sitting.id)?.details == entry.sitting.details
+  }
+
+  prove every line in plan {
+    db.sittings.row(line.sitting.id)?.details == line.sitting.details
+  }
+
+  // A chance in the book is one on the record too, so the plan has a line for it.
+  prove every listed in record.offers {
+    every exam_day: time.Date {
+      if is_uncovered_chance(db, listed.offer, exam_day, day) {
+        plans.has_line_for(plan, exam_day, listed.offer.id, listed.goal(), entries, day)
+          and not plans.is_covered(listed.goal(), exam_day, entries, day)
+      }
+    }
+  }
+
+  // No booking covers that chance, so its line needs attention, and has a row.
+  prove every offer: Offer {
+    every exam_day: time.Date {
+      if offer.nurse_id == record.nurse_id
+          and plans.has_line_for(plan, exam_day, offer.id, book.goal(db, offer), entries, day)
+          and not plans.is_covered(book.goal(db, offer), exam_day, entries, day) {
+        is_placed(db, placed, offer, exam_day)
+      }
+    }
+  }
+}
+
+// This is the general lemma, for each exam day in turn.
+proof fn flattening_keeps_each_chance(
+  db: State,
+  by_person: [List<Placed>],
+  placed: [Placed],
+  day: time.Date,
+) {
+  spec ids = db.names.all().keys()
+
+  require by_person.size == ids.size
+  require every part in by_person {
+    every it in part { placed.has(it) }
+  }
+
+  require every i, nurse_id in ids { has_each_chance(db, nurse_id, by_person[i], day) }
+
+  claim every exam_day: time.Date {
+    every id: Text {
+      if book.is_sound(db)
+          and book.offer(db, id) is some(offer)
+          and is_uncovered_chance(db, offer, exam_day, day) {
+        is_placed(db, placed, offer, exam_day)
+      }
+    }
+  } by {
+    records.flattening_loses_nobody(
+      db,
+      by_person,
+      placed,
+      offer => is_uncovered_chance(db, offer, exam_day, day),
+      (it, offer) => db.sittings.row(it.0)?.details.held_on == exam_day and is_about(it.1, offer),
+    )
   }
 }
