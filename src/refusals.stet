@@ -27,9 +27,12 @@ pub fn check_may_report(
   }
 
   entry = access.bare_entry(db, user, nurse_id, sitting)
-  if entry.refusal(news, same_day(db, user, nurse_id, sitting), day) is some(refusal) {
-    fail calls.invalid(refusal.message())
-  }
+
+  // Finding the day's other sittings reads the whole calendar, so it's left until last.
+  refusal = entry.refusal(news, [], day)
+    else entry.refusal(news, same_day(db, user, nurse_id, sitting), day)
+    else return
+  fail calls.invalid(refusal.message())
 }
 
 pub fn check_may_confirm(
