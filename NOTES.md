@@ -48,7 +48,7 @@
 - The refusal of a second pass or fail for one exam day names the other sitting, and the form shows it in place of those two choices. If a corrected exam day or an older book has left two, both count, but one that's waiting can't be confirmed until the other has gone.
 - A "Didn't sit it" that's sent back because its exam was put off is sent back in the editor's name, even if it was confirmed, and moving the day back doesn't restore it. One that an earlier release left standing stays until it's sent back, taken back, or that day moves again.
 - Above the offers, a nurse's first screen lists each sitting that "My exams" marks "Sent back", with the reason and a button that opens the report, even if it counts for no offer. No mail is sent.
-- A report form starts with nothing chosen, unless "Registered" is the only choice. If its choice goes away, nothing is saved until the person chooses again, even if it comes back. The form and its note stay, even with no choice left.
+- A report form starts with nothing chosen, unless "Registered" is the only choice, and never changes its choice. If that goes away, nothing is saved until the person chooses again, even if it comes back. The form and its note stay, even with no choice left.
 
 ### More time
 - *Awaited news* is a pass or a late registration that waits to be confirmed, or a result that's owed for a sitting that the nurse registered for.
