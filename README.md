@@ -30,11 +30,11 @@ Stet's prover has checked these statements for every input. The proofs stop shor
 
 **Counting.** Until an offer is met or closed, its count is the number of days that have a usable sitting, by rules 1, 2 and 5 in NOTES.md. An open offer is met exactly when it has a confirmed pass that's high enough, in time and already out, in an accepted exam that isn't canceled. Otherwise its standing follows from its count, and with no chances it's "Waiting for news" exactly when awaited news could save it. A report that isn't confirmed never makes a sitting count or meets an offer.
 
-**Asking for more time.** A new deadline is suggested whenever one would bring in a confirmed pass or another exam day, and it's the earliest that would. The sitting that's named with it would help, and a confirmed pass, a confirmed registration and then a waiting one are preferred. Given the plan's picks, the order of entry never changes that sitting. Each of the two warnings is found exactly when its rule says, and names the earliest results day. So no awaited news can bring the date forward, meet the offer or add a chance without one. A request is due to be chased exactly when it's still waiting, and either 14 days have passed or it was made before a deadline day that has come.
+**Asking for more time.** A new deadline is suggested whenever one would bring in a confirmed pass or another exam day, and it's the earliest that would. The sitting that's named with it would help, and a confirmed pass, a confirmed registration and then a waiting one are preferred. Given the plan's picks, the order of entry never changes that sitting. Each of the two warnings is found exactly when its rule says, and names the earliest results day. So no awaited news can bring the date forward, meet the offer or add a chance without one, though sending a report back or taking it back can. A request is due to be chased exactly when it's still waiting, and either 14 days have passed or it was made before a deadline day that has come.
 
 **Plans.** A plan has at most one line for each exam day, and none for a past day or a canceled sitting. A line says "Booked" exactly when its registration is confirmed, and "To be confirmed" exactly when that's waiting. It says "Register" or "Switch" only while registration is open. Every chance that's still ahead has a line, which names its offer as served or as left out. No other exam serves an offer that needs the JLPT.
 
-**The lists.** A nurse's record has the whole calendar with their reports, and all of their offers, counted as above. The overview has every offer. Every open offer that isn't met and has no chances is on "More time", and each offer there has the right part, employer, date and warnings, with the nearest deadline first. Every chance that's still ahead is on "Registrations", unless a confirmed booking covers it.
+**The lists.** These hold for any book that passes the checks at a start, below. A nurse's record has the whole calendar with their reports, and all of their offers, counted as above. The overview has every offer. Every open offer that isn't met and has no chances is on "More time", and each offer there has the right part, employer, date and warnings, with the nearest deadline first. Every chance that's still ahead is on "Registrations", unless a confirmed booking covers it.
 
 **Privacy.** The replies and refusals that a nurse gets reveal nothing in the book but the calendar, their own name, offers and reports, their employers' names, cities and boxes, and their reviewers' names. That covers the five exports that read the book for a nurse, and says nothing of timing or of what's written in a note. No query at all can look inside an offer or a report for anyone but its nurse, a coordinator or an admin.
 
@@ -46,14 +46,14 @@ Stet's prover has checked these statements for every input. The proofs stop shor
 - When an offer's deadline moves, its requests for more time are marked as lapsed.
 - Only a coordinator or an admin notes a reminder, and it's at least seven days after that nurse's last for that sitting.
 
-It's also proved that no single change by an account meets one of its own offers. Nothing can tell that two accounts are one person. Rows from a backup or another release are only checked for an offer's nurse and employer, and for a report's owner.
+It's also proved that no single change by an account meets one of its own offers. Nothing can tell that two accounts are one person. When the server starts, rows from a backup or another release get just two checks: that an offer's nurse and employer are in the book, and that a report is filed under its own nurse.
 
 **Particular changes.** A nurse's report is accepted exactly when the rules allow it, and is saved as it was sent. What's confirmed is the report that the coordinator was looking at. Moving an exam day sends back each "Didn't sit it" that was reported before the new day, with the reason "The exam was put off.", and changes no other report. Editing an employer changes no report, deadline or request, nor another employer's counts. An invitation never changes a name that's in the book.
 
 ## What's only tested
 - Everything that the page shows or sends is only tested, including its letters, where each warning shows, and what an open form keeps. The example above is one of those tests.
 - Which sitting a plan picks, what else its line says, and the later tie-breaks for the sitting that a letter names are compared with slow models on generated records.
-- The inbox, the counts beside the links, the overview's figures, the order of "Registrations", and the sitting that a row under "Check first" names are compared with answers that were worked out by hand.
+- The inbox, the counts beside the links, the overview's counts and standings, the nurses' names on the lists, the order of "Registrations", and the sitting that a row under "Check first" names are compared with answers that were worked out by hand.
 - The other changes and refusals are only tested, such as who may invite, disable and give roles, which exports are for staff, and which spellings are one name. That no offer is a duplicate is checked on every change.
 - Tests cover who is reminded and what the mail says, and that no route, even one for accounts, gives away a nurse's records or address.
 - Simulations cover two people acting at once, screens that are out of date, lost replies, crashes and restarts.
